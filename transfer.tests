@@ -1,0 +1,42 @@
+const nothing = ByProcess<F32>.by(_ => 0.0)
+
+test "a process that's alone moves what it wants from its source to its target" {
+  process = each(Process.all)
+  before = Water { vapor: 100, droplets: 100, ice: 100, rain: 100, snow: 100 }
+  (after, account) = transfer(before, ByProcess<F32>.by(p => if p == process { 6.7 } else { 0.0 }))
+  expect after.amount(process.source) == 93 and after.amount(process.target) == 107
+  expect account == Account.by(p => if p == process { 7 } else { 0 })
+}
+
+test "processes that want too much are scaled back alike" {
+  wanted = ByProcess {
+    ..nothing,
+    droplet_evaporation: 1000.0,
+    riming: 600.0,
+    rain_formation: 400.0,
+  }
+
+  (after, _) = transfer(Water { droplets: 1000 }, wanted)
+  expect after == Water { vapor: 500, snow: 300, rain: 200 }
+}
+
+test "a single unit isn't given out twice" {
+  wanted = ByProcess { ..nothing, rain_evaporation: 1.0, rain_freezing: 1.0 }
+  expect transfer(Water { rain: 1 }, wanted).0 == Water { vapor: 1 }
+}
+
+test "water that arrives in a step doesn't leave in the same step" {
+  wanted = ByProcess { ..nothing, condensation: 50.0, droplet_freezing: 50.0 }
+  expect transfer(Water { vapor: 80 }, wanted).0 == Water { vapor: 30, droplets: 50 }
+}
+
+test "each process gets its fair share" (amounts: [u16; 5], wishes: ByProcess<u16>) {
+  [vapor, droplets, ice, rain, snow] = amounts
+  before = Water { vapor, droplets, ice, rain, snow }
+  (_, account) = transfer(before, ByProcess<F32>.by(p => F32(wishes.get(p))))
+  for process in Process.all {
+    demand = Process.all.filter(p => p.source == process.source).sum(p => Int(wishes.get(p)))
+    scale = min(F64(before.amount(process.source)) / F64(max(demand, 1)), 1.0)
+    expect F64(account.get(process)).is_near(F64(wishes.get(process)) * scale, 2.0)
+  }
+}
