@@ -1,0 +1,57 @@
+// How much vapor a cell can give to liquid water or ice, or take from it.
+
+import ./cell { Cell, condensation_heat, freezing_heat, freezing_point }
+import ./water { max_water }
+
+// Magnus's formula gives the saturation pressure at t °C as 611.2 Pa × exp(a × t / (b + t)). The
+// constants are the WMO's.
+pub data Surface { a: F32, b: F32, heat: F32 }
+
+pub const over_liquid = Surface { a: 17.62, b: 243.12, heat: condensation_heat }
+pub const over_ice = Surface { a: 22.46, b: 272.62, heat: condensation_heat + freezing_heat }
+
+const saturation_at_freezing: F32 = 611.2
+
+// The mass of a water molecule over the mean mass of those in dry air.
+const mass_ratio: F32 = 0.622
+
+// Returns the units of vapor that may settle on the surface. If it's negative, that many may
+// evaporate. Moving them warms or cools the air, which shifts the saturation point toward them, so
+// this is less than the distance to saturation.
+pub inline fn spare_vapor(cell: Cell, surface: Surface) -> F32 {
+  celsius = cell.temperature - freezing_point
+  inverse = 1.0 / (surface.b + celsius)
+  over_surface = saturation_at_freezing * fast_exp(surface.a * celsius * inverse)
+
+  // In air thin enough for water to boil, saturation means air that's all vapor.
+  partial_pressure = min(over_surface, cell.pressure)
+  per_pascal = 1.0 / (cell.pressure - (1.0 - mass_ratio) * partial_pressure)
+  saturated = mass_ratio * F32(max_water) * partial_pressure * per_pascal
+  growth_per_kelvin = surface.a * surface.b * inverse * inverse * cell.pressure * per_pascal
+
+  // The usual correction has `saturated` alone, and overshoots in very supersaturated air.
+  vapor = F32(cell.water.vapor)
+  (vapor - saturated) / (1.0 + surface.heat * growth_per_kelvin * max(vapor, saturated))
+}
+
+// Returns e to the power x, for x from -40 to 40, with a relative error under 1e-6. Unlike
+// `F32.exp` it has no special cases, so it takes about ten vector instructions.
+pub inline fn fast_exp(x: F32) -> F32 {
+  log2_e: F32 = 1.442695
+
+  // Adding 1.5 × 2^23 rounds the power of two to a whole number, which is left in the low bits. The
+  // 127 is the bias of a float's exponent, so shifting those bits up gives that power.
+  rounder: F32 = 12_582_912.0 + 127.0
+  rounded = x.mul_add(log2_e, rounder)
+  whole_power = F32.from_bits(rounded.bits() <<% 23)
+
+  // A polynomial through Chebyshev nodes gives 2^fraction, for a fraction from -0.5 to 0.5.
+  fraction = x.mul_add(log2_e, rounder - rounded)
+  fraction_power = fraction
+    .mul_add(0.00133813, 0.009666369)
+    .mul_add(fraction, 0.05550381)
+    .mul_add(fraction, 0.24022349)
+    .mul_add(fraction, 0.6931472)
+    .mul_add(fraction, 1.0)
+  whole_power * fraction_power
+}
