@@ -45,8 +45,10 @@ pub inline fn transfer(water: Water, wanted: ByProcess<F32>) -> (Water, Account)
   claim result.0.total() == water.total()
   claim is_explained(water, result.1, result.0)
 
-  var vapor =
-    Supply(water.vapor, wanted.condensation + wanted.ice_deposition + wanted.snow_deposition)
+  var vapor = Supply(
+    water.vapor,
+    wanted.condensation + wanted.ice_nucleation + wanted.ice_deposition + wanted.snow_deposition,
+  )
   var droplets = Supply(
     water.droplets,
     wanted.droplet_evaporation + wanted.droplet_freezing + wanted.riming + wanted.rain_formation,
@@ -59,6 +61,7 @@ pub inline fn transfer(water: Water, wanted: ByProcess<F32>) -> (Water, Account)
   moved = Account {
     snow_deposition: vapor.grant(wanted.snow_deposition),
     ice_deposition: vapor.grant(wanted.ice_deposition),
+    ice_nucleation: vapor.grant(wanted.ice_nucleation),
     condensation: vapor.grant(wanted.condensation),
     droplet_evaporation: droplets.grant(wanted.droplet_evaporation),
     droplet_freezing: droplets.grant(wanted.droplet_freezing),
@@ -78,7 +81,7 @@ pub inline fn transfer(water: Water, wanted: ByProcess<F32>) -> (Water, Account)
   after = Water {
     vapor: vapor.left + evaporated + sublimated,
     droplets: droplets.left + moved.condensation + moved.ice_melting,
-    ice: ice.left + moved.ice_deposition + moved.droplet_freezing,
+    ice: ice.left + moved.ice_nucleation + moved.ice_deposition + moved.droplet_freezing,
     rain: rain.left + moved.rain_formation + moved.snow_melting,
     snow: snow.left
       + moved.snow_deposition

@@ -25,6 +25,7 @@ pub fn Water.total(self) -> Int { Int(@vapor) + @droplets + @ice + @rain + @snow
 
 pub table Process     | source: Form | target: Form {
   condensation        | :vapor       | :droplets
+  ice_nucleation      | :vapor       | :ice
   ice_deposition      | :vapor       | :ice
   snow_deposition     | :vapor       | :snow
   droplet_evaporation | :droplets    | :vapor
@@ -43,6 +44,7 @@ pub table Process     | source: Form | target: Form {
 // A value for each process.
 pub data ByProcess<T> {
   condensation: T,
+  ice_nucleation: T,
   ice_deposition: T,
   snow_deposition: T,
   droplet_evaporation: T,
@@ -61,6 +63,7 @@ pub data ByProcess<T> {
 pub inline fn ByProcess.by(value_of: fn(Process) -> T) -> ByProcess<T> {
   ByProcess {
     condensation: value_of(:condensation),
+    ice_nucleation: value_of(:ice_nucleation),
     ice_deposition: value_of(:ice_deposition),
     snow_deposition: value_of(:snow_deposition),
     droplet_evaporation: value_of(:droplet_evaporation),
@@ -80,6 +83,7 @@ pub inline fn ByProcess.by(value_of: fn(Process) -> T) -> ByProcess<T> {
 pub inline fn ByProcess.get<T: Plain>(self, process: Process) -> T {
   match process {
     :condensation => @condensation
+    :ice_nucleation => @ice_nucleation
     :ice_deposition => @ice_deposition
     :snow_deposition => @snow_deposition
     :droplet_evaporation => @droplet_evaporation
