@@ -1,0 +1,65 @@
+// What a forecaster can adjust.
+
+import ./water { ByProcess, Process }
+
+// Each rate is for one second. README.md says what it's multiplied by.
+pub type Rates = ByProcess<F64>
+
+pub const default_rates = Rates {
+  condensation: 0.2,
+  ice_nucleation: 0.2,
+  ice_deposition: 0.05,
+  snow_deposition: 0.005,
+  droplet_evaporation: 0.2,
+  droplet_freezing: 4e-13,
+  riming: 0.003,
+  rain_formation: 0.001,
+  ice_sublimation: 0.05,
+  ice_melting: 0.1,
+  snow_formation: 0.001,
+  rain_evaporation: 0.001,
+  rain_freezing: 5e-8,
+  snow_sublimation: 0.005,
+  snow_melting: 0.005,
+}
+
+pub data Settings {
+  rates: Rates = default_rates,
+  // Droplets beyond this many units turn to rain, even where there's none to collect them.
+  rain_threshold: u32 = 500_000,
+  // Ice beyond this many units clumps into snow.
+  snow_threshold: u32 = 50_000,
+}
+
+pub type SettingError = negative_time | bad_rate(Process)
+
+SettingError is Shown {
+  fn text(self) -> Text {
+    match self {
+      :negative_time => "the time step is negative"
+      :bad_rate(process) => "the rate of {process.name} is negative or isn't finite"
+    }
+  }
+}
+
+// Settings that have been checked, with each rate multiplied by the length of the step.
+pub data StepSettings { per_step: ByProcess<F32>, rain_threshold: F32, snow_threshold: F32 }
+
+// At this rate the least amount or warmth that a cell can hold already converts all that it can. So
+// capping a rate here changes no result, and keeps every product finite.
+const instant = 1e9
+
+pub fn Settings.for_step(self, time: Duration) -> StepSettings fails SettingError {
+  if time < 0s { fail :negative_time }
+  for process in Process.all {
+    rate = @rates.get(process)
+    if not rate.is_finite() or rate < 0.0 { fail :bad_rate(process) }
+  }
+
+  seconds = time.float_seconds()
+  StepSettings {
+    per_step: ByProcess<F32>.by(process => F32(min(@rates.get(process) * seconds, instant))),
+    rain_threshold: F32(@rain_threshold),
+    snow_threshold: F32(@snow_threshold),
+  }
+}

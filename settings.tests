@@ -1,0 +1,16 @@
+test "a rate that's negative or isn't finite is refused by name" {
+  process = each(Process.all)
+  bad = each(-1e-30, F64.nan(), F64.infinity())
+  settings = Settings { rates: Rates.by(p => if p == process { bad } else { 1.0 }) }
+  expect settings.for_step(60s) fails :bad_rate(process)
+}
+
+test "time may stand still, but not run backward" {
+  expect Settings {}.for_step(0s).per_step == ByProcess<F32>.by(_ => 0.0)
+  expect Settings {}.for_step(0s - 1ms) fails :negative_time
+}
+
+test "the largest rate stays finite over a long step" {
+  settings = Settings { rates: Rates.by(_ => F64.max_value()) }
+  expect settings.for_step(24h).per_step.riming.is_finite()
+}
