@@ -20,20 +20,24 @@ pub spec fn is_explained(before: Water, account: Account, after: Water) -> Bool 
   }
 }
 
+// Returns the factor by which competing processes are all scaled back, or 1 if there's enough.
+pub inline fn scale_to_fit(demand: F32, available: F32) -> F32 {
+  if demand > available { available / demand } else { 1.0 }
+}
+
 // One form's water, while the processes that compete for it are served.
 type Supply { left: u32, scale: F32 }
 
-// If the demand is more than the amount, every process is scaled back by the same factor.
 inline fn Supply.new(amount: u32, demand: F32) -> Supply {
   require amount <= max_water
 
-  available = F32(amount)
-  Supply { left: amount, scale: if demand > available { available / demand } else { 1.0 } }
+  Supply { left: amount, scale: scale_to_fit(demand, F32(amount)) }
 }
 
 // Rounding may ask for slightly more than is left, and the last process then goes short.
 inline fn Supply.grant(edit self, wanted: F32) -> u32 {
-  granted = min(u32(wanted.mul_add(@scale, 0.5).to_int_clamped(0, 1 << 30)), @left)
+  share = u32(wanted.mul_add(@scale, 0.5).to_int_clamped(0, 1 << 30))
+  granted = if wanted > 0.0 { min(share, @left) } else { 0 }
   @left -= granted
   granted
 }
@@ -44,6 +48,9 @@ pub inline fn transfer(water: Water, wanted: ByProcess<F32>) -> (Water, Account)
   claim never panics
   claim result.0.total() == water.total()
   claim is_explained(water, result.1, result.0)
+  claim every process: Process {
+    if wanted.get(process) == 0.0 { result.1.get(process) == 0 }
+  }
 
   var vapor = Supply(
     water.vapor,

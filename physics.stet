@@ -1,0 +1,157 @@
+// One cell's step. The vector code runs this in every lane, so each function is inlined, and each
+// `if` only chooses between values.
+
+import ./cell { Cell, condensation_heat, freezing_heat, freezing_point }
+import ./saturation { fast_exp, over_ice, over_liquid, spare_vapor }
+import ./settings { StepSettings }
+import ./transfer { is_explained, scale_to_fit, transfer }
+import ./water { Account, ByProcess, Water, gram_per_kg, max_water }
+
+// At -40 °C and below, new cloud forms as ice.
+const nucleation_point: F32 = 233.15
+
+// Bigg's law: drops freeze e^0.66 times as fast for each kelvin of supercooling. It's followed down
+// to -50 °C, and is constant from there.
+const freezing_growth: F32 = 0.66
+const max_supercooling: F32 = 50.0
+
+// In Kessler's scheme, 1 g/kg of rain collects droplets this many times as fast as crowded ones
+// merge.
+const collection: F32 = 5.0
+
+// Freezing and melting stop this many kelvins short of the freezing point, which is far more than
+// rounding can add, so that neither carries a cell across it.
+const freezing_margin: F32 = 0.001
+
+// What a step may do to a cell, whatever the rates are.
+pub spec fn is_sound(before: Cell, account: Account, after: Cell) -> Bool {
+  after.water.total() == before.water.total()
+    and is_explained(before.water, account, after.water)
+    and (before.temperature > 273.15 or (account.ice_melting == 0 and account.snow_melting == 0))
+}
+
+spec fn melts_nothing(wanted: ByProcess<F32>) -> Bool {
+  wanted.ice_melting == 0.0 and wanted.snow_melting == 0.0
+}
+
+pub inline fn step_cell(cell: Cell, settings: StepSettings) -> (Cell, Account) {
+  require cell.fault() is none
+  claim never panics
+  claim is_sound(cell, result.1, result.0)
+
+  wanted = limit_by_heat(cell, wishes(cell, settings))
+  (water, account) = transfer(cell.water, wanted)
+  (Cell { ..cell, temperature: cell.temperature + warming(cell.water, water), water }, account)
+}
+
+// Returns the units that each process would move if there were water and heat enough for all.
+inline fn wishes(cell: Cell, settings: StepSettings) -> ByProcess<F32> {
+  claim if cell.temperature <= freezing_point { melts_nothing(result) }
+
+  rate = settings.per_step
+  droplets = F32(cell.water.droplets)
+  ice = F32(cell.water.ice)
+  rain = F32(cell.water.rain)
+  snow = F32(cell.water.snow)
+
+  is_cold = cell.temperature <= freezing_point
+  warmth = cell.temperature - freezing_point
+  supercooling = min(freezing_point - cell.temperature, max_supercooling)
+  freezing = if is_cold { fast_exp(freezing_growth * supercooling) } else { 0.0 }
+
+  // Above freezing, ice is wet. It doesn't grow, and it evaporates as liquid does.
+  liquid_spare = spare_vapor(cell, over_liquid)
+  ice_spare = if is_cold { spare_vapor(cell, over_ice) } else { min(liquid_spare, 0.0) }
+  (liquid_excess, liquid_deficit) = (max(liquid_spare, 0.0), max(-liquid_spare, 0.0))
+  (ice_excess, ice_deficit) = (max(ice_spare, 0.0), max(-ice_spare, 0.0))
+
+  is_very_cold = cell.temperature <= nucleation_point
+  condensation = if is_very_cold { 0.0 } else { part(rate.condensation, liquid_excess) }
+  nucleation = if is_very_cold { part(rate.ice_nucleation, liquid_excess) } else { 0.0 }
+  onto_ice = part(rate.ice_deposition * grams(ice), ice_excess)
+  onto_snow = part(rate.snow_deposition * grams(snow), ice_excess)
+
+  // A form that has nothing left to evaporate mustn't crowd out one that has.
+  from_droplets = min(part(rate.droplet_evaporation, liquid_deficit), droplets)
+  from_rain = min(part(rate.rain_evaporation * grams(rain), liquid_deficit), rain)
+  from_ice = min(part(rate.ice_sublimation * grams(ice), ice_deficit), ice)
+  from_snow = min(part(rate.snow_sublimation * grams(snow), ice_deficit), snow)
+
+  // Ice and snow share the distance to saturation over ice, and then everything shares the longer
+  // of the two distances. They either both grow or both shrink, so one scale serves for each case.
+  frozen = scale_to_fit(onto_ice + onto_snow + from_ice + from_snow, ice_spare.abs())
+  settling = scale_to_fit(
+    condensation + nucleation + (onto_ice + onto_snow) * frozen,
+    max(liquid_excess, ice_excess),
+  )
+  evaporating = scale_to_fit(
+    from_droplets + from_rain + (from_ice + from_snow) * frozen,
+    max(liquid_deficit, ice_deficit),
+  )
+
+  // Rain forms from crowded droplets, and by sweeping up others as it falls.
+  collectable = max(droplets - settings.rain_threshold, 0.0) + collection * grams(rain) * droplets
+
+  ByProcess {
+    condensation: condensation * settling,
+    ice_nucleation: nucleation * settling,
+    ice_deposition: onto_ice * frozen * settling,
+    snow_deposition: onto_snow * frozen * settling,
+    droplet_evaporation: from_droplets * evaporating,
+    droplet_freezing: part(rate.droplet_freezing * freezing, droplets),
+    riming: if is_cold { part(rate.riming * grams(snow), droplets) } else { 0.0 },
+    rain_formation: min(rate.rain_formation * collectable, droplets),
+    ice_sublimation: from_ice * frozen * evaporating,
+    ice_melting: if is_cold { 0.0 } else { part(rate.ice_melting * warmth, ice) },
+    snow_formation: part(rate.snow_formation, max(ice - settings.snow_threshold, 0.0)),
+    rain_evaporation: from_rain * evaporating,
+    rain_freezing: part(rate.rain_freezing * freezing, rain),
+    snow_sublimation: from_snow * frozen * evaporating,
+    snow_melting: if is_cold { 0.0 } else { part(rate.snow_melting * warmth, snow) },
+  }
+}
+
+// Scales back freezing that would warm the cell past the freezing point, and melting that would
+// cool it past that. The heat of the vapor that settles or evaporates is counted first.
+inline fn limit_by_heat(cell: Cell, wanted: ByProcess<F32>) -> ByProcess<F32> {
+  claim if melts_nothing(wanted) { melts_nothing(result) }
+
+  deposited = wanted.ice_nucleation + wanted.ice_deposition + wanted.snow_deposition
+  evaporated = wanted.droplet_evaporation + wanted.rain_evaporation
+  sublimated = wanted.ice_sublimation + wanted.snow_sublimation
+  room = if cell.temperature <= freezing_point {
+    freezing_point
+      - cell.temperature
+      - wanted.condensation * over_liquid.heat
+      - deposited * over_ice.heat
+  } else {
+    cell.temperature - freezing_point - evaporated * over_liquid.heat - sublimated * over_ice.heat
+  }
+
+  // A cell never both freezes and melts, so one scale serves for each case.
+  frozen = wanted.droplet_freezing + wanted.riming + wanted.rain_freezing
+  melted = wanted.ice_melting + wanted.snow_melting
+  scale = scale_to_fit((frozen + melted) * freezing_heat, max(room - freezing_margin, 0.0))
+  ByProcess {
+    ..wanted,
+    droplet_freezing: wanted.droplet_freezing * scale,
+    riming: wanted.riming * scale,
+    rain_freezing: wanted.rain_freezing * scale,
+    ice_melting: wanted.ice_melting * scale,
+    snow_melting: wanted.snow_melting * scale,
+  }
+}
+
+// The heat comes from the whole units that really moved, and not from what was wanted.
+inline fn warming(before: Water, after: Water) -> F32 {
+  require before.total() <= max_water, after.total() <= max_water
+
+  condensed = i32(before.vapor) - i32(after.vapor)
+  frozen = i32(after.ice + after.snow) - i32(before.ice + before.snow)
+  F32(condensed) * condensation_heat + F32(frozen) * freezing_heat
+}
+
+// However fast a process is, it takes no more than the whole.
+inline fn part(fraction: F32, whole: F32) -> F32 { min(fraction, 1.0) * whole }
+
+inline fn grams(units: F32) -> F32 { units * (1.0 / F32(gram_per_kg)) }

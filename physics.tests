@@ -1,0 +1,80 @@
+import ./settings { Rates, Settings }
+import ./water { Process }
+
+fn air(celsius: F32, water: Water) -> Cell {
+  Cell { temperature: freezing_point + celsius, pressure: 85_000.0, water }
+}
+
+fn minute(cell: Cell, settings: Settings = Settings {}) -> (Cell, Account) {
+  step_cell(cell, settings.for_step(60s))
+}
+
+fn only(process: Process, rate: F64) -> Settings {
+  Settings { rates: Rates.by(p => if p == process { rate } else { 0.0 }) }
+}
+
+test "clear, dry air is left exactly as it was" {
+  cell = air(each(-30.0, 0.0, 20.0), Water { vapor: 100_000 })
+  expect minute(cell) == (cell, Account.by(_ => 0))
+}
+
+test "a gram of condensation warms a kilogram of air by 2.5 K" {
+  cell = air(10.0, Water { vapor: 12_000_000 })
+  (after, account) = minute(cell)
+  expect 900_000 < account.condensation < 1_100_000
+  expect (after.temperature - cell.temperature).is_near(
+    grams(F32(account.condensation)) * 2.489,
+    0.001,
+  )
+}
+
+test "new cloud is liquid above -40 °C, and ice from there down" {
+  (mild, _) = minute(Cell { ..air(0.0, Water { vapor: 300_000 }), temperature: 233.16 })
+  expect mild.water.droplets > 0 and mild.water.ice == 0
+  (bitter, _) = minute(Cell { ..air(0.0, Water { vapor: 300_000 }), temperature: 233.15 })
+  expect bitter.water.droplets == 0 and bitter.water.ice > 0
+}
+
+test "droplets stay liquid at -10 °C, and freeze at -40 °C" {
+  settings = only(:droplet_freezing, 4e-13)
+  cloud = Water { droplets: 200_000 }
+  expect minute(air(-10.0, cloud), settings).0.water == cloud
+  expect minute(air(-40.0, cloud), settings).0.water == Water { ice: 200_000 }
+}
+
+test "ice grows at the expense of droplets in a mixed cloud" {
+  var cell = air(-15.0, Water { vapor: 1_405_000, droplets: 200_000, ice: 10_000 })
+  for _ in 0..120 { cell = minute(cell).0 }
+  expect cell.water.droplets == 0 and cell.water.ice + cell.water.snow > 250_000
+}
+
+test "nothing melts at or below freezing, however fast melting is" {
+  cell = air(each(0.0, -0.0001, -20.0), Water { ice: 1_000_000, snow: 1_000_000 })
+  expect minute(cell, only(each(Process.ice_melting, :snow_melting), 1e300)).0 == cell
+}
+
+test "melting stops when it has cooled the air to freezing" {
+  (after, account) = minute(air(0.1, Water { snow: 2_000_000 }), only(:snow_melting, 100.0))
+  expect freezing_point <= after.temperature < freezing_point + 0.002
+  expect 295_000 < account.snow_melting < 302_000
+}
+
+test "freezing stops when it has warmed the air to freezing" {
+  (after, _) = minute(air(-0.1, Water { rain: 2_000_000 }), only(:rain_freezing, 100.0))
+  expect freezing_point - 0.002 < after.temperature <= freezing_point
+}
+
+test "snow outlasts a degree of warmth in dry air, which it cools by sublimating" {
+  (after, account) = minute(air(1.0, Water { vapor: 1_000_000, snow: 2_000_000 }))
+  expect account.snow_melting == 0 and after.temperature < freezing_point
+}
+
+test "rain forms only from droplets beyond the threshold, or where it's already raining" {
+  settings = only(:rain_formation, 0.001)
+  formed = [
+    Water { droplets: 500_000 },
+    Water { droplets: 600_000 },
+    Water { droplets: 100_000, rain: 1_000_000 },
+  ].map(water => minute(air(5.0, water), settings).1.rain_formation)
+  expect formed == [0, 6000, 30_000]
+}
