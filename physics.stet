@@ -90,7 +90,8 @@ inline fn wishes(cell: Cell, settings: StepSettings) -> ByProcess<F32> {
   )
 
   // Rain forms from crowded droplets, and by sweeping up others as it falls.
-  collectable = max(droplets - settings.rain_threshold, 0.0) + collection * grams(rain) * droplets
+  crowded = beyond(cell.water.droplets, settings.rain_threshold)
+  collectable = crowded + collection * grams(rain) * droplets
 
   ByProcess {
     condensation: condensation * settling,
@@ -103,7 +104,7 @@ inline fn wishes(cell: Cell, settings: StepSettings) -> ByProcess<F32> {
     rain_formation: min(rate.rain_formation * collectable, droplets),
     ice_sublimation: from_ice * frozen * evaporating,
     ice_melting: if is_cold { 0.0 } else { part(rate.ice_melting * warmth, ice) },
-    snow_formation: part(rate.snow_formation, max(ice - settings.snow_threshold, 0.0)),
+    snow_formation: part(rate.snow_formation, beyond(cell.water.ice, settings.snow_threshold)),
     rain_evaporation: from_rain * evaporating,
     rain_freezing: part(rate.rain_freezing * freezing, rain),
     snow_sublimation: from_snow * frozen * evaporating,
@@ -153,5 +154,8 @@ inline fn warming(before: Water, after: Water) -> F32 {
 
 // However fast a process is, it takes no more than the whole.
 inline fn part(fraction: F32, whole: F32) -> F32 { min(fraction, 1.0) * whole }
+
+// This subtracts whole units, since a float can't tell two large amounts apart.
+inline fn beyond(amount: u32, threshold: u32) -> F32 { F32(amount.saturating_sub(threshold)) }
 
 inline fn grams(units: F32) -> F32 { units * (1.0 / F32(gram_per_kg)) }

@@ -1,3 +1,6 @@
+import random
+import ./plain
+import ./samples { any_cell, any_settings, any_time }
 import ./settings { Rates, Settings }
 import ./water { Process }
 
@@ -77,4 +80,56 @@ test "rain forms only from droplets beyond the threshold, or where it's already 
     Water { droplets: 100_000, rain: 1_000_000 },
   ].map(water => minute(air(5.0, water), settings).1.rain_formation)
   expect formed == [0, 6000, 30_000]
+}
+
+fn expect_plain(cell: Cell, time: Duration, settings: Settings) {
+  (after, account) = step_cell(cell, settings.for_step(time))
+  answer = plain.step(cell, time, settings)
+  expect F64(after.temperature).is_near(answer.temperature, plain.tolerance)
+
+  // Most of the error is in the saturation point, so it grows with the water that the cell holds.
+  slack = 3.0 + 1e-5 * F64(cell.water.total())
+  for process in Process.all {
+    expect F64(account.get(process)).is_near(answer.moved[Int(process)], slack)
+  }
+}
+
+test "temperatures and accounts agree with the plain version" (seed: u64) {
+  var rng = random.new(seed)
+  for _ in 0..20 {
+    expect_plain(any_cell(edit rng), any_time(edit rng), any_settings(edit rng))
+  }
+}
+
+test "one unit over a threshold counts, even where 32-bit floats are 32 units apart" {
+  settings = Settings { rates: Rates.by(_ => 1e9), rain_threshold: 400_000_000 }
+  expect_plain(air(20.0, Water { droplets: 400_000_001 }), 60s, settings)
+}
+
+test "a cell in which anything melts is above freezing, and stays so" (seed: u64) {
+  var rng = random.new(seed)
+  for _ in 0..50 {
+    cell = any_cell(edit rng)
+    (after, account) = minute(cell, any_settings(edit rng))
+    if account.ice_melting > 0 or account.snow_melting > 0 {
+      expect cell.temperature > 273.15 and after.temperature >= 273.15
+    }
+  }
+}
+
+test "with no time or no rates, nothing changes" (seed: u64) {
+  var rng = random.new(seed)
+  cell = any_cell(edit rng)
+  unchanged = (cell, Account.by(_ => 0))
+  expect step_cell(cell, any_settings(edit rng).for_step(0s)) == unchanged
+  expect minute(cell, Settings { rates: Rates.by(_ => 0.0) }) == unchanged
+}
+
+test "however fast droplets form or evaporate, the air isn't carried past saturation" (seed: u64) {
+  var rng = random.new(seed)
+  cell = Cell { ..any_cell(edit rng), pressure: 85_000.0 }
+  after = minute(cell, only(each(Process.condensation, :droplet_evaporation), 1e9)).0
+  slack = 1.0 + 1e-5 * F32(cell.water.total())
+  if after.water.vapor < cell.water.vapor { expect spare_vapor(after, over_liquid) > -slack }
+  if after.water.vapor > cell.water.vapor { expect spare_vapor(after, over_liquid) < slack }
 }

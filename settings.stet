@@ -43,7 +43,7 @@ SettingError is Shown {
 }
 
 // Settings that have been checked, with each rate multiplied by the length of the step.
-pub data StepSettings { per_step: ByProcess<F32>, rain_threshold: F32, snow_threshold: F32 }
+pub data StepSettings { per_step: ByProcess<F32>, rain_threshold: u32, snow_threshold: u32 }
 
 // At this rate the least amount or warmth that a cell can hold already converts all that it can. So
 // capping a rate here changes no result, and keeps every product finite.
@@ -59,7 +59,7 @@ pub fn Settings.for_step(self, time: Duration) -> StepSettings fails SettingErro
   seconds = time.float_seconds()
   StepSettings {
     per_step: ByProcess<F32>.by(process => F32(min(@rates.get(process) * seconds, instant))),
-    rain_threshold: F32(@rain_threshold),
-    snow_threshold: F32(@snow_threshold),
+    rain_threshold: @rain_threshold,
+    snow_threshold: @snow_threshold,
   }
 }

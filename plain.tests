@@ -1,0 +1,122 @@
+// The plain version: one cell's step in 64-bit floats, written from the formulas in README.md. It
+// uses the package's types, and none of its arithmetic.
+
+import ./cell { Cell }
+import ./settings { Settings }
+import ./water { Form, Process }
+
+// How far the package's temperatures may be from these, in kelvins.
+pub const tolerance = 0.001
+
+// The temperature, and the units that each process moved, which aren't rounded.
+pub data Answer { temperature: F64, moved: List<F64> }
+
+// A model's 0 °C and -40 °C are the nearest 32-bit floats, since that's how it holds temperatures.
+const zero_celsius = F64(F32(273.15))
+const minus_forty = F64(F32(233.15))
+
+pub fn step(cell: Cell, time: Duration, settings: Settings) -> Answer {
+  t = F64(cell.temperature) - zero_celsius
+  (liquid, ice) = (over_liquid(cell), over_ice(cell))
+  var moved = Process.all.map(process => {
+    k = min(settings.rates.get(process) * time.float_seconds(), 1e100)
+    wish = wanted(process, k, cell, settings)
+    if process.source == :vapor { wish } else { min(wish, held(cell, process.source)) }
+  })
+
+  share(edit moved, [:ice_deposition, :snow_deposition], max(ice, 0.0))
+  share(edit moved, [:ice_sublimation, :snow_sublimation], max(-ice, 0.0))
+
+  settling = Process.all.filter(p => p.source == :vapor)
+  evaporating = Process.all.filter(p => p.target == :vapor)
+  share(edit moved, settling, max(max(liquid, ice), 0.0))
+  share(edit moved, evaporating, max(max(-liquid, -ice), 0.0))
+
+  if t <= 0.0 {
+    room = max(-t - warming(moved, settling) - 0.001, 0.0)
+    share(edit moved, [:droplet_freezing, :rain_freezing, :riming], room / heat(:riming))
+  } else {
+    room = max(t + warming(moved, evaporating) - 0.001, 0.0)
+    share(edit moved, [:ice_melting, :snow_melting], room / -heat(:ice_melting))
+  }
+
+  for form in Form.all {
+    share(edit moved, Process.all.filter(p => p.source == form), held(cell, form))
+  }
+
+  Answer { temperature: F64(cell.temperature) + warming(moved, Process.all), moved }
+}
+
+fn wanted(process: Process, k: F64, cell: Cell, settings: Settings) -> F64 {
+  temperature = F64(cell.temperature)
+  t = temperature - zero_celsius
+  (droplets, ice) = (held(cell, :droplets), held(cell, :ice))
+  (rain, snow) = (held(cell, :rain), held(cell, :snow))
+  (factor, whole) = match process {
+    :condensation => (if temperature > minus_forty { k } else { 0.0 }, over_liquid(cell))
+    :ice_nucleation => (if temperature <= minus_forty { k } else { 0.0 }, over_liquid(cell))
+    :ice_deposition => (k * ice / 1e6, over_ice(cell))
+    :snow_deposition => (k * snow / 1e6, over_ice(cell))
+    :droplet_evaporation => (k, -over_liquid(cell))
+    :rain_evaporation => (k * rain / 1e6, -over_liquid(cell))
+    :ice_sublimation => (k * ice / 1e6, -over_ice(cell))
+    :snow_sublimation => (k * snow / 1e6, -over_ice(cell))
+    :droplet_freezing if t <= 0.0 => (k * (0.66 * min(-t, 50.0)).exp(), droplets)
+    :rain_freezing if t <= 0.0 => (k * (0.66 * min(-t, 50.0)).exp(), rain)
+    :riming if t <= 0.0 => (k * snow / 1e6, droplets)
+    :ice_melting if t > 0.0 => (k * t, ice)
+    :snow_melting if t > 0.0 => (k * t, snow)
+    :rain_formation => {
+      crowded = max(droplets - F64(settings.rain_threshold), 0.0)
+      (1.0, k * (crowded + 5.0 * rain / 1e6 * droplets))
+    }
+    :snow_formation => (k, ice - F64(settings.snow_threshold))
+    else => (0.0, 0.0)
+  }
+
+  min(factor, 1.0) * max(whole, 0.0)
+}
+
+// Each of these returns the excess of vapor, or the deficit as a negative number.
+fn over_liquid(cell: Cell) -> F64 { excess(cell, 17.62, 243.12, heat(:condensation)) }
+
+fn over_ice(cell: Cell) -> F64 {
+  if F64(cell.temperature) > zero_celsius { return min(over_liquid(cell), 0.0) }
+  excess(cell, 22.46, 272.62, heat(:ice_deposition))
+}
+
+fn excess(cell: Cell, a: F64, b: F64, kelvins_per_unit: F64) -> F64 {
+  t = F64(cell.temperature) - zero_celsius
+  p = F64(cell.pressure)
+  e = min(611.2 * (a * t / (b + t)).exp(), p)
+  qs = 1e9 * 0.622 * e / (p - 0.378 * e)
+  slope = a * b / (b + t).powi(2) * p / (p - 0.378 * e)
+  q = held(cell, :vapor)
+  (q - qs) / (1.0 + kelvins_per_unit * max(q, qs) * slope)
+}
+
+fn share(edit moved: [F64], rivals: [Process], available: F64) {
+  demand = rivals.sum(p => moved[Int(p)])
+  if demand > available {
+    for p in rivals { moved[Int(p)] *= available / demand }
+  }
+}
+
+fn held(cell: Cell, form: Form) -> F64 { F64(cell.water.amount(form)) }
+
+fn warming(moved: [F64], processes: [Process]) -> F64 {
+  processes.sum(p => moved[Int(p)] * heat(p))
+}
+
+// Returns the kelvins by which moving one unit warms the air.
+fn heat(process: Process) -> F64 {
+  (joules_per_kg(process.source) - joules_per_kg(process.target)) * 1e-9 / 1005.0
+}
+
+fn joules_per_kg(form: Form) -> F64 {
+  match form {
+    :vapor => 2.501e6
+    :droplets | :rain => 0.0
+    :ice | :snow => -0.3337e6
+  }
+}
