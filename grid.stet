@@ -1,0 +1,92 @@
+// The model's cells, and the check that they pass before a step.
+
+import ./cell { Cell, Fault }
+import ./water { Water }
+
+// A list for each quantity, with an item for each cell. Cells don't affect each other, so they may
+// be in any order.
+pub data Grid {
+  temperature: List<F32>,
+  pressure: List<F32>,
+  vapor: List<u32>,
+  droplets: List<u32>,
+  ice: List<u32>,
+  rain: List<u32>,
+  snow: List<u32>,
+}
+
+pub type GridError = uneven_lists | bad_cell(Int, Fault)
+
+GridError is Shown {
+  fn text(self) -> Text {
+    match self {
+      :uneven_lists => "the grid's lists aren't all the same size"
+      :bad_cell(i, :temperature) => "cell {i}'s temperature isn't from 140 to 350 K"
+      :bad_cell(i, :pressure) => "cell {i}'s pressure isn't from 1 to 120,000 Pa"
+      :bad_cell(i, :too_much_water) => "cell {i} has more than a kilogram of water in a kilogram"
+    }
+  }
+}
+
+pub fn Grid.of(cells: [Cell]) -> Grid {
+  Grid {
+    temperature: cells.map(cell => cell.temperature),
+    pressure: cells.map(cell => cell.pressure),
+    vapor: cells.map(cell => cell.water.vapor),
+    droplets: cells.map(cell => cell.water.droplets),
+    ice: cells.map(cell => cell.water.ice),
+    rain: cells.map(cell => cell.water.rain),
+    snow: cells.map(cell => cell.water.snow),
+  }
+}
+
+pub fn Grid.size(self) -> Size { @temperature.size }
+
+pub fn Grid.is_even(self) -> Bool {
+  size = @size()
+  @pressure.size == size
+    and @vapor.size == size
+    and @droplets.size == size
+    and @ice.size == size
+    and @rain.size == size
+    and @snow.size == size
+}
+
+pub inline fn Grid.cell(self, i: Int) -> Cell {
+  require @is_even(), 0 <= i < @size()
+
+  water = Water {
+    vapor: @vapor[i],
+    droplets: @droplets[i],
+    ice: @ice[i],
+    rain: @rain[i],
+    snow: @snow[i],
+  }
+
+  Cell { temperature: @temperature[i], pressure: @pressure[i], water }
+}
+
+pub spec fn Grid.is_valid(self) -> Bool {
+  @is_even() and every i in 0..@size() { @cell(i).fault() is none }
+}
+
+// Fails if the grid can't be stepped, naming the first cell that's out of range.
+pub fn Grid.check(self) fails GridError {
+  claim succeeds == @is_valid()
+
+  if not @is_even() { fail :uneven_lists }
+  if not has_fault(self, 0, @size()) { return }
+  for i in 0..@size() {
+    if @cell(i).fault() is some(fault) { fail :bad_cell(i, fault) }
+  }
+}
+
+// This doesn't stop at a fault, so that it can test a vector of cells at once.
+simd fn has_fault(grid: Grid, start: Size, end: Size) -> Bool {
+  require grid.is_even(), end <= grid.size()
+  claim result == any i in start..end { grid.cell(i).fault() is not none }
+
+  var found = false
+  for i in start..end { found |= grid.cell(i).fault() is not none }
+  found
+}
