@@ -22,8 +22,17 @@ pub type Fault = temperature | pressure | too_much_water
 
 // Says what's out of range, if anything is. A NaN is out of every range.
 pub fn Cell.fault(self) -> Fault? {
+  if @is_in_range() { return none }
   if not (min_temperature <= @temperature <= max_temperature) { return :temperature }
   if not (min_pressure <= @pressure <= max_pressure) { return :pressure }
-  if @water.total() > max_water { return :too_much_water }
-  none
+  :too_much_water
+}
+
+// Says whether the cell can be stepped. It has no branches, so that it can be vectorized.
+pub inline fn Cell.is_in_range(self) -> Bool {
+  (min_temperature <= @temperature)
+    & (@temperature <= max_temperature)
+    & (min_pressure <= @pressure)
+    & (@pressure <= max_pressure)
+    & (@water.total() <= max_water)
 }

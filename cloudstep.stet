@@ -3,12 +3,62 @@
 
 pub module
 
+import ./cell
+import ./grid as grids
+import ./kernel
+import ./physics { is_sound }
+import ./settings as adjustable
 import ./water
 
 pub type Form = water.Form
 pub type Water = water.Water
 pub type Process = water.Process
 pub type Account = water.Account
+pub type Cell = cell.Cell
+pub type Fault = cell.Fault
+pub type Grid = grids.Grid
+pub type GridError = grids.GridError
+pub type Rates = adjustable.Rates
+pub type Settings = adjustable.Settings
+pub type SettingError = adjustable.SettingError
+pub type Report = kernel.Report
 
 // A unit of water is a microgram in a kilogram of moist air, so this many make 1 g/kg.
 pub const gram_per_kg = water.gram_per_kg
+
+pub const freezing_point: F32 = cell.freezing_point
+pub const default_rates: Rates = adjustable.default_rates
+
+pub data Outcome { grid: Grid, report: Report }
+
+// Returns the grid's state after `time`, and a report of what happened.
+pub fn step(take grid: Grid, time: Duration, settings: Settings = Settings {}) -> Outcome
+    fails SettingError | GridError {
+  var outcome = Outcome { grid, report: Report() }
+  step_in_place(edit outcome.grid, edit outcome.report, time, settings)
+  outcome
+}
+
+// Like `step`, but writes over the grid and the last step's report, whose memory it uses again. If
+// it fails, it has changed neither.
+pub fn step_in_place(
+  edit grid: Grid,
+  edit report: Report,
+  time: Duration,
+  settings: Settings = Settings {},
+) fails SettingError | GridError {
+  tested claim if succeeds { is_sound_step(old grid, report, grid) }
+  tested claim if fails { identical(grid, old grid) and identical(report, old report) }
+
+  checked = settings.for_step(time)
+  grid.check()
+  kernel.step_grid(edit grid, edit report, checked)
+}
+
+spec fn is_sound_step(before: Grid, report: Report, after: Grid) -> Bool {
+  before.is_even()
+    and after.is_even()
+    and after.size() == before.size()
+    and report.size() == before.size()
+    and every i in 0..before.size() { is_sound(before.cell(i), report.account(i), after.cell(i)) }
+}

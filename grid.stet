@@ -42,6 +42,7 @@ pub fn Grid.of(cells: [Cell]) -> Grid {
 
 pub fn Grid.size(self) -> Size { @temperature.size }
 
+// Says whether all the lists are the same size.
 pub fn Grid.is_even(self) -> Bool {
   size = @size()
   @pressure.size == size
@@ -67,7 +68,7 @@ pub inline fn Grid.cell(self, i: Int) -> Cell {
 }
 
 pub spec fn Grid.is_valid(self) -> Bool {
-  @is_even() and every i in 0..@size() { @cell(i).fault() is none }
+  @is_even() and every i in 0..@size() { @cell(i).is_in_range() }
 }
 
 // Fails if the grid can't be stepped, naming the first cell that's out of range.
@@ -84,9 +85,9 @@ pub fn Grid.check(self) fails GridError {
 // This doesn't stop at a fault, so that it can test a vector of cells at once.
 simd fn has_fault(grid: Grid, start: Size, end: Size) -> Bool {
   require grid.is_even(), end <= grid.size()
-  claim result == any i in start..end { grid.cell(i).fault() is not none }
+  claim result == any i in start..end { not grid.cell(i).is_in_range() }
 
   var found = false
-  for i in start..end { found |= grid.cell(i).fault() is not none }
+  for i in start..end { found |= not grid.cell(i).is_in_range() }
   found
 }

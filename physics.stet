@@ -35,7 +35,7 @@ spec fn melts_nothing(wanted: ByProcess<F32>) -> Bool {
 }
 
 pub inline fn step_cell(cell: Cell, settings: StepSettings) -> (Cell, Account) {
-  require cell.fault() is none
+  require cell.is_in_range()
   claim never panics
   claim is_sound(cell, result.1, result.0)
 

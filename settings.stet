@@ -49,7 +49,7 @@ pub data StepSettings { per_step: ByProcess<F32>, rain_threshold: u32, snow_thre
 // capping a rate here changes no result, and keeps every product finite.
 const instant = 1e9
 
-pub fn Settings.for_step(self, time: Duration) -> StepSettings fails SettingError {
+internal fn Settings.for_step(self, time: Duration) -> StepSettings fails SettingError {
   if time < 0s { fail :negative_time }
   for process in Process.all {
     rate = @rates.get(process)

@@ -1,0 +1,54 @@
+import random
+import ./physics { step_cell }
+import ./plain
+import ./samples { any_cell, any_settings, any_time }
+
+fn any_grid(size: Size, seed: u64) -> Grid {
+  var rng = random.new(seed)
+  Grid.of(List.filled_by(size, _ => any_cell(edit rng)))
+}
+
+test "each cell is stepped as if it were alone, in a full block or a part of one" {
+  before = any_grid(each(0, 1, 15, 16, 17, 32, 47), 1)
+  Outcome { grid, report } = step(before, 60s)
+  expect grid.size() == before.size() and report.size() == before.size()
+  for i in 0..before.size() {
+    expect (grid.cell(i), report.account(i)) == step_cell(before.cell(i), Settings {}.for_step(60s))
+  }
+}
+
+test "a grid's temperatures agree with the plain version's" (size: u8, seed: u64) {
+  var rng = random.new(~seed)
+  (before, time, settings) = (any_grid(size, seed), any_time(edit rng), any_settings(edit rng))
+  after = step(before, time, settings).grid
+  for i in 0..before.size() {
+    expected = plain.step(before.cell(i), time, settings).temperature
+    expect F64(after.temperature[i]).is_near(expected, plain.tolerance)
+  }
+}
+
+test "a process's total is the sum of the cells' accounts" {
+  report = step(any_grid(100, 2), 60s).report
+  for process in Process.all {
+    units = List.filled_by(100, i => Int(report.account(i).get(process)))
+    expect report.total(process) == units.sum() > 0
+  }
+}
+
+test "a report that's used again keeps nothing of the last step" {
+  var report = step(any_grid(40, 3), 60s).report
+  var grid = any_grid(each(0, 3, 33, 40, 70), 4)
+  fresh = step(grid, 60s)
+  step_in_place(edit grid, edit report, 60s)
+  expect grid == fresh.grid and report == fresh.report
+}
+
+test "a step that's refused changes nothing, even if only the last cell is bad" {
+  var report = step(any_grid(5, 5), 60s).report
+  var grid = any_grid(40, 6)
+  grid.temperature[39] = -5.0
+  before = Outcome { grid, report }
+  expect step_in_place(edit grid, edit report, 60s) fails :bad_cell(39, :temperature)
+  expect step_in_place(edit grid, edit report, 0s - 60s) fails :negative_time
+  expect Outcome { grid, report } == before
+}

@@ -1,0 +1,151 @@
+// Steps every cell of a grid, a block of cells at a time, with a cell in each lane of a vector.
+
+import ./cell { Cell, min_pressure, min_temperature }
+import ./grid { Grid }
+import ./physics { step_cell }
+import ./settings { StepSettings }
+import ./water { Account, Process, Water }
+
+const lanes = 16
+
+// The accounts of a block of cells, with a row for each process, so that a row is stored at once.
+type Block = [[u32; lanes]; 15]
+
+// What happened in a step. `Report()` makes an empty one.
+pub type Report { cells: Size, blocks: List<Block> } where blocks.size == cells.ceil_div(lanes)
+
+pub fn Report.new() -> Report { Report { cells: 0, blocks: [] } }
+
+// Returns the number of cells that were stepped.
+pub fn Report.size(self) -> Size { @cells }
+
+// Returns the units that each process moved in one cell.
+pub fn Report.account(self, cell: Int) -> Account {
+  require 0 <= cell < @size()
+
+  Account.by(process => @blocks[cell / lanes][Int(process)][cell % lanes])
+}
+
+// Returns the units that a process moved, added up over the cells. That isn't a mass, unless each
+// cell holds the same mass of air.
+pub fn Report.total(self, process: Process) -> Int {
+  @blocks.sum(block => block[Int(process)].sum(units => Int(units)))
+}
+
+pub fn step_grid(edit grid: Grid, edit report: Report, settings: StepSettings) {
+  require grid.is_even()
+
+  count = grid.size().ceil_div(lanes)
+  var blocks = replace(edit report, Report()).blocks
+  blocks.truncate(count)
+  blocks.grow_to(count, [[0; lanes]; 15])
+  step_blocks(
+    edit grid.temperature,
+    grid.pressure,
+    edit grid.vapor,
+    edit grid.droplets,
+    edit grid.ice,
+    edit grid.rain,
+    edit grid.snow,
+    edit blocks,
+    settings,
+  )
+  report = Report { cells: grid.size(), blocks }
+}
+
+simd fn step_blocks(
+  edit temperature: [F32],
+  pressure: [F32],
+  edit vapor: [u32],
+  edit droplets: [u32],
+  edit ice: [u32],
+  edit rain: [u32],
+  edit snow: [u32],
+  edit blocks: [Block],
+  settings: StepSettings,
+) {
+  require pressure.size == temperature.size, vapor.size == temperature.size
+  require droplets.size == temperature.size, ice.size == temperature.size
+  require rain.size == temperature.size, snow.size == temperature.size
+  require blocks.size == temperature.size.ceil_div(lanes)
+
+  for n, edit block in blocks {
+    at = n * lanes
+
+    // The last block is padded with cells that hold no water, in which nothing happens.
+    var cells = Cells {
+      temperature: load(temperature, at, min_temperature),
+      pressure: load(pressure, at, min_pressure),
+      vapor: load(vapor, at, 0),
+      droplets: load(droplets, at, 0),
+      ice: load(ice, at, 0),
+      rain: load(rain, at, 0),
+      snow: load(snow, at, 0),
+    }
+
+    step_block(edit cells, edit block, settings)
+    store(edit temperature, at, cells.temperature)
+    store(edit vapor, at, cells.vapor)
+    store(edit droplets, at, cells.droplets)
+    store(edit ice, at, cells.ice)
+    store(edit rain, at, cells.rain)
+    store(edit snow, at, cells.snow)
+  }
+}
+
+// The cells of one block, in vector registers.
+data Cells {
+  temperature: [F32; lanes],
+  pressure: [F32; lanes],
+  vapor: [u32; lanes],
+  droplets: [u32; lanes],
+  ice: [u32; lanes],
+  rain: [u32; lanes],
+  snow: [u32; lanes],
+}
+
+inline fn Cells.get(self, k: Int) -> Cell {
+  require 0 <= k < lanes
+
+  water = Water {
+    vapor: @vapor[k],
+    droplets: @droplets[k],
+    ice: @ice[k],
+    rain: @rain[k],
+    snow: @snow[k],
+  }
+
+  Cell { temperature: @temperature[k], pressure: @pressure[k], water }
+}
+
+inline fn step_block(edit cells: Cells, edit block: Block, settings: StepSettings) {
+  for k in 0..lanes {
+    (cell, account) = step_cell(cells.get(k), settings)
+    cells.temperature[k] = cell.temperature
+    cells.vapor[k] = cell.water.vapor
+    cells.droplets[k] = cell.water.droplets
+    cells.ice[k] = cell.water.ice
+    cells.rain[k] = cell.water.rain
+    cells.snow[k] = cell.water.snow
+    for process in Process.all { block[Int(process)][k] = account.get(process) }
+  }
+}
+
+inline fn load<T: Plain>(items: [T], at: Size, padding: T) -> [T; lanes] {
+  var row = [padding; lanes]
+  if at + lanes <= items.size {
+    for k in 0..lanes { row[k] = items[at + k] }
+  } else {
+    for k in 0..items.size - at { row[k] = items[at + k] }
+  }
+
+  row
+}
+
+inline fn store<T: Plain>(edit items: [T], at: Size, row: [T; lanes]) {
+  if at + lanes <= items.size {
+    for k in 0..lanes { items[at + k] = row[k] }
+  } else {
+    for k in 0..items.size - at { items[at + k] = row[k] }
+  }
+}
