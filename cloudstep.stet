@@ -48,6 +48,12 @@ pub fn step_in_place(
   settings: Settings = Settings {},
 ) fails SettingError | GridError {
   tested claim if succeeds { is_sound_step(old grid, report, grid) }
+  tested claim if succeeds {
+    every i in 0..grid.size() {
+      report.is_icing(i) == is_supercooled(grid.cell(i), settings.icing_threshold)
+    }
+  }
+
   tested claim if fails { identical(grid, old grid) and identical(report, old report) }
 
   checked = settings.for_step(time)
@@ -61,4 +67,8 @@ spec fn is_sound_step(before: Grid, report: Report, after: Grid) -> Bool {
     and after.size() == before.size()
     and report.size() == before.size()
     and every i in 0..before.size() { is_sound(before.cell(i), report.account(i), after.cell(i)) }
+}
+
+spec fn is_supercooled(air: Cell, threshold: Int) -> Bool {
+  air.temperature <= 273.15 and Int(air.water.droplets) + air.water.rain > threshold
 }

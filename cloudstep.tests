@@ -52,3 +52,32 @@ test "a step that's refused changes nothing, even if only the last cell is bad" 
   expect step_in_place(edit grid, edit report, 0s - 60s) fails :negative_time
   expect Outcome { grid, report } == before
 }
+
+fn air(celsius: F32, amounts: Water) -> Cell {
+  Cell { temperature: freezing_point + celsius, pressure: 85_000.0, water: amounts }
+}
+
+test "icing needs cold air, and more droplets and rain than the threshold" {
+  grid = Grid.of([
+    air(-5.0, Water { droplets: 50_001 }),
+    air(-5.0, Water { droplets: 50_000 }),
+    air(-5.0, Water { ice: 900_000, snow: 900_000 }),
+    air(0.0, Water { droplets: 30_000, rain: 30_000 }),
+    air(0.001, Water { droplets: 900_000 }),
+  ])
+  expect step(grid, 0s).report.icing_cells() == [0, 3]
+  expect step(grid, 0s, Settings { icing_threshold: 0 }).report.icing_cells() == [0, 1, 3]
+}
+
+test "icing is judged by the state after the step" {
+  glaciating = air(-45.0, Water { vapor: 60_000, droplets: 200_000 })
+  condensing = air(-10.0, Water { vapor: 2_500_000 })
+  expect step(Grid.of([glaciating, condensing]), 60s).report.icing_cells() == [1]
+}
+
+test "the list has every cell where icing is likely, and no other" (size: u8, seed: u64) {
+  Outcome { grid, report } = step(any_grid(size, seed), 1s, Settings { icing_threshold: 0 })
+  expect report.icing_cells() == List.filled_by(size, i => i).filter(i => {
+    grid.temperature[i] <= 273.15 and (grid.droplets[i] > 0 or grid.rain[i] > 0)
+  })
+}

@@ -1,8 +1,9 @@
 // Steps every cell of a grid, a block of cells at a time, with a cell in each lane of a vector.
 
+import masks
 import ./cell { Cell, min_pressure, min_temperature }
 import ./grid { Grid }
-import ./physics { step_cell }
+import ./physics { is_icing_likely, step_cell }
 import ./settings { StepSettings }
 import ./water { Account, Process, Water }
 
@@ -12,9 +13,14 @@ const lanes = 16
 type Block = [[u32; lanes]; 15]
 
 // What happened in a step. `Report()` makes an empty one.
-pub type Report { cells: Size, blocks: List<Block> } where blocks.size == cells.ceil_div(lanes)
+pub type Report {
+  cells: Size,
+  blocks: List<Block>,
+  // A bit for each of a block's cells.
+  icing: List<u16>,
+} where blocks.size == cells.ceil_div(lanes) and icing.size == blocks.size
 
-pub fn Report.new() -> Report { Report { cells: 0, blocks: [] } }
+pub fn Report.new() -> Report { Report { cells: 0, blocks: [], icing: [] } }
 
 // Returns the number of cells that were stepped.
 pub fn Report.size(self) -> Size { @cells }
@@ -32,13 +38,34 @@ pub fn Report.total(self, process: Process) -> Int {
   @blocks.sum(block => block[Int(process)].sum(units => Int(units)))
 }
 
+// Says whether icing is likely in a cell, as it was left by the step.
+pub fn Report.is_icing(self, cell: Int) -> Bool {
+  require 0 <= cell < @size()
+
+  (@icing[cell / lanes] >> (cell % lanes)) & 1 == 1
+}
+
+// Returns the cells where icing is likely, in order.
+pub fn Report.icing_cells(self) -> List<Int> {
+  var found = List<Int>()
+  for n, mask in @icing {
+    var left = u64(mask)
+    while left != 0 {
+      found.push(n * lanes + masks.first_set_bit(left))
+      left = masks.clear_first_set_bit(left)
+    }
+  }
+
+  found
+}
+
 pub fn step_grid(edit grid: Grid, edit report: Report, settings: StepSettings) {
   require grid.is_even()
 
   count = grid.size().ceil_div(lanes)
-  var blocks = replace(edit report, Report()).blocks
-  blocks.truncate(count)
-  blocks.grow_to(count, [[0; lanes]; 15])
+  last = replace(edit report, Report())
+  var blocks = resized(take last.blocks, count, [[0; lanes]; 15])
+  var icing = resized(take last.icing, count, 0)
   step_blocks(
     edit grid.temperature,
     grid.pressure,
@@ -48,9 +75,16 @@ pub fn step_grid(edit grid: Grid, edit report: Report, settings: StepSettings) {
     edit grid.rain,
     edit grid.snow,
     edit blocks,
+    edit icing,
     settings,
   )
-  report = Report { cells: grid.size(), blocks }
+  report = Report { cells: grid.size(), blocks, icing }
+}
+
+fn resized<T: Plain>(take items: List<T>, size: Size, filler: T) -> List<T> {
+  items.truncate(size)
+  items.grow_to(size, filler)
+  items
 }
 
 simd fn step_blocks(
@@ -62,12 +96,13 @@ simd fn step_blocks(
   edit rain: [u32],
   edit snow: [u32],
   edit blocks: [Block],
+  edit icing: [u16],
   settings: StepSettings,
 ) {
   require pressure.size == temperature.size, vapor.size == temperature.size
   require droplets.size == temperature.size, ice.size == temperature.size
   require rain.size == temperature.size, snow.size == temperature.size
-  require blocks.size == temperature.size.ceil_div(lanes)
+  require blocks.size == temperature.size.ceil_div(lanes), icing.size == blocks.size
 
   for n, edit block in blocks {
     at = n * lanes
@@ -84,6 +119,7 @@ simd fn step_blocks(
     }
 
     step_block(edit cells, edit block, settings)
+    icing[n] = masks.bitmask_x16(k => is_icing_likely(cells.get(k), settings))
     store(edit temperature, at, cells.temperature)
     store(edit vapor, at, cells.vapor)
     store(edit droplets, at, cells.droplets)

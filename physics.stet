@@ -44,6 +44,12 @@ pub inline fn step_cell(cell: Cell, settings: StepSettings) -> (Cell, Account) {
   (Cell { ..cell, temperature: cell.temperature + warming(cell.water, water), water }, account)
 }
 
+// Supercooled droplets and freezing rain both turn to ice on whatever they hit.
+pub inline fn is_icing_likely(cell: Cell, settings: StepSettings) -> Bool {
+  liquid = cell.water.droplets.saturating_add(cell.water.rain)
+  (cell.temperature <= freezing_point) & (liquid > settings.icing_threshold)
+}
+
 // Returns the units that each process would move if there were water and heat enough for all.
 inline fn wishes(cell: Cell, settings: StepSettings) -> ByProcess<F32> {
   claim if cell.temperature <= freezing_point { melts_nothing(result) }

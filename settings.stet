@@ -29,6 +29,8 @@ pub data Settings {
   rain_threshold: u32 = 500_000,
   // Ice beyond this many units clumps into snow.
   snow_threshold: u32 = 50_000,
+  // Icing is likely in a cold cell that has more than this many units of droplets and rain.
+  icing_threshold: u32 = 50_000,
 }
 
 pub type SettingError = negative_time | bad_rate(Process)
@@ -43,7 +45,12 @@ SettingError is Shown {
 }
 
 // Settings that have been checked, with each rate multiplied by the length of the step.
-pub data StepSettings { per_step: ByProcess<F32>, rain_threshold: u32, snow_threshold: u32 }
+pub data StepSettings {
+  per_step: ByProcess<F32>,
+  rain_threshold: u32,
+  snow_threshold: u32,
+  icing_threshold: u32,
+}
 
 // At this rate the least amount or warmth that a cell can hold already converts all that it can. So
 // capping a rate here changes no result, and keeps every product finite.
@@ -61,5 +68,6 @@ internal fn Settings.for_step(self, time: Duration) -> StepSettings fails Settin
     per_step: ByProcess<F32>.by(process => F32(min(@rates.get(process) * seconds, instant))),
     rain_threshold: @rain_threshold,
     snow_threshold: @snow_threshold,
+    icing_threshold: @icing_threshold,
   }
 }
