@@ -8,8 +8,8 @@ fn any_grid(size: Size, seed: u64) -> Grid {
   Grid.of(List.filled_by(size, _ => any_cell(edit rng)))
 }
 
-test "each cell is stepped as if it were alone, in a full block or a part of one" {
-  before = any_grid(each(0, 1, 15, 16, 17, 32, 47), 1)
+test "each cell is stepped as if it were alone, wherever its block or batch ends" {
+  before = any_grid(each(0, 1, 15, 16, 17, 32, 47, grids.batch_size, grids.batch_size + 17), 1)
   Outcome { grid, report } = step(before, 60s)
   expect grid.size() == before.size() and report.size() == before.size()
   for i in 0..before.size() {

@@ -1,5 +1,6 @@
 // The model's cells, and the check that they pass before a step.
 
+import parallel
 import ./cell { Cell, Fault }
 import ./water { Water }
 
@@ -14,6 +15,9 @@ pub data Grid {
   rain: List<u32>,
   snow: List<u32>,
 }
+
+// A core works on this many cells in a row.
+pub const batch_size = 4096
 
 pub type GridError = uneven_lists | bad_cell(Int, Fault)
 
@@ -76,8 +80,12 @@ pub fn Grid.check(self) fails GridError {
   claim succeeds == @is_valid()
 
   if not @is_even() { fail :uneven_lists }
-  if not has_fault(self, 0, @size()) { return }
-  for i in 0..@size() {
+  is_faulty = parallel.filled_by(@size().ceil_div(batch_size), n => {
+    has_fault(self, n * batch_size, min((n + 1) * batch_size, @size()))
+  })
+
+  batch = is_faulty.find(true) else return
+  for i in batch * batch_size..@size() {
     if @cell(i).fault() is some(fault) { fail :bad_cell(i, fault) }
   }
 }

@@ -1,8 +1,10 @@
-// Steps every cell of a grid, a block of cells at a time, with a cell in each lane of a vector.
+// Steps every cell of a grid, with a batch of cells on each core and a cell in each lane of a
+// vector.
 
 import masks
+import parallel
 import ./cell { Cell, min_pressure, min_temperature }
-import ./grid { Grid }
+import ./grid { Grid, batch_size }
 import ./physics { is_icing_likely, step_cell }
 import ./settings { StepSettings }
 import ./water { Account, Process, Water }
@@ -66,25 +68,36 @@ pub fn step_grid(edit grid: Grid, edit report: Report, settings: StepSettings) {
   last = replace(edit report, Report())
   var blocks = resized(take last.blocks, count, [[0; lanes]; 15])
   var icing = resized(take last.icing, count, 0)
-  step_blocks(
-    edit grid.temperature,
-    grid.pressure,
-    edit grid.vapor,
-    edit grid.droplets,
-    edit grid.ice,
-    edit grid.rain,
-    edit grid.snow,
-    edit blocks,
-    edit icing,
-    settings,
-  )
+
+  edit temperature = grid.temperature[..]
+  edit vapor = grid.vapor[..]
+  edit droplets = grid.droplets[..]
+  edit ice = grid.ice[..]
+  edit rain = grid.rain[..]
+  edit snow = grid.snow[..]
+  pressure = grid.pressure[..]
+  size = pressure.size
+  parallel.each_index(size.ceil_div(batch_size), n => {
+    step_blocks(
+      edit temperature.chunk_up_to(n, batch_size),
+      pressure.chunk_up_to(n, batch_size),
+      edit vapor.chunk_up_to(n, batch_size),
+      edit droplets.chunk_up_to(n, batch_size),
+      edit ice.chunk_up_to(n, batch_size),
+      edit rain.chunk_up_to(n, batch_size),
+      edit snow.chunk_up_to(n, batch_size),
+      edit blocks.chunk_up_to(n, batch_size / lanes),
+      edit icing.chunk_up_to(n, batch_size / lanes),
+      settings,
+    )
+  })
+
   report = Report { cells: grid.size(), blocks, icing }
 }
 
+// Every item is about to be written over, so a list of the right size is used as it is.
 fn resized<T: Plain>(take items: List<T>, size: Size, filler: T) -> List<T> {
-  items.truncate(size)
-  items.grow_to(size, filler)
-  items
+  if items.size == size { items } else { List.filled(size, filler) }
 }
 
 simd fn step_blocks(
