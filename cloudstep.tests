@@ -1,7 +1,7 @@
 import random
 import ./physics { step_cell }
-import ./plain
-import ./samples { any_cell, any_settings, any_time }
+import ./test/plain
+import ./test/samples { any_cell, any_settings, any_time }
 
 fn any_grid(size: Size, seed: u64) -> Grid {
   var rng = random.new(seed)

@@ -1,6 +1,6 @@
 import random
-import ./plain
-import ./samples { any_cell, any_settings, any_time }
+import ./test/plain
+import ./test/samples { any_cell, any_settings, any_time }
 import ./settings { Rates, Settings }
 import ./water { Process }
 

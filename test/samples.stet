@@ -1,9 +1,7 @@
 // Draws cells and settings from all that's accepted, favoring the edges.
 
+import cloudstep { Cell, Rates, Settings, Water, default_rates }
 import random { Rng }
-import ./cell { Cell }
-import ./settings { Rates, Settings, default_rates }
-import ./water { Water }
 
 pub fn any_cell(edit rng: Rng) -> Cell {
   temperature = match rng.below(6) {

@@ -1,9 +1,7 @@
 // The plain version: one cell's step in 64-bit floats, written from the formulas in README.md. It
 // uses the package's types, and none of its arithmetic.
 
-import ./cell { Cell }
-import ./settings { Settings }
-import ./water { Form, Process }
+import cloudstep { Cell, Form, Process, Settings }
 
 // How far the package's temperatures may be from these, in kelvins.
 pub const tolerance = 0.001

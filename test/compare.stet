@@ -1,0 +1,46 @@
+// Compares two million cells with the plain version. As a built program, this uses real vectors and
+// threads, which the other tests don't.
+
+import cloudstep { Account, Cell, Grid, Outcome, Process }
+import random
+import ./plain
+import ./samples { any_cell, any_settings, any_time }
+
+fn main() {
+  var rng = random.new(1)
+  var worst = 0.0
+  for round in 0..100 {
+    cells = List.filled_by(20_000 + round, _ => any_cell(edit rng))
+    (time, settings) = (any_time(edit rng), any_settings(edit rng))
+    Outcome { grid, report } = cloudstep.step(Grid.of(cells), time, settings)
+
+    var icing = List<Int>()
+    for i, before in cells {
+      after = grid.cell(i)
+      if not obeys_rules(before, report.account(i), after) { panic("{before} became {after}") }
+
+      error = (F64(after.temperature) - plain.step(before, time, settings).temperature).abs()
+      if not (error <= plain.tolerance) { panic("{before} is {error} K from the plain version") }
+      worst = max(worst, error)
+
+      liquid = Int(after.water.droplets) + after.water.rain
+      if after.temperature <= 273.15 and liquid > settings.icing_threshold { icing.push(i) }
+    }
+
+    if report.icing_cells() != icing { panic("the icing cells differ in round {round}") }
+  }
+
+  Console.print("The largest difference was {worst.to_fixed(6)} K.")
+}
+
+fn obeys_rules(before: Cell, account: Account, after: Cell) -> Bool {
+  var amounts = cloudstep.Form.all.map(form => Int(before.water.amount(form)))
+  for process in Process.all {
+    amounts[Int(process.source)] -= account.get(process)
+    amounts[Int(process.target)] += account.get(process)
+  }
+
+  melted = account.ice_melting > 0 or account.snow_melting > 0
+  amounts == cloudstep.Form.all.map(form => Int(after.water.amount(form)))
+    and not (melted and (before.temperature <= 273.15 or after.temperature < 273.15))
+}
