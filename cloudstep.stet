@@ -47,14 +47,14 @@ pub fn step_in_place(
   time: Duration,
   settings: Settings = Settings {},
 ) fails SettingError | GridError {
+  claim succeeds == (time >= 0s and settings.is_valid() and (old grid).is_valid())
+  claim if fails { identical(grid, old grid) and identical(report, old report) }
   tested claim if succeeds { is_sound_step(old grid, report, grid) }
   tested claim if succeeds {
     every i in 0..grid.size() {
       report.is_icing(i) == is_supercooled(grid.cell(i), settings.icing_threshold)
     }
   }
-
-  tested claim if fails { identical(grid, old grid) and identical(report, old report) }
 
   checked = settings.for_step(time)
   grid.check()

@@ -84,6 +84,8 @@ pub fn Grid.check(self) fails GridError {
     has_fault(self, n * batch_size, min((n + 1) * batch_size, @size()))
   })
 
+  prove every i in 0..@size() { is_faulty[i / batch_size] or @cell(i).is_in_range() }
+
   batch = is_faulty.find(true) else return
   for i in batch * batch_size..@size() {
     if @cell(i).fault() is some(fault) { fail :bad_cell(i, fault) }

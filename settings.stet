@@ -56,7 +56,15 @@ pub data StepSettings {
 // capping a rate here changes no result, and keeps every product finite.
 const instant = 1e9
 
+pub spec fn Settings.is_valid(self) -> Bool {
+  every process: Process {
+    @rates.get(process).is_finite() and @rates.get(process) >= 0.0
+  }
+}
+
 internal fn Settings.for_step(self, time: Duration) -> StepSettings fails SettingError {
+  claim succeeds == (time >= 0s and @is_valid())
+
   if time < 0s { fail :negative_time }
   for process in Process.all {
     rate = @rates.get(process)
