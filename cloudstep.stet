@@ -34,6 +34,8 @@ pub data Outcome { grid: Grid, report: Report }
 // Returns the grid's state after `time`, and a report of what happened.
 pub fn step(take grid: Grid, time: Duration, settings: Settings = Settings {}) -> Outcome
     fails SettingError | GridError {
+  claim succeeds == (time >= 0s and settings.is_valid() and grid.is_valid())
+
   var outcome = Outcome { grid, report: Report() }
   step_in_place(edit outcome.grid, edit outcome.report, time, settings)
   outcome

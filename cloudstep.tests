@@ -9,6 +9,7 @@ fn any_grid(size: Size, seed: u64) -> Grid {
 }
 
 test "each cell is stepped as if it were alone, wherever its block or batch ends" {
+  set_max_claim_steps(20_000_000)
   before = any_grid(each(0, 1, 15, 16, 17, 32, 47, grids.batch_size, grids.batch_size + 17), 1)
   Outcome { grid, report } = step(before, 60s)
   expect grid.size() == before.size() and report.size() == before.size()
@@ -46,9 +47,15 @@ test "a report that's used again keeps nothing of the last step" {
 test "a step that's refused changes nothing, even if only the last cell is bad" {
   var report = step(any_grid(5, 5), 60s).report
   var grid = any_grid(40, 6)
-  grid.temperature[39] = -5.0
+  fault = each(Fault.all)
+  match fault {
+    :temperature => grid.temperature[39] = -5.0
+    :pressure => grid.pressure[39] = 0.0
+    :too_much_water => grid.rain[39] = u32.max_value()
+  }
+
   before = Outcome { grid, report }
-  expect step_in_place(edit grid, edit report, 60s) fails :bad_cell(39, :temperature)
+  expect step_in_place(edit grid, edit report, 60s) fails :bad_cell(39, fault)
   expect step_in_place(edit grid, edit report, 0s - 60s) fails :negative_time
   expect Outcome { grid, report } == before
 }

@@ -71,8 +71,15 @@ pub inline fn Grid.cell(self, i: Int) -> Cell {
   Cell { temperature: @temperature[i], pressure: @pressure[i], water }
 }
 
+// What README.md says is accepted. It shares no limit or helper with the code that checks it.
 pub spec fn Grid.is_valid(self) -> Bool {
-  @is_even() and every i in 0..@size() { @cell(i).is_in_range() }
+  @temperature.size == @pressure.size == @vapor.size == @droplets.size
+    and @droplets.size == @ice.size == @rain.size == @snow.size
+    and every i in 0..@temperature.size {
+      140.0 <= @temperature[i] <= 350.0
+        and 1.0 <= @pressure[i] <= 120_000.0
+        and Int(@vapor[i]) + @droplets[i] + @ice[i] + @rain[i] + @snow[i] <= 1_000_000_000
+    }
 }
 
 // Fails if the grid can't be stepped, naming the first cell that's out of range.
