@@ -1,6 +1,56 @@
 # cloudstep
 
-Moves water among vapor, droplets, ice, rain and snow in every cell of a weather model, without creating or losing any.
+Moves water among vapor, droplets, ice, rain and snow in every cell of a weather model, without creating or losing any. A step returns the new state, an account of each process in each cell, and the cells where icing is likely.
+
+## Using it
+Add the package to your project with `stet add DIR weather/cloudstep`, where DIR is this folder.
+```stet
+import weather/cloudstep { Grid, Outcome, Rates, Settings, default_rates }
+
+fn main() {
+  // Each list has an item for each cell. Water is in micrograms per kilogram of moist air.
+  before = Grid {
+    temperature: [265.0, 275.0],  // K
+    pressure: [80_000.0, 100_000.0],  // Pa
+    vapor: [2_700_000, 4_300_000],
+    droplets: [250_000, 0],
+    ice: [0, 0],
+    rain: [0, 0],
+    snow: [0, 400_000],
+  }
+
+  settings = Settings { rates: Rates { ..default_rates, snow_melting: 0.002 } }
+  Outcome { grid, report } = cloudstep.step(before, 60s, settings)
+  Console.print("{grid.temperature[1].to_fixed(2)} K")  // 274.96 K
+  Console.print("{report.account(1).snow_melting} melted")  // 88800 melted
+  Console.print("icing in {report.icing_cells()}")  // icing in [0]
+}
+```
+- In a time loop, call `step_in_place(edit grid, edit report, time, settings)`, starting from `Report()`. It uses the same memory again, which is about four times as fast.
+- `Settings` also has `rain_threshold` (0.5 g/kg), `snow_threshold` (0.05 g/kg) and `icing_threshold` (0.05 g/kg), all in units of water. Icing is likely in a cell that ends the step at or below 0 °C, with more droplets and rain together than `icing_threshold`.
+- A step fails if the lists differ in size, the time is negative, a rate is negative or isn't finite, or a cell is outside 140 to 350 K, outside 1 to 120,000 Pa, or has over 1 kg/kg of water.
+- `Grid.of(cells)` and `grid.cell(i)` work with one `Cell` at a time, and `report.total(process)` adds up the accounts.
+
+The demo follows a column of winter air: `stet build demo/main.stet -o tmp/demo && tmp/demo`.
+
+## Speed
+Sixteen cells are stepped at once, on every core. On four cores with AVX-512, the 66 million cells of the Nordic model MEPS take about 0.3 s a step, or 1.2 s on one core. A cell takes 28 bytes in the grid and 60 in the report. To time your machine: `stet build bench/main.stet -o tmp/bench && tmp/bench`.
+
+## What's proved, and what's tested
+**Proved for one cell's step,** which is the code that each lane runs, for any cell in range and any rates:
+- The cell's total water is exactly the same afterward.
+- No form gives more than it had, so no amount goes negative.
+- Each amount changes by exactly what the account says.
+- Nothing melts in a cell that starts at or below 0 °C.
+- It never panics.
+
+**Proved for a grid:** a step fails for just the input that's listed above, and a `step_in_place` that fails has changed nothing.
+
+**Only tested:**
+- Loading the cells into lanes, and storing each one's state and account in the right place, with no panic.
+- Temperatures are within **0.001 K** of a plain version in 64-bit floats (test/plain.stet), for one step from the same state. The largest difference in 20 million drawn cells, from the whole range, was 0.00013 K.
+- The amounts follow the formulas below, and melting never cools a cell below 0 °C.
+- The icing list has every cell where icing is likely, and no other.
 
 ## The formulas
 An amount is a whole number of micrograms in a kilogram of moist air. In the table, `k` is the process's rate times the length of the step, an amount in *italics* is in g/kg, and `t` is in °C. A cell is cold at or below 0 °C. The factor before the `×` is at most 1.
