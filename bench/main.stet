@@ -1,29 +1,72 @@
 import cli
-import cloudstep { Report }
-import ./sky
+import cloudstep { Grid, Process, Report }
+import io
+import random
+import ./sky { Cover, Order, Side, Sky }
 
-// Times six steps of a sky with 65 levels.
+// Times a forecast's loop. After each step it reads the icing cells, the totals and some accounts.
 data Options {
-  columns: Columns = 100_000,  // the Nordic model MEPS has 1014481, which take 6 GB
+  width: Side = 949,       // columns from west to east
+  length: Side = 1069,     // columns from south to north
+  cover: Cover = :patchy,  // how the cloud lies
+  order: Order = :levels,  // what the grid holds one after another
+  steps: u32 = 20,         // each is 75 s
+  accounts: u32 = 4000,    // scattered cells to read after each step
 }
 
-type Columns = u32 where it > 0
-
-Options is cli.Cli
+Options is cli.Cli { cover as "--cover", order as "--order" }
 
 fn main() -> u8 {
   options = cli.read<Options>("bench") catch e { return cli.report(e) }
-  var grid = sky.winter(options.columns)
-  var report = Report()
-  Console.print("{grid.size().with_commas()} cells. The first step also makes the report's memory.")
-  for _ in 0..6 {
+  Options { width, length, cover, order, .. } = options
+  var grid = Sky { width, length, cover, order }.grid()
+  cloudy = grid.snow.count(units => units > 0)
+  Console.print("{grid.size().with_commas()} cells, with cloud in {cloudy.with_commas()}")
+
+  var report = Report(), rng = random.new(1), digest = Digest {}
+  var stepping = 0s, listing = 0s, reading = 0s
+  for _ in 0..options.steps {
     start = Clock.monotonic()
     cloudstep.step_in_place(edit grid, edit report, 75s)
-    seconds = (Clock.monotonic() - start).float_seconds()
-    nanoseconds = seconds * 1e9 / F64(grid.size())
-    icing = report.icing_cells().size.with_commas()
-    Console.print("{seconds.to_fixed(3)} s, {nanoseconds.to_fixed(1)} ns a cell, icing in {icing}")
+    stepped = Clock.monotonic()
+
+    icing = report.icing_cells()
+    listed = Clock.monotonic()
+
+    for process in Process.all { digest.add(report.total(process)) }
+    for _ in 0..options.accounts {
+      account = report.account(rng.below(grid.size()))
+      for process in Process.all { digest.add(account.get(process)) }
+    }
+
+    stepping += stepped - start
+    listing += listed - stepped
+    reading += Clock.monotonic() - listed
+    digest.add(icing.size)
+    digest.add(icing.sum())
   }
 
+  digest.add_grid(grid)
+  Console.print("The answers' digest is {digest.value.hex(16)}.")
+  io.print_error(
+    "{seconds(stepping + listing + reading)} in all: {seconds(stepping)} to step, "
+      + "{seconds(listing)} to list icing, {seconds(reading)} for totals and accounts\n"
+  )
   0
+}
+
+fn seconds(time: Duration) -> Text { "{time.float_seconds().to_fixed(3)} s" }
+
+// A hash of all the answers, by which two builds can be compared.
+data Digest { value: u64 = 0 }
+
+fn Digest.add(edit self, number: Int) {
+  @value = (@value.rotate_left(23) ^ u64.wrap(number)) *% 0x9e37_79b9_7f4a_7c15
+}
+
+fn Digest.add_grid(edit self, grid: Grid) {
+  for temperature in grid.temperature { @add(temperature.bits()) }
+  for amounts in [grid.vapor[..], grid.droplets[..], grid.ice[..], grid.rain[..], grid.snow[..]] {
+    for units in amounts { @add(units) }
+  }
 }
