@@ -1,7 +1,8 @@
 import cli
-import cloudstep { Grid, Process, Report }
+import cloudstep { Process, Report }
 import io
 import random
+import ../test/digest { Digest }
 import ./sky { Cover, Order, Side, Sky }
 
 // Times a forecast's loop. After each step it reads the icing cells, the totals and some accounts.
@@ -34,10 +35,7 @@ fn main() -> u8 {
     listed = Clock.monotonic()
 
     for process in Process.all { digest.add(report.total(process)) }
-    for _ in 0..options.accounts {
-      account = report.account(rng.below(grid.size()))
-      for process in Process.all { digest.add(account.get(process)) }
-    }
+    for _ in 0..options.accounts { digest.add_account(report.account(rng.below(grid.size()))) }
 
     stepping += stepped - start
     listing += listed - stepped
@@ -56,17 +54,3 @@ fn main() -> u8 {
 }
 
 fn seconds(time: Duration) -> Text { "{time.float_seconds().to_fixed(3)} s" }
-
-// A hash of all the answers, by which two builds can be compared.
-data Digest { value: u64 = 0 }
-
-fn Digest.add(edit self, number: Int) {
-  @value = (@value.rotate_left(23) ^ u64.wrap(number)) *% 0x9e37_79b9_7f4a_7c15
-}
-
-fn Digest.add_grid(edit self, grid: Grid) {
-  for temperature in grid.temperature { @add(temperature.bits()) }
-  for amounts in [grid.vapor[..], grid.droplets[..], grid.ice[..], grid.rain[..], grid.snow[..]] {
-    for units in amounts { @add(units) }
-  }
-}

@@ -19,11 +19,9 @@ pub fn any_cell(edit rng: Rng) -> Cell {
   }
 
   // Half of the cells are near saturation, where the most processes compete.
-  t = temperature - 273.15
-  saturated = 0.622e9 * 611.2 * (17.62 * t / (243.12 + t)).exp() / pressure
   var amounts = List.filled_by(5, _ => any_amount(edit rng))
   if rng.chance(0.5) {
-    amounts[0] = (saturated * (0.7 + 0.4 * rng.float())).to_int_clamped(0)
+    amounts[0] = (saturation(temperature, pressure) * (0.7 + 0.4 * rng.float())).to_int_clamped(0)
   }
 
   var left = 1_000_000_000
@@ -41,6 +39,48 @@ pub fn any_cell(edit rng: Rng) -> Cell {
   }
 
   Cell { temperature: F32(temperature), pressure: F32(pressure), water }
+}
+
+// Draws cloud and clear air by turns, in stretches from one cell long to hundreds. Like real air,
+// some stretches lack a form of water, or hold only a little of it.
+pub fn any_sky(edit rng: Rng, size: Size) -> List<Cell> {
+  var cells = List<Cell>()
+  while cells.size < size {
+    length = min(spread(edit rng, 1.0, 600.0).to_int_clamped(1), size - cells.size)
+    kind = rng.below(4)
+    limits = List.filled_by(4, _ => if kind == 0 { one_of(edit rng, limit_choices) } else { 0.0 })
+    for _ in 0..length {
+      cells.push(if kind == 1 { any_cell(edit rng) } else { weather(edit rng, limits) })
+    }
+  }
+
+  cells
+}
+
+const limit_choices: List<F64> = [0.0, 200.0, 60_000.0, 600_000.0, 20_000_000.0]
+
+// Draws air that's at most a little over saturation, with no more of each other form than its
+// limit.
+fn weather(edit rng: Rng, limits: [F64]) -> Cell {
+  temperature = 200.0 + 100.0 * rng.float()
+  pressure = 20_000.0 + 85_000.0 * rng.float()
+  vapor = saturation(temperature, pressure) * (1.001 - spread(edit rng, 1e-4, 1.0))
+  amounts = limits.map(limit => u32((limit * rng.float()).to_int_clamped()))
+  water = Water {
+    vapor: u32(vapor.to_int_clamped()),
+    droplets: amounts[0],
+    ice: amounts[1],
+    rain: amounts[2],
+    snow: amounts[3],
+  }
+
+  Cell { temperature: F32(temperature), pressure: F32(pressure), water }
+}
+
+// Returns roughly the units of vapor that saturate the air.
+fn saturation(temperature: F64, pressure: F64) -> F64 {
+  t = temperature - 273.15
+  0.622e9 * 611.2 * (17.62 * t / (243.12 + t)).exp() / pressure
 }
 
 pub fn any_settings(edit rng: Rng) -> Settings {
