@@ -6,10 +6,10 @@ import parallel
 import ./cell { Cell, min_pressure, min_temperature }
 import ./grid { Grid, batch_size }
 import ./physics { is_icing_likely, step_cell }
+import ./rows { lanes, load, store }
 import ./settings { StepSettings }
-import ./water { Account, Process, Water }
-
-const lanes = 16
+import ./tally { Tally }
+import ./water { Account, ByProcess, Process, Water }
 
 // The accounts of a block of cells, with a row for each process, so that a row is stored at once.
 type Block = [[u32; lanes]; 15]
@@ -20,9 +20,11 @@ pub type Report {
   blocks: List<Block>,
   // A bit for each of a block's cells.
   icing: List<u16>,
+  // What each process moved in each batch.
+  totals: List<ByProcess<Int>>,
 } where blocks.size == cells.ceil_div(lanes) and icing.size == blocks.size
 
-pub fn Report.new() -> Report { Report { cells: 0, blocks: [], icing: [] } }
+pub fn Report.new() -> Report { Report { cells: 0, blocks: [], icing: [], totals: [] } }
 
 // Returns the number of cells that were stepped.
 pub fn Report.size(self) -> Size { @cells }
@@ -36,9 +38,7 @@ pub fn Report.account(self, cell: Int) -> Account {
 
 // Returns the units that a process moved, added up over the cells. That isn't a mass, unless each
 // cell holds the same mass of air.
-pub fn Report.total(self, process: Process) -> Int {
-  @blocks.sum(block => block[Int(process)].sum(units => Int(units)))
-}
+pub fn Report.total(self, process: Process) -> Int { @totals.sum(batch => batch.get(process)) }
 
 // Says whether icing is likely in a cell, as it was left by the step.
 pub fn Report.is_icing(self, cell: Int) -> Bool {
@@ -77,8 +77,9 @@ pub fn step_grid(edit grid: Grid, edit report: Report, settings: StepSettings) {
   edit snow = grid.snow[..]
   pressure = grid.pressure[..]
   size = pressure.size
-  parallel.each_index(size.ceil_div(batch_size), n => {
-    step_blocks(
+  var totals = List.filled(size.ceil_div(batch_size), ByProcess<Int>.by(_ => 0))
+  parallel.each_index(totals.size, n => {
+    totals[n] = step_blocks(
       edit temperature.chunk_up_to(n, batch_size),
       pressure.chunk_up_to(n, batch_size),
       edit vapor.chunk_up_to(n, batch_size),
@@ -92,7 +93,7 @@ pub fn step_grid(edit grid: Grid, edit report: Report, settings: StepSettings) {
     )
   })
 
-  report = Report { cells: grid.size(), blocks, icing }
+  report = Report { cells: grid.size(), blocks, icing, totals }
 }
 
 // Every item is about to be written over, so a list of the right size is used as it is.
@@ -111,12 +112,13 @@ simd fn step_blocks(
   edit blocks: [Block],
   edit icing: [u16],
   settings: StepSettings,
-) {
+) -> ByProcess<Int> {
   require pressure.size == temperature.size, vapor.size == temperature.size
   require droplets.size == temperature.size, ice.size == temperature.size
   require rain.size == temperature.size, snow.size == temperature.size
   require blocks.size == temperature.size.ceil_div(lanes), icing.size == blocks.size
 
+  var tally = Tally()
   for n, edit block in blocks {
     at = n * lanes
 
@@ -131,7 +133,8 @@ simd fn step_blocks(
       snow: load(snow, at, 0),
     }
 
-    step_block(edit cells, edit block, settings)
+    step_block(edit cells, edit block, edit tally, settings)
+    tally.make_room()
     icing[n] = masks.bitmask_x16(k => is_icing_likely(cells.get(k), settings))
     store(edit temperature, at, cells.temperature)
     store(edit vapor, at, cells.vapor)
@@ -140,6 +143,8 @@ simd fn step_blocks(
     store(edit rain, at, cells.rain)
     store(edit snow, at, cells.snow)
   }
+
+  tally.totals()
 }
 
 // The cells of one block, in vector registers.
@@ -167,9 +172,15 @@ inline fn Cells.get(self, k: Int) -> Cell {
   Cell { temperature: @temperature[k], pressure: @pressure[k], water }
 }
 
-inline fn step_block(edit cells: Cells, edit block: Block, settings: StepSettings) {
+inline fn step_block(
+  edit cells: Cells,
+  edit block: Block,
+  edit tally: Tally,
+  settings: StepSettings,
+) {
   for k in 0..lanes {
     (cell, account) = step_cell(cells.get(k), settings)
+    tally.add(k, cell.water, account)
     cells.temperature[k] = cell.temperature
     cells.vapor[k] = cell.water.vapor
     cells.droplets[k] = cell.water.droplets
@@ -177,24 +188,5 @@ inline fn step_block(edit cells: Cells, edit block: Block, settings: StepSetting
     cells.rain[k] = cell.water.rain
     cells.snow[k] = cell.water.snow
     for process in Process.all { block[Int(process)][k] = account.get(process) }
-  }
-}
-
-inline fn load<T: Plain>(items: [T], at: Size, padding: T) -> [T; lanes] {
-  var row = [padding; lanes]
-  if at + lanes <= items.size {
-    for k in 0..lanes { row[k] = items[at + k] }
-  } else {
-    for k in 0..items.size - at { row[k] = items[at + k] }
-  }
-
-  row
-}
-
-inline fn store<T: Plain>(edit items: [T], at: Size, row: [T; lanes]) {
-  if at + lanes <= items.size {
-    for k in 0..lanes { items[at + k] = row[k] }
-  } else {
-    for k in 0..items.size - at { items[at + k] = row[k] }
   }
 }
