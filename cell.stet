@@ -1,6 +1,6 @@
 // One cell of air, the range in which the formulas hold, and the heat that its water releases.
 
-import ./water { Water, max_water }
+import ./water { Water }
 
 // The temperature is in kelvins, and the pressure is in pascals.
 pub data Cell { temperature: F32, pressure: F32, water: Water = Water {} }
@@ -34,5 +34,5 @@ pub inline fn Cell.is_in_range(self) -> Bool {
     & (@temperature <= max_temperature)
     & (min_pressure <= @pressure)
     & (@pressure <= max_pressure)
-    & (@water.total() <= max_water)
+    & @water.fits()
 }

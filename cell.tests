@@ -1,3 +1,5 @@
+import ./water { max_water }
+
 fn fault_at(temperature: F32, pressure: F32) -> Fault? { Cell { temperature, pressure }.fault() }
 
 test "the ends of the ranges are accepted" {
@@ -14,4 +16,10 @@ test "the five amounts are limited together" {
   expect full.fault() is none
   expect Cell { ..full, water: Water { vapor: 1, snow: max_water } }.fault() == :too_much_water
   expect Cell { ..full, water: Water { vapor: 1, ice: u32.max_value() } }.fault() == :too_much_water
+}
+
+test "amounts that would wrap around in 32 bits are too much" {
+  units = each(u32(858_993_460), 1 << 30, 1 << 31, u32.max_value())
+  water = Water { vapor: units, droplets: units, ice: units, rain: units, snow: each(0, units) }
+  expect Cell { temperature: 270.0, pressure: 90_000.0, water }.fault() == :too_much_water
 }

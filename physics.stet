@@ -2,6 +2,7 @@
 // `if` only chooses between values.
 
 import ./cell { Cell, condensation_heat, freezing_heat, freezing_point }
+import ./floats { greater, lesser }
 import ./saturation { fast_exp, over_ice, over_liquid, spare_vapor }
 import ./settings { StepSettings }
 import ./transfer { is_explained, scale_to_fit, transfer }
@@ -62,14 +63,14 @@ inline fn wishes(cell: Cell, settings: StepSettings) -> ByProcess<F32> {
 
   is_cold = cell.temperature <= freezing_point
   warmth = cell.temperature - freezing_point
-  supercooling = min(freezing_point - cell.temperature, max_supercooling)
+  supercooling = lesser(freezing_point - cell.temperature, max_supercooling)
   freezing = if is_cold { fast_exp(freezing_growth * supercooling) } else { 0.0 }
 
   // Above freezing, ice is wet. It doesn't grow, and it evaporates as liquid does.
   liquid_spare = spare_vapor(cell, over_liquid)
-  ice_spare = if is_cold { spare_vapor(cell, over_ice) } else { min(liquid_spare, 0.0) }
-  (liquid_excess, liquid_deficit) = (max(liquid_spare, 0.0), max(-liquid_spare, 0.0))
-  (ice_excess, ice_deficit) = (max(ice_spare, 0.0), max(-ice_spare, 0.0))
+  ice_spare = if is_cold { spare_vapor(cell, over_ice) } else { lesser(liquid_spare, 0.0) }
+  (liquid_excess, liquid_deficit) = (greater(liquid_spare, 0.0), greater(-liquid_spare, 0.0))
+  (ice_excess, ice_deficit) = (greater(ice_spare, 0.0), greater(-ice_spare, 0.0))
 
   is_very_cold = cell.temperature <= nucleation_point
   condensation = if is_very_cold { 0.0 } else { part(rate.condensation, liquid_excess) }
@@ -78,21 +79,21 @@ inline fn wishes(cell: Cell, settings: StepSettings) -> ByProcess<F32> {
   onto_snow = part(rate.snow_deposition * grams(snow), ice_excess)
 
   // A form that has nothing left to evaporate mustn't crowd out one that has.
-  from_droplets = min(part(rate.droplet_evaporation, liquid_deficit), droplets)
-  from_rain = min(part(rate.rain_evaporation * grams(rain), liquid_deficit), rain)
-  from_ice = min(part(rate.ice_sublimation * grams(ice), ice_deficit), ice)
-  from_snow = min(part(rate.snow_sublimation * grams(snow), ice_deficit), snow)
+  from_droplets = lesser(part(rate.droplet_evaporation, liquid_deficit), droplets)
+  from_rain = lesser(part(rate.rain_evaporation * grams(rain), liquid_deficit), rain)
+  from_ice = lesser(part(rate.ice_sublimation * grams(ice), ice_deficit), ice)
+  from_snow = lesser(part(rate.snow_sublimation * grams(snow), ice_deficit), snow)
 
   // Ice and snow share the distance to saturation over ice, and then everything shares the longer
   // of the two distances. They either both grow or both shrink, so one scale serves for each case.
   frozen = scale_to_fit(onto_ice + onto_snow + from_ice + from_snow, ice_spare.abs())
   settling = scale_to_fit(
     condensation + nucleation + (onto_ice + onto_snow) * frozen,
-    max(liquid_excess, ice_excess),
+    greater(liquid_excess, ice_excess),
   )
   evaporating = scale_to_fit(
     from_droplets + from_rain + (from_ice + from_snow) * frozen,
-    max(liquid_deficit, ice_deficit),
+    greater(liquid_deficit, ice_deficit),
   )
 
   // Rain forms from crowded droplets, and by sweeping up others as it falls.
@@ -107,7 +108,7 @@ inline fn wishes(cell: Cell, settings: StepSettings) -> ByProcess<F32> {
     droplet_evaporation: from_droplets * evaporating,
     droplet_freezing: part(rate.droplet_freezing * freezing, droplets),
     riming: if is_cold { part(rate.riming * grams(snow), droplets) } else { 0.0 },
-    rain_formation: min(rate.rain_formation * collectable, droplets),
+    rain_formation: lesser(rate.rain_formation * collectable, droplets),
     ice_sublimation: from_ice * frozen * evaporating,
     ice_melting: if is_cold { 0.0 } else { part(rate.ice_melting * warmth, ice) },
     snow_formation: part(rate.snow_formation, beyond(cell.water.ice, settings.snow_threshold)),
@@ -138,7 +139,7 @@ inline fn limit_by_heat(cell: Cell, wanted: ByProcess<F32>) -> ByProcess<F32> {
   // A cell never both freezes and melts, so one scale serves for each case.
   frozen = wanted.droplet_freezing + wanted.riming + wanted.rain_freezing
   melted = wanted.ice_melting + wanted.snow_melting
-  scale = scale_to_fit((frozen + melted) * freezing_heat, max(room - freezing_margin, 0.0))
+  scale = scale_to_fit((frozen + melted) * freezing_heat, greater(room - freezing_margin, 0.0))
   ByProcess {
     ..wanted,
     droplet_freezing: wanted.droplet_freezing * scale,
@@ -159,7 +160,7 @@ inline fn warming(before: Water, after: Water) -> F32 {
 }
 
 // However fast a process is, it takes no more than the whole.
-inline fn part(fraction: F32, whole: F32) -> F32 { min(fraction, 1.0) * whole }
+inline fn part(fraction: F32, whole: F32) -> F32 { lesser(fraction, 1.0) * whole }
 
 // This subtracts whole units, since a float can't tell two large amounts apart.
 inline fn beyond(amount: u32, threshold: u32) -> F32 { F32(amount.saturating_sub(threshold)) }

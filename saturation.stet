@@ -1,6 +1,7 @@
 // How much vapor a cell can give to liquid water or ice, or take from it.
 
 import ./cell { Cell, condensation_heat, freezing_heat, freezing_point }
+import ./floats { greater, lesser }
 import ./water { max_water }
 
 // Magnus's formula gives the saturation pressure at t °C as 611.2 Pa × exp(a × t / (b + t)). The
@@ -24,14 +25,14 @@ pub inline fn spare_vapor(cell: Cell, surface: Surface) -> F32 {
   over_surface = saturation_at_freezing * fast_exp(surface.a * celsius * inverse)
 
   // In air thin enough for water to boil, saturation means air that's all vapor.
-  partial_pressure = min(over_surface, cell.pressure)
+  partial_pressure = lesser(over_surface, cell.pressure)
   per_pascal = 1.0 / (cell.pressure - (1.0 - mass_ratio) * partial_pressure)
   saturated = mass_ratio * F32(max_water) * partial_pressure * per_pascal
   growth_per_kelvin = surface.a * surface.b * inverse * inverse * cell.pressure * per_pascal
 
   // The usual correction has `saturated` alone, and overshoots in very supersaturated air.
   vapor = F32(cell.water.vapor)
-  (vapor - saturated) / (1.0 + surface.heat * growth_per_kelvin * max(vapor, saturated))
+  (vapor - saturated) / (1.0 + surface.heat * growth_per_kelvin * greater(vapor, saturated))
 }
 
 // Returns e to the power x, for x from -40 to 40, with a relative error under 1e-6. Unlike

@@ -36,8 +36,7 @@ inline fn Supply.new(amount: u32, demand: F32) -> Supply {
 
 // Rounding may ask for slightly more than is left, and the last process then goes short.
 inline fn Supply.grant(edit self, wanted: F32) -> u32 {
-  share = u32(wanted.mul_add(@scale, 0.5).to_int_clamped(0, 1 << 30))
-  granted = if wanted > 0.0 { min(share, @left) } else { 0 }
+  granted = min(u32(wanted.mul_add(@scale, 0.5).to_int_clamped(0, 1 << 30)), @left)
   @left -= granted
   granted
 }

@@ -23,6 +23,16 @@ pub fn Water.amount(self, form: Form) -> u32 {
 
 pub fn Water.total(self) -> Int { Int(@vapor) + @droplets + @ice + @rain + @snow }
 
+// Says whether the total is at most `max_water`, without the 64-bit lanes that `total` needs.
+internal inline fn Water.fits(self) -> Bool {
+  claim result == (@total() <= max_water)
+
+  cloud = capped(@vapor) + capped(@droplets) + capped(@ice)
+  capped(cloud) + capped(@rain) + capped(@snow) <= max_water
+}
+
+inline fn capped(units: u32) -> u32 { min(units, max_water + 1) }
+
 pub table Process     | source: Form | target: Form {
   condensation        | :vapor       | :droplets
   ice_nucleation      | :vapor       | :ice
