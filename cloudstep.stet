@@ -5,8 +5,8 @@ pub module
 
 import ./cell
 import ./grid as grids
-import ./kernel
 import ./physics { is_sound }
+import ./report as reports
 import ./settings as adjustable
 import ./water
 
@@ -21,7 +21,7 @@ pub type GridError = grids.GridError
 pub type Rates = adjustable.Rates
 pub type Settings = adjustable.Settings
 pub type SettingError = adjustable.SettingError
-pub type Report = kernel.Report
+pub type Report = reports.Report
 
 // A unit of water is a microgram in a kilogram of moist air, so this many make 1 g/kg.
 pub const gram_per_kg = water.gram_per_kg
@@ -60,7 +60,7 @@ pub fn step_in_place(
 
   checked = settings.for_step(time)
   grid.check()
-  kernel.step_grid(edit grid, edit report, checked)
+  reports.step_grid(edit grid, edit report, checked)
 }
 
 spec fn is_sound_step(before: Grid, report: Report, after: Grid) -> Bool {

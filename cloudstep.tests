@@ -10,7 +10,8 @@ fn any_grid(size: Size, seed: u64) -> Grid {
 
 test "each cell is stepped as if it were alone, wherever its block or batch ends" {
   set_max_claim_steps(20_000_000)
-  before = any_grid(each(0, 1, 15, 16, 17, 32, 47, grids.batch_size, grids.batch_size + 17), 1)
+  batch = reports.min_batch_size
+  before = any_grid(each(0, 1, 15, 16, 17, 32, 47, batch, batch + 17), 1)
   Outcome { grid, report } = step(before, 60s)
   expect grid.size() == before.size() and report.size() == before.size()
   for i in 0..before.size() {

@@ -20,3 +20,32 @@ pub inline fn store<T: Plain>(edit items: [T], at: Size, row: [T; lanes]) {
     for k in 0..items.size - at { items[at + k] = row[k] }
   }
 }
+
+// Returns the lanes whose bits are set, in order. The rest of the row means nothing.
+pub inline fn set_lanes(mask: u16) -> [u32; lanes] {
+  (first, second) = (mask & 0xff, mask >> 8)
+  later = u64(set_bits[Int(second)] | 0x8888_8888)
+  all = u64(set_bits[Int(first)]) | (later << (4 * first.count_ones()))
+  (low, high) = (u32.wrap(all), u32.wrap(all >> 32))
+
+  var row = [u32(0); lanes]
+  for k in 0..lanes {
+    row[k] = ((if k < 8 { low } else { high }) >> ((4 * k) & 31)) & 15
+  }
+
+  row
+}
+
+// The positions of each byte's set bits, from the lowest, in four bits each.
+const set_bits: [u32; 256] = list_set_bits()
+
+fn list_set_bits() -> [u32; 256] {
+  var table = [u32(0); 256]
+  for byte, edit positions in table {
+    for k in reverse 0..8 {
+      if (byte >> k) & 1 == 1 { positions = (positions << 4) | u32(k) }
+    }
+  }
+
+  table
+}
