@@ -1,28 +1,27 @@
 // Steps a batch of cells, with a cell in each lane of a vector.
 
 import masks
-import ./cell { Cell, min_pressure, min_temperature }
 import ./cell_set { CellSet }
+import ./cells { Cells, View }
 import ./physics { is_icing_likely, step_cell }
-import ./rows { lanes, load, store }
+import ./rows { lanes, store }
 import ./settings { StepSettings }
 import ./tally { Tally }
-import ./water { Account, ByProcess, Process, Water }
-
-// The accounts of a block of cells, with a row for each process, so that a row is stored at once.
-type Block = [[u32; lanes]; 15]
+import ./water { Account, ByProcess }
 
 // What happened to a batch's cells in a step.
 pub type Batch {
   pub readonly icing: CellSet = CellSet(),
   pub readonly totals: ByProcess<Int> = ByProcess<Int>.by(_ => 0),
-  blocks: List<Block> = [],
+  // The cells as they were before the step. That's half the size of their accounts, which can be
+  // worked out from it again.
+  before: List<Cells<lanes>> = [],
 }
 
 pub fn Batch.new() -> Batch { Batch {} }
 
-pub fn Batch.account(self, cell: Size) -> Account {
-  Account.by(process => @blocks[cell / lanes][Int(process)][cell % lanes])
+pub fn Batch.account(self, cell: Size, settings: StepSettings) -> Account {
+  step_cell(@before[cell / lanes].get(cell % lanes), settings).1
 }
 
 pub simd fn step_batch(
@@ -40,26 +39,22 @@ pub simd fn step_batch(
   require droplets.size == temperature.size, ice.size == temperature.size
   require rain.size == temperature.size, snow.size == temperature.size
 
-  batch.icing.reset(temperature.size)
-  batch.blocks.truncate(temperature.size.ceil_div(lanes))
-  batch.blocks.grow_to(temperature.size.ceil_div(lanes), [[0; lanes]; 15])
+  size = temperature.size
+  batch.icing.reset(size)
+  batch.before.clear()
+  batch.before.reserve_exact(size.ceil_div(lanes))
 
   var tally = Tally()
-  for n, edit block in batch.blocks {
-    at = n * lanes
-
-    // The last block is padded with cells that hold no water, in which nothing happens.
-    var cells = Cells {
-      temperature: load(temperature, at, min_temperature),
-      pressure: load(pressure, at, min_pressure),
-      vapor: load(vapor, at, 0),
-      droplets: load(droplets, at, 0),
-      ice: load(ice, at, 0),
-      rain: load(rain, at, 0),
-      snow: load(snow, at, 0),
+  for at in 0..size by lanes {
+    view = View { temperature, pressure, vapor, droplets, ice, rain, snow }
+    var cells = if at + lanes <= size { view.row(at) } else { view.short_row(at) }
+    batch.before.push(cells)
+    for k in 0..lanes {
+      (cell, account) = step_cell(cells.get(k), settings)
+      cells.update(k, cell)
+      tally.add(k, cell.water, account)
     }
 
-    step_block(edit cells, edit block, edit tally, settings)
     tally.make_room()
     batch.icing.add_row(at, masks.bitmask_x16(k => is_icing_likely(cells.get(k), settings)))
     store(edit temperature, at, cells.temperature)
@@ -71,48 +66,4 @@ pub simd fn step_batch(
   }
 
   batch.totals = tally.totals()
-}
-
-// The cells of one block, in vector registers.
-data Cells {
-  temperature: [F32; lanes],
-  pressure: [F32; lanes],
-  vapor: [u32; lanes],
-  droplets: [u32; lanes],
-  ice: [u32; lanes],
-  rain: [u32; lanes],
-  snow: [u32; lanes],
-}
-
-inline fn Cells.get(self, k: Int) -> Cell {
-  require 0 <= k < lanes
-
-  water = Water {
-    vapor: @vapor[k],
-    droplets: @droplets[k],
-    ice: @ice[k],
-    rain: @rain[k],
-    snow: @snow[k],
-  }
-
-  Cell { temperature: @temperature[k], pressure: @pressure[k], water }
-}
-
-inline fn step_block(
-  edit cells: Cells,
-  edit block: Block,
-  edit tally: Tally,
-  settings: StepSettings,
-) {
-  for k in 0..lanes {
-    (cell, account) = step_cell(cells.get(k), settings)
-    tally.add(k, cell.water, account)
-    cells.temperature[k] = cell.temperature
-    cells.vapor[k] = cell.water.vapor
-    cells.droplets[k] = cell.water.droplets
-    cells.ice[k] = cell.water.ice
-    cells.rain[k] = cell.water.rain
-    cells.snow[k] = cell.water.snow
-    for process in Process.all { block[Int(process)][k] = account.get(process) }
-  }
 }

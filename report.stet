@@ -12,9 +12,9 @@ pub const min_batch_size = 4096
 const max_batch_size = 262_144
 
 // What happened in a step. `Report()` makes an empty one.
-pub type Report { cells: Size, batches: List<Batch> }
+pub type Report { cells: Size, settings: StepSettings, batches: List<Batch> }
 
-pub fn Report.new() -> Report { Report { cells: 0, batches: [] } }
+pub fn Report.new() -> Report { Report { cells: 0, settings: StepSettings {}, batches: [] } }
 
 // Returns the number of cells that were stepped.
 pub fn Report.size(self) -> Size { @cells }
@@ -24,7 +24,7 @@ pub fn Report.account(self, cell: Int) -> Account {
   require 0 <= cell < @size()
 
   size = batch_size(@cells)
-  @batches[cell / size].account(cell % size)
+  @batches[cell / size].account(cell % size, @settings)
 }
 
 // Returns the units that a process moved, added up over the cells. That isn't a mass, unless each
@@ -90,5 +90,5 @@ pub fn step_grid(edit grid: Grid, edit report: Report, settings: StepSettings) {
     )
   })
 
-  report = Report { cells: grid.size(), batches }
+  report = Report { cells: grid.size(), settings, batches }
 }

@@ -2,14 +2,20 @@
 
 pub const lanes = 16
 
-pub inline fn load<T: Plain>(items: [T], at: Size, padding: T) -> [T; lanes] {
-  var row = [padding; lanes]
-  if at + lanes <= items.size {
-    for k in 0..lanes { row[k] = items[at + k] }
-  } else {
-    for k in 0..items.size - at { row[k] = items[at + k] }
-  }
+pub inline fn load<T: Plain>(items: [T], at: Size) -> [T; lanes] {
+  require at + lanes <= items.size
 
+  var row = [items[at]; lanes]
+  for k in 0..lanes { row[k] = items[at + k] }
+  row
+}
+
+// Returns the items from `at` on, which are too few for a row, and then padding.
+pub inline fn load_padded<T: Plain>(items: [T], at: Size, padding: T) -> [T; lanes] {
+  require at <= items.size < at + lanes
+
+  var row = [padding; lanes]
+  for k in 0..items.size - at { row[k] = items[at + k] }
   row
 }
 

@@ -46,10 +46,10 @@ SettingError is Shown {
 
 // Settings that have been checked, with each rate multiplied by the length of the step.
 pub data StepSettings {
-  per_step: ByProcess<F32>,
-  rain_threshold: u32,
-  snow_threshold: u32,
-  icing_threshold: u32,
+  per_step: ByProcess<F32> = ByProcess<F32>.by(_ => 0.0),
+  rain_threshold: u32 = 0,
+  snow_threshold: u32 = 0,
+  icing_threshold: u32 = 0,
 }
 
 // At this rate the least amount or warmth that a cell can hold already converts all that it can. So

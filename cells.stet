@@ -1,0 +1,78 @@
+// Cells as vector code holds them, with the values of each quantity side by side.
+
+import ./cell { Cell, min_pressure, min_temperature }
+import ./rows { lanes, load, load_padded }
+import ./water { Water }
+
+// Unless they're given other values, these cells hold no water, so nothing happens in them.
+pub data Cells<n> {
+  temperature: [F32; n] = [min_temperature; n],
+  pressure: [F32; n] = [min_pressure; n],
+  vapor: [u32; n] = [0; n],
+  droplets: [u32; n] = [0; n],
+  ice: [u32; n] = [0; n],
+  rain: [u32; n] = [0; n],
+  snow: [u32; n] = [0; n],
+}
+
+pub inline fn Cells.get(self, k: Int) -> Cell {
+  require 0 <= k < n
+
+  water = Water {
+    vapor: @vapor[k],
+    droplets: @droplets[k],
+    ice: @ice[k],
+    rain: @rain[k],
+    snow: @snow[k],
+  }
+
+  Cell { temperature: @temperature[k], pressure: @pressure[k], water }
+}
+
+// Sets all but the pressure, which a step doesn't change.
+pub inline fn Cells.update(edit self, k: Int, cell: Cell) {
+  require 0 <= k < n
+
+  @temperature[k] = cell.temperature
+  @vapor[k] = cell.water.vapor
+  @droplets[k] = cell.water.droplets
+  @ice[k] = cell.water.ice
+  @rain[k] = cell.water.rain
+  @snow[k] = cell.water.snow
+}
+
+// A stretch of a grid, to be read.
+pub data View {
+  temperature: [F32],
+  pressure: [F32],
+  vapor: [u32],
+  droplets: [u32],
+  ice: [u32],
+  rain: [u32],
+  snow: [u32],
+}
+
+pub inline fn View.row(self, at: Size) -> Cells<lanes> {
+  Cells {
+    temperature: load(@temperature, at),
+    pressure: load(@pressure, at),
+    vapor: load(@vapor, at),
+    droplets: load(@droplets, at),
+    ice: load(@ice, at),
+    rain: load(@rain, at),
+    snow: load(@snow, at),
+  }
+}
+
+// Returns the last few cells, and then some that hold no water.
+pub inline fn View.short_row(self, at: Size) -> Cells<lanes> {
+  Cells {
+    temperature: load_padded(@temperature, at, min_temperature),
+    pressure: load_padded(@pressure, at, min_pressure),
+    vapor: load_padded(@vapor, at, 0),
+    droplets: load_padded(@droplets, at, 0),
+    ice: load_padded(@ice, at, 0),
+    rain: load_padded(@rain, at, 0),
+    snow: load_padded(@snow, at, 0),
+  }
+}
