@@ -18,3 +18,15 @@ test "a set has just the cells that were added since it was reset" (masks: [u16]
   set.write_to(edit written, 1000)
   expect written == expected.map(i => 1000 + i)
 }
+
+test "a cell's position counts those before it, even across groups of rows that are empty" {
+  var set = CellSet()
+  set.reset(4 * group_rows * lanes)
+  for row in [0, 1, group_rows - 1, group_rows, 3 * group_rows + 2] {
+    set.add_row(row * lanes, 0x8101)
+  }
+
+  var cells = List.filled(set.size, 0)
+  set.write_to(edit cells, 0)
+  for cell in 0..4 * group_rows * lanes { expect set.position(cell) == cells.find(cell) }
+}

@@ -1,7 +1,7 @@
 // Cells as vector code holds them, with the values of each quantity side by side.
 
 import ./cell { Cell, min_pressure, min_temperature }
-import ./rows { lanes, load, load_padded }
+import ./rows { lanes, load, load_padded, store }
 import ./water { Water }
 
 // Unless they're given other values, these cells hold no water, so nothing happens in them.
@@ -41,6 +41,28 @@ pub inline fn Cells.update(edit self, k: Int, cell: Cell) {
   @snow[k] = cell.water.snow
 }
 
+pub inline fn Cells.row(self, at: Size) -> Cells<lanes> {
+  View {
+    temperature: @temperature,
+    pressure: @pressure,
+    vapor: @vapor,
+    droplets: @droplets,
+    ice: @ice,
+    rain: @rain,
+    snow: @snow,
+  }.row(at)
+}
+
+pub inline fn Cells.set_row(edit self, at: Size, row: Cells<lanes>) {
+  store(edit @temperature, at, row.temperature)
+  store(edit @pressure, at, row.pressure)
+  store(edit @vapor, at, row.vapor)
+  store(edit @droplets, at, row.droplets)
+  store(edit @ice, at, row.ice)
+  store(edit @rain, at, row.rain)
+  store(edit @snow, at, row.snow)
+}
+
 // A stretch of a grid, to be read.
 pub data View {
   temperature: [F32],
@@ -51,6 +73,8 @@ pub data View {
   rain: [u32],
   snow: [u32],
 }
+
+pub inline fn View.size(self) -> Size { @temperature.size }
 
 pub inline fn View.row(self, at: Size) -> Cells<lanes> {
   Cells {

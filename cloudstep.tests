@@ -1,7 +1,7 @@
 import random
-import ./physics { step_cell }
+import ./physics { is_icing_likely, step_cell }
 import ./test/plain
-import ./test/samples { any_cell, any_settings, any_time }
+import ./test/samples { any_cell, any_settings, any_sky, any_time }
 
 fn any_grid(size: Size, seed: u64) -> Grid {
   var rng = random.new(seed)
@@ -17,6 +17,35 @@ test "each cell is stepped as if it were alone, wherever its block or batch ends
   for i in 0..before.size() {
     expect (grid.cell(i), report.account(i)) == step_cell(before.cell(i), Settings {}.for_step(60s))
   }
+}
+
+fn expect_stepped_alone(cells: [Cell], time: Duration, settings: Settings) {
+  Outcome { grid, report } = step(Grid.of(cells), time, settings)
+  checked = settings.for_step(time)
+  alone = cells.map(cell => step_cell(cell, checked))
+  for i, expected in alone {
+    expect (grid.cell(i), report.account(i)) == expected
+    expect report.is_icing(i) == is_icing_likely(expected.0, checked)
+  }
+
+  for process in Process.all {
+    expect report.total(process) == alone.sum(answer => Int(answer.1.get(process)))
+  }
+}
+
+test "skipping clear air changes no answer" (size: u8, seed: u64) {
+  var rng = random.new(seed)
+  expect_stepped_alone(any_sky(edit rng, 2 * Int(size)), any_time(edit rng), any_settings(edit rng))
+}
+
+test "cloud is put back where it was, however its rows fall into rounds" {
+  (start, gap, size) = (each(0, 1, 15), each(1, 3, 17), each(64, 65, 79, 80, 130, 1100))
+  cells = List.filled_by(size, i => {
+    is_cloudy = i >= start and (i - start) % gap == 0
+    air(-5.0, Water { vapor: 2_000_000, droplets: if is_cloudy { u32(900_000 + i) } else { 0 } })
+  })
+
+  expect_stepped_alone(cells, 60s, Settings {})
 }
 
 test "a grid's temperatures agree with the plain version's" (size: u8, seed: u64) {

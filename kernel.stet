@@ -3,8 +3,9 @@
 import masks
 import ./cell_set { CellSet }
 import ./cells { Cells, View }
-import ./physics { is_icing_likely, step_cell }
-import ./rows { lanes, store }
+import ./physics { is_clear, step_cell }
+import ./round { Round }
+import ./rows { lanes, unpack }
 import ./settings { StepSettings }
 import ./tally { Tally }
 import ./water { Account, ByProcess }
@@ -13,15 +14,26 @@ import ./water { Account, ByProcess }
 pub type Batch {
   pub readonly icing: CellSet = CellSet(),
   pub readonly totals: ByProcess<Int> = ByProcess<Int>.by(_ => 0),
-  // The cells as they were before the step. That's half the size of their accounts, which can be
+  // The cells that weren't clear.
+  stepped: CellSet = CellSet(),
+  // Those cells as they were before the step. That's half the size of their accounts, which can be
   // worked out from it again.
   before: List<Cells<lanes>> = [],
 }
 
 pub fn Batch.new() -> Batch { Batch {} }
 
+// Memory that's reserved but never written takes up no room.
+fn Batch.reset(edit self, cells: Size) {
+  @icing.reset(cells)
+  @stepped.reset(cells)
+  @before.clear()
+  @before.reserve_exact(cells.ceil_div(lanes))
+}
+
 pub fn Batch.account(self, cell: Size, settings: StepSettings) -> Account {
-  step_cell(@before[cell / lanes].get(cell % lanes), settings).1
+  i = @stepped.position(cell) else return Account.by(_ => 0)
+  step_cell(@before[i / lanes].get(i % lanes), settings).1
 }
 
 pub simd fn step_batch(
@@ -39,31 +51,52 @@ pub simd fn step_batch(
   require droplets.size == temperature.size, ice.size == temperature.size
   require rain.size == temperature.size, snow.size == temperature.size
 
-  size = temperature.size
-  batch.icing.reset(size)
-  batch.before.clear()
-  batch.before.reserve_exact(size.ceil_div(lanes))
+  batch.reset(temperature.size)
 
-  var tally = Tally()
-  for at in 0..size by lanes {
+  var round = Round(), tally = Tally(), at: Size = 0
+  loop {
     view = View { temperature, pressure, vapor, droplets, ice, rain, snow }
-    var cells = if at + lanes <= size { view.row(at) } else { view.short_row(at) }
-    batch.before.push(cells)
-    for k in 0..lanes {
-      (cell, account) = step_cell(cells.get(k), settings)
-      cells.update(k, cell)
-      tally.add(k, cell.water, account)
+    at = fill(edit round, edit batch.stepped, view, at)
+    if round.is_empty() { break }
+
+    round.step(edit tally, settings)
+    for row in 0..round.rows() { batch.before.push(round.before.row(row * lanes)) }
+    for pick in round.all_picks() {
+      unpack(edit temperature, pick.at, pick.mask, round.after.temperature[pick.place..])
+      unpack(edit vapor, pick.at, pick.mask, round.after.vapor[pick.place..])
+      unpack(edit droplets, pick.at, pick.mask, round.after.droplets[pick.place..])
+      unpack(edit ice, pick.at, pick.mask, round.after.ice[pick.place..])
+      unpack(edit rain, pick.at, pick.mask, round.after.rain[pick.place..])
+      unpack(edit snow, pick.at, pick.mask, round.after.snow[pick.place..])
+      batch.icing.add_row(pick.at, round.icing_in(pick))
     }
 
-    tally.make_room()
-    batch.icing.add_row(at, masks.bitmask_x16(k => is_icing_likely(cells.get(k), settings)))
-    store(edit temperature, at, cells.temperature)
-    store(edit vapor, at, cells.vapor)
-    store(edit droplets, at, cells.droplets)
-    store(edit ice, at, cells.ice)
-    store(edit rain, at, cells.rain)
-    store(edit snow, at, cells.snow)
+    round.advance()
   }
 
   batch.totals = tally.totals()
+}
+
+// Fills a round from the rows at `start` and after, and returns where the next row starts.
+inline fn fill(edit round: Round, edit stepped: CellSet, view: View, start: Size) -> Size {
+  var at = start
+  while at + lanes <= view.size() and not round.is_full() {
+    gather(edit round, edit stepped, at, view.row(at))
+    at += lanes
+  }
+
+  if at < view.size() < at + lanes and not round.is_full() {
+    gather(edit round, edit stepped, at, view.short_row(at))
+    at += lanes
+  }
+
+  at
+}
+
+inline fn gather(edit round: Round, edit stepped: CellSet, at: Size, row: Cells<lanes>) {
+  mask = ~masks.bitmask_x16(k => is_clear(row.get(k)))
+  if mask == 0 { return }
+
+  stepped.add_row(at, mask)
+  round.gather(at, row, mask)
 }

@@ -3,7 +3,7 @@
 
 import ./cell { Cell, condensation_heat, freezing_heat, freezing_point }
 import ./floats { greater, lesser }
-import ./saturation { fast_exp, over_ice, over_liquid, spare_vapor }
+import ./saturation { fast_exp, is_surely_unsaturated, over_ice, over_liquid, spare_vapor }
 import ./settings { StepSettings }
 import ./transfer { is_explained, scale_to_fit, transfer }
 import ./water { Account, ByProcess, Water, gram_per_kg, max_water }
@@ -43,6 +43,13 @@ pub inline fn step_cell(cell: Cell, settings: StepSettings) -> (Cell, Account) {
   wanted = limit_by_heat(cell, wishes(cell, settings))
   (water, account) = transfer(cell.water, wanted)
   (Cell { ..cell, temperature: cell.temperature + warming(cell.water, water), water }, account)
+}
+
+// Says whether a cell is sure to be left as it is, whatever the settings, because it holds only
+// vapor, and too little of that to condense.
+pub inline fn is_clear(cell: Cell) -> Bool {
+  Water { droplets, ice, rain, snow, .. } = cell.water
+  ((droplets | ice | rain | snow) == 0) & is_surely_unsaturated(cell)
 }
 
 // Supercooled droplets and freezing rain both turn to ice on whatever they hit.

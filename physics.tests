@@ -1,6 +1,6 @@
 import random
 import ./test/plain
-import ./test/samples { any_cell, any_settings, any_time }
+import ./test/samples { any_cell, any_settings, any_sky, any_time }
 import ./settings { Rates, Settings }
 import ./water { Process }
 
@@ -19,6 +19,14 @@ fn only(process: Process, rate: F64) -> Settings {
 test "clear, dry air is left exactly as it was" {
   cell = air(each(-30.0, 0.0, 20.0), Water { vapor: 100_000 })
   expect minute(cell) == (cell, Account.by(_ => 0))
+}
+
+test "nothing happens in a cell that's called clear" (seed: u64) {
+  var rng = random.new(seed)
+  settings = any_settings(edit rng)
+  for cell in any_sky(edit rng, 100) {
+    if is_clear(cell) { expect minute(cell, settings) == (cell, Account.by(_ => 0)) }
+  }
 }
 
 test "a gram of condensation warms a kilogram of air by 2.5 K" {

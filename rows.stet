@@ -20,11 +20,55 @@ pub inline fn load_padded<T: Plain>(items: [T], at: Size, padding: T) -> [T; lan
 }
 
 pub inline fn store<T: Plain>(edit items: [T], at: Size, row: [T; lanes]) {
+  require at + lanes <= items.size
+
+  for k in 0..lanes { items[at + k] = row[k] }
+}
+
+// Stores a row's items in the order that `set_lanes` gave, so that those of its mask come first.
+pub inline fn pack<T: Plain>(edit items: [T], at: Size, row: [T; lanes], order: [u32; lanes]) {
+  store(edit items, at, shuffled(row, order))
+}
+
+// Undoes `pack`. The first of `packed` go to the lanes of `mask`, in the row of `items` at `at`.
+pub inline fn unpack<T: Plain>(edit items: [T], at: Size, mask: u16, packed: [T]) {
+  spread = shuffled(load(packed, 0), ranks(mask))
   if at + lanes <= items.size {
-    for k in 0..lanes { items[at + k] = row[k] }
+    for k in 0..lanes {
+      items[at + k] = if has_lane(mask, k) { spread[k] } else { items[at + k] }
+    }
   } else {
-    for k in 0..items.size - at { items[at + k] = row[k] }
+    unpack_short(edit items[at..], mask, packed)
   }
+}
+
+inline fn unpack_short<T: Plain>(edit items: [T], mask: u16, packed: [T]) {
+  var next: Size = 0
+  for k, edit item in items {
+    if has_lane(mask, k) {
+      item = packed[next]
+      next += 1
+    }
+  }
+}
+
+inline fn shuffled<T: Plain>(row: [T; lanes], order: [u32; lanes]) -> [T; lanes] {
+  var moved = copy row
+  for k in 0..lanes { moved[k] = row[Int(order[k] & 15)] }
+  moved
+}
+
+pub inline fn has_lane(mask: u16, k: Int) -> Bool {
+  require 0 <= k < lanes
+
+  (u32(mask) >> k) & 1 == 1
+}
+
+// Returns how many of a mask's lanes come before each lane.
+pub inline fn ranks(mask: u16) -> [u32; lanes] {
+  var row = [u32(0); lanes]
+  for k in 0..lanes { row[k] = u32((u32(mask) & ((u32(1) << k) - 1)).count_ones()) }
+  row
 }
 
 // Returns the lanes whose bits are set, in order. The rest of the row means nothing.

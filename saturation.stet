@@ -2,7 +2,7 @@
 
 import ./cell { Cell, condensation_heat, freezing_heat, freezing_point }
 import ./floats { greater, lesser }
-import ./water { max_water }
+import ./water { gram_per_kg, max_water }
 
 // Magnus's formula gives the saturation pressure at t °C as 611.2 Pa × exp(a × t / (b + t)). The
 // constants are the WMO's.
@@ -33,6 +33,20 @@ pub inline fn spare_vapor(cell: Cell, surface: Surface) -> F32 {
   // The usual correction has `saturated` alone, and overshoots in very supersaturated air.
   vapor = F32(cell.water.vapor)
   (vapor - saturated) / (1.0 + surface.heat * growth_per_kelvin * greater(vapor, saturated))
+}
+
+// Says whether a cell is surely short of saturation over liquid, at a fraction of the cost of
+// `spare_vapor`. In ordinary air, it says so of any cell that's a percent or two short.
+pub inline fn is_surely_unsaturated(cell: Cell) -> Bool {
+  // Saturation takes at least `mass_ratio` of the air's mass, times the saturation pressure over
+  // the air's. The 16th root of that numerator is nearly a parabola, and this one lies just below
+  // it.
+  var bound =
+    cell.temperature.mul_add(-4.475245e-5, 0.04848079).mul_add(cell.temperature, -4.610852)
+  for _ in 0..4 { bound *= bound }
+
+  // That formula only holds until the water boils, so the limit on the vapor covers thinner air.
+  (F32(cell.water.vapor) * cell.pressure <= bound) & (cell.water.vapor <= 600 * gram_per_kg)
 }
 
 // Returns e to the power x, for x from -40 to 40, with a relative error under 1e-6. Unlike

@@ -34,3 +34,12 @@ test "even air that's all vapor is warmed by less than 20 K" {
   temperature = each(F32(140.0), 273.15, 300.0)
   expect 0.0 < spare_at(temperature, max_water, over_liquid) * condensation_heat < 20.0
 }
+
+test "the quick test passes ordinary air that's 2% short of saturation" {
+  temperature = F32(each(200..295))
+  dry = Cell { temperature, pressure: 100_000.0 }
+  t = temperature - freezing_point
+  pascals = 611.2 * (17.62 * t / (243.12 + t)).exp()
+  vapor = u32((0.98 * 0.622e9 * pascals / (100_000.0 - 0.378 * pascals)).to_int_clamped())
+  expect is_surely_unsaturated(Cell { ..dry, water: Water { vapor } })
+}
