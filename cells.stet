@@ -76,6 +76,16 @@ pub data View {
 
 pub inline fn View.size(self) -> Size { @temperature.size }
 
+pub inline fn View.prefetch(self, at: Int) {
+  @temperature.prefetch(at)
+  @pressure.prefetch(at)
+  @vapor.prefetch(at)
+  @droplets.prefetch(at)
+  @ice.prefetch(at)
+  @rain.prefetch(at)
+  @snow.prefetch(at)
+}
+
 pub inline fn View.row(self, at: Size) -> Cells<lanes> {
   Cells {
     temperature: load(@temperature, at),

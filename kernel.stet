@@ -10,6 +10,10 @@ import ./settings { StepSettings }
 import ./tally { Tally }
 import ./water { Account, ByProcess }
 
+// How many cells ahead the grid is fetched, while it's being scanned and at most.
+const near_lead = 128
+const far_lead = 512
+
 // What happened to a batch's cells in a step.
 pub type Batch {
   pub readonly icing: CellSet = CellSet(),
@@ -53,14 +57,24 @@ pub simd fn step_batch(
 
   batch.reset(temperature.size)
 
-  var round = Round(), tally = Tally(), at: Size = 0
+  var round = Round(), tally = Tally(), at: Size = 0, fetched = 0
   loop {
     view = View { temperature, pressure, vapor, droplets, ice, rain, snow }
     at = fill(edit round, edit batch.stepped, view, at)
     if round.is_empty() { break }
 
-    round.step(edit tally, settings)
-    for row in 0..round.rows() { batch.before.push(round.before.row(row * lanes)) }
+    // Clear air waits for memory and cloud for arithmetic, so the next rows are fetched meanwhile.
+    fetched = max(fetched, at + near_lead)
+    round.step(edit tally, settings, () => {
+      fetched = min(fetched + lanes, at + far_lead)
+      view.prefetch(fetched)
+    })
+
+    for row in 0..round.rows() {
+      batch.before.prefetch(batch.before.size + 4)
+      batch.before.push(round.before.row(row * lanes))
+    }
+
     for pick in round.all_picks() {
       unpack(edit temperature, pick.at, pick.mask, round.after.temperature[pick.place..])
       unpack(edit vapor, pick.at, pick.mask, round.after.vapor[pick.place..])
@@ -81,6 +95,7 @@ pub simd fn step_batch(
 inline fn fill(edit round: Round, edit stepped: CellSet, view: View, start: Size) -> Size {
   var at = start
   while at + lanes <= view.size() and not round.is_full() {
+    view.prefetch(at + near_lead)
     gather(edit round, edit stepped, at, view.row(at))
     at += lanes
   }

@@ -3,7 +3,9 @@
 
 import ./cell { Cell, condensation_heat, freezing_heat, freezing_point }
 import ./floats { greater, lesser }
-import ./saturation { fast_exp, is_surely_unsaturated, over_ice, over_liquid, spare_vapor }
+import ./saturation {
+  Saturation, fast_exp, is_surely_unsaturated, over_ice, over_liquid, spare_vapor,
+}
 import ./settings { StepSettings }
 import ./transfer { is_explained, scale_to_fit, transfer }
 import ./water { Account, ByProcess, Water, gram_per_kg, max_water }
@@ -31,17 +33,42 @@ pub spec fn is_sound(before: Cell, account: Account, after: Cell) -> Bool {
     and (before.temperature > 273.15 or (account.ice_melting == 0 and account.snow_melting == 0))
 }
 
-spec fn melts_nothing(wanted: ByProcess<F32>) -> Bool {
+pub spec fn melts_nothing(wanted: ByProcess<F32>) -> Bool {
   wanted.ice_melting == 0.0 and wanted.snow_melting == 0.0
 }
 
-pub inline fn step_cell(cell: Cell, settings: StepSettings) -> (Cell, Account) {
+// What drives a cell's processes: its spare vapor over each surface, and how much faster than their
+// rates its drops freeze.
+pub data Drive { liquid_spare: F32, ice_spare: F32, freezing: F32 }
+
+// A round runs the same stages, each for all of its cells before the next.
+pub fn step_cell(cell: Cell, settings: StepSettings) -> (Cell, Account) {
   require cell.is_in_range()
   claim never panics
   claim is_sound(cell, result.1, result.0)
 
-  wanted = limit_by_heat(cell, wishes(cell, settings))
-  (water, account) = transfer(cell.water, wanted)
+  (liquid, ice) = (over_liquid.saturation(cell.temperature), over_ice.saturation(cell.temperature))
+  settle(cell, wishes(cell, drive_of(cell, liquid, ice), settings))
+}
+
+pub inline fn drive_of(cell: Cell, liquid: Saturation, ice: Saturation) -> Drive {
+  is_cold = cell.temperature <= freezing_point
+  supercooling = lesser(freezing_point - cell.temperature, max_supercooling)
+
+  // Above freezing, ice is wet. It doesn't grow, and it evaporates as liquid does.
+  liquid_spare = spare_vapor(cell, over_liquid, liquid)
+  Drive {
+    liquid_spare,
+    ice_spare: if is_cold { spare_vapor(cell, over_ice, ice) } else { lesser(liquid_spare, 0.0) },
+    freezing: if is_cold { fast_exp(freezing_growth * supercooling) } else { 0.0 },
+  }
+}
+
+// Moves as much of what's wanted as the cell's heat and water allow.
+pub inline fn settle(cell: Cell, wanted: ByProcess<F32>) -> (Cell, Account) {
+  require cell.water.total() <= max_water
+
+  (water, account) = transfer(cell.water, limit_by_heat(cell, wanted))
   (Cell { ..cell, temperature: cell.temperature + warming(cell.water, water), water }, account)
 }
 
@@ -59,7 +86,7 @@ pub inline fn is_icing_likely(cell: Cell, settings: StepSettings) -> Bool {
 }
 
 // Returns the units that each process would move if there were water and heat enough for all.
-inline fn wishes(cell: Cell, settings: StepSettings) -> ByProcess<F32> {
+pub inline fn wishes(cell: Cell, drive: Drive, settings: StepSettings) -> ByProcess<F32> {
   claim if cell.temperature <= freezing_point { melts_nothing(result) }
 
   rate = settings.per_step
@@ -70,12 +97,7 @@ inline fn wishes(cell: Cell, settings: StepSettings) -> ByProcess<F32> {
 
   is_cold = cell.temperature <= freezing_point
   warmth = cell.temperature - freezing_point
-  supercooling = lesser(freezing_point - cell.temperature, max_supercooling)
-  freezing = if is_cold { fast_exp(freezing_growth * supercooling) } else { 0.0 }
-
-  // Above freezing, ice is wet. It doesn't grow, and it evaporates as liquid does.
-  liquid_spare = spare_vapor(cell, over_liquid)
-  ice_spare = if is_cold { spare_vapor(cell, over_ice) } else { lesser(liquid_spare, 0.0) }
+  Drive { liquid_spare, ice_spare, freezing } = drive
   (liquid_excess, liquid_deficit) = (greater(liquid_spare, 0.0), greater(-liquid_spare, 0.0))
   (ice_excess, ice_deficit) = (greater(ice_spare, 0.0), greater(-ice_spare, 0.0))
 

@@ -138,6 +138,7 @@ test "however fast droplets form or evaporate, the air isn't carried past satura
   cell = Cell { ..any_cell(edit rng), pressure: 85_000.0 }
   after = minute(cell, only(each(Process.condensation, :droplet_evaporation), 1e9)).0
   slack = 1.0 + 1e-5 * F32(cell.water.total())
-  if after.water.vapor < cell.water.vapor { expect spare_vapor(after, over_liquid) > -slack }
-  if after.water.vapor > cell.water.vapor { expect spare_vapor(after, over_liquid) < slack }
+  spare = spare_vapor(after, over_liquid, over_liquid.saturation(after.temperature))
+  if after.water.vapor < cell.water.vapor { expect spare > -slack }
+  if after.water.vapor > cell.water.vapor { expect spare < slack }
 }

@@ -2,11 +2,14 @@
 // lane is spent on clear air. It steps them, and they're then put back where they came from.
 
 import masks
+import ./cell { Cell }
 import ./cells { Cells }
-import ./physics { is_icing_likely, step_cell }
+import ./physics { Drive, drive_of, is_icing_likely, settle, wishes }
 import ./rows { lanes, pack, ranks, set_lanes }
+import ./saturation { Saturation, over_ice, over_liquid }
 import ./settings { StepSettings }
 import ./tally { Tally, cells_between_checks }
+import ./water { ByProcess, Process, Water }
 
 pub const round_rows = cells_between_checks
 pub const round_size = round_rows * lanes
@@ -14,14 +17,32 @@ pub const round_size = round_rows * lanes
 // The row that fills a round may not fit, and the rest of its cells then wait for the next one.
 const capacity = round_size + lanes
 
+type RowNumber = Int where 0 <= it < round_rows
 type Place = Int where 0 <= it < round_size
 
 // The cells that `mask` picks from the grid's row at `at`, which are in the round from `place` on.
 pub data Pick { at: Size, mask: u16, place: Place }
 
+type Floats = [F32; lanes]
+
+const zeros: Floats = [0.0; lanes]
+
+data Saturations {
+  liquid_pressure: Floats = zeros,
+  liquid_growth: Floats = zeros,
+  ice_pressure: Floats = zeros,
+  ice_growth: Floats = zeros,
+}
+
+data Drives { liquid_spare: Floats = zeros, ice_spare: Floats = zeros, freezing: Floats = zeros }
+
 pub type Round {
   pub readonly before: Cells<capacity> = Cells {},
   pub readonly after: Cells<capacity> = Cells {},
+  // What each stage of the step leaves for the next, for each row.
+  saturations: [Saturations; round_rows] = [Saturations {}; round_rows],
+  drives: [Drives; round_rows] = [Drives {}; round_rows],
+  wanted: [[Floats; 15]; round_rows] = [[zeros; 15]; round_rows],
   size: Size where it < capacity = 0,
   picks: [Pick; round_size] = [Pick { at: 0, mask: 0, place: 0 }; round_size],
   picked: Size where it <= round_size = 0,
@@ -59,22 +80,84 @@ pub inline fn Round.gather(edit self, at: Size, row: Cells<lanes>, mask: u16) {
   @size += mask.count_ones()
 }
 
-// Steps the cells that fit, and leaves them in `after`.
-pub inline fn Round.step(edit self, edit tally: Tally, settings: StepSettings) {
+// Steps the cells that fit, and leaves them in `after`. A cell's step is one long chain of
+// operations that each wait for the last, so it's cut into stages, whose rows the processor can
+// overlap. It calls `meanwhile` at even intervals.
+pub inline fn Round.step(edit self, edit tally: Tally, settings: StepSettings, meanwhile: fn()) {
   @close()
-  @icing = 0
-  for row in 0..@rows() {
-    at = row * lanes
-    for k in 0..lanes {
-      (cell, account) = step_cell(@before.get(at + k), settings)
-      @after.update(at + k, cell)
-      tally.add(k, cell.water, account)
-    }
+  rows = @rows()
+  for row in 0..rows {
+    meanwhile()
+    @find_saturations(row)
+  }
 
-    @icing |= u64(masks.bitmask_x16(k => is_icing_likely(@after.get(at + k), settings))) << at
+  for row in 0..rows {
+    meanwhile()
+    @find_drives(row)
+  }
+
+  for row in 0..rows {
+    meanwhile()
+    @find_wishes(row, settings)
+  }
+
+  @icing = 0
+  for row in 0..rows {
+    meanwhile()
+    @settle_row(row, edit tally, settings)
   }
 
   tally.make_room()
+}
+
+inline fn Round.find_saturations(edit self, row: RowNumber) {
+  edit found = @saturations[row]
+  for k in 0..lanes {
+    temperature = @before.temperature[row * lanes + k]
+    (liquid, ice) = (over_liquid.saturation(temperature), over_ice.saturation(temperature))
+    (found.liquid_pressure[k], found.liquid_growth[k]) = (liquid.pressure, liquid.growth)
+    (found.ice_pressure[k], found.ice_growth[k]) = (ice.pressure, ice.growth)
+  }
+}
+
+inline fn Round.find_drives(edit self, row: RowNumber) {
+  known = @saturations[row]
+  edit found = @drives[row]
+  for k in 0..lanes {
+    liquid = Saturation { pressure: known.liquid_pressure[k], growth: known.liquid_growth[k] }
+    ice = Saturation { pressure: known.ice_pressure[k], growth: known.ice_growth[k] }
+    drive = drive_of(@before.get(row * lanes + k), liquid, ice)
+    (found.liquid_spare[k], found.ice_spare[k]) = (drive.liquid_spare, drive.ice_spare)
+    found.freezing[k] = drive.freezing
+  }
+}
+
+inline fn Round.find_wishes(edit self, row: RowNumber, settings: StepSettings) {
+  known = @drives[row]
+  for k in 0..lanes {
+    drive = Drive {
+      liquid_spare: known.liquid_spare[k],
+      ice_spare: known.ice_spare[k],
+      freezing: known.freezing[k],
+    }
+
+    wanted = wishes(@before.get(row * lanes + k), drive, settings)
+    for process in Process.all { @wanted[row][Int(process)][k] = wanted.get(process) }
+  }
+}
+
+inline fn Round.settle_row(edit self, row: RowNumber, edit tally: Tally, settings: StepSettings) {
+  at = row * lanes
+  for k in 0..lanes {
+    cell = @before.get(at + k)
+    water = if cell.is_in_range() { cell.water } else { Water {} }
+    wanted = ByProcess<F32>.by(process => @wanted[row][Int(process)][k])
+    (after, account) = settle(Cell { ..cell, water }, wanted)
+    @after.update(at + k, after)
+    tally.add(k, water, account)
+  }
+
+  @icing |= u64(masks.bitmask_x16(k => is_icing_likely(@after.get(at + k), settings))) << at
 }
 
 // Pads a round that's short, or takes the cells that don't fit out of the last pick.

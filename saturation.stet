@@ -16,19 +16,28 @@ const saturation_at_freezing: F32 = 611.2
 // The mass of a water molecule over the mean mass of those in dry air.
 const mass_ratio: F32 = 0.622
 
+// A surface's saturation pressure at some temperature, and the fraction by which it grows for each
+// kelvin.
+pub data Saturation { pressure: F32, growth: F32 }
+
+pub inline fn Surface.saturation(self, temperature: F32) -> Saturation {
+  celsius = temperature - freezing_point
+  inverse = 1.0 / (@b + celsius)
+  Saturation {
+    pressure: saturation_at_freezing * fast_exp(@a * celsius * inverse),
+    growth: @a * @b * inverse * inverse,
+  }
+}
+
 // Returns the units of vapor that may settle on the surface. If it's negative, that many may
 // evaporate. Moving them warms or cools the air, which shifts the saturation point toward them, so
 // this is less than the distance to saturation.
-pub inline fn spare_vapor(cell: Cell, surface: Surface) -> F32 {
-  celsius = cell.temperature - freezing_point
-  inverse = 1.0 / (surface.b + celsius)
-  over_surface = saturation_at_freezing * fast_exp(surface.a * celsius * inverse)
-
+pub inline fn spare_vapor(cell: Cell, surface: Surface, saturation: Saturation) -> F32 {
   // In air thin enough for water to boil, saturation means air that's all vapor.
-  partial_pressure = lesser(over_surface, cell.pressure)
+  partial_pressure = lesser(saturation.pressure, cell.pressure)
   per_pascal = 1.0 / (cell.pressure - (1.0 - mass_ratio) * partial_pressure)
   saturated = mass_ratio * F32(max_water) * partial_pressure * per_pascal
-  growth_per_kelvin = surface.a * surface.b * inverse * inverse * cell.pressure * per_pascal
+  growth_per_kelvin = saturation.growth * cell.pressure * per_pascal
 
   // The usual correction has `saturated` alone, and overshoots in very supersaturated air.
   vapor = F32(cell.water.vapor)

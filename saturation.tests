@@ -8,7 +8,8 @@ test "the fast exponential is within its stated error" {
 }
 
 fn spare_at(temperature: F32, vapor: u32, surface: Surface) -> F32 {
-  spare_vapor(Cell { temperature, pressure: 100_000.0, water: Water { vapor } }, surface)
+  cell = Cell { temperature, pressure: 100_000.0, water: Water { vapor } }
+  spare_vapor(cell, surface, surface.saturation(temperature))
 }
 
 // The pressures are those of the standard tables, and not from Magnus's formula.

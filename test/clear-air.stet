@@ -28,7 +28,8 @@ fn is_wrong_at(temperature: F32) -> Bool {
       (passes, too_much) = if is_passed { (vapor, too_much) } else { (passes, vapor) }
     }
 
-    spare_vapor(air(temperature, pressure, passes), over_liquid) > 0.0
+    saturation = over_liquid.saturation(temperature)
+    spare_vapor(air(temperature, pressure, passes), over_liquid, saturation) > 0.0
   })
 }
 
