@@ -29,10 +29,11 @@ pub fn Cell.fault(self) -> Fault? {
 }
 
 // Says whether the cell can be stepped. It has no branches, so that it can be vectorized.
-pub inline fn Cell.is_in_range(self) -> Bool {
+pub inline fn Cell.is_in_range(self) -> Bool { @is_air_in_range() & @water.fits() }
+
+internal inline fn Cell.is_air_in_range(self) -> Bool {
   (min_temperature <= @temperature)
     & (@temperature <= max_temperature)
     & (min_pressure <= @pressure)
     & (@pressure <= max_pressure)
-    & @water.fits()
 }

@@ -34,7 +34,7 @@ pub data Outcome { grid: Grid, report: Report }
 // Returns the grid's state after `time`, and a report of what happened.
 pub fn step(take grid: Grid, time: Duration, settings: Settings = Settings {}) -> Outcome
     fails SettingError | GridError {
-  claim succeeds == (time >= 0s and settings.is_valid() and grid.is_valid())
+  tested claim succeeds == (time >= 0s and settings.is_valid() and grid.is_valid())
 
   var outcome = Outcome { grid, report: Report() }
   step_in_place(edit outcome.grid, edit outcome.report, time, settings)
@@ -49,8 +49,9 @@ pub fn step_in_place(
   time: Duration,
   settings: Settings = Settings {},
 ) fails SettingError | GridError {
-  claim succeeds == (time >= 0s and settings.is_valid() and (old grid).is_valid())
-  claim if fails { identical(grid, old grid) and identical(report, old report) }
+  tested claim succeeds == (time >= 0s and settings.is_valid() and (old grid).is_valid())
+  claim if fails { report.is_same_as(old report) }
+  tested claim if fails { identical(grid, old grid) }
   tested claim if succeeds { is_sound_step(old grid, report, grid) }
   tested claim if succeeds {
     every i in 0..grid.size() {
@@ -58,9 +59,7 @@ pub fn step_in_place(
     }
   }
 
-  checked = settings.for_step(time)
-  grid.check()
-  reports.step_grid(edit grid, edit report, checked)
+  reports.step_grid(edit grid, edit report, settings.for_step(time))
 }
 
 spec fn is_sound_step(before: Grid, report: Report, after: Grid) -> Bool {

@@ -1,4 +1,5 @@
 import random
+import sim
 import ./physics { is_icing_likely, step_cell }
 import ./test/plain
 import ./test/samples { any_cell, any_settings, any_sky, any_time }
@@ -66,12 +67,23 @@ test "a process's total is the sum of the cells' accounts" {
   }
 }
 
-test "a report that's used again keeps nothing of the last step" {
-  var report = step(any_grid(40, 3), 60s).report
+// All that a caller can learn from a report.
+fn answers(report: Report) -> (List<Account>, List<Bool>, List<Int>, List<Int>) {
+  (
+    List.filled_by(report.size(), i => report.account(i)),
+    List.filled_by(report.size(), i => report.is_icing(i)),
+    report.icing_cells(),
+    Process.all.map(process => report.total(process)),
+  )
+}
+
+test "a report that's used again keeps nothing of earlier steps" {
+  var report = Report(), earlier = any_grid(40, 3)
+  for _ in 0..each(1, 2) { step_in_place(edit earlier, edit report, 1ms) }
   var grid = any_grid(each(0, 3, 33, 40, 70), 4)
   fresh = step(grid, 60s)
   step_in_place(edit grid, edit report, 60s)
-  expect grid == fresh.grid and report == fresh.report
+  expect grid == fresh.grid and answers(report) == answers(fresh.report)
 }
 
 test "a step that's refused changes nothing, even if only the last cell is bad" {
@@ -84,10 +96,51 @@ test "a step that's refused changes nothing, even if only the last cell is bad" 
     :too_much_water => grid.rain[39] = u32.max_value()
   }
 
-  before = Outcome { grid, report }
+  before = (grid, answers(report))
   expect step_in_place(edit grid, edit report, 60s) fails :bad_cell(39, fault)
   expect step_in_place(edit grid, edit report, 0s - 60s) fails :negative_time
-  expect Outcome { grid, report } == before
+  expect (grid, answers(report)) == before
+}
+
+test "a bad cell is refused, and the step undone, among any cloud and clear air" (
+  size: u8,
+  seed: u64,
+) {
+  var rng = random.new(seed), report = Report()
+  var grid = Grid.of(any_sky(edit rng, 2 * Int(size) + 1))
+  for _ in 0..rng.below(3) { step_in_place(edit grid, edit report, 0s) }
+
+  at = rng.below(grid.size())
+  fault = Fault.all[rng.below(3)]
+  match fault {
+    :temperature => grid.temperature[at] = sim.one_of([139.9, 350.1, F32.nan(), F32.infinity()])
+    :pressure => grid.pressure[at] = sim.one_of([0.9, -1.0, 120_001.0, F32.nan()])
+    :too_much_water => grid.vapor[at] = sim.one_of([1_000_000_001, u32.max_value()])
+  }
+
+  before = "{grid} {answers(report)}"  // As text, a NaN equals itself.
+  expect step_in_place(edit grid, edit report, 60s) fails :bad_cell(at, fault)
+  expect "{grid} {answers(report)}" == before
+}
+
+test "a bad cell is found at either end of a batch, and the other batches are undone" {
+  set_max_claim_steps(20_000_000)
+  batch = reports.min_batch_size
+  at = each(0, batch - 1, batch, 2 * batch - 1, 2 * batch)
+  var rng = random.new(8), report = Report()
+  var grid = Grid.of(any_sky(edit rng, 2 * batch + 1))
+  grid.temperature[at] = 0.0
+  grid.pressure[2 * batch] = 0.0
+
+  before = grid
+  expect step_in_place(edit grid, edit report, 60s) fails :bad_cell(at, :temperature)
+  expect grid == before and report.size() == 0
+}
+
+test "a grid whose lists differ in size is refused" {
+  var grid = any_grid(20, 9)
+  grid.rain.pop()
+  expect step(grid, 60s) fails :uneven_lists
 }
 
 fn air(celsius: F32, amounts: Water) -> Cell {

@@ -1,6 +1,5 @@
-// The model's cells, and the check that they pass before a step.
+// The model's cells, and what's wrong with them if a step refuses them.
 
-import parallel
 import ./cell { Cell, Fault }
 import ./water { Water }
 
@@ -15,9 +14,6 @@ pub data Grid {
   rain: List<u32>,
   snow: List<u32>,
 }
-
-// A core works on this many cells in a row.
-pub const batch_size = 4096
 
 pub type GridError = uneven_lists | bad_cell(Int, Fault)
 
@@ -71,6 +67,16 @@ pub inline fn Grid.cell(self, i: Int) -> Cell {
   Cell { temperature: @temperature[i], pressure: @pressure[i], water }
 }
 
+// Sets all of a cell but its pressure, which a step doesn't change.
+internal fn Grid.update(edit self, i: Int, cell: Cell) {
+  @temperature[i] = cell.temperature
+  @vapor[i] = cell.water.vapor
+  @droplets[i] = cell.water.droplets
+  @ice[i] = cell.water.ice
+  @rain[i] = cell.water.rain
+  @snow[i] = cell.water.snow
+}
+
 // What README.md says is accepted. It shares no limit or helper with the code that checks it.
 pub spec fn Grid.is_valid(self) -> Bool {
   @temperature.size == @pressure.size == @vapor.size == @droplets.size
@@ -87,24 +93,7 @@ pub fn Grid.check(self) fails GridError {
   claim succeeds == @is_valid()
 
   if not @is_even() { fail :uneven_lists }
-  is_faulty = parallel.filled_by(@size().ceil_div(batch_size), n => {
-    has_fault(self, n * batch_size, min((n + 1) * batch_size, @size()))
-  })
-
-  prove every i in 0..@size() { is_faulty[i / batch_size] or @cell(i).is_in_range() }
-
-  batch = is_faulty.find(true) else return
-  for i in batch * batch_size..@size() {
+  for i in 0..@size() {
     if @cell(i).fault() is some(fault) { fail :bad_cell(i, fault) }
   }
-}
-
-// This doesn't stop at a fault, so that it can test a vector of cells at once.
-simd fn has_fault(grid: Grid, start: Size, end: Size) -> Bool {
-  require grid.is_even(), end <= grid.size()
-  claim result == any i in start..end { not grid.cell(i).is_in_range() }
-
-  var found = false
-  for i in start..end { found |= not grid.cell(i).is_in_range() }
-  found
 }

@@ -32,10 +32,3 @@ test "the first bad cell is named, wherever it is" {
 }
 
 expect "{GridError.bad_cell(3, :temperature)}" == "cell 3's temperature isn't from 140 to 350 K"
-
-test "a bad cell is found at either end of a batch" {
-  at = each(0, batch_size - 1, batch_size, 2 * batch_size - 1, 2 * batch_size)
-  var grid = Grid.of(List.filled(2 * batch_size + 1, mild))
-  grid.temperature[at] = 0.0
-  expect grid.check() fails :bad_cell(at, :temperature)
-}

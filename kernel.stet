@@ -3,6 +3,7 @@
 import masks
 import ./cell_set { CellSet }
 import ./cells { Cells, View }
+import ./grid { Grid }
 import ./physics { is_clear, step_cell }
 import ./round { Round }
 import ./rows { lanes, unpack }
@@ -18,6 +19,8 @@ const far_lead = 512
 pub type Batch {
   pub readonly icing: CellSet = CellSet(),
   pub readonly totals: ByProcess<Int> = ByProcess<Int>.by(_ => 0),
+  // Whether the step stopped at a cell that's out of range. It then has to be undone.
+  pub readonly is_refused: Bool = false,
   // The cells that weren't clear.
   stepped: CellSet = CellSet(),
   // Those cells as they were before the step. That's half the size of their accounts, which can be
@@ -29,6 +32,7 @@ pub fn Batch.new() -> Batch { Batch {} }
 
 // Memory that's reserved but never written takes up no room.
 fn Batch.reset(edit self, cells: Size) {
+  @is_refused = false
   @icing.reset(cells)
   @stepped.reset(cells)
   @before.clear()
@@ -38,6 +42,17 @@ fn Batch.reset(edit self, cells: Size) {
 pub fn Batch.account(self, cell: Size, settings: StepSettings) -> Account {
   i = @stepped.position(cell) else return Account.by(_ => 0)
   step_cell(@before[i / lanes].get(i % lanes), settings).1
+}
+
+// Puts back the cells that the step changed. The batch starts at the grid's cell `first`.
+pub fn Batch.undo(self, edit grid: Grid, first: Size) {
+  var cells = List.filled(@stepped.size, 0)
+  @stepped.write_to(edit cells, first)
+
+  // If the batch was refused, its last cells were gathered but never changed.
+  for i, cell in cells.first_items(@before.size * lanes) {
+    grid.update(cell, @before[i / lanes].get(i % lanes))
+  }
 }
 
 pub simd fn step_batch(
@@ -65,10 +80,15 @@ pub simd fn step_batch(
 
     // Clear air waits for memory and cloud for arithmetic, so the next rows are fetched meanwhile.
     fetched = max(fetched, at + near_lead)
-    round.step(edit tally, settings, () => {
+    is_in_range = round.step(edit tally, settings, () => {
       fetched = min(fetched + lanes, at + far_lead)
       view.prefetch(fetched)
     })
+
+    if not is_in_range {
+      batch.is_refused = true
+      return
+    }
 
     for row in 0..round.rows() {
       batch.before.prefetch(batch.before.size + 4)

@@ -72,11 +72,13 @@ pub inline fn settle(cell: Cell, wanted: ByProcess<F32>) -> (Cell, Account) {
   (Cell { ..cell, temperature: cell.temperature + warming(cell.water, water), water }, account)
 }
 
-// Says whether a cell is sure to be left as it is, whatever the settings, because it holds only
-// vapor, and too little of that to condense.
+// Says whether a cell is in range and sure to be left as it is, whatever the settings, because it
+// holds only vapor, and too little of that to condense.
 pub inline fn is_clear(cell: Cell) -> Bool {
+  claim if result { cell.is_in_range() }
+
   Water { droplets, ice, rain, snow, .. } = cell.water
-  ((droplets | ice | rain | snow) == 0) & is_surely_unsaturated(cell)
+  ((droplets | ice | rain | snow) == 0) & cell.is_air_in_range() & is_surely_unsaturated(cell)
 }
 
 // Supercooled droplets and freezing rain both turn to ice on whatever they hit.

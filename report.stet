@@ -1,7 +1,7 @@
 // Steps a grid with a batch of cells on each core, and keeps what happened in each batch.
 
 import parallel
-import ./grid { Grid }
+import ./grid { Grid, GridError }
 import ./kernel { Batch, step_batch }
 import ./settings { StepSettings }
 import ./water { Account, Process }
@@ -12,9 +12,24 @@ pub const min_batch_size = 4096
 const max_batch_size = 262_144
 
 // What happened in a step. `Report()` makes an empty one.
-pub type Report { cells: Size, settings: StepSettings, batches: List<Batch> }
+pub type Report {
+  cells: Size,
+  settings: StepSettings,
+  batches: List<Batch>,
+  // Memory for the next step's batches. They can't go over these, since that step may be refused.
+  spare: List<Batch>,
+}
 
-pub fn Report.new() -> Report { Report { cells: 0, settings: StepSettings {}, batches: [] } }
+pub fn Report.new() -> Report {
+  Report { cells: 0, settings: StepSettings {}, batches: [], spare: [] }
+}
+
+// Says whether two reports are the same in all that their methods read.
+internal spec fn Report.is_same_as(self, other: Report) -> Bool {
+  @cells == other.cells
+    and identical(@settings, other.settings)
+    and identical(@batches, other.batches)
+}
 
 // Returns the number of cells that were stepped.
 pub fn Report.size(self) -> Size { @cells }
@@ -60,15 +75,30 @@ fn batch_size(cells: Size) -> Size {
   (cells / enough_batches).round_up(min_batch_size).clamp(min_batch_size, max_batch_size)
 }
 
-pub fn step_grid(edit grid: Grid, edit report: Report, settings: StepSettings) {
-  require grid.is_even()
+// Cells are checked as they're stepped, since reading them all twice would take half as long again.
+// If one is out of range, the step is undone.
+pub fn step_grid(edit grid: Grid, edit report: Report, settings: StepSettings) fails GridError {
+  if not grid.is_even() { fail :uneven_lists }
 
   size = batch_size(grid.size())
   count = grid.size().ceil_div(size)
-  var batches = report.batches.take()
+  var batches = report.spare.take()
   batches.truncate(count)
   batches.grow_to(count, Batch())
+  step_batches(edit grid, edit batches, size, settings)
 
+  if batches.any(batch => batch.is_refused) {
+    for n, batch in batches { batch.undo(edit grid, n * size) }
+    grid.check()
+    panic("a batch was refused, though all of its cells are in range")
+  }
+
+  report.spare = replace(edit report.batches, batches)
+  report.cells = grid.size()
+  report.settings = settings
+}
+
+fn step_batches(edit grid: Grid, edit batches: [Batch], size: Size, settings: StepSettings) {
   edit temperature = grid.temperature[..]
   edit vapor = grid.vapor[..]
   edit droplets = grid.droplets[..]
@@ -76,7 +106,7 @@ pub fn step_grid(edit grid: Grid, edit report: Report, settings: StepSettings) {
   edit rain = grid.rain[..]
   edit snow = grid.snow[..]
   pressure = grid.pressure[..]
-  parallel.each_index(count, n => {
+  parallel.each_index(batches.size, n => {
     step_batch(
       edit temperature.chunk_up_to(n, size),
       pressure.chunk_up_to(n, size),
@@ -89,6 +119,4 @@ pub fn step_grid(edit grid: Grid, edit report: Report, settings: StepSettings) {
       settings,
     )
   })
-
-  report = Report { cells: grid.size(), settings, batches }
 }

@@ -80,11 +80,18 @@ pub inline fn Round.gather(edit self, at: Size, row: Cells<lanes>, mask: u16) {
   @size += mask.count_ones()
 }
 
-// Steps the cells that fit, and leaves them in `after`. A cell's step is one long chain of
-// operations that each wait for the last, so it's cut into stages, whose rows the processor can
-// overlap. It calls `meanwhile` at even intervals.
-pub inline fn Round.step(edit self, edit tally: Tally, settings: StepSettings, meanwhile: fn()) {
+// Steps the cells that fit, and leaves them in `after`. Returns false if any is out of range, and
+// then the results mean nothing. It calls `meanwhile` at even intervals.
+pub inline fn Round.step(
+  edit self,
+  edit tally: Tally,
+  settings: StepSettings,
+  meanwhile: fn(),
+) -> Bool {
   @close()
+
+  // A cell's step is one long chain of operations that each wait for the last. So it's cut into
+  // stages, whose rows the processor can overlap.
   rows = @rows()
   for row in 0..rows {
     meanwhile()
@@ -101,13 +108,15 @@ pub inline fn Round.step(edit self, edit tally: Tally, settings: StepSettings, m
     @find_wishes(row, settings)
   }
 
+  var faults = [u32(0); lanes]
   @icing = 0
   for row in 0..rows {
     meanwhile()
-    @settle_row(row, edit tally, settings)
+    @settle_row(row, edit faults, edit tally, settings)
   }
 
   tally.make_room()
+  masks.bitmask_x16(k => faults[k] != 0) == 0
 }
 
 inline fn Round.find_saturations(edit self, row: RowNumber) {
@@ -146,11 +155,19 @@ inline fn Round.find_wishes(edit self, row: RowNumber, settings: StepSettings) {
   }
 }
 
-inline fn Round.settle_row(edit self, row: RowNumber, edit tally: Tally, settings: StepSettings) {
+inline fn Round.settle_row(
+  edit self,
+  row: RowNumber,
+  edit faults: [u32; lanes],
+  edit tally: Tally,
+  settings: StepSettings,
+) {
   at = row * lanes
   for k in 0..lanes {
     cell = @before.get(at + k)
-    water = if cell.is_in_range() { cell.water } else { Water {} }
+    is_in_range = cell.is_in_range()
+    faults[k] = if is_in_range { faults[k] } else { 1 }
+    water = if is_in_range { cell.water } else { Water {} }
     wanted = ByProcess<F32>.by(process => @wanted[row][Int(process)][k])
     (after, account) = settle(Cell { ..cell, water }, wanted)
     @after.update(at + k, after)

@@ -18,6 +18,7 @@ fn main() {
         // A step may leave a cell too hot or too cold for the next one.
         for edit temperature in grid.temperature { temperature = temperature.clamp(140.0, 350.0) }
         cloudstep.step_in_place(edit grid, edit report, time, settings)
+        try_bad_cell(edit grid, edit report, size * 2 / 3)
 
         digest.add_grid(grid)
         for i in 0..size { digest.add_account(report.account(i)) }
@@ -29,4 +30,15 @@ fn main() {
 
   Console.print("The digest is {digest.value.hex(16)}.")
   if digest.value != expected { panic("an answer has changed") }
+}
+
+// A step that's refused has to leave no mark on the digest.
+fn try_bad_cell(edit grid: Grid, edit report: Report, at: Int) {
+  pressure = replace(edit grid.pressure[at], 0.0)
+  cloudstep.step_in_place(edit grid, edit report, 60s) catch _ {
+    grid.pressure[at] = pressure
+    return
+  }
+
+  panic("a cell with no pressure was accepted")
 }
