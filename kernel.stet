@@ -55,6 +55,8 @@ pub fn Batch.undo(self, edit grid: Grid, first: Size) {
   }
 }
 
+// Steps a stretch of a grid, and returns what happened in the memory of `spare`. Neighbors in a
+// list of batches share a cache line, so writing to one there would hold up another core.
 pub simd fn step_batch(
   edit temperature: [F32],
   pressure: [F32],
@@ -63,13 +65,14 @@ pub simd fn step_batch(
   edit ice: [u32],
   edit rain: [u32],
   edit snow: [u32],
-  edit batch: Batch,
+  take spare: Batch,
   settings: StepSettings,
-) {
+) -> Batch {
   require pressure.size == temperature.size, vapor.size == temperature.size
   require droplets.size == temperature.size, ice.size == temperature.size
   require rain.size == temperature.size, snow.size == temperature.size
 
+  var batch = spare
   batch.reset(temperature.size)
 
   var round = Round(), tally = Tally(), at: Size = 0, fetched = 0
@@ -87,7 +90,7 @@ pub simd fn step_batch(
 
     if not is_in_range {
       batch.is_refused = true
-      return
+      return batch
     }
 
     for row in 0..round.rows() {
@@ -109,6 +112,7 @@ pub simd fn step_batch(
   }
 
   batch.totals = tally.totals()
+  batch
 }
 
 // Fills a round from the rows at `start` and after, and returns where the next row starts.

@@ -107,7 +107,7 @@ fn step_batches(edit grid: Grid, edit batches: [Batch], size: Size, settings: St
   edit snow = grid.snow[..]
   pressure = grid.pressure[..]
   parallel.each_index(batches.size, n => {
-    step_batch(
+    batches[n] = step_batch(
       edit temperature.chunk_up_to(n, size),
       pressure.chunk_up_to(n, size),
       edit vapor.chunk_up_to(n, size),
@@ -115,7 +115,7 @@ fn step_batches(edit grid: Grid, edit batches: [Batch], size: Size, settings: St
       edit ice.chunk_up_to(n, size),
       edit rain.chunk_up_to(n, size),
       edit snow.chunk_up_to(n, size),
-      edit batches[n],
+      replace(edit batches[n], Batch()),
       settings,
     )
   })
