@@ -38,7 +38,8 @@ inline fn Sky.cell(self, i: Int) -> Cell {
   draw = u64(column * levels + level) * 8
   kilometers = 12.0 * (z / F32(levels)).powi(2)
   celsius = 5.0 - 14.0 * y / F32(@length) - 5.0 * kilometers + chance(draw)
-  pressure = 101_000.0 * (-kilometers / 7.5).exp()
+  at_ground = 99_000.0 + 3000.0 * wave(x / 137.0 + y / 311.0) + 200.0 * chance(u64(column))
+  pressure = at_ground * (-kilometers / 7.5).exp()
   saturated = 0.622e9 * 611.2 * (17.62 * celsius / (243.12 + celsius)).exp() / pressure
 
   is_cloudy = match @cover {
