@@ -8,12 +8,14 @@ import ./physics { is_clear, step_cell }
 import ./round { Round }
 import ./rows { lanes, unpack }
 import ./settings { StepSettings }
+import ./snapshot { Snapshot }
 import ./tally { Tally }
 import ./water { Account, ByProcess }
 
 // How many cells ahead the grid is fetched, while it's being scanned and at most.
 const near_lead = 128
 const far_lead = 512
+const pf_log = false
 
 // What happened to a batch's cells in a step.
 pub type Batch {
@@ -23,25 +25,23 @@ pub type Batch {
   pub readonly is_refused: Bool = false,
   // The cells that weren't clear.
   stepped: CellSet = CellSet(),
-  // Those cells as they were before the step. That's half the size of their accounts, which can be
+  // Those cells as they were before the step. That's far smaller than their accounts, which can be
   // worked out from it again.
-  before: List<Cells<lanes>> = [],
+  before: Snapshot = Snapshot(),
 }
 
 pub fn Batch.new() -> Batch { Batch {} }
 
-// Memory that's reserved but never written takes up no room.
 fn Batch.reset(edit self, cells: Size) {
   @is_refused = false
   @icing.reset(cells)
   @stepped.reset(cells)
-  @before.clear()
-  @before.reserve_exact(cells.ceil_div(lanes))
+  @before.reset(cells)
 }
 
 pub fn Batch.account(self, cell: Size, settings: StepSettings) -> Account {
   i = @stepped.position(cell) else return Account.by(_ => 0)
-  step_cell(@before[i / lanes].get(i % lanes), settings).1
+  step_cell(@before.cell(i), settings).1
 }
 
 // Puts back the cells that the step changed. The batch starts at the grid's cell `first`.
@@ -50,9 +50,7 @@ pub fn Batch.undo(self, edit grid: Grid, first: Size) {
   @stepped.write_to(edit cells, first)
 
   // If the batch was refused, its last cells were gathered but never changed.
-  for i, cell in cells.first_items(@before.size * lanes) {
-    grid.update(cell, @before[i / lanes].get(i % lanes))
-  }
+  for i, cell in cells.first_items(@before.size()) { grid.update(cell, @before.cell(i)) }
 }
 
 // Steps a stretch of a grid, and returns what happened in the memory of `spare`. Neighbors in a
@@ -83,9 +81,12 @@ pub simd fn step_batch(
 
     // Clear air waits for memory and cloud for arithmetic, so the next rows are fetched meanwhile.
     fetched = max(fetched, at + near_lead)
+    var part = 0
     is_in_range = round.step(edit tally, settings, () => {
       fetched = min(fetched + lanes, at + far_lead)
       view.prefetch(fetched)
+      batch.before.prefetch(part)
+      part += 1
     })
 
     if not is_in_range {
@@ -93,11 +94,7 @@ pub simd fn step_batch(
       return batch
     }
 
-    for row in 0..round.rows() {
-      batch.before.prefetch(batch.before.size + 4)
-      batch.before.push(round.before.row(row * lanes))
-    }
-
+    batch.before.add(round.before)
     for pick in round.all_picks() {
       unpack(edit temperature, pick.at, pick.mask, round.after.temperature[pick.place..])
       unpack(edit vapor, pick.at, pick.mask, round.after.vapor[pick.place..])
@@ -133,7 +130,13 @@ inline fn fill(edit round: Round, edit stepped: CellSet, view: View, start: Size
 }
 
 inline fn gather(edit round: Round, edit stepped: CellSet, at: Size, row: Cells<lanes>) {
-  mask = ~masks.bitmask_x16(k => is_clear(row.get(k)))
+  // With AVX2, the test is only vectorized in a loop of its own.
+  var flags = [u32(0); lanes]
+  for k in 0..lanes {
+    flags[k] = if is_clear(row.get(k)) { 0 } else { u32.max_value() }
+  }
+
+  mask = masks.bitmask_x16(k => flags[k] != 0)
   if mask == 0 { return }
 
   stepped.add_row(at, mask)

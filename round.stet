@@ -58,7 +58,7 @@ pub inline fn Round.is_empty(self) -> Bool { @size == 0 }
 
 pub inline fn Round.is_full(self) -> Bool { @size >= round_size }
 
-pub inline fn Round.rows(self) -> Size { min(@size, round_size).ceil_div(lanes) }
+inline fn Round.rows(self) -> Size { min(@size, round_size).ceil_div(lanes) }
 
 pub inline fn Round.all_picks(self) -> [Pick] { @picks[..@picked] }
 
