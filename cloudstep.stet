@@ -50,6 +50,10 @@ pub fn step_in_place(
   settings: Settings = Settings {},
 ) fails SettingError | GridError {
   tested claim succeeds == (time >= 0s and settings.is_valid() and (old grid).is_valid())
+  claim if time < 0s or not settings.is_valid() or not (old grid).is_even() {
+    fails and identical(grid, old grid)
+  }
+
   claim if fails { report.is_same_as(old report) }
   tested claim if fails { identical(grid, old grid) }
   tested claim if succeeds { is_sound_step(old grid, report, grid) }

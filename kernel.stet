@@ -1,14 +1,15 @@
-// Steps a batch of cells, with a cell in each lane of a vector.
+// Steps a batch of cells on one core. It scans the rows, and steps those cells that aren't clear in
+// rounds, with a cell in each lane of a vector.
 
 import masks
 import ./cell_set { CellSet }
 import ./cells { Cells, View }
 import ./grid { Grid }
 import ./physics { is_clear, step_cell }
-import ./round { Round }
+import ./round { Round, round_size }
 import ./rows { lanes, unpack }
 import ./settings { StepSettings }
-import ./snapshot { Snapshot }
+import ./snapshot { Snapshot, group_size }
 import ./tally { Tally }
 import ./water { Account, ByProcess }
 
@@ -16,6 +17,10 @@ import ./water { Account, ByProcess }
 const near_lead = 128
 const far_lead = 512
 const pf_log = false
+
+// A round's cells are kept as one group, so a cell's position in `stepped` is its place in
+// `before`.
+claim round_size == group_size
 
 // What happened to a batch's cells in a step.
 pub type Batch {

@@ -1,5 +1,5 @@
-// One cell's step. The vector code runs this in every lane, so each function is inlined, and each
-// `if` only chooses between values.
+// One cell's step. The vector code runs its stages in every lane, so each is inlined, and each `if`
+// only chooses between values.
 
 import ./cell { Cell, condensation_heat, freezing_heat, freezing_point }
 import ./floats { greater, lesser }
@@ -33,7 +33,7 @@ pub spec fn is_sound(before: Cell, account: Account, after: Cell) -> Bool {
     and (before.temperature > 273.15 or (account.ice_melting == 0 and account.snow_melting == 0))
 }
 
-pub spec fn melts_nothing(wanted: ByProcess<F32>) -> Bool {
+spec fn melts_nothing(wanted: ByProcess<F32>) -> Bool {
   wanted.ice_melting == 0.0 and wanted.snow_melting == 0.0
 }
 

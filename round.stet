@@ -11,7 +11,7 @@ import ./settings { StepSettings }
 import ./tally { Tally, cells_between_checks }
 import ./water { ByProcess, Process, Water }
 
-pub const round_rows = cells_between_checks
+const round_rows = cells_between_checks
 pub const round_size = round_rows * lanes
 
 // The row that fills a round may not fit, and the rest of its cells then wait for the next one.

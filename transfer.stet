@@ -30,12 +30,15 @@ type Supply { left: u32, scale: F32 }
 
 inline fn Supply.new(amount: u32, demand: F32) -> Supply {
   require amount <= max_water
+  claim result.scale.is_finite()
 
   Supply { left: amount, scale: scale_to_fit(demand, F32(amount)) }
 }
 
 // Rounding may ask for slightly more than is left, and the last process then goes short.
 inline fn Supply.grant(edit self, wanted: F32) -> u32 {
+  claim if wanted == 0.0 and (old @scale).is_finite() { result == 0 }
+
   granted = min(u32(wanted.mul_add(@scale, 0.5).to_int_clamped(0, 1 << 30)), @left)
   @left -= granted
   granted
