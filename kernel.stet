@@ -16,7 +16,6 @@ import ./water { Account, ByProcess }
 // How many cells ahead the grid is fetched, while it's being scanned and at most.
 const near_lead = 128
 const far_lead = 512
-const pf_log = false
 
 // A round's cells are kept as one group, so a cell's position in `stepped` is its place in
 // `before`.
