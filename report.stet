@@ -6,10 +6,13 @@ import ./kernel { Batch, step_batch }
 import ./settings { StepSettings }
 import ./water { Account, Process }
 
-// A grid is cut into enough batches to keep every core busy, if they can be within these sizes.
+// A grid is cut into enough batches to keep every core busy, if they can have from 4,096 to
+// 262,144 cells.
 const enough_batches = 64
-pub const min_batch_size = 4096
-const max_batch_size = 262_144
+const min_batch_bits = 12
+const max_batch_bits = 18
+
+pub const min_batch_size = 1 << min_batch_bits
 
 // What happened in a step. `Report()` makes an empty one.
 pub type Report {
@@ -38,8 +41,8 @@ pub fn Report.size(self) -> Size { @cells }
 pub fn Report.account(self, cell: Int) -> Account {
   require 0 <= cell < @size()
 
-  size = batch_size(@cells)
-  @batches[cell / size].account(cell % size, @settings)
+  (n, place) = @locate(cell)
+  @batches[n].account(place, @settings)
 }
 
 // Returns the units that a process moved, added up over the cells. That isn't a mass, unless each
@@ -52,8 +55,8 @@ pub fn Report.total(self, process: Process) -> Int {
 pub fn Report.is_icing(self, cell: Int) -> Bool {
   require 0 <= cell < @size()
 
-  size = batch_size(@cells)
-  @batches[cell / size].icing.has(cell % size)
+  (n, place) = @locate(cell)
+  @batches[n].icing.has(place)
 }
 
 // Returns the cells where icing is likely, in order.
@@ -69,10 +72,17 @@ pub fn Report.icing_cells(self) -> List<Int> {
   cells
 }
 
-fn batch_size(cells: Size) -> Size {
-  claim result >= min_batch_size
+// Returns a cell's batch, and its place there.
+inline fn Report.locate(self, cell: Size) -> (Size, Size) {
+  bits = batch_bits(@cells)
+  (cell >> bits, cell & ((1 << bits) - 1))
+}
 
-  (cells / enough_batches).round_up(min_batch_size).clamp(min_batch_size, max_batch_size)
+fn batch_size(cells: Size) -> Size { 1 << batch_bits(cells) }
+
+// A batch's size is a power of two, so that finding a cell takes no division.
+inline fn batch_bits(cells: Size) -> Int {
+  u64(cells / (2 * enough_batches)).bit_width().clamp(min_batch_bits, max_batch_bits)
 }
 
 // Cells are checked as they're stepped, since reading them all twice would take half as long again.
