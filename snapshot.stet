@@ -45,7 +45,9 @@ pub fn Snapshot.reset(edit self, cells: Size) {
 pub fn Snapshot.size(self) -> Size { @groups.size * group_size }
 
 // Fetches a little of the memory that the next groups will be written to. `part` counts from 0.
-pub inline fn Snapshot.prefetch(self, part: Int) { @rows.prefetch(@rows.size + 16 + part) }
+pub inline fn Snapshot.prefetch(self, part: Int) {
+  for k in 0..2 { @rows.prefetch(@rows.size + 16 + 2 * part + k) }
+}
 
 // Adds the first `group_size` of `cells`.
 pub inline fn Snapshot.add<n>(edit self, cells: Cells<n>) {
