@@ -3,7 +3,7 @@
 ## Open questions
 - SPEC.md names no formulas, units or default rates. The formulas chosen here are simple forms of textbook ones, and no forecaster has tuned their rates. Do they suit the model?
 - Does "nothing melts below freezing" mean the temperature before the step or after it? Both are kept.
-- Is the account wanted for each cell, or for the whole grid? It's kept for each cell, and can be added up.
+- Is the account wanted for each cell, or for the whole grid? Both are given, but totals are quick, and reading every cell's account takes many times as long as the step.
 - When is icing "likely"? Here it's when a cell ends the step at or below freezing with more liquid water than an adjustable threshold.
 
 ## Rules that must always hold
@@ -13,7 +13,7 @@
 4. The account explains every change: each amount changes by exactly what its processes brought and took.
 5. The SIMD temperatures agree with the plain version's to within 0.001 K.
 6. Every cell where icing is likely is listed, and no other.
-7. Input that's refused leaves the model's state as it was.
+7. Input that's refused leaves the model's state, and the last report's answers, as they were.
 
 ## Other rules
 - Rain and snow don't fall, and pressure doesn't change. Moving anything between cells is the model's job.

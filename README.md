@@ -26,7 +26,7 @@ fn main() {
   Console.print("icing in {report.icing_cells()}")  // icing in [0]
 }
 ```
-- In a time loop, call `step_in_place(edit grid, edit report, time, settings)`, starting from `Report()`. It uses the same memory again, which is about four times as fast.
+- In a time loop, call `step_in_place(edit grid, edit report, time, settings)`, starting from `Report()`. It uses the same memory again, which is nearly twice as fast.
 - `Settings` also has `rain_threshold` (0.5 g/kg), `snow_threshold` (0.05 g/kg) and `icing_threshold` (0.05 g/kg), all in units of water. Icing is likely in a cell that ends the step at or below 0 °C, with more droplets and rain together than `icing_threshold`.
 - A step fails if the lists differ in size, the time is negative, a rate is negative or isn't finite, or a cell is outside 140 to 350 K, outside 1 to 120,000 Pa, or has over 1 kg/kg of water.
 - `Grid.of(cells)` and `grid.cell(i)` work with one `Cell` at a time, and `report.total(process)` adds up the accounts.
@@ -34,20 +34,39 @@ fn main() {
 The demo follows a column of winter air: `stet build demo/main.stet -o tmp/demo && tmp/demo`.
 
 ## Speed
-Sixteen cells are stepped at once, on every core. On four cores with AVX-512, the 66 million cells of the Nordic model MEPS take about 0.3 s a step, or 1.2 s on one core. A cell takes 28 bytes in the grid and 60 in the report. To time your machine: `stet build bench/main.stet -o tmp/bench && tmp/bench`.
+A step reads the grid once, on every core. It skips clear air, and steps the other cells sixteen at a time. So its time and memory depend on how much cloud there is, and hardly on how the cells are ordered.
+
+These are for 20 steps of the 66 million cells of the Nordic model MEPS, on four shared cores with AVX-512. After each step the caller reads the icing cells, the 15 totals and 4,000 accounts. The grid itself is 1.85 GB of the memory.
+
+| Cloud in | Time | Memory |
+|-|-|-|
+| No cell | 0.8 s | 1.9 GB |
+| A quarter of the cells | 1.4 to 2.1 s, or 3.1 s with AVX2, or 7 s on one core | 2.7 GB |
+| Every cell | 4.9 s | 5.5 GB |
+
+- A report keeps what each cloudy cell held before the step, in about 22 bytes, and `account` works the cell's step out again. That takes about 0.1 µs, so reading every account of that grid takes 2 s. The totals are already added up.
+- A report that's used again holds memory for two steps, so that the last one's survives if the next is refused.
+- A step that meets a bad cell has to be undone, which takes about a second on that grid.
+
+To time your machine: `stet build bench/main.stet -o tmp/bench && tmp/bench`. `--help` lists other skies.
 
 ## What's proved, and what's tested
-**Proved for one cell's step,** which is the code that each lane runs, for any cell in range and any rates:
+**Proved for one cell's step,** for any cell in range and any rates:
 - The cell's total water is exactly the same afterward.
 - No form gives more than it had, so no amount goes negative.
 - Each amount changes by exactly what the account says.
 - Nothing melts in a cell that starts at or below 0 °C.
 - It never panics.
 
-**Proved for a grid:** a step fails for just the input that's listed above, and a `step_in_place` that fails has changed nothing.
+**Proved for a grid:**
+- `step_in_place` refuses a negative time, a bad rate or lists that differ in size, and then leaves the grid as it was.
+- A `step_in_place` that fails, for any reason, leaves the report's answers as they were.
+- `grid.check()` fails for just the grids that are listed above as bad. A step only calls it to name a bad cell that the vector code has met.
 
 **Only tested:**
-- Loading the cells into lanes, and storing each one's state and account in the right place, with no panic.
+- A grid's step gives each cell just the state and account that one cell's step would, with no panic. The lanes run the same functions, but skipping clear air, packing the rest and keeping them in the report aren't proved. The test for clear air is tried at every temperature that's accepted.
+- A step refuses every grid that has a bad cell, and leaves it as it was. It accepts all input that isn't listed above as bad.
+- Each total is the sum of the accounts.
 - Temperatures are within **0.001 K** of a plain version in 64-bit floats (test/plain.stet), for one step from the same state. The largest difference in 20 million drawn cells, from the whole range, was 0.00013 K.
 - The amounts follow the formulas below, and melting never cools a cell below 0 °C.
 - The icing list has every cell where icing is likely, and no other.
