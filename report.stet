@@ -78,7 +78,11 @@ inline fn Report.locate(self, cell: Size) -> (Size, Size) {
   (cell >> bits, cell & ((1 << bits) - 1))
 }
 
-fn batch_size(cells: Size) -> Size { 1 << batch_bits(cells) }
+fn batch_size(cells: Size) -> Size {
+  claim result >= min_batch_size
+
+  1 << batch_bits(cells)
+}
 
 // A batch's size is a power of two, so that finding a cell takes no division.
 inline fn batch_bits(cells: Size) -> Int {
