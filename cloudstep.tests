@@ -159,6 +159,16 @@ test "icing needs cold air, and more droplets and rain than the threshold" {
   expect step(grid, 0s, Settings { icing_threshold: 0 }).report.icing_cells() == [0, 1, 3]
 }
 
+test "one unit over any icing threshold is enough" {
+  threshold = each(u32(0), 1, 16_777_216, 999_999_999)
+  grid = Grid.of([
+    air(-5.0, Water { droplets: threshold / 2, rain: threshold - threshold / 2 }),
+    air(-5.0, Water { droplets: threshold / 2 + 1, rain: threshold - threshold / 2 }),
+  ])
+  expect step(grid, 0s, Settings { icing_threshold: threshold }).report.icing_cells() == [1]
+  expect step(grid, 0s, Settings { icing_threshold: u32.max_value() }).report.icing_cells() == []
+}
+
 test "icing is judged by the state after the step" {
   glaciating = air(-45.0, Water { vapor: 60_000, droplets: 200_000 })
   condensing = air(-10.0, Water { vapor: 2_500_000 })

@@ -4,7 +4,7 @@
 import cloudstep { Grid, Process, Report }
 import random
 import ./digest { Digest }
-import ./samples { any_settings, any_sky, any_time }
+import ./samples { any_conversions, any_sky, any_time }
 
 const expected: u64 = 0xd6cc_fc58_e5fc_5479
 
@@ -13,7 +13,7 @@ fn main() {
   for size in [1, 15, 65, 1000, 4096, 70_001, 300_007, 1_000_003] {
     for _ in 0..3 {
       var grid = Grid.of(any_sky(edit rng, size))
-      (time, settings) = (any_time(edit rng), any_settings(edit rng))
+      (time, settings) = (any_time(edit rng), any_conversions(edit rng))
       for _ in 0..3 {
         // A step may leave a cell too hot or too cold for the next one.
         for edit temperature in grid.temperature { temperature = temperature.clamp(140.0, 350.0) }

@@ -84,6 +84,20 @@ fn saturation(temperature: F64, pressure: F64) -> F64 {
 }
 
 pub fn any_settings(edit rng: Rng) -> Settings {
+  Settings { ..any_conversions(edit rng), icing_threshold: any_icing_threshold(edit rng) }
+}
+
+fn any_icing_threshold(edit rng: Rng) -> u32 {
+  match rng.below(8) {
+    0 => Settings {}.icing_threshold
+    1 => u32(one_of(edit rng, [1e9, 2_147_483_648.0, 4_294_967_295.0]).to_int_clamped())
+    else => u32(any_amount(edit rng))
+  }
+}
+
+// Draws the settings that decide how water moves. The digest in same-answers.stet rests on these
+// draws, so draw any new setting in `any_settings`.
+pub fn any_conversions(edit rng: Rng) -> Settings {
   if rng.chance(0.2) { return Settings {} }
 
   var rates = List.filled_by(15, _ => any_factor(edit rng))
