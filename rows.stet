@@ -2,8 +2,61 @@
 
 pub const lanes = 16
 
+// How many of a mask's lanes come before lane k.
+pub spec fn rank(mask: u16, k: Int) -> Int {
+  opaque
+
+  require 0 <= k <= lanes
+  claim 0 <= result <= k
+
+  (u32(mask) & ((u32(1) << k) - 1)).count_ones()
+}
+
+pub proof fn ranks_rise(mask: u16) {
+  claim rank(mask, 0) == 0, rank(mask, lanes) == mask.count_ones()
+  claim every k in 0..lanes { rank(mask, k + 1) == rank(mask, k) + Int(has_lane(mask, k)) }
+  claim every k in 0..=lanes {
+    every j in 0..k { rank(mask, j) + Int(has_lane(mask, j)) <= rank(mask, k) }
+  }
+}
+
+// The cells that a mask picks from the row that starts at `at`, in order.
+pub spec fn picked_cells(at: Int, mask: u16) -> List<Int> {
+  opaque
+
+  claim result.size == mask.count_ones()
+  claim every j in 0..result.size {
+    at <= result[j] < at + lanes
+      and has_lane(mask, result[j] - at)
+      and rank(mask, result[j] - at) == j
+  }
+
+  claim every k in 0..lanes {
+    if has_lane(mask, k) {
+      rank(mask, k) < result.size and result[rank(mask, k)] == at + k
+    }
+  } by {
+    ranks_rise(mask)
+  }
+
+  claim is_rising(result) by { ranks_rise(mask) }
+
+  range_list(0, mask.count_ones()).map(j => at + set_lanes(mask)[j])
+}
+
+pub spec fn is_picked(at: Int, mask: u16, cell: Int) -> Bool {
+  at <= cell < at + lanes and has_lane(mask, cell - at)
+}
+
+pub spec fn is_rising(cells: [Int]) -> Bool {
+  every j in 0..cells.size {
+    every i in 0..j { cells[i] < cells[j] }
+  }
+}
+
 pub inline fn load<T: Plain>(items: [T], at: Size) -> [T; lanes] {
   require at + lanes <= items.size
+  claim every k in 0..lanes { identical(result[k], items[at + k]) }
 
   var row = [items[at]; lanes]
   for k in 0..lanes { row[k] = items[at + k] }
@@ -13,6 +66,9 @@ pub inline fn load<T: Plain>(items: [T], at: Size) -> [T; lanes] {
 // Returns the items from `at` on, which are too few for a row, and then padding.
 pub inline fn load_padded<T: Plain>(items: [T], at: Size, padding: T) -> [T; lanes] {
   require at <= items.size < at + lanes
+  claim every k in 0..lanes {
+    identical(result[k], if at + k < items.size { items[at + k] } else { padding })
+  }
 
   var row = [padding; lanes]
   for k in 0..items.size - at { row[k] = items[at + k] }
@@ -21,17 +77,35 @@ pub inline fn load_padded<T: Plain>(items: [T], at: Size, padding: T) -> [T; lan
 
 pub inline fn store<T: Plain>(edit items: [T], at: Size, row: [T; lanes]) {
   require at + lanes <= items.size
+  claim every i in 0..items.size {
+    identical(items[i], if at <= i < at + lanes { row[i - at] } else { (old items)[i] })
+  }
 
   for k in 0..lanes { items[at + k] = row[k] }
 }
 
 // Stores a row's items in the order that `set_lanes` gave, so that those of its mask come first.
 pub inline fn pack<T: Plain>(edit items: [T], at: Size, row: [T; lanes], order: [u32; lanes]) {
+  claim every i in 0..min(at, items.size) { identical(items[i], (old items)[i]) }
+  claim at + lanes <= items.size
+  claim every j in 0..lanes {
+    if order[j] < lanes { identical(items[at + j], row[Int(order[j])]) }
+  }
+
   store(edit items, at, shuffled(row, order))
 }
 
 // Undoes `pack`. The first of `packed` go to the lanes of `mask`, in the row of `items` at `at`.
 pub inline fn unpack<T: Plain>(edit items: [T], at: Size, mask: u16, packed: [T]) {
+  require packed.size >= lanes
+  claim every i in 0..items.size {
+    if is_picked(at, mask, i) {
+      identical(items[i], packed[rank(mask, i - at)])
+    } else {
+      identical(items[i], (old items)[i])
+    }
+  }
+
   spread = shuffled(load(packed, 0), ranks(mask))
   if at + lanes <= items.size {
     for k in 0..lanes {
@@ -43,8 +117,15 @@ pub inline fn unpack<T: Plain>(edit items: [T], at: Size, mask: u16, packed: [T]
 }
 
 inline fn unpack_short<T: Plain>(edit items: [T], mask: u16, packed: [T]) {
+  require items.size < lanes <= packed.size
+  claim every k in 0..items.size {
+    identical(items[k], if has_lane(mask, k) { packed[rank(mask, k)] } else { (old items)[k] })
+  }
+
   var next: Size = 0
   for k, edit item in items {
+    invariant next == rank(mask, k)
+
     if has_lane(mask, k) {
       item = packed[next]
       next += 1
@@ -53,6 +134,10 @@ inline fn unpack_short<T: Plain>(edit items: [T], mask: u16, packed: [T]) {
 }
 
 inline fn shuffled<T: Plain>(row: [T; lanes], order: [u32; lanes]) -> [T; lanes] {
+  claim every k in 0..lanes {
+    if order[k] < lanes { identical(result[k], row[Int(order[k])]) }
+  }
+
   var moved = copy row
   for k in 0..lanes { moved[k] = row[Int(order[k] & 15)] }
   moved
@@ -66,6 +151,8 @@ pub inline fn has_lane(mask: u16, k: Int) -> Bool {
 
 // Returns how many of a mask's lanes come before each lane.
 pub inline fn ranks(mask: u16) -> [u32; lanes] {
+  claim every k in 0..lanes { result[k] == rank(mask, k) }
+
   var row = [u32(0); lanes]
   for k in 0..lanes { row[k] = u32((u32(mask) & ((u32(1) << k) - 1)).count_ones()) }
   row
@@ -73,6 +160,11 @@ pub inline fn ranks(mask: u16) -> [u32; lanes] {
 
 // Returns the lanes whose bits are set, in order. The rest of the row means nothing.
 pub inline fn set_lanes(mask: u16) -> [u32; lanes] {
+  claim every j in 0..lanes {
+    result[j] < lanes
+      and if j < mask.count_ones() { has_lane(mask, result[j]) and rank(mask, result[j]) == j }
+  }
+
   (first, second) = (mask & 0xff, mask >> 8)
   later = u64(set_bits[Int(second)] | 0x8888_8888)
   all = u64(set_bits[Int(first)]) | (later << (4 * first.count_ones()))
