@@ -1,6 +1,8 @@
 // A set of a batch's cells, with a bit for each.
 
-import ./rows { has_lane, lanes, set_lanes }
+part proofs/cell_set
+
+import ./rows { has_lane, is_rising, lanes, masks_join, picked_cells, rank, set_lanes }
 
 // The masks of this many rows fill a cache line.
 const group_rows = 32
@@ -11,11 +13,34 @@ pub type CellSet {
   // For each group of rows that has a cell in the set, how many are in it or in earlier groups.
   counts: List<Size> = [],
 }
+  claim @size == cells_in(@masks).size
+  claim @counts.size == @masks.size.ceil_div(group_rows)
+  claim every row in 0..@masks.size {
+    if @masks[row] != 0 {
+      @counts[row / group_rows] == cells_in(@masks[..group_end(@masks, row)]).size
+    }
+  }
+
+// The set's cells, in order.
+pub spec fn CellSet.members(self) -> List<Int> {
+  opaque
+
+  claim result.size == @size
+  claim is_rising(result)
+  claim every cell in result { 0 <= cell < @limit() }
+
+  cells_in(@masks)
+}
+
+// The set has room for the cells below this.
+pub spec fn CellSet.limit(self) -> Int { @masks.size * lanes }
 
 pub fn CellSet.new() -> CellSet { CellSet {} }
 
 // Empties the set, and makes room for the cells below `limit`.
 pub fn CellSet.reset(edit self, limit: Size) {
+  claim @members() == [], @limit() == limit.round_up(lanes)
+
   @size = 0
   @masks.clear()
   @masks.grow_to(limit.ceil_div(lanes), 0)
@@ -25,18 +50,39 @@ pub fn CellSet.reset(edit self, limit: Size) {
 
 // Adds cells from the row that starts at `at`. They have to come after all that are in the set.
 pub inline fn CellSet.add_row(edit self, at: Size, mask: u16) {
+  proved require at % lanes == 0, at < @limit()
+  proved require every member in @members() {
+    member < at + lanes and every cell in picked_cells(at, mask) { member < cell }
+  }
+
+  claim @members() == (old self).members() + picked_cells(at, mask)
+  claim @limit() == (old self).limit()
+
+  proof row_is_added(@masks, at / lanes, mask)
   @masks[at / lanes] |= mask
   @size += mask.count_ones()
   @counts[at / lanes / group_rows] = @size
 }
 
-pub fn CellSet.has(self, cell: Size) -> Bool { has_lane(@masks[cell / lanes], cell % lanes) }
+pub fn CellSet.has(self, cell: Size) -> Bool {
+  claim result == @members().has(cell) by { is_listed(@masks, cell) }
+
+  has_lane(@masks[cell / lanes], cell % lanes)
+}
 
 // Returns how many of the set's cells come before this one, or none if it isn't in the set.
 pub fn CellSet.position(self, cell: Size) -> Size? {
+  claim if result is some(i) {
+    i < @size and @members()[i] == cell
+  } else {
+    not @members().has(cell)
+  }
+
   if not @has(cell) { return none }
 
   row = cell / lanes
+  proof is_listed(@masks, cell)
+  proof rest_of_row(@masks[row], cell % lanes)
   group = row / group_rows
   later = @masks[row + 1..min((group + 1) * group_rows, @masks.size)].sum(mask => mask.count_ones())
   @counts[group] - later - (@masks[row] >> (cell % lanes)).count_ones()
@@ -45,9 +91,14 @@ pub fn CellSet.position(self, cell: Size) -> Size? {
 // Writes the cells in order, with `first` added to each.
 pub simd fn CellSet.write_to(self, edit cells: [Int], first: Size) {
   require cells.size == @size
+  claim every i in 0..cells.size { cells[i] == first + @members()[i] }
 
   var written: Size = 0
   for n, mask in @masks {
+    invariant written == cells_in(@masks[..n]).size
+    invariant every i in 0..written { cells[i] == first + cells_in(@masks[..n])[i] }
+
+    proof earlier_rows_come_first(@masks, n + 1)
     if mask == 0 { continue }
 
     (start, found) = (first + n * lanes, set_lanes(mask))

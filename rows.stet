@@ -40,6 +40,7 @@ pub spec fn picked_cells(at: Int, mask: u16) -> List<Int> {
   }
 
   claim is_rising(result) by { ranks_rise(mask) }
+  claim every j in 0..result.size { result[j] == at + set_lanes(mask)[j] }
 
   range_list(0, mask.count_ones()).map(j => at + set_lanes(mask)[j])
 }
@@ -190,4 +191,28 @@ fn list_set_bits() -> [u32; 256] {
   }
 
   table
+}
+
+// If all of one mask's lanes come before another's, the two together pick its cells first.
+pub proof fn masks_join(at: Int, first: u16, second: u16) {
+  require every j in 0..lanes {
+    every k in 0..lanes {
+      if has_lane(first, j) and has_lane(second, k) { j < k }
+    }
+  }
+
+  claim picked_cells(at, first | second) == picked_cells(at, first) + picked_cells(at, second)
+
+  prove every k in 0..lanes {
+    has_lane(first | second, k) == (has_lane(first, k) or has_lane(second, k))
+  }
+
+  same_cells(picked_cells(at, first | second), picked_cells(at, first) + picked_cells(at, second))
+}
+
+// Two lists that are in order are equal if they have the same cells.
+pub proof fn same_cells(a: [Int], b: [Int]) {
+  require is_rising(a), is_rising(b)
+  require every cell in a { b.has(cell) }, every cell in b { a.has(cell) }
+  claim a == b
 }
