@@ -29,6 +29,16 @@ pub inline fn Cells.get(self, k: Int) -> Cell {
   Cell { temperature: @temperature[k], pressure: @pressure[k], water }
 }
 
+pub spec fn Cells.first(self, count: Int) -> List<Cell> {
+  opaque
+
+  require 0 <= count <= n
+  claim result.size == count
+  claim every k in 0..count { identical(result[k], @get(k)) }
+
+  range_list(0, count).map(k => @get(k))
+}
+
 // Sets all but the pressure, which a step doesn't change.
 pub inline fn Cells.update(edit self, k: Int, cell: Cell) {
   require 0 <= k < n

@@ -4,6 +4,8 @@
 // Cells come in groups of four rows. A quantity's values in a group usually share their top byte,
 // and so fit in three rows. If they're all the same, as where there's no rain, they need none.
 
+part proofs/snapshot
+
 import masks
 import ./cell { Cell }
 import ./cells { Cells }
@@ -26,15 +28,30 @@ data Group {
   // For each quantity, the first cell's value, which has the bytes that the rows leave out.
   firsts: [u32; 7] = [0; 7],
   widths: [Width; 7] = [:same; 7],
+  cells: ProofOnly<List<Cell>>,
 }
 
-pub type Snapshot { groups: List<Group> = [], rows: List<Row> = [] }
+pub type Snapshot {
+  groups: List<Group> = [],
+  rows: List<Row> = [],
+  // All the cells that it was given.
+  pub readonly cells: ProofOnly<List<Cell>> = proof_only([]),
+}
+  claim @cells.size == @groups.size * group_size
+  claim @rows.size <= @groups.size * 7 * 4
+  claim every g, group in @groups {
+    keeps_quantities(@rows, group, 7)
+      and identical(group.cells, @cells[g * group_size..(g + 1) * group_size])
+  }
 
 pub fn Snapshot.new() -> Snapshot { Snapshot {} }
 
 // Empties it, and reserves memory for the most that `cells` could need. What's never written takes
 // up no room.
 pub fn Snapshot.reset(edit self, cells: Size) {
+  claim @cells.size == 0
+
+  @cells = proof_only([])
   count = cells.ceil_div(group_size)
   @groups.clear()
   @groups.reserve_exact(count)
@@ -51,7 +68,10 @@ pub inline fn Snapshot.prefetch(self, part: Int) {
 
 // Adds the first `group_size` of `cells`.
 pub inline fn Snapshot.add<n>(edit self, cells: Cells<n>) {
-  @groups.push(Group { start: u32(@rows.size) })
+  require n >= group_size
+  claim identical(@cells, old @cells + cells.first(group_size))
+
+  @groups.push(Group { start: u32(@rows.size), cells: proof_only(cells.first(group_size)) })
   edit group = @groups[@groups.size - 1]
   add_values(edit @rows, edit group, 0, i => cells.temperature[i].bits())
   add_values(edit @rows, edit group, 1, i => cells.pressure[i].bits())
@@ -60,6 +80,10 @@ pub inline fn Snapshot.add<n>(edit self, cells: Cells<n>) {
   add_values(edit @rows, edit group, 4, i => cells.ice[i])
   add_values(edit @rows, edit group, 5, i => cells.rain[i])
   add_values(edit @rows, edit group, 6, i => cells.snow[i])
+  @cells = proof_only(@cells + cells.first(group_size))
+  prove every earlier in old @groups { keeps_quantities(@rows, earlier, 7) } by {
+    quantities_stay(old @rows, @rows, earlier, 7)
+  }
 }
 
 inline fn add_values(
@@ -68,43 +92,119 @@ inline fn add_values(
   quantity: Int,
   value: fn(Int) -> u32,
 ) {
+  require 0 <= quantity < 7
+  proved require keeps_quantities(rows, group, quantity), start_of(group, quantity) == rows.size
+  proved require group.cells.size == group_size
+  proved require every i in 0..group_size { value(i) == bits_of(group.cells[i])[quantity] }
+  proved require every later in quantity..7 { group.widths[later] == :same }
+  claim keeps_quantities(rows, group, quantity + 1), start_of(group, quantity + 1) == rows.size
+  claim every later in quantity + 1..7 { group.widths[later] == :same }
+  claim (old rows).is_prefix_of(rows), rows.size <= (old rows).size + 4
+  claim identical(group.cells, old group.cells)
+
+  spec all = values_of(group.cells, quantity)
   first = value(0)
   var values = [[u32(0); lanes]; 4], differences = [u32(0); lanes]
   for row in 0..4 {
+    invariant every r in 0..row {
+      every k in 0..lanes {
+        values[r][k] == all[r * lanes + k] and covers(differences[k], values[r][k] ^ first)
+      }
+    }
+
     for k in 0..lanes {
+      invariant every r in 0..row {
+        every j in 0..lanes {
+          values[r][j] == all[r * lanes + j] and covers(differences[j], values[r][j] ^ first)
+        }
+      }
+
+      invariant every j in 0..k {
+        values[row][j] == all[row * lanes + j] and covers(differences[j], values[row][j] ^ first)
+      }
+
       values[row][k] = value(row * lanes + k)
       differences[k] |= values[row][k] ^ first
     }
   }
 
+  spec whole = values
   group.firsts[quantity] = first
-  if masks.bitmask_x16(k => differences[k] != 0) == 0 { return }
+  if masks.bitmask_x16(k => differences[k] != 0) == 0 {
+    prove every i in 0..group_size { all[i] == first } by {
+      prove whole[i / lanes][i % lanes] == first
+    }
+
+    proof quantity_is_added(old rows, rows, old group, group, quantity)
+    return
+  }
 
   if masks.bitmask_x16(k => differences[k] >> 24 != 0) == 0 {
     group.widths[quantity] = :narrow
 
     // Each of the first three rows carries a byte of the fourth in place of its own top byte.
     for row in 0..3 {
+      invariant (old rows).is_prefix_of(rows), rows.size == (old rows).size + row
+      invariant every r in row..4 { values[r] == whole[r] }
+      invariant every r in 0..row {
+        every k in 0..lanes {
+          rows[(old rows).size + r][k] == narrowed(whole[r][k], whole[3][k], r)
+        }
+      }
+
       for k in 0..lanes {
+        invariant every r in row + 1..4 { values[r] == whole[r] }
+        invariant every j in 0..lanes {
+          values[row][j]
+            == if j < k { narrowed(whole[row][j], whole[3][j], row) } else { whole[row][j] }
+        }
+
         values[row][k] =
           (values[row][k] & 0xff_ffff) | ((values[3][k] <<% (24 - 8 * row)) & 0xff00_0000)
       }
 
       rows.push(values[row])
     }
+
+    prove every i in 0..group_size {
+      all[i] == kept_value(rows, (old rows).size, :narrow, first, i / lanes, i % lanes)
+    } by {
+      k = i % lanes
+      narrowing_loses_nothing(first, whole[0][k], whole[1][k], whole[2][k], whole[3][k])
+      cases i / lanes
+    }
   } else {
     group.widths[quantity] = :full
     for row in 0..4 { rows.push(values[row]) }
+    prove every i in 0..group_size { all[i] == rows[(old rows).size + i / lanes][i % lanes] }
   }
+
+  proof quantity_is_added(old rows, rows, old group, group, quantity)
 }
 
 pub fn Snapshot.cell(self, i: Size) -> Cell {
   require i < @size()
+  claim identical(result, @cells[i])
 
   group = @groups[i / group_size]
   (row, k) = (i % group_size / lanes, i % lanes)
   var values = group.firsts, start = Int(group.start)
   for quantity, edit value in values {
+    invariant start == start_of(group, quantity)
+    invariant every q in 0..7 {
+      values[q]
+        == if q < quantity { bits_of(group.cells[i % group_size])[q] } else { group.firsts[q] }
+    }
+
+    prove keeps_values(
+      @rows,
+      start,
+      group.widths[quantity],
+      value,
+      values_of(group.cells, quantity),
+    )
+    prove values_of(group.cells, quantity)[i % group_size]
+      == kept_value(@rows, start, group.widths[quantity], value, row, k)
     rows = @rows[start..]
     value = match group.widths[quantity] {
       :same => value
