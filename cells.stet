@@ -42,6 +42,8 @@ pub spec fn Cells.first(self, count: Int) -> List<Cell> {
 // Sets all but the pressure, which a step doesn't change.
 pub inline fn Cells.update(edit self, k: Int, cell: Cell) {
   require 0 <= k < n
+  claim identical(@get(k), Cell { ..cell, pressure: @pressure[k] })
+  claim every j in 0..n { j == k or identical(@get(j), (old self).get(j)) }
 
   @temperature[k] = cell.temperature
   @vapor[k] = cell.water.vapor
@@ -52,6 +54,9 @@ pub inline fn Cells.update(edit self, k: Int, cell: Cell) {
 }
 
 pub inline fn Cells.row(self, at: Size) -> Cells<lanes> {
+  require at + lanes <= n
+  claim every k in 0..lanes { identical(result.get(k), @get(at + k)) }
+
   View {
     temperature: @temperature,
     pressure: @pressure,
@@ -64,6 +69,10 @@ pub inline fn Cells.row(self, at: Size) -> Cells<lanes> {
 }
 
 pub inline fn Cells.set_row(edit self, at: Size, row: Cells<lanes>) {
+  claim every j in 0..n {
+    identical(@get(j), if at <= j < at + lanes { row.get(j - at) } else { (old self).get(j) })
+  }
+
   store(edit @temperature, at, row.temperature)
   store(edit @pressure, at, row.pressure)
   store(edit @vapor, at, row.vapor)

@@ -8,7 +8,7 @@ import ./saturation {
 }
 import ./settings { StepSettings }
 import ./transfer { is_explained, scale_to_fit, transfer }
-import ./water { Account, ByProcess, Water, gram_per_kg, max_water }
+import ./water { Account, ByProcess, Process, Water, gram_per_kg, max_water }
 
 // At -40 °C and below, new cloud forms as ice.
 const nucleation_point: F32 = 233.15
@@ -41,10 +41,34 @@ spec fn melts_nothing(wanted: ByProcess<F32>) -> Bool {
 // rates its drops freeze.
 pub data Drive { liquid_spare: F32, ice_spare: F32, freezing: F32 }
 
+// What `step_cell` leaves of a cell, and its account. A cell that's out of range is never stepped.
+pub spec fn stepped(cell: Cell, settings: StepSettings) -> Cell {
+  opaque
+
+  claim identical(result.pressure, cell.pressure)
+
+  if cell.is_in_range() { step_cell(cell, settings).0 } else { cell }
+}
+
+pub spec fn account_of(cell: Cell, settings: StepSettings) -> Account {
+  opaque
+
+  claim every process: Process { result.get(process) <= cell.water.total() }
+
+  if cell.is_in_range() { step_cell(cell, settings).1 } else { Account.by(_ => 0) }
+}
+
+// The units that a process moves in all of these cells.
+pub spec fn moved_in(cells: [Cell], settings: StepSettings, process: Process) -> Int {
+  cells.sum(cell => Int(account_of(cell, settings).get(process)))
+}
+
 // A round runs the same stages, each for all of its cells before the next.
 pub fn step_cell(cell: Cell, settings: StepSettings) -> (Cell, Account) {
   require cell.is_in_range()
   claim never panics
+  claim terminates
+  claim identical(result.0.pressure, cell.pressure)
   claim is_sound(cell, result.1, result.0)
 
   (liquid, ice) = (over_liquid.saturation(cell.temperature), over_ice.saturation(cell.temperature))
@@ -67,6 +91,7 @@ pub inline fn drive_of(cell: Cell, liquid: Saturation, ice: Saturation) -> Drive
 // Moves as much of what's wanted as the cell's heat and water allow.
 pub inline fn settle(cell: Cell, wanted: ByProcess<F32>) -> (Cell, Account) {
   require cell.water.total() <= max_water
+  claim every process: Process { result.1.get(process) <= cell.water.total() }
 
   (water, account) = transfer(cell.water, limit_by_heat(cell, wanted))
   (Cell { ..cell, temperature: cell.temperature + warming(cell.water, water), water }, account)

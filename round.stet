@@ -1,10 +1,14 @@
 // A round gathers the cells in which something may happen from several rows of a grid, so that no
 // lane is spent on clear air. It steps them, and they're then put back where they came from.
 
+part proofs/round
+
 import masks
 import ./cell { Cell }
 import ./cells { Cells }
-import ./physics { Drive, drive_of, is_icing_likely, settle, wishes }
+import ./physics {
+  Drive, account_of, drive_of, is_icing_likely, moved_in, settle, step_cell, stepped, wishes,
+}
 import ./rows { lanes, pack, ranks, set_lanes }
 import ./saturation { Saturation, over_ice, over_liquid }
 import ./settings { StepSettings }
@@ -60,6 +64,24 @@ pub inline fn Round.is_full(self) -> Bool { @size >= round_size }
 
 inline fn Round.rows(self) -> Size { min(@size, round_size).ceil_div(lanes) }
 
+// How many of its cells a step takes.
+pub spec fn Round.count(self) -> Int { min(@size, round_size) }
+
+// Says whether `after` and the icing flags have the answers for the first few cells.
+pub spec fn Round.has_answers(self, count: Int, settings: StepSettings) -> Bool {
+  require 0 <= count <= round_size
+
+  every j in 0..count {
+    is_answer(@before.get(j), @after.get(j), settings)
+      and has_bit(@icing, j) == is_icing_likely(@after.get(j), settings)
+  }
+}
+
+// A round's `after` has no pressures.
+pub spec fn is_answer(before: Cell, after: Cell, settings: StepSettings) -> Bool {
+  identical(stepped(before, settings), Cell { ..after, pressure: before.pressure })
+}
+
 pub inline fn Round.all_picks(self) -> [Pick] { @picks[..@picked] }
 
 // Adds the cells that `mask` picks from a row.
@@ -88,22 +110,42 @@ pub inline fn Round.step(
   settings: StepSettings,
   meanwhile: fn(),
 ) -> Bool {
+  spec cells = (old self).before.first((old self).count())
+  proved require every k in 0..lanes { tally.room(k) >= round_rows }
+  claim @size == old @size
+  claim every j in 0..@size { identical(@before.get(j), (old self).before.get(j)) }
+  claim result == every cell in cells { cell.is_in_range() }
+  claim if result { @has_answers(@count(), settings) }
+  claim if result {
+    every process: Process {
+      tally.moved(process) == (old tally).moved(process) + moved_in(cells, settings, process)
+    }
+  }
+
+  claim every k in 0..lanes { tally.room(k) >= round_rows }
+
   @close()
 
   // A cell's step is one long chain of operations that each wait for the last. So it's cut into
   // stages, whose rows the processor can overlap.
   rows = @rows()
   for row in 0..rows {
+    invariant every r in 0..row { are_saturations(@saturations[r], @before, r) }
+
     meanwhile()
     @find_saturations(row)
   }
 
   for row in 0..rows {
+    invariant every r in 0..row { are_drives(@drives[r], @before, r) }
+
     meanwhile()
     @find_drives(row)
   }
 
   for row in 0..rows {
+    invariant every r in 0..row { are_wishes(@wanted[r], @before, r, settings) }
+
     meanwhile()
     @find_wishes(row, settings)
   }
@@ -111,17 +153,39 @@ pub inline fn Round.step(
   var faults = [u32(0); lanes]
   @icing = 0
   for row in 0..rows {
+    invariant every k in 0..lanes { tally.room(k) >= round_rows - row }
+    invariant is_clean(faults) == are_in_range(@before, row * lanes)
+    invariant every j in row * lanes..round_size { not has_bit(@icing, j) }
+    invariant if is_clean(faults) { @has_answers(row * lanes, settings) }
+    invariant if is_clean(faults) {
+      every process: Process {
+        tally.moved(process)
+          == (old tally).moved(process) + moved_before(@before, row * lanes, settings, process)
+      }
+    }
+
     meanwhile()
     @settle_row(row, edit faults, edit tally, settings)
   }
 
+  proof padding_moves_nothing(@before, @count(), rows * lanes, settings)
+  prove identical(cells, @before.first(@count()))
   tally.make_room()
   masks.bitmask_x16(k => faults[k] != 0) == 0
 }
 
 inline fn Round.find_saturations(edit self, row: RowNumber) {
+  claim are_saturations(@saturations[row], @before, row)
+  claim every r in 0..round_rows {
+    r == row or identical(@saturations[r], (old self).saturations[r])
+  }
+
   edit found = @saturations[row]
   for k in 0..lanes {
+    invariant every j in 0..k {
+      is_saturation(found, j, @before.temperature[row * lanes + j])
+    }
+
     temperature = @before.temperature[row * lanes + k]
     (liquid, ice) = (over_liquid.saturation(temperature), over_ice.saturation(temperature))
     (found.liquid_pressure[k], found.liquid_growth[k]) = (liquid.pressure, liquid.growth)
@@ -130,20 +194,47 @@ inline fn Round.find_saturations(edit self, row: RowNumber) {
 }
 
 inline fn Round.find_drives(edit self, row: RowNumber) {
+  proved require are_saturations(@saturations[row], @before, row)
+  claim are_drives(@drives[row], @before, row)
+  claim every r in 0..round_rows { r == row or identical(@drives[r], (old self).drives[r]) }
+
   known = @saturations[row]
   edit found = @drives[row]
   for k in 0..lanes {
+    invariant every j in 0..k {
+      identical(drive_at(found, j), drive_in(@before.get(row * lanes + j)))
+    }
+
     liquid = Saturation { pressure: known.liquid_pressure[k], growth: known.liquid_growth[k] }
     ice = Saturation { pressure: known.ice_pressure[k], growth: known.ice_growth[k] }
     drive = drive_of(@before.get(row * lanes + k), liquid, ice)
+    prove identical(drive, drive_in(@before.get(row * lanes + k))) by {
+      unfold drive_in(@before.get(row * lanes + k))
+    }
+
     (found.liquid_spare[k], found.ice_spare[k]) = (drive.liquid_spare, drive.ice_spare)
     found.freezing[k] = drive.freezing
   }
 }
 
 inline fn Round.find_wishes(edit self, row: RowNumber, settings: StepSettings) {
+  proved require are_drives(@drives[row], @before, row)
+  claim are_wishes(@wanted[row], @before, row, settings)
+  claim every r in 0..round_rows { r == row or identical(@wanted[r], (old self).wanted[r]) }
+
   known = @drives[row]
   for k in 0..lanes {
+    invariant every j in 0..k {
+      every process: Process {
+        identical(
+          @wanted[row][Int(process)][j],
+          wishes_in(@before.get(row * lanes + j), settings).get(process),
+        )
+      }
+    }
+
+    invariant every r in 0..round_rows { r == row or identical(@wanted[r], (old self).wanted[r]) }
+
     drive = Drive {
       liquid_spare: known.liquid_spare[k],
       ice_spare: known.ice_spare[k],
@@ -151,6 +242,10 @@ inline fn Round.find_wishes(edit self, row: RowNumber, settings: StepSettings) {
     }
 
     wanted = wishes(@before.get(row * lanes + k), drive, settings)
+    prove identical(wanted, wishes_in(@before.get(row * lanes + k), settings)) by {
+      unfold wishes_in(@before.get(row * lanes + k), settings)
+    }
+
     for process in Process.all { @wanted[row][Int(process)][k] = wanted.get(process) }
   }
 }
@@ -162,14 +257,57 @@ inline fn Round.settle_row(
   edit tally: Tally,
   settings: StepSettings,
 ) {
+  spec start = row * lanes
+  proved require are_wishes(@wanted[row], @before, row, settings)
+  proved require every k in 0..lanes { tally.room(k) >= 1 }
+  proved require every j in start..round_size { not has_bit(@icing, j) }
+  claim every k in 0..lanes { tally.room(k) >= (old tally).room(k) - 1 }
+  claim every j in start + lanes..round_size { not has_bit(@icing, j) }
+  claim is_clean(faults)
+    == (is_clean(old faults) and every j in start..start + lanes { @before.get(j).is_in_range() })
+  claim if is_clean(faults) and (old self).has_answers(start, settings) {
+    @has_answers(start + lanes, settings)
+  }
+
+  claim if is_clean(faults) {
+    every process: Process {
+      tally.moved(process) - moved_before(@before, start + lanes, settings, process)
+        == (old tally).moved(process) - moved_before(@before, start, settings, process)
+    }
+  }
+
   at = row * lanes
   for k in 0..lanes {
+    invariant every j in 0..lanes { tally.room(j) >= (old tally).room(j) - Int(j < k) }
+    invariant every j in 0..lanes {
+      (faults[j] == 0) == ((old faults)[j] == 0 and (j >= k or @before.get(at + j).is_in_range()))
+    }
+
+    invariant every j in 0..at { identical(@after.get(j), (old self).after.get(j)) }
+    invariant every j in at..at + k {
+      if @before.get(j).is_in_range() { is_answer(@before.get(j), @after.get(j), settings) }
+    }
+
+    invariant if every j in at..at + k { @before.get(j).is_in_range() } {
+      every process: Process {
+        tally.moved(process) - moved_before(@before, at + k, settings, process)
+          == (old tally).moved(process) - moved_before(@before, at, settings, process)
+      }
+    }
+
     cell = @before.get(at + k)
     is_in_range = cell.is_in_range()
     faults[k] = if is_in_range { faults[k] } else { 1 }
     water = if is_in_range { cell.water } else { Water {} }
     wanted = ByProcess<F32>.by(process => @wanted[row][Int(process)][k])
     (after, account) = settle(Cell { ..cell, water }, wanted)
+    prove if is_in_range {
+      identical(after, stepped(cell, settings)) and account == account_of(cell, settings)
+    } by {
+      prove identical(wanted, wishes_in(cell, settings))
+      stages_make_a_step(cell, settings)
+    }
+
     @after.update(at + k, after)
     tally.add(k, water, account)
   }
@@ -179,6 +317,10 @@ inline fn Round.settle_row(
 
 // Pads a round that's short, or takes the cells that don't fit out of the last pick.
 inline fn Round.close(edit self) {
+  claim @size == old @size
+  claim every j in 0..@size { identical(@before.get(j), (old self).before.get(j)) }
+  claim every j in @size..min(@size + lanes, round_size) { is_padding(@before.get(j)) }
+
   if not @is_full() {
     @before.set_row(@size, Cells {})
     @waiting = 0

@@ -15,11 +15,38 @@ pub type Tally {
   water: [u32; lanes] = [0; lanes],
   earlier: [Int; 15] = [0; 15],
 }
+  claim every row in @recent {
+    every lane in 0..lanes { row[lane] <= @water[lane] }
+  }
 
-pub fn Tally.new() -> Tally { Tally {} }
+// All that a process moved in the cells that were added.
+pub spec fn Tally.moved(self, process: Process) -> Int {
+  opaque
+  @earlier[Int(process)] + @recent[Int(process)].sum(units => Int(units))
+}
+
+// How many more cells a lane can take, however much water they hold.
+pub spec fn Tally.room(self, lane: Int) -> Int {
+  require 0 <= lane < lanes
+
+  (u32.max_value() - @water[lane]) / max_water
+}
+
+pub fn Tally.new() -> Tally {
+  claim every process: Process { result.moved(process) == 0 }
+  claim every lane in 0..lanes { result.room(lane) >= cells_between_checks }
+
+  Tally {}
+}
 
 pub inline fn Tally.add(edit self, lane: Int, water: Water, account: Account) {
   require 0 <= lane < lanes, water.total() <= max_water
+  proved require @room(lane) >= 1, every process: Process { account.get(process) <= water.total() }
+  claim every process: Process {
+    @moved(process) == (old self).moved(process) + account.get(process)
+  }
+
+  claim every k in 0..lanes { @room(k) >= (old self).room(k) - Int(k == lane) }
 
   total = water.vapor + water.droplets + water.ice + water.rain + water.snow
   @water[lane] = @water[lane] +% total
@@ -29,6 +56,9 @@ pub inline fn Tally.add(edit self, lane: Int, water: Water, account: Account) {
 }
 
 pub inline fn Tally.make_room(edit self) {
+  claim every process: Process { @moved(process) == (old self).moved(process) }
+  claim every lane in 0..lanes { @room(lane) >= cells_between_checks }
+
   if masks.bitmask_x16(k => @water[k] > high_water) == 0 { return }
 
   for process in Process.all { @earlier[Int(process)] = @total(process) }
@@ -36,8 +66,14 @@ pub inline fn Tally.make_room(edit self) {
   @water = [0; lanes]
 }
 
-pub fn Tally.totals(self) -> ByProcess<Int> { ByProcess<Int>.by(process => @total(process)) }
+pub fn Tally.totals(self) -> ByProcess<Int> {
+  claim every process: Process { result.get(process) == @moved(process) }
+
+  ByProcess<Int>.by(process => @total(process))
+}
 
 inline fn Tally.total(self, process: Process) -> Int {
+  claim result == @moved(process)
+
   @earlier[Int(process)] + @recent[Int(process)].sum(units => Int(units))
 }

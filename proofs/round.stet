@@ -1,0 +1,127 @@
+// What each stage of a round leaves for the next.
+
+part of round
+
+spec fn is_saturation(found: Saturations, k: Int, temperature: F32) -> Bool {
+  require 0 <= k < lanes
+
+  liquid = Saturation { pressure: found.liquid_pressure[k], growth: found.liquid_growth[k] }
+  ice = Saturation { pressure: found.ice_pressure[k], growth: found.ice_growth[k] }
+  identical(liquid, over_liquid.saturation(temperature))
+    and identical(ice, over_ice.saturation(temperature))
+}
+
+spec fn are_saturations(found: Saturations, cells: Cells<capacity>, row: RowNumber) -> Bool {
+  opaque
+  every k in 0..lanes { is_saturation(found, k, cells.temperature[row * lanes + k]) }
+}
+
+spec fn drive_in(cell: Cell) -> Drive {
+  opaque
+  drive_of(cell, over_liquid.saturation(cell.temperature), over_ice.saturation(cell.temperature))
+}
+
+spec fn drive_at(found: Drives, k: Int) -> Drive {
+  require 0 <= k < lanes
+
+  Drive {
+    liquid_spare: found.liquid_spare[k],
+    ice_spare: found.ice_spare[k],
+    freezing: found.freezing[k],
+  }
+}
+
+spec fn are_drives(found: Drives, cells: Cells<capacity>, row: RowNumber) -> Bool {
+  opaque
+  every k in 0..lanes {
+    identical(drive_at(found, k), drive_in(cells.get(row * lanes + k)))
+  }
+}
+
+spec fn wishes_in(cell: Cell, settings: StepSettings) -> ByProcess<F32> {
+  opaque
+  wishes(cell, drive_in(cell), settings)
+}
+
+spec fn are_wishes(
+  found: [Floats; 15],
+  cells: Cells<capacity>,
+  row: RowNumber,
+  settings: StepSettings,
+) -> Bool {
+  opaque
+  every k in 0..lanes {
+    every process: Process {
+      identical(
+        found[Int(process)][k],
+        wishes_in(cells.get(row * lanes + k), settings).get(process),
+      )
+    }
+  }
+}
+
+// The lanes and `step_cell` agree to the bit.
+proof fn stages_make_a_step(cell: Cell, settings: StepSettings) {
+  require cell.is_in_range()
+  claim identical(
+    settle(cell, wishes_in(cell, settings)),
+    (stepped(cell, settings), account_of(cell, settings)),
+  )
+
+  unfold step_cell
+  unfold stepped(cell, settings)
+  unfold account_of(cell, settings)
+  unfold wishes_in(cell, settings)
+  unfold drive_in(cell)
+}
+
+spec fn is_clean(faults: [u32; lanes]) -> Bool {
+  every k in 0..lanes { faults[k] == 0 }
+}
+
+spec fn are_in_range(cells: Cells<capacity>, count: Int) -> Bool {
+  require 0 <= count <= capacity
+
+  every j in 0..count { cells.get(j).is_in_range() }
+}
+
+spec fn is_padding(cell: Cell) -> Bool { cell.is_in_range() and cell.water.total() == 0 }
+
+// The units that a process moves in the first few cells.
+spec fn moved_before(
+  cells: Cells<capacity>,
+  count: Int,
+  settings: StepSettings,
+  process: Process,
+) -> Int {
+  require 0 <= count <= capacity
+
+  if count == 0 { return 0 }
+  moved_before(cells, count - 1, settings, process)
+    + account_of(cells.get(count - 1), settings).get(process)
+}
+
+proof fn padding_moves_nothing(
+  cells: Cells<capacity>,
+  count: Int,
+  padded: Int,
+  settings: StepSettings,
+) {
+  require 0 <= count <= padded <= capacity
+  require every j in count..padded { is_padding(cells.get(j)) }
+  claim every process: Process {
+    moved_before(cells, padded, settings, process)
+      == moved_in(cells.first(count), settings, process)
+  }
+
+  decreases padded
+
+  if padded > count {
+    padding_moves_nothing(cells, count, padded - 1, settings)
+  } else {
+    if count > 0 {
+      padding_moves_nothing(cells, count - 1, count - 1, settings)
+      prove identical(cells.first(count), cells.first(count - 1) + [cells.get(count - 1)])
+    }
+  }
+}
