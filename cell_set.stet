@@ -2,7 +2,7 @@
 
 part proofs/cell_set
 
-import ./rows { has_lane, is_rising, lanes, masks_join, picked_cells, rank, set_lanes }
+import ./rows { has_lane, is_rising, lanes, masks_join, picked_cells, rank_in, set_lanes }
 
 // The masks of this many rows fill a cache line.
 const group_rows = 32

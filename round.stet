@@ -9,7 +9,7 @@ import ./cells { Cells }
 import ./physics {
   Drive, account_of, drive_of, is_icing_likely, moved_in, settle, step_cell, stepped, wishes,
 }
-import ./rows { lanes, pack, ranks, set_lanes }
+import ./rows { has_lane, lanes, pack, picked_cells, rank_in, ranks, same_cells, set_lanes }
 import ./saturation { Saturation, over_ice, over_liquid }
 import ./settings { StepSettings }
 import ./tally { Tally, cells_between_checks }
@@ -54,9 +54,50 @@ pub type Round {
   waiting: u16 = 0,
   // A bit for each place, which is set if icing is likely there after the step.
   icing: u64 = 0,
+  // Where in the batch each of its cells came from.
+  pub readonly sources: ProofOnly<List<Int>> = proof_only([]),
 }
 
-pub fn Round.new() -> Round { Round {} }
+pub fn Round.new() -> Round {
+  claim result.is_open() and result.sources == []
+
+  Round {}
+}
+
+// While cells are being gathered, the picks list all of them.
+pub spec fn Round.is_open(self) -> Bool {
+  @sources.size == @size and are_picks_of(@picks[..@picked], @sources)
+}
+
+// After a step, they list just the cells that it took.
+pub spec fn Round.is_closed(self) -> Bool {
+  @sources.size == @size
+    and @picked > 0
+    and are_picks_of(@picks[..@picked], @sources[..@count()])
+    and @sources[@count()..] == picked_cells(@picks[@picked - 1].at, @waiting)
+}
+
+// Each pick's cells follow the last one's, and together they're `sources`.
+pub spec fn are_picks_of(picks: [Pick], sources: [Int]) -> Bool {
+  opaque
+  start_of(picks, 0, sources) == 0 and every p, pick in picks {
+    pick.at % lanes == 0
+      and p <= pick.place < start_of(picks, p + 1, sources) <= sources.size
+      and sources[pick.place..start_of(picks, p + 1, sources)] == picked_cells(pick.at, pick.mask)
+  }
+}
+
+// Where a pick's cells start among the sources. After the last pick, that's their end.
+pub spec fn start_of(picks: [Pick], p: Int, sources: [Int]) -> Int {
+  if picks.get(p) is some(pick) { pick.place } else { sources.size }
+}
+
+// Says whether each of its cells is the one in `cells` that it came from.
+pub spec fn Round.is_taken_from(self, cells: [Cell]) -> Bool {
+  @sources.size == @size and every j, source in @sources {
+    0 <= source < cells.size and identical(@before.get(j), cells[source])
+  }
+}
 
 pub inline fn Round.is_empty(self) -> Bool { @size == 0 }
 
@@ -67,13 +108,15 @@ inline fn Round.rows(self) -> Size { min(@size, round_size).ceil_div(lanes) }
 // How many of its cells a step takes.
 pub spec fn Round.count(self) -> Int { min(@size, round_size) }
 
+pub spec fn Round.is_icing(self, place: Int) -> Bool { has_bit(@icing, place) }
+
 // Says whether `after` and the icing flags have the answers for the first few cells.
 pub spec fn Round.has_answers(self, count: Int, settings: StepSettings) -> Bool {
   require 0 <= count <= round_size
 
   every j in 0..count {
     is_answer(@before.get(j), @after.get(j), settings)
-      and has_bit(@icing, j) == is_icing_likely(@after.get(j), settings)
+      and @is_icing(j) == is_icing_likely(@after.get(j), settings)
   }
 }
 
@@ -87,6 +130,10 @@ pub inline fn Round.all_picks(self) -> [Pick] { @picks[..@picked] }
 // Adds the cells that `mask` picks from a row.
 pub inline fn Round.gather(edit self, at: Size, row: Cells<lanes>, mask: u16) {
   require not @is_full()
+  proved require @is_open(), at % lanes == 0, mask != 0
+  claim @is_open(), @sources == old @sources + picked_cells(at, mask)
+  claim every j in 0..old @size { identical(@before.get(j), (old self).before.get(j)) }
+  claim every j in old @size..@size { identical(@before.get(j), row.get(@sources[j] - at)) }
 
   (place, order) = (@size, set_lanes(mask))
   pack(edit @before.temperature, place, row.temperature, order)
@@ -100,6 +147,9 @@ pub inline fn Round.gather(edit self, at: Size, row: Cells<lanes>, mask: u16) {
   @picks[@picked] = Pick { at, mask, place }
   @picked += 1
   @size += mask.count_ones()
+  @sources = proof_only(@sources + picked_cells(at, mask))
+  proof pick_is_added((old @picks)[..old @picked], old @sources, Pick { at, mask, place })
+  prove @picks[..@picked] == (old @picks)[..old @picked] + [Pick { at, mask, place }]
 }
 
 // Steps the cells that fit, and leaves them in `after`. Returns false if any is out of range, and
@@ -111,8 +161,9 @@ pub inline fn Round.step(
   meanwhile: fn(),
 ) -> Bool {
   spec cells = (old self).before.first((old self).count())
+  proved require @is_open(), not @is_empty()
   proved require every k in 0..lanes { tally.room(k) >= round_rows }
-  claim @size == old @size
+  claim @is_closed(), @size == old @size, @sources == old @sources
   claim every j in 0..@size { identical(@before.get(j), (old self).before.get(j)) }
   claim result == every cell in cells { cell.is_in_range() }
   claim if result { @has_answers(@count(), settings) }
@@ -317,7 +368,8 @@ inline fn Round.settle_row(
 
 // Pads a round that's short, or takes the cells that don't fit out of the last pick.
 inline fn Round.close(edit self) {
-  claim @size == old @size
+  proved require @is_open(), not @is_empty()
+  claim @is_closed(), @size == old @size, @sources == old @sources
   claim every j in 0..@size { identical(@before.get(j), (old self).before.get(j)) }
   claim every j in @size..min(@size + lanes, round_size) { is_padding(@before.get(j)) }
 
@@ -331,16 +383,31 @@ inline fn Round.close(edit self) {
   (rank, room) = (ranks(last.mask), u32(round_size - last.place))
   @waiting = last.mask & masks.bitmask_x16(k => rank[k] >= room)
   last.mask ^= @waiting
+  proof last_pick_is_cut((old @picks)[..@picked], @sources, @waiting)
+  prove @picks[..@picked] == (old @picks)[..@picked].with_item_at(@picked - 1, @picks[@picked - 1])
 }
 
 // Returns those of a pick's cells where icing is likely.
 pub inline fn Round.icing_in(self, pick: Pick) -> u16 {
+  proved require pick.place + pick.mask.count_ones() <= round_size
+  claim every k in 0..lanes {
+    has_lane(result, k)
+      == (has_lane(pick.mask, k) and @is_icing(pick.place + rank_in(pick.mask, k)))
+  }
+
   (rank, bits) = (ranks(pick.mask), u32.wrap(@icing >> pick.place))
   pick.mask & masks.bitmask_x16(k => (bits >> (rank[k] & 15)) & 1 == 1)
 }
 
 // Starts the next round, with any cells that were left waiting.
 pub inline fn Round.advance(edit self) {
+  proved require @is_closed()
+  claim @is_open(), @sources == (old @sources)[(old self).count()..]
+  claim every j in 0..@size {
+    identical(@before.get(j), (old self).before.get(round_size + j))
+  }
+
+  @sources = proof_only(@sources[@count()..])
   @picks[0] = Pick { at: @picks[@picked - 1].at, mask: @waiting, place: 0 }
   @picked = Int(@waiting != 0)
   @size = @waiting.count_ones()

@@ -3,7 +3,7 @@
 pub const lanes = 16
 
 // How many of a mask's lanes come before lane k.
-pub spec fn rank(mask: u16, k: Int) -> Int {
+pub spec fn rank_in(mask: u16, k: Int) -> Int {
   opaque
 
   require 0 <= k <= lanes
@@ -13,10 +13,15 @@ pub spec fn rank(mask: u16, k: Int) -> Int {
 }
 
 pub proof fn ranks_rise(mask: u16) {
-  claim rank(mask, 0) == 0, rank(mask, lanes) == mask.count_ones()
-  claim every k in 0..lanes { rank(mask, k + 1) == rank(mask, k) + Int(has_lane(mask, k)) }
+  claim rank_in(mask, 0) == 0, rank_in(mask, lanes) == mask.count_ones()
+  claim every k in 0..lanes {
+    rank_in(mask, k + 1) == rank_in(mask, k) + Int(has_lane(mask, k))
+  }
+
   claim every k in 0..=lanes {
-    every j in 0..k { rank(mask, j) + Int(has_lane(mask, j)) <= rank(mask, k) }
+    every j in 0..k {
+      rank_in(mask, j) + Int(has_lane(mask, j)) <= rank_in(mask, k)
+    }
   }
 }
 
@@ -28,12 +33,12 @@ pub spec fn picked_cells(at: Int, mask: u16) -> List<Int> {
   claim every j in 0..result.size {
     at <= result[j] < at + lanes
       and has_lane(mask, result[j] - at)
-      and rank(mask, result[j] - at) == j
+      and rank_in(mask, result[j] - at) == j
   }
 
   claim every k in 0..lanes {
     if has_lane(mask, k) {
-      rank(mask, k) < result.size and result[rank(mask, k)] == at + k
+      rank_in(mask, k) < result.size and result[rank_in(mask, k)] == at + k
     }
   } by {
     ranks_rise(mask)
@@ -101,7 +106,7 @@ pub inline fn unpack<T: Plain>(edit items: [T], at: Size, mask: u16, packed: [T]
   require packed.size >= lanes
   claim every i in 0..items.size {
     if is_picked(at, mask, i) {
-      identical(items[i], packed[rank(mask, i - at)])
+      identical(items[i], packed[rank_in(mask, i - at)])
     } else {
       identical(items[i], (old items)[i])
     }
@@ -120,12 +125,12 @@ pub inline fn unpack<T: Plain>(edit items: [T], at: Size, mask: u16, packed: [T]
 inline fn unpack_short<T: Plain>(edit items: [T], mask: u16, packed: [T]) {
   require items.size < lanes <= packed.size
   claim every k in 0..items.size {
-    identical(items[k], if has_lane(mask, k) { packed[rank(mask, k)] } else { (old items)[k] })
+    identical(items[k], if has_lane(mask, k) { packed[rank_in(mask, k)] } else { (old items)[k] })
   }
 
   var next: Size = 0
   for k, edit item in items {
-    invariant next == rank(mask, k)
+    invariant next == rank_in(mask, k)
 
     if has_lane(mask, k) {
       item = packed[next]
@@ -152,7 +157,7 @@ pub inline fn has_lane(mask: u16, k: Int) -> Bool {
 
 // Returns how many of a mask's lanes come before each lane.
 pub inline fn ranks(mask: u16) -> [u32; lanes] {
-  claim every k in 0..lanes { result[k] == rank(mask, k) }
+  claim every k in 0..lanes { result[k] == rank_in(mask, k) }
 
   var row = [u32(0); lanes]
   for k in 0..lanes { row[k] = u32((u32(mask) & ((u32(1) << k) - 1)).count_ones()) }
@@ -163,7 +168,7 @@ pub inline fn ranks(mask: u16) -> [u32; lanes] {
 pub inline fn set_lanes(mask: u16) -> [u32; lanes] {
   claim every j in 0..lanes {
     result[j] < lanes
-      and if j < mask.count_ones() { has_lane(mask, result[j]) and rank(mask, result[j]) == j }
+      and if j < mask.count_ones() { has_lane(mask, result[j]) and rank_in(mask, result[j]) == j }
   }
 
   (first, second) = (mask & 0xff, mask >> 8)

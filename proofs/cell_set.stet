@@ -29,7 +29,7 @@ proof fn earlier_rows_come_first(masks: [u16], rows: Int) {
 proof fn is_listed(masks: [u16], cell: Int) {
   require 0 <= cell < masks.size * lanes
 
-  spec place = cells_in(masks[..cell / lanes]).size + rank(masks[cell / lanes], cell % lanes)
+  spec place = cells_in(masks[..cell / lanes]).size + rank_in(masks[cell / lanes], cell % lanes)
   claim if has_lane(masks[cell / lanes], cell % lanes) {
     place < cells_in(masks).size and cells_in(masks)[place] == cell
   } else {
@@ -41,7 +41,7 @@ proof fn is_listed(masks: [u16], cell: Int) {
 
 proof fn rest_of_row(mask: u16, k: Int) {
   require 0 <= k < lanes
-  claim rank(mask, k) + (mask >> k).count_ones() == mask.count_ones()
+  claim rank_in(mask, k) + (mask >> k).count_ones() == mask.count_ones()
 }
 
 // Cells that come after all the others go on the end of the list, and leave no later row to count.

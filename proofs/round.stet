@@ -125,3 +125,49 @@ proof fn padding_moves_nothing(
     }
   }
 }
+
+proof fn pick_is_added(picks: [Pick], sources: [Int], pick: Pick) {
+  require are_picks_of(picks, sources),
+    pick.place == sources.size,
+    pick.at % lanes == 0,
+    pick.mask != 0
+  claim picks.size <= sources.size
+  claim are_picks_of(picks + [pick], sources + picked_cells(pick.at, pick.mask))
+}
+
+// The cells of the last pick that don't fit are the last of the sources.
+proof fn last_pick_is_cut(picks: [Pick], sources: [Int], waiting: u16) {
+  spec last = picks[picks.size - 1]
+
+  require are_picks_of(picks, sources), picks.size > 0, sources.size >= round_size
+  require every k in 0..lanes {
+    has_lane(waiting, k)
+      == (has_lane(last.mask, k) and last.place + rank_in(last.mask, k) >= round_size)
+  }
+
+  claim are_picks_of(
+    picks.with_item_at(picks.size - 1, Pick { ..last, mask: last.mask ^ waiting }),
+    sources[..round_size],
+  )
+  claim sources[round_size..] == picked_cells(last.at, waiting)
+
+  prove sources[last.place..] == picked_cells(last.at, last.mask)
+  mask_is_cut(last.at, last.mask, waiting, round_size - last.place)
+}
+
+proof fn mask_is_cut(at: Int, mask: u16, waiting: u16, room: Int) {
+  require 0 <= room <= mask.count_ones()
+  require every k in 0..lanes {
+    has_lane(waiting, k) == (has_lane(mask, k) and rank_in(mask, k) >= room)
+  }
+
+  claim picked_cells(at, mask ^ waiting) == picked_cells(at, mask)[..room]
+  claim picked_cells(at, waiting) == picked_cells(at, mask)[room..]
+
+  prove every k in 0..lanes {
+    has_lane(mask ^ waiting, k) == (has_lane(mask, k) != has_lane(waiting, k))
+  }
+
+  same_cells(picked_cells(at, mask ^ waiting), picked_cells(at, mask)[..room])
+  same_cells(picked_cells(at, waiting), picked_cells(at, mask)[room..])
+}
