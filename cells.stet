@@ -95,6 +95,35 @@ pub data View {
 
 pub inline fn View.size(self) -> Size { @temperature.size }
 
+pub spec fn View.is_even(self) -> Bool {
+  @temperature.size == @pressure.size == @vapor.size == @droplets.size
+    and @droplets.size == @ice.size == @rain.size == @snow.size
+}
+
+pub spec fn View.cell(self, i: Int) -> Cell {
+  require @is_even(), 0 <= i < @temperature.size
+
+  water = Water {
+    vapor: @vapor[i],
+    droplets: @droplets[i],
+    ice: @ice[i],
+    rain: @rain[i],
+    snow: @snow[i],
+  }
+
+  Cell { temperature: @temperature[i], pressure: @pressure[i], water }
+}
+
+pub spec fn View.cells(self) -> List<Cell> {
+  opaque
+
+  require @is_even()
+  claim result.size == @temperature.size
+  claim every i in 0..result.size { identical(result[i], @cell(i)) }
+
+  range_list(0, @temperature.size).map(i => @cell(i))
+}
+
 pub inline fn View.prefetch(self, at: Int) {
   @temperature.prefetch(at)
   @pressure.prefetch(at)
@@ -106,6 +135,9 @@ pub inline fn View.prefetch(self, at: Int) {
 }
 
 pub inline fn View.row(self, at: Size) -> Cells<lanes> {
+  proved require @is_even(), at + lanes <= @size()
+  claim every k in 0..lanes { identical(result.get(k), @cell(at + k)) }
+
   Cells {
     temperature: load(@temperature, at),
     pressure: load(@pressure, at),
@@ -119,6 +151,18 @@ pub inline fn View.row(self, at: Size) -> Cells<lanes> {
 
 // Returns the last few cells, and then some that hold no water.
 pub inline fn View.short_row(self, at: Size) -> Cells<lanes> {
+  proved require @is_even(), at < @size() < at + lanes
+  claim every k in 0..lanes {
+    identical(
+      result.get(k),
+      if at + k < @size() {
+        @cell(at + k)
+      } else {
+        Cell { temperature: min_temperature, pressure: min_pressure }
+      },
+    )
+  }
+
   Cells {
     temperature: load_padded(@temperature, at, min_temperature),
     pressure: load_padded(@pressure, at, min_pressure),

@@ -1,17 +1,23 @@
 // Steps a batch of cells on one core. It scans the rows, and steps those cells that aren't clear in
 // rounds, with a cell in each lane of a vector.
 
+part proofs/kernel
+
 import masks
+import ./cell { Cell, min_pressure, min_temperature }
 import ./cell_set { CellSet }
 import ./cells { Cells, View }
 import ./grid { Grid }
-import ./physics { is_clear, step_cell }
-import ./round { Round, round_size }
-import ./rows { lanes, unpack }
+import ./physics {
+  account_in_grid, account_of, ends_icy, is_clear, is_cloudy, moved_in, moved_in_grid, step_cell,
+  after_step, after_grid_step,
+}
+import ./round { Pick, Round, round_size, start_of }
+import ./rows { has_lane, is_picked, is_rising, lanes, picked_cells, rank_in, same_cells, unpack }
 import ./settings { StepSettings }
 import ./snapshot { Snapshot, group_size }
-import ./tally { Tally }
-import ./water { Account, ByProcess }
+import ./tally { Tally, cells_between_checks }
+import ./water { Account, ByProcess, Process }
 
 // How many cells ahead the grid is fetched, while it's being scanned and at most.
 const near_lead = 128
@@ -36,7 +42,35 @@ pub type Batch {
 
 pub fn Batch.new() -> Batch { Batch {} }
 
+// Says whether it has all that happened when these cells were stepped.
+pub spec fn Batch.records(self, cells: [Cell], settings: StepSettings) -> Bool {
+  opaque
+  (every cell in cells { cell.is_in_range() })
+    and @stepped.limit() >= cells.size
+    and @stepped.members() == cloudy_cells(cells, cells.size)
+    and keeps(@before, cells, @stepped.members())
+    and @icing.limit() >= cells.size
+    and (every i in @icing.members() { i < cells.size })
+    and (every i, cell in cells { @icing.members().has(i) == ends_icy(cell, settings) })
+    and every process: Process {
+      @totals.get(process) == moved_in_grid(cells, settings, process)
+    }
+}
+
+// Says whether it kept every cell that differs between `original` and `now`.
+pub spec fn Batch.can_undo(self, original: [Cell], now: [Cell]) -> Bool {
+  opaque
+  changed = @stepped.members()[..min(@stepped.size, @before.cells.size)]
+  now.size == original.size and keeps(@before, original, changed) and every i, cell in now {
+    identical(cell.pressure, original[i].pressure)
+      and (changed.has(i) or identical(cell, original[i]))
+  }
+}
+
 fn Batch.reset(edit self, cells: Size) {
+  claim not @is_refused, @icing.members() == [], @stepped.members() == [], @before.cells.size == 0
+  claim @icing.limit() >= cells, @stepped.limit() >= cells
+
   @is_refused = false
   @icing.reset(cells)
   @stepped.reset(cells)
@@ -73,15 +107,49 @@ pub simd fn step_batch(
   require pressure.size == temperature.size, vapor.size == temperature.size
   require droplets.size == temperature.size, ice.size == temperature.size
   require rain.size == temperature.size, snow.size == temperature.size
+  spec original = old View { temperature, pressure, vapor, droplets, ice, rain, snow }.cells()
+  claim result.can_undo(
+    original,
+    View { temperature, pressure, vapor, droplets, ice, rain, snow }.cells(),
+  )
+  claim result.is_refused == any cell in original { not cell.is_in_range() }
+  claim result.is_refused or result.records(original, settings)
+  claim result.is_refused or every i, cell in original {
+    identical(
+      View { temperature, pressure, vapor, droplets, ice, rain, snow }.cells()[i],
+      after_grid_step(cell, settings),
+    )
+  }
 
   var batch = spare
   batch.reset(temperature.size)
 
   var round = Round(), tally = Tally(), at: Size = 0, fetched = 0
+  spec var done: List<Int> = []  // The cells that have been put back.
   loop {
+    spec now = View { temperature, pressure, vapor, droplets, ice, rain, snow }.cells()
+
+    invariant not batch.is_refused,
+      batch.icing.limit() >= original.size,
+      batch.stepped.limit() >= original.size
+    invariant at % lanes == 0, at < original.size + lanes
+    invariant is_scanned(original, at, done, round, batch.stepped)
+    invariant are_stepped(original, now, done, settings)
+    invariant keeps(batch.before, original, done)
+    invariant batch.before.cells.size == done.size or (at >= original.size and round.is_empty())
+    invariant are_flagged(batch.icing.members(), original, done, settings)
+    invariant every k in 0..lanes { tally.room(k) >= cells_between_checks }
+    invariant every process: Process {
+      tally.moved(process) == moved_in(cells_at(original, done), settings, process)
+    }
+
     view = View { temperature, pressure, vapor, droplets, ice, rain, snow }
-    at = fill(edit round, edit batch.stepped, view, at)
+    spec earlier = view.cells()
+    at = fill(edit round, edit batch.stepped, view, at, proof_only(original), proof_only(done))
     if round.is_empty() { break }
+
+    spec taken = round.sources[..round.count()]
+    prove identical(round.before.first(round.count()), cells_at(original, taken))
 
     // Clear air waits for memory and cloud for arithmetic, so the next rows are fetched meanwhile.
     fetched = max(fetched, at + near_lead)
@@ -95,52 +163,189 @@ pub simd fn step_batch(
 
     if not is_in_range {
       batch.is_refused = true
+      prove batch.stepped.members()[..done.size] == done
       return batch
     }
 
+    spec (kept, flagged) = (batch.before, batch.icing.members())
     batch.before.add(round.before)
-    for pick in round.all_picks() {
-      unpack(edit temperature, pick.at, pick.mask, round.after.temperature[pick.place..])
-      unpack(edit vapor, pick.at, pick.mask, round.after.vapor[pick.place..])
-      unpack(edit droplets, pick.at, pick.mask, round.after.droplets[pick.place..])
-      unpack(edit ice, pick.at, pick.mask, round.after.ice[pick.place..])
-      unpack(edit rain, pick.at, pick.mask, round.after.rain[pick.place..])
-      unpack(edit snow, pick.at, pick.mask, round.after.snow[pick.place..])
-      batch.icing.add_row(pick.at, round.icing_in(pick))
+    put_back(
+      edit temperature,
+      pressure,
+      edit vapor,
+      edit droplets,
+      edit ice,
+      edit rain,
+      edit snow,
+      edit batch.icing,
+      round,
+    )
+    spec later = View { temperature, pressure, vapor, droplets, ice, rain, snow }.cells()
+    prove every i in taken {
+      identical(later[i], after_step(original[i], settings)) and original[i].is_in_range()
     }
 
+    prove every i in taken {
+      batch.icing.members().has(i) == ends_icy(original[i], settings)
+    }
+
+    proof more_are_stepped(original, earlier, later, done, taken, settings)
+    proof more_are_flagged(flagged, batch.icing.members(), original, done, taken, settings)
+    prove identical(
+      cells_at(original, done + taken),
+      cells_at(original, done) + cells_at(original, taken),
+    )
+    prove keeps(batch.before, original, done + taken)
+    prove done + taken + round.sources[round.count()..] == done + round.sources
+    spec done = done + taken
     round.advance()
   }
 
   batch.totals = tally.totals()
+  prove done == cloudy_cells(original, original.size)
+  proof clear_air_adds_nothing(original, original.size, settings)
   batch
 }
 
+// Writes a round's new cells where they came from, and notes those where icing is likely.
+inline fn put_back(
+  edit temperature: [F32],
+  pressure: [F32],
+  edit vapor: [u32],
+  edit droplets: [u32],
+  edit ice: [u32],
+  edit rain: [u32],
+  edit snow: [u32],
+  edit icing: CellSet,
+  round: Round,
+) {
+  spec was = old View { temperature, pressure, vapor, droplets, ice, rain, snow }
+  spec taken = round.sources[..round.count()]
+  proved require View { temperature, pressure, vapor, droplets, ice, rain, snow }.is_even(),
+    round.is_closed(),
+    icing.limit() >= pressure.size
+  proved require is_rising(taken), every i in taken { 0 <= i < pressure.size }
+  proved require every member in icing.members() {
+    every i in taken { member < i }
+  }
+
+  claim is_put_back(
+    was.cells(),
+    View { temperature, pressure, vapor, droplets, ice, rain, snow }.cells(),
+    round,
+    taken,
+  )
+  claim is_noted((old icing).members(), icing.members(), round, taken)
+  claim icing.limit() == (old icing).limit()
+
+  for p, pick in round.all_picks() {
+    spec now = View { temperature, pressure, vapor, droplets, ice, rain, snow }.cells()
+    spec count = start_of(round.all_picks(), p, taken)
+
+    invariant 0 <= count <= taken.size, icing.limit() == (old icing).limit()
+    invariant is_put_back(was.cells(), now, round, taken[..count])
+    invariant is_noted((old icing).members(), icing.members(), round, taken[..count])
+
+    spec (earlier, flagged) =
+      (View { temperature, pressure, vapor, droplets, ice, rain, snow }.cells(), icing.members())
+    spec end = start_of(round.all_picks(), p + 1, taken)
+    prove pick.at % lanes == 0,
+      pick.place < end <= taken.size,
+      taken[pick.place..end] == picked_cells(pick.at, pick.mask)
+    prove pick.at <= taken[pick.place] < pick.at + lanes
+    unpack(edit temperature, pick.at, pick.mask, round.after.temperature[pick.place..])
+    unpack(edit vapor, pick.at, pick.mask, round.after.vapor[pick.place..])
+    unpack(edit droplets, pick.at, pick.mask, round.after.droplets[pick.place..])
+    unpack(edit ice, pick.at, pick.mask, round.after.ice[pick.place..])
+    unpack(edit rain, pick.at, pick.mask, round.after.rain[pick.place..])
+    unpack(edit snow, pick.at, pick.mask, round.after.snow[pick.place..])
+    proof pick_is_put_back(
+      was.cells(),
+      earlier,
+      View { temperature, pressure, vapor, droplets, ice, rain, snow }.cells(),
+      round,
+      taken,
+      pick,
+    )
+
+    icy = round.icing_in(pick)
+    proof pick_is_noted((old icing).members(), flagged, icy, round, taken, pick)
+    icing.add_row(pick.at, icy)
+  }
+}
+
 // Fills a round from the rows at `start` and after, and returns where the next row starts.
-inline fn fill(edit round: Round, edit stepped: CellSet, view: View, start: Size) -> Size {
+inline fn fill(
+  edit round: Round,
+  edit stepped: CellSet,
+  view: View,
+  start: Size,
+  original: ProofOnly<List<Cell>>,
+  done: ProofOnly<List<Int>>,
+) -> Size {
+  proved require view.is_even(), view.size() == original.size, stepped.limit() >= original.size
+  proved require start % lanes == 0, start < original.size + lanes
+  proved require every i in start..original.size { identical(view.cells()[i], original[i]) }
+  proved require is_scanned(original, start, done, round, stepped)
+  claim is_scanned(original, result, done, round, stepped), stepped.limit() == (old stepped).limit()
+  claim result % lanes == 0, start <= result < original.size + lanes
+  claim round.is_full() or result >= original.size
+  claim if start >= original.size { identical(round, old round) }
+
   var at = start
   while at + lanes <= view.size() and not round.is_full() {
+    invariant at % lanes == 0,
+      start <= at < original.size + lanes,
+      stepped.limit() == (old stepped).limit()
+    invariant is_scanned(original, at, done, round, stepped)
+    invariant if start >= original.size { identical(round, old round) }
+
     view.prefetch(at + near_lead)
-    gather(edit round, edit stepped, at, view.row(at))
+    gather(edit round, edit stepped, at, view.row(at), original, done)
     at += lanes
   }
 
   if at < view.size() < at + lanes and not round.is_full() {
-    gather(edit round, edit stepped, at, view.short_row(at))
+    proof padding_is_clear()
+    gather(edit round, edit stepped, at, view.short_row(at), original, done)
     at += lanes
   }
 
   at
 }
 
-inline fn gather(edit round: Round, edit stepped: CellSet, at: Size, row: Cells<lanes>) {
+inline fn gather(
+  edit round: Round,
+  edit stepped: CellSet,
+  at: Size,
+  row: Cells<lanes>,
+  original: ProofOnly<List<Cell>>,
+  done: ProofOnly<List<Int>>,
+) {
+  proved require at % lanes == 0, at < original.size <= stepped.limit(), not round.is_full()
+  proved require every k in 0..lanes {
+    if at + k < original.size {
+      identical(row.get(k), original[at + k])
+    } else {
+      not is_cloudy(row.get(k))
+    }
+  }
+
+  proved require is_scanned(original, at, done, round, stepped)
+  claim is_scanned(original, at + lanes, done, round, stepped),
+    stepped.limit() == (old stepped).limit()
+
   // With AVX2, the test is only vectorized in a loop of its own.
   var flags = [u32(0); lanes]
   for k in 0..lanes {
+    invariant every j in 0..k { (flags[j] != 0) == is_cloudy(row.get(j)) }
+
+    proof unfold is_cloudy(row.get(k))
     flags[k] = if is_clear(row.get(k)) { 0 } else { u32.max_value() }
   }
 
   mask = masks.bitmask_x16(k => flags[k] != 0)
+  proof row_is_scanned(original, at, mask)
   if mask == 0 { return }
 
   stepped.add_row(at, mask)

@@ -42,7 +42,7 @@ spec fn melts_nothing(wanted: ByProcess<F32>) -> Bool {
 pub data Drive { liquid_spare: F32, ice_spare: F32, freezing: F32 }
 
 // What `step_cell` leaves of a cell, and its account. A cell that's out of range is never stepped.
-pub spec fn stepped(cell: Cell, settings: StepSettings) -> Cell {
+pub spec fn after_step(cell: Cell, settings: StepSettings) -> Cell {
   opaque
 
   claim identical(result.pressure, cell.pressure)
@@ -56,6 +56,36 @@ pub spec fn account_of(cell: Cell, settings: StepSettings) -> Account {
   claim every process: Process { result.get(process) <= cell.water.total() }
 
   if cell.is_in_range() { step_cell(cell, settings).1 } else { Account.by(_ => 0) }
+}
+
+// A grid's step only takes the cloudy cells, and leaves the others as they are.
+pub spec fn is_cloudy(cell: Cell) -> Bool {
+  opaque
+
+  claim result or (cell.is_in_range() and cell.water == Water { vapor: cell.water.vapor })
+
+  not is_clear(cell)
+}
+
+pub spec fn after_grid_step(cell: Cell, settings: StepSettings) -> Cell {
+  if is_cloudy(cell) { after_step(cell, settings) } else { cell }
+}
+
+pub spec fn account_in_grid(cell: Cell, settings: StepSettings) -> Account {
+  if is_cloudy(cell) { account_of(cell, settings) } else { Account.by(_ => 0) }
+}
+
+pub spec fn ends_icy(cell: Cell, settings: StepSettings) -> Bool {
+  opaque
+
+  claim if result { is_cloudy(cell) }
+
+  is_icing_likely(after_grid_step(cell, settings), settings)
+}
+
+// The units that a process moves in a grid of these cells.
+pub spec fn moved_in_grid(cells: [Cell], settings: StepSettings, process: Process) -> Int {
+  cells.sum(cell => Int(account_in_grid(cell, settings).get(process)))
 }
 
 // The units that a process moves in all of these cells.

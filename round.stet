@@ -7,7 +7,7 @@ import masks
 import ./cell { Cell }
 import ./cells { Cells }
 import ./physics {
-  Drive, account_of, drive_of, is_icing_likely, moved_in, settle, step_cell, stepped, wishes,
+  Drive, account_of, drive_of, is_icing_likely, moved_in, settle, step_cell, after_step, wishes,
 }
 import ./rows { has_lane, lanes, pack, picked_cells, rank_in, ranks, same_cells, set_lanes }
 import ./saturation { Saturation, over_ice, over_liquid }
@@ -122,7 +122,7 @@ pub spec fn Round.has_answers(self, count: Int, settings: StepSettings) -> Bool 
 
 // A round's `after` has no pressures.
 pub spec fn is_answer(before: Cell, after: Cell, settings: StepSettings) -> Bool {
-  identical(stepped(before, settings), Cell { ..after, pressure: before.pressure })
+  identical(after_step(before, settings), Cell { ..after, pressure: before.pressure })
 }
 
 pub inline fn Round.all_picks(self) -> [Pick] { @picks[..@picked] }
@@ -353,7 +353,7 @@ inline fn Round.settle_row(
     wanted = ByProcess<F32>.by(process => @wanted[row][Int(process)][k])
     (after, account) = settle(Cell { ..cell, water }, wanted)
     prove if is_in_range {
-      identical(after, stepped(cell, settings)) and account == account_of(cell, settings)
+      identical(after, after_step(cell, settings)) and account == account_of(cell, settings)
     } by {
       prove identical(wanted, wishes_in(cell, settings))
       stages_make_a_step(cell, settings)

@@ -65,11 +65,11 @@ proof fn stages_make_a_step(cell: Cell, settings: StepSettings) {
   require cell.is_in_range()
   claim identical(
     settle(cell, wishes_in(cell, settings)),
-    (stepped(cell, settings), account_of(cell, settings)),
+    (after_step(cell, settings), account_of(cell, settings)),
   )
 
   unfold step_cell
-  unfold stepped(cell, settings)
+  unfold after_step(cell, settings)
   unfold account_of(cell, settings)
   unfold wishes_in(cell, settings)
   unfold drive_in(cell)
