@@ -72,6 +72,8 @@ pub fn CellSet.has(self, cell: Size) -> Bool {
 
 // Returns how many of the set's cells come before this one, or none if it isn't in the set.
 pub fn CellSet.position(self, cell: Size) -> Size? {
+  proved require cell < @limit()
+  claim never panics
   claim if result is some(i) {
     i < @size and @members()[i] == cell
   } else {

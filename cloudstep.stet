@@ -5,7 +5,7 @@ pub module
 
 import ./cell
 import ./grid as grids
-import ./physics { is_sound }
+import ./physics { grid_step_is_sound, is_sound, is_stepped_alone, is_supercooled }
 import ./report as reports
 import ./settings as adjustable
 import ./water
@@ -34,7 +34,8 @@ pub data Outcome { grid: Grid, report: Report }
 // Returns the grid's state after `time`, and a report of what happened.
 pub fn step(take grid: Grid, time: Duration, settings: Settings = Settings {}) -> Outcome
     fails SettingError | GridError {
-  tested claim succeeds == (time >= 0s and settings.is_valid() and grid.is_valid())
+  claim succeeds == (time >= 0s and settings.is_valid() and grid.is_valid())
+  claim if succeeds { is_step(grid, result.report, result.grid, time, settings) }
 
   var outcome = Outcome { grid, report: Report() }
   step_in_place(edit outcome.grid, edit outcome.report, time, settings)
@@ -49,31 +50,38 @@ pub fn step_in_place(
   time: Duration,
   settings: Settings = Settings {},
 ) fails SettingError | GridError {
-  tested claim succeeds == (time >= 0s and settings.is_valid() and (old grid).is_valid())
-  claim if time < 0s or not settings.is_valid() or not (old grid).is_even() {
-    fails and identical(grid, old grid)
-  }
+  claim succeeds == (time >= 0s and settings.is_valid() and (old grid).is_valid())
+  claim if fails { identical(grid, old grid) and report.is_same_as(old report) }
+  claim if succeeds { is_step(old grid, report, grid, time, settings) }
 
-  claim if fails { report.is_same_as(old report) }
-  tested claim if fails { identical(grid, old grid) }
-  tested claim if succeeds { is_sound_step(old grid, report, grid) }
-  tested claim if succeeds {
-    every i in 0..grid.size() {
-      report.is_icing(i) == is_supercooled(grid.cell(i), settings.icing_threshold)
-    }
+  checked = settings.for_step(time)
+  reports.step_grid(edit grid, edit report, checked)
+  prove every i in 0..grid.size() {
+    is_sound((old grid).cell(i), report.account(i), grid.cell(i))
+      and is_stepped_alone((old grid).cell(i), report.account(i), grid.cell(i), checked)
+      and report.is_icing(i) == is_supercooled(grid.cell(i), settings.icing_threshold)
+  } by {
+    prove identical((old grid).cells()[i], (old grid).cell(i))
+    grid_step_is_sound((old grid).cell(i), checked)
   }
-
-  reports.step_grid(edit grid, edit report, settings.for_step(time))
 }
 
-spec fn is_sound_step(before: Grid, report: Report, after: Grid) -> Bool {
+// All that a step promises about each cell.
+pub spec fn is_step(
+  before: Grid,
+  report: Report,
+  after: Grid,
+  time: Duration,
+  settings: Settings,
+) -> Bool {
+  checked = settings.for_step(time) catch _ { return false }
   before.is_even()
     and after.is_even()
     and after.size() == before.size()
     and report.size() == before.size()
-    and every i in 0..before.size() { is_sound(before.cell(i), report.account(i), after.cell(i)) }
-}
-
-spec fn is_supercooled(air: Cell, threshold: Int) -> Bool {
-  air.temperature <= 273.15 and Int(air.water.droplets) + air.water.rain > threshold
+    and every i in 0..before.size() {
+      is_sound(before.cell(i), report.account(i), after.cell(i))
+        and is_stepped_alone(before.cell(i), report.account(i), after.cell(i), checked)
+        and report.is_icing(i) == is_supercooled(after.cell(i), settings.icing_threshold)
+    }
 }

@@ -10,7 +10,6 @@ fn any_grid(size: Size, seed: u64) -> Grid {
 }
 
 test "each cell is stepped as if it were alone, wherever its block or batch ends" {
-  set_max_claim_steps(20_000_000)
   batch = reports.min_batch_size
   before = any_grid(each(0, 1, 15, 16, 17, 32, 47, batch, batch + 17), 1)
   Outcome { grid, report } = step(before, 60s)
@@ -124,7 +123,6 @@ test "a bad cell is refused, and the step undone, among any cloud and clear air"
 }
 
 test "a bad cell is found at either end of a batch, and the other batches are undone" {
-  set_max_claim_steps(20_000_000)
   batch = reports.min_batch_size
   at = each(0, batch - 1, batch, 2 * batch - 1, 2 * batch)
   var rng = random.new(8), report = Report()

@@ -67,8 +67,25 @@ pub inline fn Grid.cell(self, i: Int) -> Cell {
   Cell { temperature: @temperature[i], pressure: @pressure[i], water }
 }
 
+internal spec fn Grid.cells(self) -> List<Cell> {
+  opaque
+
+  require @is_even()
+  claim result.size == @size()
+  claim every i in 0..@size() { identical(result[i], @cell(i)) }
+
+  range_list(0, @size()).map(i => @cell(i))
+}
+
 // Sets all of a cell but its pressure, which a step doesn't change.
 internal fn Grid.update(edit self, i: Int, cell: Cell) {
+  require @is_even(), 0 <= i < @size()
+  claim @is_even(), @size() == (old self).size()
+  claim identical(
+    @cells(),
+    (old self).cells().with_item_at(i, Cell { ..cell, pressure: @pressure[i] }),
+  )
+
   @temperature[i] = cell.temperature
   @vapor[i] = cell.water.vapor
   @droplets[i] = cell.water.droplets
@@ -95,5 +112,23 @@ pub fn Grid.check(self) fails GridError {
   if not @is_even() { fail :uneven_lists }
   for i in 0..@size() {
     if @cell(i).fault() is some(fault) { fail :bad_cell(i, fault) }
+  }
+}
+
+// A grid is nothing but its cells.
+internal proof fn same_cells_make_same_grid(a: Grid, b: Grid) {
+  require a.is_even(), b.is_even(), identical(a.cells(), b.cells())
+  claim identical(a, b)
+
+  prove every i in 0..a.size() { identical(a.cell(i), b.cell(i)) } by {
+    prove identical(a.cells()[i], b.cells()[i])
+  }
+}
+
+internal proof fn valid_means_in_range(grid: Grid) {
+  claim grid.is_valid() == (grid.is_even() and every cell in grid.cells() { cell.is_in_range() })
+
+  if grid.is_even() {
+    prove every i in 0..grid.size() { grid.cells()[i].is_in_range() == grid.cell(i).is_in_range() }
   }
 }

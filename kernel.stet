@@ -42,6 +42,19 @@ pub type Batch {
 
 pub fn Batch.new() -> Batch { Batch {} }
 
+// What `step_batch` promises, if it was given `original` and left `now`.
+pub spec fn Batch.explains(self, original: [Cell], now: [Cell], settings: StepSettings) -> Bool {
+  opaque
+  now.size == original.size
+    and @can_undo(original, now)
+    and if @is_refused {
+      any cell in original { not cell.is_in_range() }
+    } else {
+      @records(original, settings)
+        and every i, cell in original { identical(now[i], after_grid_step(cell, settings)) }
+    }
+}
+
 // Says whether it has all that happened when these cells were stepped.
 pub spec fn Batch.records(self, cells: [Cell], settings: StepSettings) -> Bool {
   opaque
@@ -77,18 +90,62 @@ fn Batch.reset(edit self, cells: Size) {
   @before.reset(cells)
 }
 
-pub fn Batch.account(self, cell: Size, settings: StepSettings) -> Account {
+pub fn Batch.account(
+  self,
+  cell: Size,
+  settings: StepSettings,
+  original: ProofOnly<List<Cell>>,
+) -> Account {
+  proved require @records(original, settings), cell < original.size
+  claim never panics
+  claim result == account_in_grid(original[cell], settings)
+
   i = @stepped.position(cell) else return Account.by(_ => 0)
-  step_cell(@before.cell(i), settings).1
+  prove i < @before.size(), identical(@before.cells[i], original[cell])
+  before = @before.cell(i)
+  prove before.is_in_range()
+  proof unfold account_of(original[cell], settings)
+  step_cell(before, settings).1
 }
 
 // Puts back the cells that the step changed. The batch starts at the grid's cell `first`.
-pub fn Batch.undo(self, edit grid: Grid, first: Size) {
+pub fn Batch.undo(self, edit grid: Grid, first: Size, original: ProofOnly<List<Cell>>) {
+  spec end = first + original.size
+  proved require grid.is_even(), end <= grid.size(), @can_undo(original, grid.cells()[first..end])
+  claim grid.is_even(), grid.size() == (old grid).size()
+  claim every i, cell in grid.cells() {
+    identical(cell, if first <= i < end { original[i - first] } else { (old grid).cells()[i] })
+  }
+
   var cells = List.filled(@stepped.size, 0)
   @stepped.write_to(edit cells, first)
 
+  spec changed = @stepped.members()[..min(@stepped.size, @before.cells.size)]
+  prove keeps(@before, original, changed)
+  prove every i in first..end {
+    identical(grid.cells()[i].pressure, original[i - first].pressure)
+      and (changed.has(i - first) or identical(grid.cells()[i], original[i - first]))
+  } by {
+    prove identical(grid.cells()[i], grid.cells()[first..end][i - first])
+  }
+
   // If the batch was refused, its last cells were gathered but never changed.
-  for i, cell in cells.first_items(@before.size()) { grid.update(cell, @before.cell(i)) }
+  for i, cell in cells.first_items(@before.size()) {
+    invariant grid.is_even(), grid.size() == (old grid).size()
+    invariant every c in 0..grid.size() {
+      identical(
+        grid.cells()[c],
+        if first <= c < end and changed[..i].has(c - first) {
+          original[c - first]
+        } else {
+          (old grid).cells()[c]
+        },
+      )
+    }
+
+    prove cell == first + changed[i], cell < end, identical(@before.cells[i], original[changed[i]])
+    grid.update(cell, @before.cell(i))
+  }
 }
 
 // Steps a stretch of a grid, and returns what happened in the memory of `spare`. Neighbors in a
@@ -108,18 +165,11 @@ pub simd fn step_batch(
   require droplets.size == temperature.size, ice.size == temperature.size
   require rain.size == temperature.size, snow.size == temperature.size
   spec original = old View { temperature, pressure, vapor, droplets, ice, rain, snow }.cells()
-  claim result.can_undo(
+  claim result.explains(
     original,
     View { temperature, pressure, vapor, droplets, ice, rain, snow }.cells(),
+    settings,
   )
-  claim result.is_refused == any cell in original { not cell.is_in_range() }
-  claim result.is_refused or result.records(original, settings)
-  claim result.is_refused or every i, cell in original {
-    identical(
-      View { temperature, pressure, vapor, droplets, ice, rain, snow }.cells()[i],
-      after_grid_step(cell, settings),
-    )
-  }
 
   var batch = spare
   batch.reset(temperature.size)
@@ -164,6 +214,9 @@ pub simd fn step_batch(
     if not is_in_range {
       batch.is_refused = true
       prove batch.stepped.members()[..done.size] == done
+      prove batch.can_undo(original, earlier)
+      prove any cell in original { not cell.is_in_range() }
+      prove batch.explains(original, earlier, settings)
       return batch
     }
 
@@ -204,6 +257,10 @@ pub simd fn step_batch(
   batch.totals = tally.totals()
   prove done == cloudy_cells(original, original.size)
   proof clear_air_adds_nothing(original, original.size, settings)
+  spec last = View { temperature, pressure, vapor, droplets, ice, rain, snow }.cells()
+  prove batch.records(original, settings)
+  prove batch.can_undo(original, last)
+  prove batch.explains(original, last, settings)
   batch
 }
 

@@ -28,9 +28,29 @@ const freezing_margin: F32 = 0.001
 
 // What a step may do to a cell, whatever the rates are.
 pub spec fn is_sound(before: Cell, account: Account, after: Cell) -> Bool {
+  opaque
   after.water.total() == before.water.total()
     and is_explained(before.water, account, after.water)
     and (before.temperature > 273.15 or (account.ice_melting == 0 and account.snow_melting == 0))
+}
+
+pub spec fn is_supercooled(air: Cell, threshold: Int) -> Bool {
+  air.temperature <= 273.15 and Int(air.water.droplets) + air.water.rain > threshold
+}
+
+// The cell got just what `step_cell` gives it, unless it was skipped as clear air.
+pub spec fn is_stepped_alone(
+  before: Cell,
+  account: Account,
+  after: Cell,
+  settings: StepSettings,
+) -> Bool {
+  opaque
+  before.is_in_range()
+    and identical(
+      (after, account),
+      if is_clear(before) { (before, Account.by(_ => 0)) } else { step_cell(before, settings) },
+    )
 }
 
 spec fn melts_nothing(wanted: ByProcess<F32>) -> Bool {
@@ -91,6 +111,21 @@ pub spec fn moved_in_grid(cells: [Cell], settings: StepSettings, process: Proces
 // The units that a process moves in all of these cells.
 pub spec fn moved_in(cells: [Cell], settings: StepSettings, process: Process) -> Int {
   cells.sum(cell => Int(account_of(cell, settings).get(process)))
+}
+
+pub proof fn grid_step_is_sound(cell: Cell, settings: StepSettings) {
+  spec after = after_grid_step(cell, settings)
+
+  require cell.is_in_range()
+
+  claim is_sound(cell, account_in_grid(cell, settings), after)
+  claim is_stepped_alone(cell, account_in_grid(cell, settings), after, settings)
+  claim ends_icy(cell, settings) == is_supercooled(after, settings.icing_threshold)
+
+  unfold is_cloudy(cell)
+  unfold after_step(cell, settings)
+  unfold account_of(cell, settings)
+  unfold ends_icy(cell, settings)
 }
 
 // A round runs the same stages, each for all of its cells before the next.

@@ -1,8 +1,14 @@
 // Steps a grid with a batch of cells on each core, and keeps what happened in each batch.
 
+part proofs/report
+
 import parallel
-import ./grid { Grid, GridError }
+import ./cell { Cell }
+import ./cells { View }
+import ./grid { Grid, GridError, same_cells_make_same_grid, valid_means_in_range }
 import ./kernel { Batch, step_batch }
+import ./physics { account_in_grid, after_grid_step, ends_icy, moved_in_grid }
+import ./rows { is_rising }
 import ./settings { StepSettings }
 import ./water { Account, Process }
 
@@ -21,10 +27,14 @@ pub type Report {
   batches: List<Batch>,
   // Memory for the next step's batches. They can't go over these, since that step may be refused.
   spare: List<Batch>,
+  // The grid's cells before the step.
+  original: ProofOnly<List<Cell>>,
 }
+  claim @original.size == @cells, @batches.size == @cells.ceil_div(batch_size(@cells))
+  claim are_recorded(@batches, @original, batch_size(@cells), @settings)
 
 pub fn Report.new() -> Report {
-  Report { cells: 0, settings: StepSettings {}, batches: [], spare: [] }
+  Report { cells: 0, settings: StepSettings {}, batches: [], spare: [], original: proof_only([]) }
 }
 
 // Says whether two reports are the same in all that their methods read.
@@ -34,26 +44,41 @@ internal spec fn Report.is_same_as(self, other: Report) -> Bool {
     and identical(@batches, other.batches)
 }
 
+// Says whether this is the report of a step from these cells.
+internal spec fn Report.is_of(self, cells: [Cell], settings: StepSettings) -> Bool {
+  identical(@original, cells) and identical(@settings, settings)
+}
+
 // Returns the number of cells that were stepped.
 pub fn Report.size(self) -> Size { @cells }
 
 // Returns the units that each process moved in one cell.
 pub fn Report.account(self, cell: Int) -> Account {
   require 0 <= cell < @size()
+  claim never panics
+  claim terminates
+  claim result == account_in_grid(@original[cell], @settings)
 
   (n, place) = @locate(cell)
-  @batches[n].account(place, @settings)
+  @batches[n].account(place, @settings, proof_only(part_of(@original, n, batch_size(@cells))))
 }
 
 // Returns the units that a process moved, added up over the cells. That isn't a mass, unless each
 // cell holds the same mass of air.
 pub fn Report.total(self, process: Process) -> Int {
+  claim result == range_list(0, @size()).sum(i => Int(@account(i).get(process)))
+
+  proof totals_add_up(@batches, @original, batch_size(@cells), @settings, @batches.size, process)
+  proof accounts_add_up(self, @cells, process)
   @batches.sum(batch => batch.totals.get(process))
 }
 
 // Says whether icing is likely in a cell, as it was left by the step.
 pub fn Report.is_icing(self, cell: Int) -> Bool {
   require 0 <= cell < @size()
+  claim never panics
+  claim terminates
+  claim result == ends_icy(@original[cell], @settings)
 
   (n, place) = @locate(cell)
   @batches[n].icing.has(place)
@@ -61,25 +86,47 @@ pub fn Report.is_icing(self, cell: Int) -> Bool {
 
 // Returns the cells where icing is likely, in order.
 pub fn Report.icing_cells(self) -> List<Int> {
+  claim every j in 1..result.size { result[j - 1] < result[j] }
+  claim every i in result { 0 <= i < @size() and @is_icing(i) }
+  claim every i in 0..@size() {
+    if @is_icing(i) { result.has(i) }
+  }
+
+  spec size = batch_size(@cells)
   var bounds: List<Int> = [0]
-  for n, batch in @batches { bounds.push(bounds[n] + batch.icing.size) }
+  for n, batch in @batches {
+    invariant bounds.size == n + 1
+    invariant every m in 0..=n { bounds[m] == icing_in(@batches, size, m).size }
+
+    bounds.push(bounds[n] + batch.icing.size)
+  }
 
   var cells = List.filled(bounds[@batches.size], 0)
   parallel.parts(edit cells, bounds, (n, edit part) => {
+    invariant cells.size == bounds[@batches.size], bounds[n] <= cells.size
+    invariant cells[..bounds[n]] == icing_in(@batches, size, n)
+
     @batches[n].icing.write_to(edit part, n * batch_size(@cells))
   })
 
+  prove cells == icing_in(@batches, size, @batches.size)
+  proof icing_is_listed(@batches, @original, size, @settings, @batches.size)
   cells
 }
 
 // Returns a cell's batch, and its place there.
 inline fn Report.locate(self, cell: Size) -> (Size, Size) {
+  spec size = batch_size(@cells)
+  proved require cell < @cells
+  claim result.0 < @batches.size, result.1 < size, result.0 * size + result.1 == cell
+
   bits = batch_bits(@cells)
   (cell >> bits, cell & ((1 << bits) - 1))
 }
 
 fn batch_size(cells: Size) -> Size {
   claim result >= min_batch_size
+  claim result <= 1 << max_batch_bits
 
   1 << batch_bits(cells)
 }
@@ -92,8 +139,21 @@ inline fn batch_bits(cells: Size) -> Int {
 // Cells are checked as they're stepped, since reading them all twice would take half as long again.
 // If one is out of range, the step is undone.
 pub fn step_grid(edit grid: Grid, edit report: Report, settings: StepSettings) fails GridError {
+  claim succeeds == (old grid).is_valid()
+  claim if fails { identical(grid, old grid) and report.is_same_as(old report) }
+  claim if succeeds {
+    grid.is_even()
+      and grid.size() == (old grid).size()
+      and report.is_of((old grid).cells(), settings)
+      and every i, cell in (old grid).cells() {
+        identical(grid.cells()[i], after_grid_step(cell, settings))
+      }
+  }
+
+  proof valid_means_in_range(grid)
   if not grid.is_even() { fail :uneven_lists }
 
+  spec original = grid.cells()
   size = batch_size(grid.size())
   count = grid.size().ceil_div(size)
   var batches = report.spare.take()
@@ -101,18 +161,39 @@ pub fn step_grid(edit grid: Grid, edit report: Report, settings: StepSettings) f
   batches.grow_to(count, Batch())
   step_batches(edit grid, edit batches, size, settings)
 
+  spec now = grid.cells()
   if batches.any(batch => batch.is_refused) {
-    for n, batch in batches { batch.undo(edit grid, n * size) }
+    for n, batch in batches {
+      invariant grid.is_even(), grid.size() == original.size
+      invariant every i, cell in grid.cells() {
+        identical(cell, if i < n * size { original[i] } else { now[i] })
+      }
+
+      prove identical(part_of(grid.cells(), n, size), part_of(now, n, size))
+      prove batch.explains(part_of(original, n, size), part_of(now, n, size), settings)
+      batch.undo(edit grid, n * size, proof_only(part_of(original, n, size)))
+    }
+
+    proof same_cells_make_same_grid(grid, old grid)
+    proof a_cell_is_bad(batches, original, now, size, settings)
     grid.check()
+    prove false
     panic("a batch was refused, though all of its cells are in range")
   }
 
+  proof all_are_stepped(batches, original, now, size, settings)
+  report.original = proof_only(original)
   report.spare = replace(edit report.batches, batches)
   report.cells = grid.size()
   report.settings = settings
 }
 
 fn step_batches(edit grid: Grid, edit batches: [Batch], size: Size, settings: StepSettings) {
+  spec original = (old grid).cells()
+  proved require grid.is_even(), size > 0, batches.size == grid.size().ceil_div(size)
+  claim grid.is_even(), grid.size() == original.size
+  claim are_explained(batches, original, grid.cells(), size, settings)
+
   edit temperature = grid.temperature[..]
   edit vapor = grid.vapor[..]
   edit droplets = grid.droplets[..]
@@ -121,6 +202,14 @@ fn step_batches(edit grid: Grid, edit batches: [Batch], size: Size, settings: St
   edit snow = grid.snow[..]
   pressure = grid.pressure[..]
   parallel.each_index(batches.size, n => {
+    spec now = View { temperature, pressure, vapor, droplets, ice, rain, snow }.cells()
+
+    invariant every m in 0..n {
+      batches[m].explains(part_of(original, m, size), part_of(now, m, size), settings)
+    }
+
+    invariant every i in n * size..original.size { identical(now[i], original[i]) }
+
     batches[n] = step_batch(
       edit temperature.chunk_up_to(n, size),
       pressure.chunk_up_to(n, size),

@@ -64,6 +64,7 @@ pub spec fn Settings.is_valid(self) -> Bool {
 
 internal fn Settings.for_step(self, time: Duration) -> StepSettings fails SettingError {
   claim succeeds == (time >= 0s and @is_valid())
+  claim if succeeds { result.icing_threshold == @icing_threshold }
 
   if time < 0s { fail :negative_time }
   for process in Process.all {

@@ -59,7 +59,11 @@ pub fn Snapshot.reset(edit self, cells: Size) {
   @rows.reserve_exact(count * 7 * Width.full.rows)
 }
 
-pub fn Snapshot.size(self) -> Size { @groups.size * group_size }
+pub fn Snapshot.size(self) -> Size {
+  claim result == @cells.size
+
+  @groups.size * group_size
+}
 
 // Fetches a little of the memory that the next groups will be written to. `part` counts from 0.
 pub inline fn Snapshot.prefetch(self, part: Int) {
@@ -184,6 +188,7 @@ inline fn add_values(
 
 pub fn Snapshot.cell(self, i: Size) -> Cell {
   require i < @size()
+  claim never panics
   claim identical(result, @cells[i])
 
   group = @groups[i / group_size]

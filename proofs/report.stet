@@ -1,0 +1,142 @@
+// How a grid's batches fit together.
+
+part of report
+
+// Batch n's cells.
+spec fn part_of(cells: [Cell], n: Int, size: Int) -> [Cell] {
+  require 0 <= n, 0 < size
+
+  cells[min(n * size, cells.size)..min(n * size + size, cells.size)]
+}
+
+spec fn are_explained(
+  batches: [Batch],
+  original: [Cell],
+  now: [Cell],
+  size: Int,
+  settings: StepSettings,
+) -> Bool {
+  size > 0
+    and batches.size == original.size.ceil_div(size)
+    and now.size == original.size
+    and every n, batch in batches {
+      batch.explains(part_of(original, n, size), part_of(now, n, size), settings)
+    }
+}
+
+spec fn are_recorded(
+  batches: [Batch],
+  original: [Cell],
+  size: Int,
+  settings: StepSettings,
+) -> Bool {
+  size > 0 and every n, batch in batches { batch.records(part_of(original, n, size), settings) }
+}
+
+proof fn a_cell_is_bad(
+  batches: [Batch],
+  original: [Cell],
+  now: [Cell],
+  size: Int,
+  settings: StepSettings,
+) {
+  require are_explained(batches, original, now, size, settings),
+    any batch in batches { batch.is_refused }
+  claim any cell in original { not cell.is_in_range() }
+}
+
+proof fn all_are_stepped(
+  batches: [Batch],
+  original: [Cell],
+  now: [Cell],
+  size: Int,
+  settings: StepSettings,
+) {
+  require are_explained(batches, original, now, size, settings),
+    every batch in batches { not batch.is_refused }
+  claim are_recorded(batches, original, size, settings)
+  claim every i, cell in original {
+    cell.is_in_range() and identical(now[i], after_grid_step(cell, settings))
+  } by {
+    n = i / size
+    prove n < batches.size, n * size <= i < n * size + size
+    prove batches[n].explains(part_of(original, n, size), part_of(now, n, size), settings)
+    prove identical(part_of(original, n, size)[i - n * size], cell),
+      identical(part_of(now, n, size)[i - n * size], now[i])
+  }
+}
+
+proof fn totals_add_up(
+  batches: [Batch],
+  original: [Cell],
+  size: Int,
+  settings: StepSettings,
+  count: Int,
+  process: Process,
+) {
+  require are_recorded(batches, original, size, settings), 0 <= count <= batches.size
+  claim batches[..count].sum(batch => batch.totals.get(process))
+    == moved_in_grid(original[..min(count * size, original.size)], settings, process)
+
+  if count > 0 {
+    totals_add_up(batches, original, size, settings, count - 1, process)
+    prove batches[count - 1].totals.get(process)
+      == moved_in_grid(part_of(original, count - 1, size), settings, process)
+    prove identical(
+      original[..min(count * size, original.size)],
+      original[..min((count - 1) * size, original.size)] + part_of(original, count - 1, size),
+    )
+  }
+}
+
+// The icing cells of the first few batches, by their places in the grid.
+spec fn icing_in(batches: [Batch], size: Int, count: Int) -> List<Int> {
+  require 0 <= count <= batches.size
+
+  if count == 0 { return [] }
+  icing_in(batches, size, count - 1)
+    + batches[count - 1].icing.members().map(i => (count - 1) * size + i)
+}
+
+proof fn icing_is_listed(
+  batches: [Batch],
+  original: [Cell],
+  size: Int,
+  settings: StepSettings,
+  count: Int,
+) {
+  spec listed = icing_in(batches, size, count)
+  spec end = min(count * size, original.size)
+
+  require are_recorded(batches, original, size, settings), 0 <= count <= batches.size
+
+  claim is_rising(listed)
+  claim every i in listed { 0 <= i < end and ends_icy(original[i], settings) }
+  claim every i in 0..end {
+    if ends_icy(original[i], settings) { listed.has(i) }
+  }
+
+  if count > 0 {
+    icing_is_listed(batches, original, size, settings, count - 1)
+    first = (count - 1) * size
+    members = batches[count - 1].icing.members()
+    prove batches[count - 1].records(part_of(original, count - 1, size), settings)
+    prove every i in members { first + i < end and ends_icy(original[first + i], settings) }
+    prove every i in first..end {
+      if ends_icy(original[i], settings) { members.has(i - first) }
+    } by {
+      prove identical(part_of(original, count - 1, size)[i - first], original[i])
+    }
+  }
+}
+
+proof fn accounts_add_up(report: Report, count: Int, process: Process) {
+  require 0 <= count <= report.cells
+  claim range_list(0, count).sum(i => Int(report.account(i).get(process)))
+    == moved_in_grid(report.original[..count], report.settings, process)
+
+  if count > 0 {
+    accounts_add_up(report, count - 1, process)
+    prove report.account(count - 1) == account_in_grid(report.original[count - 1], report.settings)
+  }
+}
