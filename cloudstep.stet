@@ -34,6 +34,8 @@ pub data Outcome { grid: Grid, report: Report }
 // Returns the grid's state after `time`, and a report of what happened.
 pub fn step(take grid: Grid, time: Duration, settings: Settings = Settings {}) -> Outcome
     fails SettingError | GridError {
+  claim never panics
+  claim terminates
   claim succeeds == (time >= 0s and settings.is_valid() and grid.is_valid())
   claim if succeeds { is_step(grid, result.report, result.grid, time, settings) }
 
@@ -50,6 +52,8 @@ pub fn step_in_place(
   time: Duration,
   settings: Settings = Settings {},
 ) fails SettingError | GridError {
+  claim never panics
+  claim terminates
   claim succeeds == (time >= 0s and settings.is_valid() and (old grid).is_valid())
   claim if fails { identical(grid, old grid) and report.is_same_as(old report) }
   claim if succeeds { is_step(old grid, report, grid, time, settings) }

@@ -12,11 +12,11 @@ import ./physics {
   account_in_grid, account_of, ends_icy, is_clear, is_cloudy, moved_in, moved_in_grid, step_cell,
   after_step, after_grid_step,
 }
-import ./round { Pick, Round, round_size, start_of }
+import ./round { Pick, Round, Turn, round_size, start_of }
 import ./rows { has_lane, is_picked, is_rising, lanes, picked_cells, rank_in, same_cells, unpack }
 import ./settings { StepSettings }
 import ./snapshot { Snapshot, group_size }
-import ./tally { Tally, cells_between_checks }
+import ./tally { Tally, cells_between_checks, max_checks }
 import ./water { Account, ByProcess, Process }
 
 // How many cells ahead the grid is fetched, while it's being scanned and at most.
@@ -112,6 +112,7 @@ pub fn Batch.account(
 pub fn Batch.undo(self, edit grid: Grid, first: Size, original: ProofOnly<List<Cell>>) {
   spec end = first + original.size
   proved require grid.is_even(), end <= grid.size(), @can_undo(original, grid.cells()[first..end])
+  claim never panics
   claim grid.is_even(), grid.size() == (old grid).size()
   claim every i, cell in grid.cells() {
     identical(cell, if first <= i < end { original[i - first] } else { (old grid).cells()[i] })
@@ -165,6 +166,8 @@ pub simd fn step_batch(
   require droplets.size == temperature.size, ice.size == temperature.size
   require rain.size == temperature.size, snow.size == temperature.size
   spec original = old View { temperature, pressure, vapor, droplets, ice, rain, snow }.cells()
+  proved require temperature.size < max_checks
+  claim never panics
   claim result.explains(
     original,
     View { temperature, pressure, vapor, droplets, ice, rain, snow }.cells(),
@@ -188,10 +191,13 @@ pub simd fn step_batch(
     invariant keeps(batch.before, original, done)
     invariant batch.before.cells.size == done.size or (at >= original.size and round.is_empty())
     invariant are_flagged(batch.icing.members(), original, done, settings)
-    invariant every k in 0..lanes { tally.room(k) >= cells_between_checks }
+    invariant every k in 0..lanes { tally.room(k) >= cells_between_checks },
+      tally.checks <= done.size
     invariant every process: Process {
       tally.moved(process) == moved_in(cells_at(original, done), settings, process)
     }
+
+    decreases original.size - done.size
 
     view = View { temperature, pressure, vapor, droplets, ice, rain, snow }
     spec earlier = view.cells()
@@ -203,12 +209,10 @@ pub simd fn step_batch(
 
     // Clear air waits for memory and cloud for arithmetic, so the next rows are fetched meanwhile.
     fetched = max(fetched, at + near_lead)
-    var part = 0
-    is_in_range = round.step(edit tally, settings, () => {
-      fetched = min(fetched + lanes, at + far_lead)
+    is_in_range = round.step(edit tally, settings, (turn: Turn) => {
+      fetched = min(fetched, at + far_lead - lanes) + lanes
       view.prefetch(fetched)
-      batch.before.prefetch(part)
-      part += 1
+      batch.before.prefetch(turn)
     })
 
     if not is_in_range {

@@ -86,6 +86,7 @@ pub fn Report.is_icing(self, cell: Int) -> Bool {
 
 // Returns the cells where icing is likely, in order.
 pub fn Report.icing_cells(self) -> List<Int> {
+  claim never panics
   claim every j in 1..result.size { result[j - 1] < result[j] }
   claim every i in result { 0 <= i < @size() and @is_icing(i) }
   claim every i in 0..@size() {
@@ -98,9 +99,12 @@ pub fn Report.icing_cells(self) -> List<Int> {
     invariant bounds.size == n + 1
     invariant every m in 0..=n { bounds[m] == icing_in(@batches, size, m).size }
 
+    proof icing_is_listed(@batches, @original, size, @settings, n + 1)
+    proof fits_below(icing_in(@batches, size, n + 1), @cells)
     bounds.push(bounds[n] + batch.icing.size)
   }
 
+  prove every n in 0..=@batches.size { bounds[n] <= bounds[@batches.size] }
   var cells = List.filled(bounds[@batches.size], 0)
   parallel.parts(edit cells, bounds, (n, edit part) => {
     invariant cells.size == bounds[@batches.size], bounds[n] <= cells.size
@@ -139,6 +143,7 @@ inline fn batch_bits(cells: Size) -> Int {
 // Cells are checked as they're stepped, since reading them all twice would take half as long again.
 // If one is out of range, the step is undone.
 pub fn step_grid(edit grid: Grid, edit report: Report, settings: StepSettings) fails GridError {
+  claim never panics
   claim succeeds == (old grid).is_valid()
   claim if fails { identical(grid, old grid) and report.is_same_as(old report) }
   claim if succeeds {
@@ -190,7 +195,10 @@ pub fn step_grid(edit grid: Grid, edit report: Report, settings: StepSettings) f
 
 fn step_batches(edit grid: Grid, edit batches: [Batch], size: Size, settings: StepSettings) {
   spec original = (old grid).cells()
-  proved require grid.is_even(), size > 0, batches.size == grid.size().ceil_div(size)
+  proved require grid.is_even(),
+    0 < size <= 1 << max_batch_bits,
+    batches.size == grid.size().ceil_div(size)
+  claim never panics
   claim grid.is_even(), grid.size() == original.size
   claim are_explained(batches, original, grid.cells(), size, settings)
 
@@ -210,6 +218,12 @@ fn step_batches(edit grid: Grid, edit batches: [Batch], size: Size, settings: St
 
     invariant every i in n * size..original.size { identical(now[i], original[i]) }
 
+    spec earlier = View { temperature, pressure, vapor, droplets, ice, rain, snow }.cells()
+    prove n * size < original.size
+    prove identical(
+      cells_of(View { temperature, pressure, vapor, droplets, ice, rain, snow }, n, size),
+      part_of(original, n, size),
+    )
     batches[n] = step_batch(
       edit temperature.chunk_up_to(n, size),
       pressure.chunk_up_to(n, size),
@@ -221,5 +235,25 @@ fn step_batches(edit grid: Grid, edit batches: [Batch], size: Size, settings: St
       replace(edit batches[n], Batch()),
       settings,
     )
+
+    spec later = View { temperature, pressure, vapor, droplets, ice, rain, snow }.cells()
+    prove identical(
+      cells_of(View { temperature, pressure, vapor, droplets, ice, rain, snow }, n, size),
+      part_of(later, n, size),
+    )
+    prove every i in 0..original.size {
+      n * size <= i < n * size + size or identical(later[i], earlier[i])
+    }
+
+    prove every m in 0..n {
+      identical(part_of(later, m, size), part_of(earlier, m, size))
+    }
+
+    prove batches[n].explains(part_of(original, n, size), part_of(later, n, size), settings)
   })
+
+  prove identical(
+    grid.cells(),
+    View { temperature, pressure, vapor, droplets, ice, rain, snow }.cells(),
+  )
 }

@@ -12,7 +12,7 @@ import ./physics {
 import ./rows { has_lane, lanes, pack, picked_cells, rank_in, ranks, same_cells, set_lanes }
 import ./saturation { Saturation, over_ice, over_liquid }
 import ./settings { StepSettings }
-import ./tally { Tally, cells_between_checks }
+import ./tally { Tally, cells_between_checks, max_checks }
 import ./water { ByProcess, Process, Water }
 
 const round_rows = cells_between_checks
@@ -23,6 +23,7 @@ const capacity = round_size + lanes
 
 type RowNumber = Int where 0 <= it < round_rows
 type Place = Int where 0 <= it < round_size
+pub type Turn = Int where 0 <= it < 4 * round_rows
 
 // The cells that `mask` picks from the grid's row at `at`, which are in the round from `place` on.
 pub data Pick { at: Size, mask: u16, place: Place }
@@ -153,16 +154,16 @@ pub inline fn Round.gather(edit self, at: Size, row: Cells<lanes>, mask: u16) {
 }
 
 // Steps the cells that fit, and leaves them in `after`. Returns false if any is out of range, and
-// then the results mean nothing. It calls `meanwhile` at even intervals.
+// then the results mean nothing. It calls `meanwhile` at even intervals, and counts those turns.
 pub inline fn Round.step(
   edit self,
   edit tally: Tally,
   settings: StepSettings,
-  meanwhile: fn(),
+  meanwhile: fn(Turn),
 ) -> Bool {
   spec cells = (old self).before.first((old self).count())
   proved require @is_open(), not @is_empty()
-  proved require every k in 0..lanes { tally.room(k) >= round_rows }
+  proved require every k in 0..lanes { tally.room(k) >= round_rows }, tally.checks < max_checks
   claim @is_closed(), @size == old @size, @sources == old @sources
   claim every j in 0..@size { identical(@before.get(j), (old self).before.get(j)) }
   claim result == every cell in cells { cell.is_in_range() }
@@ -173,7 +174,7 @@ pub inline fn Round.step(
     }
   }
 
-  claim every k in 0..lanes { tally.room(k) >= round_rows }
+  claim every k in 0..lanes { tally.room(k) >= round_rows }, tally.checks == old tally.checks + 1
 
   @close()
 
@@ -183,21 +184,21 @@ pub inline fn Round.step(
   for row in 0..rows {
     invariant every r in 0..row { are_saturations(@saturations[r], @before, r) }
 
-    meanwhile()
+    meanwhile(row)
     @find_saturations(row)
   }
 
   for row in 0..rows {
     invariant every r in 0..row { are_drives(@drives[r], @before, r) }
 
-    meanwhile()
+    meanwhile(rows + row)
     @find_drives(row)
   }
 
   for row in 0..rows {
     invariant every r in 0..row { are_wishes(@wanted[r], @before, r, settings) }
 
-    meanwhile()
+    meanwhile(2 * rows + row)
     @find_wishes(row, settings)
   }
 
@@ -215,7 +216,7 @@ pub inline fn Round.step(
       }
     }
 
-    meanwhile()
+    meanwhile(3 * rows + row)
     @settle_row(row, edit faults, edit tally, settings)
   }
 

@@ -66,13 +66,14 @@ pub fn Snapshot.size(self) -> Size {
 }
 
 // Fetches a little of the memory that the next groups will be written to. `part` counts from 0.
-pub inline fn Snapshot.prefetch(self, part: Int) {
+pub inline fn Snapshot.prefetch(self, part: Size) {
   for k in 0..2 { @rows.prefetch(@rows.size + 16 + 2 * part + k) }
 }
 
 // Adds the first `group_size` of `cells`.
 pub inline fn Snapshot.add<n>(edit self, cells: Cells<n>) {
   require n >= group_size
+  proved require @cells.size <= u32.max_value()
   claim identical(@cells, old @cells + cells.first(group_size))
 
   @groups.push(Group { start: u32(@rows.size), cells: proof_only(cells.first(group_size)) })

@@ -7,6 +7,9 @@ import ./water { Account, ByProcess, Process, Water, max_water }
 // A lane may be given this many cells between calls of `make_room`.
 pub const cells_between_checks = 4
 
+// No total can overflow in this many checks.
+pub const max_checks = 1 << 26
+
 const high_water = u32.max_value() - cells_between_checks * max_water
 
 pub type Tally {
@@ -14,7 +17,11 @@ pub type Tally {
   // All the water of each lane's recent cells, which is at least what any process moved in them.
   water: [u32; lanes] = [0; lanes],
   earlier: [Int; 15] = [0; 15],
+  // How often `make_room` has been called.
+  pub readonly checks: ProofOnly<Int> = proof_only(0),
 }
+  claim 0 <= @checks <= max_checks
+  claim every units in @earlier { 0 <= units <= @checks * lanes * u32.max_value() }
   claim every row in @recent {
     every lane in 0..lanes { row[lane] <= @water[lane] }
   }
@@ -33,6 +40,7 @@ pub spec fn Tally.room(self, lane: Int) -> Int {
 }
 
 pub fn Tally.new() -> Tally {
+  claim result.checks == 0
   claim every process: Process { result.moved(process) == 0 }
   claim every lane in 0..lanes { result.room(lane) >= cells_between_checks }
 
@@ -56,9 +64,12 @@ pub inline fn Tally.add(edit self, lane: Int, water: Water, account: Account) {
 }
 
 pub inline fn Tally.make_room(edit self) {
+  proved require @checks < max_checks
+  claim @checks == old @checks + 1
   claim every process: Process { @moved(process) == (old self).moved(process) }
   claim every lane in 0..lanes { @room(lane) >= cells_between_checks }
 
+  @checks = proof_only(@checks + 1)
   if masks.bitmask_x16(k => @water[k] > high_water) == 0 { return }
 
   for process in Process.all { @earlier[Int(process)] = @total(process) }
@@ -74,6 +85,8 @@ pub fn Tally.totals(self) -> ByProcess<Int> {
 
 inline fn Tally.total(self, process: Process) -> Int {
   claim result == @moved(process)
+  claim 0 <= result <= @earlier[Int(process)] + lanes * u32.max_value()
+  claim never panics
 
   @earlier[Int(process)] + @recent[Int(process)].sum(units => Int(units))
 }

@@ -9,6 +9,21 @@ spec fn part_of(cells: [Cell], n: Int, size: Int) -> [Cell] {
   cells[min(n * size, cells.size)..min(n * size + size, cells.size)]
 }
 
+// The same, as `step_batch` is given them.
+spec fn cells_of(grid: View, n: Int, size: Size) -> List<Cell> {
+  require grid.is_even(), 0 <= n, 0 < size, n * size < grid.temperature.size
+
+  View {
+    temperature: grid.temperature.chunk_up_to(n, size),
+    pressure: grid.pressure.chunk_up_to(n, size),
+    vapor: grid.vapor.chunk_up_to(n, size),
+    droplets: grid.droplets.chunk_up_to(n, size),
+    ice: grid.ice.chunk_up_to(n, size),
+    rain: grid.rain.chunk_up_to(n, size),
+    snow: grid.snow.chunk_up_to(n, size),
+  }.cells()
+}
+
 spec fn are_explained(
   batches: [Batch],
   original: [Cell],
@@ -139,4 +154,11 @@ proof fn accounts_add_up(report: Report, count: Int, process: Process) {
     accounts_add_up(report, count - 1, process)
     prove report.account(count - 1) == account_in_grid(report.original[count - 1], report.settings)
   }
+}
+
+proof fn fits_below(cells: [Int], end: Int) {
+  require is_rising(cells), every i in cells { 0 <= i < end }, end >= 0
+  claim cells.size <= end
+
+  prove every j in 0..cells.size { cells[j] >= j }
 }
