@@ -1,13 +1,15 @@
 // One cell's step. The vector code runs its stages in every lane, so each is inlined, and each `if`
 // only chooses between values.
 
+part proofs/physics
+
 import ./cell { Cell, condensation_heat, freezing_heat, freezing_point }
 import ./floats { greater, lesser }
 import ./saturation {
   Saturation, fast_exp, is_surely_unsaturated, over_ice, over_liquid, spare_vapor,
 }
 import ./settings { StepSettings }
-import ./transfer { is_explained, scale_to_fit, transfer }
+import ./transfer { is_at_most, is_explained, scale_to_fit, transfer }
 import ./water { Account, ByProcess, Process, Water, gram_per_kg, max_water }
 
 // At -40 °C and below, new cloud forms as ice.
@@ -31,7 +33,11 @@ pub spec fn is_sound(before: Cell, account: Account, after: Cell) -> Bool {
   opaque
   after.water.total() == before.water.total()
     and is_explained(before.water, account, after.water)
-    and (before.temperature > 273.15 or (account.ice_melting == 0 and account.snow_melting == 0))
+    and identical(after.pressure, before.pressure)
+    and after.temperature.is_finite()
+    and if account.ice_melting > 0 or account.snow_melting > 0 {
+      before.temperature > 273.15 and after.temperature >= 273.15
+    }
 }
 
 pub spec fn is_supercooled(air: Cell, threshold: Int) -> Bool {
@@ -51,10 +57,6 @@ pub spec fn is_stepped_alone(
       (after, account),
       if is_clear(before) { (before, Account.by(_ => 0)) } else { step_cell(before, settings) },
     )
-}
-
-spec fn melts_nothing(wanted: ByProcess<F32>) -> Bool {
-  wanted.ice_melting == 0.0 and wanted.snow_melting == 0.0
 }
 
 // What drives a cell's processes: its spare vapor over each surface, and how much faster than their
@@ -141,6 +143,8 @@ pub fn step_cell(cell: Cell, settings: StepSettings) -> (Cell, Account) {
 }
 
 pub inline fn drive_of(cell: Cell, liquid: Saturation, ice: Saturation) -> Drive {
+  claim if cell.is_in_range() and liquid.is_bounded() and ice.is_bounded() { result.is_bounded() }
+
   is_cold = cell.temperature <= freezing_point
   supercooling = lesser(freezing_point - cell.temperature, max_supercooling)
 
@@ -157,8 +161,20 @@ pub inline fn drive_of(cell: Cell, liquid: Saturation, ice: Saturation) -> Drive
 pub inline fn settle(cell: Cell, wanted: ByProcess<F32>) -> (Cell, Account) {
   require cell.water.total() <= max_water
   claim every process: Process { result.1.get(process) <= cell.water.total() }
+  claim if cell.is_in_range() { result.0.temperature.is_finite() }
+  claim if cell.is_in_range() and are_amounts(wanted) and cell.temperature > freezing_point {
+    (result.1.ice_melting == 0 and result.1.snow_melting == 0)
+      or result.0.temperature >= freezing_point
+  }
 
-  (water, account) = transfer(cell.water, limit_by_heat(cell, wanted))
+  limited = limit_by_heat(cell, wanted)
+  (water, account) = transfer(cell.water, limited)
+  proof if cell.is_in_range() and are_amounts(wanted) and cell.temperature > freezing_point {
+    if account.ice_melting > 0 or account.snow_melting > 0 {
+      melting_stops_in_time(cell, limited, account, water)
+    }
+  }
+
   (Cell { ..cell, temperature: cell.temperature + warming(cell.water, water), water }, account)
 }
 
@@ -180,6 +196,9 @@ pub inline fn is_icing_likely(cell: Cell, settings: StepSettings) -> Bool {
 // Returns the units that each process would move if there were water and heat enough for all.
 pub inline fn wishes(cell: Cell, drive: Drive, settings: StepSettings) -> ByProcess<F32> {
   claim if cell.temperature <= freezing_point { melts_nothing(result) }
+  claim if cell.is_in_range() and drive.is_bounded() { are_amounts(result) } by {
+    prove every process: Process { 0.0 <= result.get(process) <= 2e9 } by { cases process }
+  }
 
   rate = settings.per_step
   droplets = F32(cell.water.droplets)
@@ -221,6 +240,38 @@ pub inline fn wishes(cell: Cell, drive: Drive, settings: StepSettings) -> ByProc
   crowded = beyond(cell.water.droplets, settings.rain_threshold)
   collectable = crowded + collection * grams(rain) * droplets
 
+  proof if cell.is_in_range() and drive.is_bounded() {
+    prove 0.0 <= droplets <= 1e9, 0.0 <= ice <= 1e9, 0.0 <= rain <= 1e9, 0.0 <= snow <= 1e9
+    prove 0.0 <= grams(ice) <= 1001.0, 0.0 <= grams(rain) <= 1001.0, 0.0 <= grams(snow) <= 1001.0
+    prove 0.0 <= liquid_excess <= 2e9, 0.0 <= liquid_deficit <= 2e9
+    prove 0.0 <= ice_excess <= 2e9, 0.0 <= ice_deficit <= 2e9
+    prove 0.0 <= condensation <= 2e9,
+      0.0 <= nucleation <= 2e9,
+      0.0 <= onto_ice <= 2e9,
+      0.0 <= onto_snow <= 2e9
+    prove 0.0 <= from_droplets <= 2e9,
+      0.0 <= from_rain <= 2e9,
+      0.0 <= from_ice <= 2e9,
+      0.0 <= from_snow <= 2e9
+    prove 0.0 <= frozen <= 1.0, 0.0 <= settling <= 1.0, 0.0 <= evaporating <= 1.0
+    prove 0.0 <= collectable <= 1e13
+    prove is_cold or 0.0 <= warmth <= 77.0
+    prove 0.0 <= onto_ice * frozen <= 2e9, 0.0 <= onto_snow * frozen <= 2e9
+    prove 0.0 <= from_ice * frozen <= 2e9, 0.0 <= from_snow * frozen <= 2e9
+    prove rate.droplet_freezing * freezing >= 0.0, rate.rain_freezing * freezing >= 0.0
+    prove rate.riming * grams(snow) >= 0.0, rate.rain_formation * collectable >= 0.0
+    prove rate.snow_formation >= 0.0
+    scaling_keeps_range(condensation, settling)
+    scaling_keeps_range(nucleation, settling)
+    scaling_keeps_range(onto_ice * frozen, settling)
+    scaling_keeps_range(onto_snow * frozen, settling)
+    scaling_keeps_range(from_droplets, evaporating)
+    scaling_keeps_range(from_rain, evaporating)
+    scaling_keeps_range(from_ice * frozen, evaporating)
+    scaling_keeps_range(from_snow * frozen, evaporating)
+    prove is_cold or (rate.ice_melting * warmth >= 0.0 and rate.snow_melting * warmth >= 0.0)
+  }
+
   ByProcess {
     condensation: condensation * settling,
     ice_nucleation: nucleation * settling,
@@ -244,6 +295,11 @@ pub inline fn wishes(cell: Cell, drive: Drive, settings: StepSettings) -> ByProc
 // cool it past that. The heat of the vapor that settles or evaporates is counted first.
 inline fn limit_by_heat(cell: Cell, wanted: ByProcess<F32>) -> ByProcess<F32> {
   claim if melts_nothing(wanted) { melts_nothing(result) }
+  claim if cell.is_in_range() and are_amounts(wanted) { are_amounts(result) }
+  claim if cell.is_in_range() and are_amounts(wanted) and cell.temperature > freezing_point {
+    melts_no_unit(result)
+      or cooling_by(result) <= F64(cell.temperature) - F64(freezing_point) - 0.0005
+  }
 
   deposited = wanted.ice_nucleation + wanted.ice_deposition + wanted.snow_deposition
   evaporated = wanted.droplet_evaporation + wanted.rain_evaporation
@@ -261,6 +317,27 @@ inline fn limit_by_heat(cell: Cell, wanted: ByProcess<F32>) -> ByProcess<F32> {
   frozen = wanted.droplet_freezing + wanted.riming + wanted.rain_freezing
   melted = wanted.ice_melting + wanted.snow_melting
   scale = scale_to_fit((frozen + melted) * freezing_heat, greater(room - freezing_margin, 0.0))
+  proof if cell.is_in_range() and are_amounts(wanted) {
+    prove 0.0 <= scale <= 1.0, 0.0 <= frozen <= 7e9, 0.0 <= melted <= 5e9
+    if cell.temperature > freezing_point and melted > 0.25 {
+      demand = (frozen + melted) * freezing_heat
+      available = greater(room - freezing_margin, 0.0)
+      prove 1e-8 <= demand <= 1e4, -1e5 <= room <= 77.0
+      if available == 0.0 {
+        prove scale == 0.0
+      } else {
+        prove F64(demand) * F64(scale) <= F64(available) + 2e-5
+        prove F64(melted) * F64(freezing_heat) * F64(scale) <= F64(available) + 5e-5
+        prove (F64(wanted.ice_melting * scale) + F64(wanted.snow_melting * scale))
+            * F64(freezing_heat)
+          <= F64(available) + 1e-4
+        prove evaporated <= 4e7, sublimated <= 4e7
+        prove cooling(F64(evaporated), F64(sublimated), 0.0) + F64(available)
+          <= F64(cell.temperature) - F64(freezing_point) - 0.0009
+      }
+    }
+  }
+
   ByProcess {
     ..wanted,
     droplet_freezing: wanted.droplet_freezing * scale,
@@ -274,6 +351,7 @@ inline fn limit_by_heat(cell: Cell, wanted: ByProcess<F32>) -> ByProcess<F32> {
 // The heat comes from the whole units that really moved, and not from what was wanted.
 inline fn warming(before: Water, after: Water) -> F32 {
   require before.total() <= max_water, after.total() <= max_water
+  claim -3000.0 <= result <= 3000.0
 
   condensed = i32(before.vapor) - i32(after.vapor)
   frozen = i32(after.ice + after.snow) - i32(before.ice + before.snow)
@@ -281,9 +359,18 @@ inline fn warming(before: Water, after: Water) -> F32 {
 }
 
 // However fast a process is, it takes no more than the whole.
-inline fn part(fraction: F32, whole: F32) -> F32 { lesser(fraction, 1.0) * whole }
+inline fn part(fraction: F32, whole: F32) -> F32 {
+  claim if fraction >= 0.0 and 0.0 <= whole <= 2e9 { 0.0 <= result <= whole }
+
+  lesser(fraction, 1.0) * whole
+}
 
 // This subtracts whole units, since a float can't tell two large amounts apart.
-inline fn beyond(amount: u32, threshold: u32) -> F32 { F32(amount.saturating_sub(threshold)) }
+inline fn beyond(amount: u32, threshold: u32) -> F32 {
+  claim if amount <= max_water { 0.0 <= result <= 2e9 }
+
+  proof stays_in_range(amount.saturating_sub(threshold))
+  F32(amount.saturating_sub(threshold))
+}
 
 inline fn grams(units: F32) -> F32 { units * (1.0 / F32(gram_per_kg)) }

@@ -34,7 +34,7 @@ pub type Report {
   claim are_recorded(@batches, @original, batch_size(@cells), @settings)
 
 pub fn Report.new() -> Report {
-  Report { cells: 0, settings: StepSettings {}, batches: [], spare: [], original: proof_only([]) }
+  Report { cells: 0, settings: StepSettings(), batches: [], spare: [], original: proof_only([]) }
 }
 
 // Says whether two reports are the same in all that their methods read.

@@ -20,9 +20,21 @@ const mass_ratio: F32 = 0.622
 // kelvin.
 pub data Saturation { pressure: F32, growth: F32 }
 
+pub spec fn Saturation.is_bounded(self) -> Bool {
+  0.0 <= @pressure <= 1e22 and 0.0 <= @growth <= 1.0
+}
+
+spec fn Surface.is_water(self) -> Bool { identical(self, over_liquid) or identical(self, over_ice) }
+
 pub inline fn Surface.saturation(self, temperature: F32) -> Saturation {
+  claim if @is_water() and 140.0 <= temperature <= 350.0 { result.is_bounded() }
+
   celsius = temperature - freezing_point
   inverse = 1.0 / (@b + celsius)
+  prove if @is_water() and 140.0 <= temperature <= 350.0 {
+    0.0 < inverse <= 0.01 and -40.0 <= @a * celsius * inverse <= 40.0
+  }
+
   Saturation {
     pressure: saturation_at_freezing * fast_exp(@a * celsius * inverse),
     growth: @a * @b * inverse * inverse,
@@ -33,6 +45,9 @@ pub inline fn Surface.saturation(self, temperature: F32) -> Saturation {
 // evaporate. Moving them warms or cools the air, which shifts the saturation point toward them, so
 // this is less than the distance to saturation.
 pub inline fn spare_vapor(cell: Cell, surface: Surface, saturation: Saturation) -> F32 {
+  spec is_known = cell.is_in_range() and surface.is_water() and saturation.is_bounded()
+  claim if is_known { -2e9 <= result <= 2e9 }
+
   // In air thin enough for water to boil, saturation means air that's all vapor.
   partial_pressure = lesser(saturation.pressure, cell.pressure)
   per_pascal = 1.0 / (cell.pressure - (1.0 - mass_ratio) * partial_pressure)
@@ -41,6 +56,16 @@ pub inline fn spare_vapor(cell: Cell, surface: Surface, saturation: Saturation) 
 
   // The usual correction has `saturated` alone, and overshoots in very supersaturated air.
   vapor = F32(cell.water.vapor)
+  proof if is_known {
+    prove 0.0 <= partial_pressure <= cell.pressure
+    prove 0.0 < per_pascal <= 2.0
+    prove 0.999_999 <= cell.pressure * per_pascal <= 1.7
+    prove 0.0 <= saturated <= 1.1e9
+    prove 0.0 <= growth_per_kelvin <= 2.0
+    prove 0.0 <= vapor <= 1.1e9
+    prove 1.0 <= 1.0 + surface.heat * growth_per_kelvin * greater(vapor, saturated) <= 1e5
+  }
+
   (vapor - saturated) / (1.0 + surface.heat * growth_per_kelvin * greater(vapor, saturated))
 }
 
@@ -61,6 +86,8 @@ pub inline fn is_surely_unsaturated(cell: Cell) -> Bool {
 // Returns e to the power x, for x from -40 to 40, with a relative error under 1e-6. Unlike
 // `F32.exp` it has no special cases, so it takes about ten vector instructions.
 pub inline fn fast_exp(x: F32) -> F32 {
+  claim if -40.0 <= x <= 40.0 { 0.0 < result < 1e19 }
+
   log2_e: F32 = 1.442695
 
   // Adding 1.5 × 2^23 rounds the power of two to a whole number, which is left in the low bits. The
@@ -77,5 +104,12 @@ pub inline fn fast_exp(x: F32) -> F32 {
     .mul_add(fraction, 0.24022349)
     .mul_add(fraction, 0.6931472)
     .mul_add(fraction, 1.0)
+  proof if -40.0 <= x <= 40.0 {
+    prove 12_582_980.0 <= rounded <= 12_583_098.0
+    prove 1e-19 <= whole_power <= 1e18
+    prove -0.8 <= fraction <= 0.8
+    prove 0.1 <= fraction_power <= 2.0
+  }
+
   whole_power * fraction_power
 }

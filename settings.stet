@@ -45,12 +45,15 @@ SettingError is Shown {
 }
 
 // Settings that have been checked, with each rate multiplied by the length of the step.
-pub data StepSettings {
-  per_step: ByProcess<F32> = ByProcess<F32>.by(_ => 0.0),
-  rain_threshold: u32 = 0,
-  snow_threshold: u32 = 0,
-  icing_threshold: u32 = 0,
+pub type StepSettings {
+  pub readonly per_step: ByProcess<F32> = ByProcess<F32>.by(_ => 0.0),
+  pub readonly rain_threshold: u32 = 0,
+  pub readonly snow_threshold: u32 = 0,
+  pub readonly icing_threshold: u32 = 0,
 }
+  claim every process: Process { 0.0 <= @per_step.get(process) <= instant }
+
+pub fn StepSettings.new() -> StepSettings { StepSettings {} }
 
 // At this rate the least amount or warmth that a cell can hold already converts all that it can. So
 // capping a rate here changes no result, and keeps every product finite.
@@ -73,10 +76,23 @@ internal fn Settings.for_step(self, time: Duration) -> StepSettings fails Settin
   }
 
   seconds = time.float_seconds()
+  prove seconds.is_finite(), seconds >= 0.0
+  prove every process: Process {
+    0.0 <= rate_per_step(@rates.get(process), seconds) <= instant
+  }
+
   StepSettings {
-    per_step: ByProcess<F32>.by(process => F32(min(@rates.get(process) * seconds, instant))),
+    per_step: ByProcess<F32>.by(process => rate_per_step(@rates.get(process), seconds)),
     rain_threshold: @rain_threshold,
     snow_threshold: @snow_threshold,
     icing_threshold: @icing_threshold,
   }
+}
+
+fn rate_per_step(rate: F64, seconds: F64) -> F32 {
+  claim if rate.is_finite() and rate >= 0.0 and seconds.is_finite() and seconds >= 0.0 {
+    0.0 <= result <= instant
+  }
+
+  F32(min(rate * seconds, instant))
 }

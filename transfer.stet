@@ -20,8 +20,16 @@ pub spec fn is_explained(before: Water, account: Account, after: Water) -> Bool 
   }
 }
 
+// A process gets no more than it wants, but for rounding.
+pub spec fn is_at_most(units: u32, wanted: F32) -> Bool {
+  opaque
+  F64(units) <= F64(wanted) * 1.000_000_2 + 0.6
+}
+
 // Returns the factor by which competing processes are all scaled back, or 1 if there's enough.
 pub inline fn scale_to_fit(demand: F32, available: F32) -> F32 {
+  claim if available >= 0.0 { 0.0 <= result <= 1.0 }
+
   if demand > available { available / demand } else { 1.0 }
 }
 
@@ -30,7 +38,7 @@ type Supply { left: u32, scale: F32 }
 
 inline fn Supply.new(amount: u32, demand: F32) -> Supply {
   require amount <= max_water
-  claim result.scale.is_finite()
+  claim 0.0 <= result.scale <= 1.0
 
   Supply { left: amount, scale: scale_to_fit(demand, F32(amount)) }
 }
@@ -38,6 +46,7 @@ inline fn Supply.new(amount: u32, demand: F32) -> Supply {
 // Rounding may ask for slightly more than is left, and the last process then goes short.
 inline fn Supply.grant(edit self, wanted: F32) -> u32 {
   claim if wanted == 0.0 and (old @scale).is_finite() { result == 0 }
+  claim if 0.0 <= old @scale <= 1.0 and 0.0 <= wanted <= 1e10 { is_at_most(result, wanted) }
 
   granted = min(u32(wanted.mul_add(@scale, 0.5).to_int_clamped(0, 1 << 30)), @left)
   @left -= granted
@@ -52,6 +61,10 @@ pub inline fn transfer(water: Water, wanted: ByProcess<F32>) -> (Water, Account)
   claim is_explained(water, result.1, result.0)
   claim every process: Process {
     if wanted.get(process) == 0.0 { result.1.get(process) == 0 }
+  }
+
+  claim every process: Process {
+    if 0.0 <= wanted.get(process) <= 1e10 { is_at_most(result.1.get(process), wanted.get(process)) }
   }
 
   var vapor = Supply(

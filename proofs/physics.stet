@@ -1,0 +1,138 @@
+// Bounds on the floats in one cell's step.
+
+part of physics
+
+spec fn melts_nothing(wanted: ByProcess<F32>) -> Bool {
+  wanted.ice_melting == 0.0 and wanted.snow_melting == 0.0
+}
+
+spec fn melts_no_unit(wanted: ByProcess<F32>) -> Bool {
+  wanted.ice_melting <= 0.25 and wanted.snow_melting <= 0.25
+}
+
+spec fn Drive.is_bounded(self) -> Bool {
+  -2e9 <= @liquid_spare <= 2e9 and -2e9 <= @ice_spare <= 2e9 and 0.0 <= @freezing <= 1e19
+}
+
+spec fn are_amounts(wanted: ByProcess<F32>) -> Bool {
+  every process: Process { 0.0 <= wanted.get(process) <= 2e9 }
+}
+
+// The kelvins by which the air cools when these many units evaporate, sublimate and melt.
+spec fn cooling(evaporated: F64, sublimated: F64, melted: F64) -> F64 {
+  (evaporated + sublimated) * F64(condensation_heat) + (sublimated + melted) * F64(freezing_heat)
+}
+
+spec fn cooling_by(wanted: ByProcess<F32>) -> F64 {
+  cooling(
+    F64(wanted.droplet_evaporation) + F64(wanted.rain_evaporation),
+    F64(wanted.ice_sublimation) + F64(wanted.snow_sublimation),
+    F64(wanted.ice_melting) + F64(wanted.snow_melting),
+  )
+}
+
+// Rounding to whole units, and in the sums, takes less than the margin that melting leaves.
+proof fn melting_stops_in_time(cell: Cell, wanted: ByProcess<F32>, account: Account, water: Water) {
+  require cell.is_in_range(),
+    are_amounts(wanted),
+    account.ice_melting > 0 or account.snow_melting > 0
+  require melts_no_unit(wanted)
+    or cooling_by(wanted) <= F64(cell.temperature) - F64(freezing_point) - 0.0005
+  require every process: Process { is_at_most(account.get(process), wanted.get(process)) }
+  require is_explained(cell.water, account, water), water.total() == cell.water.total()
+  claim cell.temperature + warming(cell.water, water) >= freezing_point
+
+  both_are_at_most(
+    account.droplet_evaporation, wanted.droplet_evaporation, account.rain_evaporation,
+    wanted.rain_evaporation,
+  )
+  both_are_at_most(
+    account.ice_sublimation, wanted.ice_sublimation, account.snow_sublimation,
+    wanted.snow_sublimation,
+  )
+  both_are_at_most(
+    account.ice_melting, wanted.ice_melting, account.snow_melting, wanted.snow_melting,
+  )
+  prove not melts_no_unit(wanted)
+  evaporated = Int(account.droplet_evaporation) + account.rain_evaporation
+  sublimated = Int(account.ice_sublimation) + account.snow_sublimation
+  melted = Int(account.ice_melting) + account.snow_melting
+  prove evaporated <= max_water, sublimated <= max_water, melted <= max_water
+  cooling_is_the_worst(cell.water, water, evaporated, sublimated, melted)
+  margin_is_enough(
+    cell.temperature,
+    warming(cell.water, water),
+    F64(evaporated),
+    F64(sublimated),
+    F64(melted),
+    F64(wanted.droplet_evaporation) + F64(wanted.rain_evaporation),
+    F64(wanted.ice_sublimation) + F64(wanted.snow_sublimation),
+    F64(wanted.ice_melting) + F64(wanted.snow_melting),
+  )
+}
+
+// Whatever else happens only warms the air.
+proof fn cooling_is_the_worst(
+  before: Water,
+  after: Water,
+  evaporated: Int,
+  sublimated: Int,
+  melted: Int,
+) {
+  require before.total() <= max_water, after.total() <= max_water
+  require 0 <= evaporated <= max_water, 0 <= sublimated <= max_water, 0 <= melted <= max_water
+  require after.vapor <= before.vapor + evaporated + sublimated
+  require after.ice + after.snow >= before.ice + before.snow - sublimated - melted
+  claim F64(warming(before, after))
+    >= -1.000_001 * cooling(F64(evaporated), F64(sublimated), F64(melted)) - 1e-9
+
+  condensed = i32(before.vapor) - i32(after.vapor)
+  frozen = i32(after.ice + after.snow) - i32(before.ice + before.snow)
+  prove F64(F32(condensed) * condensation_heat)
+    >= -1.000_000_3 * (F64(evaporated) + F64(sublimated)) * F64(condensation_heat) - 1e-10
+  prove F64(F32(frozen) * freezing_heat)
+    >= -1.000_000_3 * (F64(sublimated) + F64(melted)) * F64(freezing_heat) - 1e-10
+}
+
+proof fn both_are_at_most(first: u32, first_wish: F32, second: u32, second_wish: F32) {
+  require 0.0 <= first_wish <= 2e9, 0.0 <= second_wish <= 2e9
+  require is_at_most(first, first_wish), is_at_most(second, second_wish)
+  claim F64(Int(first) + second) <= (F64(first_wish) + F64(second_wish)) * 1.000_000_3 + 1.3
+  claim if first_wish <= 0.25 and second_wish <= 0.25 { first == 0 and second == 0 }
+
+  unfold is_at_most(first, first_wish)
+  unfold is_at_most(second, second_wish)
+  prove if first_wish <= 0.25 { F64(first) <= 0.9 }, if second_wish <= 0.25 { F64(second) <= 0.9 }
+}
+
+proof fn margin_is_enough(
+  temperature: F32,
+  change: F32,
+  evaporated: F64,
+  sublimated: F64,
+  melted: F64,
+  to_evaporate: F64,
+  to_sublimate: F64,
+  to_melt: F64,
+) {
+  require 140.0 <= temperature <= 350.0, -3000.0 <= change <= 3000.0
+  require 0.0 <= to_evaporate <= 5e9, 0.0 <= evaporated <= to_evaporate * 1.000_000_3 + 1.3
+  require 0.0 <= to_sublimate <= 5e9, 0.0 <= sublimated <= to_sublimate * 1.000_000_3 + 1.3
+  require 0.0 <= to_melt <= 5e9, 0.0 <= melted <= to_melt * 1.000_000_3 + 1.3
+  require cooling(to_evaporate, to_sublimate, to_melt)
+    <= F64(temperature) - F64(freezing_point) - 0.0005
+  require F64(change) >= -1.000_001 * cooling(evaporated, sublimated, melted) - 1e-9
+  claim temperature + change >= freezing_point
+
+  prove cooling(evaporated, sublimated, melted) <= F64(temperature) - F64(freezing_point) - 0.0004
+  prove F64(temperature) + F64(change) >= F64(freezing_point) + 0.0003
+}
+
+proof fn stays_in_range(units: u32) {
+  claim if units <= max_water { 0.0 <= F32(units) <= 2e9 }
+}
+
+proof fn scaling_keeps_range(amount: F32, scale: F32) {
+  require 0.0 <= amount <= 2e9, 0.0 <= scale <= 1.0
+  claim 0.0 <= amount * scale <= 2e9
+}
