@@ -6,11 +6,12 @@ part proofs/physics
 import ./cell { Cell, condensation_heat, freezing_heat, freezing_point }
 import ./floats { greater, lesser }
 import ./saturation {
-  Saturation, fast_exp, is_surely_unsaturated, over_ice, over_liquid, spare_vapor,
+  Saturation, fast_exp, is_bound_safe, is_surely_unsaturated, none_is_spare, over_ice, over_liquid,
+  spare_vapor,
 }
 import ./settings { StepSettings }
 import ./transfer { is_at_most, is_explained, scale_to_fit, transfer }
-import ./water { Account, ByProcess, Process, Water, gram_per_kg, max_water }
+import ./water { Account, ByProcess, Form, Process, Water, gram_per_kg, max_water }
 
 // At -40 °C and below, new cloud forms as ice.
 const nucleation_point: F32 = 233.15
@@ -200,6 +201,15 @@ pub inline fn wishes(cell: Cell, drive: Drive, settings: StepSettings) -> ByProc
     prove every process: Process { 0.0 <= result.get(process) <= 2e9 } by { cases process }
   }
 
+  claim if cell.is_in_range()
+      and drive.is_bounded()
+      and is_all_vapor(cell)
+      and drive.liquid_spare <= 0.0 {
+    wants_nothing(result)
+  } by {
+    prove every process: Process { result.get(process) == 0.0 } by { cases process }
+  }
+
   rate = settings.per_step
   droplets = F32(cell.water.droplets)
   ice = F32(cell.water.ice)
@@ -269,6 +279,17 @@ pub inline fn wishes(cell: Cell, drive: Drive, settings: StepSettings) -> ByProc
     scaling_keeps_range(from_rain, evaporating)
     scaling_keeps_range(from_ice * frozen, evaporating)
     scaling_keeps_range(from_snow * frozen, evaporating)
+    if is_all_vapor(cell) and liquid_spare <= 0.0 {
+      prove droplets == 0.0,
+        ice == 0.0,
+        rain == 0.0,
+        snow == 0.0,
+        liquid_excess == 0.0,
+        crowded == 0.0
+      prove condensation == 0.0, nucleation == 0.0, onto_ice == 0.0, onto_snow == 0.0
+      prove from_droplets == 0.0, from_rain == 0.0, from_ice == 0.0, from_snow == 0.0
+    }
+
     prove is_cold or (rate.ice_melting * warmth >= 0.0 and rate.snow_melting * warmth >= 0.0)
   }
 
@@ -295,6 +316,7 @@ pub inline fn wishes(cell: Cell, drive: Drive, settings: StepSettings) -> ByProc
 // cool it past that. The heat of the vapor that settles or evaporates is counted first.
 inline fn limit_by_heat(cell: Cell, wanted: ByProcess<F32>) -> ByProcess<F32> {
   claim if melts_nothing(wanted) { melts_nothing(result) }
+  claim if cell.is_in_range() and wants_nothing(wanted) { wants_nothing(result) }
   claim if cell.is_in_range() and are_amounts(wanted) { are_amounts(result) }
   claim if cell.is_in_range() and are_amounts(wanted) and cell.temperature > freezing_point {
     melts_no_unit(result)
@@ -361,6 +383,7 @@ inline fn warming(before: Water, after: Water) -> F32 {
 // However fast a process is, it takes no more than the whole.
 inline fn part(fraction: F32, whole: F32) -> F32 {
   claim if fraction >= 0.0 and 0.0 <= whole <= 2e9 { 0.0 <= result <= whole }
+  claim if fraction == 0.0 and 0.0 <= whole <= 2e9 { result == 0.0 }
 
   lesser(fraction, 1.0) * whole
 }
@@ -368,6 +391,7 @@ inline fn part(fraction: F32, whole: F32) -> F32 {
 // This subtracts whole units, since a float can't tell two large amounts apart.
 inline fn beyond(amount: u32, threshold: u32) -> F32 {
   claim if amount <= max_water { 0.0 <= result <= 2e9 }
+  claim if amount == 0 { result == 0.0 }
 
   proof stays_in_range(amount.saturating_sub(threshold))
   F32(amount.saturating_sub(threshold))

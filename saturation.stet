@@ -41,12 +41,18 @@ pub inline fn Surface.saturation(self, temperature: F32) -> Saturation {
   }
 }
 
+spec fn is_short(cell: Cell, saturation: Saturation) -> Bool {
+  F32(cell.water.vapor) * cell.pressure <= 0.621_99e9 * saturation.pressure
+    and cell.water.vapor <= 600 * gram_per_kg
+}
+
 // Returns the units of vapor that may settle on the surface. If it's negative, that many may
 // evaporate. Moving them warms or cools the air, which shifts the saturation point toward them, so
 // this is less than the distance to saturation.
 pub inline fn spare_vapor(cell: Cell, surface: Surface, saturation: Saturation) -> F32 {
   spec is_known = cell.is_in_range() and surface.is_water() and saturation.is_bounded()
   claim if is_known { -2e9 <= result <= 2e9 }
+  claim if is_known and is_short(cell, saturation) { result <= 0.0 }
 
   // In air thin enough for water to boil, saturation means air that's all vapor.
   partial_pressure = lesser(saturation.pressure, cell.pressure)
@@ -64,6 +70,19 @@ pub inline fn spare_vapor(cell: Cell, surface: Surface, saturation: Saturation) 
     prove 0.0 <= growth_per_kelvin <= 2.0
     prove 0.0 <= vapor <= 1.1e9
     prove 1.0 <= 1.0 + surface.heat * growth_per_kelvin * greater(vapor, saturated) <= 1e5
+    if is_short(cell, saturation) {
+      prove vapor <= 6.1e8
+      if saturation.pressure < cell.pressure {
+        prove F64(vapor) * F64(cell.pressure) <= 0.621_991e9 * F64(partial_pressure) + 1e-20
+        prove F64(per_pascal) * F64(cell.pressure) >= 0.999_999
+        prove F64(saturated) * F64(cell.pressure) >= 0.621_998e9 * F64(partial_pressure) - 1e-20
+        prove cell.water.vapor == 0 or vapor >= 0.9
+        prove vapor <= saturated
+      } else {
+        prove cell.pressure * per_pascal >= 1.6
+        prove saturated >= 9e8
+      }
+    }
   }
 
   (vapor - saturated) / (1.0 + surface.heat * growth_per_kelvin * greater(vapor, saturated))
@@ -72,15 +91,34 @@ pub inline fn spare_vapor(cell: Cell, surface: Surface, saturation: Saturation) 
 // Says whether a cell is surely short of saturation over liquid, at a fraction of the cost of
 // `spare_vapor`. In ordinary air, it says so of any cell that's a percent or two short.
 pub inline fn is_surely_unsaturated(cell: Cell) -> Bool {
-  // Saturation takes at least `mass_ratio` of the air's mass, times the saturation pressure over
-  // the air's. The 16th root of that numerator is nearly a parabola, and this one lies just below
-  // it.
-  var bound =
-    cell.temperature.mul_add(-4.475245e-5, 0.04848079).mul_add(cell.temperature, -4.610852)
-  for _ in 0..4 { bound *= bound }
+  // The bound only holds until the water boils, so the limit on the vapor covers thinner air.
+  (F32(cell.water.vapor) * cell.pressure <= vapor_bound(cell.temperature))
+    & (cell.water.vapor <= 600 * gram_per_kg)
+}
 
-  // That formula only holds until the water boils, so the limit on the vapor covers thinner air.
-  (F32(cell.water.vapor) * cell.pressure <= bound) & (cell.water.vapor <= 600 * gram_per_kg)
+// Saturation takes at least `mass_ratio` of the air's mass, times the saturation pressure over the
+// air's. The 16th root of that numerator is nearly a parabola, and this one lies just below it.
+inline fn vapor_bound(temperature: F32) -> F32 {
+  var bound = temperature.mul_add(-4.475245e-5, 0.04848079).mul_add(temperature, -4.610852)
+  for _ in 0..4 { bound *= bound }
+  bound
+}
+
+// Says whether the parabola really is below, with room for rounding. proved.stet shows that it is
+// at every temperature that's accepted.
+pub fn is_bound_safe(temperature: F32) -> Bool {
+  vapor_bound(temperature) <= 0.621_99e9 * over_liquid.saturation(temperature).pressure
+}
+
+pub proof fn none_is_spare(cell: Cell) {
+  spec saturation = over_liquid.saturation(cell.temperature)
+
+  require cell.is_in_range(), is_surely_unsaturated(cell), is_bound_safe(cell.temperature)
+
+  claim spare_vapor(cell, over_liquid, saturation) <= 0.0
+
+  prove saturation.is_bounded()
+  prove F32(cell.water.vapor) * cell.pressure <= 0.621_99e9 * saturation.pressure
 }
 
 // Returns e to the power x, for x from -40 to 40, with a relative error under 1e-6. Unlike

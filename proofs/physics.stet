@@ -136,3 +136,37 @@ proof fn scaling_keeps_range(amount: F32, scale: F32) {
   require 0.0 <= amount <= 2e9, 0.0 <= scale <= 1.0
   claim 0.0 <= amount * scale <= 2e9
 }
+
+spec fn is_all_vapor(cell: Cell) -> Bool { cell.water == Water { vapor: cell.water.vapor } }
+
+spec fn wants_nothing(wanted: ByProcess<F32>) -> Bool {
+  every process: Process { wanted.get(process) == 0.0 }
+}
+
+// At any pressure and any rates, stepping a clear cell would leave it just as it is.
+pub proof fn nothing_happens_if_clear(cell: Cell, settings: StepSettings) {
+  require is_clear(cell), is_bound_safe(cell.temperature)
+  claim identical(step_cell(cell, settings), (cell, Account.by(_ => 0)))
+
+  none_is_spare(cell)
+  (liquid, ice) = (over_liquid.saturation(cell.temperature), over_ice.saturation(cell.temperature))
+  drive = drive_of(cell, liquid, ice)
+  prove is_all_vapor(cell), drive.is_bounded(), drive.liquid_spare <= 0.0
+  wanted = wishes(cell, drive, settings)
+  prove wants_nothing(wanted)
+  (water, account) = transfer(cell.water, limit_by_heat(cell, wanted))
+  prove account == Account.by(_ => 0)
+  prove every form: Form { water.amount(form) == cell.water.amount(form) }
+  prove water == cell.water
+  no_change_no_heat(cell.temperature, water)
+  unfold step_cell
+  unfold settle
+}
+
+proof fn no_change_no_heat(temperature: F32, water: Water) {
+  require 140.0 <= temperature <= 350.0, water.total() <= max_water
+  claim identical(temperature + warming(water, water), temperature)
+
+  unfold warming
+  prove identical(warming(water, water), 0.0)
+}
