@@ -1,7 +1,8 @@
 import random
 import ./test/plain
 import ./test/samples { any_cell, any_settings, any_sky, any_time }
-import ./settings { Rates, Settings }
+import ./test/slack { find_stray }
+import ./settings { Rates, Settings, default_rates }
 import ./water { Process }
 
 fn air(celsius: F32, water: Water) -> Cell {
@@ -100,6 +101,8 @@ fn expect_plain(cell: Cell, time: Duration, settings: Settings) {
   for process in Process.all {
     expect F64(account.get(process)).is_near(answer.moved[Int(process)], slack)
   }
+
+  expect find_stray(account, cell, time, settings) is none
 }
 
 test "temperatures and accounts agree with the plain version" (seed: u64) {
@@ -107,6 +110,36 @@ test "temperatures and accounts agree with the plain version" (seed: u64) {
   for _ in 0..20 {
     expect_plain(any_cell(edit rng), any_time(edit rng), any_settings(edit rng))
   }
+}
+
+test "the comparison notices one unit too many or too few, in a cell that holds millions" {
+  cell =
+    air(-15.0, Water { vapor: 1_405_000, droplets: 900_000, ice: 20, rain: 9000, snow: 2_000_000 })
+  account = minute(cell).1
+  expect find_stray(account, cell, 60s, Settings {}) is none
+
+  process = each(
+    Process.ice_nucleation, :ice_deposition, :droplet_freezing, :rain_freezing, :snow_formation,
+  )
+  wrong = Int(account.get(process)) + each(-1, 1)
+  if wrong >= 0 {
+    slipped = Account.by(p => if p == process { u32(wrong) } else { account.get(p) })
+    expect find_stray(slipped, cell, 60s, Settings {}) == process
+  }
+}
+
+// One unit wants less than half a unit of vapor, so it never grows. Two want more.
+test "one unit of ice decides whether a cloud freezes" {
+  settings = Settings { rates: Rates { ..default_rates, droplet_freezing: 0.0 } }
+  var clean = air(-15.0, Water { vapor: 1_405_000, droplets: 200_000, ice: 1 })
+  var seeded = Cell { ..clean, water: Water { ..clean.water, ice: 2 } }
+  for _ in 0..240 {
+    for cell in [clean, seeded] { expect_plain(cell, 60s, settings) }
+    (clean, seeded) = (minute(clean, settings).0, minute(seeded, settings).0)
+  }
+
+  expect clean.water.droplets > 190_000 and clean.water.ice == 1
+  expect seeded.water.droplets == 0
 }
 
 test "one unit over a threshold counts, even where 32-bit floats are 32 units apart" {

@@ -5,6 +5,7 @@ import cloudstep { Account, Cell, Grid, Outcome, Process }
 import random
 import ./plain
 import ./samples { any_cell, any_settings, any_time }
+import ./slack { find_stray }
 
 fn main() {
   var rng = random.new(1)
@@ -18,6 +19,10 @@ fn main() {
     for i, before in cells {
       after = grid.cell(i)
       if not obeys_rules(before, report.account(i), after) { panic("{before} became {after}") }
+
+      if find_stray(report.account(i), before, time, settings) is some(process) {
+        panic("{process} in {before} is too far from the plain version")
+      }
 
       error = (F64(after.temperature) - plain.step(before, time, settings).temperature).abs()
       if not (error <= plain.tolerance) { panic("{before} is {error} K from the plain version") }

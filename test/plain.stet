@@ -13,12 +13,16 @@ pub data Answer { temperature: F64, moved: List<F64> }
 const zero_celsius = F64(F32(273.15))
 const minus_forty = F64(F32(233.15))
 
-pub fn step(cell: Cell, time: Duration, settings: Settings) -> Answer {
+// Factors on the three numbers whose rounding a subtraction can magnify: each saturation point,
+// and the distance to 0 °C that limits freezing and melting.
+pub data Nudge { liquid: F64 = 1.0, ice: F64 = 1.0, room: F64 = 1.0 }
+
+pub fn step(cell: Cell, time: Duration, settings: Settings, nudge: Nudge = Nudge {}) -> Answer {
   t = F64(cell.temperature) - zero_celsius
-  (liquid, ice) = (over_liquid(cell), over_ice(cell))
+  (liquid, ice) = (over_liquid(cell, nudge), over_ice(cell, nudge))
   var moved = Process.all.map(process => {
     k = min(settings.rates.get(process) * time.float_seconds(), 1e100)
-    wish = wanted(process, k, cell, settings)
+    wish = wanted(process, k, cell, settings, liquid, ice)
     if process.source == :vapor { wish } else { min(wish, held(cell, process.source)) }
   })
 
@@ -31,10 +35,10 @@ pub fn step(cell: Cell, time: Duration, settings: Settings) -> Answer {
   share(edit moved, evaporating, max(max(-liquid, -ice), 0.0))
 
   if t <= 0.0 {
-    room = max(-t - warming(moved, settling) - 0.001, 0.0)
+    room = max(-t * nudge.room - warming(moved, settling) - 0.001, 0.0)
     share(edit moved, [:droplet_freezing, :rain_freezing, :riming], room / heat(:riming))
   } else {
-    room = max(t + warming(moved, evaporating) - 0.001, 0.0)
+    room = max(t * nudge.room + warming(moved, evaporating) - 0.001, 0.0)
     share(edit moved, [:ice_melting, :snow_melting], room / -heat(:ice_melting))
   }
 
@@ -45,20 +49,27 @@ pub fn step(cell: Cell, time: Duration, settings: Settings) -> Answer {
   Answer { temperature: F64(cell.temperature) + warming(moved, Process.all), moved }
 }
 
-fn wanted(process: Process, k: F64, cell: Cell, settings: Settings) -> F64 {
+fn wanted(
+  process: Process,
+  k: F64,
+  cell: Cell,
+  settings: Settings,
+  liquid_excess: F64,
+  ice_excess: F64,
+) -> F64 {
   temperature = F64(cell.temperature)
   t = temperature - zero_celsius
   (droplets, ice) = (held(cell, :droplets), held(cell, :ice))
   (rain, snow) = (held(cell, :rain), held(cell, :snow))
   (factor, whole) = match process {
-    :condensation => (if temperature > minus_forty { k } else { 0.0 }, over_liquid(cell))
-    :ice_nucleation => (if temperature <= minus_forty { k } else { 0.0 }, over_liquid(cell))
-    :ice_deposition => (k * ice / 1e6, over_ice(cell))
-    :snow_deposition => (k * snow / 1e6, over_ice(cell))
-    :droplet_evaporation => (k, -over_liquid(cell))
-    :rain_evaporation => (k * rain / 1e6, -over_liquid(cell))
-    :ice_sublimation => (k * ice / 1e6, -over_ice(cell))
-    :snow_sublimation => (k * snow / 1e6, -over_ice(cell))
+    :condensation => (if temperature > minus_forty { k } else { 0.0 }, liquid_excess)
+    :ice_nucleation => (if temperature <= minus_forty { k } else { 0.0 }, liquid_excess)
+    :ice_deposition => (k * ice / 1e6, ice_excess)
+    :snow_deposition => (k * snow / 1e6, ice_excess)
+    :droplet_evaporation => (k, -liquid_excess)
+    :rain_evaporation => (k * rain / 1e6, -liquid_excess)
+    :ice_sublimation => (k * ice / 1e6, -ice_excess)
+    :snow_sublimation => (k * snow / 1e6, -ice_excess)
     :droplet_freezing if t <= 0.0 => (k * (0.66 * min(-t, 50.0)).exp(), droplets)
     :rain_freezing if t <= 0.0 => (k * (0.66 * min(-t, 50.0)).exp(), rain)
     :riming if t <= 0.0 => (k * snow / 1e6, droplets)
@@ -76,18 +87,20 @@ fn wanted(process: Process, k: F64, cell: Cell, settings: Settings) -> F64 {
 }
 
 // Each of these returns the excess of vapor, or the deficit as a negative number.
-fn over_liquid(cell: Cell) -> F64 { excess(cell, 17.62, 243.12, heat(:condensation)) }
-
-fn over_ice(cell: Cell) -> F64 {
-  if F64(cell.temperature) > zero_celsius { return min(over_liquid(cell), 0.0) }
-  excess(cell, 22.46, 272.62, heat(:ice_deposition))
+fn over_liquid(cell: Cell, nudge: Nudge) -> F64 {
+  excess(cell, 17.62, 243.12, heat(:condensation), nudge.liquid)
 }
 
-fn excess(cell: Cell, a: F64, b: F64, kelvins_per_unit: F64) -> F64 {
+fn over_ice(cell: Cell, nudge: Nudge) -> F64 {
+  if F64(cell.temperature) > zero_celsius { return min(over_liquid(cell, nudge), 0.0) }
+  excess(cell, 22.46, 272.62, heat(:ice_deposition), nudge.ice)
+}
+
+fn excess(cell: Cell, a: F64, b: F64, kelvins_per_unit: F64, nudge: F64) -> F64 {
   t = F64(cell.temperature) - zero_celsius
   p = F64(cell.pressure)
   e = min(611.2 * (a * t / (b + t)).exp(), p)
-  qs = 1e9 * 0.622 * e / (p - 0.378 * e)
+  qs = nudge * 1e9 * 0.622 * e / (p - 0.378 * e)
   slope = a * b / (b + t).powi(2) * p / (p - 0.378 * e)
   q = held(cell, :vapor)
   (q - qs) / (1.0 + kelvins_per_unit * max(q, qs) * slope)
