@@ -119,16 +119,8 @@ pub fn Grid.check(self) fails GridError {
 internal proof fn same_cells_make_same_grid(a: Grid, b: Grid) {
   require a.is_even(), b.is_even(), identical(a.cells(), b.cells())
   claim identical(a, b)
-
-  prove every i in 0..a.size() { identical(a.cell(i), b.cell(i)) } by {
-    prove identical(a.cells()[i], b.cells()[i])
-  }
 }
 
 internal proof fn valid_means_in_range(grid: Grid) {
   claim grid.is_valid() == (grid.is_even() and every cell in grid.cells() { cell.is_in_range() })
-
-  if grid.is_even() {
-    prove every i in 0..grid.size() { grid.cells()[i].is_in_range() == grid.cell(i).is_in_range() }
-  }
 }

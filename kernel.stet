@@ -103,8 +103,6 @@ pub fn Batch.account(
   i = @stepped.position(cell) else return Account.by(_ => 0)
   prove i < @before.size(), identical(@before.cells[i], original[cell])
   before = @before.cell(i)
-  prove before.is_in_range()
-  proof unfold account_of(original[cell], settings)
   step_cell(before, settings).1
 }
 
@@ -123,16 +121,9 @@ pub fn Batch.undo(self, edit grid: Grid, first: Size, original: ProofOnly<List<C
 
   spec changed = @stepped.members()[..min(@stepped.size, @before.cells.size)]
   prove keeps(@before, original, changed)
-  prove every i in first..end {
-    identical(grid.cells()[i].pressure, original[i - first].pressure)
-      and (changed.has(i - first) or identical(grid.cells()[i], original[i - first]))
-  } by {
-    prove identical(grid.cells()[i], grid.cells()[first..end][i - first])
-  }
 
   // If the batch was refused, its last cells were gathered but never changed.
   for i, cell in cells.first_items(@before.size()) {
-    invariant grid.is_even(), grid.size() == (old grid).size()
     invariant every c in 0..grid.size() {
       identical(
         grid.cells()[c],
@@ -144,7 +135,6 @@ pub fn Batch.undo(self, edit grid: Grid, first: Size, original: ProofOnly<List<C
       )
     }
 
-    prove cell == first + changed[i], cell < end, identical(@before.cells[i], original[changed[i]])
     grid.update(cell, @before.cell(i))
   }
 }
@@ -359,7 +349,6 @@ inline fn fill(
       start <= at < original.size + lanes,
       stepped.limit() == (old stepped).limit()
     invariant is_scanned(original, at, done, round, stepped)
-    invariant if start >= original.size { identical(round, old round) }
 
     view.prefetch(at + near_lead)
     gather(edit round, edit stepped, at, view.row(at), original, done)
@@ -401,7 +390,6 @@ inline fn gather(
   for k in 0..lanes {
     invariant every j in 0..k { (flags[j] != 0) == is_cloudy(row.get(j)) }
 
-    proof unfold is_cloudy(row.get(k))
     flags[k] = if is_clear(row.get(k)) { 0 } else { u32.max_value() }
   }
 

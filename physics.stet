@@ -126,9 +126,6 @@ pub proof fn grid_step_is_sound(cell: Cell, settings: StepSettings) {
   claim ends_icy(cell, settings) == is_supercooled(after, settings.icing_threshold)
 
   unfold is_cloudy(cell)
-  unfold after_step(cell, settings)
-  unfold account_of(cell, settings)
-  unfold ends_icy(cell, settings)
 }
 
 // A round runs the same stages, each for all of its cells before the next.

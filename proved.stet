@@ -27,10 +27,6 @@ const mild = survey(256.0, max_temperature)
 fn survey(coldest: F32, warmest: F32) -> Survey {
   (first, last) = (coldest.bits(), warmest.bits())
   for bits in Int(first)..Int(last) + 1 {
-    invariant every earlier: u32 {
-      if first <= earlier < bits { is_bound_safe(F32.from_bits(earlier)) }
-    }
-
     if not is_bound_safe(F32.from_bits(u32(bits))) { return Survey { first, last, is_safe: false } }
   }
 
@@ -44,7 +40,6 @@ pub proof fn nothing_happens_in_clear_air(cell: Cell, settings: StepSettings) {
   bits = cell.temperature.bits()
   prove bitter.is_safe, cold.is_safe, mild.is_safe
   prove bitter.first <= bits <= mild.last, identical(F32.from_bits(bits), cell.temperature)
-  prove is_bound_safe(F32.from_bits(bits))
   nothing_happens_if_clear(cell, settings)
 }
 

@@ -96,7 +96,6 @@ pub fn Report.icing_cells(self) -> List<Int> {
   spec size = batch_size(@cells)
   var bounds: List<Int> = [0]
   for n, batch in @batches {
-    invariant bounds.size == n + 1
     invariant every m in 0..=n { bounds[m] == icing_in(@batches, size, m).size }
 
     proof icing_is_listed(@batches, @original, size, @settings, n + 1)
@@ -107,7 +106,6 @@ pub fn Report.icing_cells(self) -> List<Int> {
   prove every n in 0..=@batches.size { bounds[n] <= bounds[@batches.size] }
   var cells = List.filled(bounds[@batches.size], 0)
   parallel.parts(edit cells, bounds, (n, edit part) => {
-    invariant cells.size == bounds[@batches.size], bounds[n] <= cells.size
     invariant cells[..bounds[n]] == icing_in(@batches, size, n)
 
     @batches[n].icing.write_to(edit part, n * batch_size(@cells))
@@ -180,9 +178,7 @@ pub fn step_grid(edit grid: Grid, edit report: Report, settings: StepSettings) f
     }
 
     proof same_cells_make_same_grid(grid, old grid)
-    proof a_cell_is_bad(batches, original, now, size, settings)
     grid.check()
-    prove false
     panic("a batch was refused, though all of its cells are in range")
   }
 

@@ -234,10 +234,6 @@ inline fn Round.find_saturations(edit self, row: RowNumber) {
 
   edit found = @saturations[row]
   for k in 0..lanes {
-    invariant every j in 0..k {
-      is_saturation(found, j, @before.temperature[row * lanes + j])
-    }
-
     temperature = @before.temperature[row * lanes + k]
     (liquid, ice) = (over_liquid.saturation(temperature), over_ice.saturation(temperature))
     (found.liquid_pressure[k], found.liquid_growth[k]) = (liquid.pressure, liquid.growth)
@@ -253,16 +249,9 @@ inline fn Round.find_drives(edit self, row: RowNumber) {
   known = @saturations[row]
   edit found = @drives[row]
   for k in 0..lanes {
-    invariant every j in 0..k {
-      identical(drive_at(found, j), drive_in(@before.get(row * lanes + j)))
-    }
-
     liquid = Saturation { pressure: known.liquid_pressure[k], growth: known.liquid_growth[k] }
     ice = Saturation { pressure: known.ice_pressure[k], growth: known.ice_growth[k] }
     drive = drive_of(@before.get(row * lanes + k), liquid, ice)
-    prove identical(drive, drive_in(@before.get(row * lanes + k))) by {
-      unfold drive_in(@before.get(row * lanes + k))
-    }
 
     (found.liquid_spare[k], found.ice_spare[k]) = (drive.liquid_spare, drive.ice_spare)
     found.freezing[k] = drive.freezing
@@ -276,17 +265,6 @@ inline fn Round.find_wishes(edit self, row: RowNumber, settings: StepSettings) {
 
   known = @drives[row]
   for k in 0..lanes {
-    invariant every j in 0..k {
-      every process: Process {
-        identical(
-          @wanted[row][Int(process)][j],
-          wishes_in(@before.get(row * lanes + j), settings).get(process),
-        )
-      }
-    }
-
-    invariant every r in 0..round_rows { r == row or identical(@wanted[r], (old self).wanted[r]) }
-
     drive = Drive {
       liquid_spare: known.liquid_spare[k],
       ice_spare: known.ice_spare[k],
@@ -294,9 +272,7 @@ inline fn Round.find_wishes(edit self, row: RowNumber, settings: StepSettings) {
     }
 
     wanted = wishes(@before.get(row * lanes + k), drive, settings)
-    prove identical(wanted, wishes_in(@before.get(row * lanes + k), settings)) by {
-      unfold wishes_in(@before.get(row * lanes + k), settings)
-    }
+    prove identical(wanted, wishes_in(@before.get(row * lanes + k), settings))
 
     for process in Process.all { @wanted[row][Int(process)][k] = wanted.get(process) }
   }
@@ -331,9 +307,6 @@ inline fn Round.settle_row(
   at = row * lanes
   for k in 0..lanes {
     invariant every j in 0..lanes { tally.room(j) >= (old tally).room(j) - Int(j < k) }
-    invariant every j in 0..lanes {
-      (faults[j] == 0) == ((old faults)[j] == 0 and (j >= k or @before.get(at + j).is_in_range()))
-    }
 
     invariant every j in 0..at { identical(@after.get(j), (old self).after.get(j)) }
     invariant every j in at..at + k {
@@ -385,7 +358,6 @@ inline fn Round.close(edit self) {
   @waiting = last.mask & masks.bitmask_x16(k => rank[k] >= room)
   last.mask ^= @waiting
   proof last_pick_is_cut((old @picks)[..@picked], @sources, @waiting)
-  prove @picks[..@picked] == (old @picks)[..@picked].with_item_at(@picked - 1, @picks[@picked - 1])
 }
 
 // Returns those of a pick's cells where icing is likely.

@@ -208,10 +208,6 @@ pub proof fn masks_join(at: Int, first: u16, second: u16) {
 
   claim picked_cells(at, first | second) == picked_cells(at, first) + picked_cells(at, second)
 
-  prove every k in 0..lanes {
-    has_lane(first | second, k) == (has_lane(first, k) or has_lane(second, k))
-  }
-
   same_cells(picked_cells(at, first | second), picked_cells(at, first) + picked_cells(at, second))
 }
 

@@ -116,9 +116,6 @@ pub proof fn none_is_spare(cell: Cell) {
   require cell.is_in_range(), is_surely_unsaturated(cell), is_bound_safe(cell.temperature)
 
   claim spare_vapor(cell, over_liquid, saturation) <= 0.0
-
-  prove saturation.is_bounded()
-  prove F32(cell.water.vapor) * cell.pressure <= 0.621_99e9 * saturation.pressure
 }
 
 // Returns e to the power x, for x from -40 to 40, with a relative error under 1e-6. Unlike

@@ -86,9 +86,7 @@ pub inline fn Snapshot.add<n>(edit self, cells: Cells<n>) {
   add_values(edit @rows, edit group, 5, i => cells.rain[i])
   add_values(edit @rows, edit group, 6, i => cells.snow[i])
   @cells = proof_only(@cells + cells.first(group_size))
-  prove every earlier in old @groups { keeps_quantities(@rows, earlier, 7) } by {
-    quantities_stay(old @rows, @rows, earlier, 7)
-  }
+  prove every earlier in old @groups { keeps_quantities(@rows, earlier, 7) }
 }
 
 inline fn add_values(
@@ -118,12 +116,6 @@ inline fn add_values(
     }
 
     for k in 0..lanes {
-      invariant every r in 0..row {
-        every j in 0..lanes {
-          values[r][j] == all[r * lanes + j] and covers(differences[j], values[r][j] ^ first)
-        }
-      }
-
       invariant every j in 0..k {
         values[row][j] == all[row * lanes + j] and covers(differences[j], values[row][j] ^ first)
       }
@@ -140,7 +132,6 @@ inline fn add_values(
       prove whole[i / lanes][i % lanes] == first
     }
 
-    proof quantity_is_added(old rows, rows, old group, group, quantity)
     return
   }
 
@@ -149,7 +140,6 @@ inline fn add_values(
 
     // Each of the first three rows carries a byte of the fourth in place of its own top byte.
     for row in 0..3 {
-      invariant (old rows).is_prefix_of(rows), rows.size == (old rows).size + row
       invariant every r in row..4 { values[r] == whole[r] }
       invariant every r in 0..row {
         every k in 0..lanes {
@@ -158,7 +148,6 @@ inline fn add_values(
       }
 
       for k in 0..lanes {
-        invariant every r in row + 1..4 { values[r] == whole[r] }
         invariant every j in 0..lanes {
           values[row][j]
             == if j < k { narrowed(whole[row][j], whole[3][j], row) } else { whole[row][j] }
@@ -176,12 +165,10 @@ inline fn add_values(
     } by {
       k = i % lanes
       narrowing_loses_nothing(first, whole[0][k], whole[1][k], whole[2][k], whole[3][k])
-      cases i / lanes
     }
   } else {
     group.widths[quantity] = :full
     for row in 0..4 { rows.push(values[row]) }
-    prove every i in 0..group_size { all[i] == rows[(old rows).size + i / lanes][i % lanes] }
   }
 
   proof quantity_is_added(old rows, rows, old group, group, quantity)
@@ -209,8 +196,6 @@ pub fn Snapshot.cell(self, i: Size) -> Cell {
       value,
       values_of(group.cells, quantity),
     )
-    prove values_of(group.cells, quantity)[i % group_size]
-      == kept_value(@rows, start, group.widths[quantity], value, row, k)
     rows = @rows[start..]
     value = match group.widths[quantity] {
       :same => value

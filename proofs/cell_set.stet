@@ -69,13 +69,4 @@ proof fn row_is_added(masks: [u16], row: Int, mask: u16) {
   masks_join(row * lanes, masks[row], mask)
   earlier_rows_come_first(masks, row + 1)
   earlier_rows_come_first(after, row + 1)
-  prove after[..row] == masks[..row]
-  prove cells_in(masks[..row + 1]) == cells_in(masks[..row]) + picked_cells(row * lanes, masks[row])
-  prove cells_in(after[..row + 1])
-    == cells_in(masks[..row]) + picked_cells(row * lanes, masks[row] | mask)
-  prove every rows in row + 1..=masks.size {
-    cells_in(after[..rows]).size == cells_in(after).size
-  } by {
-    earlier_rows_come_first(after, rows)
-  }
 }

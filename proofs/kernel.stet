@@ -83,8 +83,6 @@ spec fn is_noted(was: [Int], now: [Int], round: Round, taken: [Int]) -> Bool {
 
 proof fn padding_is_clear() {
   claim not is_cloudy(Cell { temperature: min_temperature, pressure: min_pressure })
-
-  unfold is_cloudy(Cell { temperature: min_temperature, pressure: min_pressure })
 }
 
 proof fn row_is_scanned(cells: [Cell], at: Int, mask: u16) {
@@ -98,8 +96,6 @@ proof fn row_is_scanned(cells: [Cell], at: Int, mask: u16) {
 
   prove every i in at..min(at + lanes, cells.size) {
     if is_cloudy(cells[i]) { picked_cells(at, mask).has(i) }
-  } by {
-    prove has_lane(mask, i - at)
   }
 
   same_cells(
@@ -160,14 +156,6 @@ proof fn picks_its_own(pick: Pick, taken: [Int]) {
         and taken[pick.place + rank_in(pick.mask, k)] == pick.at + k
     }
   }
-
-  prove every j in pick.place..end { taken[j] == picked_cells(pick.at, pick.mask)[j - pick.place] }
-  prove every k in 0..lanes {
-    if has_lane(pick.mask, k) {
-      pick.place + rank_in(pick.mask, k) < end
-        and taken[pick.place + rank_in(pick.mask, k)] == pick.at + k
-    }
-  }
 }
 
 proof fn pick_is_noted(
@@ -201,8 +189,6 @@ proof fn pick_is_noted(
   prove every member in earlier { member < taken[pick.place] }
   prove every cell in picked_cells(pick.at, icy) {
     cell >= taken[pick.place] and taken[..end].has(cell)
-  } by {
-    prove taken[pick.place + rank_in(pick.mask, cell - pick.at)] == cell
   }
 
   prove every j in pick.place..end {

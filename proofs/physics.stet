@@ -99,10 +99,6 @@ proof fn both_are_at_most(first: u32, first_wish: F32, second: u32, second_wish:
   require is_at_most(first, first_wish), is_at_most(second, second_wish)
   claim F64(Int(first) + second) <= (F64(first_wish) + F64(second_wish)) * 1.000_000_3 + 1.3
   claim if first_wish <= 0.25 and second_wish <= 0.25 { first == 0 and second == 0 }
-
-  unfold is_at_most(first, first_wish)
-  unfold is_at_most(second, second_wish)
-  prove if first_wish <= 0.25 { F64(first) <= 0.9 }, if second_wish <= 0.25 { F64(second) <= 0.9 }
 }
 
 proof fn margin_is_enough(
@@ -123,9 +119,6 @@ proof fn margin_is_enough(
     <= F64(temperature) - F64(freezing_point) - 0.0005
   require F64(change) >= -1.000_001 * cooling(evaporated, sublimated, melted) - 1e-9
   claim temperature + change >= freezing_point
-
-  prove cooling(evaporated, sublimated, melted) <= F64(temperature) - F64(freezing_point) - 0.0004
-  prove F64(temperature) + F64(change) >= F64(freezing_point) + 0.0003
 }
 
 proof fn stays_in_range(units: u32) {
@@ -156,7 +149,6 @@ pub proof fn nothing_happens_if_clear(cell: Cell, settings: StepSettings) {
   prove wants_nothing(wanted)
   (water, account) = transfer(cell.water, limit_by_heat(cell, wanted))
   prove account == Account.by(_ => 0)
-  prove every form: Form { water.amount(form) == cell.water.amount(form) }
   prove water == cell.water
   no_change_no_heat(cell.temperature, water)
   unfold step_cell
@@ -168,5 +160,4 @@ proof fn no_change_no_heat(temperature: F32, water: Water) {
   claim identical(temperature + warming(water, water), temperature)
 
   unfold warming
-  prove identical(warming(water, water), 0.0)
 }

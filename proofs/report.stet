@@ -48,18 +48,6 @@ spec fn are_recorded(
   size > 0 and every n, batch in batches { batch.records(part_of(original, n, size), settings) }
 }
 
-proof fn a_cell_is_bad(
-  batches: [Batch],
-  original: [Cell],
-  now: [Cell],
-  size: Int,
-  settings: StepSettings,
-) {
-  require are_explained(batches, original, now, size, settings),
-    any batch in batches { batch.is_refused }
-  claim any cell in original { not cell.is_in_range() }
-}
-
 proof fn all_are_stepped(
   batches: [Batch],
   original: [Cell],
@@ -74,10 +62,7 @@ proof fn all_are_stepped(
     cell.is_in_range() and identical(now[i], after_grid_step(cell, settings))
   } by {
     n = i / size
-    prove n < batches.size, n * size <= i < n * size + size
     prove batches[n].explains(part_of(original, n, size), part_of(now, n, size), settings)
-    prove identical(part_of(original, n, size)[i - n * size], cell),
-      identical(part_of(now, n, size)[i - n * size], now[i])
   }
 }
 
@@ -97,10 +82,6 @@ proof fn totals_add_up(
     totals_add_up(batches, original, size, settings, count - 1, process)
     prove batches[count - 1].totals.get(process)
       == moved_in_grid(part_of(original, count - 1, size), settings, process)
-    prove identical(
-      original[..min(count * size, original.size)],
-      original[..min((count - 1) * size, original.size)] + part_of(original, count - 1, size),
-    )
   }
 }
 

@@ -119,10 +119,7 @@ proof fn padding_moves_nothing(
   if padded > count {
     padding_moves_nothing(cells, count, padded - 1, settings)
   } else {
-    if count > 0 {
-      padding_moves_nothing(cells, count - 1, count - 1, settings)
-      prove identical(cells.first(count), cells.first(count - 1) + [cells.get(count - 1)])
-    }
+    if count > 0 { padding_moves_nothing(cells, count - 1, count - 1, settings) }
   }
 }
 
@@ -163,10 +160,6 @@ proof fn mask_is_cut(at: Int, mask: u16, waiting: u16, room: Int) {
 
   claim picked_cells(at, mask ^ waiting) == picked_cells(at, mask)[..room]
   claim picked_cells(at, waiting) == picked_cells(at, mask)[room..]
-
-  prove every k in 0..lanes {
-    has_lane(mask ^ waiting, k) == (has_lane(mask, k) != has_lane(waiting, k))
-  }
 
   same_cells(picked_cells(at, mask ^ waiting), picked_cells(at, mask)[..room])
   same_cells(picked_cells(at, waiting), picked_cells(at, mask)[room..])

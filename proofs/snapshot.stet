@@ -98,41 +98,9 @@ proof fn narrowing_loses_nothing(first: u32, a: u32, b: u32, c: u32, d: u32) {
   claim widened(first, 2, x, y, z) == c, widened(first, 3, x, y, z) == d
 }
 
-// Rows that are added later change nothing that's already kept.
-proof fn values_stay(
-  rows: [Row],
-  later: [Row],
-  start: Int,
-  width: Width,
-  first: u32,
-  values: [u32],
-) {
-  require keeps_values(rows, start, width, first, values), rows.is_prefix_of(later)
-  claim keeps_values(later, start, width, first, values)
-}
-
 proof fn quantities_stay(rows: [Row], later: [Row], group: Group, count: Int) {
   require 0 <= count <= 7, keeps_quantities(rows, group, count), rows.is_prefix_of(later)
   claim keeps_quantities(later, group, count)
-
-  prove every quantity in 0..count {
-    keeps_values(
-      later,
-      start_of(group, quantity),
-      group.widths[quantity],
-      group.firsts[quantity],
-      values_of(group.cells, quantity),
-    )
-  } by {
-    values_stay(
-      rows,
-      later,
-      start_of(group, quantity),
-      group.widths[quantity],
-      group.firsts[quantity],
-      values_of(group.cells, quantity),
-    )
-  }
 }
 
 proof fn quantity_is_added(rows: [Row], later: [Row], group: Group, next: Group, quantity: Int) {
@@ -154,7 +122,4 @@ proof fn quantity_is_added(rows: [Row], later: [Row], group: Group, next: Group,
   claim start_of(next, quantity + 1) == rows.size + next.widths[quantity].rows
 
   quantities_stay(rows, later, group, quantity)
-  prove every q in 0..=quantity { start_of(next, q) == start_of(group, q) } by {
-    prove next.widths[..q] == group.widths[..q]
-  }
 }
