@@ -3,9 +3,10 @@
 
 pub module
 
+import ./answers { grid_step_is_sound, is_stepped_alone, is_supercooled }
 import ./cell
 import ./grid as grids
-import ./physics { grid_step_is_sound, is_sound, is_stepped_alone, is_supercooled }
+import ./physics { is_sound }
 import ./report as reports
 import ./settings as adjustable
 import ./water

@@ -4,14 +4,15 @@
 part proofs/kernel
 
 import masks
+import ./answers {
+  account_in_grid, account_of, after_grid_step, after_step, ends_icy, is_cloudy, moved_in,
+  moved_in_grid,
+}
 import ./cell { Cell, min_pressure, min_temperature }
 import ./cell_set { CellSet }
 import ./cells { Cells, View }
 import ./grid { Grid }
-import ./physics {
-  account_in_grid, account_of, ends_icy, is_clear, is_cloudy, moved_in, moved_in_grid, step_cell,
-  after_step, after_grid_step,
-}
+import ./physics { is_clear, step_cell }
 import ./round { Pick, Round, Turn, round_size, start_of }
 import ./rows { has_lane, is_picked, is_rising, lanes, picked_cells, rank_in, same_cells, unpack }
 import ./settings { StepSettings }
@@ -90,6 +91,7 @@ fn Batch.reset(edit self, cells: Size) {
   @before.reset(cells)
 }
 
+// `original` is the batch's cells before the step. Only the proof reads it, here and below.
 pub fn Batch.account(
   self,
   cell: Size,
@@ -214,7 +216,7 @@ pub simd fn step_batch(
       return batch
     }
 
-    spec (kept, flagged) = (batch.before, batch.icing.members())
+    spec flagged = batch.icing.members()
     batch.before.add(round.before)
     put_back(
       edit temperature,

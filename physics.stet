@@ -41,92 +41,9 @@ pub spec fn is_sound(before: Cell, account: Account, after: Cell) -> Bool {
     }
 }
 
-pub spec fn is_supercooled(air: Cell, threshold: Int) -> Bool {
-  air.temperature <= 273.15 and Int(air.water.droplets) + air.water.rain > threshold
-}
-
-// The cell got just what `step_cell` gives it, unless it was skipped as clear air.
-pub spec fn is_stepped_alone(
-  before: Cell,
-  account: Account,
-  after: Cell,
-  settings: StepSettings,
-) -> Bool {
-  opaque
-  before.is_in_range()
-    and identical(
-      (after, account),
-      if is_clear(before) { (before, Account.by(_ => 0)) } else { step_cell(before, settings) },
-    )
-}
-
 // What drives a cell's processes: its spare vapor over each surface, and how much faster than their
 // rates its drops freeze.
 pub data Drive { liquid_spare: F32, ice_spare: F32, freezing: F32 }
-
-// What `step_cell` leaves of a cell, and its account. A cell that's out of range is never stepped.
-pub spec fn after_step(cell: Cell, settings: StepSettings) -> Cell {
-  opaque
-
-  claim identical(result.pressure, cell.pressure)
-
-  if cell.is_in_range() { step_cell(cell, settings).0 } else { cell }
-}
-
-pub spec fn account_of(cell: Cell, settings: StepSettings) -> Account {
-  opaque
-
-  claim every process: Process { result.get(process) <= cell.water.total() }
-
-  if cell.is_in_range() { step_cell(cell, settings).1 } else { Account.by(_ => 0) }
-}
-
-// A grid's step only takes the cloudy cells, and leaves the others as they are.
-pub spec fn is_cloudy(cell: Cell) -> Bool {
-  opaque
-
-  claim result or (cell.is_in_range() and cell.water == Water { vapor: cell.water.vapor })
-
-  not is_clear(cell)
-}
-
-pub spec fn after_grid_step(cell: Cell, settings: StepSettings) -> Cell {
-  if is_cloudy(cell) { after_step(cell, settings) } else { cell }
-}
-
-pub spec fn account_in_grid(cell: Cell, settings: StepSettings) -> Account {
-  if is_cloudy(cell) { account_of(cell, settings) } else { Account.by(_ => 0) }
-}
-
-pub spec fn ends_icy(cell: Cell, settings: StepSettings) -> Bool {
-  opaque
-
-  claim if result { is_cloudy(cell) }
-
-  is_icing_likely(after_grid_step(cell, settings), settings)
-}
-
-// The units that a process moves in a grid of these cells.
-pub spec fn moved_in_grid(cells: [Cell], settings: StepSettings, process: Process) -> Int {
-  cells.sum(cell => Int(account_in_grid(cell, settings).get(process)))
-}
-
-// The units that a process moves in all of these cells.
-pub spec fn moved_in(cells: [Cell], settings: StepSettings, process: Process) -> Int {
-  cells.sum(cell => Int(account_of(cell, settings).get(process)))
-}
-
-pub proof fn grid_step_is_sound(cell: Cell, settings: StepSettings) {
-  spec after = after_grid_step(cell, settings)
-
-  require cell.is_in_range()
-
-  claim is_sound(cell, account_in_grid(cell, settings), after)
-  claim is_stepped_alone(cell, account_in_grid(cell, settings), after, settings)
-  claim ends_icy(cell, settings) == is_supercooled(after, settings.icing_threshold)
-
-  unfold is_cloudy(cell)
-}
 
 // A round runs the same stages, each for all of its cells before the next.
 pub fn step_cell(cell: Cell, settings: StepSettings) -> (Cell, Account) {
@@ -247,6 +164,7 @@ pub inline fn wishes(cell: Cell, drive: Drive, settings: StepSettings) -> ByProc
   crowded = beyond(cell.water.droplets, settings.rain_threshold)
   collectable = crowded + collection * grams(rain) * droplets
 
+  // Every value is finite and none is negative, and each is 0 in clear air.
   proof if cell.is_in_range() and drive.is_bounded() {
     prove 0.0 <= droplets <= 1e9, 0.0 <= ice <= 1e9, 0.0 <= rain <= 1e9, 0.0 <= snow <= 1e9
     prove 0.0 <= grams(ice) <= 1001.0, 0.0 <= grams(rain) <= 1001.0, 0.0 <= grams(snow) <= 1001.0
@@ -336,6 +254,8 @@ inline fn limit_by_heat(cell: Cell, wanted: ByProcess<F32>) -> ByProcess<F32> {
   frozen = wanted.droplet_freezing + wanted.riming + wanted.rain_freezing
   melted = wanted.ice_melting + wanted.snow_melting
   scale = scale_to_fit((frozen + melted) * freezing_heat, greater(room - freezing_margin, 0.0))
+
+  // Rounding takes little of the margin. Far less than a unit may underflow, but moves nothing.
   proof if cell.is_in_range() and are_amounts(wanted) {
     prove 0.0 <= scale <= 1.0, 0.0 <= frozen <= 7e9, 0.0 <= melted <= 5e9
     if cell.temperature > freezing_point and melted > 0.25 {

@@ -6,7 +6,7 @@
 
 import ./cell { Cell, max_temperature, min_temperature }
 import ./cloudstep { Grid, Outcome, Settings, step }
-import ./physics { is_clear, is_stepped_alone, nothing_happens_if_clear, step_cell }
+import ./physics { is_clear, nothing_happens_if_clear, step_cell }
 import ./saturation { is_bound_safe }
 import ./settings { StepSettings }
 import ./water { Account }

@@ -3,11 +3,11 @@
 part proofs/report
 
 import parallel
+import ./answers { account_in_grid, after_grid_step, ends_icy, moved_in_grid }
 import ./cell { Cell }
 import ./cells { View }
 import ./grid { Grid, GridError, same_cells_make_same_grid, valid_means_in_range }
 import ./kernel { Batch, step_batch }
-import ./physics { account_in_grid, after_grid_step, ends_icy, moved_in_grid }
 import ./rows { is_rising }
 import ./settings { StepSettings }
 import ./water { Account, Process }
@@ -42,6 +42,7 @@ internal spec fn Report.is_same_as(self, other: Report) -> Bool {
   @cells == other.cells
     and identical(@settings, other.settings)
     and identical(@batches, other.batches)
+    and identical(@original, other.original)
 }
 
 // Says whether this is the report of a step from these cells.
@@ -127,8 +128,7 @@ inline fn Report.locate(self, cell: Size) -> (Size, Size) {
 }
 
 fn batch_size(cells: Size) -> Size {
-  claim result >= min_batch_size
-  claim result <= 1 << max_batch_bits
+  claim min_batch_size <= result <= 1 << max_batch_bits
 
   1 << batch_bits(cells)
 }
@@ -179,6 +179,7 @@ pub fn step_grid(edit grid: Grid, edit report: Report, settings: StepSettings) f
 
     proof same_cells_make_same_grid(grid, old grid)
     grid.check()
+    prove false  // The check has to fail, since it sees the cells as they were.
     panic("a batch was refused, though all of its cells are in range")
   }
 
