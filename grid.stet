@@ -29,6 +29,9 @@ GridError is Shown {
 }
 
 pub fn Grid.of(cells: [Cell]) -> Grid {
+  claim result.is_even(), result.size() == cells.size
+  claim every i, cell in cells { identical(result.cell(i), cell) }
+
   Grid {
     temperature: cells.map(cell => cell.temperature),
     pressure: cells.map(cell => cell.pressure),
