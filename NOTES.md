@@ -9,11 +9,13 @@
 ## Rules that must always hold
 1. No water is created or lost: each cell's total is exactly the same after a step.
 2. No amount goes negative: processes that compete for the same water never take more than there is.
-3. Nothing melts below freezing.
+3. Nothing melts below freezing: a cell in which anything melts starts above 0 °C, and ends at or above it.
 4. The account explains every change: each amount changes by exactly what its processes brought and took.
 5. The SIMD temperatures agree with the plain version's to within 0.001 K.
 6. Every cell where icing is likely is listed, and no other.
 7. Input that's refused leaves the model's state, and the last report's answers, as they were.
+8. Input is refused only for a reason that README.md gives.
+9. A cell's answers don't depend on the other cells, and each total is the sum of the cells' accounts.
 
 ## Other rules
 - Rain and snow don't fall, and pressure doesn't change. Moving anything between cells is the model's job.

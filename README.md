@@ -51,25 +51,33 @@ These are for 20 steps of the 66 million cells of the Nordic model MEPS, on four
 To time your machine: `stet build bench/main.stet -o tmp/bench && tmp/bench`. `--help` lists other skies.
 
 ## What's proved, and what's tested
-**Proved for one cell's step,** for any cell in range and any rates:
-- The cell's total water is exactly the same afterward.
+**Proved of `step` and `step_in_place`,** for any grid and settings. That includes the vector code, and a report that's used again.
+- A step succeeds for just the input that isn't listed above as bad. It always ends, and never panics.
+- A `step_in_place` that fails leaves the grid and the report's answers as they were.
+- Each cell's total water is exactly the same afterward.
 - No form gives more than it had, so no amount goes negative.
-- Each amount changes by exactly what the account says.
-- Nothing melts in a cell that starts at or below 0 °C.
-- It never panics.
+- Each amount changes by exactly what the cell's account says.
+- Nothing melts in a cell that starts at or below 0 °C, and a cell in which anything melts ends at or above 0 °C.
+- Each pressure is unchanged, and each new temperature is finite.
+- Each cell gets, to the bit, the state and the account that it would get if it were stepped by itself, without vectors. So skipping clear air changes no answer.
+- `is_icing` is true for just the cells where icing is likely, and `icing_cells` lists just those, in order.
+- Each `total` is the sum of the accounts.
 
-**Proved for a grid:**
-- `step_in_place` refuses a negative time, a bad rate or lists that differ in size, and then leaves the grid as it was.
-- A `step_in_place` that fails, for any reason, leaves the report's answers as they were.
-- `grid.check()` fails for just the grids that are listed above as bad. A step only calls it to name a bad cell that the vector code has met.
+`Grid.of` is proved to hold the cells that it's given, and `grid.check()` to fail for just the bad grids.
+
+**Where the proofs stop:**
+- They say that water is accounted for, and not how much of it should move or how much heat that releases. Formulas that moved nothing would satisfy them.
+- They go by the table in water.stet for where each process takes water from and to.
+- That nothing happens in clear air rests on one inequality, which the compiler works out at each of the 11 million temperatures that are accepted. That's in proved.stet, which your build doesn't need. The rest is proved from it, for every pressure, amount and rate.
+- They take it that memory doesn't run out, that std's claims hold, and that work on several cores has a plain loop's result.
+
+**Checked at run time:** the index that's passed to `account`, `is_icing` or `cell`, and that a `total` fits in 64 bits, which it does for up to nine billion cells.
 
 **Only tested:**
-- A grid's step gives each cell just the state and account that one cell's step would, with no panic. The lanes run the same functions, but skipping clear air, packing the rest and keeping them in the report aren't proved. The test for clear air is tried at every temperature that's accepted.
-- A step refuses every grid that has a bad cell, and leaves it as it was. It accepts all input that isn't listed above as bad.
-- Each total is the sum of the accounts.
 - Temperatures are within **0.001 K** of a plain version in 64-bit floats (test/plain.stet), for one step from the same state. The largest difference in 20 million drawn cells, from the whole range, was 0.00013 K.
-- The amounts follow the formulas below, and melting never cools a cell below 0 °C.
-- The icing list has every cell where icing is likely, and no other.
+- The amounts follow the formulas below. Each is within half a unit and 1e-5 of the plain version's, plus what an error of 1e-5 in a saturation point, or 1e-6 in the distance to 0 °C, would change. If a form runs out, a process that draws on it may be short by another 1.5 units and 3e-7 of that form (test/slack.stet).
+- A failure names the right rate, or the first bad cell and its fault.
+- The built code gives the same answers with and without AVX-512.
 
 ## The formulas
 An amount is a whole number of micrograms in a kilogram of moist air. In the table, `k` is the process's rate times the length of the step, an amount in *italics* is in g/kg, and `t` is in °C. A cell is cold at or below 0 °C. The factor before the `×` is at most 1.
