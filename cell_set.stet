@@ -49,7 +49,7 @@ pub fn CellSet.reset(edit self, limit: Size) {
 }
 
 // Adds cells from the row that starts at `at`. They have to come after all that are in the set.
-pub inline fn CellSet.add_row(edit self, at: Size, mask: u16) {
+internal inline fn CellSet.add_row(edit self, at: Size, mask: u16) {
   proved require at % lanes == 0, at < @limit()
   proved require every member in @members() {
     member < at + lanes and every cell in picked_cells(at, mask) { member < cell }
@@ -71,7 +71,7 @@ pub fn CellSet.has(self, cell: Size) -> Bool {
 }
 
 // Returns how many of the set's cells come before this one, or none if it isn't in the set.
-pub fn CellSet.position(self, cell: Size) -> Size? {
+internal fn CellSet.position(self, cell: Size) -> Size? {
   proved require cell < @limit()
   claim never panics
   claim if result is some(i) {

@@ -134,7 +134,7 @@ pub inline fn View.prefetch(self, at: Int) {
   @snow.prefetch(at)
 }
 
-pub inline fn View.row(self, at: Size) -> Cells<lanes> {
+internal inline fn View.row(self, at: Size) -> Cells<lanes> {
   proved require @is_even(), at + lanes <= @size()
   claim every k in 0..lanes { identical(result.get(k), @cell(at + k)) }
 
@@ -150,7 +150,7 @@ pub inline fn View.row(self, at: Size) -> Cells<lanes> {
 }
 
 // Returns the last few cells, and then some that hold no water.
-pub inline fn View.short_row(self, at: Size) -> Cells<lanes> {
+internal inline fn View.short_row(self, at: Size) -> Cells<lanes> {
   proved require @is_even(), at < @size() < at + lanes
   claim every k in 0..lanes {
     identical(

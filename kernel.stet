@@ -92,7 +92,7 @@ fn Batch.reset(edit self, cells: Size) {
 }
 
 // `original` is the batch's cells before the step. Only the proof reads it, here and below.
-pub fn Batch.account(
+internal fn Batch.account(
   self,
   cell: Size,
   settings: StepSettings,
@@ -109,7 +109,7 @@ pub fn Batch.account(
 }
 
 // Puts back the cells that the step changed. The batch starts at the grid's cell `first`.
-pub fn Batch.undo(self, edit grid: Grid, first: Size, original: ProofOnly<List<Cell>>) {
+internal fn Batch.undo(self, edit grid: Grid, first: Size, original: ProofOnly<List<Cell>>) {
   spec end = first + original.size
   proved require grid.is_even(), end <= grid.size(), @can_undo(original, grid.cells()[first..end])
   claim never panics
@@ -143,7 +143,7 @@ pub fn Batch.undo(self, edit grid: Grid, first: Size, original: ProofOnly<List<C
 
 // Steps a stretch of a grid, and returns what happened in the memory of `spare`. Neighbors in a
 // list of batches share a cache line, so writing to one there would hold up another core.
-pub simd fn step_batch(
+internal simd fn step_batch(
   edit temperature: [F32],
   pressure: [F32],
   edit vapor: [u32],

@@ -128,7 +128,7 @@ pub spec fn is_answer(before: Cell, after: Cell, settings: StepSettings) -> Bool
 pub inline fn Round.all_picks(self) -> [Pick] { @picks[..@picked] }
 
 // Adds the cells that `mask` picks from a row.
-pub inline fn Round.gather(edit self, at: Size, row: Cells<lanes>, mask: u16) {
+internal inline fn Round.gather(edit self, at: Size, row: Cells<lanes>, mask: u16) {
   require not @is_full()
   proved require @is_open(), at % lanes == 0, mask != 0
   claim @is_open(), @sources == old @sources + picked_cells(at, mask)
@@ -154,7 +154,7 @@ pub inline fn Round.gather(edit self, at: Size, row: Cells<lanes>, mask: u16) {
 
 // Steps the cells that fit, and leaves them in `after`. Returns false if any is out of range, and
 // then the results mean nothing. It calls `meanwhile` at even intervals, and counts those turns.
-pub inline fn Round.step(
+internal inline fn Round.step(
   edit self,
   edit tally: Tally,
   settings: StepSettings,
@@ -360,7 +360,7 @@ inline fn Round.close(edit self) {
 }
 
 // Returns those of a pick's cells where icing is likely.
-pub inline fn Round.icing_in(self, pick: Pick) -> u16 {
+internal inline fn Round.icing_in(self, pick: Pick) -> u16 {
   proved require pick.place + pick.mask.count_ones() <= round_size
   claim every k in 0..lanes {
     has_lane(result, k)
@@ -372,7 +372,7 @@ pub inline fn Round.icing_in(self, pick: Pick) -> u16 {
 }
 
 // Starts the next round, with any cells that were left waiting.
-pub inline fn Round.advance(edit self) {
+internal inline fn Round.advance(edit self) {
   proved require @is_closed()
   claim @is_open(), @sources == (old @sources)[(old self).count()..]
   claim every j in 0..@size {

@@ -71,7 +71,7 @@ pub inline fn Snapshot.prefetch(self, part: Size) {
 }
 
 // Adds the first `group_size` of `cells`.
-pub inline fn Snapshot.add<n>(edit self, cells: Cells<n>) {
+internal inline fn Snapshot.add<n>(edit self, cells: Cells<n>) {
   require n >= group_size
   proved require @cells.size <= u32.max_value()
   claim identical(@cells, old @cells + cells.first(group_size))

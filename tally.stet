@@ -47,7 +47,7 @@ pub fn Tally.new() -> Tally {
   Tally {}
 }
 
-pub inline fn Tally.add(edit self, lane: Int, water: Water, account: Account) {
+internal inline fn Tally.add(edit self, lane: Int, water: Water, account: Account) {
   require 0 <= lane < lanes, water.total() <= max_water
   proved require @room(lane) >= 1, every process: Process { account.get(process) <= water.total() }
   claim every process: Process {
@@ -63,7 +63,7 @@ pub inline fn Tally.add(edit self, lane: Int, water: Water, account: Account) {
   }
 }
 
-pub inline fn Tally.make_room(edit self) {
+internal inline fn Tally.make_room(edit self) {
   proved require @checks < max_checks
   claim @checks == old @checks + 1
   claim every process: Process { @moved(process) == (old self).moved(process) }
