@@ -12,20 +12,57 @@ cd "$scratch/model"
 stet add "$package" weather/cloudstep > /dev/null
 
 cat > src/main.stet <<'END'
-import weather/cloudstep { Cell, Grid, Report, Water }
+import weather/cloudstep { Cell, Grid, Process, Report, Water, freezing_point }
 
 fn advance(edit grid: Grid, edit report: Report) {
+  claim never panics
+  claim succeeds == (old grid).is_valid()
+  claim if fails { identical(grid, old grid) }
   claim if succeeds {
-    every i in 0..grid.size() { grid.cell(i).water.total() == (old grid).cell(i).water.total() }
+    grid.is_even() and report.size() == grid.size() == (old grid).size()
+  }
+
+  claim if succeeds {
+    every i in 0..grid.size() {
+      grid.cell(i).water.total() == (old grid).cell(i).water.total()
+    }
+  }
+
+  claim if succeeds {
+    every i in 0..grid.size() {
+      if report.account(i).snow_melting > 0 { (old grid).temperature[i] > freezing_point }
+    }
   }
 
   cloudstep.step_in_place(edit grid, edit report, 60s)
+}
+
+fn icing_cells(take grid: Grid) -> List<Int> {
+  claim if succeeds {
+    every i in result { 0 <= i < grid.size() }
+  }
+
+  cloudstep.step(grid, 60s).report.icing_cells()
+}
+
+fn riming(report: Report) -> Int {
+  claim result == range_list(0, report.size()).sum(i => Int(report.account(i).riming))
+
+  report.total(Process.riming)
+}
+
+fn first_riming(report: Report) -> u32? {
+  claim never panics
+
+  cell = try report.icing_cells().first()
+  report.account(cell).riming
 }
 
 fn main() {
   water = Water { vapor: 2_700_000, droplets: 250_000 }
   var grid = Grid.of([Cell { temperature: 265.0, pressure: 80_000.0, water }]), report = Report()
   advance(edit grid, edit report)
+  Console.print("{first_riming(report) else 0} {riming(report)} {icing_cells(grid)}")
 }
 END
 
