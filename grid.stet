@@ -1,6 +1,7 @@
 // The model's cells, and what's wrong with them if a step refuses them.
 
 import ./cell { Cell, Fault }
+import ./cells { View }
 import ./water { Water }
 
 // A list for each quantity, with an item for each cell. Cells don't affect each other, so they may
@@ -77,7 +78,17 @@ internal spec fn Grid.cells(self) -> List<Cell> {
   claim result.size == @size()
   claim every i in 0..@size() { identical(result[i], @cell(i)) }
 
-  range_list(0, @size()).map(i => @cell(i))
+  // This can't call `cell`. An importer can't show that such a list is ever finished, so its proofs
+  // would know nothing of a proof-only value that holds one.
+  View {
+    temperature: @temperature,
+    pressure: @pressure,
+    vapor: @vapor,
+    droplets: @droplets,
+    ice: @ice,
+    rain: @rain,
+    snow: @snow,
+  }.cells()
 }
 
 // Sets all of a cell but its pressure, which a step doesn't change.

@@ -165,9 +165,6 @@ pub fn step_grid(edit grid: Grid, edit report: Report, settings: StepSettings) f
   step_batches(edit grid, edit batches, size, settings)
 
   spec now = grid.cells()
-
-  // The undoing below needs this, and an importer's proof doesn't find it by itself.
-  prove grid.size() == original.size
   if batches.any(batch => batch.is_refused) {
     for n, batch in batches {
       invariant grid.is_even(), grid.size() == original.size
