@@ -85,6 +85,18 @@ test "a report that's used again keeps nothing of earlier steps" {
   expect grid == fresh.grid and answers(report) == answers(fresh.report)
 }
 
+// Memory that's set aside and not used doesn't stay free: sooner or later cloud is written there.
+test "a step asks for memory where there's cloud, and hardly any elsewhere" (is_cloudy: [Bool; 4]) {
+  batch = reports.min_batch_size
+  var grid = Grid.of(List.filled_by(4 * batch, i => {
+    air(-5.0, Water { droplets: if is_cloudy[i / batch] and i % 64 == 0 { u32(1 + i) } else { 0 } })
+  }))
+
+  var report = Report()
+  asked = sim.bytes_allocated(() => step_in_place(edit grid, edit report, 60s))
+  expect asked <= 28 * batch * is_cloudy.count(flag => flag) + 3 * grid.size()
+}
+
 test "a step that's refused changes nothing, even if only the last cell is bad" {
   var report = step(any_grid(5, 5), 60s).report
   var grid = any_grid(40, 6)

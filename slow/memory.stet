@@ -1,10 +1,11 @@
-// Checks that a report's memory follows the cloud that's there now, as a front crosses the grid. It
+// Checks that a report's memory follows the cloud that's there now, wherever it has been before. It
 // asks Linux what the process holds, which depends on the machine, so the gate doesn't run it:
 //
 //     stet build slow/memory.stet -o tmp/memory && tmp/memory
 
 import cloudstep { Grid, Report }
 import io
+import random
 
 const cells = 20_000_000
 const steps = 60
@@ -25,14 +26,24 @@ fn main() {
   for _ in 0..4 { step_with_cloud(edit grid, edit report, 0) }
   at_rest = resident_megabytes() - without_report
 
-  var most = 0
-  for step in 1..=steps {
-    step_with_cloud(edit grid, edit report, cells * 3 / 4 * step / steps)
+  // A front crosses the grid. Then the cloud jumps about, as when several forecasts share a report,
+  // and then every other step is refused too.
+  var rng = random.new(1), most = 0
+  for step in 0..3 * steps {
+    if step >= 2 * steps and step % 2 == 0 { step_with_bad_cell(edit grid, edit report) }
+    first = if step < steps { cells * 3 / 4 * step / steps } else { rng.below(cells * 3 / 4) }
+    step_with_cloud(edit grid, edit report, first)
     most = max(most, resident_megabytes() - without_report)
   }
 
   Console.print("The report takes {at_rest} MB at rest, and up to {most} MB as the cloud moves.")
   if 2 * most > 3 * at_rest { panic("the report keeps memory for cloud that's gone") }
+}
+
+fn step_with_bad_cell(edit grid: Grid, edit report: Report) {
+  pressure = replace(edit grid.pressure[cells - 1], 0.0)
+  cloudstep.step_in_place(edit grid, edit report, 75s) catch _ {}
+  grid.pressure[cells - 1] = pressure
 }
 
 // Steps a sky whose cloud covers a quarter of the cells, from `first` on.
