@@ -42,10 +42,10 @@ These are for 20 steps of the 66 million cells of the Nordic model MEPS, on four
 |-|-|-|
 | No cell | 0.8 s | 1.9 GB |
 | A quarter of the cells | 1.4 to 2.1 s, or 3.1 s with AVX2, or 7 s on one core | 2.7 GB |
-| Every cell | 4.9 s | 5.5 GB |
+| Every cell | 5 to 7 s | 5.2 GB |
 
 - A report keeps what each cloudy cell held before the step, in about 22 bytes, and `account` works the cell's step out again. That takes about 0.1 µs, so reading every account of that grid takes 2 s. The totals are already added up.
-- A report that's used again holds memory for two steps, so that the last one's survives if the next is refused.
+- A report that's used again holds memory for two steps, so that the last one's survives if the next is refused. That goes by how much cloud there is, wherever it has been before.
 - A step that meets a bad cell has to be undone, which takes about a second on that grid.
 
 To time your machine: `stet build bench/main.stet -o tmp/bench && tmp/bench`. `--help` lists other skies.

@@ -91,6 +91,9 @@ fn Batch.reset(edit self, cells: Size) {
   @before.reset(cells)
 }
 
+// Frees most of a spare batch's memory, for whichever batches need it next.
+internal fn Batch.free_pages(edit self) { @before.reset(0) }
+
 // `original` is the batch's cells before the step. Only the proof reads it, here and below.
 internal fn Batch.account(
   self,

@@ -162,6 +162,9 @@ pub fn step_grid(edit grid: Grid, edit report: Report, settings: StepSettings) f
   var batches = report.spare.take()
   batches.truncate(count)
   batches.grow_to(count, Batch())
+
+  // A batch that's stepped early may need the pages of one that's stepped late.
+  for edit batch in batches { batch.free_pages() }
   step_batches(edit grid, edit batches, size, settings)
 
   spec now = grid.cells()

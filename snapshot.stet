@@ -16,6 +16,11 @@ pub const group_size = 4 * lanes
 
 type Row = [u32; lanes]
 
+// Rows are kept in pages of one size, so that those which one batch frees can serve any other, and
+// a grid's memory follows its cloud. No group is split between pages.
+const page_rows = 2048
+const max_group_rows = 7 * 4
+
 // How many of each value's low bytes are kept, which is also how many rows they take.
 table Width | rows: Size {
   same      | 0
@@ -24,7 +29,8 @@ table Width | rows: Size {
 }
 
 data Group {
-  start: u32,
+  page: u32,
+  start: u16,
   // For each quantity, the first cell's value, which has the bytes that the rows leave out.
   firsts: [u32; 7] = [0; 7],
   widths: [Width; 7] = [:same; 7],
@@ -33,21 +39,23 @@ data Group {
 
 pub type Snapshot {
   groups: List<Group> = [],
-  rows: List<Row> = [],
+  pages: List<List<Row>> = [],
+  // The rows to reserve for a page, which are fewer if all of its cells couldn't fill one.
+  page_size: Size = page_rows,
   // All the cells that it was given.
   pub readonly cells: ProofOnly<List<Cell>> = proof_only([]),
 }
   claim @cells.size == @groups.size * group_size
-  claim @rows.size <= @groups.size * 7 * 4
+  claim @pages.size <= @groups.size
   claim every g, group in @groups {
-    keeps_quantities(@rows, group, 7)
+    group.page < @pages.size
+      and keeps_quantities(@pages[group.page], group, 7)
       and identical(group.cells, @cells[g * group_size..(g + 1) * group_size])
   }
 
 pub fn Snapshot.new() -> Snapshot { Snapshot {} }
 
-// Empties it, and reserves memory for the most that `cells` could need. What's never written takes
-// up no room.
+// Empties it, and frees its pages. It may then be given up to this many cells.
 pub fn Snapshot.reset(edit self, cells: Size) {
   claim @cells.size == 0
 
@@ -55,8 +63,8 @@ pub fn Snapshot.reset(edit self, cells: Size) {
   count = cells.ceil_div(group_size)
   @groups.clear()
   @groups.reserve_exact(count)
-  @rows.clear()
-  @rows.reserve_exact(count * 7 * Width.full.rows)
+  @pages.clear()
+  @page_size = min(count * max_group_rows, page_rows)
 }
 
 pub fn Snapshot.size(self) -> Size {
@@ -67,7 +75,8 @@ pub fn Snapshot.size(self) -> Size {
 
 // Fetches a little of the memory that the next groups will be written to. `part` counts from 0.
 pub inline fn Snapshot.prefetch(self, part: Size) {
-  for k in 0..2 { @rows.prefetch(@rows.size + 16 + 2 * part + k) }
+  rows = @pages.last() else return
+  for k in 0..2 { rows.prefetch(rows.size + 16 + 2 * part + k) }
 }
 
 // Adds the first `group_size` of `cells`.
@@ -76,17 +85,29 @@ internal inline fn Snapshot.add<n>(edit self, cells: Cells<n>) {
   proved require @cells.size <= u32.max_value()
   claim identical(@cells, old @cells + cells.first(group_size))
 
-  @groups.push(Group { start: u32(@rows.size), cells: proof_only(cells.first(group_size)) })
+  if @pages.is_empty() or @pages[@pages.size - 1].size > page_rows - max_group_rows {
+    @pages.push([])
+    @pages[@pages.size - 1].reserve_exact(@page_size)
+  }
+
+  page = @pages.size - 1
+  edit rows = @pages[page]
+  @groups.push(Group {
+    page: u32(page),
+    start: u16(rows.size),
+    cells: proof_only(cells.first(group_size)),
+  })
+
   edit group = @groups[@groups.size - 1]
-  add_values(edit @rows, edit group, 0, i => cells.temperature[i].bits())
-  add_values(edit @rows, edit group, 1, i => cells.pressure[i].bits())
-  add_values(edit @rows, edit group, 2, i => cells.vapor[i])
-  add_values(edit @rows, edit group, 3, i => cells.droplets[i])
-  add_values(edit @rows, edit group, 4, i => cells.ice[i])
-  add_values(edit @rows, edit group, 5, i => cells.rain[i])
-  add_values(edit @rows, edit group, 6, i => cells.snow[i])
+  add_values(edit rows, edit group, 0, i => cells.temperature[i].bits())
+  add_values(edit rows, edit group, 1, i => cells.pressure[i].bits())
+  add_values(edit rows, edit group, 2, i => cells.vapor[i])
+  add_values(edit rows, edit group, 3, i => cells.droplets[i])
+  add_values(edit rows, edit group, 4, i => cells.ice[i])
+  add_values(edit rows, edit group, 5, i => cells.rain[i])
+  add_values(edit rows, edit group, 6, i => cells.snow[i])
   @cells = proof_only(@cells + cells.first(group_size))
-  prove every earlier in old @groups { keeps_quantities(@rows, earlier, 7) }
+  prove every earlier in old @groups { keeps_quantities(@pages[earlier.page], earlier, 7) }
 }
 
 inline fn add_values(
@@ -180,6 +201,7 @@ pub fn Snapshot.cell(self, i: Size) -> Cell {
   claim identical(result, @cells[i])
 
   group = @groups[i / group_size]
+  page = @pages[group.page]
   (row, k) = (i % group_size / lanes, i % lanes)
   var values = group.firsts, start = Int(group.start)
   for quantity, edit value in values {
@@ -189,14 +211,8 @@ pub fn Snapshot.cell(self, i: Size) -> Cell {
         == if q < quantity { bits_of(group.cells[i % group_size])[q] } else { group.firsts[q] }
     }
 
-    prove keeps_values(
-      @rows,
-      start,
-      group.widths[quantity],
-      value,
-      values_of(group.cells, quantity),
-    )
-    rows = @rows[start..]
+    prove keeps_values(page, start, group.widths[quantity], value, values_of(group.cells, quantity))
+    rows = page[start..]
     value = match group.widths[quantity] {
       :same => value
       :narrow => (value & 0xff00_0000) | low_bytes(rows, row, k)

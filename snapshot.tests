@@ -33,9 +33,22 @@ test "one bit of one cell is enough to widen a group, and only as far as it must
   (at, (bit, rows)) = (each(0, 15, 16, 47, 48, 63), each((0, 3), (23, 3), (24, 4), (31, 4)))
   var snapshot = Snapshot()
   snapshot.add(group_of(_ => 5000))
-  expect snapshot.rows.size == 0
+  expect snapshot.pages[0].size == 0
 
   snapshot.add(group_of(i => if i == at { u32(1) << bit } else { 0 }))
-  expect snapshot.rows.size == rows
+  expect snapshot.pages[0].size == rows
   expect snapshot.cell(group_size + at).water.snow == 1 << bit
+}
+
+test "cells come back from every page, and no page outgrows what was reserved" {
+  var snapshot = Snapshot()
+  snapshot.reset(1100 * group_size)
+  for g in 0..1100 { snapshot.add(group_of(i => u32(g + (i << 25)))) }
+  expect snapshot.pages.size == 3 and snapshot.pages.all(page => page.size <= page_rows)
+  for g in 0..1100 {
+    expect snapshot.cell(g * group_size + g % 64).water.snow == g + ((g % 64) << 25)
+  }
+
+  snapshot.reset(group_size)
+  expect snapshot.pages.is_empty()
 }
