@@ -57,7 +57,7 @@ To time your machine: `stet build bench/main.stet -o tmp/bench && tmp/bench`. `-
 - Each cell's total water is exactly the same afterward.
 - No form gives more than it had, so no amount goes negative.
 - Each amount changes by exactly what the cell's account says.
-- Nothing melts in a cell that starts at or below 0 °C, and a cell in which anything melts ends at or above 0 °C.
+- Nothing melts in a cell that starts at or below 0 °C, and a cell in which anything melts ends at or above 0 °C. Any gain in liquid beyond what condensed counts as melting.
 - Each pressure is unchanged, and each new temperature is finite.
 - Each cell gets, to the bit, the state and the account that it would get if it were stepped by itself, without vectors. So skipping clear air changes no answer.
 - `is_icing` is true for just the cells where icing is likely, and `icing_cells` lists just those, in order.

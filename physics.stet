@@ -36,9 +36,16 @@ pub spec fn is_sound(before: Cell, account: Account, after: Cell) -> Bool {
     and is_explained(before.water, account, after.water)
     and identical(after.pressure, before.pressure)
     and after.temperature.is_finite()
-    and if account.ice_melting > 0 or account.snow_melting > 0 {
-      before.temperature > 273.15 and after.temperature >= 273.15
-    }
+    and if account.ice_melting > 0
+        or account.snow_melting > 0
+        or has_thawed(before.water, account, after.water) {
+          before.temperature > 273.15 and after.temperature >= 273.15
+        }
+}
+
+// A cell that gains more liquid than condensed has melted something, whichever process did it.
+spec fn has_thawed(before: Water, account: Account, after: Water) -> Bool {
+  Int(after.droplets) + after.rain > Int(before.droplets) + before.rain + account.condensation
 }
 
 // What drives a cell's processes: its spare vapor over each surface, and how much faster than their
