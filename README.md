@@ -53,6 +53,7 @@ To time your machine: `stet build bench/main.stet -o tmp/bench && tmp/bench`. `-
 ## What's proved, and what's tested
 **Proved of `step` and `step_in_place`,** for any grid and settings. That includes the vector code, and a report that's used again.
 - A step succeeds for just the input that isn't listed above as bad. It always ends, and never panics.
+- A failure names something that's really wrong. If that's a cell, it's the first bad one.
 - A `step_in_place` that fails leaves the grid and the report's answers as they were.
 - Each cell's total water is exactly the same afterward.
 - No form gives more than it had, so no amount goes negative.
@@ -76,7 +77,6 @@ To time your machine: `stet build bench/main.stet -o tmp/bench && tmp/bench`. `-
 **Only tested:**
 - Temperatures are within **0.001 K** of a plain version in 64-bit floats (test/plain.stet), for one step from the same state. The largest difference in 20 million drawn cells, from the whole range, was 0.00013 K.
 - The amounts follow the formulas below. Each is within half a unit and 1e-5 of the plain version's, plus what an error of 1e-5 in a saturation point, or 1e-6 in the distance to 0 °C, would change. If a form runs out, a process that draws on it may be short by another 1.5 units and 3e-7 of that form (test/slack.stet).
-- A failure names the right rate, or the first bad cell and its fault.
 - The built code gives the same answers with and without AVX-512.
 
 ## The formulas

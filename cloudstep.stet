@@ -38,6 +38,8 @@ pub fn step(take grid: Grid, time: Duration, settings: Settings = Settings {}) -
   claim never panics
   claim terminates
   claim succeeds == (time >= 0s and settings.is_valid() and grid.is_valid())
+  claim if fails SettingError(error) { settings.is_to_blame(time, error) }
+  claim if fails GridError(error) { grid.is_to_blame(error) }
   claim if succeeds { is_step(grid, result.report, result.grid, time, settings) }
 
   var outcome = Outcome { grid, report: Report() }
@@ -56,6 +58,8 @@ pub fn step_in_place(
   claim never panics
   claim terminates
   claim succeeds == (time >= 0s and settings.is_valid() and (old grid).is_valid())
+  claim if fails SettingError(error) { settings.is_to_blame(time, error) }
+  claim if fails GridError(error) { (old grid).is_to_blame(error) }
   claim if fails { identical(grid, old grid) and report.is_same_as(old report) }
   claim if succeeds { is_step(old grid, report, grid, time, settings) }
 

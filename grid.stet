@@ -119,9 +119,25 @@ pub spec fn Grid.is_valid(self) -> Bool {
     }
 }
 
+// Says whether that's really what's wrong with the grid, and no earlier cell is bad.
+pub spec fn Grid.is_to_blame(self, error: GridError) -> Bool {
+  match error {
+    :uneven_lists => not @is_even()
+    :bad_cell(i, fault) => @is_even()
+      and 0 <= i < @size()
+      and (every j in 0..i { @cell(j).is_in_range() })
+      and match fault {
+        :temperature => not (140.0 <= @temperature[i] <= 350.0)
+        :pressure => not (1.0 <= @pressure[i] <= 120_000.0)
+        :too_much_water => @cell(i).water.total() > 1_000_000_000
+      }
+  }
+}
+
 // Fails if the grid can't be stepped, naming the first cell that's out of range.
 pub fn Grid.check(self) fails GridError {
   claim succeeds == @is_valid()
+  claim if fails error { @is_to_blame(error) }
 
   if not @is_even() { fail :uneven_lists }
   for i in 0..@size() {

@@ -143,6 +143,7 @@ inline fn batch_bits(cells: Size) -> Int {
 pub fn step_grid(edit grid: Grid, edit report: Report, settings: StepSettings) fails GridError {
   claim never panics
   claim succeeds == (old grid).is_valid()
+  claim if fails error { (old grid).is_to_blame(error) }
   claim if fails { identical(grid, old grid) and report.is_same_as(old report) }
   claim if succeeds {
     grid.is_even()

@@ -65,8 +65,17 @@ pub spec fn Settings.is_valid(self) -> Bool {
   }
 }
 
+// Says whether that's really what's wrong with a step's settings or its time.
+pub spec fn Settings.is_to_blame(self, time: Duration, error: SettingError) -> Bool {
+  match error {
+    :negative_time => time < 0s
+    :bad_rate(process) => not (@rates.get(process).is_finite() and @rates.get(process) >= 0.0)
+  }
+}
+
 internal fn Settings.for_step(self, time: Duration) -> StepSettings fails SettingError {
   claim succeeds == (time >= 0s and @is_valid())
+  claim if fails error { @is_to_blame(time, error) }
   claim if succeeds { result.icing_threshold == @icing_threshold }
 
   if time < 0s { fail :negative_time }
