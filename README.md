@@ -26,9 +26,10 @@ fn main() {
   Console.print("icing in {report.icing_cells()}")  // icing in [0]
 }
 ```
-- In a time loop, call `step_in_place(edit grid, edit report, time, settings)`, starting from `Report()`. It uses the same memory again, which is nearly twice as fast.
+- In a time loop, call `step_in_place(edit grid, edit report, time, settings)`, starting from `Report()`. It never copies the grid, as `step` has to if you use the old one afterward.
 - `Settings` also has `rain_threshold` (0.5 g/kg), `snow_threshold` (0.05 g/kg) and `icing_threshold` (0.05 g/kg), all in units of water. Icing is likely in a cell that ends the step at or below 0 °C, with more droplets and rain together than `icing_threshold`.
 - A step fails if the lists differ in size, the time is negative, a rate is negative or isn't finite, or a cell is outside 140 to 350 K, outside 1 to 120,000 Pa, or has over 1 kg/kg of water.
+- Keep to one length of step when you tune the rates or compare runs. Amounts are rounded to whole units, and that can decide whether a cloud with no ice in it ever freezes (NOTES.md).
 - `Grid.of(cells)` and `grid.cell(i)` work with one `Cell` at a time, and `report.total(process)` adds up the accounts.
 
 The demo follows a column of winter air: `stet build demo/main.stet -o tmp/demo && tmp/demo`.
@@ -75,9 +76,10 @@ To time your machine: `stet build bench/main.stet -o tmp/bench && tmp/bench`. `-
 **Checked at run time:** the index that's passed to `account`, `is_icing` or `cell`, and that a `total` fits in 64 bits, which it does for up to nine billion cells.
 
 **Only tested:**
-- Temperatures are within **0.001 K** of a plain version in 64-bit floats (test/plain.stet), for one step from the same state. The largest difference in 20 million drawn cells, from the whole range, was 0.00013 K.
+- Temperatures are within **0.001 K** of a plain version in 64-bit floats (test/plain.stet), for one step from the same state. The largest difference in 20 million drawn cells, from the whole range, was 0.00013 K, and a search for the worst cell found 0.00017 K. Over many steps, rounding can add up to far more (NOTES.md).
 - The amounts follow the formulas below. Each is within half a unit and 1e-5 of the plain version's, plus what an error of 1e-5 in a saturation point, or 1e-6 in the distance to 0 °C, would change. If a form runs out, a process that draws on it may be short by another 1.5 units and 3e-7 of that form (test/slack.stet).
 - The built code gives the same answers with and without AVX-512.
+- A report's memory follows the cloud (slow/memory.stet), and a program that imports the package can prove claims of its own from these (slow/importer.sh).
 
 ## The formulas
 An amount is a whole number of micrograms in a kilogram of moist air. In the table, `k` is the process's rate times the length of the step, an amount in *italics* is in g/kg, and `t` is in °C. A cell is cold at or below 0 °C. The factor before the `×` is at most 1.
@@ -100,7 +102,7 @@ An amount is a whole number of micrograms in a kilogram of moist air. In the tab
 | `rain_formation` | droplets → rain | k·(droplets beyond `rain_threshold` + 5·*rain*·droplets) | 0.001 |
 | `snow_formation` | ice → snow | k × ice beyond `snow_threshold` | 0.001 |
 
-The excess or deficit is the vapor that can settle or evaporate before the air is saturated, allowing for the heat that this releases: (q − qs) / (1 + L/cp · max(q, qs) · d ln qs/dT). The saturation point qs is from Magnus's formula, with the WMO's constants. In a warm cell ice is wet, so it has no excess, and has liquid's deficit.
+The excess or deficit is the vapor that can settle or evaporate before the air is saturated, allowing for the heat that this releases: (q − qs) / (1 + L/cp · max(q, qs) · d ln qs/dT). The saturation point qs is from Magnus's formula, with the WMO's constants: qs = 0.622 e / (p − 0.378 e), where the vapor pressure e is at most the air's pressure p. In a warm cell ice is wet, so it has no excess, and has liquid's deficit.
 
 No process wants more than its source holds, if that's droplets, ice, rain or snow. Then those that compete are scaled back alike, in this order:
 1. Ice and snow together take no more than the excess or deficit over ice.

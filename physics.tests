@@ -142,6 +142,26 @@ test "one unit of ice decides whether a cloud freezes" {
   expect seeded.water.droplets == 0
 }
 
+// These three show what NOTES.md asks the owner about, and will change with the answers.
+test "the length of the step decides whether a cloud at -20 °C starts to freeze" {
+  cloud = air(-20.0, Water { vapor: 922_500, droplets: 200_000 })
+  expect step_cell(cloud, Settings {}.for_step(10s)).1.droplet_freezing == 0
+  expect step_cell(cloud, Settings {}.for_step(30s)).1.droplet_freezing == 1
+}
+
+test "droplets that turn to rain escape freezing for a step, however cold it is" {
+  cell = air(each(-41.0, -70.0), Water { vapor: 130_000, droplets: 3_000_000 })
+  after = minute(cell).0
+  expect after.water.droplets == 0 and 140_000 < after.water.rain < 143_000
+  expect is_icing_likely(after, Settings {}.for_step(60s))
+}
+
+test "heat that's too little to show in a 32-bit temperature is lost" {
+  cell = air(-3.0, Water { rain: 2_000_000 })
+  (after, account) = minute(cell, only(:rain_freezing, 5e-8))
+  expect account.rain_freezing == 43 and after.temperature == cell.temperature
+}
+
 test "one unit over a threshold counts, even where 32-bit floats are 32 units apart" {
   settings = Settings { rates: Rates.by(_ => 1e9), rain_threshold: 400_000_000 }
   expect_plain(air(20.0, Water { droplets: 400_000_001 }), 60s, settings)
