@@ -353,7 +353,7 @@ inline fn fill(
     invariant at % lanes == 0,
       start <= at < original.size + lanes,
       stepped.limit() == (old stepped).limit()
-    invariant is_scanned(original, at, done, round, stepped)
+    invariant is_scanned(original, at, done, round, stepped)  // No cloud before `at` was missed.
 
     view.prefetch(at + near_lead)
     gather(edit round, edit stepped, at, view.row(at), original, done)
@@ -361,7 +361,7 @@ inline fn fill(
   }
 
   if at < view.size() < at + lanes and not round.is_full() {
-    proof padding_is_clear()
+    proof padding_is_clear()  // So nothing past the batch's end is gathered.
     gather(edit round, edit stepped, at, view.short_row(at), original, done)
     at += lanes
   }

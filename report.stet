@@ -171,6 +171,7 @@ pub fn step_grid(edit grid: Grid, edit report: Report, settings: StepSettings) f
   spec now = grid.cells()
   if batches.any(batch => batch.is_refused) {
     for n, batch in batches {
+      // The grid keeps its shape, and the batches before this one are as they were.
       invariant grid.is_even(), grid.size() == original.size
       invariant every i, cell in grid.cells() {
         identical(cell, if i < n * size { original[i] } else { now[i] })
