@@ -1,22 +1,37 @@
-// Checks that every answer in some short forecasts is just what it was before the package was
-// tuned. Only a change to a formula or to its rounding may change the digest.
+// Checks that every answer in some short forecasts is just what it has been. Only a change to a
+// formula or to its rounding may change a digest.
 
-import cloudstep { Grid, Process, Report }
-import random
+import cloudstep { Grid, Process, Report, Settings }
+import random { Rng }
 import ./digest { Digest }
 import ./samples { any_conversions, any_sky, any_time }
 
-const expected: u64 = 0xd6cc_fc58_e5fc_5479
+const just_above_minus_forty = F32.from_bits(F32(233.15).bits() + 1)
 
 fn main() {
+  check("any sky", 0xd6cc_fc58_e5fc_5479, digest_of(140.0, any_conversions))
+  check(
+    "air above -40 °C",
+    0x7e0b_61d5_92b9_55f2,
+    digest_of(just_above_minus_forty, any_conversions),
+  )
+}
+
+fn check(name: Str, expected: u64, digest: u64) {
+  Console.print("The digest for {name} is {digest.hex(16)}.")
+  if digest != expected { panic("an answer has changed") }
+}
+
+// No cell starts a step colder than `coldest`.
+fn digest_of(coldest: F32, draw_settings: fn(edit Rng) -> Settings) -> u64 {
   var rng = random.new(2), digest = Digest {}, report = Report()
   for size in [1, 15, 65, 1000, 4096, 70_001, 300_007, 1_000_003] {
     for _ in 0..3 {
       var grid = Grid.of(any_sky(edit rng, size))
-      (time, settings) = (any_time(edit rng), any_conversions(edit rng))
+      (time, settings) = (any_time(edit rng), draw_settings(edit rng))
       for _ in 0..3 {
         // A step may leave a cell too hot or too cold for the next one.
-        for edit temperature in grid.temperature { temperature = temperature.clamp(140.0, 350.0) }
+        for edit temperature in grid.temperature { temperature = temperature.clamp(coldest, 350.0) }
         cloudstep.step_in_place(edit grid, edit report, time, settings)
         try_bad_cell(edit grid, edit report, size * 2 / 3)
 
@@ -28,8 +43,7 @@ fn main() {
     }
   }
 
-  Console.print("The digest is {digest.value.hex(16)}.")
-  if digest.value != expected { panic("an answer has changed") }
+  digest.value
 }
 
 // A step that's refused has to leave no mark on the digest.
