@@ -191,3 +191,24 @@ test "the list has every cell where icing is likely, and no other" (size: u8, se
     grid.temperature[i] <= 273.15 and (grid.droplets[i] > 0 or grid.rain[i] > 0)
   })
 }
+
+// What a caller learns about one cell.
+data Stepped { after: Cell, account: Account, is_listed: Bool }
+
+fn step_one(before: Cell, time: Duration, settings: Settings = Settings {}) -> Stepped {
+  Outcome { grid, report } = step(Grid.of([before]), time, settings)
+  Stepped {
+    after: grid.cell(0),
+    account: report.account(0),
+    is_listed: report.icing_cells() == [0],
+  }
+}
+
+test "a thick cloud from -40 °C down freezes whole, and isn't listed for icing" {
+  (temperature, vapor) = each((F32(228.15), u32(231_641)), (F32(233.15), u32(394_467)))
+  before = Cell { temperature, pressure: 30_000.0, water: Water { vapor, droplets: 1_500_000 } }
+  Stepped { after, is_listed, .. } = step_one(before, 75s)
+  expect after.water == Water { vapor, ice: 1_500_000 }
+  expect after.temperature.is_near(temperature + 0.498, 0.001)
+  expect not is_listed
+}
