@@ -10,7 +10,7 @@ import ./saturation {
   spare_vapor,
 }
 import ./settings { StepSettings }
-import ./transfer { is_at_most, is_explained, scale_to_fit, transfer }
+import ./transfer { brought_to, is_at_most, is_explained, scale_to_fit, transfer }
 import ./water { Account, ByProcess, Form, Process, Water, gram_per_kg, max_water }
 
 // At -40 °C and below, new cloud forms as ice.
@@ -41,6 +41,7 @@ pub spec fn is_sound(before: Cell, account: Account, after: Cell) -> Bool {
         or has_thawed(before.water, account, after.water) {
           before.temperature > 273.15 and after.temperature >= 273.15
         }
+    and if before.temperature <= 233.15 { brought_to(:rain, account) == 0 }
 }
 
 // A cell that gains more liquid than condensed has melted something, whichever process did it.
