@@ -99,7 +99,7 @@ An amount is a whole number of micrograms in a kilogram of moist air. In the tab
 | `riming` | droplets → snow | k·*snow* × droplets, if cold | 0.003 |
 | `ice_melting` | ice → droplets | k·t × ice, if warm | 0.1 |
 | `snow_melting` | snow → rain | k·t × snow, if warm | 0.005 |
-| `rain_formation` | droplets → rain | k·(droplets beyond `rain_threshold` + 5·*rain*·droplets) | 0.001 |
+| `rain_formation` | droplets → rain | k·(droplets beyond `rain_threshold` + 5·*rain*·droplets), above −40 °C | 0.001 |
 | `snow_formation` | ice → snow | k × ice beyond `snow_threshold` | 0.001 |
 
 The excess or deficit is the vapor that can settle or evaporate before the air is saturated, allowing for the heat that this releases: (q − qs) / (1 + L/cp · max(q, qs) · d ln qs/dT). The saturation point qs is from Magnus's formula, with the WMO's constants: qs = 0.622 e / (p − 0.378 e), where the vapor pressure e is at most the air's pressure p. In a warm cell ice is wet, so it has no excess, and has liquid's deficit.

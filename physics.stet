@@ -13,7 +13,7 @@ import ./settings { StepSettings }
 import ./transfer { brought_to, is_at_most, is_explained, scale_to_fit, transfer }
 import ./water { Account, ByProcess, Form, Process, Water, gram_per_kg, max_water }
 
-// At -40 °C and below, new cloud forms as ice.
+// At -40 °C and below, new cloud forms as ice, and no rain forms.
 const nucleation_point: F32 = 233.15
 
 // Bigg's law: drops freeze e^0.66 times as fast for each kelvin of supercooling. It's followed down
@@ -224,7 +224,11 @@ pub inline fn wishes(cell: Cell, drive: Drive, settings: StepSettings) -> ByProc
     droplet_evaporation: from_droplets * evaporating,
     droplet_freezing: part(rate.droplet_freezing * freezing, droplets),
     riming: if is_cold { part(rate.riming * grams(snow), droplets) } else { 0.0 },
-    rain_formation: lesser(rate.rain_formation * collectable, droplets),
+    rain_formation: if is_very_cold {
+      0.0
+    } else {
+      lesser(rate.rain_formation * collectable, droplets)
+    },
     ice_sublimation: from_ice * frozen * evaporating,
     ice_melting: if is_cold { 0.0 } else { part(rate.ice_melting * warmth, ice) },
     snow_formation: part(rate.snow_formation, beyond(cell.water.ice, settings.snow_threshold)),

@@ -91,6 +91,21 @@ test "rain forms only from droplets beyond the threshold, or where it's already 
   expect formed == [0, 6000, 30_000]
 }
 
+test "rain forms above -40 °C, and not from there down" {
+  cloud = air(0.0, Water { droplets: 600_000, rain: 1_000_000 })
+  formed = [F32(233.16), 233.15, 203.15].map(temperature => {
+    minute(Cell { ..cloud, temperature }, only(:rain_formation, 0.001)).1.rain_formation
+  })
+
+  expect formed == [186_000, 0, 0]
+}
+
+test "no droplets escape freezing as rain, however cold it is" {
+  after = minute(air(each(-41.0, -70.0), Water { vapor: 130_000, droplets: 3_000_000 })).0
+  expect after.water.droplets == 0 and after.water.rain == 0
+  expect not is_icing_likely(after, Settings {}.for_step(60s))
+}
+
 fn expect_plain(cell: Cell, time: Duration, settings: Settings) {
   (after, account) = step_cell(cell, settings.for_step(time))
   answer = plain.step(cell, time, settings)
@@ -142,18 +157,11 @@ test "one unit of ice decides whether a cloud freezes" {
   expect seeded.water.droplets == 0
 }
 
-// These three show what NOTES.md asks the owner about, and will change with the answers.
+// These two show what NOTES.md asks the owner about, and will change with the answers.
 test "the length of the step decides whether a cloud at -20 °C starts to freeze" {
   cloud = air(-20.0, Water { vapor: 922_500, droplets: 200_000 })
   expect step_cell(cloud, Settings {}.for_step(10s)).1.droplet_freezing == 0
   expect step_cell(cloud, Settings {}.for_step(30s)).1.droplet_freezing == 1
-}
-
-test "droplets that turn to rain escape freezing for a step, however cold it is" {
-  cell = air(each(-41.0, -70.0), Water { vapor: 130_000, droplets: 3_000_000 })
-  after = minute(cell).0
-  expect after.water.droplets == 0 and 140_000 < after.water.rain < 143_000
-  expect is_icing_likely(after, Settings {}.for_step(60s))
 }
 
 test "heat that's too little to show in a 32-bit temperature is lost" {

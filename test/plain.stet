@@ -75,7 +75,7 @@ fn wanted(
     :riming if t <= 0.0 => (k * snow / 1e6, droplets)
     :ice_melting if t > 0.0 => (k * t, ice)
     :snow_melting if t > 0.0 => (k * t, snow)
-    :rain_formation => {
+    :rain_formation if temperature > minus_forty => {
       crowded = max(droplets - F64(settings.rain_threshold), 0.0)
       (1.0, k * (crowded + 5.0 * rain / 1e6 * droplets))
     }

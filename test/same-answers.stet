@@ -9,7 +9,7 @@ import ./samples { any_conversions, any_sky, any_time }
 const just_above_minus_forty = F32.from_bits(F32(233.15).bits() + 1)
 
 fn main() {
-  check("any sky", 0xd6cc_fc58_e5fc_5479, digest_of(140.0, any_conversions))
+  check("any sky", 0x895c_d634_4f35_58df, digest_of(140.0, any_conversions))
   check(
     "air above -40 °C",
     0x7e0b_61d5_92b9_55f2,
