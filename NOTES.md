@@ -27,5 +27,5 @@
 - A process that wants less than half a unit moves nothing, and the fraction isn't carried to the next step. So traces of rain, ice and snow stay even in dry air, and more of them with shorter steps.
 - If rounding asks a form for more than it has, the process that changes the temperature least goes short.
 - The new temperature isn't held to the accepted range. A cell that's carried past 140 or 350 K is refused by the next step.
-- The settings are checked before the grid.
+- The time is checked first, then the rates, then `ice_onset`, and then the grid.
 - The result is the same on any number of cores.

@@ -7,6 +7,9 @@ pub data Cell { temperature: F32, pressure: F32, water: Water = Water {} }
 
 pub const freezing_point: F32 = 273.15
 
+// At -40 °C and below, new cloud forms as ice, and no rain forms.
+pub const nucleation_point: F32 = 233.15
+
 // Below about 137 K the two saturation formulas cross, which would make ice less stable than water.
 pub const min_temperature: F32 = 140.0
 pub const max_temperature: F32 = 350.0

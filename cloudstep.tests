@@ -147,6 +147,20 @@ test "a bad cell is found at either end of a batch, and the other batches are un
   expect grid == before and report.size() == 0
 }
 
+test "an ice onset that's out of range is refused, even for an empty grid, and changes nothing" {
+  var report = step(any_grid(5, 5), 60s).report
+  var grid = any_grid(each(0, 40), 6)
+  settings = Settings { ice_onset: each(233.14, 273.16, F32.nan(), F32.infinity()) }
+  before = (grid, answers(report))
+  expect step_in_place(edit grid, edit report, 60s, settings) fails :bad_ice_onset
+  expect (grid, answers(report)) == before
+}
+
+test "either end of the ice onset's range is accepted, with any amount of seed ice" {
+  settings = Settings { ice_onset: each(233.15, 273.15), seed_ice: each(0, u32.max_value()) }
+  expect step(any_grid(40, 6), 60s, settings).report.size() == 40
+}
+
 test "a grid whose lists differ in size is refused" {
   var grid = any_grid(20, 9)
   grid.rain.pop()

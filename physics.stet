@@ -3,7 +3,7 @@
 
 part proofs/physics
 
-import ./cell { Cell, condensation_heat, freezing_heat, freezing_point }
+import ./cell { Cell, condensation_heat, freezing_heat, freezing_point, nucleation_point }
 import ./floats { greater, lesser }
 import ./saturation {
   Saturation, fast_exp, is_bound_safe, is_surely_unsaturated, none_is_spare, over_ice, over_liquid,
@@ -12,9 +12,6 @@ import ./saturation {
 import ./settings { StepSettings }
 import ./transfer { brought_to, is_at_most, is_explained, scale_to_fit, transfer }
 import ./water { Account, ByProcess, Form, Process, Water, gram_per_kg, max_water }
-
-// At -40 °C and below, new cloud forms as ice, and no rain forms.
-const nucleation_point: F32 = 233.15
 
 // Bigg's law: drops freeze e^0.66 times as fast for each kelvin of supercooling. It's followed down
 // to -50 °C, and is constant from there.

@@ -1,5 +1,6 @@
 // What a forecaster can adjust.
 
+import ./cell { freezing_point, nucleation_point }
 import ./water { ByProcess, Process }
 
 // Each rate is for one second. README.md says what it's multiplied by.
@@ -31,15 +32,20 @@ pub data Settings {
   snow_threshold: u32 = 50_000,
   // Icing is likely in a cold cell that has more than this many units of droplets and rain.
   icing_threshold: u32 = 50_000,
+  // Droplets start to freeze at this many kelvins, which may be from 233.15 to 273.15.
+  ice_onset: F32 = 253.15,
+  // They start with this many units of ice. In warmer air, less ice or snow than this doesn't grow.
+  seed_ice: u32 = 1000,
 }
 
-pub type SettingError = negative_time | bad_rate(Process)
+pub type SettingError = negative_time | bad_rate(Process) | bad_ice_onset
 
 SettingError is Shown {
   fn text(self) -> Text {
     match self {
       :negative_time => "the time step is negative"
       :bad_rate(process) => "the rate of {process.name} is negative or isn't finite"
+      :bad_ice_onset => "ice_onset isn't from {nucleation_point} to {freezing_point} K"
     }
   }
 }
@@ -50,8 +56,11 @@ pub type StepSettings {
   pub readonly rain_threshold: u32 = 0,
   pub readonly snow_threshold: u32 = 0,
   pub readonly icing_threshold: u32 = 0,
+  pub readonly ice_onset: F32 = freezing_point,
+  pub readonly seed_ice: u32 = 0,
 }
   claim every process: Process { 0.0 <= @per_step.get(process) <= instant }
+  claim nucleation_point <= @ice_onset <= freezing_point
 
 pub fn StepSettings.new() -> StepSettings { StepSettings {} }
 
@@ -60,6 +69,10 @@ pub fn StepSettings.new() -> StepSettings { StepSettings {} }
 const instant = 1e9
 
 pub spec fn Settings.is_valid(self) -> Bool {
+  @has_valid_rates() and 233.15 <= @ice_onset <= 273.15
+}
+
+spec fn Settings.has_valid_rates(self) -> Bool {
   every process: Process {
     @rates.get(process).is_finite() and @rates.get(process) >= 0.0
   }
@@ -70,6 +83,7 @@ pub spec fn Settings.is_to_blame(self, time: Duration, error: SettingError) -> B
   match error {
     :negative_time => time < 0s
     :bad_rate(process) => not (@rates.get(process).is_finite() and @rates.get(process) >= 0.0)
+    :bad_ice_onset => time >= 0s and @has_valid_rates() and not (233.15 <= @ice_onset <= 273.15)
   }
 }
 
@@ -77,12 +91,17 @@ internal fn Settings.for_step(self, time: Duration) -> StepSettings fails Settin
   claim succeeds == (time >= 0s and @is_valid())
   claim if fails error { @is_to_blame(time, error) }
   claim if succeeds { result.icing_threshold == @icing_threshold }
+  claim if succeeds {
+    identical(result.ice_onset, @ice_onset) and result.seed_ice == @seed_ice
+  }
 
   if time < 0s { fail :negative_time }
   for process in Process.all {
     rate = @rates.get(process)
     if not rate.is_finite() or rate < 0.0 { fail :bad_rate(process) }
   }
+
+  if not (nucleation_point <= @ice_onset <= freezing_point) { fail :bad_ice_onset }
 
   seconds = time.float_seconds()
   prove seconds.is_finite(), seconds >= 0.0
@@ -95,6 +114,8 @@ internal fn Settings.for_step(self, time: Duration) -> StepSettings fails Settin
     rain_threshold: @rain_threshold,
     snow_threshold: @snow_threshold,
     icing_threshold: @icing_threshold,
+    ice_onset: @ice_onset,
+    seed_ice: @seed_ice,
   }
 }
 

@@ -14,3 +14,11 @@ test "the largest rate stays finite over a long step" {
   settings = Settings { rates: Rates.by(_ => F64.max_value()) }
   expect settings.for_step(24h).per_step.riming.is_finite()
 }
+
+test "the ice onset is checked after the time and the rates" {
+  settings = Settings { ice_onset: 0.0, rates: Rates { ..default_rates, riming: -1.0 } }
+  expect settings.for_step(0s - 1ms) fails :negative_time
+  expect settings.for_step(60s) fails :bad_rate(:riming)
+  expect Settings { ice_onset: 0.0 }.for_step(60s) fails :bad_ice_onset
+  expect "{SettingError.bad_ice_onset}" == "ice_onset isn't from 233.15 to 273.15 K"
+}

@@ -84,19 +84,29 @@ fn saturation(temperature: F64, pressure: F64) -> F64 {
 }
 
 pub fn any_settings(edit rng: Rng) -> Settings {
-  Settings { ..any_conversions(edit rng), icing_threshold: any_icing_threshold(edit rng) }
+  Settings {
+    ..any_conversions(edit rng),
+    icing_threshold: any_threshold(edit rng, Settings {}.icing_threshold),
+    ice_onset: any_ice_onset(edit rng),
+    seed_ice: any_threshold(edit rng, Settings {}.seed_ice),
+  }
 }
 
-fn any_icing_threshold(edit rng: Rng) -> u32 {
+fn any_ice_onset(edit rng: Rng) -> F32 {
+  if rng.chance(0.5) { return F32(one_of(edit rng, [233.15, 253.15, 273.15])) }
+  F32(233.15 + 40.0 * rng.float())
+}
+
+fn any_threshold(edit rng: Rng, usual: u32) -> u32 {
   match rng.below(8) {
-    0 => Settings {}.icing_threshold
+    0 => usual
     1 => u32(one_of(edit rng, [1e9, 2_147_483_648.0, 4_294_967_295.0]).to_int_clamped())
     else => u32(any_amount(edit rng))
   }
 }
 
-// Draws the settings that decide how water moves. The digest in same-answers.stet rests on these
-// draws, so draw any new setting in `any_settings`.
+// Draws the rates, and the thresholds for rain and snow. The digests in same-answers.stet rest on
+// these draws, so draw any new setting in `any_settings`.
 pub fn any_conversions(edit rng: Rng) -> Settings {
   if rng.chance(0.2) { return Settings {} }
 
