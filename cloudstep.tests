@@ -226,3 +226,23 @@ test "a thick cloud from -40 °C down freezes whole, and isn't listed for icing"
   expect after.temperature.is_near(temperature + 0.498, 0.001)
   expect not is_listed
 }
+
+// A cloud in air that's just saturated, so that nothing condenses or evaporates.
+fn cloud(temperature: F32, vapor: u32) -> Cell {
+  Cell { temperature, pressure: 80_000.0, water: Water { vapor, droplets: 300_000 } }
+}
+
+const cloud_a = cloud(258.15, 1_493_151)
+
+fn holding(air: Cell, ice: u32, snow: u32) -> Cell {
+  Cell { ..air, water: Water { ..air.water, ice, snow } }
+}
+
+test "a cloud that's warmer than the onset stays liquid for three hours, with any length of step" {
+  seconds = each(1, 10, 75)
+  before = Grid.of([cloud(254.15, 1_067_669), holding(cloud_a, 10, 0), holding(cloud_a, 999, 999)])
+  var grid = copy before, report = Report()
+  for _ in 0..3 * 3600 / seconds { step_in_place(edit grid, edit report, 1s * seconds) }
+  expect grid.droplets == before.droplets and grid.ice == before.ice and grid.snow == before.snow
+  expect report.icing_cells() == [0, 1, 2]
+}
