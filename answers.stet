@@ -1,7 +1,7 @@
 // The answers that a step has to give, in terms of `step_cell`. Only claims use these.
 
 import ./cell { Cell }
-import ./physics { is_clear, is_icing_likely, is_sound, step_cell }
+import ./physics { is_clear, is_icing_likely, is_sound, step_cell, waits_for_onset }
 import ./settings { StepSettings }
 import ./water { Account, Process, Water }
 
@@ -82,6 +82,13 @@ pub proof fn grid_step_is_sound(cell: Cell, settings: StepSettings) {
   require cell.is_in_range()
 
   claim is_sound(cell, account_in_grid(cell, settings), after)
+  claim waits_for_onset(
+    cell,
+    account_in_grid(cell, settings),
+    after,
+    settings.ice_onset,
+    settings.seed_ice,
+  )
   claim is_stepped_alone(cell, account_in_grid(cell, settings), after, settings)
   claim ends_icy(cell, settings) == is_supercooled(after, settings.icing_threshold)
 

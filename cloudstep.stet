@@ -6,7 +6,7 @@ pub module
 import ./answers { grid_step_is_sound, is_stepped_alone, is_supercooled }
 import ./cell
 import ./grid as grids
-import ./physics { is_sound }
+import ./physics { is_sound, waits_for_onset }
 import ./report as reports
 import ./settings as adjustable
 import ./water
@@ -67,6 +67,13 @@ pub fn step_in_place(
   reports.step_grid(edit grid, edit report, checked)
   prove every i in 0..grid.size() {
     is_sound((old grid).cell(i), report.account(i), grid.cell(i))
+      and waits_for_onset(
+        (old grid).cell(i),
+        report.account(i),
+        grid.cell(i),
+        settings.ice_onset,
+        settings.seed_ice,
+      )
       and is_stepped_alone((old grid).cell(i), report.account(i), grid.cell(i), checked)
       and report.is_icing(i) == is_supercooled(grid.cell(i), settings.icing_threshold)
   } by {
@@ -90,6 +97,13 @@ pub spec fn is_step(
     and report.size() == before.size()
     and every i in 0..before.size() {
       is_sound(before.cell(i), report.account(i), after.cell(i))
+        and waits_for_onset(
+          before.cell(i),
+          report.account(i),
+          after.cell(i),
+          settings.ice_onset,
+          settings.seed_ice,
+        )
         and is_stepped_alone(before.cell(i), report.account(i), after.cell(i), checked)
         and report.is_icing(i) == is_supercooled(after.cell(i), settings.icing_threshold)
     }

@@ -46,6 +46,27 @@ spec fn has_thawed(before: Water, account: Account, after: Water) -> Bool {
   Int(after.droplets) + after.rain > Int(before.droplets) + before.rain + account.condensation
 }
 
+// Air that's warmer than the onset starts no ice, and grows no trace of it. So it freezes nothing
+// unless it holds rain, or a seed's worth of ice or of snow.
+pub spec fn waits_for_onset(
+  before: Cell,
+  account: Account,
+  after: Cell,
+  onset: F32,
+  seed: u32,
+) -> Bool {
+  opaque
+  Water { ice, rain, snow, .. } = before.water
+  if before.temperature > onset {
+    account.droplet_freezing == 0
+      and (ice >= seed or account.ice_deposition == 0)
+      and (snow >= seed or (account.snow_deposition == 0 and account.riming == 0))
+      and if rain == 0 and ice < seed and snow < seed {
+        Int(after.water.ice) + after.water.snow <= Int(ice) + snow
+      }
+  }
+}
+
 // What drives a cell's processes: its spare vapor over each surface, and how much faster than their
 // rates its drops freeze.
 pub data Drive { liquid_spare: F32, ice_spare: F32, freezing: F32 }
@@ -57,6 +78,7 @@ pub fn step_cell(cell: Cell, settings: StepSettings) -> (Cell, Account) {
   claim terminates
   claim identical(result.0.pressure, cell.pressure)
   claim is_sound(cell, result.1, result.0)
+  claim waits_for_onset(cell, result.1, result.0, settings.ice_onset, settings.seed_ice)
 
   (liquid, ice) = (over_liquid.saturation(cell.temperature), over_ice.saturation(cell.temperature))
   settle(cell, wishes(cell, drive_of(cell, liquid, ice), settings))

@@ -157,6 +157,27 @@ test "one unit of ice decides whether a cloud freezes" {
   expect seeded.water.droplets == 0
 }
 
+test "the onset decides whether ice starts, whatever the rate and the step's length" (seed: u64) {
+  var rng = random.new(seed)
+  rate = each(5e-324, 1e-60, default_rates.droplet_freezing, 1e300)
+  drawn = any_settings(edit rng)
+  settings = Settings { ..drawn, rates: only(:droplet_freezing, rate).rates }
+
+  // From a kelvin below freezing, there's room for the heat of all of these droplets.
+  droplets = u32(1 + rng.below(2_000_000))
+  temperature =
+    min(if rng.chance(0.3) { drawn.ice_onset } else { F32(220.0 + 52.0 * rng.float()) }, 272.15)
+  cell = Cell { ..air(0.0, Water { droplets }), temperature }
+  for time in [1us, 1s, 10s, 75s, 24h] {
+    ice = step_cell(cell, settings.for_step(time)).0.water.ice
+    if temperature <= settings.ice_onset {
+      expect ice >= min(settings.seed_ice, droplets)
+    } else {
+      expect ice == 0
+    }
+  }
+}
+
 // These two show what NOTES.md asks the owner about, and will change with the answers.
 test "the length of the step decides whether a cloud at -20 °C starts to freeze" {
   cloud = air(-20.0, Water { vapor: 922_500, droplets: 200_000 })
