@@ -1,7 +1,6 @@
 # Notes
 
 ## Open questions
-- **Should the length of the step decide whether a cloud freezes?** It does, since a process that wants under half a unit moves nothing. At the default rates, a cloud of 0.2 g/kg with no ice stays liquid for good down to -22 °C with 1 s steps, and down to -17 °C with 75 s steps. Without rounding, the same formulas end its icing within an hour at -10 °C, with either step. So it's the rounding that keeps cold cloud liquid, and carrying fractions over wouldn't do alone. The alternative is a stated temperature at which ice starts to form, with a least amount of it.
 - **Are 32-bit temperatures enough for short steps?** A change of under 0.000015 K is lost, which is the heat of freezing 45 units. In a day of freezing rain at -3 °C, a cell ended 0.4 K colder than its heat accounts for with 1 s steps, and 0.001 K with 60 s steps. The alternative is 64-bit temperatures, at 4 more bytes a cell and some speed.
 - **Should a step refuse to carry a cell out of range?** One at 140 K, or very moist at 335 K or more, can end outside it, and then the next step refuses the whole grid. No weather comes near either, so the step is allowed.
 - SPEC.md names no formulas, units or default rates. The formulas chosen here are simple forms of textbook ones, and no forecaster has tuned their rates. Do they suit the model?
@@ -20,6 +19,8 @@
 8. Input is refused only for a reason that README.md gives.
 9. A cell's answers don't depend on the other cells, and each total is the sum of the cells' accounts.
 10. No rain forms in a cell that starts at or below -40 °C.
+11. A cell that starts warmer than `ice_onset`, with no rain and less than `seed_ice` each of ice and snow, gains no frozen water, whatever the rates and the step's length.
+12. With `ice_onset` at 273.15 K and `seed_ice` at 0, every cell that starts above -40 °C gets, to the bit, the answers that it got before there were such settings.
 
 ## Other rules
 - Rain and snow don't fall, and pressure doesn't change. Moving anything between cells is the model's job.

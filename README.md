@@ -28,8 +28,8 @@ fn main() {
 ```
 - In a time loop, call `step_in_place(edit grid, edit report, time, settings)`, starting from `Report()`. It never copies the grid, as `step` has to if you use the old one afterward.
 - `Settings` also has `rain_threshold` (0.5 g/kg), `snow_threshold` (0.05 g/kg) and `icing_threshold` (0.05 g/kg), all in units of water. Icing is likely in a cell that ends the step at or below 0 °C, with more droplets and rain together than `icing_threshold`.
+- `ice_onset` (253.15 K) and `seed_ice` (1,000 units) say when a cloud freezes. At or below `ice_onset`, droplets freeze until there's `seed_ice` of ice, which then grows. A warmer cloud stays liquid unless it holds that much ice or that much snow, or has rain, which freezes to snow. With 273.15 K and 0 there's no such rule, and rounding decides.
 - A step fails if the lists differ in size, the time is negative, a rate is negative or isn't finite, `ice_onset` isn't from 233.15 to 273.15 K, or a cell is outside 140 to 350 K, outside 1 to 120,000 Pa, or has over 1 kg/kg of water.
-- Keep to one length of step when you tune the rates or compare runs. Amounts are rounded to whole units, and that can decide whether a cloud with no ice in it ever freezes (NOTES.md).
 - `Grid.of(cells)` and `grid.cell(i)` work with one `Cell` at a time, and `report.total(process)` adds up the accounts.
 
 The demo follows a column of winter air: `stet build demo/main.stet -o tmp/demo && tmp/demo`.
@@ -88,19 +88,21 @@ An amount is a whole number of micrograms in a kilogram of moist air. In the tab
 |-|-|-|-|
 | `condensation` | vapor → droplets | k × excess over liquid, above −40 °C | 0.2 |
 | `ice_nucleation` | vapor → ice | k × excess over liquid, from −40 °C down | 0.2 |
-| `ice_deposition` | vapor → ice | k·*ice* × excess over ice | 0.05 |
-| `snow_deposition` | vapor → snow | k·*snow* × excess over ice | 0.005 |
+| `ice_deposition` | vapor → ice | k·*ice* × excess over ice, if the ice may grow | 0.05 |
+| `snow_deposition` | vapor → snow | k·*snow* × excess over ice, if the snow may grow | 0.005 |
 | `droplet_evaporation` | droplets → vapor | k × deficit over liquid | 0.2 |
 | `rain_evaporation` | rain → vapor | k·*rain* × deficit over liquid | 0.001 |
 | `ice_sublimation` | ice → vapor | k·*ice* × deficit over ice | 0.05 |
 | `snow_sublimation` | snow → vapor | k·*snow* × deficit over ice | 0.005 |
-| `droplet_freezing` | droplets → ice | k·exp(0.66 min(−t, 50)) × droplets, if cold | 4e-13 |
+| `droplet_freezing` | droplets → ice | k·exp(0.66 min(−t, 50)) × droplets, or the seed if that's more, from `ice_onset` down | 4e-13 |
 | `rain_freezing` | rain → snow | k·exp(0.66 min(−t, 50)) × rain, if cold | 5e-8 |
-| `riming` | droplets → snow | k·*snow* × droplets, if cold | 0.003 |
+| `riming` | droplets → snow | k·*snow* × droplets, if cold and the snow may grow | 0.003 |
 | `ice_melting` | ice → droplets | k·t × ice, if warm | 0.1 |
 | `snow_melting` | snow → rain | k·t × snow, if warm | 0.005 |
 | `rain_formation` | droplets → rain | k·(droplets beyond `rain_threshold` + 5·*rain*·droplets), above −40 °C | 0.001 |
 | `snow_formation` | ice → snow | k × ice beyond `snow_threshold` | 0.001 |
+
+At or below `ice_onset`, any ice or snow may grow. In a warmer cell, each may grow only if there's at least `seed_ice` of it. The seed is what the ice lacks of `seed_ice`, or nothing if the step has no length or the rate of `droplet_freezing` is 0. Everything goes by the cell as it starts the step.
 
 The excess or deficit is the vapor that can settle or evaporate before the air is saturated, allowing for the heat that this releases: (q − qs) / (1 + L/cp · max(q, qs) · d ln qs/dT). The saturation point qs is from Magnus's formula, with the WMO's constants: qs = 0.622 e / (p − 0.378 e), where the vapor pressure e is at most the air's pressure p. In a warm cell ice is wet, so it has no excess, and has liquid's deficit.
 

@@ -163,11 +163,17 @@ pub inline fn wishes(cell: Cell, drive: Drive, settings: StepSettings) -> ByProc
   (liquid_excess, liquid_deficit) = (greater(liquid_spare, 0.0), greater(-liquid_spare, 0.0))
   (ice_excess, ice_deficit) = (greater(ice_spare, 0.0), greater(-ice_spare, 0.0))
 
+  // Ice grows in proportion to itself, so any trace that could grow would freeze the whole cloud.
+  is_past_onset = cell.temperature <= settings.ice_onset
+  can_ice_grow = is_past_onset | (cell.water.ice >= settings.seed_ice)
+  can_snow_grow = is_past_onset | (cell.water.snow >= settings.seed_ice)
+  seed = missing_ice(cell.water, settings.seed_target)
+
   is_very_cold = cell.temperature <= nucleation_point
   condensation = if is_very_cold { 0.0 } else { part(rate.condensation, liquid_excess) }
   nucleation = if is_very_cold { part(rate.ice_nucleation, liquid_excess) } else { 0.0 }
-  onto_ice = part(rate.ice_deposition * grams(ice), ice_excess)
-  onto_snow = part(rate.snow_deposition * grams(snow), ice_excess)
+  onto_ice = if can_ice_grow { part(rate.ice_deposition * grams(ice), ice_excess) } else { 0.0 }
+  onto_snow = if can_snow_grow { part(rate.snow_deposition * grams(snow), ice_excess) } else { 0.0 }
 
   // A form that has nothing left to evaporate mustn't crowd out one that has.
   from_droplets = lesser(part(rate.droplet_evaporation, liquid_deficit), droplets)
@@ -241,8 +247,12 @@ pub inline fn wishes(cell: Cell, drive: Drive, settings: StepSettings) -> ByProc
     ice_deposition: onto_ice * frozen * settling,
     snow_deposition: onto_snow * frozen * settling,
     droplet_evaporation: from_droplets * evaporating,
-    droplet_freezing: part(rate.droplet_freezing * freezing, droplets),
-    riming: if is_cold { part(rate.riming * grams(snow), droplets) } else { 0.0 },
+    droplet_freezing: if is_past_onset {
+      greater(part(rate.droplet_freezing * freezing, droplets), seed)
+    } else {
+      0.0
+    },
+    riming: if is_cold & can_snow_grow { part(rate.riming * grams(snow), droplets) } else { 0.0 },
     rain_formation: if is_very_cold {
       0.0
     } else {
@@ -343,6 +353,14 @@ inline fn beyond(amount: u32, threshold: u32) -> F32 {
 
   proof stays_in_range(amount.saturating_sub(threshold))
   F32(amount.saturating_sub(threshold))
+}
+
+// What the ice lacks of the target, as far as there are droplets to make it up.
+inline fn missing_ice(water: Water, target: u32) -> F32 {
+  claim if water.droplets <= max_water { 0.0 <= result <= 2e9 }
+  claim if water.droplets == 0 { result == 0.0 }
+
+  F32(min(target.saturating_sub(water.ice), water.droplets))
 }
 
 inline fn grams(units: F32) -> F32 { units * (1.0 / F32(gram_per_kg)) }

@@ -17,6 +17,8 @@ fn only(process: Process, rate: F64) -> Settings {
   Settings { rates: Rates.by(p => if p == process { rate } else { 0.0 }) }
 }
 
+const without_onset = Settings { ice_onset: 273.15, seed_ice: 0 }
+
 test "clear, dry air is left exactly as it was" {
   cell = air(each(-30.0, 0.0, 20.0), Water { vapor: 100_000 })
   expect minute(cell) == (cell, Account.by(_ => 0))
@@ -130,8 +132,9 @@ test "temperatures and accounts agree with the plain version" (seed: u64) {
 test "the comparison notices one unit too many or too few, in a cell that holds millions" {
   cell =
     air(-15.0, Water { vapor: 1_405_000, droplets: 900_000, ice: 20, rain: 9000, snow: 2_000_000 })
-  account = minute(cell).1
-  expect find_stray(account, cell, 60s, Settings {}) is none
+  settings = each(Settings {}, without_onset)
+  account = minute(cell, settings).1
+  expect find_stray(account, cell, 60s, settings) is none
 
   process = each(
     Process.ice_nucleation, :ice_deposition, :droplet_freezing, :rain_freezing, :snow_formation,
@@ -139,21 +142,22 @@ test "the comparison notices one unit too many or too few, in a cell that holds 
   wrong = Int(account.get(process)) + each(-1, 1)
   if wrong >= 0 {
     slipped = Account.by(p => if p == process { u32(wrong) } else { account.get(p) })
-    expect find_stray(slipped, cell, 60s, Settings {}) == process
+    expect find_stray(slipped, cell, 60s, settings) == process
   }
 }
 
-// One unit wants less than half a unit of vapor, so it never grows. Two want more.
+// With no onset, one unit wants less than half a unit of vapor, so it never grows. Two want more.
 test "one unit of ice decides whether a cloud freezes" {
-  settings = Settings { rates: Rates { ..default_rates, droplet_freezing: 0.0 } }
-  var clean = air(-15.0, Water { vapor: 1_405_000, droplets: 200_000, ice: 1 })
-  var seeded = Cell { ..clean, water: Water { ..clean.water, ice: 2 } }
+  (rule, ice) = each((Settings {}, u32(999)), (without_onset, u32(1)))
+  settings = Settings { ..rule, rates: Rates { ..default_rates, droplet_freezing: 0.0 } }
+  var clean = air(-15.0, Water { vapor: 1_405_000, droplets: 200_000, ice })
+  var seeded = Cell { ..clean, water: Water { ..clean.water, ice: ice + 1 } }
   for _ in 0..240 {
     for cell in [clean, seeded] { expect_plain(cell, 60s, settings) }
     (clean, seeded) = (minute(clean, settings).0, minute(seeded, settings).0)
   }
 
-  expect clean.water.droplets > 190_000 and clean.water.ice == 1
+  expect clean.water.droplets > 190_000 and clean.water.ice == ice
   expect seeded.water.droplets == 0
 }
 
@@ -176,13 +180,6 @@ test "the onset decides whether ice starts, whatever the rate and the step's len
       expect ice == 0
     }
   }
-}
-
-// These two show what NOTES.md asks the owner about, and will change with the answers.
-test "the length of the step decides whether a cloud at -20 °C starts to freeze" {
-  cloud = air(-20.0, Water { vapor: 922_500, droplets: 200_000 })
-  expect step_cell(cloud, Settings {}.for_step(10s)).1.droplet_freezing == 0
-  expect step_cell(cloud, Settings {}.for_step(30s)).1.droplet_freezing == 1
 }
 
 test "heat that's too little to show in a 32-bit temperature is lost" {

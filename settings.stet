@@ -58,6 +58,8 @@ pub type StepSettings {
   pub readonly icing_threshold: u32 = 0,
   pub readonly ice_onset: F32 = freezing_point,
   pub readonly seed_ice: u32 = 0,
+  // From the onset down, droplets make the ice up to this. It's 0 if the step seeds nothing.
+  pub readonly seed_target: u32 = 0,
 }
   claim every process: Process { 0.0 <= @per_step.get(process) <= instant }
   claim nucleation_point <= @ice_onset <= freezing_point
@@ -109,6 +111,8 @@ internal fn Settings.for_step(self, time: Duration) -> StepSettings fails Settin
     0.0 <= rate_per_step(@rates.get(process), seconds) <= instant
   }
 
+  // This can't go by `per_step`, where a rate that's tiny is rounded to 0.
+  is_seeding = time > 0s and @rates.droplet_freezing > 0.0
   StepSettings {
     per_step: ByProcess<F32>.by(process => rate_per_step(@rates.get(process), seconds)),
     rain_threshold: @rain_threshold,
@@ -116,6 +120,7 @@ internal fn Settings.for_step(self, time: Duration) -> StepSettings fails Settin
     icing_threshold: @icing_threshold,
     ice_onset: @ice_onset,
     seed_ice: @seed_ice,
+    seed_target: if is_seeding { @seed_ice } else { 0 },
   }
 }
 

@@ -22,7 +22,9 @@ pub fn step(cell: Cell, time: Duration, settings: Settings, nudge: Nudge = Nudge
   (liquid, ice) = (over_liquid(cell, nudge), over_ice(cell, nudge))
   var moved = Process.all.map(process => {
     k = min(settings.rates.get(process) * time.float_seconds(), 1e100)
-    wish = wanted(process, k, cell, settings, liquid, ice)
+    var wish = wanted(process, k, cell, settings, liquid, ice)
+    if process == :droplet_freezing { wish = max(wish, seed(cell, time, settings)) }
+    if is_held_back(process, cell, settings) { wish = 0.0 }
     if process.source == :vapor { wish } else { min(wish, held(cell, process.source)) }
   })
 
@@ -84,6 +86,20 @@ fn wanted(
   }
 
   min(factor, 1.0) * max(whole, 0.0)
+}
+
+fn seed(cell: Cell, time: Duration, settings: Settings) -> F64 {
+  if time == 0s or settings.rates.droplet_freezing == 0.0 { return 0.0 }
+  F64(settings.seed_ice) - held(cell, :ice)
+}
+
+fn is_held_back(process: Process, cell: Cell, settings: Settings) -> Bool {
+  cell.temperature > settings.ice_onset and match process {
+    :droplet_freezing => true
+    :ice_deposition => cell.water.ice < settings.seed_ice
+    :snow_deposition | :riming => cell.water.snow < settings.seed_ice
+    else => false
+  }
 }
 
 // Each of these returns the excess of vapor, or the deficit as a negative number.

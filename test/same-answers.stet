@@ -4,17 +4,18 @@
 import cloudstep { Grid, Process, Report, Settings }
 import random { Rng }
 import ./digest { Digest }
-import ./samples { any_conversions, any_sky, any_time }
+import ./samples { any_conversions, any_settings, any_sky, any_time }
 
 const just_above_minus_forty = F32.from_bits(F32(233.15).bits() + 1)
 
 fn main() {
-  check("any sky", 0x895c_d634_4f35_58df, digest_of(140.0, any_conversions))
-  check(
-    "air above -40 °C",
-    0x7e0b_61d5_92b9_55f2,
-    digest_of(just_above_minus_forty, any_conversions),
-  )
+  check("any sky", 0x1bb4_a531_897c_ff58, digest_of(140.0, any_settings))
+  check("air above -40 °C", 0x7e0b_61d5_92b9_55f2, digest_of(just_above_minus_forty, without_onset))
+}
+
+// These settings have to give the answers that the package gave before it had an onset.
+fn without_onset(edit rng: Rng) -> Settings {
+  Settings { ..any_conversions(edit rng), ice_onset: 273.15, seed_ice: 0 }
 }
 
 fn check(name: Str, expected: u64, digest: u64) {

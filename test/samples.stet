@@ -105,8 +105,8 @@ fn any_threshold(edit rng: Rng, usual: u32) -> u32 {
   }
 }
 
-// Draws the rates, and the thresholds for rain and snow. The digests in same-answers.stet rest on
-// these draws, so draw any new setting in `any_settings`.
+// Draws the rates, and the thresholds for rain and snow. The second digest in same-answers.stet
+// rests on these draws, so draw any new setting in `any_settings`.
 pub fn any_conversions(edit rng: Rng) -> Settings {
   if rng.chance(0.2) { return Settings {} }
 
