@@ -233,6 +233,8 @@ fn cloud(temperature: F32, vapor: u32) -> Cell {
 }
 
 const cloud_a = cloud(258.15, 1_493_151)
+const cloud_b = cloud(252.15, 898_770)
+const nothing = Account.by(_ => 0)
 
 fn holding(air: Cell, ice: u32, snow: u32) -> Cell {
   Cell { ..air, water: Water { ..air.water, ice, snow } }
@@ -245,4 +247,70 @@ test "a cloud that's warmer than the onset stays liquid for three hours, with an
   for _ in 0..3 * 3600 / seconds { step_in_place(edit grid, edit report, 1s * seconds) }
   expect grid.droplets == before.droplets and grid.ice == before.ice and grid.snow == before.snow
   expect report.icing_cells() == [0, 1, 2]
+}
+
+test "from the onset down, a step of any length seeds a cloud, and does nothing else" {
+  before = each(cloud_b, cloud(253.15, 979_962))
+  expect step_one(before, each(1s, 10s, 75s)).account
+    == Account { ..nothing, droplet_freezing: 1000 }
+}
+
+test "a cloud that's seeded takes much the same time to freeze, with any length of step" {
+  (time, soonest, latest) = each((1s, 13m, 16m), (10s, 13m, 16m), (75s, 19m, 23m))
+  var last = step_one(cloud_b, time), passed = time
+  while last.is_listed and passed <= latest {
+    last = step_one(last.after, time)
+    passed += time
+  }
+
+  expect soonest <= passed <= latest
+}
+
+test "the seed is what the ice lacks, as far as there are droplets" {
+  expect step_one(holding(cloud_b, 400, 0), 1s).account
+    == Account { ..nothing, droplet_freezing: 600, ice_deposition: 3 }
+
+  thin = Cell { ..cloud_b, water: Water { ..cloud_b.water, droplets: 250 } }
+  expect step_one(thin, 1s).after.water == Water { vapor: thin.water.vapor, ice: 250 }
+}
+
+test "a step of no length, or with no rate of freezing, seeds nothing" {
+  (time, droplet_freezing) = each((0s, default_rates.droplet_freezing), (75s, 0.0))
+  settings = Settings { rates: Rates { ..default_rates, droplet_freezing } }
+  Stepped { after, account, .. } = step_one(cloud_b, time, settings)
+  expect after == cloud_b and account == nothing
+}
+
+test "warmer than the onset, ice and snow each grow from a seed's worth of their own" {
+  expect step_one(holding(cloud_a, 1000, 999), 75s).account
+    == Account { ..nothing, ice_deposition: 559 }
+
+  account = step_one(holding(cloud_a, 999, 1000), 75s).account
+  expect account == Account { ..nothing, snow_deposition: 56, riming: account.riming }
+  expect 67 <= account.riming <= 68
+}
+
+test "warmer than the onset, rain still freezes, and a trace of ice or snow still sublimates" {
+  wet = Cell { ..cloud_a, water: Water { ..cloud_a.water, rain: 100_000 } }
+  expect step_one(wet, 75s).account.rain_freezing == 7474
+
+  account = step_one(holding(cloud(258.15, 0), 999, 999), 75s).account
+  expect account.ice_sublimation > 0 and account.snow_sublimation > 0
+}
+
+test "the onset and the seed can be tuned, and the seed releases its heat" {
+  after = step_one(cloud_a, 1s, Settings { ice_onset: 263.15, seed_ice: 5000 }).after
+  expect after.water == Water { ..cloud_a.water, droplets: 295_000, ice: 5000 }
+  expect after.temperature.is_near(258.1517, 0.0001)
+}
+
+test "a seed is scaled back with its competitors, and stops short of freezing" {
+  rates = Rates { ..default_rates, droplet_evaporation: 1.0 }
+  dry = Cell { ..cloud_b, water: Water { droplets: 3000 } }
+  expect step_one(dry, 1s, Settings { rates }).account
+    == Account { ..nothing, droplet_evaporation: 2250, droplet_freezing: 750 }
+
+  thick = air(-0.1, Water { vapor: 4_450_000, droplets: 2_000_000 })
+  after = step_one(thick, 1s, Settings { ice_onset: 273.15, seed_ice: u32.max_value() }).after
+  expect after.water.ice > 0 and freezing_point - 0.002 < after.temperature < freezing_point
 }

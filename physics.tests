@@ -129,6 +129,18 @@ test "temperatures and accounts agree with the plain version" (seed: u64) {
   }
 }
 
+test "the plain version agrees at the onset and the seed, and just to either side" (seed: u64) {
+  var rng = random.new(seed)
+  drawn = any_settings(edit rng)
+  near_onset = F32.from_bits(drawn.ice_onset.bits() + each(0, 1, 2) - 1)
+  cell = Cell { ..any_cell(edit rng), temperature: near_onset }
+  for amount in [cell.water.ice, cell.water.snow] {
+    for seed_ice in amount.saturating_sub(1)..=amount + 1 {
+      expect_plain(cell, any_time(edit rng), Settings { ..drawn, seed_ice })
+    }
+  }
+}
+
 test "the comparison notices one unit too many or too few, in a cell that holds millions" {
   cell =
     air(-15.0, Water { vapor: 1_405_000, droplets: 900_000, ice: 20, rain: 9000, snow: 2_000_000 })
