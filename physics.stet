@@ -103,6 +103,12 @@ pub inline fn drive_of(cell: Cell, liquid: Saturation, ice: Saturation) -> Drive
 pub inline fn settle(cell: Cell, wanted: ByProcess<F32>) -> (Cell, Account) {
   require cell.water.total() <= max_water
   claim every process: Process { result.1.get(process) <= cell.water.total() }
+  claim if cell.is_in_range() and are_amounts(wanted) {
+    every process: Process {
+      if wanted.get(process) == 0.0 { result.1.get(process) == 0 }
+    }
+  }
+
   claim if cell.is_in_range() { result.0.temperature.is_finite() }
   claim if cell.is_in_range() and are_amounts(wanted) and cell.temperature > freezing_point {
     (result.1.ice_melting == 0 and result.1.snow_melting == 0)
@@ -138,6 +144,10 @@ pub inline fn is_icing_likely(cell: Cell, settings: StepSettings) -> Bool {
 // Returns the units that each process would move if there were water and heat enough for all.
 pub inline fn wishes(cell: Cell, drive: Drive, settings: StepSettings) -> ByProcess<F32> {
   claim if cell.temperature <= freezing_point { melts_nothing(result) }
+  claim if cell.is_in_range() and drive.is_bounded() and cell.temperature > settings.ice_onset {
+    starts_no_ice(result, cell.water, settings.seed_ice)
+  }
+
   claim if cell.is_in_range() and drive.is_bounded() { are_amounts(result) } by {
     prove every process: Process { 0.0 <= result.get(process) <= 2e9 } by { cases process }
   }
@@ -273,6 +283,7 @@ pub inline fn wishes(cell: Cell, drive: Drive, settings: StepSettings) -> ByProc
 inline fn limit_by_heat(cell: Cell, wanted: ByProcess<F32>) -> ByProcess<F32> {
   claim if melts_nothing(wanted) { melts_nothing(result) }
   claim if cell.is_in_range() and wants_nothing(wanted) { wants_nothing(result) }
+  claim if cell.is_in_range() and are_amounts(wanted) { wants_no_other(wanted, result) }
   claim if cell.is_in_range() and are_amounts(wanted) { are_amounts(result) }
   claim if cell.is_in_range() and are_amounts(wanted) and cell.temperature > freezing_point {
     melts_no_unit(result)
@@ -360,7 +371,9 @@ inline fn missing_ice(water: Water, target: u32) -> F32 {
   claim if water.droplets <= max_water { 0.0 <= result <= 2e9 }
   claim if water.droplets == 0 { result == 0.0 }
 
-  F32(min(target.saturating_sub(water.ice), water.droplets))
+  units = min(target.saturating_sub(water.ice), water.droplets)
+  proof stays_in_range(units)
+  F32(units)
 }
 
 inline fn grams(units: F32) -> F32 { units * (1.0 / F32(gram_per_kg)) }

@@ -10,6 +10,19 @@ spec fn melts_no_unit(wanted: ByProcess<F32>) -> Bool {
   wanted.ice_melting <= 0.25 and wanted.snow_melting <= 0.25
 }
 
+spec fn starts_no_ice(wanted: ByProcess<F32>, water: Water, seed: u32) -> Bool {
+  wanted.ice_nucleation == 0.0
+    and wanted.droplet_freezing == 0.0
+    and (water.ice >= seed or wanted.ice_deposition == 0.0)
+    and (water.snow >= seed or (wanted.snow_deposition == 0.0 and wanted.riming == 0.0))
+}
+
+spec fn wants_no_other(wanted: ByProcess<F32>, limited: ByProcess<F32>) -> Bool {
+  every process: Process {
+    if wanted.get(process) == 0.0 { limited.get(process) == 0.0 }
+  }
+}
+
 spec fn Drive.is_bounded(self) -> Bool {
   -2e9 <= @liquid_spare <= 2e9 and -2e9 <= @ice_spare <= 2e9 and 0.0 <= @freezing <= 1e19
 }
