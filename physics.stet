@@ -38,7 +38,9 @@ pub spec fn is_sound(before: Cell, account: Account, after: Cell) -> Bool {
         or has_thawed(before.water, account, after.water) {
           before.temperature > 273.15 and after.temperature >= 273.15
         }
-    and if before.temperature <= 233.15 { brought_to(:rain, account) == 0 }
+    and if before.temperature <= 233.15 {
+      brought_to(:rain, account) == 0 and after.water.rain <= before.water.rain
+    }
 }
 
 // A cell that gains more liquid than condensed has melted something, whichever process did it.

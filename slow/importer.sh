@@ -34,6 +34,18 @@ fn advance(edit grid: Grid, edit report: Report) {
     }
   }
 
+  claim if succeeds {
+    every i in 0..grid.size() {
+      if (old grid).temperature[i] <= 233.15 { grid.rain[i] <= (old grid).rain[i] }
+    }
+  }
+
+  claim if succeeds {
+    every i in 0..grid.size() {
+      if (old grid).temperature[i] > 253.15 { report.account(i).droplet_freezing == 0 }
+    }
+  }
+
   cloudstep.step_in_place(edit grid, edit report, 60s)
 }
 
