@@ -28,11 +28,16 @@ fn main() {
 ```
 - In a time loop, call `step_in_place(edit grid, edit report, time, settings)`, starting from `Report()`. It never copies the grid, as `step` has to if you use the old one afterward.
 - `Settings` also has `rain_threshold` (0.5 g/kg), `snow_threshold` (0.05 g/kg) and `icing_threshold` (0.05 g/kg), all in units of water. Icing is likely in a cell that ends the step at or below 0 °C, with more droplets and rain together than `icing_threshold`.
-- `ice_onset` (253.15 K) and `seed_ice` (1,000 units) say when a cloud freezes. At or below `ice_onset`, droplets freeze until there's `seed_ice` of ice, which then grows. A warmer cloud stays liquid unless it holds that much ice or that much snow, or has rain, which freezes to snow. With 273.15 K and 0 there's no such rule, and rounding decides.
+- `ice_onset` (253.15 K) and `seed_ice` (1,000 units) say when a cloud freezes. At or below `ice_onset`, droplets freeze until there's `seed_ice` of ice, which then grows. A warmer cloud stays liquid unless it holds that much ice or that much snow, or has rain, which freezes to snow. With 273.15 K and 0 there's no such rule, and the length of the step can decide whether a cloud freezes.
 - A step fails if the lists differ in size, the time is negative, a rate is negative or isn't finite, `ice_onset` isn't from 233.15 to 273.15 K, or a cell is outside 140 to 350 K, outside 1 to 120,000 Pa, or has over 1 kg/kg of water.
 - `Grid.of(cells)` and `grid.cell(i)` work with one `Cell` at a time, and `report.total(process)` adds up the accounts.
 
 The demo follows a column of winter air: `stet build demo/main.stet -o tmp/demo && tmp/demo`.
+
+## Short steps
+Each step rounds its amounts and its temperature, and carries nothing over to the next.
+- **A process stalls if it wants less than half a unit in a step.** That's 0.5 units a second with 1 s steps, and 50 with 0.01 s steps. At the default settings and 80,000 Pa, in a cloud of 0.3 g/kg, a seed of ice at −21 °C grows with steps of 0.1 s, and not with 0.07 s. At −1 or −39 °C it needs 0.5 s, and more still closer to 0 °C. A seed's worth of snow needs 0.6 s. So keep to steps of 1 s or more, or raise `seed_ice`.
+- **Heat of up to 0.000015 K can be lost in each step,** since temperatures are 32-bit. That's the heat of freezing 45 units, or of condensing 6. At worst it adds up to 1.3 K in a day of 1 s steps, and 0.02 K with 60 s steps. In a day of freezing rain at −3 °C, a cell lost 0.4 K with 1 s steps, 0.015 K with 10 s, and 0.001 K with 60 s.
 
 ## Speed
 A step reads the grid once, on every core. It skips clear air, and steps the other cells sixteen at a time. So its time and memory depend on how much cloud there is, and hardly on how the cells are ordered.
@@ -60,6 +65,8 @@ To time your machine: `stet build bench/main.stet -o tmp/bench && tmp/bench`. `-
 - No form gives more than it had, so no amount goes negative.
 - Each amount changes by exactly what the cell's account says.
 - Nothing melts in a cell that starts at or below 0 °C, and a cell in which anything melts ends at or above 0 °C. Any gain in liquid beyond what condensed counts as melting.
+- No rain forms, by any process, in a cell that starts at or below −40 °C.
+- In a cell that starts warmer than `ice_onset`, `droplet_freezing` moves nothing, less than `seed_ice` of ice gets no `ice_deposition`, and less than that of snow gets no `snow_deposition` or `riming`. If it has less than that of each, and no rain, it gains no frozen water by any process.
 - Each pressure is unchanged, and each new temperature is finite.
 - Each cell gets, to the bit, the state and the account that it would get if it were stepped by itself, without vectors. So skipping clear air changes no answer.
 - `is_icing` is true for just the cells where icing is likely, and `icing_cells` lists just those, in order.
@@ -76,8 +83,10 @@ To time your machine: `stet build bench/main.stet -o tmp/bench && tmp/bench`. `-
 **Checked at run time:** the index that's passed to `account`, `is_icing` or `cell`, and that a `total` fits in 64 bits, which it does for up to nine billion cells.
 
 **Only tested:**
-- Temperatures are within **0.001 K** of a plain version in 64-bit floats (test/plain.stet), for one step from the same state. The largest difference in 20 million drawn cells, from the whole range, was 0.00013 K, and a search for the worst cell found 0.00017 K. Over many steps, rounding can add up to far more (NOTES.md).
+- Temperatures are within **0.001 K** of a plain version in 64-bit floats (test/plain.stet), for one step from the same state. The largest difference in 20 million drawn cells, from the whole range, with drawn settings, was 0.00011 K. A search for the worst cell, with no onset or seed, found 0.00017 K. Over many steps, rounding can add up to far more (see Short steps).
 - The amounts follow the formulas below. Each is within half a unit and 1e-5 of the plain version's, plus what an error of 1e-5 in a saturation point, or 1e-6 in the distance to 0 °C, would change. If a form runs out, a process that draws on it may be short by another 1.5 units and 3e-7 of that form (test/slack.stet).
+- Ice does start at or below `ice_onset`, with any length of step, and grows from `seed_ice` up.
+- With `ice_onset` at 273.15 K and `seed_ice` at 0, a cell that starts above −40 °C gets the same answers, to the bit, as before there were such settings (test/same-answers.stet).
 - The built code gives the same answers with and without AVX-512.
 - A report's memory follows the cloud (slow/memory.stet), and a program that imports the package can prove claims of its own from these (slow/importer.sh).
 

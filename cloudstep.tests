@@ -314,3 +314,12 @@ test "a seed is scaled back with its competitors, and stops short of freezing" {
   after = step_one(thick, 1s, Settings { ice_onset: 273.15, seed_ice: u32.max_value() }).after
   expect after.water.ice > 0 and freezing_point - 0.002 < after.temperature < freezing_point
 }
+
+test "a seed is too slow to grow in the steps that README.md calls too short" {
+  seeded = holding(cloud_b, 1000, 0)
+  expect [70ms, 100ms].map(time => step_one(seeded, time).account.ice_deposition) == [0, 1]
+
+  snowy = holding(cloud_a, 0, 1000)
+  expect step_one(snowy, 500ms).account == nothing
+  expect step_one(snowy, 600ms).account.riming == 1
+}

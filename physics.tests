@@ -194,6 +194,7 @@ test "the onset decides whether ice starts, whatever the rate and the step's len
   }
 }
 
+// README.md tells users of this, under "Short steps".
 test "heat that's too little to show in a 32-bit temperature is lost" {
   cell = air(-3.0, Water { rain: 2_000_000 })
   (after, account) = minute(cell, only(:rain_freezing, 5e-8))
