@@ -161,6 +161,29 @@ test "either end of the ice onset's range is accepted, with any amount of seed i
   expect step(any_grid(40, 6), 60s, settings).report.size() == 40
 }
 
+test "a moderate setting above its severe one is refused before the grid, and changes nothing" {
+  var report = step(any_grid(5, 5), 60s).report
+  var grid = any_grid(each(0, 40), 6)
+  if each(false, true) { grid.rain.push(0) }
+  settings = each(Settings { moderate_liquid: 1_200_001 }, Settings { moderate_rain: 100_001 })
+  before = (grid, answers(report))
+  expect step_in_place(edit grid, edit report, 60s, settings) fails :moderate_above_severe
+  expect (grid, answers(report)) == before
+}
+
+test "a moderate setting may equal its severe one, at any amount" {
+  (liquid, rain) =
+    (each(u32(0), 1_200_000, u32.max_value()), each(u32(0), 100_000, u32.max_value()))
+  settings = Settings {
+    moderate_liquid: liquid,
+    severe_liquid: liquid,
+    moderate_rain: rain,
+    severe_rain: rain,
+  }
+
+  expect step(any_grid(40, 6), 60s, settings).report.size() == 40
+}
+
 test "a grid whose lists differ in size is refused" {
   var grid = any_grid(20, 9)
   grid.rain.pop()

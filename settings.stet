@@ -36,9 +36,16 @@ pub data Settings {
   ice_onset: F32 = 253.15,
   // They start with this many units of ice. In warmer air, less ice or snow than this doesn't grow.
   seed_ice: u32 = 1000,
+  // Icing is moderate or severe over these many micrograms of droplets and rain in a cubic meter.
+  moderate_liquid: u32 = 600_000,
+  severe_liquid: u32 = 1_200_000,
+  // A cold cell with more units of rain than this has freezing rain, whose icing is moderate.
+  moderate_rain: u32 = 10_000,
+  // With more than this, it's severe.
+  severe_rain: u32 = 100_000,
 }
 
-pub type SettingError = negative_time | bad_rate(Process) | bad_ice_onset
+pub type SettingError = negative_time | bad_rate(Process) | bad_ice_onset | moderate_above_severe
 
 SettingError is Shown {
   fn text(self) -> Text {
@@ -46,6 +53,7 @@ SettingError is Shown {
       :negative_time => "the time step is negative"
       :bad_rate(process) => "the rate of {process.name} is negative or isn't finite"
       :bad_ice_onset => "ice_onset isn't from {nucleation_point} to {freezing_point} K"
+      :moderate_above_severe => "moderate_liquid or moderate_rain is above its severe setting"
     }
   }
 }
@@ -60,9 +68,14 @@ pub type StepSettings {
   pub readonly seed_ice: u32 = 0,
   // From the onset down, droplets make the ice up to this. It's 0 if the step seeds nothing.
   pub readonly seed_target: u32 = 0,
+  pub readonly moderate_liquid: u32 = 0,
+  pub readonly severe_liquid: u32 = 0,
+  pub readonly moderate_rain: u32 = 0,
+  pub readonly severe_rain: u32 = 0,
 }
   claim every process: Process { 0.0 <= @per_step.get(process) <= instant }
   claim nucleation_point <= @ice_onset <= freezing_point
+  claim @moderate_liquid <= @severe_liquid, @moderate_rain <= @severe_rain
 
 pub fn StepSettings.new() -> StepSettings { StepSettings {} }
 
@@ -71,7 +84,11 @@ pub fn StepSettings.new() -> StepSettings { StepSettings {} }
 const instant = 1e9
 
 pub spec fn Settings.is_valid(self) -> Bool {
-  @has_valid_rates() and 233.15 <= @ice_onset <= 273.15
+  @has_valid_rates() and 233.15 <= @ice_onset <= 273.15 and @has_valid_grades()
+}
+
+spec fn Settings.has_valid_grades(self) -> Bool {
+  @moderate_liquid <= @severe_liquid and @moderate_rain <= @severe_rain
 }
 
 spec fn Settings.has_valid_rates(self) -> Bool {
@@ -86,6 +103,10 @@ pub spec fn Settings.is_to_blame(self, time: Duration, error: SettingError) -> B
     :negative_time => time < 0s
     :bad_rate(process) => not (@rates.get(process).is_finite() and @rates.get(process) >= 0.0)
     :bad_ice_onset => time >= 0s and @has_valid_rates() and not (233.15 <= @ice_onset <= 273.15)
+    :moderate_above_severe => time >= 0s
+      and @has_valid_rates()
+      and 233.15 <= @ice_onset <= 273.15
+      and not @has_valid_grades()
   }
 }
 
@@ -97,6 +118,11 @@ internal fn Settings.for_step(self, time: Duration) -> StepSettings fails Settin
     identical(result.ice_onset, @ice_onset) and result.seed_ice == @seed_ice
   }
 
+  claim if succeeds {
+    (result.moderate_liquid, result.severe_liquid) == (@moderate_liquid, @severe_liquid)
+      and (result.moderate_rain, result.severe_rain) == (@moderate_rain, @severe_rain)
+  }
+
   if time < 0s { fail :negative_time }
   for process in Process.all {
     rate = @rates.get(process)
@@ -104,6 +130,9 @@ internal fn Settings.for_step(self, time: Duration) -> StepSettings fails Settin
   }
 
   if not (nucleation_point <= @ice_onset <= freezing_point) { fail :bad_ice_onset }
+  if @moderate_liquid > @severe_liquid or @moderate_rain > @severe_rain {
+    fail :moderate_above_severe
+  }
 
   seconds = time.float_seconds()
   prove seconds.is_finite(), seconds >= 0.0
@@ -121,6 +150,10 @@ internal fn Settings.for_step(self, time: Duration) -> StepSettings fails Settin
     ice_onset: @ice_onset,
     seed_ice: @seed_ice,
     seed_target: if is_seeding { @seed_ice } else { 0 },
+    moderate_liquid: @moderate_liquid,
+    severe_liquid: @severe_liquid,
+    moderate_rain: @moderate_rain,
+    severe_rain: @severe_rain,
   }
 }
 

@@ -22,3 +22,11 @@ test "the ice onset is checked after the time and the rates" {
   expect Settings { ice_onset: 0.0 }.for_step(60s) fails :bad_ice_onset
   expect "{SettingError.bad_ice_onset}" == "ice_onset isn't from 233.15 to 273.15 K"
 }
+
+test "the settings for grades are checked after the ice onset" {
+  settings = Settings { ice_onset: 0.0, severe_rain: 0 }
+  expect settings.for_step(60s) fails :bad_ice_onset
+  expect Settings { severe_rain: 0 }.for_step(60s) fails :moderate_above_severe
+  expect "{SettingError.moderate_above_severe}"
+    == "moderate_liquid or moderate_rain is above its severe setting"
+}
