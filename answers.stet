@@ -1,12 +1,17 @@
 // The answers that a step has to give, in terms of `step_cell`. Only claims use these.
 
 import ./cell { Cell }
-import ./physics { is_clear, is_icing_likely, is_sound, step_cell, waits_for_onset }
+import ./icing { is_icing_likely }
+import ./physics { is_clear, is_sound, step_cell, waits_for_onset }
 import ./settings { StepSettings }
 import ./water { Account, Process, Water }
 
 pub spec fn is_supercooled(air: Cell, threshold: Int) -> Bool {
   air.temperature <= 273.15 and Int(air.water.droplets) + air.water.rain > threshold
+}
+
+pub spec fn is_freezing_rain(air: Cell, moderate_rain: Int) -> Bool {
+  air.temperature <= 273.15 and air.water.rain > moderate_rain
 }
 
 // The cell got just what `step_cell` gives it, unless it was skipped as clear air.
@@ -90,7 +95,9 @@ pub proof fn grid_step_is_sound(cell: Cell, settings: StepSettings) {
     settings.seed_ice,
   )
   claim is_stepped_alone(cell, account_in_grid(cell, settings), after, settings)
-  claim ends_icy(cell, settings) == is_supercooled(after, settings.icing_threshold)
+  claim ends_icy(cell, settings)
+    == (is_supercooled(after, settings.icing_threshold)
+      or is_freezing_rain(after, settings.moderate_rain))
 
   unfold is_cloudy(cell)
 }

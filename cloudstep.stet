@@ -3,7 +3,7 @@
 
 pub module
 
-import ./answers { grid_step_is_sound, is_stepped_alone, is_supercooled }
+import ./answers { grid_step_is_sound, is_freezing_rain, is_stepped_alone, is_supercooled }
 import ./cell
 import ./grid as grids
 import ./physics { is_sound, waits_for_onset }
@@ -75,7 +75,9 @@ pub fn step_in_place(
         settings.seed_ice,
       )
       and is_stepped_alone((old grid).cell(i), report.account(i), grid.cell(i), checked)
-      and report.is_icing(i) == is_supercooled(grid.cell(i), settings.icing_threshold)
+      and report.is_icing(i)
+        == (is_supercooled(grid.cell(i), settings.icing_threshold)
+          or is_freezing_rain(grid.cell(i), settings.moderate_rain))
   } by {
     prove identical((old grid).cells()[i], (old grid).cell(i))
     grid_step_is_sound((old grid).cell(i), checked)
@@ -105,6 +107,8 @@ pub spec fn is_step(
           settings.seed_ice,
         )
         and is_stepped_alone(before.cell(i), report.account(i), after.cell(i), checked)
-        and report.is_icing(i) == is_supercooled(after.cell(i), settings.icing_threshold)
+        and report.is_icing(i)
+          == (is_supercooled(after.cell(i), settings.icing_threshold)
+            or is_freezing_rain(after.cell(i), settings.moderate_rain))
     }
 }

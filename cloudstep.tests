@@ -1,6 +1,7 @@
 import random
 import sim
-import ./physics { is_icing_likely, step_cell }
+import ./icing { is_icing_likely }
+import ./physics { step_cell }
 import ./test/plain
 import ./test/samples { any_cell, any_settings, any_sky, any_time }
 
@@ -212,8 +213,24 @@ test "one unit over any icing threshold is enough" {
     air(-5.0, Water { droplets: threshold / 2, rain: threshold - threshold / 2 }),
     air(-5.0, Water { droplets: threshold / 2 + 1, rain: threshold - threshold / 2 }),
   ])
-  expect step(grid, 0s, Settings { icing_threshold: threshold }).report.icing_cells() == [1]
-  expect step(grid, 0s, Settings { icing_threshold: u32.max_value() }).report.icing_cells() == []
+  expect step(grid, 0s, without_freezing_rain(threshold)).report.icing_cells() == [1]
+  expect step(grid, 0s, without_freezing_rain(u32.max_value())).report.icing_cells() == []
+}
+
+// Any cell that has freezing rain by these settings is over the threshold anyway.
+fn without_freezing_rain(icing_threshold: u32) -> Settings {
+  Settings { icing_threshold, moderate_rain: icing_threshold, severe_rain: icing_threshold }
+}
+
+test "freezing drizzle is listed for icing, though it's under the threshold" {
+  grid = Grid.of([
+    air(0.0, Water { rain: 10_000 }),
+    air(0.0, Water { rain: 10_001 }),
+    air(-3.0, Water { rain: 30_000 }),
+    air(0.01, Water { rain: 30_000 }),
+  ])
+  expect step(grid, 0s).report.icing_cells() == [1, 2]
+  expect step(grid, 0s, Settings { moderate_rain: 50_000 }).report.icing_cells() == []
 }
 
 test "icing is judged by the state after the step" {

@@ -137,12 +137,6 @@ pub inline fn is_clear(cell: Cell) -> Bool {
   ((droplets | ice | rain | snow) == 0) & cell.is_air_in_range() & is_surely_unsaturated(cell)
 }
 
-// Supercooled droplets and freezing rain both turn to ice on whatever they hit.
-pub inline fn is_icing_likely(cell: Cell, settings: StepSettings) -> Bool {
-  liquid = cell.water.droplets.saturating_add(cell.water.rain)
-  (cell.temperature <= freezing_point) & (liquid > settings.icing_threshold)
-}
-
 // Returns the units that each process would move if there were water and heat enough for all.
 pub inline fn wishes(cell: Cell, drive: Drive, settings: StepSettings) -> ByProcess<F32> {
   claim if cell.temperature <= freezing_point { melts_nothing(result) }

@@ -1,4 +1,5 @@
 import random
+import ./icing { is_icing_likely }
 import ./test/plain
 import ./test/samples { any_cell, any_settings, any_sky, any_time }
 import ./test/slack { find_stray }

@@ -7,7 +7,8 @@ import masks
 import ./answers { account_of, after_step, moved_in }
 import ./cell { Cell }
 import ./cells { Cells }
-import ./physics { Drive, drive_of, is_icing_likely, settle, step_cell, wishes }
+import ./icing { is_icing_likely }
+import ./physics { Drive, drive_of, settle, step_cell, wishes }
 import ./rows { has_lane, lanes, pack, picked_cells, rank_in, ranks, same_cells, set_lanes }
 import ./saturation { Saturation, over_ice, over_liquid }
 import ./settings { StepSettings }

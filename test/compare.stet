@@ -28,8 +28,7 @@ fn main() {
       if not (error <= plain.tolerance) { panic("{before} is {error} K from the plain version") }
       worst = max(worst, error)
 
-      liquid = Int(after.water.droplets) + after.water.rain
-      if after.temperature <= 273.15 and liquid > settings.icing_threshold { icing.push(i) }
+      if plain.is_icing_likely(after, settings) { icing.push(i) }
     }
 
     if report.icing_cells() != icing { panic("the icing cells differ in round {round}") }

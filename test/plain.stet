@@ -147,3 +147,13 @@ fn joules_per_kg(form: Form) -> F64 {
     :ice | :snow => -0.3337e6
   }
 }
+
+pub fn has_freezing_rain(cell: Cell, settings: Settings) -> Bool {
+  F64(cell.temperature) <= zero_celsius and cell.water.rain > settings.moderate_rain
+}
+
+pub fn is_icing_likely(cell: Cell, settings: Settings) -> Bool {
+  liquid = Int(cell.water.droplets) + cell.water.rain
+  (F64(cell.temperature) <= zero_celsius and liquid > settings.icing_threshold)
+    or has_freezing_rain(cell, settings)
+}

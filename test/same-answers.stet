@@ -4,18 +4,37 @@
 import cloudstep { Grid, Process, Report, Settings }
 import random { Rng }
 import ./digest { Digest }
-import ./samples { any_conversions, any_settings, any_sky, any_time }
+import ./samples { any_but_grades, any_conversions, any_sky, any_time, with_any_grades }
 
 const just_above_minus_forty = F32.from_bits(F32(233.15).bits() + 1)
 
 fn main() {
-  check("any sky", 0x1bb4_a531_897c_ff58, digest_of(140.0, any_settings))
+  check("any sky", 0x1bb4_a531_897c_ff58, digest_of(140.0, without_grades))
   check("air above -40 °C", 0x7e0b_61d5_92b9_55f2, digest_of(just_above_minus_forty, without_onset))
 }
 
-// These settings have to give the answers that the package gave before it had an onset.
+// These settings have to give the answers that the package gave before it had grades.
+fn without_grades(edit rng: Rng) -> Settings {
+  settings = any_but_grades(edit rng)
+  with_same_icing(rng, settings)
+}
+
+// And these, the answers that it gave before it had an onset.
 fn without_onset(edit rng: Rng) -> Settings {
-  Settings { ..any_conversions(edit rng), ice_onset: 273.15, seed_ice: 0 }
+  settings = Settings { ..any_conversions(edit rng), ice_onset: 273.15, seed_ice: 0 }
+  with_same_icing(rng, settings)
+}
+
+// Draws any settings for grades that add no cell to the icing list. It leaves the caller's later
+// draws as they were.
+fn with_same_icing(rng: Rng, settings: Settings) -> Settings {
+  var aside = copy rng
+  drawn = with_any_grades(edit aside, settings)
+  Settings {
+    ..drawn,
+    moderate_rain: max(drawn.moderate_rain, drawn.icing_threshold),
+    severe_rain: max(drawn.severe_rain, drawn.icing_threshold),
+  }
 }
 
 fn check(name: Str, expected: u64, digest: u64) {

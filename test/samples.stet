@@ -84,6 +84,31 @@ fn saturation(temperature: F64, pressure: F64) -> F64 {
 }
 
 pub fn any_settings(edit rng: Rng) -> Settings {
+  settings = any_but_grades(edit rng)
+  with_any_grades(edit rng, settings)
+}
+
+pub fn with_any_grades(edit rng: Rng, settings: Settings) -> Settings {
+  usual = Settings {}
+  liquid = [
+    any_threshold(edit rng, usual.moderate_liquid),
+    any_threshold(edit rng, usual.severe_liquid),
+  ].sorted()
+  rain = [
+    any_threshold(edit rng, usual.moderate_rain),
+    any_threshold(edit rng, usual.severe_rain),
+  ].sorted()
+  Settings {
+    ..settings,
+    moderate_liquid: liquid[0],
+    severe_liquid: liquid[1],
+    moderate_rain: rain[0],
+    severe_rain: rain[1],
+  }
+}
+
+// A digest in same-answers.stet rests on these draws, so draw any new setting in `any_settings`.
+pub fn any_but_grades(edit rng: Rng) -> Settings {
   Settings {
     ..any_conversions(edit rng),
     icing_threshold: any_threshold(edit rng, Settings {}.icing_threshold),
@@ -105,8 +130,8 @@ fn any_threshold(edit rng: Rng, usual: u32) -> u32 {
   }
 }
 
-// Draws the rates, and the thresholds for rain and snow. The second digest in same-answers.stet
-// rests on these draws, so draw any new setting in `any_settings`.
+// Draws the rates, and the thresholds for rain and snow. A digest in same-answers.stet rests on
+// these draws too.
 pub fn any_conversions(edit rng: Rng) -> Settings {
   if rng.chance(0.2) { return Settings {} }
 
