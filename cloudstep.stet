@@ -6,6 +6,7 @@ pub module
 import ./answers { grid_step_is_sound, is_freezing_rain, is_stepped_alone, is_supercooled }
 import ./cell
 import ./grid as grids
+import ./icing
 import ./physics { is_sound, waits_for_onset }
 import ./report as reports
 import ./settings as adjustable
@@ -22,6 +23,7 @@ pub type GridError = grids.GridError
 pub type Rates = adjustable.Rates
 pub type Settings = adjustable.Settings
 pub type SettingError = adjustable.SettingError
+pub type Grade = icing.Grade
 pub type Report = reports.Report
 
 // A unit of water is a microgram in a kilogram of moist air, so this many make 1 g/kg.

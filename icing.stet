@@ -1,7 +1,37 @@
-// Judges the icing in one cell. The vector code runs these in every lane, so they have no branches.
+// Judges the icing in one cell. The vector code runs `has_mark` in every lane, so that has no
+// branch but the one on the mark, which is known as it's built.
 
 import ./cell { Cell, freezing_point }
 import ./settings { StepSettings }
+
+// How bad the icing is, from the mildest to the worst.
+pub type Grade = no_icing | light | moderate | severe
+
+pub inline fn Grade.is_at_least(self, other: Grade) -> Bool { Int(self) >= Int(other) }
+
+// A cell has the mark of its own grade, and those of the milder ones.
+pub type Mark = icing | moderate | severe | freezing_rain
+
+// The gas constant of dry air, in J/kg/K.
+const gas_constant: F32 = 287.05
+
+pub inline fn has_mark(cell: Cell, mark: Mark, settings: StepSettings) -> Bool {
+  match mark {
+    :icing => is_icing_likely(cell, settings)
+    :moderate => is_severe(cell, settings) | is_moderate(cell, settings)
+    :severe => is_severe(cell, settings)
+    :freezing_rain => has_freezing_rain(cell, settings)
+  }
+}
+
+pub inline fn grade_by(has: fn(Mark) -> Bool) -> Grade {
+  if not has(:icing) { return :no_icing }
+  if has(:severe) { :severe } else if has(:moderate) { :moderate } else { :light }
+}
+
+pub fn grade_of(cell: Cell, settings: StepSettings) -> Grade {
+  grade_by(mark => has_mark(cell, mark, settings))
+}
 
 // Supercooled droplets and freezing rain both turn to ice on whatever they hit.
 pub inline fn is_icing_likely(cell: Cell, settings: StepSettings) -> Bool {
@@ -13,4 +43,27 @@ inline fn has_freezing_rain(cell: Cell, settings: StepSettings) -> Bool {
   (cell.temperature <= freezing_point) & (cell.water.rain > settings.moderate_rain)
 }
 
+inline fn is_moderate(cell: Cell, settings: StepSettings) -> Bool {
+  (is_icing_likely(cell, settings) & is_content_over(cell, settings.moderate_liquid))
+    | has_freezing_rain(cell, settings)
+}
+
+inline fn is_severe(cell: Cell, settings: StepSettings) -> Bool {
+  is_icing_likely(cell, settings)
+    & (is_content_over(cell, settings.severe_liquid) | (cell.water.rain > settings.severe_rain))
+}
+
+// The limit is in micrograms per cubic meter. Multiplying it by the divisor saves a division.
+inline fn is_content_over(cell: Cell, limit: u32) -> Bool {
+  F32(liquid_in(cell)) * cell.pressure > F32(limit) * gas_constant * cell.temperature
+}
+
 inline fn liquid_in(cell: Cell) -> u32 { cell.water.droplets.saturating_add(cell.water.rain) }
+
+// At the same temperature and pressure, more droplets or more rain never give a milder grade.
+pub proof fn more_is_never_milder(less: Cell, more: Cell, settings: StepSettings) {
+  require less.temperature == more.temperature, less.pressure == more.pressure
+  require 1.0 <= less.pressure <= 120_000.0
+  require less.water.droplets <= more.water.droplets, less.water.rain <= more.water.rain
+  claim grade_of(more, settings).is_at_least(grade_of(less, settings))
+}

@@ -1,7 +1,7 @@
 // The plain version: one cell's step in 64-bit floats, written from the formulas in README.md. It
 // uses the package's types, and none of its arithmetic.
 
-import cloudstep { Cell, Form, Process, Settings }
+import cloudstep { Cell, Form, Grade, Process, Settings }
 
 // How far the package's temperatures may be from these, in kelvins.
 pub const tolerance = 0.001
@@ -156,4 +156,27 @@ pub fn is_icing_likely(cell: Cell, settings: Settings) -> Bool {
   liquid = Int(cell.water.droplets) + cell.water.rain
   (F64(cell.temperature) <= zero_celsius and liquid > settings.icing_threshold)
     or has_freezing_rain(cell, settings)
+}
+
+pub fn liquid_content(cell: Cell) -> F64 {
+  (held(cell, :droplets) + held(cell, :rain)) * F64(cell.pressure)
+    / (287.05 * F64(cell.temperature))
+}
+
+// A content within one part in a million of a setting may count as over it or not.
+pub fn allows_grade(cell: Cell, grade: Grade, settings: Settings) -> Bool {
+  [1.0 - 1e-6, 1.0, 1.0 + 1e-6].any(nudge => grade == nudged_grade(cell, settings, nudge))
+}
+
+fn nudged_grade(cell: Cell, settings: Settings, nudge: F64) -> Grade {
+  if not is_icing_likely(cell, settings) { return :no_icing }
+
+  content = liquid_content(cell)
+  if content > F64(settings.severe_liquid) * nudge or cell.water.rain > settings.severe_rain {
+    :severe
+  } else if content > F64(settings.moderate_liquid) * nudge or has_freezing_rain(cell, settings) {
+    :moderate
+  } else {
+    :light
+  }
 }
