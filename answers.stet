@@ -1,9 +1,9 @@
 // The answers that a step has to give, in terms of `step_cell`. Only claims use these.
 
 import ./cell { Cell }
-import ./icing { is_icing_likely }
+import ./icing { Grade, Mark, grade_of, has_mark }
 import ./physics { is_clear, is_sound, step_cell, waits_for_onset }
-import ./settings { StepSettings }
+import ./settings { Settings, StepSettings }
 import ./water { Account, Process, Water }
 
 pub spec fn is_supercooled(air: Cell, threshold: Int) -> Bool {
@@ -13,6 +13,29 @@ pub spec fn is_supercooled(air: Cell, threshold: Int) -> Bool {
 pub spec fn is_freezing_rain(air: Cell, moderate_rain: Int) -> Bool {
   air.temperature <= 273.15 and air.water.rain > moderate_rain
 }
+
+// Says whether README.md allows this grade for a cell where icing is likely.
+pub spec fn is_graded(air: Cell, grade: Grade, settings: Settings) -> Bool {
+  opaque
+  liquid = F64(Int(air.water.droplets) + air.water.rain)
+  content = liquid * F64(air.pressure) / (287.05 * F64(air.temperature))
+  is_raining = is_freezing_rain(air, settings.moderate_rain)
+  is_pouring = air.water.rain > settings.severe_rain
+
+  // The content has no meaning at 0 K, and nothing else claims how cold a step may leave a cell.
+  air.temperature < 1.0 or match grade {
+    :no_icing => false
+    :light => may_be_within(content, settings.moderate_liquid) and not is_raining and not is_pouring
+    :moderate => (may_be_over(content, settings.moderate_liquid) or is_raining)
+      and may_be_within(content, settings.severe_liquid)
+      and not is_pouring
+    :severe => may_be_over(content, settings.severe_liquid) or is_pouring
+  }
+}
+
+spec fn may_be_over(content: F64, limit: u32) -> Bool { content > F64(limit) * 0.999_999 }
+
+spec fn may_be_within(content: F64, limit: u32) -> Bool { content <= F64(limit) * 1.000_001 }
 
 // The cell got just what `step_cell` gives it, unless it was skipped as clear air.
 pub spec fn is_stepped_alone(
@@ -68,12 +91,12 @@ pub spec fn account_in_grid(cell: Cell, settings: StepSettings) -> Account {
   if is_cloudy(cell) { account_of(cell, settings) } else { Account.by(_ => 0) }
 }
 
-pub spec fn ends_icy(cell: Cell, settings: StepSettings) -> Bool {
+pub spec fn ends_marked(cell: Cell, mark: Mark, settings: StepSettings) -> Bool {
   opaque
 
   claim if result { is_cloudy(cell) }
 
-  is_icing_likely(after_grid_step(cell, settings), settings)
+  has_mark(after_grid_step(cell, settings), mark, settings)
 }
 
 // The units that a process moves in a grid of these cells.
@@ -95,9 +118,22 @@ pub proof fn grid_step_is_sound(cell: Cell, settings: StepSettings) {
     settings.seed_ice,
   )
   claim is_stepped_alone(cell, account_in_grid(cell, settings), after, settings)
-  claim ends_icy(cell, settings)
-    == (is_supercooled(after, settings.icing_threshold)
-      or is_freezing_rain(after, settings.moderate_rain))
+  claim every mark: Mark {
+    ends_marked(cell, mark, settings) == has_mark(after, mark, settings)
+  }
 
   unfold is_cloudy(cell)
+}
+
+pub proof fn grade_is_right(air: Cell, settings: Settings, checked: StepSettings) {
+  spec grade = grade_of(air, checked)
+
+  require 1.0 <= air.pressure <= 120_000.0, air.water.total() <= 1_000_000_000
+  require checked.grades_as(settings)
+
+  claim has_mark(air, :freezing_rain, checked) == is_freezing_rain(air, settings.moderate_rain)
+  claim has_mark(air, :icing, checked)
+    == (is_supercooled(air, settings.icing_threshold)
+      or is_freezing_rain(air, settings.moderate_rain))
+  claim grade == :no_icing or is_graded(air, grade, settings)
 }

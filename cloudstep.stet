@@ -3,10 +3,12 @@
 
 pub module
 
-import ./answers { grid_step_is_sound, is_freezing_rain, is_stepped_alone, is_supercooled }
+import ./answers {
+  grade_is_right, grid_step_is_sound, is_freezing_rain, is_graded, is_stepped_alone, is_supercooled,
+}
 import ./cell
 import ./grid as grids
-import ./icing
+import ./icing { grade_of }
 import ./physics { is_sound, waits_for_onset }
 import ./report as reports
 import ./settings as adjustable
@@ -77,12 +79,12 @@ pub fn step_in_place(
         settings.seed_ice,
       )
       and is_stepped_alone((old grid).cell(i), report.account(i), grid.cell(i), checked)
-      and report.is_icing(i)
-        == (is_supercooled(grid.cell(i), settings.icing_threshold)
-          or is_freezing_rain(grid.cell(i), settings.moderate_rain))
+      and is_judged(grid.cell(i), report, i, settings)
+      and report.grade(i) == grade_of(grid.cell(i), checked)
   } by {
     prove identical((old grid).cells()[i], (old grid).cell(i))
     grid_step_is_sound((old grid).cell(i), checked)
+    grade_is_right(grid.cell(i), settings, checked)
   }
 }
 
@@ -109,8 +111,18 @@ pub spec fn is_step(
           settings.seed_ice,
         )
         and is_stepped_alone(before.cell(i), report.account(i), after.cell(i), checked)
-        and report.is_icing(i)
-          == (is_supercooled(after.cell(i), settings.icing_threshold)
-            or is_freezing_rain(after.cell(i), settings.moderate_rain))
+        and is_judged(after.cell(i), report, i, settings)
+        and report.grade(i) == grade_of(after.cell(i), checked)
     }
+}
+
+// What a report says of the icing in cell i, which ended the step as `air`.
+pub spec fn is_judged(air: Cell, report: Report, i: Int, settings: Settings) -> Bool {
+  require 0 <= i < report.size()
+
+  is_raining = is_freezing_rain(air, settings.moderate_rain)
+  report.has_freezing_rain(i) == is_raining
+    and report.is_icing(i) == (is_supercooled(air, settings.icing_threshold) or is_raining)
+    and report.is_icing(i) == (report.grade(i) != :no_icing)
+    and if report.is_icing(i) { is_graded(air, report.grade(i), settings) }
 }

@@ -27,6 +27,8 @@ fn expect_stepped_alone(cells: [Cell], time: Duration, settings: Settings) {
   for i, expected in alone {
     expect (grid.cell(i), report.account(i)) == expected
     expect report.is_icing(i) == is_icing_likely(expected.0, checked)
+    expect report.grade(i) == grade_of(expected.0, checked)
+    expect report.has_freezing_rain(i) == plain.has_freezing_rain(expected.0, settings)
   }
 
   for process in Process.all {
@@ -68,10 +70,13 @@ test "a process's total is the sum of the cells' accounts" {
 }
 
 // All that a caller can learn from a report.
-fn answers(report: Report) -> (List<Account>, List<Bool>, List<Int>, List<Int>) {
+fn answers(report: Report) -> (List<Account>, List<(Bool, Grade, Bool)>, List<Int>, List<Int>) {
   (
     List.filled_by(report.size(), i => report.account(i)),
-    List.filled_by(report.size(), i => report.is_icing(i)),
+    List.filled_by(
+      report.size(),
+      i => (report.is_icing(i), report.grade(i), report.has_freezing_rain(i)),
+    ),
     report.icing_cells(),
     Process.all.map(process => report.total(process)),
   )
@@ -362,4 +367,78 @@ test "a seed is too slow to grow in the steps that README.md calls too short" {
   snowy = holding(cloud_a, 0, 1000)
   expect step_one(snowy, 500ms).account == nothing
   expect step_one(snowy, 600ms).account.riming == 1
+}
+
+fn at(temperature: F32, pressure: F32, amounts: Water) -> Cell {
+  Cell { temperature, pressure, water: amounts }
+}
+
+// Each cell's grade, and whether it has freezing rain.
+fn grades(report: Report) -> List<(Grade, Bool)> {
+  List.filled_by(report.size(), i => (report.grade(i), report.has_freezing_rain(i)))
+}
+
+test "thicker cloud has a worse grade" {
+  amounts: List<u32> = [50_000, 50_001, 537_000, 538_000, 1_074_000, 1_075_000]
+  grid = Grid.of(amounts.map(droplets => at(265.15, 85_000.0, Water { droplets })))
+  report = step(grid, 0s).report
+  expect grades(report).map(answer => answer.0)
+    == [:no_icing, :light, :light, :moderate, :moderate, :severe]
+  expect grades(report).all(answer => not answer.1)
+  expect report.icing_cells() == [1, 2, 3, 4, 5]
+}
+
+test "a grade goes by the cell's own pressure, and by all of its liquid" {
+  grid = Grid.of([
+    at(265.15, 100_000.0, Water { droplets: 600_000 }),
+    at(265.15, 60_000.0, Water { droplets: 600_000 }),
+    at(265.15, 85_000.0, Water { droplets: 530_000, rain: 10_000 }),
+    at(265.15, 85_000.0, Water { droplets: 100_000, ice: 2_000_000, snow: 2_000_000 }),
+  ])
+  expect grades(step(grid, 0s).report)
+    == [(:moderate, false), (:light, false), (:moderate, false), (:light, false)]
+}
+
+test "freezing rain is moderate or severe, from 0 °C down" {
+  amounts: List<u32> = [10_000, 10_001, 100_000, 100_001]
+  cold = step(Grid.of(amounts.map(rain => at(273.15, 100_000.0, Water { rain }))), 0s).report
+  expect grades(cold) == [(:no_icing, false), (:moderate, true), (:moderate, true), (:severe, true)]
+  expect cold.icing_cells() == [1, 2, 3]
+
+  warm = step(Grid.of(amounts.map(rain => at(273.16, 100_000.0, Water { rain }))), 0s).report
+  expect grades(warm) == List.filled(4, (Grade.no_icing, false))
+
+  drizzle = Grid.of([at(270.15, 85_000.0, Water { rain: 30_000 })])
+  report = step(drizzle, 0s, Settings { moderate_rain: 50_000 }).report
+  expect grades(report) == [(:no_icing, false)] and report.icing_cells() == []
+}
+
+test "a grade goes by the state after the step" {
+  before = Grid.of([
+    at(273.0, 100_000.0, Water { vapor: 4_200_000, droplets: 700_000 }),
+    at(273.25, 100_000.0, Water { vapor: 2_000_000, rain: 1_000_000 }),
+  ])
+  expect grades(step(before, 0s).report) == [(:moderate, false), (:no_icing, false)]
+
+  Outcome { grid, report } = step(before, 75s)
+  expect grid.temperature[0].is_near(273.61, 0.01) and grid.temperature[1].is_near(273.05, 0.01)
+  expect grades(report) == [(:no_icing, false), (:severe, true)]
+}
+
+test "cloud under the icing threshold has no grade, unless freezing rain gives it one" {
+  grid = Grid.of([
+    at(265.15, 85_000.0, Water { droplets: 1_500_000 }),
+    at(265.15, 85_000.0, Water { droplets: 1_500_000, rain: 10_001 }),
+  ])
+  expect grades(step(grid, 0s, Settings { icing_threshold: 2_000_000 }).report)
+    == [(:no_icing, false), (:severe, true)]
+}
+
+test "later changes to the grid don't alter a report's answers" {
+  var grid = any_grid(100, 10), report = Report()
+  step_in_place(edit grid, edit report, 1s)
+  before = answers(report)
+  for edit pressure in grid.pressure { pressure = 1.0 }
+  for edit temperature in grid.temperature { temperature = 300.0 }
+  expect answers(report) == before
 }

@@ -5,13 +5,14 @@ part proofs/kernel
 
 import masks
 import ./answers {
-  account_in_grid, account_of, after_grid_step, after_step, ends_icy, is_cloudy, moved_in,
+  account_in_grid, account_of, after_grid_step, after_step, ends_marked, is_cloudy, moved_in,
   moved_in_grid,
 }
 import ./cell { Cell, min_pressure, min_temperature }
 import ./cell_set { CellSet }
 import ./cells { Cells, View }
 import ./grid { Grid }
+import ./icing { Mark }
 import ./physics { is_clear, step_cell }
 import ./round { Pick, Round, Turn, round_size, start_of }
 import ./rows { has_lane, is_picked, is_rising, lanes, picked_cells, rank_in, same_cells, unpack }
@@ -30,7 +31,8 @@ claim round_size == group_size
 
 // What happened to a batch's cells in a step.
 pub type Batch {
-  pub readonly icing: CellSet = CellSet(),
+  // For each mark, the cells that ended the step with it.
+  pub readonly marked: [CellSet; 4] = [CellSet(), CellSet(), CellSet(), CellSet()],
   pub readonly totals: ByProcess<Int> = ByProcess<Int>.by(_ => 0),
   // Whether the step stopped at a cell that's out of range. It then has to be undone.
   pub readonly is_refused: Bool = false,
@@ -63,12 +65,23 @@ pub spec fn Batch.records(self, cells: [Cell], settings: StepSettings) -> Bool {
     and @stepped.limit() >= cells.size
     and @stepped.members() == cloudy_cells(cells, cells.size)
     and keeps(@before, cells, @stepped.members())
-    and @icing.limit() >= cells.size
-    and (every i in @icing.members() { i < cells.size })
-    and (every i, cell in cells { @icing.members().has(i) == ends_icy(cell, settings) })
+    and (every mark: Mark { has_just_marked(@marked[Int(mark)], mark, cells, settings) })
     and every process: Process {
       @totals.get(process) == moved_in_grid(cells, settings, process)
     }
+}
+
+// Says whether a set has the cells that end the step with this mark, and no other.
+pub spec fn has_just_marked(
+  set: CellSet,
+  mark: Mark,
+  cells: [Cell],
+  settings: StepSettings,
+) -> Bool {
+  opaque
+  set.limit() >= cells.size
+    and (every i in set.members() { i < cells.size })
+    and every i, cell in cells { set.members().has(i) == ends_marked(cell, mark, settings) }
 }
 
 // Says whether it kept every cell that differs between `original` and `now`.
@@ -82,11 +95,12 @@ pub spec fn Batch.can_undo(self, original: [Cell], now: [Cell]) -> Bool {
 }
 
 fn Batch.reset(edit self, cells: Size) {
-  claim not @is_refused, @icing.members() == [], @stepped.members() == [], @before.cells.size == 0
-  claim @icing.limit() >= cells, @stepped.limit() >= cells
+  claim not @is_refused, @stepped.members() == [], @before.cells.size == 0
+  claim @stepped.limit() >= cells
+  claim every set in @marked { set.members() == [] and set.limit() >= cells }
 
   @is_refused = false
-  @icing.reset(cells)
+  for edit set in @marked { set.reset(cells) }
   @stepped.reset(cells)
   @before.reset(cells)
 }
@@ -177,15 +191,16 @@ internal simd fn step_batch(
   loop {
     spec now = View { temperature, pressure, vapor, droplets, ice, rain, snow }.cells()
 
-    invariant not batch.is_refused,
-      batch.icing.limit() >= original.size,
-      batch.stepped.limit() >= original.size
+    invariant not batch.is_refused, batch.stepped.limit() >= original.size
     invariant at % lanes == 0, at < original.size + lanes
     invariant is_scanned(original, at, done, round, batch.stepped)
     invariant are_stepped(original, now, done, settings)
     invariant keeps(batch.before, original, done)
     invariant batch.before.cells.size == done.size or (at >= original.size and round.is_empty())
-    invariant are_flagged(batch.icing.members(), original, done, settings)
+    invariant every mark: Mark {
+      are_flagged(batch.marked[Int(mark)], mark, original, done, settings)
+    }
+
     invariant every k in 0..lanes { tally.room(k) >= cells_between_checks },
       tally.checks <= done.size
     invariant every process: Process {
@@ -219,7 +234,6 @@ internal simd fn step_batch(
       return batch
     }
 
-    spec flagged = batch.icing.members()
     batch.before.add(round.before)
     put_back(
       edit temperature,
@@ -229,7 +243,6 @@ internal simd fn step_batch(
       edit ice,
       edit rain,
       edit snow,
-      edit batch.icing,
       round,
     )
     spec later = View { temperature, pressure, vapor, droplets, ice, rain, snow }.cells()
@@ -237,12 +250,14 @@ internal simd fn step_batch(
       identical(later[i], after_step(original[i], settings)) and original[i].is_in_range()
     }
 
-    prove every i in taken {
-      batch.icing.members().has(i) == ends_icy(original[i], settings)
-    }
-
     proof more_are_stepped(original, earlier, later, done, taken, settings)
-    proof more_are_flagged(flagged, batch.icing.members(), original, done, taken, settings)
+    note_marks(
+      edit batch.marked,
+      round,
+      proof_only(original),
+      proof_only(done),
+      proof_only(settings),
+    )
     prove identical(
       cells_at(original, done + taken),
       cells_at(original, done) + cells_at(original, taken),
@@ -263,7 +278,7 @@ internal simd fn step_batch(
   batch
 }
 
-// Writes a round's new cells where they came from, and notes those where icing is likely.
+// Writes a round's new cells where they came from.
 inline fn put_back(
   edit temperature: [F32],
   pressure: [F32],
@@ -272,38 +287,28 @@ inline fn put_back(
   edit ice: [u32],
   edit rain: [u32],
   edit snow: [u32],
-  edit icing: CellSet,
   round: Round,
 ) {
   spec was = old View { temperature, pressure, vapor, droplets, ice, rain, snow }
   spec taken = round.sources[..round.count()]
   proved require View { temperature, pressure, vapor, droplets, ice, rain, snow }.is_even(),
-    round.is_closed(),
-    icing.limit() >= pressure.size
+    round.is_closed()
   proved require is_rising(taken), every i in taken { 0 <= i < pressure.size }
-  proved require every member in icing.members() {
-    every i in taken { member < i }
-  }
-
   claim is_put_back(
     was.cells(),
     View { temperature, pressure, vapor, droplets, ice, rain, snow }.cells(),
     round,
     taken,
   )
-  claim is_noted((old icing).members(), icing.members(), round, taken)
-  claim icing.limit() == (old icing).limit()
 
   for p, pick in round.all_picks() {
     spec now = View { temperature, pressure, vapor, droplets, ice, rain, snow }.cells()
     spec count = start_of(round.all_picks(), p, taken)
 
-    invariant 0 <= count <= taken.size, icing.limit() == (old icing).limit()
+    invariant 0 <= count <= taken.size
     invariant is_put_back(was.cells(), now, round, taken[..count])
-    invariant is_noted((old icing).members(), icing.members(), round, taken[..count])
 
-    spec (earlier, flagged) =
-      (View { temperature, pressure, vapor, droplets, ice, rain, snow }.cells(), icing.members())
+    spec earlier = View { temperature, pressure, vapor, droplets, ice, rain, snow }.cells()
     spec end = start_of(round.all_picks(), p + 1, taken)
     prove pick.at % lanes == 0,
       pick.place < end <= taken.size,
@@ -323,11 +328,66 @@ inline fn put_back(
       taken,
       pick,
     )
-
-    icy = round.icing_in(pick)
-    proof pick_is_noted((old icing).members(), flagged, icy, round, taken, pick)
-    icing.add_row(pick.at, icy)
   }
+}
+
+// Adds each of a round's cells to the sets of its marks.
+inline fn note_marks(
+  edit marked: [CellSet; 4],
+  round: Round,
+  original: ProofOnly<List<Cell>>,
+  done: ProofOnly<List<Int>>,
+  settings: ProofOnly<StepSettings>,
+) {
+  spec taken = round.sources[..round.count()]
+  proved require round.is_closed(), is_rising(done + taken)
+  proved require every mark: Mark { are_marks_of(round, mark, original, settings) }
+  proved require every mark: Mark {
+    are_flagged(marked[Int(mark)], mark, original, done, settings)
+  }
+
+  claim every mark: Mark {
+    are_flagged(marked[Int(mark)], mark, original, done + taken, settings)
+  }
+
+  for mark in Mark.all {
+    note_mark(edit marked[Int(mark)], mark, round, original, done, settings)
+  }
+}
+
+inline fn note_mark(
+  edit set: CellSet,
+  mark: Mark,
+  round: Round,
+  original: ProofOnly<List<Cell>>,
+  done: ProofOnly<List<Int>>,
+  settings: ProofOnly<StepSettings>,
+) {
+  spec taken = round.sources[..round.count()]
+  proved require round.is_closed(), is_rising(done + taken)
+  proved require are_marks_of(round, mark, original, settings)
+  proved require are_flagged(set, mark, original, done, settings)
+  claim are_flagged(set, mark, original, done + taken, settings)
+
+  if not round.has_any(mark) { return }
+
+  for p, pick in round.all_picks() {
+    spec count = start_of(round.all_picks(), p, taken)
+
+    invariant 0 <= count <= taken.size, set.limit() == (old set).limit()
+    invariant is_noted((old set).members(), set.members(), round, mark, taken[..count])
+
+    spec end = start_of(round.all_picks(), p + 1, taken)
+    prove pick.at % lanes == 0,
+      pick.place < end <= taken.size,
+      taken[pick.place..end] == picked_cells(pick.at, pick.mask)
+    prove pick.at <= taken[pick.place] < pick.at + lanes
+    found = round.marked_in(pick, mark)
+    proof pick_is_noted((old set).members(), set.members(), found, round, mark, taken, pick)
+    set.add_row(pick.at, found)
+  }
+
+  proof more_are_flagged(old set, set, mark, original, done, taken, settings)
 }
 
 // Fills a round from the rows at `start` and after, and returns where the next row starts.

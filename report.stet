@@ -3,10 +3,11 @@
 part proofs/report
 
 import parallel
-import ./answers { account_in_grid, after_grid_step, ends_icy, moved_in_grid }
+import ./answers { account_in_grid, after_grid_step, ends_marked, moved_in_grid }
 import ./cell { Cell }
 import ./cells { View }
 import ./grid { Grid, GridError, same_cells_make_same_grid, valid_means_in_range }
+import ./icing { Grade, Mark, grade_by }
 import ./kernel { Batch, step_batch }
 import ./rows { is_rising }
 import ./settings { StepSettings }
@@ -79,10 +80,37 @@ pub fn Report.is_icing(self, cell: Int) -> Bool {
   require 0 <= cell < @size()
   claim never panics
   claim terminates
-  claim result == ends_icy(@original[cell], @settings)
+  claim result == ends_marked(@original[cell], :icing, @settings)
+
+  @has_mark(cell, :icing)
+}
+
+// Returns how bad the icing is in a cell, as it was left by the step.
+pub fn Report.grade(self, cell: Int) -> Grade {
+  require 0 <= cell < @size()
+  claim never panics
+  claim terminates
+  claim result == grade_by(mark => ends_marked(@original[cell], mark, @settings))
+
+  grade_by(mark => @has_mark(cell, mark))
+}
+
+pub fn Report.has_freezing_rain(self, cell: Int) -> Bool {
+  require 0 <= cell < @size()
+  claim never panics
+  claim terminates
+  claim result == ends_marked(@original[cell], :freezing_rain, @settings)
+
+  @has_mark(cell, :freezing_rain)
+}
+
+inline fn Report.has_mark(self, cell: Size, mark: Mark) -> Bool {
+  proved require cell < @cells
+  claim never panics
+  claim result == ends_marked(@original[cell], mark, @settings)
 
   (n, place) = @locate(cell)
-  @batches[n].icing.has(place)
+  @batches[n].marked[Int(mark)].has(place)
 }
 
 // Returns the cells where icing is likely, in order.
@@ -101,7 +129,7 @@ pub fn Report.icing_cells(self) -> List<Int> {
 
     proof icing_is_listed(@batches, @original, size, @settings, n + 1)
     proof fits_below(icing_in(@batches, size, n + 1), @cells)
-    bounds.push(bounds[n] + batch.icing.size)
+    bounds.push(bounds[n] + batch.marked[Int(Mark.icing)].size)
   }
 
   prove every n in 0..=@batches.size { bounds[n] <= bounds[@batches.size] }
@@ -109,7 +137,7 @@ pub fn Report.icing_cells(self) -> List<Int> {
   parallel.parts(edit cells, bounds, (n, edit part) => {
     invariant cells[..bounds[n]] == icing_in(@batches, size, n)
 
-    @batches[n].icing.write_to(edit part, n * batch_size(@cells))
+    @batches[n].marked[Int(Mark.icing)].write_to(edit part, n * batch_size(@cells))
   })
 
   prove cells == icing_in(@batches, size, @batches.size)

@@ -7,7 +7,7 @@ import masks
 import ./answers { account_of, after_step, moved_in }
 import ./cell { Cell }
 import ./cells { Cells }
-import ./icing { is_icing_likely }
+import ./icing { Mark, has_mark }
 import ./physics { Drive, drive_of, settle, step_cell, wishes }
 import ./rows { has_lane, lanes, pack, picked_cells, rank_in, ranks, same_cells, set_lanes }
 import ./saturation { Saturation, over_ice, over_liquid }
@@ -53,8 +53,8 @@ pub type Round {
   picked: Size where it <= round_size = 0,
   // The last pick's cells that didn't fit.
   waiting: u16 = 0,
-  // A bit for each place, which is set if icing is likely there after the step.
-  icing: u64 = 0,
+  // For each mark, a bit for each place, which is set if that cell has the mark after the step.
+  marks: [u64; 4] = [0; 4],
   // Where in the batch each of its cells came from.
   pub readonly sources: ProofOnly<List<Int>> = proof_only([]),
 }
@@ -109,21 +109,33 @@ inline fn Round.rows(self) -> Size { min(@size, round_size).ceil_div(lanes) }
 // How many of its cells a step takes.
 pub spec fn Round.count(self) -> Int { min(@size, round_size) }
 
-pub spec fn Round.is_icing(self, place: Int) -> Bool { has_bit(@icing, place) }
+pub spec fn Round.is_marked(self, place: Int, mark: Mark) -> Bool {
+  has_bit(@marks[Int(mark)], place)
+}
 
-// Says whether `after` and the icing flags have the answers for the first few cells.
+pub inline fn Round.has_any(self, mark: Mark) -> Bool {
+  claim result or every j in 0..round_size { not @is_marked(j, mark) }
+
+  @marks[Int(mark)] != 0
+}
+
+// Says whether `after` and the marks have the answers for the first few cells.
 pub spec fn Round.has_answers(self, count: Int, settings: StepSettings) -> Bool {
   require 0 <= count <= round_size
 
-  every j in 0..count {
-    is_answer(@before.get(j), @after.get(j), settings)
-      and @is_icing(j) == is_icing_likely(@after.get(j), settings)
-  }
+  (every j in 0..count { is_answer(@before.get(j), @after.get(j), settings) })
+    and every mark: Mark {
+      every j in 0..count { @is_marked(j, mark) == has_mark(@stepped(j), mark, settings) }
+    }
 }
 
 // A round's `after` has no pressures.
 pub spec fn is_answer(before: Cell, after: Cell, settings: StepSettings) -> Bool {
   identical(after_step(before, settings), Cell { ..after, pressure: before.pressure })
+}
+
+pub inline fn Round.stepped(self, place: Place) -> Cell {
+  Cell { ..@after.get(place), pressure: @before.pressure[place] }
 }
 
 pub inline fn Round.all_picks(self) -> [Pick] { @picks[..@picked] }
@@ -203,11 +215,11 @@ internal inline fn Round.step(
   }
 
   var faults = [u32(0); lanes]
-  @icing = 0
+  @marks = [0; 4]
   for row in 0..rows {
     invariant every k in 0..lanes { tally.room(k) >= round_rows - row }
     invariant is_clean(faults) == are_in_range(@before, row * lanes)
-    invariant every j in row * lanes..round_size { not has_bit(@icing, j) }
+    invariant are_unmarked(@marks, row * lanes)
     invariant if is_clean(faults) { @has_answers(row * lanes, settings) }
     invariant if is_clean(faults) {
       every process: Process {
@@ -288,9 +300,9 @@ inline fn Round.settle_row(
   spec start = row * lanes
   proved require are_wishes(@wanted[row], @before, row, settings)
   proved require every k in 0..lanes { tally.room(k) >= 1 }
-  proved require every j in start..round_size { not has_bit(@icing, j) }
+  proved require are_unmarked(@marks, start)
   claim every k in 0..lanes { tally.room(k) >= (old tally).room(k) - 1 }
-  claim every j in start + lanes..round_size { not has_bit(@icing, j) }
+  claim are_unmarked(@marks, start + lanes)
   claim is_clean(faults)
     == (is_clean(old faults) and every j in start..start + lanes { @before.get(j).is_in_range() })
   claim if is_clean(faults) and (old self).has_answers(start, settings) {
@@ -337,7 +349,17 @@ inline fn Round.settle_row(
     tally.add(k, water, account)
   }
 
-  @icing |= u64(masks.bitmask_x16(k => is_icing_likely(@after.get(at + k), settings))) << at
+  // A loop over the marks wouldn't be vectorized.
+  @mark_row(row, :icing, settings)
+  @mark_row(row, :moderate, settings)
+  @mark_row(row, :severe, settings)
+  @mark_row(row, :freezing_rain, settings)
+}
+
+inline fn Round.mark_row(edit self, row: RowNumber, mark: Mark, settings: StepSettings) {
+  at = row * lanes
+  found = masks.bitmask_x16(k => has_mark(@stepped(at + k), mark, settings))
+  @marks[Int(mark)] |= u64(found) << at
 }
 
 // Pads a round that's short, or takes the cells that don't fit out of the last pick.
@@ -360,15 +382,15 @@ inline fn Round.close(edit self) {
   proof last_pick_is_cut((old @picks)[..@picked], @sources, @waiting)
 }
 
-// Returns those of a pick's cells where icing is likely.
-internal inline fn Round.icing_in(self, pick: Pick) -> u16 {
+// Returns those of a pick's cells that have the mark.
+internal inline fn Round.marked_in(self, pick: Pick, mark: Mark) -> u16 {
   proved require pick.place + pick.mask.count_ones() <= round_size
   claim every k in 0..lanes {
     has_lane(result, k)
-      == (has_lane(pick.mask, k) and @is_icing(pick.place + rank_in(pick.mask, k)))
+      == (has_lane(pick.mask, k) and @is_marked(pick.place + rank_in(pick.mask, k), mark))
   }
 
-  (rank, bits) = (ranks(pick.mask), u32.wrap(@icing >> pick.place))
+  (rank, bits) = (ranks(pick.mask), u32.wrap(@marks[Int(mark)] >> pick.place))
   pick.mask & masks.bitmask_x16(k => (bits >> (rank[k] & 15)) & 1 == 1)
 }
 

@@ -79,6 +79,12 @@ pub type StepSettings {
 
 pub fn StepSettings.new() -> StepSettings { StepSettings {} }
 
+pub spec fn StepSettings.grades_as(self, settings: Settings) -> Bool {
+  @icing_threshold == settings.icing_threshold
+    and (@moderate_liquid, @severe_liquid) == (settings.moderate_liquid, settings.severe_liquid)
+    and (@moderate_rain, @severe_rain) == (settings.moderate_rain, settings.severe_rain)
+}
+
 // At this rate the least amount or warmth that a cell can hold already converts all that it can. So
 // capping a rate here changes no result, and keeps every product finite.
 const instant = 1e9
@@ -113,14 +119,9 @@ pub spec fn Settings.is_to_blame(self, time: Duration, error: SettingError) -> B
 internal fn Settings.for_step(self, time: Duration) -> StepSettings fails SettingError {
   claim succeeds == (time >= 0s and @is_valid())
   claim if fails error { @is_to_blame(time, error) }
-  claim if succeeds { result.icing_threshold == @icing_threshold }
+  claim if succeeds { result.grades_as(self) }
   claim if succeeds {
     identical(result.ice_onset, @ice_onset) and result.seed_ice == @seed_ice
-  }
-
-  claim if succeeds {
-    (result.moderate_liquid, result.severe_liquid) == (@moderate_liquid, @severe_liquid)
-      and (result.moderate_rain, result.severe_rain) == (@moderate_rain, @severe_rain)
   }
 
   if time < 0s { fail :negative_time }

@@ -54,10 +54,25 @@ spec fn keeps(snapshot: Snapshot, original: [Cell], places: [Int]) -> Bool {
   }
 }
 
-spec fn are_flagged(icing: [Int], original: [Cell], done: [Int], settings: StepSettings) -> Bool {
+// The set has just those of the cells that are done which have this mark.
+spec fn are_flagged(
+  set: CellSet,
+  mark: Mark,
+  original: [Cell],
+  done: [Int],
+  settings: StepSettings,
+) -> Bool {
   opaque
-  (every i in icing { done.has(i) }) and every i in done {
-    0 <= i < original.size and icing.has(i) == ends_icy(original[i], settings)
+  set.limit() >= original.size and (every i in set.members() { done.has(i) }) and every i in done {
+    0 <= i < original.size and set.members().has(i) == ends_marked(original[i], mark, settings)
+  }
+}
+
+// The round gave this mark to just the right ones of its cells.
+spec fn are_marks_of(round: Round, mark: Mark, original: [Cell], settings: StepSettings) -> Bool {
+  opaque
+  round.count() <= round.sources.size and every j, i in round.sources[..round.count()] {
+    0 <= i < original.size and round.is_marked(j, mark) == ends_marked(original[i], mark, settings)
   }
 }
 
@@ -73,10 +88,10 @@ spec fn is_put_back(was: [Cell], now: [Cell], round: Round, taken: [Int]) -> Boo
     and every i in 0..was.size { taken.has(i) or identical(now[i], was[i]) }
 }
 
-// The same for their icing flags.
-spec fn is_noted(was: [Int], now: [Int], round: Round, taken: [Int]) -> Bool {
+// The same for one of their marks.
+spec fn is_noted(was: [Int], now: [Int], round: Round, mark: Mark, taken: [Int]) -> Bool {
   opaque
-  (every j, i in taken { now.has(i) == round.is_icing(j) })
+  (every j, i in taken { now.has(i) == round.is_marked(j, mark) })
     and (every i in was { now.has(i) })
     and every i in now { was.has(i) or taken.has(i) }
 }
@@ -161,8 +176,9 @@ proof fn picks_its_own(pick: Pick, taken: [Int]) {
 proof fn pick_is_noted(
   was: [Int],
   earlier: [Int],
-  icy: u16,
+  found: u16,
   round: Round,
+  mark: Mark,
   taken: [Int],
   pick: Pick,
 ) {
@@ -173,28 +189,28 @@ proof fn pick_is_noted(
       every i in taken { member < i }
     }
 
-  require is_noted(was, earlier, round, taken[..pick.place])
+  require is_noted(was, earlier, round, mark, taken[..pick.place])
   require every k in 0..lanes {
-    has_lane(icy, k)
-      == (has_lane(pick.mask, k) and round.is_icing(pick.place + rank_in(pick.mask, k)))
+    has_lane(found, k)
+      == (has_lane(pick.mask, k) and round.is_marked(pick.place + rank_in(pick.mask, k), mark))
   }
 
   claim every member in earlier {
-    member < pick.at + lanes and every cell in picked_cells(pick.at, icy) { member < cell }
+    member < pick.at + lanes and every cell in picked_cells(pick.at, found) { member < cell }
   }
 
-  claim is_noted(was, earlier + picked_cells(pick.at, icy), round, taken[..end])
+  claim is_noted(was, earlier + picked_cells(pick.at, found), round, mark, taken[..end])
 
   picks_its_own(pick, taken)
   prove every member in earlier { member < taken[pick.place] }
-  prove every cell in picked_cells(pick.at, icy) {
+  prove every cell in picked_cells(pick.at, found) {
     cell >= taken[pick.place] and taken[..end].has(cell)
   }
 
   prove every j in pick.place..end {
-    picked_cells(pick.at, icy).has(taken[j]) == round.is_icing(j)
+    picked_cells(pick.at, found).has(taken[j]) == round.is_marked(j, mark)
   } by {
-    prove has_lane(icy, taken[j] - pick.at) == round.is_icing(j)
+    prove has_lane(found, taken[j] - pick.at) == round.is_marked(j, mark)
   }
 }
 
@@ -218,20 +234,22 @@ proof fn more_are_stepped(
 }
 
 proof fn more_are_flagged(
-  was: [Int],
-  now: [Int],
+  was: CellSet,
+  now: CellSet,
+  mark: Mark,
   original: [Cell],
   done: [Int],
   taken: [Int],
   settings: StepSettings,
 ) {
-  require are_flagged(was, original, done, settings)
+  require are_flagged(was, mark, original, done, settings), now.limit() == was.limit()
   require every i in taken {
-    0 <= i < original.size and now.has(i) == ends_icy(original[i], settings)
+    0 <= i < original.size and now.members().has(i) == ends_marked(original[i], mark, settings)
   }
 
-  require every i in was { now.has(i) }, every i in now { was.has(i) or taken.has(i) }
-  claim are_flagged(now, original, done + taken, settings)
+  require every i in was.members() { now.members().has(i) }
+  require every i in now.members() { was.members().has(i) or taken.has(i) }
+  claim are_flagged(now, mark, original, done + taken, settings)
 }
 
 proof fn clear_air_adds_nothing(cells: [Cell], end: Int, settings: StepSettings) {

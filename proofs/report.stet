@@ -91,7 +91,7 @@ spec fn icing_in(batches: [Batch], size: Int, count: Int) -> List<Int> {
 
   if count == 0 { return [] }
   icing_in(batches, size, count - 1)
-    + batches[count - 1].icing.members().map(i => (count - 1) * size + i)
+    + batches[count - 1].marked[Int(Mark.icing)].members().map(i => (count - 1) * size + i)
 }
 
 proof fn icing_is_listed(
@@ -107,19 +107,22 @@ proof fn icing_is_listed(
   require are_recorded(batches, original, size, settings), 0 <= count <= batches.size
 
   claim is_rising(listed)
-  claim every i in listed { 0 <= i < end and ends_icy(original[i], settings) }
+  claim every i in listed { 0 <= i < end and ends_marked(original[i], :icing, settings) }
   claim every i in 0..end {
-    if ends_icy(original[i], settings) { listed.has(i) }
+    if ends_marked(original[i], :icing, settings) { listed.has(i) }
   }
 
   if count > 0 {
     icing_is_listed(batches, original, size, settings, count - 1)
     first = (count - 1) * size
-    members = batches[count - 1].icing.members()
+    members = batches[count - 1].marked[Int(Mark.icing)].members()
     prove batches[count - 1].records(part_of(original, count - 1, size), settings)
-    prove every i in members { first + i < end and ends_icy(original[first + i], settings) }
+    prove every i in members {
+      first + i < end and ends_marked(original[first + i], :icing, settings)
+    }
+
     prove every i in first..end {
-      if ends_icy(original[i], settings) { members.has(i - first) }
+      if ends_marked(original[i], :icing, settings) { members.has(i - first) }
     } by {
       prove identical(part_of(original, count - 1, size)[i - first], original[i])
     }

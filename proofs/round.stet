@@ -75,6 +75,15 @@ proof fn stages_make_a_step(cell: Cell, settings: StepSettings) {
   unfold drive_in(cell)
 }
 
+// No cell from this place on has a mark.
+spec fn are_unmarked(marks: [u64; 4], start: Int) -> Bool {
+  require 0 <= start
+
+  every mark: Mark {
+    every j in start..round_size { not has_bit(marks[Int(mark)], j) }
+  }
+}
+
 spec fn is_clean(faults: [u32; lanes]) -> Bool {
   every k in 0..lanes { faults[k] == 0 }
 }

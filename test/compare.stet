@@ -29,6 +29,10 @@ fn main() {
       worst = max(worst, error)
 
       if plain.is_icing_likely(after, settings) { icing.push(i) }
+      if not plain.allows_grade(after, report.grade(i), settings)
+          or report.has_freezing_rain(i) != plain.has_freezing_rain(after, settings) {
+        panic("the icing in {after} isn't the plain version's")
+      }
     }
 
     if report.icing_cells() != icing { panic("the icing cells differ in round {round}") }
