@@ -2,6 +2,7 @@
 
 part proofs/cell_set
 
+import parallel
 import ./rows { has_lane, is_rising, lanes, masks_join, picked_cells, rank_in, set_lanes }
 
 // The masks of this many rows fill a cache line.
@@ -113,4 +114,51 @@ pub simd fn CellSet.write_to(self, edit cells: [Int], first: Size) {
 
     written += mask.count_ones()
   }
+}
+
+// Says whether these are sets for a grid of `end` cells, with one for each `size` of them.
+pub spec fn are_parts(sets: [read CellSet], size: Int, end: Int) -> Bool {
+  size > 0 and end >= 0 and sets.size == end.ceil_div(size) and every n, set in sets {
+    every i in set.members() { i < size and n * size + i < end }
+  }
+}
+
+pub spec fn is_in_parts(sets: [read CellSet], size: Int, cell: Int) -> Bool {
+  opaque
+  size > 0
+    and 0 <= cell
+    and cell / size < sets.size
+    and sets[cell / size].members().has(cell % size)
+}
+
+// Returns the cells of all those sets in order, by their places in the grid.
+internal fn list_cells(sets: [read CellSet], size: Size, end: ProofOnly<Size>) -> List<Int> {
+  proved require are_parts(sets, size, end)
+  claim never panics
+  claim is_rising(result)
+  claim every i in result { 0 <= i < end and is_in_parts(sets, size, i) }
+  claim every i in 0..end {
+    if is_in_parts(sets, size, i) { result.has(i) }
+  }
+
+  var bounds: List<Int> = [0]
+  for n, set in sets {
+    invariant every m in 0..=n { bounds[m] == joined(sets, size, m).size }
+
+    proof all_are_joined(sets, size, end, n + 1)
+    proof fits_below(joined(sets, size, n + 1), end)
+    bounds.push(bounds[n] + set.size)
+  }
+
+  prove every n in 0..=sets.size { bounds[n] <= bounds[sets.size] }
+  var cells = List.filled(bounds[sets.size], 0)
+  parallel.parts(edit cells, bounds, (n, edit part) => {
+    invariant cells[..bounds[n]] == joined(sets, size, n)
+
+    sets[n].write_to(edit part, n * size)
+  })
+
+  prove cells == joined(sets, size, sets.size)
+  proof all_are_joined(sets, size, end, sets.size)
+  cells
 }

@@ -70,14 +70,16 @@ test "a process's total is the sum of the cells' accounts" {
 }
 
 // All that a caller can learn from a report.
-fn answers(report: Report) -> (List<Account>, List<(Bool, Grade, Bool)>, List<Int>, List<Int>) {
+fn answers(
+  report: Report,
+) -> (List<Account>, List<(Bool, Grade, Bool)>, List<List<Int>>, List<Int>) {
   (
     List.filled_by(report.size(), i => report.account(i)),
     List.filled_by(
       report.size(),
       i => (report.is_icing(i), report.grade(i), report.has_freezing_rain(i)),
     ),
-    report.icing_cells(),
+    [report.icing_cells()] + Grade.all.map(grade => report.cells_at_least(grade)),
     Process.all.map(process => report.total(process)),
   )
 }
@@ -386,6 +388,19 @@ test "thicker cloud has a worse grade" {
     == [:no_icing, :light, :light, :moderate, :moderate, :severe]
   expect grades(report).all(answer => not answer.1)
   expect report.icing_cells() == [1, 2, 3, 4, 5]
+  expect Grade.all.map(grade => report.cells_at_least(grade))
+    == [[0, 1, 2, 3, 4, 5], [1, 2, 3, 4, 5], [3, 4, 5], [5]]
+}
+
+test "the cells of a grade or worse are listed in order, across batches" {
+  size = each(0, 17, reports.min_batch_size, 2 * reports.min_batch_size + 17)
+  report = step(any_grid(size, 11), 1s).report
+  all = List.filled_by(size, i => i)
+  for least in Grade.all {
+    expect report.cells_at_least(least) == all.filter(i => Int(report.grade(i)) >= Int(least))
+  }
+
+  expect report.cells_at_least(:light) == report.icing_cells()
 }
 
 test "a grade goes by the cell's own pressure, and by all of its liquid" {

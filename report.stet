@@ -5,6 +5,7 @@ part proofs/report
 import parallel
 import ./answers { account_in_grid, after_grid_step, ends_marked, moved_in_grid }
 import ./cell { Cell }
+import ./cell_set { CellSet, list_cells }
 import ./cells { View }
 import ./grid { Grid, GridError, same_cells_make_same_grid, valid_means_in_range }
 import ./icing { Grade, Mark, grade_by }
@@ -122,27 +123,40 @@ pub fn Report.icing_cells(self) -> List<Int> {
     if @is_icing(i) { result.has(i) }
   }
 
-  spec size = batch_size(@cells)
-  var bounds: List<Int> = [0]
-  for n, batch in @batches {
-    invariant every m in 0..=n { bounds[m] == icing_in(@batches, size, m).size }
+  @marked_cells(:icing)
+}
 
-    proof icing_is_listed(@batches, @original, size, @settings, n + 1)
-    proof fits_below(icing_in(@batches, size, n + 1), @cells)
-    bounds.push(bounds[n] + batch.marked[Int(Mark.icing)].size)
+// Returns the cells of this grade or worse, in order.
+pub fn Report.cells_at_least(self, grade: Grade) -> List<Int> {
+  claim never panics
+  claim every j in 1..result.size { result[j - 1] < result[j] }
+  claim every i in result { 0 <= i < @size() and @grade(i).is_at_least(grade) }
+  claim every i in 0..@size() {
+    if @grade(i).is_at_least(grade) { result.has(i) }
   }
 
-  prove every n in 0..=@batches.size { bounds[n] <= bounds[@batches.size] }
-  var cells = List.filled(bounds[@batches.size], 0)
-  parallel.parts(edit cells, bounds, (n, edit part) => {
-    invariant cells[..bounds[n]] == icing_in(@batches, size, n)
+  match grade {
+    :no_icing => parallel.filled_by(@cells, i => i)
+    :light => @marked_cells(:icing)
+    :moderate => @marked_cells(:moderate)
+    :severe => @marked_cells(:severe)
+  }
+}
 
-    @batches[n].marked[Int(Mark.icing)].write_to(edit part, n * batch_size(@cells))
-  })
+fn Report.marked_cells(self, mark: Mark) -> List<Int> {
+  claim never panics
+  claim is_rising(result)
+  claim every i in result {
+    0 <= i < @cells and ends_marked(@original[i], mark, @settings)
+  }
 
-  prove cells == icing_in(@batches, size, @batches.size)
-  proof icing_is_listed(@batches, @original, size, @settings, @batches.size)
-  cells
+  claim every i in 0..@cells {
+    if ends_marked(@original[i], mark, @settings) { result.has(i) }
+  }
+
+  var sets = List<read CellSet>()
+  for batch in @batches { sets.push(batch.marked[Int(mark)]) }
+  list_cells(sets, batch_size(@cells), proof_only(@cells))
 }
 
 // Returns a cell's batch, and its place there.

@@ -70,3 +70,40 @@ proof fn row_is_added(masks: [u16], row: Int, mask: u16) {
   earlier_rows_come_first(masks, row + 1)
   earlier_rows_come_first(after, row + 1)
 }
+
+// The cells of the first few sets, by their places in the grid.
+spec fn joined(sets: [read CellSet], size: Int, count: Int) -> List<Int> {
+  require 0 <= count <= sets.size
+
+  if count == 0 { return [] }
+  joined(sets, size, count - 1) + sets[count - 1].members().map(i => (count - 1) * size + i)
+}
+
+proof fn all_are_joined(sets: [read CellSet], size: Int, end: Int, count: Int) {
+  spec listed = joined(sets, size, count)
+
+  require are_parts(sets, size, end), 0 <= count <= sets.size
+
+  claim is_rising(listed)
+  claim every i in listed {
+    0 <= i < min(count * size, end) and is_in_parts(sets, size, i)
+  }
+
+  claim every i in 0..min(count * size, end) {
+    if is_in_parts(sets, size, i) { listed.has(i) }
+  }
+
+  if count > 0 {
+    all_are_joined(sets, size, end, count - 1)
+    first = (count - 1) * size
+    members = sets[count - 1].members()
+    prove every i in first..first + size { is_in_parts(sets, size, i) == members.has(i - first) }
+  }
+}
+
+proof fn fits_below(cells: [Int], end: Int) {
+  require is_rising(cells), every i in cells { 0 <= i < end }, end >= 0
+  claim cells.size <= end
+
+  prove every j in 0..cells.size { cells[j] >= j }
+}

@@ -85,50 +85,6 @@ proof fn totals_add_up(
   }
 }
 
-// The icing cells of the first few batches, by their places in the grid.
-spec fn icing_in(batches: [Batch], size: Int, count: Int) -> List<Int> {
-  require 0 <= count <= batches.size
-
-  if count == 0 { return [] }
-  icing_in(batches, size, count - 1)
-    + batches[count - 1].marked[Int(Mark.icing)].members().map(i => (count - 1) * size + i)
-}
-
-proof fn icing_is_listed(
-  batches: [Batch],
-  original: [Cell],
-  size: Int,
-  settings: StepSettings,
-  count: Int,
-) {
-  spec listed = icing_in(batches, size, count)
-  spec end = min(count * size, original.size)
-
-  require are_recorded(batches, original, size, settings), 0 <= count <= batches.size
-
-  claim is_rising(listed)
-  claim every i in listed { 0 <= i < end and ends_marked(original[i], :icing, settings) }
-  claim every i in 0..end {
-    if ends_marked(original[i], :icing, settings) { listed.has(i) }
-  }
-
-  if count > 0 {
-    icing_is_listed(batches, original, size, settings, count - 1)
-    first = (count - 1) * size
-    members = batches[count - 1].marked[Int(Mark.icing)].members()
-    prove batches[count - 1].records(part_of(original, count - 1, size), settings)
-    prove every i in members {
-      first + i < end and ends_marked(original[first + i], :icing, settings)
-    }
-
-    prove every i in first..end {
-      if ends_marked(original[i], :icing, settings) { members.has(i - first) }
-    } by {
-      prove identical(part_of(original, count - 1, size)[i - first], original[i])
-    }
-  }
-}
-
 proof fn accounts_add_up(report: Report, count: Int, process: Process) {
   require 0 <= count <= report.cells
   claim range_list(0, count).sum(i => Int(report.account(i).get(process)))
@@ -138,11 +94,4 @@ proof fn accounts_add_up(report: Report, count: Int, process: Process) {
     accounts_add_up(report, count - 1, process)
     prove report.account(count - 1) == account_in_grid(report.original[count - 1], report.settings)
   }
-}
-
-proof fn fits_below(cells: [Int], end: Int) {
-  require is_rising(cells), every i in cells { 0 <= i < end }, end >= 0
-  claim cells.size <= end
-
-  prove every j in 0..cells.size { cells[j] >= j }
 }

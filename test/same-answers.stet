@@ -1,15 +1,18 @@
 // Checks that every answer in some short forecasts is just what it has been. Only a change to a
 // formula or to its rounding may change a digest.
 
-import cloudstep { Grid, Process, Report, Settings }
+import cloudstep { Grade, Grid, Process, Report, Settings }
 import random { Rng }
 import ./digest { Digest }
-import ./samples { any_but_grades, any_conversions, any_sky, any_time, with_any_grades }
+import ./samples {
+  any_but_grades, any_conversions, any_settings, any_sky, any_time, with_any_grades,
+}
 
 const just_above_minus_forty = F32.from_bits(F32(233.15).bits() + 1)
 
 fn main() {
-  check("any sky", 0x1bb4_a531_897c_ff58, digest_of(140.0, without_grades))
+  check("any sky", 0xd621_8c7b_9970_eecb, digest_of(140.0, any_settings, with_grades: true))
+  check("all but grades", 0x1bb4_a531_897c_ff58, digest_of(140.0, without_grades))
   check("air above -40 °C", 0x7e0b_61d5_92b9_55f2, digest_of(just_above_minus_forty, without_onset))
 }
 
@@ -43,7 +46,11 @@ fn check(name: Str, expected: u64, digest: u64) {
 }
 
 // No cell starts a step colder than `coldest`.
-fn digest_of(coldest: F32, draw_settings: fn(edit Rng) -> Settings) -> u64 {
+fn digest_of(
+  coldest: F32,
+  draw_settings: fn(edit Rng) -> Settings,
+  with_grades: Bool = false,
+) -> u64 {
   var rng = random.new(2), digest = Digest {}, report = Report()
   for size in [1, 15, 65, 1000, 4096, 70_001, 300_007, 1_000_003] {
     for _ in 0..3 {
@@ -59,11 +66,19 @@ fn digest_of(coldest: F32, draw_settings: fn(edit Rng) -> Settings) -> u64 {
         for i in 0..size { digest.add_account(report.account(i)) }
         for process in Process.all { digest.add(report.total(process)) }
         for i in report.icing_cells() { digest.add(i) }
+        if with_grades { add_grades(edit digest, report) }
       }
     }
   }
 
   digest.value
+}
+
+fn add_grades(edit digest: Digest, report: Report) {
+  for i in 0..report.size() { digest.add(Int(report.has_freezing_rain(i))) }
+  for grade in Grade.all {
+    for i in report.cells_at_least(grade) { digest.add(i) }
+  }
 }
 
 // A step that's refused has to leave no mark on the digest.
