@@ -8,6 +8,7 @@ import ./answers {
 }
 import ./cell
 import ./grid as grids
+import ./history
 import ./icing { grade_of }
 import ./physics { is_sound, waits_for_onset }
 import ./report as reports
@@ -27,6 +28,9 @@ pub type Settings = adjustable.Settings
 pub type SettingError = adjustable.SettingError
 pub type Grade = icing.Grade
 pub type Report = reports.Report
+pub type History = history.History
+pub type CellHistory = history.CellHistory
+pub type HistoryError = history.HistoryError
 
 // A unit of water is a microgram in a kilogram of moist air, so this many make 1 g/kg.
 pub const gram_per_kg = water.gram_per_kg
@@ -101,6 +105,7 @@ pub spec fn is_step(
     and after.is_even()
     and after.size() == before.size()
     and report.size() == before.size()
+    and report.time() == time
     and every i in 0..before.size() {
       is_sound(before.cell(i), report.account(i), after.cell(i))
         and waits_for_onset(

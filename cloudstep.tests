@@ -72,8 +72,9 @@ test "a process's total is the sum of the cells' accounts" {
 // All that a caller can learn from a report.
 fn answers(
   report: Report,
-) -> (List<Account>, List<(Bool, Grade, Bool)>, List<List<Int>>, List<Int>) {
+) -> (Duration, List<Account>, List<(Bool, Grade, Bool)>, List<List<Int>>, List<Int>) {
   (
+    report.time(),
     List.filled_by(report.size(), i => report.account(i)),
     List.filled_by(
       report.size(),

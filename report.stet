@@ -55,6 +55,13 @@ internal spec fn Report.is_of(self, cells: [Cell], settings: StepSettings) -> Bo
 // Returns the number of cells that were stepped.
 pub fn Report.size(self) -> Size { @cells }
 
+// Returns the length of the step.
+pub fn Report.time(self) -> Duration {
+  claim result >= 0s
+
+  @settings.time
+}
+
 // Returns the units that each process moved in one cell.
 pub fn Report.account(self, cell: Int) -> Account {
   require 0 <= cell < @size()
@@ -101,6 +108,7 @@ pub fn Report.has_freezing_rain(self, cell: Int) -> Bool {
   claim never panics
   claim terminates
   claim result == ends_marked(@original[cell], :freezing_rain, @settings)
+  claim if result { @is_icing(cell) }
 
   @has_mark(cell, :freezing_rain)
 }
@@ -157,6 +165,26 @@ fn Report.marked_cells(self, mark: Mark) -> List<Int> {
   var sets = List<read CellSet>()
   for batch in @batches { sets.push(batch.marked[Int(mark)]) }
   list_cells(sets, batch_size(@cells), proof_only(@cells))
+}
+
+internal fn Report.batch_size(self) -> Size { batch_size(@cells) }
+
+// Returns the cells of batch n where icing is likely, in order, by their places in the batch.
+internal fn Report.icing_in_batch(self, n: Size) -> List<Int> {
+  spec first = n * @batch_size()
+  spec count = min(@batch_size(), @size() - first)
+  proved require first < @size()
+  claim never panics
+  claim is_rising(result)
+  claim every i in result { 0 <= i < count and @is_icing(first + i) }
+  claim every i in 0..count {
+    if @is_icing(first + i) { result.has(i) }
+  }
+
+  set = @batches[n].marked[Int(Mark.icing)]
+  var cells = List.filled(set.size, 0)
+  set.write_to(edit cells, 0)
+  cells
 }
 
 // Returns a cell's batch, and its place there.

@@ -60,6 +60,7 @@ SettingError is Shown {
 
 // Settings that have been checked, with each rate multiplied by the length of the step.
 pub type StepSettings {
+  pub readonly time: Duration = 0s,
   pub readonly per_step: ByProcess<F32> = ByProcess<F32>.by(_ => 0.0),
   pub readonly rain_threshold: u32 = 0,
   pub readonly snow_threshold: u32 = 0,
@@ -74,6 +75,7 @@ pub type StepSettings {
   pub readonly severe_rain: u32 = 0,
 }
   claim every process: Process { 0.0 <= @per_step.get(process) <= instant }
+  claim @time >= 0s
   claim nucleation_point <= @ice_onset <= freezing_point
   claim @moderate_liquid <= @severe_liquid, @moderate_rain <= @severe_rain
 
@@ -119,7 +121,7 @@ pub spec fn Settings.is_to_blame(self, time: Duration, error: SettingError) -> B
 internal fn Settings.for_step(self, time: Duration) -> StepSettings fails SettingError {
   claim succeeds == (time >= 0s and @is_valid())
   claim if fails error { @is_to_blame(time, error) }
-  claim if succeeds { result.grades_as(self) }
+  claim if succeeds { result.time == time and result.grades_as(self) }
   claim if succeeds {
     identical(result.ice_onset, @ice_onset) and result.seed_ice == @seed_ice
   }
@@ -144,6 +146,7 @@ internal fn Settings.for_step(self, time: Duration) -> StepSettings fails Settin
   // This can't go by `per_step`, where a rate that's tiny is rounded to 0.
   is_seeding = time > 0s and @rates.droplet_freezing > 0.0
   StepSettings {
+    time,
     per_step: ByProcess<F32>.by(process => rate_per_step(@rates.get(process), seconds)),
     rain_threshold: @rain_threshold,
     snow_threshold: @snow_threshold,

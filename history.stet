@@ -1,0 +1,201 @@
+// Follows the icing in each cell through a forecast, from the reports of its steps.
+
+import parallel
+import ./icing { Grade }
+import ./report { Report }
+
+// Sums of durations are clamped to this, and would then be wrong with no warning.
+const longest = (1 << 60) * 1us
+
+// What a history knows of one cell. As it is with no fields given, the cell has never had icing.
+pub data CellHistory {
+  worst: Grade = :no_icing,
+  had_freezing_rain: Bool = false,
+  // How long icing has been likely, in all.
+  icing_time: Duration = 0s,
+  // The time that the history covered before the first step that counted as icing.
+  first_icing: Duration? = none,
+}
+
+pub type HistoryError = other_size | too_long
+
+HistoryError is Shown {
+  fn text(self) -> Text {
+    match self {
+      :other_size => "the report doesn't have as many cells as the history"
+      :too_long => "the history would cover more time than a duration can hold"
+    }
+  }
+}
+
+// It has a list for each answer, which takes 18 bytes a cell. A list of records would be padded.
+pub type History {
+  covered: Duration,
+  worst: List<Grade>,
+  rained: List<Bool>,
+  times: List<Duration>,
+  // A start only means something if the cell's worst grade is icing.
+  starts: List<Duration>,
+}
+  claim @covered >= 0s, @worst.size == @rained.size == @times.size == @starts.size
+  claim every i in 0..@worst.size {
+    cell_in(@worst, @rained, @times, @starts, i).fits_in(@covered)
+  }
+
+// A cell's icing lies within the time that's covered, and its answers agree on whether it had any.
+pub spec fn CellHistory.fits_in(self, covered: Duration) -> Bool {
+  if @first_icing is some(start) {
+    @worst != :no_icing
+      and start >= 0s
+      and @icing_time > 0s
+      and start.micros() + @icing_time.micros() <= covered.micros()
+  } else {
+    self == CellHistory {}
+  }
+}
+
+// Says whether it's `before` with cell i of the report counted, in a step that began at `now`.
+pub spec fn CellHistory.follows(
+  self,
+  before: CellHistory,
+  now: Duration,
+  report: Report,
+  i: Int,
+) -> Bool {
+  require 0 <= i < report.size()
+
+  is_icing = report.is_icing(i)
+  Int(@worst) == max(Int(before.worst), Int(report.grade(i)))
+    and @had_freezing_rain == (before.had_freezing_rain or report.has_freezing_rain(i))
+    and @icing_time.micros()
+      == before.icing_time.micros() + if is_icing { report.time().micros() } else { 0 }
+    and if is_icing and before.first_icing is none {
+      @first_icing == now
+    } else {
+      @first_icing == before.first_icing
+    }
+}
+
+// Starts a history of this many cells, which covers no time.
+pub fn History.new(cells: Size) -> History {
+  claim result.size() == cells, result.time() == 0s
+  claim every i in 0..cells { result.cell(i) == CellHistory {} }
+
+  History {
+    covered: 0s,
+    worst: List.filled(cells, Grade.no_icing),
+    rained: List.filled(cells, false),
+    times: List.filled(cells, 0s),
+    starts: List.filled(cells, 0s),
+  }
+}
+
+// Returns the number of cells.
+pub fn History.size(self) -> Size { @worst.size }
+
+// Returns the time that it covers.
+pub fn History.time(self) -> Duration { @covered }
+
+pub fn History.cell(self, i: Int) -> CellHistory {
+  require 0 <= i < @size()
+  claim never panics
+  claim terminates
+  claim result.fits_in(@time())
+
+  cell_in(@worst, @rained, @times, @starts, i)
+}
+
+inline fn cell_in(
+  worst: [Grade],
+  rained: [Bool],
+  times: [Duration],
+  starts: [Duration],
+  i: Int,
+) -> CellHistory {
+  require 0 <= i < worst.size, worst.size == rained.size == times.size == starts.size
+
+  CellHistory {
+    worst: worst[i],
+    had_freezing_rain: rained[i],
+    icing_time: times[i],
+    first_icing: if worst[i] == :no_icing { none } else { starts[i] },
+  }
+}
+
+// Counts a step for its whole length, at the grades with which it ended. If it fails, it has
+// changed nothing.
+pub fn History.add(edit self, report: Report) fails HistoryError {
+  spec total = (old self).time().micros() + report.time().micros()
+
+  claim never panics
+  claim terminates
+  claim succeeds == (report.size() == (old self).size() and total <= 1 << 60)
+  claim if fails error {
+    (error == :other_size) == (report.size() != (old self).size())
+  }
+
+  claim if fails or report.time() == 0s { identical(self, old self) }
+  claim @size() == (old self).size()
+  claim if succeeds { @time().micros() == total }
+  claim if succeeds and report.time() > 0s {
+    every i in 0..@size() {
+      @cell(i).follows((old self).cell(i), (old self).time(), report, i)
+    }
+  }
+
+  // No warning is ever taken back.
+  claim every i in 0..@size() {
+    was = (old self).cell(i)
+    @cell(i).worst.is_at_least(was.worst)
+      and (was.first_icing is none or @cell(i).first_icing == was.first_icing)
+  }
+
+  if report.size() != @size() { fail :other_size }
+  if report.time() > longest - @covered { fail :too_long }
+  if report.time() == 0s { return }
+
+  count_batches(edit @worst, edit @rained, edit @times, edit @starts, @covered, report)
+  @covered += report.time()
+}
+
+fn count_batches(
+  edit worst: [Grade],
+  edit rained: [Bool],
+  edit times: [Duration],
+  edit starts: [Duration],
+  now: Duration,
+  report: Report,
+) {
+  size = report.batch_size()
+  parallel.each_index(report.size().ceil_div(size), n => {
+    count_batch(
+      edit worst.chunk_up_to(n, size),
+      edit rained.chunk_up_to(n, size),
+      edit times.chunk_up_to(n, size),
+      edit starts.chunk_up_to(n, size),
+      now,
+      report,
+      n,
+    )
+  })
+}
+
+// The lists are batch n's parts of the history's. Only the cells that have icing are touched.
+fn count_batch(
+  edit worst: [Grade],
+  edit rained: [Bool],
+  edit times: [Duration],
+  edit starts: [Duration],
+  now: Duration,
+  report: Report,
+  n: Size,
+) {
+  first = n * report.batch_size()
+  for i in report.icing_in_batch(n) {
+    grade = report.grade(first + i)
+    if worst[i] == :no_icing { starts[i] = now }
+    if grade.is_at_least(worst[i]) { worst[i] = grade }
+    rained[i] = rained[i] | report.has_freezing_rain(first + i)
+    times[i] += report.time()
+  }
+}
