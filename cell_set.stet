@@ -2,6 +2,7 @@
 
 part proofs/cell_set
 
+import masks { bitmask_x16 }
 import parallel
 import ./rows { has_lane, is_rising, lanes, masks_join, picked_cells, rank_in, set_lanes }
 
@@ -37,6 +38,31 @@ pub spec fn CellSet.members(self) -> List<Int> {
 pub spec fn CellSet.limit(self) -> Int { @masks.size * lanes }
 
 pub fn CellSet.new() -> CellSet { CellSet {} }
+
+// Returns the set of the cells below `limit` that pass a test.
+internal inline fn CellSet.of(limit: Size, passes: pure fn(Size) -> Bool) -> CellSet {
+  claim every cell in result.members() { cell < limit }
+  claim every cell in 0..limit { result.members().has(cell) == passes(cell) }
+
+  var set = CellSet()
+  set.reset(limit)
+  for row in 0..limit.ceil_div(lanes) {
+    invariant set.limit() == limit.round_up(lanes)
+    invariant every cell in set.members() { cell < min(row * lanes, limit) }
+    invariant every cell in 0..min(row * lanes, limit) { set.members().has(cell) == passes(cell) }
+
+    at = row * lanes
+    mask = if at + lanes <= limit {
+      bitmask_x16(k => passes(at + k))
+    } else {
+      bitmask_x16(k => at + k < limit and passes(at + k))
+    }
+
+    set.add_row(at, mask)
+  }
+
+  set
+}
 
 // Empties the set, and makes room for the cells below `limit`.
 pub fn CellSet.reset(edit self, limit: Size) {

@@ -1,11 +1,15 @@
 // Follows the icing in each cell through a forecast, from the reports of its steps.
 
 import parallel
+import ./cell_set { CellSet, list_cells }
 import ./icing { Grade }
 import ./report { Report }
 
 // Sums of durations are clamped to this, and would then be wrong with no warning.
 const longest = (1 << 60) * 1us
+
+// How many cells one core looks through at a time, to list them.
+const part_size = 1 << 16
 
 // What a history knows of one cell. As it is with no fields given, the cell has never had icing.
 pub data CellHistory {
@@ -120,6 +124,32 @@ inline fn cell_in(
     icing_time: times[i],
     first_icing: if worst[i] == :no_icing { none } else { starts[i] },
   }
+}
+
+// Returns the cells whose worst is this grade or worse, in order.
+pub fn History.cells_at_least(self, grade: Grade) -> List<Int> {
+  claim never panics
+  claim every j in 1..result.size { result[j - 1] < result[j] }
+  claim every i in result { 0 <= i < @size() and @cell(i).worst.is_at_least(grade) }
+  claim every i in 0..@size() {
+    if @cell(i).worst.is_at_least(grade) { result.has(i) }
+  }
+
+  found = parallel.filled_by(
+    @size().ceil_div(part_size),
+    n => at_least(@worst.chunk_up_to(n, part_size), grade),
+  )
+  var sets = List<read CellSet>()
+  for set in found { sets.push(set) }
+  list_cells(sets, part_size, proof_only(@size()))
+}
+
+simd fn at_least(grades: [Grade], least: Grade) -> CellSet {
+  claim never panics
+  claim every i in result.members() { i < grades.size }
+  claim every i, grade in grades { result.members().has(i) == grade.is_at_least(least) }
+
+  CellSet.of(grades.size, i => grades[i].is_at_least(least))
 }
 
 // Counts a step for its whole length, at the grades with which it ended. If it fails, it has

@@ -10,9 +10,15 @@ fn still(amounts: [Water], time: Duration) -> Report {
   step(Grid.of(amounts.map(air)), time, Settings { rates: Rates.by(_ => 0.0) }).report
 }
 
-// All that a caller can learn from a history.
+// All that a caller can learn from a history. Its lists have to agree with that.
 fn answers(history: History) -> (Duration, List<CellHistory>) {
-  (history.time(), List.filled_by(history.size(), i => history.cell(i)))
+  cells = List.filled_by(history.size(), i => i)
+  for least in Grade.all {
+    expect history.cells_at_least(least)
+      == cells.filter(i => Int(history.cell(i).worst) >= Int(least))
+  }
+
+  (history.time(), cells.map(i => history.cell(i)))
 }
 
 const thin_cloud = Water { droplets: 100_000 }
@@ -39,6 +45,7 @@ test "a history follows three cells through half an hour" {
   }
 
   expect history.time() == 30m and not report.is_icing(0)
+  expect history.cells_at_least(:light) == [0, 1] and history.cells_at_least(:moderate) == [1]
   expect history.cell(0) == CellHistory { worst: :light, icing_time: 20m, first_icing: 0s }
   expect history.cell(1)
     == CellHistory { worst: :severe, had_freezing_rain: true, icing_time: 30m, first_icing: 0s }
@@ -139,4 +146,22 @@ test "a history says what its reports said, whatever their lengths and settings"
   var history = History(size % 70)
   for (_, report) in steps { history.add(report) }
   expect answers(history) == (length_of(steps), List.filled_by(size % 70, i => told_by(steps, i)))
+}
+
+test "each cell keeps its own history, wherever its batch ends" {
+  size = each(min_batch_size, 2 * min_batch_size + 17)
+  steps = any_steps(size, 3, 1)
+  var history = History(size)
+  for (_, report) in steps { history.add(report) }
+  expect answers(history) == (length_of(steps), List.filled_by(size, i => told_by(steps, i)))
+  expect history.cells_at_least(:light).size > 100
+}
+
+test "cells are listed from either end of each part" {
+  cells: List<Int> = [0, part_size - 1, part_size, part_size + 16]
+  var history = History(part_size + 17)
+  history.add(
+    still(List.filled_by(history.size(), i => if cells.has(i) { downpour } else { Water {} }), 1s)
+  )
+  expect history.cells_at_least(:severe) == cells
 }

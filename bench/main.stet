@@ -1,5 +1,5 @@
 import cli
-import cloudstep { Process, Report }
+import cloudstep { History, Process, Report }
 import io
 import random
 import ../test/digest { Digest }
@@ -13,6 +13,7 @@ data Options {
   order: Order = :levels,  // what the grid holds one after another
   steps: u32 = 20,         // each is 75 s
   accounts: u32 = 4000,    // scattered cells to read after each step
+  warnings: Bool = false,  // also list the moderate or worse cells, and keep a history
 }
 
 Options is cli.Cli { cover as "--cover", order as "--order" }
@@ -26,6 +27,7 @@ fn main() -> u8 {
 
   var report = Report(), rng = random.new(1), digest = Digest {}
   var stepping = 0s, listing = 0s, reading = 0s
+  var history = History(if options.warnings { grid.size() } else { 0 }), warning = WarningTimes {}
   for _ in 0..options.steps {
     start = Clock.monotonic()
     cloudstep.step_in_place(edit grid, edit report, 75s)
@@ -42,6 +44,7 @@ fn main() -> u8 {
     reading += Clock.monotonic() - listed
     digest.add(icing.size)
     digest.add(icing.sum())
+    if options.warnings { warning.time(edit history, report, edit digest) }
   }
 
   digest.add_grid(grid)
@@ -50,7 +53,36 @@ fn main() -> u8 {
     "{seconds(stepping + listing + reading)} in all: {seconds(stepping)} to step, "
       + "{seconds(listing)} to list icing, {seconds(reading)} for totals and accounts\n"
   )
+  if options.warnings {
+    io.print_error(
+      "Warnings took {seconds(warning.listing)} to list from the reports, "
+        + "{seconds(warning.adding)} to add them (at most {seconds(warning.slowest_add)} each), "
+        + "and {seconds(warning.recalling)} to list from the history\n"
+    )
+  }
+
   0
+}
+
+data WarningTimes {
+  listing: Duration = 0s,
+  adding: Duration = 0s,
+  slowest_add: Duration = 0s,
+  recalling: Duration = 0s,
+}
+
+fn WarningTimes.time(edit self, edit history: History, report: Report, edit digest: Digest) {
+  start = Clock.monotonic()
+  digest.add(report.cells_at_least(:moderate).size)
+  listed = Clock.monotonic()
+  history.add(report)
+  added = Clock.monotonic()
+  digest.add(history.cells_at_least(:moderate).size)
+
+  @listing += listed - start
+  @adding += added - listed
+  @slowest_add = max(@slowest_add, added - listed)
+  @recalling += Clock.monotonic() - added
 }
 
 fn seconds(time: Duration) -> Text { "{time.float_seconds().to_fixed(3)} s" }
