@@ -85,12 +85,14 @@ pub fn History.new(cells: Size) -> History {
   claim result.size() == cells, result.time() == 0s
   claim every i in 0..cells { result.cell(i) == CellHistory {} }
 
+  // `List.filled` would leave this memory untouched, and the first report would then take several
+  // steps' time to add.
   History {
     covered: 0s,
-    worst: List.filled(cells, Grade.no_icing),
-    rained: List.filled(cells, false),
-    times: List.filled(cells, 0s),
-    starts: List.filled(cells, 0s),
+    worst: parallel.filled_by(cells, _ => Grade.no_icing),
+    rained: parallel.filled_by(cells, _ => false),
+    times: parallel.filled_by(cells, _ => 0s),
+    starts: parallel.filled_by(cells, _ => 0s),
   }
 }
 
