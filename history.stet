@@ -1,5 +1,7 @@
 // Follows the icing in each cell through a forecast, from the reports of its steps.
 
+part proofs/history
+
 import parallel
 import ./cell_set { CellSet, list_cells }
 import ./icing { Grade }
@@ -186,7 +188,15 @@ pub fn History.add(edit self, report: Report) fails HistoryError {
   if report.time() > longest - @covered { fail :too_long }
   if report.time() == 0s { return }
 
+  spec before = cells_in(@worst, @rained, @times, @starts)
   count_batches(edit @worst, edit @rained, edit @times, edit @starts, @covered, report)
+  spec after = cells_in(@worst, @rained, @times, @starts)
+  prove every i in 0..after.size {
+    after[i].follows(before[i], @covered, report, i) and after[i].fits_in(@covered + report.time())
+  } by {
+    count_is_exact(before[i], @covered, report, i)
+  }
+
   @covered += report.time()
 }
 
@@ -198,8 +208,19 @@ fn count_batches(
   now: Duration,
   report: Report,
 ) {
+  proved require report.size() == worst.size == rained.size == times.size == starts.size
+  spec before = old cells_in(worst, rained, times, starts)
+  claim never panics
+  claim every i, cell in cells_in(worst, rained, times, starts) {
+    cell == counted(before[i], now, report, i)
+  }
+
   size = report.batch_size()
   parallel.each_index(report.size().ceil_div(size), n => {
+    invariant every i, cell in cells_in(worst, rained, times, starts) {
+      cell == if i < n * size { counted(before[i], now, report, i) } else { before[i] }
+    }
+
     count_batch(
       edit worst.chunk_up_to(n, size),
       edit rained.chunk_up_to(n, size),
@@ -222,8 +243,22 @@ fn count_batch(
   report: Report,
   n: Size,
 ) {
-  first = n * report.batch_size()
-  for i in report.icing_in_batch(n) {
+  spec offset = n * report.batch_size()
+  proved require 0 < worst.size == min(report.batch_size(), report.size() - offset)
+  proved require worst.size == rained.size == times.size == starts.size
+  spec before = old cells_in(worst, rained, times, starts)
+  claim never panics
+  claim every i, cell in cells_in(worst, rained, times, starts) {
+    cell == counted(before[i], now, report, offset + i)
+  }
+
+  (first, icing) = (n * report.batch_size(), report.icing_in_batch(n))
+  for at, i in icing {
+    invariant every j, cell in cells_in(worst, rained, times, starts) {
+      cell
+        == if icing[..at].has(j) { counted(before[j], now, report, first + j) } else { before[j] }
+    }
+
     grade = report.grade(first + i)
     if worst[i] == :no_icing { starts[i] = now }
     if grade.is_at_least(worst[i]) { worst[i] = grade }

@@ -60,10 +60,35 @@ inline fn is_content_over(cell: Cell, limit: u32) -> Bool {
 
 inline fn liquid_in(cell: Cell) -> u32 { cell.water.droplets.saturating_add(cell.water.rain) }
 
-// At the same temperature and pressure, more droplets or more rain never give a milder grade.
+// Says whether it's the same air, with at least as many droplets and as much rain.
+pub spec fn is_no_drier(more: Cell, less: Cell) -> Bool {
+  identical(less.temperature, more.temperature)
+    and identical(less.pressure, more.pressure)
+    and less.water.droplets <= more.water.droplets
+    and less.water.rain <= more.water.rain
+}
+
 pub proof fn more_is_never_milder(less: Cell, more: Cell, settings: StepSettings) {
-  require less.temperature == more.temperature, less.pressure == more.pressure
   require 1.0 <= less.pressure <= 120_000.0
-  require less.water.droplets <= more.water.droplets, less.water.rain <= more.water.rain
-  claim grade_of(more, settings).is_at_least(grade_of(less, settings))
+  claim if is_no_drier(more, less) {
+    grade_of(more, settings).is_at_least(grade_of(less, settings))
+  }
+
+  if is_no_drier(more, less) {
+    content_only_grows(less, more, settings.moderate_liquid)
+    content_only_grows(less, more, settings.severe_liquid)
+  }
+}
+
+proof fn content_only_grows(less: Cell, more: Cell, limit: u32) {
+  require identical(less.temperature, more.temperature), identical(less.pressure, more.pressure)
+  require 1.0 <= less.pressure <= 120_000.0, liquid_in(less) <= liquid_in(more)
+  claim if is_content_over(less, limit) { is_content_over(more, limit) }
+
+  rounding_keeps_order(liquid_in(less), liquid_in(more), less.pressure)
+}
+
+proof fn rounding_keeps_order(less: u32, more: u32, pressure: F32) {
+  require less <= more, 1.0 <= pressure <= 120_000.0
+  claim F32(less) * pressure <= F32(more) * pressure
 }

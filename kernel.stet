@@ -251,6 +251,7 @@ internal simd fn step_batch(
     }
 
     proof more_are_stepped(original, earlier, later, done, taken, settings)
+    proof marks_are_right(round, original, settings)
     note_marks(
       edit batch.marked,
       round,
@@ -272,6 +273,12 @@ internal simd fn step_batch(
   prove done == cloudy_cells(original, original.size)
   proof clear_air_adds_nothing(original, original.size, settings)
   spec last = View { temperature, pressure, vapor, droplets, ice, rain, snow }.cells()
+  prove every mark: Mark {
+    has_just_marked(batch.marked[Int(mark)], mark, original, settings)
+  } by {
+    all_are_flagged(batch.marked[Int(mark)], mark, original, settings)
+  }
+
   prove batch.records(original, settings)
   prove batch.can_undo(original, last)
   prove batch.explains(original, last, settings)

@@ -1,12 +1,13 @@
-// Proves that skipping clear air changes no answer.
+// Proves that skipping clear air changes no answer, and the rules that compare two steps.
 //
-// That rests on a fact about two polynomials which is beyond the prover, so the build tries it at
-// each of the 11 million temperatures that are accepted. It takes a few seconds, which is why the
-// package itself doesn't import this file.
+// The first rests on a fact about two polynomials which is beyond the prover, so the build tries it
+// at each of the 11 million temperatures that are accepted. It takes a few seconds, which is why
+// the package itself doesn't import this file.
 
 import ./cell { Cell, max_temperature, min_temperature }
 import ./cloudstep { Grid, Outcome, Settings, step }
-import ./physics { is_clear, nothing_happens_if_clear, step_cell }
+import ./icing { is_no_drier, more_is_never_milder }
+import ./physics { is_clear, nothing_happens_if_clear, only_these_settings_move_water, step_cell }
 import ./saturation { is_bound_safe }
 import ./settings { StepSettings }
 import ./water { Account }
@@ -52,5 +53,60 @@ pub proof fn each_cell_is_stepped_alone(before: Grid, time: Duration, settings: 
 
   if before.is_valid() and time >= 0s and settings.is_valid() and is_clear(before.cell(i)) {
     nothing_happens_in_clear_air(before.cell(i), settings.for_step(time))
+  }
+}
+
+// Of two cells that end their steps at the same temperature and pressure, the one with at least as
+// many droplets and as much rain never has the milder grade.
+pub proof fn wetter_is_never_milder(
+  grids: (Grid, Grid),
+  times: (Duration, Duration),
+  settings: Settings,
+  i: Int,
+  j: Int,
+) {
+  require 0 <= i < grids.0.size(), 0 <= j < grids.1.size()
+  claim if step(grids.0, times.0, settings) returns first {
+    if step(grids.1, times.1, settings) returns second {
+      if is_no_drier(second.grid.cell(j), first.grid.cell(i)) {
+        second.report.grade(j).is_at_least(first.report.grade(i))
+      }
+    }
+  }
+
+  if step(grids.0, times.0, settings) returns first {
+    if step(grids.1, times.1, settings) returns second {
+      more_is_never_milder(first.grid.cell(i), second.grid.cell(j), settings.for_step(times.0))
+    }
+  }
+}
+
+// The settings for grades change no state and no account, and so no total.
+pub proof fn grades_move_no_water(
+  before: Grid,
+  time: Duration,
+  settings: Settings,
+  other: Settings,
+  i: Int,
+) {
+  spec regraded = Settings {
+    ..settings,
+    moderate_liquid: other.moderate_liquid,
+    severe_liquid: other.severe_liquid,
+    moderate_rain: other.moderate_rain,
+    severe_rain: other.severe_rain,
+  }
+
+  require 0 <= i < before.size()
+
+  claim if step(before, time, settings) returns first {
+    if step(before, time, regraded) returns second {
+      identical(first.grid.cell(i), second.grid.cell(i))
+        and first.report.account(i) == second.report.account(i)
+    }
+  }
+
+  if before.is_valid() and time >= 0s and settings.is_valid() and regraded.is_valid() {
+    only_these_settings_move_water(before.cell(i), settings.for_step(time), regraded.for_step(time))
   }
 }

@@ -81,6 +81,21 @@ pub type StepSettings {
 
 pub fn StepSettings.new() -> StepSettings { StepSettings {} }
 
+// These two say that it came from those settings, in all that moves water and all that judges
+// icing.
+pub spec fn StepSettings.moves_as(self, settings: Settings, time: Duration) -> Bool {
+  seconds = time.float_seconds()
+  identical(
+    @per_step,
+    ByProcess<F32>.by(process => rate_per_step(settings.rates.get(process), seconds)),
+  )
+    and (@rain_threshold, @snow_threshold) == (settings.rain_threshold, settings.snow_threshold)
+    and identical(@ice_onset, settings.ice_onset)
+    and @seed_ice == settings.seed_ice
+    and @seed_target
+      == if time > 0s and settings.rates.droplet_freezing > 0.0 { @seed_ice } else { 0 }
+}
+
 pub spec fn StepSettings.grades_as(self, settings: Settings) -> Bool {
   @icing_threshold == settings.icing_threshold
     and (@moderate_liquid, @severe_liquid) == (settings.moderate_liquid, settings.severe_liquid)
@@ -122,9 +137,7 @@ internal fn Settings.for_step(self, time: Duration) -> StepSettings fails Settin
   claim succeeds == (time >= 0s and @is_valid())
   claim if fails error { @is_to_blame(time, error) }
   claim if succeeds { result.time == time and result.grades_as(self) }
-  claim if succeeds {
-    identical(result.ice_onset, @ice_onset) and result.seed_ice == @seed_ice
-  }
+  claim if succeeds { result.moves_as(self, time) }
 
   if time < 0s { fail :negative_time }
   for process in Process.all {

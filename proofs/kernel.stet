@@ -262,3 +262,18 @@ proof fn clear_air_adds_nothing(cells: [Cell], end: Int, settings: StepSettings)
   unfold cloudy_cells(cells, end)
   if end > 0 { clear_air_adds_nothing(cells, end - 1, settings) }
 }
+
+proof fn marks_are_right(round: Round, original: [Cell], settings: StepSettings) {
+  require round.is_taken_from(original), round.has_answers(round.count(), settings)
+  require every i in round.sources { is_cloudy(original[i]) }
+  claim every mark: Mark { are_marks_of(round, mark, original, settings) }
+
+  prove every j in 0..round.count() {
+    identical(round.stepped(j), after_grid_step(original[round.sources[j]], settings))
+  }
+}
+
+proof fn all_are_flagged(set: CellSet, mark: Mark, cells: [Cell], settings: StepSettings) {
+  require are_flagged(set, mark, cells, cloudy_cells(cells, cells.size), settings)
+  claim has_just_marked(set, mark, cells, settings)
+}
