@@ -110,23 +110,11 @@ pub fn History.cell(self, i: Int) -> CellHistory {
   claim terminates
   claim result.fits_in(@time())
 
-  cell_in(@worst, @rained, @times, @starts, i)
-}
-
-inline fn cell_in(
-  worst: [Grade],
-  rained: [Bool],
-  times: [Duration],
-  starts: [Duration],
-  i: Int,
-) -> CellHistory {
-  require 0 <= i < worst.size, worst.size == rained.size == times.size == starts.size
-
   CellHistory {
-    worst: worst[i],
-    had_freezing_rain: rained[i],
-    icing_time: times[i],
-    first_icing: if worst[i] == :no_icing { none } else { starts[i] },
+    worst: @worst[i],
+    had_freezing_rain: @rained[i],
+    icing_time: @times[i],
+    first_icing: if @worst[i] == :no_icing { none } else { @starts[i] },
   }
 }
 
@@ -139,10 +127,16 @@ pub fn History.cells_at_least(self, grade: Grade) -> List<Int> {
     if @cell(i).worst.is_at_least(grade) { result.has(i) }
   }
 
-  found = parallel.filled_by(
-    @size().ceil_div(part_size),
-    n => at_least(@worst.chunk_up_to(n, part_size), grade),
-  )
+  // With `parallel.filled_by`, an importer would have to prove that memory doesn't run out.
+  var found = List.filled(@size().ceil_div(part_size), CellSet())
+  parallel.each_index(found.size, n => {
+    invariant every m in 0..n {
+      has_just_those(found[m], @worst.chunk_up_to(m, part_size), grade)
+    }
+
+    found[n] = at_least(@worst.chunk_up_to(n, part_size), grade)
+  })
+
   var sets = List<read CellSet>()
   for set in found { sets.push(set) }
   list_cells(sets, part_size, proof_only(@size()))
@@ -150,8 +144,7 @@ pub fn History.cells_at_least(self, grade: Grade) -> List<Int> {
 
 simd fn at_least(grades: [Grade], least: Grade) -> CellSet {
   claim never panics
-  claim every i in result.members() { i < grades.size }
-  claim every i, grade in grades { result.members().has(i) == grade.is_at_least(least) }
+  claim has_just_those(result, grades, least)
 
   CellSet.of(grades.size, i => grades[i].is_at_least(least))
 }

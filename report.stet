@@ -8,7 +8,7 @@ import ./cell { Cell }
 import ./cell_set { CellSet, list_cells }
 import ./cells { View }
 import ./grid { Grid, GridError, same_cells_make_same_grid, valid_means_in_range }
-import ./icing { Grade, Mark, grade_by }
+import ./icing { Grade, Mark, grade_by, grade_of }
 import ./kernel { Batch, step_batch }
 import ./rows { is_rising }
 import ./settings { StepSettings }
@@ -98,7 +98,7 @@ pub fn Report.grade(self, cell: Int) -> Grade {
   require 0 <= cell < @size()
   claim never panics
   claim terminates
-  claim result == grade_by(mark => ends_marked(@original[cell], mark, @settings))
+  claim result == grade_of(after_grid_step(@original[cell], @settings), @settings)
 
   grade_by(mark => @has_mark(cell, mark))
 }

@@ -1,6 +1,23 @@
-// What counting a step does to each cell of a history's lists.
+// What a history's lists say of each cell, and what counting a step does to that.
 
 part of history
+
+spec fn cell_in(
+  worst: [Grade],
+  rained: [Bool],
+  times: [Duration],
+  starts: [Duration],
+  i: Int,
+) -> CellHistory {
+  require 0 <= i < worst.size, worst.size == rained.size == times.size == starts.size
+
+  CellHistory {
+    worst: worst[i],
+    had_freezing_rain: rained[i],
+    icing_time: times[i],
+    first_icing: if worst[i] == :no_icing { none } else { starts[i] },
+  }
+}
 
 spec fn cells_in(
   worst: [Grade],
@@ -40,4 +57,11 @@ proof fn count_is_exact(before: CellHistory, now: Duration, report: Report, i: I
   claim after.follows(before, now, report, i), after.fits_in(now + report.time())
 
   unfold counted(before, now, report, i)
+}
+
+// The set has the cells of this grade or worse, and no other.
+spec fn has_just_those(set: CellSet, grades: [Grade], least: Grade) -> Bool {
+  opaque
+  (every i in set.members() { i < grades.size })
+    and every i, grade in grades { set.members().has(i) == grade.is_at_least(least) }
 }

@@ -12,7 +12,7 @@ cd "$scratch/model"
 stet add "$package" weather/cloudstep > /dev/null
 
 cat > src/main.stet <<'END'
-import weather/cloudstep { Cell, Grid, Process, Report, Water, freezing_point }
+import weather/cloudstep { Cell, Grid, History, Process, Report, Water, freezing_point }
 
 fn advance(edit grid: Grid, edit report: Report) {
   claim never panics
@@ -46,6 +46,14 @@ fn advance(edit grid: Grid, edit report: Report) {
     }
   }
 
+  claim if succeeds {
+    every i in 0..grid.size() {
+      if grid.temperature[i] <= 273.15 and grid.rain[i] > 10_000 {
+        report.has_freezing_rain(i) and report.grade(i) != :no_icing
+      }
+    }
+  }
+
   cloudstep.step_in_place(edit grid, edit report, 60s)
 }
 
@@ -70,10 +78,24 @@ fn first_riming(report: Report) -> u32? {
   report.account(cell).riming
 }
 
+fn warn(edit history: History, report: Report) -> List<Int> {
+  claim never panics
+  claim if succeeds and report.time() > 0s {
+    every i in 0..report.size() {
+      if report.grade(i) == :severe { result.has(i) }
+    }
+  }
+
+  history.add(report)
+  history.cells_at_least(:moderate)
+}
+
 fn main() {
   water = Water { vapor: 2_700_000, droplets: 250_000 }
   var grid = Grid.of([Cell { temperature: 265.0, pressure: 80_000.0, water }]), report = Report()
   advance(edit grid, edit report)
+  var history = History(grid.size())
+  Console.print("{warn(edit history, report)} {report.cells_at_least(:severe)}")
   Console.print("{first_riming(report) else 0} {riming(report)} {icing_cells(grid)}")
 }
 END
