@@ -184,7 +184,6 @@ internal fn list_cells(sets: [read CellSet], size: Size, end: ProofOnly<Size>) -
     sets[n].write_to(edit part, n * size)
   })
 
-  prove cells == joined(sets, size, sets.size)
   proof all_are_joined(sets, size, end, sets.size)
   cells
 }

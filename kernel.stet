@@ -197,6 +197,8 @@ internal simd fn step_batch(
     invariant are_stepped(original, now, done, settings)
     invariant keeps(batch.before, original, done)
     invariant batch.before.cells.size == done.size or (at >= original.size and round.is_empty())
+
+    // Each set has just the right ones of the cells that are done.
     invariant every mark: Mark {
       are_flagged(batch.marked[Int(mark)], mark, original, done, settings)
     }

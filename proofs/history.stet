@@ -55,8 +55,6 @@ proof fn count_is_exact(before: CellHistory, now: Duration, report: Report, i: I
   require now.micros() + report.time().micros() <= 1 << 60
 
   claim after.follows(before, now, report, i), after.fits_in(now + report.time())
-
-  unfold counted(before, now, report, i)
 }
 
 // The set has the cells of this grade or worse, and no other.
