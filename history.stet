@@ -87,15 +87,24 @@ pub fn History.new(cells: Size) -> History {
   claim result.size() == cells, result.time() == 0s
   claim every i in 0..cells { result.cell(i) == CellHistory {} }
 
-  // `List.filled` would leave this memory untouched, and the first report would then take several
-  // steps' time to add.
   History {
     covered: 0s,
-    worst: parallel.filled_by(cells, _ => Grade.no_icing),
-    rained: parallel.filled_by(cells, _ => false),
-    times: parallel.filled_by(cells, _ => 0s),
-    starts: parallel.filled_by(cells, _ => 0s),
+    worst: written_out(cells, Grade.no_icing),
+    rained: written_out(cells, false),
+    times: written_out(cells, 0s),
+    starts: written_out(cells, 0s),
   }
+}
+
+// `List.filled` alone leaves zeros untouched, and the first report would then take several steps'
+// time to add. `parallel.filled_by` needs the memory twice over for durations.
+fn written_out<T: Plain>(size: Size, value: T) -> List<T> {
+  claim result.size == size
+  claim every item in result { identical(item, value) }
+
+  var items = List.filled(size, value)
+  parallel.each_index(size, i => { items[i] = value })
+  items
 }
 
 // Returns the number of cells.

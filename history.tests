@@ -1,4 +1,5 @@
 import random
+import sim
 import ./cloudstep { Cell, Grid, Rates, Settings, Water, step, step_in_place }
 import ./report { min_batch_size }
 import ./test/samples { any_settings, any_sky }
@@ -164,4 +165,8 @@ test "cells are listed from either end of each part" {
     still(List.filled_by(history.size(), i => if cells.has(i) { downpour } else { Water {} }), 1s)
   )
   expect history.cells_at_least(:severe) == cells
+}
+
+test "a history takes no more than 20 bytes a cell" {
+  expect sim.bytes_allocated(() => { _ = History(10_000) }) <= 20 * 10_000
 }
