@@ -1,6 +1,6 @@
 # cloudstep
 
-Moves water among vapor, droplets, ice, rain and snow in every cell of a weather model, without creating or losing any. A step returns the new state, an account of each process in each cell, and the cells where icing is likely.
+Moves water among vapor, droplets, ice, rain and snow in every cell of a weather model, without creating or losing any. A step returns the new state, an account of each process in each cell, and the cells where icing is likely, with how bad it is. A history follows that through a forecast.
 
 ## Using it
 Add the package to your project with `stet add DIR weather/cloudstep`, where DIR is this folder.
@@ -27,12 +27,43 @@ fn main() {
 }
 ```
 - In a time loop, call `step_in_place(edit grid, edit report, time, settings)`, starting from `Report()`. It never copies the grid, as `step` has to if you use the old one afterward.
-- `Settings` also has `rain_threshold` (0.5 g/kg), `snow_threshold` (0.05 g/kg) and `icing_threshold` (0.05 g/kg), all in units of water. Icing is likely in a cell that ends the step at or below 0 °C, with more droplets and rain together than `icing_threshold`.
+- `Settings` also has `rain_threshold` (0.5 g/kg), `snow_threshold` (0.05 g/kg) and `icing_threshold` (0.05 g/kg), all in units of water. Icing is likely in a cell that ends the step at or below 0 °C, with more droplets and rain together than `icing_threshold`, or with freezing rain (see Grades).
 - `ice_onset` (253.15 K) and `seed_ice` (1,000 units) say when a cloud freezes. At or below `ice_onset`, droplets freeze until there's `seed_ice` of ice, which then grows. A warmer cloud stays liquid unless it holds that much ice or that much snow, or has rain, which freezes to snow. With 273.15 K and 0 there's no such rule, and the length of the step can decide whether a cloud freezes.
-- A step fails if the lists differ in size, the time is negative, a rate is negative or isn't finite, `ice_onset` isn't from 233.15 to 273.15 K, or a cell is outside 140 to 350 K, outside 1 to 120,000 Pa, or has over 1 kg/kg of water.
+- A step fails if the lists differ in size, the time is negative, a rate is negative or isn't finite, `ice_onset` isn't from 233.15 to 273.15 K, `moderate_liquid` or `moderate_rain` is above its severe setting, or a cell is outside 140 to 350 K, outside 1 to 120,000 Pa, or has over 1 kg/kg of water.
 - `Grid.of(cells)` and `grid.cell(i)` work with one `Cell` at a time, and `report.total(process)` adds up the accounts.
 
 The demo follows a column of winter air: `stet build demo/main.stet -o tmp/demo && tmp/demo`.
+
+## Grades
+`report.grade(i)` says how bad a cell's icing is, and `report.has_freezing_rain(i)` whether it has freezing rain. `report.cells_at_least(grade)` lists the cells of that grade or worse, in order, and `grade.is_at_least(other)` compares two. A report goes by the cell as it ended the step, whatever happens to the grid later.
+
+A cell has freezing rain if it's at or below 0 °C, with more rain than `moderate_rain`. Its liquid content is (droplets + rain) × pressure / (287.05 × temperature), in micrograms per cubic meter. Its grade is the first that fits:
+
+| Grade | When |
+|-|-|
+| `:no_icing` | Icing isn't likely. (`none` is a reserved word.) |
+| `:severe` | The content is over `severe_liquid` (1,200,000), or the rain is over `severe_rain` (100,000 units). |
+| `:moderate` | The content is over `moderate_liquid` (600,000), or the rain is over `moderate_rain` (10,000 units). |
+| `:light` | Otherwise. |
+
+A content within one part in a million of a setting may count as over it or not. These four settings never change a state, an account or a total. With `moderate_rain` at or above `icing_threshold`, freezing rain adds no cell to the icing list.
+
+## A history
+```stet
+var report = Report(), history = History(grid.size())
+for _ in 0..24 {
+  cloudstep.step_in_place(edit grid, edit report, 75s)
+  history.add(report)
+}
+
+for i in history.cells_at_least(:moderate) {
+  CellHistory { worst, icing_time, first_icing, .. } = history.cell(i)
+  if first_icing is some(start) { Console.print("{i}: {worst} for {icing_time}, from {start}") }
+}
+```
+- A step counts for its whole length, which is `report.time()`, at the grade with which it ends. Steps may differ in length and in settings. A step of no length changes nothing, and a report that's added twice counts twice.
+- `history.time()` is the time that it covers. `history.cell(i)` has the cell's `worst` grade, whether it `had_freezing_rain`, its `icing_time` in all, and `first_icing`. That's the time that was covered before the first step that counted as icing, or none.
+- `add` fails with `:other_size` if the report has another number of cells, and otherwise with `:too_long` if the time covered would pass the longest duration (2⁶⁰ µs). The history is then as it was.
 
 ## Short steps
 Each step rounds its amounts and its temperature, and carries nothing over to the next.
@@ -47,14 +78,15 @@ These are for 20 steps of the 66 million cells of the Nordic model MEPS, on four
 | Cloud in | Time | Memory |
 |-|-|-|
 | No cell | 0.8 s | 1.9 GB |
-| A quarter of the cells | 1.4 to 2.1 s, or 3.1 s with AVX2, or 7 s on one core | 2.7 GB |
+| A quarter of the cells | 1.4 to 2.1 s, or 3.1 s with AVX2, or 7 s on one core | 2.8 GB |
 | Every cell | 5 to 7 s | 5.2 GB |
 
 - A report keeps what each cloudy cell held before the step, in about 22 bytes, and `account` works the cell's step out again. That takes about 0.1 µs, so reading every account of that grid takes 2 s. The totals are already added up.
 - A report that's used again holds memory for two steps, so that the last one's survives if the next is refused. That goes by how much cloud there is, wherever it has been before.
+- With cloud in a quarter of the cells, listing a report's moderate or worse cells takes a tenth of a step's time, and a history's a quarter. Adding a report takes about half. A history takes 18 bytes a cell, from when it's started.
 - A step that meets a bad cell has to be undone, which takes about a second on that grid.
 
-To time your machine: `stet build bench/main.stet -o tmp/bench && tmp/bench`. `--help` lists other skies.
+To time your machine: `stet build bench/main.stet -o tmp/bench && tmp/bench`. `--help` lists other skies, and `--warnings` times the grades and a history.
 
 ## What's proved, and what's tested
 **Proved of `step` and `step_in_place`,** for any grid and settings. That includes the vector code, and a report that's used again.
@@ -70,7 +102,17 @@ To time your machine: `stet build bench/main.stet -o tmp/bench && tmp/bench`. `-
 - Each pressure is unchanged, and each new temperature is finite.
 - Each cell gets, to the bit, the state and the account that it would get if it were stepped by itself, without vectors. So skipping clear air changes no answer.
 - `is_icing` is true for just the cells where icing is likely, and `icing_cells` lists just those, in order.
-- Each `total` is the sum of the accounts.
+- `has_freezing_rain` is true for just the cells that have it, and a cell is listed for icing exactly when its grade isn't `:no_icing`.
+- Each grade is the one in the table, to one part in a million of the content, if the cell ends at 1 K or more. It depends on nothing but the settings and that cell's new state. `cells_at_least` lists just the cells of that grade or worse, in order.
+- At the same temperature and pressure, and with the same settings, more droplets or more rain never give a milder grade. That has no tolerance.
+- The four settings for grades change no state and no account.
+- Each `total` is the sum of the accounts, and `time` is the step's length.
+
+**Proved of a history,** for any reports:
+- It starts with no time and no icing. Adding a report changes its time, and each cell's four answers, by exactly what that report says, to the microsecond. A step of no length changes nothing.
+- Adding one never lowers a worst grade or moves a first start. A cell's icing always fits between its first start and the end of the time that's covered.
+- `add` fails for just the two reasons above, in that order, and then changes nothing. It always ends, and never panics.
+- `cells_at_least` lists just the cells whose worst is that grade or worse, in order.
 
 `Grid.of` is proved to hold the cells that it's given, and `grid.check()` to fail for just the bad grids.
 
@@ -80,13 +122,14 @@ To time your machine: `stet build bench/main.stet -o tmp/bench && tmp/bench`. `-
 - That nothing happens in clear air rests on one inequality, which the compiler works out at each of the 11 million temperatures that are accepted. That's in proved.stet, which your build doesn't need. The rest is proved from it, for every pressure, amount and rate.
 - They take it that memory doesn't run out, that std's claims hold, and that work on several cores has a plain loop's result.
 
-**Checked at run time:** the index that's passed to `account`, `is_icing` or `cell`, and that a `total` fits in 64 bits, which it does for up to nine billion cells.
+**Checked at run time:** the index that's passed to `account`, `is_icing`, `grade`, `has_freezing_rain` or `cell`, and that a `total` fits in 64 bits, which it does for up to nine billion cells.
 
 **Only tested:**
 - Temperatures are within **0.001 K** of a plain version in 64-bit floats (test/plain.stet), for one step from the same state. The largest difference in 20 million drawn cells, from the whole range, with drawn settings, was 0.00011 K. A search for the worst cell, with no onset or seed, found 0.00017 K. Over many steps, rounding can add up to far more (see Short steps).
 - The amounts follow the formulas below. Each is within half a unit and 1e-5 of the plain version's, plus what an error of 1e-5 in a saturation point, or 1e-6 in the distance to 0 °C, would change. If a form runs out, a process that draws on it may be short by another 1.5 units and 3e-7 of that form (test/slack.stet).
 - Ice does start at or below `ice_onset`, with any length of step, and grows from `seed_ice` up.
-- With `ice_onset` at 273.15 K and `seed_ice` at 0, a cell that starts above −40 °C gets the same answers, to the bit, as before there were such settings (test/same-answers.stet).
+- No step leaves a cell anywhere near 1 K, so the grades follow the table in every cell.
+- With `moderate_rain` at or above `icing_threshold`, the states, accounts, totals and icing list are the same, to the bit, as before there were grades. With `ice_onset` at 273.15 K and `seed_ice` at 0 as well, a cell that starts above −40 °C gets the same answers as before there were such settings (test/same-answers.stet).
 - The built code gives the same answers with and without AVX-512.
 - A report's memory follows the cloud (slow/memory.stet), and a program that imports the package can prove claims of its own from these (slow/importer.sh).
 

@@ -20,6 +20,8 @@ fn main() {
       after = grid.cell(i)
       if not obeys_rules(before, report.account(i), after) { panic("{before} became {after}") }
 
+      if after.temperature < 100.0 { panic("{before} cooled to {after}") }
+
       if find_stray(report.account(i), before, time, settings) is some(process) {
         panic("{process} in {before} is too far from the plain version")
       }
