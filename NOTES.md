@@ -1,12 +1,12 @@
 # Notes
 
 ## Open questions
-None.
+- **Should `melt_by_wet_bulb` melt anything in air at or below 0 °C?** In supersaturated air the wet-bulb temperature is above the air's: at 100,000 Pa, a cell at -1 °C with 4,500,000 of vapor has one of 0.31 °C. The setting was asked to melt wherever that's above 0, but rule 3 and SPEC.md say that nothing melts below freezing. Rule 3 wins, so such a cell melts nothing until condensation has warmed it past 0 °C. For the same reason, melting still stops 0.001 K short of 0 °C where the wet-bulb temperature would allow more.
 
 ## Rules that must always hold
 1. No water is created or lost: each cell's total is exactly the same after a step.
 2. No amount goes negative: processes that compete for the same water never take more than there is.
-3. Nothing melts below freezing: a cell in which anything melts starts above 0 °C, and ends at or above it.
+3. Nothing melts below freezing: a cell in which anything melts starts above 0 °C, and ends at or above it. That's the air's temperature, even with `melt_by_wet_bulb`.
 4. The account explains every change: each amount changes by exactly what its processes brought and took.
 5. The SIMD temperatures agree with the plain version's to within 0.001 K.
 6. Every cell where icing is likely is listed, and no other. That includes each cell with freezing rain.
@@ -15,12 +15,14 @@ None.
 9. A cell's answers don't depend on the other cells, and each total is the sum of the cells' accounts.
 10. No rain forms in a cell that starts at or below -40 °C.
 11. A cell that starts warmer than `ice_onset`, with no rain and less than `seed_ice` each of ice and snow, gains no frozen water, whatever the rates and the step's length.
-12. With `ice_onset` at 273.15 K, `seed_ice` at 0 and `moderate_rain` at or above `icing_threshold`, every cell that starts above -40 °C gets, to the bit, the answers that it got before there were such settings.
+12. With `ice_onset` at 273.15 K, `seed_ice` at 0, `melt_by_wet_bulb` off and `moderate_rain` at or above `icing_threshold`, every cell that starts above -40 °C gets, to the bit, the answers that it got before there were such settings.
 13. A cell is listed for icing exactly when it has a grade other than `no_icing`.
 14. At the same temperature and pressure, more droplets or more rain never give a milder grade.
 15. The four settings for grades never change a state, an account or a total. With `moderate_rain` at or above `icing_threshold`, they don't change the icing list either.
 16. A history says exactly what the reports that it accepted said, to the microsecond.
 17. Adding a report never lowers a worst grade or moves a first start.
+18. With `melt_by_wet_bulb` off, every answer is, to the bit, what it was before there was such a setting.
+19. With it on, nothing melts in a cell whose wet-bulb temperature is below -0.001 °C.
 
 ## Other rules
 - Rain and snow don't fall, and pressure doesn't change. Moving anything between cells is the model's job.
@@ -29,6 +31,7 @@ None.
 - Any rate of `droplet_freezing` above 0, however small, seeds in full, and so does any step that has a length.
 - `snow_formation` doesn't wait for the onset. With a `snow_threshold` under `seed_ice`, traces of ice and snow can join to make a seed's worth of snow, which then grows.
 - A cell at or below -40 °C is still listed for icing while it holds droplets or rain that came in with it, and that rain counts as freezing rain. A 1 s step at -40 °C freezes only about a ninth of its droplets.
+- With `melt_by_wet_bulb`, a cell above 0 °C counts as warm for all but melting, however low its wet-bulb temperature is. Its ice and snow sublimate as if wet, and its rain doesn't freeze.
 - If rounding asks a form for more than it has, the process that changes the temperature least goes short.
 - The new temperature isn't held to the accepted range. A cell that's carried past 140 or 350 K is refused by the next step.
 - The time is checked first, then the rates, then `ice_onset`, then the settings for grades, and then the grid.
