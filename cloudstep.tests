@@ -458,3 +458,114 @@ test "later changes to the grid don't alter a report's answers" {
   for edit temperature in grid.temperature { temperature = 300.0 }
   expect answers(report) == before
 }
+
+const by_wet_bulb = Settings { melt_by_wet_bulb: true }
+
+fn near_ground(temperature: F32, amounts: Water) -> Cell { at(temperature, 100_000.0, amounts) }
+
+// An amount that isn't 0 may differ by 0.1%.
+fn is_about(units: u32, expected: u32) -> Bool {
+  F64(units).is_near(F64(expected), 0.001 * F64(expected))
+}
+
+fn melts_about(account: Account, ice: u32, snow: u32) -> Bool {
+  is_about(account.ice_melting, ice) and is_about(account.snow_melting, snow)
+}
+
+// Its wet-bulb temperature is -1.072 °C.
+const dry_snowfall = near_ground(275.15, Water { vapor: 2_200_000, snow: 1_000_000 })
+
+test "by the wet bulb, snow in dry air at 2 °C only sublimates" {
+  Stepped { after, account, .. } = step_one(dry_snowfall, 75s, by_wet_bulb)
+  expect melts_about(account, 0, 0) and is_about(account.snow_sublimation, 462_962)
+  expect after.temperature.is_near(273.844, 0.001)
+
+  by_air = step_one(dry_snowfall, 75s).account
+  expect melts_about(by_air, 0, 618_321) and is_about(by_air.snow_sublimation, 381_679)
+}
+
+test "by the wet bulb, an hour of snow in dry air brings no rain and no icing" {
+  settings = each(by_wet_bulb, Settings {})
+  var grid = Grid.of([dry_snowfall]), report = Report(), hour = History(1)
+  for _ in 0..48 {
+    step_in_place(edit grid, edit report, 75s, settings)
+    hour.add(report)
+    if settings.melt_by_wet_bulb { expect grid.rain == [0] }
+  }
+
+  expect hour.cell(0)
+    == if settings.melt_by_wet_bulb {
+      CellHistory { worst: :no_icing, had_freezing_rain: false, icing_time: 0s, first_icing: none }
+    } else {
+      CellHistory { worst: :severe, had_freezing_rain: true, icing_time: 45m, first_icing: 900s }
+    }
+}
+
+test "by the wet bulb, ice and snow melt more slowly in air that's short of saturation" {
+  before = near_ground(276.15, Water { vapor: 4_250_000, ice: 100_000, snow: 300_000 })
+  expect melts_about(step_one(before, 1s, by_wet_bulb).account, 23_541, 3531)
+  expect melts_about(step_one(before, 1s).account, 30_000, 4500)
+}
+
+test "by the wet bulb, snow melts faster in supersaturated air, and as much condenses" {
+  before = near_ground(275.15, Water { vapor: 4_500_000, snow: 300_000 })
+  (settings, melted) = each((by_wet_bulb, u32(32_048)), (Settings {}, u32(30_000)))
+  account = step_one(before, 10s, settings).account
+  expect melts_about(account, 0, melted) and is_about(account.condensation, 54_875)
+}
+
+fn melting_at_once(melt_by_wet_bulb: Bool) -> Settings {
+  rates = Rates { ..Rates.by(_ => 0.0), ice_melting: 1e6, snow_melting: 1e6 }
+  Settings { rates, melt_by_wet_bulb }
+}
+
+test "melting cools a cell by no more than its wet-bulb temperature, and is scaled back alike" {
+  before = near_ground(275.15, Water { vapor: 3_080_000, ice: 1_000_000, snow: 3_000_000 })
+  Stepped { after, account, .. } = step_one(before, 1s, melting_at_once(true))
+  expect melts_about(account, 117_427, 352_282) and after.temperature.is_near(274.994, 0.001)
+
+  by_air = step_one(before, 1s, melting_at_once(false)).after
+  expect by_air.water == Water { vapor: 3_080_000, droplets: 1_000_000, rain: 3_000_000 }
+  expect by_air.temperature.is_near(273.822, 0.001)
+}
+
+test "rain in warm air doesn't freeze, and isn't freezing rain, though the wet bulb is below 0" {
+  before = near_ground(275.15, Water { vapor: 2_200_000, rain: 200_000, snow: 100_000 })
+  Outcome { grid, report } = step(Grid.of([before]), 10s, by_wet_bulb)
+  Account { rain_evaporation, snow_sublimation, .. } = report.account(0)
+  expect report.account(0) == Account { ..nothing, rain_evaporation, snow_sublimation }
+  expect is_about(rain_evaporation, 2469) and is_about(snow_sublimation, 6173)
+  expect grid.temperature[0].is_near(275.126, 0.001)
+  expect grades(report) == [(:no_icing, false)] and report.icing_cells() == []
+}
+
+test "a cold cell gets the same answers by the wet bulb as by the air" {
+  amounts = Water { vapor: 2_000_000, droplets: 300_000, ice: 20_000, rain: 50_000, snow: 200_000 }
+  before = Grid.of([near_ground(265.15, amounts)])
+  (on, off) = (step(before, 75s, by_wet_bulb), step(before, 75s))
+  expect on.grid == off.grid and answers(on.report) == answers(off.report)
+  expect grades(on.report) == [(:moderate, true)]
+}
+
+// The wet-bulb temperatures here are from 0.3 to 1 °C.
+test "nothing melts below freezing, even where supersaturation puts the wet bulb above it" {
+  amounts = Water { vapor: 4_500_000, ice: 1_000_000, snow: 3_000_000 }
+  cold = near_ground(each(272.15, 273.15), amounts)
+  expect step_one(cold, 1s, melting_at_once(true)).after == cold
+
+  after = step_one(near_ground(273.25, amounts), 1s, melting_at_once(true)).after
+  expect freezing_point <= after.temperature < freezing_point + 0.002
+}
+
+test "the wet bulb's setting may change at each step, and a report goes by its own step's" {
+  var report = Report()
+  for melt_by_wet_bulb in [true, false, true] {
+    var grid = Grid.of([dry_snowfall]), bad = Grid.of([dry_snowfall, at(0.0, 0.0, Water {})])
+    step_in_place(edit grid, edit report, 75s, Settings { melt_by_wet_bulb })
+
+    other = Settings { melt_by_wet_bulb: not melt_by_wet_bulb }
+    expect step_in_place(edit bad, edit report, 75s, other) fails :bad_cell(1, :temperature)
+    expect report.account(0).snow_melting == grid.rain[0] == report.total(:snow_melting)
+    expect (grid.rain[0] == 0) == melt_by_wet_bulb
+  }
+}

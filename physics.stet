@@ -164,7 +164,6 @@ pub inline fn wishes(cell: Cell, drive: Drive, settings: StepSettings) -> ByProc
   snow = F32(cell.water.snow)
 
   is_cold = cell.temperature <= freezing_point
-  warmth = cell.temperature - freezing_point
   Drive { liquid_spare, ice_spare, freezing } = drive
   (liquid_excess, liquid_deficit) = (greater(liquid_spare, 0.0), greater(-liquid_spare, 0.0))
   (ice_excess, ice_deficit) = (greater(ice_spare, 0.0), greater(-ice_spare, 0.0))
@@ -203,6 +202,8 @@ pub inline fn wishes(cell: Cell, drive: Drive, settings: StepSettings) -> ByProc
   crowded = beyond(cell.water.droplets, settings.rain_threshold)
   collectable = crowded + collection * grams(rain) * droplets
 
+  (melting_ice, melting_snow) = melting(cell, liquid_spare, settings)
+
   // Every value is finite and none is negative, and each is 0 in clear air.
   proof if cell.is_in_range() and drive.is_bounded() {
     prove 0.0 <= droplets <= 1e9, 0.0 <= ice <= 1e9, 0.0 <= rain <= 1e9, 0.0 <= snow <= 1e9
@@ -219,7 +220,6 @@ pub inline fn wishes(cell: Cell, drive: Drive, settings: StepSettings) -> ByProc
       0.0 <= from_snow <= 2e9
     prove 0.0 <= frozen <= 1.0, 0.0 <= settling <= 1.0, 0.0 <= evaporating <= 1.0
     prove 0.0 <= collectable <= 1e13
-    prove is_cold or 0.0 <= warmth <= 77.0
     prove 0.0 <= onto_ice * frozen <= 2e9, 0.0 <= onto_snow * frozen <= 2e9
     prove 0.0 <= from_ice * frozen <= 2e9, 0.0 <= from_snow * frozen <= 2e9
     prove rate.droplet_freezing * freezing >= 0.0, rate.rain_freezing * freezing >= 0.0
@@ -243,8 +243,6 @@ pub inline fn wishes(cell: Cell, drive: Drive, settings: StepSettings) -> ByProc
       prove condensation == 0.0, nucleation == 0.0, onto_ice == 0.0, onto_snow == 0.0
       prove from_droplets == 0.0, from_rain == 0.0, from_ice == 0.0, from_snow == 0.0
     }
-
-    prove is_cold or (rate.ice_melting * warmth >= 0.0 and rate.snow_melting * warmth >= 0.0)
   }
 
   ByProcess {
@@ -265,13 +263,29 @@ pub inline fn wishes(cell: Cell, drive: Drive, settings: StepSettings) -> ByProc
       lesser(rate.rain_formation * collectable, droplets)
     },
     ice_sublimation: from_ice * frozen * evaporating,
-    ice_melting: if is_cold { 0.0 } else { part(rate.ice_melting * warmth, ice) },
+    ice_melting: melting_ice,
     snow_formation: part(rate.snow_formation, beyond(cell.water.ice, settings.snow_threshold)),
     rain_evaporation: from_rain * evaporating,
     rain_freezing: part(rate.rain_freezing * freezing, rain),
     snow_sublimation: from_snow * frozen * evaporating,
-    snow_melting: if is_cold { 0.0 } else { part(rate.snow_melting * warmth, snow) },
+    snow_melting: melting_snow,
   }
+}
+
+// Returns the units of ice and of snow that want to melt.
+inline fn melting(cell: Cell, liquid_spare: F32, settings: StepSettings) -> (F32, F32) {
+  celsius = cell.temperature - freezing_point
+  wet_bulb = celsius + liquid_spare * condensation_heat
+  degrees = if settings.melt_by_wet_bulb { greater(wet_bulb, 0.0) } else { celsius }
+
+  // Cold air melts nothing, even if it's so supersaturated that its wet bulb is above freezing.
+  warmth = if cell.temperature <= freezing_point { 0.0 } else { degrees }
+  ice = part(settings.per_step.ice_melting * warmth, F32(cell.water.ice))
+  snow = part(settings.per_step.snow_melting * warmth, F32(cell.water.snow))
+
+  demand = if settings.melt_by_wet_bulb { (ice + snow) * freezing_heat } else { 0.0 }
+  scale = scale_to_fit(demand, warmth)
+  (ice * scale, snow * scale)
 }
 
 // Scales back freezing that would warm the cell past the freezing point, and melting that would

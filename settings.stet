@@ -43,6 +43,8 @@ pub data Settings {
   moderate_rain: u32 = 10_000,
   // With more than this, it's severe.
   severe_rain: u32 = 100_000,
+  // Ice and snow melt by the wet-bulb temperature, so they outlast some warmth in dry air.
+  melt_by_wet_bulb: Bool = false,
 }
 
 pub type SettingError = negative_time | bad_rate(Process) | bad_ice_onset | moderate_above_severe
@@ -73,6 +75,7 @@ pub type StepSettings {
   pub readonly severe_liquid: u32 = 0,
   pub readonly moderate_rain: u32 = 0,
   pub readonly severe_rain: u32 = 0,
+  pub readonly melt_by_wet_bulb: Bool = false,
 }
   claim every process: Process { 0.0 <= @per_step.get(process) <= instant }
   claim @time >= 0s
@@ -91,6 +94,7 @@ pub spec fn StepSettings.moves_as(self, settings: Settings, time: Duration) -> B
   )
     and (@rain_threshold, @snow_threshold) == (settings.rain_threshold, settings.snow_threshold)
     and identical(@ice_onset, settings.ice_onset)
+    and @melt_by_wet_bulb == settings.melt_by_wet_bulb
     and @seed_ice == settings.seed_ice
     and @seed_target
       == if time > 0s and settings.rates.droplet_freezing > 0.0 { @seed_ice } else { 0 }
@@ -102,8 +106,9 @@ pub spec fn StepSettings.grades_as(self, settings: Settings) -> Bool {
     and (@moderate_rain, @severe_rain) == (settings.moderate_rain, settings.severe_rain)
 }
 
-// At this rate the least amount or warmth that a cell can hold already converts all that it can. So
-// capping a rate here changes no result, and keeps every product finite.
+// At this rate the least amount that a cell can hold, or the least warmth that can melt a unit,
+// already converts all that it can. So capping a rate here changes no result, and keeps every
+// product finite.
 const instant = 1e9
 
 pub spec fn Settings.is_valid(self) -> Bool {
@@ -171,6 +176,7 @@ internal fn Settings.for_step(self, time: Duration) -> StepSettings fails Settin
     severe_liquid: @severe_liquid,
     moderate_rain: @moderate_rain,
     severe_rain: @severe_rain,
+    melt_by_wet_bulb: @melt_by_wet_bulb,
   }
 }
 
