@@ -87,7 +87,7 @@ These are for 20 steps of the 66 million cells of the Nordic model MEPS, on four
 - With cloud in a quarter of the cells, listing a report's moderate or worse cells takes a tenth of a step's time, and a history's a quarter. Adding a report takes about half. A history takes 18 bytes a cell, from when it's started.
 - A step that meets a bad cell has to be undone, which takes about a second on that grid.
 
-To time your machine: `stet build bench/main.stet -o tmp/bench && tmp/bench`. `--help` lists other skies, and `--warnings` times the grades and a history.
+To time your machine: `stet build bench/main.stet -o tmp/bench && tmp/bench`. `--help` lists other skies, `--warnings` times the grades and a history, and `--wet-bulb` melts by the wet-bulb temperature.
 
 ## What's proved, and what's tested
 **Proved of `step` and `step_in_place`,** for any grid and settings. That includes the vector code, and a report that's used again.

@@ -274,17 +274,16 @@ pub inline fn wishes(cell: Cell, drive: Drive, settings: StepSettings) -> ByProc
 
 // Returns the units of ice and of snow that want to melt.
 inline fn melting(cell: Cell, liquid_spare: F32, settings: StepSettings) -> (F32, F32) {
-  celsius = cell.temperature - freezing_point
-  wet_bulb = celsius + liquid_spare * condensation_heat
-  degrees = if settings.melt_by_wet_bulb { greater(wet_bulb, 0.0) } else { celsius }
+  // The setting is a factor, since a choice on it would keep the lanes from being vectorized.
+  by_wet_bulb: F32 = if settings.melt_by_wet_bulb { 1.0 } else { 0.0 }
+  degrees = cell.temperature - freezing_point + liquid_spare * (by_wet_bulb * condensation_heat)
 
   // Cold air melts nothing, even if it's so supersaturated that its wet bulb is above freezing.
-  warmth = if cell.temperature <= freezing_point { 0.0 } else { degrees }
+  warmth = if cell.temperature <= freezing_point { 0.0 } else { greater(degrees, 0.0) }
   ice = part(settings.per_step.ice_melting * warmth, F32(cell.water.ice))
   snow = part(settings.per_step.snow_melting * warmth, F32(cell.water.snow))
 
-  demand = if settings.melt_by_wet_bulb { (ice + snow) * freezing_heat } else { 0.0 }
-  scale = scale_to_fit(demand, warmth)
+  scale = scale_to_fit((ice + snow) * (by_wet_bulb * freezing_heat), warmth)
   (ice * scale, snow * scale)
 }
 

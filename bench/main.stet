@@ -1,5 +1,5 @@
 import cli
-import cloudstep { History, Process, Report }
+import cloudstep { History, Process, Report, Settings }
 import io
 import random
 import ../test/digest { Digest }
@@ -14,6 +14,7 @@ data Options {
   steps: u32 = 20,         // each is 75 s
   accounts: u32 = 4000,    // scattered cells to read after each step
   warnings: Bool = false,  // also list the moderate or worse cells, and keep a history
+  wet_bulb: Bool = false,  // melt by the wet-bulb temperature
 }
 
 Options is cli.Cli { cover as "--cover", order as "--order" }
@@ -25,12 +26,13 @@ fn main() -> u8 {
   cloudy = grid.snow.count(units => units > 0)
   Console.print("{grid.size().with_commas()} cells, with cloud in {cloudy.with_commas()}")
 
+  settings = Settings { melt_by_wet_bulb: options.wet_bulb }
   var report = Report(), rng = random.new(1), digest = Digest {}
   var stepping = 0s, listing = 0s, reading = 0s
   var history = History(if options.warnings { grid.size() } else { 0 }), warning = WarningTimes {}
   for _ in 0..options.steps {
     start = Clock.monotonic()
-    cloudstep.step_in_place(edit grid, edit report, 75s)
+    cloudstep.step_in_place(edit grid, edit report, 75s, settings)
     stepped = Clock.monotonic()
 
     icing = report.icing_cells()
