@@ -22,6 +22,10 @@ fn main() {
 
       if after.temperature < 100.0 { panic("{before} cooled to {after}") }
 
+      if settings.melt_by_wet_bulb and has_melted(report.account(i)) {
+        if plain.wet_bulb(before) < -0.001 { panic("{before} melted below a wet bulb of 0 °C") }
+      }
+
       if find_stray(report.account(i), before, time, settings) is some(process) {
         panic("{process} in {before} is too far from the plain version")
       }
@@ -50,7 +54,8 @@ fn obeys_rules(before: Cell, account: Account, after: Cell) -> Bool {
     amounts[Int(process.target)] += account.get(process)
   }
 
-  melted = account.ice_melting > 0 or account.snow_melting > 0
   amounts == cloudstep.Form.all.map(form => Int(after.water.amount(form)))
-    and not (melted and (before.temperature <= 273.15 or after.temperature < 273.15))
+    and not (has_melted(account) and (before.temperature <= 273.15 or after.temperature < 273.15))
 }
+
+fn has_melted(account: Account) -> Bool { account.ice_melting > 0 or account.snow_melting > 0 }

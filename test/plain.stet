@@ -20,13 +20,19 @@ pub data Nudge { liquid: F64 = 1.0, ice: F64 = 1.0, room: F64 = 1.0 }
 pub fn step(cell: Cell, time: Duration, settings: Settings, nudge: Nudge = Nudge {}) -> Answer {
   t = F64(cell.temperature) - zero_celsius
   (liquid, ice) = (over_liquid(cell, nudge), over_ice(cell, nudge))
+  w = wet_bulb(cell, nudge)
+  warmth = if settings.melt_by_wet_bulb { max(w, 0.0) } else { t }
   var moved = Process.all.map(process => {
     k = min(settings.rates.get(process) * time.float_seconds(), 1e100)
-    var wish = wanted(process, k, cell, settings, liquid, ice)
+    var wish = wanted(process, k, cell, settings, liquid, ice, warmth)
     if process == :droplet_freezing { wish = max(wish, seed(cell, time, settings)) }
     if is_held_back(process, cell, settings) { wish = 0.0 }
     if process.source == :vapor { wish } else { min(wish, held(cell, process.source)) }
   })
+
+  if settings.melt_by_wet_bulb {
+    share(edit moved, [:ice_melting, :snow_melting], max(w, 0.0) / -heat(:ice_melting))
+  }
 
   share(edit moved, [:ice_deposition, :snow_deposition], max(ice, 0.0))
   share(edit moved, [:ice_sublimation, :snow_sublimation], max(-ice, 0.0))
@@ -58,6 +64,7 @@ fn wanted(
   settings: Settings,
   liquid_excess: F64,
   ice_excess: F64,
+  warmth: F64,
 ) -> F64 {
   temperature = F64(cell.temperature)
   t = temperature - zero_celsius
@@ -75,8 +82,8 @@ fn wanted(
     :droplet_freezing if t <= 0.0 => (k * (0.66 * min(-t, 50.0)).exp(), droplets)
     :rain_freezing if t <= 0.0 => (k * (0.66 * min(-t, 50.0)).exp(), rain)
     :riming if t <= 0.0 => (k * snow / 1e6, droplets)
-    :ice_melting if t > 0.0 => (k * t, ice)
-    :snow_melting if t > 0.0 => (k * t, snow)
+    :ice_melting if t > 0.0 => (k * warmth, ice)
+    :snow_melting if t > 0.0 => (k * warmth, snow)
     :rain_formation if temperature > minus_forty => {
       crowded = max(droplets - F64(settings.rain_threshold), 0.0)
       (1.0, k * (crowded + 5.0 * rain / 1e6 * droplets))
@@ -100,6 +107,12 @@ fn is_held_back(process: Process, cell: Cell, settings: Settings) -> Bool {
     :snow_deposition | :riming => cell.water.snow < settings.seed_ice
     else => false
   }
+}
+
+// The wet-bulb temperature, in °C.
+pub fn wet_bulb(cell: Cell, nudge: Nudge = Nudge {}) -> F64 {
+  t = F64(cell.temperature) - zero_celsius
+  t * nudge.room + over_liquid(cell, nudge) * heat(:condensation)
 }
 
 // Each of these returns the excess of vapor, or the deficit as a negative number.

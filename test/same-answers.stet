@@ -5,13 +5,15 @@ import cloudstep { Grade, Grid, Process, Report, Settings }
 import random { Rng }
 import ./digest { Digest }
 import ./samples {
-  any_but_grades, any_conversions, any_settings, any_sky, any_time, with_any_grades,
+  any_but_grades, any_but_wet_bulb, any_conversions, any_settings, any_sky, any_time,
+  with_any_grades,
 }
 
 const just_above_minus_forty = F32.from_bits(F32(233.15).bits() + 1)
 
 fn main() {
-  check("any sky", 0xd621_8c7b_9970_eecb, digest_of(140.0, any_settings, with_grades: true))
+  check("any sky", 0x7916_549c_95b2_6667, digest_of(140.0, any_settings, with_grades: true))
+  check("no wet bulb", 0xd621_8c7b_9970_eecb, digest_of(140.0, any_but_wet_bulb, with_grades: true))
   check("all but grades", 0x1bb4_a531_897c_ff58, digest_of(140.0, without_grades))
   check("air above -40 °C", 0x7e0b_61d5_92b9_55f2, digest_of(just_above_minus_forty, without_onset))
 }
