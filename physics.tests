@@ -1,7 +1,7 @@
 import random
 import ./icing { is_icing_likely }
 import ./test/plain
-import ./test/samples { any_cell, any_settings, any_sky, any_time }
+import ./test/samples { any_cell, any_settings, any_sky, any_thaw, any_time }
 import ./test/slack { find_stray }
 import ./settings { Rates, Settings, default_rates }
 import ./water { Process }
@@ -215,6 +215,37 @@ test "a cell in which anything melts is above freezing, and stays so" (seed: u64
     if account.ice_melting > 0 or account.snow_melting > 0 {
       expect cell.temperature > 273.15 and after.temperature >= 273.15
     }
+  }
+}
+
+test "the plain version agrees on either side of a wet bulb of 0 °C" (seed: u64) {
+  var rng = random.new(seed)
+  for celsius in [-1e-4, 0.0, 1e-5, 1e-3, 0.1] {
+    settings = Settings { ..any_settings(edit rng), melt_by_wet_bulb: true }
+    expect_plain(any_thaw(edit rng, celsius), any_time(edit rng), settings)
+  }
+}
+
+test "melting starts within 0.001 K of a wet bulb of 0 °C, however fast it is" (seed: u64) {
+  var rng = random.new(seed)
+  process = each(Process.ice_melting, :snow_melting)
+  settings = Settings { ..only(process, 1e300), melt_by_wet_bulb: true }
+  for celsius in [-1.0, -0.0011, 0.001, 1.0] {
+    cell = any_thaw(edit rng, celsius)
+    melted = minute(cell, settings).1.get(process)
+    if plain.wet_bulb(cell) < -0.001 { expect melted == 0 }
+    if plain.wet_bulb(cell) >= 0.001 and cell.temperature > 273.152 { expect melted > 0 }
+  }
+}
+
+test "the wet bulb changes nothing in a cell that's cold, or has no ice or snow" (seed: u64) {
+  var rng = random.new(seed)
+  for _ in 0..20 {
+    var cell = any_cell(edit rng)
+    if cell.temperature > 273.15 { (cell.water.ice, cell.water.snow) = (0, 0) }
+    settings = any_settings(edit rng)
+    expect minute(cell, Settings { ..settings, melt_by_wet_bulb: true })
+      == minute(cell, Settings { ..settings, melt_by_wet_bulb: false })
   }
 }
 

@@ -2,6 +2,7 @@
 
 import cloudstep { Cell, Rates, Settings, Water, default_rates }
 import random { Rng }
+import ./plain
 
 pub fn any_cell(edit rng: Rng) -> Cell {
   temperature = match rng.below(6) {
@@ -39,6 +40,27 @@ pub fn any_cell(edit rng: Rng) -> Cell {
   }
 
   Cell { temperature: F32(temperature), pressure: F32(pressure), water }
+}
+
+// Draws warm air with ice and snow, whose wet-bulb temperature is as little above `celsius` as a
+// whole unit of vapor allows. In thin or hot air, that may take all the vapor that fits, or none.
+pub fn any_thaw(edit rng: Rng, celsius: F64) -> Cell {
+  drawn = any_cell(edit rng)
+  var cell = Cell { ..drawn, temperature: F32(273.15 + spread(edit rng, 1e-3, 16.0)) }
+  cell.water.ice = u32(1 + any_amount(edit rng) / 8)
+  cell.water.snow = u32(1 + any_amount(edit rng) / 8)
+  cell.water.droplets /= 8
+  cell.water.rain /= 8
+
+  var too_dry = -1, enough = 600_000_000
+  while enough - too_dry > 1 {
+    vapor = (too_dry + enough) / 2
+    cell.water.vapor = u32(vapor)
+    if plain.wet_bulb(cell) < celsius { too_dry = vapor } else { enough = vapor }
+  }
+
+  cell.water.vapor = u32(enough)
+  cell
 }
 
 // Draws cloud and clear air by turns, in stretches from one cell long to hundreds. Like real air,
