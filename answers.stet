@@ -2,7 +2,7 @@
 
 import ./cell { Cell }
 import ./icing { Grade, Mark, grade_of, has_mark }
-import ./physics { is_clear, is_sound, step_cell, waits_for_onset }
+import ./physics { heeds_wet_bulb, is_clear, is_sound, step_cell, waits_for_onset }
 import ./settings { Settings, StepSettings }
 import ./water { Account, Process, Water }
 
@@ -117,6 +117,10 @@ pub proof fn grid_step_is_sound(cell: Cell, settings: StepSettings) {
     settings.ice_onset,
     settings.seed_ice,
   )
+  claim if settings.melt_by_wet_bulb {
+    heeds_wet_bulb(cell, account_in_grid(cell, settings), after)
+  }
+
   claim is_stepped_alone(cell, account_in_grid(cell, settings), after, settings)
   claim every mark: Mark {
     ends_marked(cell, mark, settings) == has_mark(after, mark, settings)

@@ -10,7 +10,7 @@ import ./cell
 import ./grid as grids
 import ./history
 import ./icing { grade_of }
-import ./physics { is_sound, waits_for_onset }
+import ./physics { heeds_wet_bulb, is_sound, waits_for_onset }
 import ./report as reports
 import ./settings as adjustable
 import ./water
@@ -82,6 +82,8 @@ pub fn step_in_place(
         settings.ice_onset,
         settings.seed_ice,
       )
+      and (not settings.melt_by_wet_bulb
+        or heeds_wet_bulb((old grid).cell(i), report.account(i), grid.cell(i)))
       and is_stepped_alone((old grid).cell(i), report.account(i), grid.cell(i), checked)
       and is_judged(grid.cell(i), report, i, settings)
       and report.grade(i) == grade_of(grid.cell(i), checked)
@@ -115,6 +117,8 @@ pub spec fn is_step(
           settings.ice_onset,
           settings.seed_ice,
         )
+        and (not settings.melt_by_wet_bulb
+          or heeds_wet_bulb(before.cell(i), report.account(i), after.cell(i)))
         and is_stepped_alone(before.cell(i), report.account(i), after.cell(i), checked)
         and is_judged(after.cell(i), report, i, settings)
         and report.grade(i) == grade_of(after.cell(i), checked)

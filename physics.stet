@@ -69,6 +69,25 @@ pub spec fn waits_for_onset(
   }
 }
 
+// Nothing melts where the wet bulb is below freezing, and elsewhere melting cools the air by no
+// more than the wet bulb is above it. Each has 0.001 K for rounding.
+pub spec fn heeds_wet_bulb(before: Cell, account: Account, after: Cell) -> Bool {
+  opaque
+  spare = spare_vapor(before, over_liquid, over_liquid.saturation(before.temperature))
+  wet_bulb = wet_bulb_of(before.temperature, spare)
+  melted = Int(account.ice_melting) + account.snow_melting
+  if wet_bulb < -0.001 {
+    melted == 0 and not has_thawed(before.water, account, after.water)
+  } else {
+    melted == 0 or F64(melted) * (0.3337e6 / 1005.0 * 1e-9) <= wet_bulb + 0.001
+  }
+}
+
+// In °C, given the excess over liquid, or the deficit as a negative number.
+spec fn wet_bulb_of(temperature: F32, spare: F32) -> F64 {
+  F64(temperature) - 273.15 + F64(spare) * (2.501e6 / 1005.0 * 1e-9)
+}
+
 // What drives a cell's processes: its spare vapor over each surface, and how much faster than their
 // rates its drops freeze.
 pub data Drive { liquid_spare: F32, ice_spare: F32, freezing: F32 }
@@ -81,9 +100,17 @@ pub fn step_cell(cell: Cell, settings: StepSettings) -> (Cell, Account) {
   claim identical(result.0.pressure, cell.pressure)
   claim is_sound(cell, result.1, result.0)
   claim waits_for_onset(cell, result.1, result.0, settings.ice_onset, settings.seed_ice)
+  claim if settings.melt_by_wet_bulb { heeds_wet_bulb(cell, result.1, result.0) }
 
   (liquid, ice) = (over_liquid.saturation(cell.temperature), over_ice.saturation(cell.temperature))
-  settle(cell, wishes(cell, drive_of(cell, liquid, ice), settings))
+  drive = drive_of(cell, liquid, ice)
+  wanted = wishes(cell, drive, settings)
+  (after, account) = settle(cell, wanted)
+  proof if settings.melt_by_wet_bulb {
+    whole_units_fit(account, wanted, wet_bulb_of(cell.temperature, drive.liquid_spare))
+  }
+
+  (after, account)
 }
 
 pub inline fn drive_of(cell: Cell, liquid: Saturation, ice: Saturation) -> Drive {
@@ -111,6 +138,11 @@ pub inline fn settle(cell: Cell, wanted: ByProcess<F32>) -> (Cell, Account) {
     }
   }
 
+  claim if cell.is_in_range() and are_amounts(wanted) {
+    is_at_most(result.1.ice_melting, wanted.ice_melting)
+      and is_at_most(result.1.snow_melting, wanted.snow_melting)
+  }
+
   claim if cell.is_in_range() { result.0.temperature.is_finite() }
   claim if cell.is_in_range() and are_amounts(wanted) and cell.temperature > freezing_point {
     (result.1.ice_melting == 0 and result.1.snow_melting == 0)
@@ -119,6 +151,11 @@ pub inline fn settle(cell: Cell, wanted: ByProcess<F32>) -> (Cell, Account) {
 
   limited = limit_by_heat(cell, wanted)
   (water, account) = transfer(cell.water, limited)
+  proof if cell.is_in_range() and are_amounts(wanted) {
+    is_at_most_more(account.ice_melting, limited.ice_melting, wanted.ice_melting)
+    is_at_most_more(account.snow_melting, limited.snow_melting, wanted.snow_melting)
+  }
+
   proof if cell.is_in_range() and are_amounts(wanted) and cell.temperature > freezing_point {
     if account.ice_melting > 0 or account.snow_melting > 0 {
       melting_stops_in_time(cell, limited, account, water)
@@ -142,6 +179,14 @@ pub inline fn wishes(cell: Cell, drive: Drive, settings: StepSettings) -> ByProc
   claim if cell.temperature <= freezing_point { melts_nothing(result) }
   claim if cell.is_in_range() and drive.is_bounded() and cell.temperature > settings.ice_onset {
     starts_no_ice(result, cell.water, settings.seed_ice)
+  }
+
+  claim if cell.is_in_range() and drive.is_bounded() and settings.melt_by_wet_bulb {
+    fits_wet_bulb(
+      result.ice_melting,
+      result.snow_melting,
+      wet_bulb_of(cell.temperature, drive.liquid_spare),
+    )
   }
 
   claim if cell.is_in_range() and drive.is_bounded() { are_amounts(result) } by {
@@ -274,16 +319,35 @@ pub inline fn wishes(cell: Cell, drive: Drive, settings: StepSettings) -> ByProc
 
 // Returns the units of ice and of snow that want to melt.
 inline fn melting(cell: Cell, liquid_spare: F32, settings: StepSettings) -> (F32, F32) {
-  // The setting is a factor, since a choice on it would keep the lanes from being vectorized.
-  by_wet_bulb: F32 = if settings.melt_by_wet_bulb { 1.0 } else { 0.0 }
-  degrees = cell.temperature - freezing_point + liquid_spare * (by_wet_bulb * condensation_heat)
+  spec is_known = cell.is_in_range() and -2e9 <= liquid_spare <= 2e9
+  claim if cell.temperature <= freezing_point { result.0 == 0.0 and result.1 == 0.0 }
+  claim if is_known { 0.0 <= result.0 <= 2e9 and 0.0 <= result.1 <= 2e9 }
+  claim if is_known and is_all_vapor(cell) { result.0 == 0.0 and result.1 == 0.0 }
+  claim if is_known and settings.melt_by_wet_bulb {
+    fits_wet_bulb(result.0, result.1, wet_bulb_of(cell.temperature, liquid_spare))
+  }
+
+  // With the setting off, neither heat counts. Choosing between two formulas instead would keep the
+  // lanes from being vectorized.
+  vapor_heat = if settings.melt_by_wet_bulb { condensation_heat } else { 0.0 }
+  melting_heat = if settings.melt_by_wet_bulb { freezing_heat } else { 0.0 }
+  degrees = cell.temperature - freezing_point + liquid_spare * vapor_heat
 
   // Cold air melts nothing, even if it's so supersaturated that its wet bulb is above freezing.
   warmth = if cell.temperature <= freezing_point { 0.0 } else { greater(degrees, 0.0) }
   ice = part(settings.per_step.ice_melting * warmth, F32(cell.water.ice))
   snow = part(settings.per_step.snow_melting * warmth, F32(cell.water.snow))
 
-  scale = scale_to_fit((ice + snow) * (by_wet_bulb * freezing_heat), warmth)
+  scale = scale_to_fit((ice + snow) * melting_heat, warmth)
+  proof if is_known and settings.melt_by_wet_bulb {
+    if warmth > 0.0 {
+      wet_bulb_is_close(cell.temperature, liquid_spare, warmth)
+      scaled_melting_fits(ice, snow, warmth, wet_bulb_of(cell.temperature, liquid_spare))
+    } else {
+      prove ice * scale == 0.0, snow * scale == 0.0
+    }
+  }
+
   (ice * scale, snow * scale)
 }
 
@@ -294,6 +358,10 @@ inline fn limit_by_heat(cell: Cell, wanted: ByProcess<F32>) -> ByProcess<F32> {
   claim if cell.is_in_range() and wants_nothing(wanted) { wants_nothing(result) }
   claim if cell.is_in_range() and are_amounts(wanted) { wants_no_other(wanted, result) }
   claim if cell.is_in_range() and are_amounts(wanted) { are_amounts(result) }
+  claim if cell.is_in_range() and are_amounts(wanted) {
+    result.ice_melting <= wanted.ice_melting and result.snow_melting <= wanted.snow_melting
+  }
+
   claim if cell.is_in_range() and are_amounts(wanted) and cell.temperature > freezing_point {
     melts_no_unit(result)
       or cooling_by(result) <= F64(cell.temperature) - F64(freezing_point) - 0.0005

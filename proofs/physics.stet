@@ -10,6 +10,15 @@ spec fn melts_no_unit(wanted: ByProcess<F32>) -> Bool {
   wanted.ice_melting <= 0.25 and wanted.snow_melting <= 0.25
 }
 
+// These wishes leave half of the 0.001 K for rounding them to whole units. No cell holds enough to
+// cool it by 400 K.
+spec fn fits_wet_bulb(ice: F32, snow: F32, wet_bulb: F64) -> Bool {
+  opaque
+  (ice <= 0.25 and snow <= 0.25)
+    or wet_bulb >= 400.0
+    or (F64(ice) + F64(snow)) * F64(freezing_heat) <= wet_bulb + 0.0005
+}
+
 spec fn starts_no_ice(wanted: ByProcess<F32>, water: Water, seed: u32) -> Bool {
   wanted.ice_nucleation == 0.0
     and wanted.droplet_freezing == 0.0
@@ -132,6 +141,52 @@ proof fn margin_is_enough(
     <= F64(temperature) - F64(freezing_point) - 0.0005
   require F64(change) >= -1.000_001 * cooling(evaporated, sublimated, melted) - 1e-9
   claim temperature + change >= freezing_point
+}
+
+proof fn wet_bulb_is_close(temperature: F32, spare: F32, warmth: F32) {
+  require freezing_point < temperature <= 350.0, -2e9 <= spare <= 2e9
+  require 0.0 < warmth, warmth == temperature - freezing_point + spare * condensation_heat
+  claim wet_bulb_of(temperature, spare) >= 400.0
+    or F64(warmth) <= wet_bulb_of(temperature, spare) + 0.0002
+}
+
+proof fn scaled_melting_fits(ice: F32, snow: F32, warmth: F32, wet_bulb: F64) {
+  spec demand = (ice + snow) * freezing_heat
+  spec scale = scale_to_fit(demand, warmth)
+
+  require 0.0 <= ice <= 2e9, 0.0 <= snow <= 2e9, warmth > 0.0
+  require wet_bulb >= 400.0 or F64(warmth) <= wet_bulb + 0.0002
+
+  claim fits_wet_bulb(ice * scale, snow * scale, wet_bulb)
+
+  prove 0.0 <= scale <= 1.0
+  if ice + snow > 0.25 and not (wet_bulb >= 400.0) {
+    prove 1e-8 <= demand <= 1e4, warmth <= 401.0
+    prove F64(demand) * F64(scale) <= F64(warmth) + 5e-5
+    prove F64(ice + snow) * F64(freezing_heat) * F64(scale) <= F64(warmth) + 1e-4
+    prove (F64(ice * scale) + F64(snow * scale)) * F64(freezing_heat) <= F64(warmth) + 2e-4
+  }
+}
+
+proof fn whole_units_fit(account: Account, wanted: ByProcess<F32>, wet_bulb: F64) {
+  spec melted = Int(account.ice_melting) + account.snow_melting
+
+  require are_amounts(wanted), melted <= max_water
+  require is_at_most(account.ice_melting, wanted.ice_melting)
+  require is_at_most(account.snow_melting, wanted.snow_melting)
+  require fits_wet_bulb(wanted.ice_melting, wanted.snow_melting, wet_bulb)
+
+  claim melted == 0 or F64(melted) * (0.3337e6 / 1005.0 * 1e-9) <= wet_bulb + 0.001
+  claim melted == 0 or wet_bulb >= -0.001
+
+  both_are_at_most(
+    account.ice_melting, wanted.ice_melting, account.snow_melting, wanted.snow_melting,
+  )
+}
+
+proof fn is_at_most_more(units: u32, less: F32, more: F32) {
+  require is_at_most(units, less), 0.0 <= less <= more <= 2e9
+  claim is_at_most(units, more)
 }
 
 proof fn stays_in_range(units: u32) {
