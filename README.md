@@ -72,7 +72,7 @@ Each step rounds its amounts and its temperature, and carries nothing over to th
 - **Heat of up to 0.000015 K can be lost in each step,** since temperatures are 32-bit. That's the heat of freezing 45 units, or of condensing 6. At worst it adds up to 1.3 K in a day of 1 s steps, and 0.02 K with 60 s steps. In a day of freezing rain at −3 °C, a cell lost 0.4 K with 1 s steps, 0.015 K with 10 s, and 0.001 K with 60 s.
 
 ## Speed
-A step reads the grid once, on every core. It skips clear air, and steps the other cells sixteen at a time. So its time and memory depend on how much cloud there is, and hardly on how the cells are ordered.
+A step reads the grid once, on every core. It skips clear air, and steps the other cells sixteen at a time. So its time and memory depend on how much cloud there is, and hardly on how the cells are ordered or on `melt_by_wet_bulb`.
 
 These are for 20 steps of the 66 million cells of the Nordic model MEPS, on four shared cores with AVX-512. After each step the caller reads the icing cells, the 15 totals and 4,000 accounts. The grid itself is 1.85 GB of the memory.
 
@@ -97,7 +97,8 @@ To time your machine: `stet build bench/main.stet -o tmp/bench && tmp/bench`. `-
 - Each cell's total water is exactly the same afterward.
 - No form gives more than it had, so no amount goes negative.
 - Each amount changes by exactly what the cell's account says.
-- Nothing melts in a cell that starts at or below 0 °C, and a cell in which anything melts ends at or above 0 °C. Any gain in liquid beyond what condensed counts as melting.
+- Nothing melts in a cell that starts at or below 0 °C, and a cell in which anything melts ends at or above 0 °C. Any gain in liquid beyond what condensed counts as melting. That holds with `melt_by_wet_bulb` too.
+- With `melt_by_wet_bulb`, nothing melts in a cell whose wet-bulb temperature is below −0.001 °C. Elsewhere, the heat that melting takes is no more than that temperature, plus 0.001 K. Both go by the package's own excess or deficit over liquid, and working that out is only tested.
 - No rain forms, by any process, in a cell that starts at or below −40 °C.
 - In a cell that starts warmer than `ice_onset`, `droplet_freezing` moves nothing, less than `seed_ice` of ice gets no `ice_deposition`, and less than that of snow gets no `snow_deposition` or `riming`. If it has less than that of each, and no rain, it gains no frozen water by any process.
 - Each pressure is unchanged, and each new temperature is finite.
@@ -126,11 +127,12 @@ To time your machine: `stet build bench/main.stet -o tmp/bench && tmp/bench`. `-
 **Checked at run time:** the index that's passed to `account`, `is_icing`, `grade`, `has_freezing_rain` or `cell`, and that a `total` fits in 64 bits, which it does for up to nine billion cells.
 
 **Only tested:**
-- Temperatures are within **0.001 K** of a plain version in 64-bit floats (test/plain.stet), for one step from the same state. The largest difference in 20 million drawn cells, from the whole range, with drawn settings, was 0.00011 K. A search for the worst cell, with no onset or seed, found 0.00017 K. Over many steps, rounding can add up to far more (see Short steps).
+- Temperatures are within **0.001 K** of a plain version in 64-bit floats (test/plain.stet), for one step from the same state. The largest difference in 20 million drawn cells, from the whole range, with drawn settings, was 0.00011 K. A search for the worst cell, with no onset or seed, found 0.00017 K. In 16 million with `melt_by_wet_bulb` and a wet-bulb temperature near 0 °C, it was 0.00004 K. Over many steps, rounding can add up to far more (see Short steps).
 - The amounts follow the formulas below. Each is within half a unit and 1e-5 of the plain version's, plus what an error of 1e-5 in a saturation point, or 1e-6 in the distance to 0 °C, would change. If a form runs out, a process that draws on it may be short by another 1.5 units and 3e-7 of that form (test/slack.stet).
 - Ice does start at or below `ice_onset`, with any length of step, and grows from `seed_ice` up.
+- With `melt_by_wet_bulb`, melting starts within 0.001 K of where the plain version's wet-bulb temperature is 0 °C. The setting changes nothing in a cell that's cold, or has no ice or snow.
 - No step leaves a cell anywhere near 1 K, so the grades follow the table in every cell.
-- With `moderate_rain` at or above `icing_threshold`, the states, accounts, totals and icing list are the same, to the bit, as before there were grades. With `ice_onset` at 273.15 K and `seed_ice` at 0 as well, a cell that starts above −40 °C gets the same answers as before there were such settings (test/same-answers.stet).
+- With `melt_by_wet_bulb` off, every answer is the same, to the bit, as before there was such a setting. If `moderate_rain` is also at or above `icing_threshold`, the states, accounts, totals and icing list are the same, to the bit, as before there were grades. With `ice_onset` at 273.15 K and `seed_ice` at 0 as well, a cell that starts above −40 °C gets the same answers as before there were such settings (test/same-answers.stet).
 - The built code gives the same answers with and without AVX-512.
 - A report's memory follows the cloud (slow/memory.stet), and a program that imports the package can prove claims of its own from these (slow/importer.sh).
 
