@@ -130,7 +130,7 @@ To time your machine: `stet build bench/main.stet -o tmp/bench && tmp/bench`. `-
 - Temperatures are within **0.001 K** of a plain version in 64-bit floats (test/plain.stet), for one step from the same state. The largest difference in 20 million drawn cells, from the whole range, with drawn settings, was 0.00011 K. A search for the worst cell, with no onset or seed, found 0.00017 K. In 16 million with `melt_by_wet_bulb` and a wet-bulb temperature near 0 °C, it was 0.00004 K. Over many steps, rounding can add up to far more (see Short steps).
 - The amounts follow the formulas below. Each is within half a unit and 1e-5 of the plain version's, plus what an error of 1e-5 in a saturation point, or 1e-6 in the distance to 0 °C, would change. If a form runs out, a process that draws on it may be short by another 1.5 units and 3e-7 of that form (test/slack.stet).
 - Ice does start at or below `ice_onset`, with any length of step, and grows from `seed_ice` up.
-- With `melt_by_wet_bulb`, melting starts within 0.001 K of where the plain version's wet-bulb temperature is 0 °C. The setting changes nothing in a cell that's cold, or has no ice or snow.
+- With `melt_by_wet_bulb`, melting in a warm cell starts within 0.001 K of where the plain version's wet-bulb temperature is 0 °C. The setting changes nothing in a cell that's cold, or has no ice or snow.
 - No step leaves a cell anywhere near 1 K, so the grades follow the table in every cell.
 - With `melt_by_wet_bulb` off, every answer is the same, to the bit, as before there was such a setting. If `moderate_rain` is also at or above `icing_threshold`, the states, accounts, totals and icing list are the same, to the bit, as before there were grades. With `ice_onset` at 273.15 K and `seed_ice` at 0 as well, a cell that starts above −40 °C gets the same answers as before there were such settings (test/same-answers.stet).
 - The built code gives the same answers with and without AVX-512.
