@@ -98,14 +98,15 @@ To time your machine: `stet build bench/main.stet -o tmp/bench && tmp/bench`. `-
 - No form gives more than it had, so no amount goes negative.
 - Each amount changes by exactly what the cell's account says.
 - Nothing melts in a cell that starts at or below 0 °C, and a cell in which anything melts ends at or above 0 °C. Any gain in liquid beyond what condensed counts as melting. That holds with `melt_by_wet_bulb` too.
-- With `melt_by_wet_bulb`, nothing melts in a cell whose wet-bulb temperature is below −0.001 °C. Elsewhere, the heat that melting takes is no more than that temperature, plus 0.001 K. Both go by the package's own excess or deficit over liquid, and working that out is only tested.
+- With `melt_by_wet_bulb`, nothing melts in a cell whose wet-bulb temperature is below −0.001 °C. Where it's `w` °C, no more melts than would cool the cell by `w` + 0.001 degrees. The wet-bulb temperature comes from the excess or deficit over liquid, and working that out is only tested.
 - No rain forms, by any process, in a cell that starts at or below −40 °C.
-- In a cell that starts warmer than `ice_onset`, `droplet_freezing` moves nothing, less than `seed_ice` of ice gets no `ice_deposition`, and less than that of snow gets no `snow_deposition` or `riming`. If it has less than that of each, and no rain, it gains no frozen water by any process.
-- Each pressure is unchanged, and each new temperature is finite.
+- In a cell that starts warmer than `ice_onset`, `droplet_freezing` moves nothing, and ice or snow needs at least `seed_ice` of itself to grow by deposition or riming. If the cell has less than that of each, and no rain, it gains no frozen water in that step. It may form rain, which can freeze in the next.
+- Each pressure is unchanged, and each new temperature is finite. It may be outside the range that the next step accepts.
 - Each cell gets, to the bit, the state and the account that it would get if it were stepped by itself, without vectors. So skipping clear air changes no answer.
 - `is_icing` is true for just the cells where icing is likely, and `icing_cells` lists just those, in order.
 - `has_freezing_rain` is true for just the cells that have it, and a cell is listed for icing exactly when its grade isn't `:no_icing`.
-- Each grade is the one in the table, to one part in a million of the content, if the cell ends at 1 K or more. It depends on nothing but the settings and that cell's new state. `cells_at_least` lists just the cells of that grade or worse, in order.
+- Each grade is the one in the table, to one part in a million of the content, if the cell ends at 1 K or more. It depends on nothing but the settings and that cell's new state.
+- `cells_at_least` lists just the cells of that grade or worse, in order.
 - At the same temperature and pressure, and with the same settings, more droplets or more rain never give a milder grade. That has no tolerance.
 - The four settings for grades change no state and no account.
 - Each `total` is the sum of the accounts, and `time` is the step's length.
@@ -119,9 +120,9 @@ To time your machine: `stet build bench/main.stet -o tmp/bench && tmp/bench`. `-
 `Grid.of` is proved to hold the cells that it's given, and `grid.check()` to fail for just the bad grids.
 
 **Where the proofs stop:**
-- They say that water is accounted for, and not how much of it should move or how much heat that releases. Formulas that moved nothing would satisfy them.
+- They say that water is accounted for, and not how much of it should move or how much heat that releases. Formulas that moved nothing would satisfy them. So icing and grades are proved right for the state in which a cell ends, but that state's amounts and temperature are only tested against the formulas.
 - They go by the table in water.stet for where each process takes water from and to.
-- That nothing happens in clear air rests on one inequality, which the compiler works out at each of the 11 million temperatures that are accepted. That's in proved.stet, which your build doesn't need. The rest is proved from it, for every pressure, amount and rate.
+- Skipping clear air is proved safe from one inequality, which the compiler checks by trying all 11 million temperatures that are accepted. That's in proved.stet, which your build doesn't need.
 - They take it that memory doesn't run out, that std's claims hold, and that work on several cores has a plain loop's result.
 
 **Checked at run time:** the index that's passed to `account`, `is_icing`, `grade`, `has_freezing_rain` or `cell`, and that a `total` fits in 64 bits, which it does for up to nine billion cells.
@@ -129,8 +130,8 @@ To time your machine: `stet build bench/main.stet -o tmp/bench && tmp/bench`. `-
 **Only tested:**
 - Temperatures are within **0.001 K** of a plain version in 64-bit floats (test/plain.stet), for one step from the same state. The largest difference in 20 million drawn cells, from the whole range, with drawn settings, was 0.00011 K. A search for the worst cell, with no onset or seed, found 0.00017 K. In 16 million with `melt_by_wet_bulb` and a wet-bulb temperature near 0 °C, it was 0.00004 K. Over many steps, rounding can add up to far more (see Short steps).
 - The amounts follow the formulas below. Each is within half a unit and 1e-5 of the plain version's, plus what an error of 1e-5 in a saturation point, or 1e-6 in the distance to 0 °C, would change. If a form runs out, a process that draws on it may be short by another 1.5 units and 3e-7 of that form (test/slack.stet).
-- Ice does start at or below `ice_onset`, with any length of step, and grows from `seed_ice` up.
-- With `melt_by_wet_bulb`, melting in a warm cell starts within 0.001 K of where the plain version's wet-bulb temperature is 0 °C. The setting changes nothing in a cell that's cold, or has no ice or snow.
+- Ice does start at or below `ice_onset`, in any step longer than 0 s, and grows from `seed_ice` up.
+- With `melt_by_wet_bulb` on and no other process running, melting in a warm cell starts within 0.001 K of where the plain version's wet-bulb temperature is 0 °C. In a long step, evaporation and sublimation can use up the cell's warmth first, and then nothing melts even above that (limit 3 below). The setting changes nothing in a cell that's cold, or has no ice or snow.
 - No step leaves a cell anywhere near 1 K, so the grades follow the table in every cell.
 - With `melt_by_wet_bulb` off, every answer is the same, to the bit, as before there was such a setting. If `moderate_rain` is also at or above `icing_threshold`, the states, accounts, totals and icing list are the same, to the bit, as before there were grades. With `ice_onset` at 273.15 K and `seed_ice` at 0 as well, a cell that starts above −40 °C gets the same answers as before there were such settings (test/same-answers.stet).
 - The built code gives the same answers with and without AVX-512.
