@@ -18,3 +18,24 @@ Each of these follows README.md or NOTES.md, but could hurt a user. Settings are
 4. **A history can be given the wrong report without a warning.** Adding the report after a refused step turned 75 s of icing into 150 s. A report of the same cells in another order was accepted, and marked a dry cell as icy.
 5. **Short steps lose heat, and can stall ice.** After a day at 270.15 K with 3,056,000 of vapor and 2,000,000 of rain, a cell is 0.27 K colder with 1 s steps than with 60 s. A cloud at -21 °C and 80,000 Pa has icing for 14 minutes with 0.1 s steps, and still has it after nearly two hours with 0.07 s.
 6. **A step's own answer can stop the next one, for the whole grid.** A cell at 140 K and 1 Pa with 1,000,000 of ice ends 75 s at 139.9995 K, and one at 349 K with 600,000,000 of vapor at 359 K. Real weather is far from both.
+
+## 2027-01-07, at a12bdc5
+**No bug found.** This review looked where the one above didn't, from built programs that import the package:
+- 320,000 drawn cells, with every mix of droplets, ice, rain and snow, followed for three hours with steps of 1, 10 and 75 s. With 75 s, each temperature was within 0.002 K of what the water's heat accounts for. Their warnings often differed (see 7 to 9).
+- 200,000 cells followed for 1,152 steps of 75 s, 10 minutes and a day, with `melt_by_wet_bulb` on and off. No cell's icing began more than twice, and none began in cold, unsaturated air that came with no liquid. In one 75 s step, doubling a rate never lowered its process by more than a unit.
+- A search for the cell furthest from the plain version, with `melt_by_wet_bulb` and 3,000 drawn settings. It found 0.00015 K.
+- Twelve forecasts at once, in a parallel loop and in tasks. They gave the same answers as one after another.
+- One report used for 600 grids of changing size and cloud, copied and put back along the way, with several bad cells in some grids.
+- Grids of 1 to 8 million cells, timed (a column of 65 takes 0.7 µs), 50,000 reports kept at once, a total of 9 × 10¹⁵ units, rates of -0, and the messages for bad settings.
+- A small benchmark built plainly, with `--dev` and with `--min`, and run under valgrind. All gave the same digest. ARM wasn't tried, since the toolchain here can't build for it.
+
+### For the owner to decide
+These too follow the formulas in README.md. Settings are the defaults, and amounts are 0, unless given.
+
+7. **With a trace of rain, the step's length decides between light icing and severe freezing rain.** A cell at 268.15 K and 90,000 Pa has 2,922,948 of vapor, 300,000 of droplets and 7 of rain. In three hours of 75 s steps nearly all of the cloud turns to rain, and it's severe. With steps of 1 or 10 s, or without the 7 units, nothing moves and it stays light. The package leaves such traces itself: at 278.15 K with 4,232,795 of vapor, 50,000 of rain evaporates down to 7, which are still there after ten days. `seed_ice` holds back traces of ice and snow, but nothing does that for rain.
+8. **A long step warns of freezing rain from a cloud that evaporates or freezes in seconds.** A cell at 268.15 K and 80,000 Pa has 1,644,523 of vapor (50% humidity) and 700,000 of droplets. With 1 s steps it has 4 s of light icing, and with 10 s steps none. With 75 s steps it has over 17 minutes of moderate icing, with freezing rain. And the rain that was stopped at -40 °C still forms just above it: at 233.16 K and 30,000 Pa, with 394,877 of vapor, 1,500,000 of droplets leave 71,428 of freezing rain after one 75 s step, and none after 75 of 1 s.
+9. **Steps of 1 s, which README.md advises as long enough, can still keep a cell from ever freezing.** Each of these is at 80,000 Pa, and has icing for a whole day of 1 s steps:
+   - Drizzle at 264.15 K, with 2,417,431 of vapor and 20,000 of rain. With steps of 2, 10 or 75 s, its freezing rain ends in about 3.5 hours.
+   - A cloud at 271.15 K, with 4,116,196 of vapor, 150,000 of droplets and a seed's worth of snow. With those steps its icing ends in 2.2 hours.
+   - A cloud at 258.15 K, with 1,493,151 of vapor, 300,000 of droplets and 100 of rain. Its icing ends in 3.8 hours with 10 s steps, and in 2 with 75 s.
+10. **With `ice_onset` near 0 °C, ice doesn't always start at the onset.** README.md lists as tested that it starts "in any step longer than 0 s", but limit 3 comes first. With an onset of 273.15 K, a cell at 272.65 K and 80,000 Pa, with 5,054,958 of vapor and 300,000 of droplets, gets no ice in a 75 s step. That sentence could name the exception.
