@@ -569,3 +569,58 @@ test "the wet bulb's setting may change at each step, and a report goes by its o
     expect (grid.rain[0] == 0) == melt_by_wet_bulb
   }
 }
+
+// Returns a cell as it ends a forecast, and its history.
+fn forecast(
+  before: Cell,
+  length: Duration,
+  time: Duration,
+  settings: Settings = Settings {},
+) -> (Cell, CellHistory) {
+  var grid = Grid.of([before]), report = Report(), so_far = History(1)
+  while so_far.time() < length {
+    step_in_place(edit grid, edit report, time, settings)
+    so_far.add(report)
+  }
+
+  (grid.cell(0), so_far.cell(0))
+}
+
+fn warning(past: CellHistory) -> (Grade, Bool) { (past.worst, past.had_freezing_rain) }
+
+test "a cloud that evaporates within a step leaves no rain, and no warning" {
+  before = at(268.15, 80_000.0, Water { vapor: 1_644_523, droplets: 700_000 })
+  Stepped { after, account, .. } = step_one(before, 75s)
+  expect account == Account { ..nothing, droplet_evaporation: 700_000 }
+  expect after.temperature.is_near(266.408, 0.001)
+  expect warning(forecast(before, 1h, 75s).1) == (:no_icing, false)
+}
+
+test "a cloud that evaporates to under the threshold makes no rain" {
+  before = at(268.15, 80_000.0, Water { vapor: 1_644_523, droplets: 1_500_000 })
+  Outcome { grid, report } = step(Grid.of([before]), 75s)
+  evaporated = report.account(0).droplet_evaporation
+  expect report.account(0) == Account { ..nothing, droplet_evaporation: evaporated }
+  expect F64(evaporated).is_near(1_015_381.0, 101.0)
+  expect F64(grid.droplets[0]).is_near(484_619.0, 48.0)
+  expect grid.temperature[0].is_near(265.623, 0.001)
+  expect grades(report) == [(:light, false)]
+}
+
+test "a cloud that freezes within a step, just above -40 °C, leaves no rain" {
+  before = at(233.16, 30_000.0, Water { vapor: 394_877, droplets: 1_500_000 })
+  Stepped { after, is_listed, .. } = step_one(before, 75s)
+  expect after.water == Water { vapor: after.water.vapor, ice: after.water.ice }
+  expect F64(after.water.ice).is_near(1_500_000.0, 150.0)
+  expect after.temperature.is_near(233.658, 0.001) and not is_listed
+}
+
+test "rain forms from the droplets that riming leaves, and takes none from it" {
+  before = at(263.15, 80_000.0, Water { droplets: 1_000_000, rain: 200_000, snow: 1_000_000 })
+  rates = Rates { ..Rates.by(_ => 0.0), riming: 0.004, rain_formation: 0.001 }
+  slow = step_one(before, 50s, Settings { rates })
+  fast = step_one(before, 50s, Settings { rates: Rates { ..rates, rain_formation: 1.0 } })
+  expect slow.account == Account { ..nothing, riming: 200_000, rain_formation: 55_000 }
+  expect fast.account == Account { ..nothing, riming: 200_000, rain_formation: 800_000 }
+  expect fast.after.temperature == slow.after.temperature
+}
