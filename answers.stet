@@ -2,7 +2,9 @@
 
 import ./cell { Cell }
 import ./icing { Grade, Mark, grade_of, has_mark }
-import ./physics { heeds_wet_bulb, is_clear, is_sound, step_cell, waits_for_onset }
+import ./physics {
+  heeds_wet_bulb, is_clear, is_sound, rains_only_if_crowded, step_cell, waits_for_onset,
+}
 import ./settings { Settings, StepSettings }
 import ./water { Account, Process, Water }
 
@@ -117,6 +119,7 @@ pub proof fn grid_step_is_sound(cell: Cell, settings: StepSettings) {
     settings.ice_onset,
     settings.seed_ice,
   )
+  claim rains_only_if_crowded(cell, account_in_grid(cell, settings), after, settings.rain_threshold)
   claim if settings.melt_by_wet_bulb {
     heeds_wet_bulb(cell, account_in_grid(cell, settings), after)
   }

@@ -10,7 +10,7 @@ import ./cell
 import ./grid as grids
 import ./history
 import ./icing { grade_of }
-import ./physics { heeds_wet_bulb, is_sound, waits_for_onset }
+import ./physics { heeds_wet_bulb, is_sound, rains_only_if_crowded, waits_for_onset }
 import ./report as reports
 import ./settings as adjustable
 import ./water
@@ -82,6 +82,12 @@ pub fn step_in_place(
         settings.ice_onset,
         settings.seed_ice,
       )
+      and rains_only_if_crowded(
+        (old grid).cell(i),
+        report.account(i),
+        grid.cell(i),
+        settings.rain_threshold,
+      )
       and (not settings.melt_by_wet_bulb
         or heeds_wet_bulb((old grid).cell(i), report.account(i), grid.cell(i)))
       and is_stepped_alone((old grid).cell(i), report.account(i), grid.cell(i), checked)
@@ -116,6 +122,12 @@ pub spec fn is_step(
           after.cell(i),
           settings.ice_onset,
           settings.seed_ice,
+        )
+        and rains_only_if_crowded(
+          before.cell(i),
+          report.account(i),
+          after.cell(i),
+          settings.rain_threshold,
         )
         and (not settings.melt_by_wet_bulb
           or heeds_wet_bulb(before.cell(i), report.account(i), after.cell(i)))

@@ -69,6 +69,22 @@ pub spec fn waits_for_onset(
   }
 }
 
+// Where there's no rain to collect them, droplets only turn to rain if more than the threshold are
+// left when the others have evaporated, frozen or rimed.
+pub spec fn rains_only_if_crowded(
+  before: Cell,
+  account: Account,
+  after: Cell,
+  threshold: u32,
+) -> Bool {
+  opaque
+  gone = Int(account.droplet_evaporation) + account.droplet_freezing + account.riming
+  if before.water.rain == 0 and before.water.droplets - gone <= threshold {
+    account.rain_formation == 0
+      and after.water.rain <= Int(before.water.rain) + account.snow_melting
+  }
+}
+
 // Nothing melts where the wet bulb is below freezing, and elsewhere melting cools the air by no
 // more than the wet bulb is above it. Each has 0.001 K for rounding.
 pub spec fn heeds_wet_bulb(before: Cell, account: Account, after: Cell) -> Bool {
@@ -100,6 +116,7 @@ pub fn step_cell(cell: Cell, settings: StepSettings) -> (Cell, Account) {
   claim identical(result.0.pressure, cell.pressure)
   claim is_sound(cell, result.1, result.0)
   claim waits_for_onset(cell, result.1, result.0, settings.ice_onset, settings.seed_ice)
+  claim rains_only_if_crowded(cell, result.1, result.0, settings.rain_threshold)
   claim if settings.melt_by_wet_bulb { heeds_wet_bulb(cell, result.1, result.0) }
 
   (liquid, ice) = (over_liquid.saturation(cell.temperature), over_ice.saturation(cell.temperature))

@@ -109,6 +109,18 @@ test "no droplets escape freezing as rain, however cold it is" {
   expect not is_icing_likely(after, Settings {}.for_step(60s))
 }
 
+test "however fast rain forms, the other processes and the temperature are the same" (seed: u64) {
+  var rng = random.new(seed)
+  for _ in 0..20 {
+    (cell, time, drawn) = (any_cell(edit rng), any_time(edit rng), any_settings(edit rng))
+    rainless = Settings { ..drawn, rates: Rates { ..drawn.rates, rain_formation: 0.0 } }
+    (after, account) = step_cell(cell, drawn.for_step(time))
+    (dry, others) = step_cell(cell, rainless.for_step(time))
+    expect Account { ..account, rain_formation: 0 } == others
+    expect after.temperature == dry.temperature
+  }
+}
+
 fn expect_plain(cell: Cell, time: Duration, settings: Settings) {
   (after, account) = step_cell(cell, settings.for_step(time))
   answer = plain.step(cell, time, settings)
