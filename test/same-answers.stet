@@ -1,7 +1,7 @@
 // Checks that every answer in some short forecasts is just what it has been. Only a change to a
 // formula or to its rounding may change a digest.
 
-import cloudstep { Grade, Grid, Process, Report, Settings }
+import cloudstep { Grade, Grid, Process, Rates, Report, Settings }
 import random { Rng }
 import ./digest { Digest }
 import ./samples {
@@ -13,21 +13,34 @@ const just_above_minus_forty = F32.from_bits(F32(233.15).bits() + 1)
 
 fn main() {
   check("any sky", 0x7916_549c_95b2_6667, digest_of(140.0, any_settings, with_grades: true))
-  check("no wet bulb", 0xd621_8c7b_9970_eecb, digest_of(140.0, any_but_wet_bulb, with_grades: true))
-  check("all but grades", 0x1bb4_a531_897c_ff58, digest_of(140.0, without_grades))
-  check("air above -40 °C", 0x7e0b_61d5_92b9_55f2, digest_of(just_above_minus_forty, without_onset))
+  check(
+    "no rain wanted",
+    0x1f51_c4ef_4202_7e33,
+    digest_of(140.0, any_settings, with_grades: true, wants_rain: false),
+  )
+  check("no wet bulb", 0x8942_18bf_57ef_7fae, digest_of(140.0, without_wet_bulb, with_grades: true))
+  check("all but grades", 0x9e84_4a7f_fcf2_d0f6, digest_of(140.0, without_grades))
+  check("air above -40 °C", 0xc617_ac14_9467_26a7, digest_of(just_above_minus_forty, without_onset))
 }
 
-// These settings have to give the answers that the package gave before it had grades.
+// These settings have to give the answers that the package gave before it could melt by the wet
+// bulb.
+fn without_wet_bulb(edit rng: Rng) -> Settings { without_rain(any_but_wet_bulb(edit rng)) }
+
+// These, the answers that it gave before it had grades.
 fn without_grades(edit rng: Rng) -> Settings {
-  settings = any_but_grades(edit rng)
+  settings = without_rain(any_but_grades(edit rng))
   with_same_icing(rng, settings)
 }
 
 // And these, the answers that it gave before it had an onset.
 fn without_onset(edit rng: Rng) -> Settings {
   settings = Settings { ..any_conversions(edit rng), ice_onset: 273.15, seed_ice: 0 }
-  with_same_icing(rng, settings)
+  with_same_icing(rng, without_rain(settings))
+}
+
+fn without_rain(settings: Settings) -> Settings {
+  Settings { ..settings, rates: Rates { ..settings.rates, rain_formation: 0.0 } }
 }
 
 // Draws any settings for grades that add no cell to the icing list. It leaves the caller's later
@@ -52,6 +65,7 @@ fn digest_of(
   coldest: F32,
   draw_settings: fn(edit Rng) -> Settings,
   with_grades: Bool = false,
+  wants_rain: Bool = true,
 ) -> u64 {
   var rng = random.new(2), digest = Digest {}, report = Report()
   for size in [1, 15, 65, 1000, 4096, 70_001, 300_007, 1_000_003] {
@@ -61,6 +75,7 @@ fn digest_of(
       for _ in 0..3 {
         // A step may leave a cell too hot or too cold for the next one.
         for edit temperature in grid.temperature { temperature = temperature.clamp(coldest, 350.0) }
+        if not wants_rain { remove_causes_of_rain(edit grid, settings) }
         cloudstep.step_in_place(edit grid, edit report, time, settings)
         try_bad_cell(edit grid, edit report, size * 2 / 3)
 
@@ -74,6 +89,15 @@ fn digest_of(
   }
 
   digest.value
+}
+
+// Above -40 °C, it leaves no cell with crowded droplets, or with both droplets and rain.
+fn remove_causes_of_rain(edit grid: Grid, settings: Settings) {
+  for i in 0..grid.size() {
+    if grid.temperature[i] < just_above_minus_forty { continue }
+    grid.droplets[i] = min(grid.droplets[i], settings.rain_threshold)
+    if grid.droplets[i] > 0 { grid.rain[i] = 0 }
+  }
 }
 
 fn add_grades(edit digest: Digest, report: Report) {
