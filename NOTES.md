@@ -15,14 +15,17 @@
 9. A cell's answers don't depend on the other cells, and each total is the sum of the cells' accounts.
 10. No rain forms in a cell that starts at or below -40 °C.
 11. A cell that starts warmer than `ice_onset`, with no rain and less than `seed_ice` each of ice and snow, gains no frozen water, whatever the rates and the step's length.
-12. With `ice_onset` at 273.15 K, `seed_ice` at 0, `melt_by_wet_bulb` off and `moderate_rain` at or above `icing_threshold`, every cell that starts above -40 °C gets, to the bit, the answers that it got before there were such settings.
+12. With a `rain_formation` rate of 0, `ice_onset` at 273.15 K, `seed_ice` at 0, `melt_by_wet_bulb` off and `moderate_rain` at or above `icing_threshold`, every cell that starts above -40 °C gets, to the bit, the answers that it got before there were such settings.
 13. A cell is listed for icing exactly when it has a grade other than `no_icing`.
 14. At the same temperature and pressure, more droplets or more rain never give a milder grade.
 15. The four settings for grades never change a state, an account or a total. With `moderate_rain` at or above `icing_threshold`, they don't change the icing list either.
 16. A history says exactly what the reports that it accepted said, to the microsecond.
 17. Adding a report never lowers a worst grade or moves a first start.
-18. With `melt_by_wet_bulb` off, every answer is, to the bit, what it was before there was such a setting.
-19. With it on, nothing melts in a cell whose wet-bulb temperature is below -0.001 °C.
+18. With a `rain_formation` rate of 0 and `melt_by_wet_bulb` off, every answer is, to the bit, what it was before there was such a setting.
+19. With `melt_by_wet_bulb` on, nothing melts in a cell whose wet-bulb temperature is below -0.001 °C.
+20. If a cell starts with no rain, and no more than `rain_threshold` of its droplets stay, none of them turn to rain, whatever the rates and the step's length.
+21. In one step, the rate of `rain_formation` doesn't change what any other process moves, or the new temperature.
+22. A cell that starts at or below -40 °C, or with no droplets, or with no rain and no more droplets than `rain_threshold`, gets, to the bit, the answers that it got when rain still competed for droplets. So does any cell with a `rain_formation` rate of 0.
 
 ## Other rules
 - Rain and snow don't fall, and pressure doesn't change. Moving anything between cells is the model's job.

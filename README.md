@@ -71,6 +71,9 @@ Each step rounds its amounts and its temperature, and carries nothing over to th
 - **A process stalls if it wants less than half a unit in a step.** That's 0.5 units a second with 1 s steps, and 50 with 0.01 s steps. At the default settings and 80,000 Pa, in a cloud of 0.3 g/kg, a seed of ice at −21 °C grows with steps of 0.1 s, and not with 0.07 s. At −1 or −39 °C it needs 0.5 s, and more still closer to 0 °C. A seed's worth of snow needs 0.6 s. So keep to steps of 1 s or more, or raise `seed_ice`.
 - **Heat of up to 0.000015 K can be lost in each step,** since temperatures are 32-bit. That's the heat of freezing 45 units, or of condensing 6. At worst it adds up to 1.3 K in a day of 1 s steps, and 0.02 K with 60 s steps. In a day of freezing rain at −3 °C, a cell lost 0.4 K with 1 s steps, 0.015 K with 10 s, and 0.001 K with 60 s.
 
+## Long steps
+Rain only forms from droplets that stay through the step, so a cloud that evaporates or freezes within one leaves none. But **a cloud that takes several steps to freeze can still make more rain with long steps.** A cell at 248.15 K and 60,000 Pa, with 841,344 of vapor and 800,000 of droplets, gets freezing rain within an hour of 75 s steps, and none with steps of 1 or 10 s. Its worst grade is moderate with all three.
+
 ## Speed
 A step reads the grid once, on every core. It skips clear air, and steps the other cells sixteen at a time. So its time and memory depend on how much cloud there is, and hardly on how the cells are ordered or on `melt_by_wet_bulb`.
 
@@ -129,11 +132,11 @@ To time your machine: `stet build bench/main.stet -o tmp/bench && tmp/bench`. `-
 
 **Only tested:**
 - Temperatures are within **0.001 K** of a plain version in 64-bit floats (test/plain.stet), for one step from the same state. The largest difference in 20 million drawn cells, from the whole range, with drawn settings, was 0.00011 K. A search for the worst cell, with no onset or seed, found 0.00017 K. In 16 million with `melt_by_wet_bulb` and a wet-bulb temperature near 0 °C, it was 0.00004 K. Over many steps, rounding can add up to far more (see Short steps).
-- The amounts follow the formulas below. Each is within half a unit and 1e-5 of the plain version's, plus what an error of 1e-5 in a saturation point, or 1e-6 in the distance to 0 °C, would change. If a form runs out, a process that draws on it may be short by another 1.5 units and 3e-7 of that form (test/slack.stet).
+- The amounts follow the formulas below. Each is within half a unit and 1e-5 of the plain version's, plus what an error of 1e-5 in a saturation point, or 1e-6 in the distance to 0 °C, would change. If a form runs out, a process that draws on it may be short by another 1.5 units and 3e-7 of that form. `rain_formation` gets neither allowance, and is compared for the droplets that stay in the package's own account (test/slack.stet).
 - Ice does start at or below `ice_onset`, in any step longer than 0 s, and grows from `seed_ice` up.
 - With `melt_by_wet_bulb` on and no other process running, melting in a warm cell starts within 0.001 K of where the plain version's wet-bulb temperature is 0 °C. In a long step, evaporation and sublimation can use up the cell's warmth first, and then nothing melts even above that (limit 3 below). The setting changes nothing in a cell that's cold, or has no ice or snow.
 - No step leaves a cell anywhere near 1 K, so the grades follow the table in every cell.
-- With `melt_by_wet_bulb` off, every answer is the same, to the bit, as before there was such a setting. If `moderate_rain` is also at or above `icing_threshold`, the states, accounts, totals and icing list are the same, to the bit, as before there were grades. With `ice_onset` at 273.15 K and `seed_ice` at 0 as well, a cell that starts above −40 °C gets the same answers as before there were such settings (test/same-answers.stet).
+- With a `rain_formation` rate of 0 and `melt_by_wet_bulb` off, every answer is the same, to the bit, as before there was such a setting. If `moderate_rain` is also at or above `icing_threshold`, the states, accounts, totals and icing list are the same, to the bit, as before there were grades. With `ice_onset` at 273.15 K and `seed_ice` at 0 as well, a cell that starts above −40 °C gets the same answers as before there were such settings (test/same-answers.stet).
 - The built code gives the same answers with and without AVX-512.
 - A report's memory follows the cloud (slow/memory.stet), and a program that imports the package can prove claims of its own from these (slow/importer.sh).
 
@@ -155,19 +158,21 @@ An amount is a whole number of micrograms in a kilogram of moist air. In the tab
 | `riming` | droplets → snow | k·*snow* × droplets, if cold and the snow may grow | 0.003 |
 | `ice_melting` | ice → droplets | k·t × ice, if warm | 0.1 |
 | `snow_melting` | snow → rain | k·t × snow, if warm | 0.005 |
-| `rain_formation` | droplets → rain | k·(droplets beyond `rain_threshold` + 5·*rain*·droplets), above −40 °C | 0.001 |
+| `rain_formation` | droplets → rain | k·(what stays beyond `rain_threshold` + 5·*rain*·what stays), above −40 °C | 0.001 |
 | `snow_formation` | ice → snow | k × ice beyond `snow_threshold` | 0.001 |
 
-At or below `ice_onset`, any ice or snow may grow. In a warmer cell, each may grow only if there's at least `seed_ice` of it. The seed is what the ice lacks of `seed_ice`, or nothing if the step has no length or the rate of `droplet_freezing` is 0. Everything goes by the cell as it starts the step.
+At or below `ice_onset`, any ice or snow may grow. In a warmer cell, each may grow only if there's at least `seed_ice` of it. The seed is what the ice lacks of `seed_ice`, or nothing if the step has no length or the rate of `droplet_freezing` is 0. Everything goes by the cell as it starts the step, but for the droplets that stay.
 
 The excess or deficit is the vapor that can settle or evaporate before the air is saturated, allowing for the heat that this releases: (q − qs) / (1 + L/cp · max(q, qs) · d ln qs/dT). The saturation point qs is from Magnus's formula, with the WMO's constants: qs = 0.622 e / (p − 0.378 e), where the vapor pressure e is at most the air's pressure p. In a warm cell ice is wet, so it has no excess, and has liquid's deficit.
 
 The wet-bulb temperature `w`, in °C, is `t` plus the warming from condensing all of the excess over liquid, or less the cooling from evaporating all of the deficit over liquid, whatever the rates are. With `melt_by_wet_bulb`, `w` takes the place of `t` in `ice_melting` and `snow_melting`, and nothing melts unless it's above 0. If the two together want to melt more than would cool the cell by `w` degrees, they're scaled back alike. The cell still has to be warm, and limit 3 below still holds, though in supersaturated air `w` is above `t`.
 
-No process wants more than its source holds, if that's droplets, ice, rain or snow. Then those that compete are scaled back alike, in this order:
+No process wants more than its source holds, if that's droplets, ice, rain or snow. Then those that compete, which `rain_formation` doesn't, are scaled back alike, in this order:
 1. Ice and snow together take no more than the excess or deficit over ice.
 2. All that settles is no more than the greater excess, and all that evaporates no more than the greater deficit.
 3. Freezing and melting stop 0.001 K short of bringing the cell to 0 °C, counting the heat of what settles in a cold cell or evaporates in a warm one.
 4. No form gives more than it had at the start of the step.
 
-Each amount is then rounded to a whole unit. The temperature changes by the heat of the units that moved: 2.501 MJ/kg for condensing and 0.3337 MJ/kg for freezing, in air that takes 1005 J/kg/K.
+Each amount is then rounded to a whole unit. Rain forms last, from the droplets that stay, and takes no more than those. They're the droplets that the cell started with, less the whole units of `droplet_evaporation`, `droplet_freezing` and `riming`.
+
+The temperature changes by the heat of the units that moved: 2.501 MJ/kg for condensing and 0.3337 MJ/kg for freezing, in air that takes 1005 J/kg/K.

@@ -623,4 +623,13 @@ test "rain forms from the droplets that riming leaves, and takes none from it" {
   expect slow.account == Account { ..nothing, riming: 200_000, rain_formation: 55_000 }
   expect fast.account == Account { ..nothing, riming: 200_000, rain_formation: 800_000 }
   expect fast.after.temperature == slow.after.temperature
+  expect plain.step(before, 50s, Settings { rates }).moved[Int(Process.rain_formation)]
+    .is_near(55_000.0, 0.01)
+}
+
+// README.md tells users of this, under "Long steps".
+test "a cloud that takes several steps to freeze still makes more rain with long ones" {
+  before = at(248.15, 60_000.0, Water { vapor: 841_344, droplets: 800_000 })
+  time = each(1s, 10s, 75s)
+  expect warning(forecast(before, 1h, time).1) == (:moderate, time == 75s)
 }

@@ -10,7 +10,9 @@ import ./saturation {
   spare_vapor,
 }
 import ./settings { StepSettings }
-import ./transfer { brought_to, is_at_most, is_explained, scale_to_fit, transfer }
+import ./transfer {
+  brought_to, is_at_most, is_explained, droplets_left_by, scale_to_fit, staying_droplets, transfer,
+}
 import ./water { Account, ByProcess, Form, Process, Water, gram_per_kg, max_water }
 
 // Bigg's law: drops freeze e^0.66 times as fast for each kelvin of supercooling. It's followed down
@@ -78,8 +80,7 @@ pub spec fn rains_only_if_crowded(
   threshold: u32,
 ) -> Bool {
   opaque
-  gone = Int(account.droplet_evaporation) + account.droplet_freezing + account.riming
-  if before.water.rain == 0 and before.water.droplets - gone <= threshold {
+  if before.water.rain == 0 and droplets_left_by(account, before.water) <= threshold {
     account.rain_formation == 0
       and after.water.rain <= Int(before.water.rain) + account.snow_melting
   }
@@ -122,7 +123,7 @@ pub fn step_cell(cell: Cell, settings: StepSettings) -> (Cell, Account) {
   (liquid, ice) = (over_liquid.saturation(cell.temperature), over_ice.saturation(cell.temperature))
   drive = drive_of(cell, liquid, ice)
   wanted = wishes(cell, drive, settings)
-  (after, account) = settle(cell, wanted)
+  (after, account) = settle(cell, wanted, settings)
   proof if settings.melt_by_wet_bulb {
     whole_units_fit(account, wanted, wet_bulb_of(cell.temperature, drive.liquid_spare))
   }
@@ -145,13 +146,18 @@ pub inline fn drive_of(cell: Cell, liquid: Saturation, ice: Saturation) -> Drive
   }
 }
 
-// Moves as much of what's wanted as the cell's heat and water allow.
-pub inline fn settle(cell: Cell, wanted: ByProcess<F32>) -> (Cell, Account) {
+// Moves as much of what's wanted as the cell's heat and water allow, and forms rain from the
+// droplets that stay.
+pub inline fn settle(
+  cell: Cell,
+  wanted: ByProcess<F32>,
+  settings: StepSettings,
+) -> (Cell, Account) {
   require cell.water.total() <= max_water
   claim every process: Process { result.1.get(process) <= cell.water.total() }
   claim if cell.is_in_range() and are_amounts(wanted) {
     every process: Process {
-      if wanted.get(process) == 0.0 { result.1.get(process) == 0 }
+      if process != :rain_formation and wanted.get(process) == 0.0 { result.1.get(process) == 0 }
     }
   }
 
@@ -160,13 +166,21 @@ pub inline fn settle(cell: Cell, wanted: ByProcess<F32>) -> (Cell, Account) {
       and is_at_most(result.1.snow_melting, wanted.snow_melting)
   }
 
+  claim if cell.temperature <= nucleation_point { result.1.rain_formation == 0 }
+  claim if cell.water.rain == 0
+      and droplets_left_by(result.1, cell.water) <= settings.rain_threshold {
+    result.1.rain_formation == 0
+  }
+
   claim if cell.is_in_range() { result.0.temperature.is_finite() }
   claim if cell.is_in_range() and are_amounts(wanted) and cell.temperature > freezing_point {
     (result.1.ice_melting == 0 and result.1.snow_melting == 0)
       or result.0.temperature >= freezing_point
   }
 
-  limited = limit_by_heat(cell, wanted)
+  others = limit_by_heat(cell, wanted)
+  rain_formation = forming_rain(cell, staying_droplets(cell.water, others), settings)
+  limited = ByProcess { ..others, rain_formation }
   (water, account) = transfer(cell.water, limited)
   proof if cell.is_in_range() and are_amounts(wanted) {
     is_at_most_more(account.ice_melting, limited.ice_melting, wanted.ice_melting)
@@ -191,7 +205,8 @@ pub inline fn is_clear(cell: Cell) -> Bool {
   ((droplets | ice | rain | snow) == 0) & cell.is_air_in_range() & is_surely_unsaturated(cell)
 }
 
-// Returns the units that each process would move if there were water and heat enough for all.
+// Returns the units that each process would move if there were water and heat enough for all. Rain
+// formation depends on what the others really move, so it's 0 here, and `settle` works it out.
 pub inline fn wishes(cell: Cell, drive: Drive, settings: StepSettings) -> ByProcess<F32> {
   claim if cell.temperature <= freezing_point { melts_nothing(result) }
   claim if cell.is_in_range() and drive.is_bounded() and cell.temperature > settings.ice_onset {
@@ -260,10 +275,6 @@ pub inline fn wishes(cell: Cell, drive: Drive, settings: StepSettings) -> ByProc
     greater(liquid_deficit, ice_deficit),
   )
 
-  // Rain forms from crowded droplets, and by sweeping up others as it falls.
-  crowded = beyond(cell.water.droplets, settings.rain_threshold)
-  collectable = crowded + collection * grams(rain) * droplets
-
   (melting_ice, melting_snow) = melting(cell, liquid_spare, settings)
 
   // Every value is finite and none is negative, and each is 0 in clear air.
@@ -281,11 +292,10 @@ pub inline fn wishes(cell: Cell, drive: Drive, settings: StepSettings) -> ByProc
       0.0 <= from_ice <= 2e9,
       0.0 <= from_snow <= 2e9
     prove 0.0 <= frozen <= 1.0, 0.0 <= settling <= 1.0, 0.0 <= evaporating <= 1.0
-    prove 0.0 <= collectable <= 1e13
     prove 0.0 <= onto_ice * frozen <= 2e9, 0.0 <= onto_snow * frozen <= 2e9
     prove 0.0 <= from_ice * frozen <= 2e9, 0.0 <= from_snow * frozen <= 2e9
     prove rate.droplet_freezing * freezing >= 0.0, rate.rain_freezing * freezing >= 0.0
-    prove rate.riming * grams(snow) >= 0.0, rate.rain_formation * collectable >= 0.0
+    prove rate.riming * grams(snow) >= 0.0
     prove rate.snow_formation >= 0.0
     scaling_keeps_range(condensation, settling)
     scaling_keeps_range(nucleation, settling)
@@ -296,12 +306,7 @@ pub inline fn wishes(cell: Cell, drive: Drive, settings: StepSettings) -> ByProc
     scaling_keeps_range(from_ice * frozen, evaporating)
     scaling_keeps_range(from_snow * frozen, evaporating)
     if is_all_vapor(cell) and liquid_spare <= 0.0 {
-      prove droplets == 0.0,
-        ice == 0.0,
-        rain == 0.0,
-        snow == 0.0,
-        liquid_excess == 0.0,
-        crowded == 0.0
+      prove droplets == 0.0, ice == 0.0, rain == 0.0, snow == 0.0, liquid_excess == 0.0
       prove condensation == 0.0, nucleation == 0.0, onto_ice == 0.0, onto_snow == 0.0
       prove from_droplets == 0.0, from_rain == 0.0, from_ice == 0.0, from_snow == 0.0
     }
@@ -319,11 +324,7 @@ pub inline fn wishes(cell: Cell, drive: Drive, settings: StepSettings) -> ByProc
       0.0
     },
     riming: if is_cold & can_snow_grow { part(rate.riming * grams(snow), droplets) } else { 0.0 },
-    rain_formation: if is_very_cold {
-      0.0
-    } else {
-      lesser(rate.rain_formation * collectable, droplets)
-    },
+    rain_formation: 0.0,
     ice_sublimation: from_ice * frozen * evaporating,
     ice_melting: melting_ice,
     snow_formation: part(rate.snow_formation, beyond(cell.water.ice, settings.snow_threshold)),
@@ -331,6 +332,25 @@ pub inline fn wishes(cell: Cell, drive: Drive, settings: StepSettings) -> ByProc
     rain_freezing: part(rate.rain_freezing * freezing, rain),
     snow_sublimation: from_snow * frozen * evaporating,
     snow_melting: melting_snow,
+  }
+}
+
+// Returns the units of the droplets that stay which want to turn to rain. It forms from crowded
+// ones, and by sweeping up others as it falls.
+inline fn forming_rain(cell: Cell, staying: u32, settings: StepSettings) -> F32 {
+  claim if cell.water.rain <= max_water and staying <= max_water { 0.0 <= result <= 2e9 }
+  claim if cell.temperature <= nucleation_point { result == 0.0 }
+  claim if cell.water.rain <= max_water and staying == 0 { result == 0.0 }
+  claim if cell.water.rain == 0 and staying <= min(settings.rain_threshold, max_water) {
+    result == 0.0
+  }
+
+  crowded = beyond(staying, settings.rain_threshold)
+  collectable = crowded + collection * grams(F32(cell.water.rain)) * F32(staying)
+  if cell.temperature <= nucleation_point {
+    0.0
+  } else {
+    lesser(settings.per_step.rain_formation * collectable, F32(staying))
   }
 }
 
@@ -454,7 +474,7 @@ inline fn part(fraction: F32, whole: F32) -> F32 {
 // This subtracts whole units, since a float can't tell two large amounts apart.
 inline fn beyond(amount: u32, threshold: u32) -> F32 {
   claim if amount <= max_water { 0.0 <= result <= 2e9 }
-  claim if amount == 0 { result == 0.0 }
+  claim if amount <= threshold { result == 0.0 }
 
   proof stays_in_range(amount.saturating_sub(threshold))
   F32(amount.saturating_sub(threshold))

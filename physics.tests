@@ -2,7 +2,7 @@ import random
 import ./icing { is_icing_likely }
 import ./test/plain
 import ./test/samples { any_cell, any_settings, any_sky, any_thaw, any_time }
-import ./test/slack { find_stray }
+import ./test/slack { expected_units, find_stray }
 import ./settings { Rates, Settings, default_rates }
 import ./water { Process }
 
@@ -128,8 +128,9 @@ fn expect_plain(cell: Cell, time: Duration, settings: Settings) {
 
   // Most of the error is in the saturation point, so it grows with the water that the cell holds.
   slack = 3.0 + 1e-5 * F64(cell.water.total())
+  expected = expected_units(account, cell, time, settings)
   for process in Process.all {
-    expect F64(account.get(process)).is_near(answer.moved[Int(process)], slack)
+    expect F64(account.get(process)).is_near(expected[Int(process)], slack)
   }
 
   expect find_stray(account, cell, time, settings) is none

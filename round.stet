@@ -337,7 +337,7 @@ inline fn Round.settle_row(
     faults[k] = if is_in_range { faults[k] } else { 1 }
     water = if is_in_range { cell.water } else { Water {} }
     wanted = ByProcess<F32>.by(process => @wanted[row][Int(process)][k])
-    (after, account) = settle(Cell { ..cell, water }, wanted)
+    (after, account) = settle(Cell { ..cell, water }, wanted, settings)
     prove if is_in_range {
       identical(after, after_step(cell, settings)) and account == account_of(cell, settings)
     } by {

@@ -20,6 +20,11 @@ pub spec fn is_explained(before: Water, account: Account, after: Water) -> Bool 
   }
 }
 
+// The droplets that stay, by this account.
+pub spec fn droplets_left_by(account: Account, before: Water) -> Int {
+  Int(before.droplets) - account.droplet_evaporation - account.droplet_freezing - account.riming
+}
+
 // A process gets no more than it wants, but for rounding.
 pub spec fn is_at_most(units: u32, wanted: F32) -> Bool {
   opaque
@@ -53,7 +58,22 @@ inline fn Supply.grant(edit self, wanted: F32) -> u32 {
   granted
 }
 
+// Serves a process that had no part in the demand, from what the others have left.
+inline fn Supply.grant_unscaled(edit self, wanted: F32) -> u32 {
+  @scale = 1.0
+  @grant(wanted)
+}
+
+// Returns the droplets that `transfer` leaves for rain, whatever `rain_formation` wants.
+pub inline fn staying_droplets(water: Water, wanted: ByProcess<F32>) -> u32 {
+  require water.total() <= max_water
+
+  moved = transfer(water, ByProcess { ..wanted, rain_formation: 0.0 }).1
+  water.droplets - moved.droplet_evaporation - moved.droplet_freezing - moved.riming
+}
+
 // Every process draws on the water that the cell began with, so none feeds another within a step.
+// Rain doesn't compete for droplets, and only gets those that the other processes leave.
 pub inline fn transfer(water: Water, wanted: ByProcess<F32>) -> (Water, Account) {
   require water.total() <= max_water
   claim never panics
@@ -71,10 +91,8 @@ pub inline fn transfer(water: Water, wanted: ByProcess<F32>) -> (Water, Account)
     water.vapor,
     wanted.condensation + wanted.ice_nucleation + wanted.ice_deposition + wanted.snow_deposition,
   )
-  var droplets = Supply(
-    water.droplets,
-    wanted.droplet_evaporation + wanted.droplet_freezing + wanted.riming + wanted.rain_formation,
-  )
+  var droplets =
+    Supply(water.droplets, wanted.droplet_evaporation + wanted.droplet_freezing + wanted.riming)
   var ice = Supply(water.ice, wanted.ice_sublimation + wanted.ice_melting + wanted.snow_formation)
   var rain = Supply(water.rain, wanted.rain_evaporation + wanted.rain_freezing)
   var snow = Supply(water.snow, wanted.snow_sublimation + wanted.snow_melting)
@@ -88,7 +106,7 @@ pub inline fn transfer(water: Water, wanted: ByProcess<F32>) -> (Water, Account)
     droplet_evaporation: droplets.grant(wanted.droplet_evaporation),
     droplet_freezing: droplets.grant(wanted.droplet_freezing),
     riming: droplets.grant(wanted.riming),
-    rain_formation: droplets.grant(wanted.rain_formation),
+    rain_formation: droplets.grant_unscaled(wanted.rain_formation),
     ice_sublimation: ice.grant(wanted.ice_sublimation),
     ice_melting: ice.grant(wanted.ice_melting),
     snow_formation: ice.grant(wanted.snow_formation),

@@ -13,11 +13,22 @@ test "processes that want too much are scaled back alike" {
     ..nothing,
     droplet_evaporation: 1000.0,
     riming: 600.0,
-    rain_formation: 400.0,
+    droplet_freezing: 400.0,
   }
 
   (after, _) = transfer(Water { droplets: 1000 }, wanted)
-  expect after == Water { vapor: 500, snow: 300, rain: 200 }
+  expect after == Water { vapor: 500, snow: 300, ice: 200 }
+}
+
+test "rain only gets the droplets that the other processes leave" {
+  (riming, after) = each(
+    (F32(100.0), Water { droplets: 500, snow: 100, rain: 400 }),
+    (F32(900.0), Water { snow: 900, rain: 100 }),
+    (F32(2000.0), Water { snow: 1000 }),
+  )
+  wanted = ByProcess { ..nothing, riming, rain_formation: 400.0 }
+  expect transfer(Water { droplets: 1000 }, wanted).0 == after
+  expect staying_droplets(Water { droplets: 1000 }, wanted) == after.droplets + after.rain
 }
 
 test "a single unit isn't given out twice" {
@@ -34,9 +45,13 @@ test "each process gets its fair share" (amounts: [u16; 5], wishes: ByProcess<u1
   [vapor, droplets, ice, rain, snow] = amounts
   before = Water { vapor, droplets, ice, rain, snow }
   (_, account) = transfer(before, ByProcess<F32>.by(p => F32(wishes.get(p))))
-  for process in Process.all {
-    demand = Process.all.filter(p => p.source == process.source).sum(p => Int(wishes.get(p)))
+  sharing = Process.all.filter(p => p != :rain_formation)
+  for process in sharing {
+    demand = sharing.filter(p => p.source == process.source).sum(p => Int(wishes.get(p)))
     scale = min(F64(before.amount(process.source)) / F64(max(demand, 1)), 1.0)
     expect F64(account.get(process)).is_near(F64(wishes.get(process)) * scale, 2.0)
   }
+
+  staying = Int(droplets) - account.droplet_evaporation - account.droplet_freezing - account.riming
+  expect account.rain_formation == min(Int(wishes.rain_formation), staying)
 }

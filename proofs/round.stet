@@ -64,7 +64,7 @@ spec fn are_wishes(
 proof fn stages_make_a_step(cell: Cell, settings: StepSettings) {
   require cell.is_in_range()
   claim identical(
-    settle(cell, wishes_in(cell, settings)),
+    settle(cell, wishes_in(cell, settings), settings),
     (after_step(cell, settings), account_of(cell, settings)),
   )
 

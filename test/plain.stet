@@ -23,7 +23,7 @@ pub fn step(cell: Cell, time: Duration, settings: Settings, nudge: Nudge = Nudge
   w = wet_bulb(cell, nudge)
   warmth = if settings.melt_by_wet_bulb { max(w, 0.0) } else { t }
   var moved = Process.all.map(process => {
-    k = min(settings.rates.get(process) * time.float_seconds(), 1e100)
+    k = k_of(process, time, settings)
     var wish = wanted(process, k, cell, settings, liquid, ice, warmth)
     if process == :droplet_freezing { wish = max(wish, seed(cell, time, settings)) }
     if is_held_back(process, cell, settings) { wish = 0.0 }
@@ -54,7 +54,28 @@ pub fn step(cell: Cell, time: Duration, settings: Settings, nudge: Nudge = Nudge
     share(edit moved, Process.all.filter(p => p.source == form), held(cell, form))
   }
 
+  moved[Int(Process.rain_formation)] = rain_formed(cell, time, settings, p => moved[Int(p)].round())
   Answer { temperature: F64(cell.temperature) + warming(moved, Process.all), moved }
+}
+
+// Returns the units that turn to rain, given the whole units that each other process moves.
+pub fn rain_formed(
+  cell: Cell,
+  time: Duration,
+  settings: Settings,
+  units_of: fn(Process) -> F64,
+) -> F64 {
+  if F64(cell.temperature) <= minus_forty { return 0.0 }
+
+  gone = units_of(:droplet_evaporation) + units_of(:droplet_freezing) + units_of(:riming)
+  staying = max(held(cell, :droplets) - gone, 0.0)
+  crowded = max(staying - F64(settings.rain_threshold), 0.0)
+  collected = 5.0 * held(cell, :rain) / 1e6 * staying
+  min(k_of(:rain_formation, time, settings) * (crowded + collected), staying)
+}
+
+fn k_of(process: Process, time: Duration, settings: Settings) -> F64 {
+  min(settings.rates.get(process) * time.float_seconds(), 1e100)
 }
 
 fn wanted(
@@ -84,10 +105,6 @@ fn wanted(
     :riming if t <= 0.0 => (k * snow / 1e6, droplets)
     :ice_melting if t > 0.0 => (k * warmth, ice)
     :snow_melting if t > 0.0 => (k * warmth, snow)
-    :rain_formation if temperature > minus_forty => {
-      crowded = max(droplets - F64(settings.rain_threshold), 0.0)
-      (1.0, k * (crowded + 5.0 * rain / 1e6 * droplets))
-    }
     :snow_formation => (k, ice - F64(settings.snow_threshold))
     else => (0.0, 0.0)
   }
