@@ -633,3 +633,14 @@ test "a cloud that takes several steps to freeze still makes more rain with long
   time = each(1s, 10s, 75s)
   expect warning(forecast(before, 1h, time).1) == (:moderate, time == 75s)
 }
+
+fn light_cloud(rain: u32) -> Cell {
+  at(268.15, 90_000.0, Water { vapor: 2_922_948, droplets: 300_000, rain })
+}
+
+test "a trace of rain leaves a light cloud as it is for three hours, with any length of step" {
+  before = light_cloud(each(7, 999))
+  (after, past) = forecast(before, 3h, each(1s, 10s, 75s))
+  expect warning(past) == (:light, false)
+  expect after.water.droplets == 300_000 and after.water.rain == before.water.rain
+}
