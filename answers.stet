@@ -119,7 +119,13 @@ pub proof fn grid_step_is_sound(cell: Cell, settings: StepSettings) {
     settings.ice_onset,
     settings.seed_ice,
   )
-  claim rains_only_if_crowded(cell, account_in_grid(cell, settings), after, settings.rain_threshold)
+  claim rains_only_if_crowded(
+    cell,
+    account_in_grid(cell, settings),
+    after,
+    settings.rain_threshold,
+    settings.seed_rain,
+  )
   claim if settings.melt_by_wet_bulb {
     heeds_wet_bulb(cell, account_in_grid(cell, settings), after)
   }

@@ -87,6 +87,7 @@ pub fn step_in_place(
         report.account(i),
         grid.cell(i),
         settings.rain_threshold,
+        settings.seed_rain,
       )
       and (not settings.melt_by_wet_bulb
         or heeds_wet_bulb((old grid).cell(i), report.account(i), grid.cell(i)))
@@ -128,6 +129,7 @@ pub spec fn is_step(
           report.account(i),
           after.cell(i),
           settings.rain_threshold,
+          settings.seed_rain,
         )
         and (not settings.melt_by_wet_bulb
           or heeds_wet_bulb(before.cell(i), report.account(i), after.cell(i)))

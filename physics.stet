@@ -71,16 +71,17 @@ pub spec fn waits_for_onset(
   }
 }
 
-// Where there's no rain to collect them, droplets only turn to rain if more than the threshold are
-// left when the others have evaporated, frozen or rimed.
+// Without a seed's worth of rain to collect them, droplets only turn to rain if more than the
+// threshold are left when the others have evaporated, frozen or rimed.
 pub spec fn rains_only_if_crowded(
   before: Cell,
   account: Account,
   after: Cell,
   threshold: u32,
+  seed: u32,
 ) -> Bool {
   opaque
-  if before.water.rain == 0 and droplets_left_by(account, before.water) <= threshold {
+  if before.water.rain < max(seed, 1) and droplets_left_by(account, before.water) <= threshold {
     account.rain_formation == 0
       and after.water.rain <= Int(before.water.rain) + account.snow_melting
   }
@@ -117,7 +118,7 @@ pub fn step_cell(cell: Cell, settings: StepSettings) -> (Cell, Account) {
   claim identical(result.0.pressure, cell.pressure)
   claim is_sound(cell, result.1, result.0)
   claim waits_for_onset(cell, result.1, result.0, settings.ice_onset, settings.seed_ice)
-  claim rains_only_if_crowded(cell, result.1, result.0, settings.rain_threshold)
+  claim rains_only_if_crowded(cell, result.1, result.0, settings.rain_threshold, settings.seed_rain)
   claim if settings.melt_by_wet_bulb { heeds_wet_bulb(cell, result.1, result.0) }
 
   (liquid, ice) = (over_liquid.saturation(cell.temperature), over_ice.saturation(cell.temperature))

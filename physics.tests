@@ -121,6 +121,17 @@ test "however fast rain forms, the other processes and the temperature are the s
   }
 }
 
+test "less rain than the seed forms as much new rain as none would" (seed: u64) {
+  var rng = random.new(seed)
+  for _ in 0..20 {
+    (cell, time, drawn) = (any_cell(edit rng), any_time(edit rng), any_settings(edit rng))
+    rates = only(:rain_formation, drawn.rates.rain_formation).rates
+    settings = Settings { ..drawn, rates, seed_rain: cell.water.rain + 1 }.for_step(time)
+    dry = Cell { ..cell, water: Water { ..cell.water, rain: 0 } }
+    expect step_cell(cell, settings).1 == step_cell(dry, settings).1
+  }
+}
+
 fn expect_plain(cell: Cell, time: Duration, settings: Settings) {
   (after, account) = step_cell(cell, settings.for_step(time))
   answer = plain.step(cell, time, settings)

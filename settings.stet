@@ -28,6 +28,8 @@ pub data Settings {
   rates: Rates = default_rates,
   // Droplets beyond this many units turn to rain, even where there's none to collect them.
   rain_threshold: u32 = 500_000,
+  // Less rain than this many units collects no droplets.
+  seed_rain: u32 = 1000,
   // Ice beyond this many units clumps into snow.
   snow_threshold: u32 = 50_000,
   // Icing is likely in a cold cell that has more than this many units of droplets and rain.
@@ -65,6 +67,7 @@ pub type StepSettings {
   pub readonly time: Duration = 0s,
   pub readonly per_step: ByProcess<F32> = ByProcess<F32>.by(_ => 0.0),
   pub readonly rain_threshold: u32 = 0,
+  pub readonly seed_rain: u32 = 0,
   pub readonly snow_threshold: u32 = 0,
   pub readonly icing_threshold: u32 = 0,
   pub readonly ice_onset: F32 = freezing_point,
@@ -93,6 +96,7 @@ pub spec fn StepSettings.moves_as(self, settings: Settings, time: Duration) -> B
     ByProcess<F32>.by(process => rate_per_step(settings.rates.get(process), seconds)),
   )
     and (@rain_threshold, @snow_threshold) == (settings.rain_threshold, settings.snow_threshold)
+    and @seed_rain == settings.seed_rain
     and identical(@ice_onset, settings.ice_onset)
     and @melt_by_wet_bulb == settings.melt_by_wet_bulb
     and @seed_ice == settings.seed_ice
@@ -167,6 +171,7 @@ internal fn Settings.for_step(self, time: Duration) -> StepSettings fails Settin
     time,
     per_step: ByProcess<F32>.by(process => rate_per_step(@rates.get(process), seconds)),
     rain_threshold: @rain_threshold,
+    seed_rain: @seed_rain,
     snow_threshold: @snow_threshold,
     icing_threshold: @icing_threshold,
     ice_onset: @ice_onset,

@@ -5,8 +5,8 @@ import cloudstep { Grade, Grid, Process, Rates, Report, Settings }
 import random { Rng }
 import ./digest { Digest }
 import ./samples {
-  any_but_grades, any_but_wet_bulb, any_conversions, any_settings, any_sky, any_time,
-  with_any_grades,
+  any_but_grades, any_but_seed_rain, any_but_wet_bulb, any_conversions, any_seed_rain, any_settings,
+  any_sky, any_time, with_any_grades,
 }
 
 const just_above_minus_forty = F32.from_bits(F32(233.15).bits() + 1)
@@ -16,31 +16,47 @@ fn main() {
   check(
     "no rain wanted",
     0x1f51_c4ef_4202_7e33,
-    digest_of(140.0, any_settings, with_grades: true, wants_rain: false),
+    digest_of(140.0, as_before_seed_rain, with_grades: true, wants_rain: false),
   )
   check("no wet bulb", 0x8942_18bf_57ef_7fae, digest_of(140.0, without_wet_bulb, with_grades: true))
   check("all but grades", 0x9e84_4a7f_fcf2_d0f6, digest_of(140.0, without_grades))
   check("air above -40 °C", 0xc617_ac14_9467_26a7, digest_of(just_above_minus_forty, without_onset))
 }
 
+// Draws what `any_settings` did before there was a `seed_rain`, and any amount of that.
+fn as_before_seed_rain(edit rng: Rng) -> Settings {
+  settings = any_but_seed_rain(edit rng)
+  with_any_seed_rain(rng, settings)
+}
+
 // These settings have to give the answers that the package gave before it could melt by the wet
 // bulb.
-fn without_wet_bulb(edit rng: Rng) -> Settings { without_rain(any_but_wet_bulb(edit rng)) }
+fn without_wet_bulb(edit rng: Rng) -> Settings {
+  settings = any_but_wet_bulb(edit rng)
+  without_rain(rng, settings)
+}
 
 // These, the answers that it gave before it had grades.
 fn without_grades(edit rng: Rng) -> Settings {
-  settings = without_rain(any_but_grades(edit rng))
-  with_same_icing(rng, settings)
+  settings = any_but_grades(edit rng)
+  with_same_icing(rng, without_rain(rng, settings))
 }
 
 // And these, the answers that it gave before it had an onset.
 fn without_onset(edit rng: Rng) -> Settings {
   settings = Settings { ..any_conversions(edit rng), ice_onset: 273.15, seed_ice: 0 }
-  with_same_icing(rng, without_rain(settings))
+  with_same_icing(rng, without_rain(rng, settings))
 }
 
-fn without_rain(settings: Settings) -> Settings {
-  Settings { ..settings, rates: Rates { ..settings.rates, rain_formation: 0.0 } }
+fn without_rain(rng: Rng, settings: Settings) -> Settings {
+  rates = Rates { ..settings.rates, rain_formation: 0.0 }
+  with_any_seed_rain(rng, Settings { ..settings, rates })
+}
+
+// This leaves the caller's later draws as they were.
+fn with_any_seed_rain(rng: Rng, settings: Settings) -> Settings {
+  var aside = copy rng
+  Settings { ..settings, seed_rain: any_seed_rain(edit aside) }
 }
 
 // Draws any settings for grades that add no cell to the icing list. It leaves the caller's later

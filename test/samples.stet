@@ -106,10 +106,17 @@ fn saturation(temperature: F64, pressure: F64) -> F64 {
 }
 
 pub fn any_settings(edit rng: Rng) -> Settings {
+  Settings { ..any_but_seed_rain(edit rng), seed_rain: any_seed_rain(edit rng) }
+}
+
+pub fn any_seed_rain(edit rng: Rng) -> u32 { any_threshold(edit rng, Settings {}.seed_rain) }
+
+// A digest in same-answers.stet rests on these draws, so draw any new setting in `any_settings`.
+pub fn any_but_seed_rain(edit rng: Rng) -> Settings {
   Settings { ..any_but_wet_bulb(edit rng), melt_by_wet_bulb: rng.chance(0.5) }
 }
 
-// A digest in same-answers.stet rests on these draws, so draw any new setting in `any_settings`.
+// Another digest rests on these.
 pub fn any_but_wet_bulb(edit rng: Rng) -> Settings {
   settings = any_but_grades(edit rng)
   with_any_grades(edit rng, settings)
@@ -134,7 +141,7 @@ pub fn with_any_grades(edit rng: Rng, settings: Settings) -> Settings {
   }
 }
 
-// Another digest rests on these.
+// And another on these.
 pub fn any_but_grades(edit rng: Rng) -> Settings {
   Settings {
     ..any_conversions(edit rng),
