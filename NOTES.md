@@ -23,8 +23,8 @@
 17. Adding a report never lowers a worst grade or moves a first start.
 18. With a `rain_formation` rate of 0 and `melt_by_wet_bulb` off, every answer is, to the bit, what it was before there was such a setting.
 19. With `melt_by_wet_bulb` on, nothing melts in a cell whose wet-bulb temperature is below -0.001 °C.
-20. If a cell starts with no rain, and no more than `rain_threshold` of its droplets stay, none of them turn to rain, whatever the rates and the step's length.
-21. In one step, the rate of `rain_formation` doesn't change what any other process moves, or the new temperature.
+20. If a cell starts with no rain or less than `seed_rain`, and no more than `rain_threshold` of its droplets stay, none of them turn to rain, whatever the rates and the step's length.
+21. In one step, neither `seed_rain` nor the rate of `rain_formation` changes what any other process moves, or the new temperature.
 22. A cell that starts at or below -40 °C, or with no droplets, or with no rain and no more droplets than `rain_threshold`, gets, to the bit, the answers that it got when rain still competed for droplets. So does any cell with a `rain_formation` rate of 0.
 
 ## Other rules

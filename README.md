@@ -29,6 +29,7 @@ fn main() {
 - In a time loop, call `step_in_place(edit grid, edit report, time, settings)`, starting from `Report()`. It never copies the grid, as `step` has to if you use the old one afterward.
 - `Settings` also has `rain_threshold` (0.5 g/kg), `snow_threshold` (0.05 g/kg) and `icing_threshold` (0.05 g/kg), all in units of water. Icing is likely in a cell that ends the step at or below 0 °C, with more droplets and rain together than `icing_threshold`, or with freezing rain (see Grades).
 - `ice_onset` (253.15 K) and `seed_ice` (1,000 units) say when a cloud freezes. At or below `ice_onset`, droplets freeze until there's `seed_ice` of ice, which then grows. A warmer cloud stays liquid unless it holds that much ice or that much snow, or has rain, which freezes to snow. With 273.15 K and 0 there's no such rule, and the length of the step can decide whether a cloud freezes.
+- `seed_rain` (1,000 units, and any amount is accepted) is the least rain that collects droplets. With less, only droplets beyond `rain_threshold` form rain, and the trace still evaporates and freezes. With 0, a few units of rain and the length of the step can decide whether a cloud turns to rain.
 - `melt_by_wet_bulb` (off) has ice and snow melt by the wet-bulb temperature, so that in dry air snow stays snow at a few degrees of warmth (see The formulas). Every other process still goes by the air's temperature, and so do icing, freezing rain and the grades. It may change from one step to the next.
 - A step fails if the lists differ in size, the time is negative, a rate is negative or isn't finite, `ice_onset` isn't from 233.15 to 273.15 K, `moderate_liquid` or `moderate_rain` is above its severe setting, or a cell is outside 140 to 350 K, outside 1 to 120,000 Pa, or has over 1 kg/kg of water.
 - `Grid.of(cells)` and `grid.cell(i)` work with one `Cell` at a time, and `report.total(process)` adds up the accounts.
@@ -161,7 +162,7 @@ An amount is a whole number of micrograms in a kilogram of moist air. In the tab
 | `rain_formation` | droplets → rain | k·(what stays beyond `rain_threshold` + 5·*rain*·what stays), above −40 °C | 0.001 |
 | `snow_formation` | ice → snow | k × ice beyond `snow_threshold` | 0.001 |
 
-At or below `ice_onset`, any ice or snow may grow. In a warmer cell, each may grow only if there's at least `seed_ice` of it. The seed is what the ice lacks of `seed_ice`, or nothing if the step has no length or the rate of `droplet_freezing` is 0. Everything goes by the cell as it starts the step, but for the droplets that stay.
+At or below `ice_onset`, any ice or snow may grow. In a warmer cell, each may grow only if there's at least `seed_ice` of it. The seed is what the ice lacks of `seed_ice`, or nothing if the step has no length or the rate of `droplet_freezing` is 0. With less rain than `seed_rain`, the second part of `rain_formation` is 0. Everything goes by the cell as it starts the step, but for the droplets that stay.
 
 The excess or deficit is the vapor that can settle or evaporate before the air is saturated, allowing for the heat that this releases: (q − qs) / (1 + L/cp · max(q, qs) · d ln qs/dT). The saturation point qs is from Magnus's formula, with the WMO's constants: qs = 0.622 e / (p − 0.378 e), where the vapor pressure e is at most the air's pressure p. In a warm cell ice is wet, so it has no excess, and has liquid's deficit.
 

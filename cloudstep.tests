@@ -644,3 +644,13 @@ test "a trace of rain leaves a light cloud as it is for three hours, with any le
   expect warning(past) == (:light, false)
   expect after.water.droplets == 300_000 and after.water.rain == before.water.rain
 }
+
+test "a seed's worth of rain sweeps up a light cloud, and with no seed a trace does" {
+  expect warning(forecast(light_cloud(1000), 3h, each(1s, 10s, 75s)).1) == (:severe, true)
+  expect warning(forecast(light_cloud(7), 3h, 75s, Settings { seed_rain: 0 }).1) == (:severe, true)
+}
+
+test "a trace of rain still evaporates and freezes" {
+  account = step_one(at(258.15, 80_000.0, Water { rain: 999 }), 75s).account
+  expect account.rain_evaporation > 0 and account.rain_freezing > 0
+}

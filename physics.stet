@@ -168,7 +168,7 @@ pub inline fn settle(
   }
 
   claim if cell.temperature <= nucleation_point { result.1.rain_formation == 0 }
-  claim if cell.water.rain == 0
+  claim if cell.water.rain < max(settings.seed_rain, 1)
       and droplets_left_by(result.1, cell.water) <= settings.rain_threshold {
     result.1.rain_formation == 0
   }
@@ -342,12 +342,15 @@ inline fn forming_rain(cell: Cell, staying: u32, settings: StepSettings) -> F32 
   claim if cell.water.rain <= max_water and staying <= max_water { 0.0 <= result <= 2e9 }
   claim if cell.temperature <= nucleation_point { result == 0.0 }
   claim if cell.water.rain <= max_water and staying == 0 { result == 0.0 }
-  claim if cell.water.rain == 0 and staying <= min(settings.rain_threshold, max_water) {
+  claim if cell.water.rain < max(settings.seed_rain, 1)
+      and staying <= min(settings.rain_threshold, max_water) {
     result == 0.0
   }
 
+  // Rain collects in proportion to itself, so any trace that could collect would take the cloud.
+  collector = if cell.water.rain >= settings.seed_rain { cell.water.rain } else { 0 }
   crowded = beyond(staying, settings.rain_threshold)
-  collectable = crowded + collection * grams(F32(cell.water.rain)) * F32(staying)
+  collectable = crowded + collection * grams(F32(collector)) * F32(staying)
   if cell.temperature <= nucleation_point {
     0.0
   } else {

@@ -1,7 +1,7 @@
 import random
 import ./icing { is_icing_likely }
 import ./test/plain
-import ./test/samples { any_cell, any_settings, any_sky, any_thaw, any_time }
+import ./test/samples { any_cell, any_seed_rain, any_settings, any_sky, any_thaw, any_time }
 import ./test/slack { expected_units, find_stray }
 import ./settings { Rates, Settings, default_rates }
 import ./water { Process }
@@ -94,6 +94,24 @@ test "rain forms only from droplets beyond the threshold, or where it's already 
   expect formed == [0, 6000, 30_000]
 }
 
+test "rain collects droplets from a seed's worth up, and crowded ones form rain anyway" {
+  usual = Settings {}.seed_rain
+  cases: List<(u32, u32, u32, u32)> = [
+    (400_000, 999, usual, 0),
+    (400_000, 1000, usual, 200),
+    (800_000, 999, usual, 30_000),
+    (800_000, 1000, usual, 30_400),
+    (800_000, 500, 0, 30_200),
+    (800_000, 2_000_000, u32.max_value(), 30_000),
+  ]
+  for (droplets, rain, seed_rain, formed) in cases {
+    cell = Cell { temperature: 278.15, pressure: 100_000.0, water: Water { droplets, rain } }
+    settings = Settings { ..only(:rain_formation, 0.001), seed_rain }
+    expect step_cell(cell, settings.for_step(100s)).1.rain_formation == formed
+    expect_plain(cell, 100s, settings)
+  }
+}
+
 test "rain forms above -40 °C, and not from there down" {
   cloud = air(0.0, Water { droplets: 600_000, rain: 1_000_000 })
   formed = [F32(233.16), 233.15, 203.15].map(temperature => {
@@ -113,7 +131,8 @@ test "however fast rain forms, the other processes and the temperature are the s
   var rng = random.new(seed)
   for _ in 0..20 {
     (cell, time, drawn) = (any_cell(edit rng), any_time(edit rng), any_settings(edit rng))
-    rainless = Settings { ..drawn, rates: Rates { ..drawn.rates, rain_formation: 0.0 } }
+    rates = Rates { ..drawn.rates, rain_formation: 0.0 }
+    rainless = Settings { ..drawn, rates, seed_rain: any_seed_rain(edit rng) }
     (after, account) = step_cell(cell, drawn.for_step(time))
     (dry, others) = step_cell(cell, rainless.for_step(time))
     expect Account { ..account, rain_formation: 0 } == others
@@ -162,6 +181,21 @@ test "the plain version agrees at the onset and the seed, and just to either sid
   for amount in [cell.water.ice, cell.water.snow] {
     for seed_ice in amount.saturating_sub(1)..=amount + 1 {
       expect_plain(cell, any_time(edit rng), Settings { ..drawn, seed_ice })
+    }
+  }
+}
+
+test "the plain version agrees at the seed of rain and the threshold, and to either side" (
+  seed: u64,
+) {
+  var rng = random.new(seed)
+  (cell, time, drawn) = (any_cell(edit rng), any_time(edit rng), any_settings(edit rng))
+  account = step_cell(cell, drawn.for_step(time)).1
+  staying =
+    cell.water.droplets - account.droplet_evaporation - account.droplet_freezing - account.riming
+  for seed_rain in cell.water.rain.saturating_sub(1)..=cell.water.rain + 1 {
+    for rain_threshold in staying.saturating_sub(1)..=staying + 1 {
+      expect_plain(cell, time, Settings { ..drawn, seed_rain, rain_threshold })
     }
   }
 }

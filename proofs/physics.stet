@@ -235,7 +235,7 @@ pub proof fn only_these_settings_move_water(cell: Cell, a: StepSettings, b: Step
   require cell.is_in_range(), identical(a.per_step, b.per_step), identical(a.ice_onset, b.ice_onset)
   require a.rain_threshold == b.rain_threshold, a.snow_threshold == b.snow_threshold
   require a.seed_ice == b.seed_ice, a.seed_target == b.seed_target
-  require a.melt_by_wet_bulb == b.melt_by_wet_bulb
+  require a.seed_rain == b.seed_rain, a.melt_by_wet_bulb == b.melt_by_wet_bulb
   claim identical(step_cell(cell, a), step_cell(cell, b))
 
   unfold step_cell

@@ -70,7 +70,8 @@ pub fn rain_formed(
   gone = units_of(:droplet_evaporation) + units_of(:droplet_freezing) + units_of(:riming)
   staying = max(held(cell, :droplets) - gone, 0.0)
   crowded = max(staying - F64(settings.rain_threshold), 0.0)
-  collected = 5.0 * held(cell, :rain) / 1e6 * staying
+  is_trace = cell.water.rain < settings.seed_rain
+  collected = if is_trace { 0.0 } else { 5.0 * held(cell, :rain) / 1e6 * staying }
   min(k_of(:rain_formation, time, settings) * (crowded + collected), staying)
 }
 

@@ -12,7 +12,7 @@ import ./samples {
 const just_above_minus_forty = F32.from_bits(F32(233.15).bits() + 1)
 
 fn main() {
-  check("any sky", 0x55d6_0b94_3a77_5035, digest_of(140.0, any_settings, with_grades: true))
+  check("any sky", 0x65de_9b4f_6ded_8a35, digest_of(140.0, any_settings, with_grades: true))
   check(
     "no rain wanted",
     0x1f51_c4ef_4202_7e33,
