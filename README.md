@@ -105,6 +105,8 @@ To time your machine: `stet build bench/main.stet -o tmp/bench && tmp/bench`. `-
 - With `melt_by_wet_bulb`, nothing melts in a cell whose wet-bulb temperature is below −0.001 °C. Where it's `w` °C, no more melts than would cool the cell by `w` + 0.001 degrees. The wet-bulb temperature comes from the excess or deficit over liquid, and working that out is only tested.
 - No rain forms, by any process, in a cell that starts at or below −40 °C.
 - In a cell that starts warmer than `ice_onset`, `droplet_freezing` moves nothing, and ice or snow needs at least `seed_ice` of itself to grow by deposition or riming. If the cell has less than that of each, and no rain, it gains no frozen water in that step. It may form rain, which can freeze in the next.
+- If a cell starts with no rain or less than `seed_rain`, and no more than `rain_threshold` of its droplets stay, none of them turn to rain, whatever the rates and the step's length. It can only gain rain from melting snow.
+- In one step, neither `seed_rain` nor the rate of `rain_formation` changes what any other process moves, or the new temperature.
 - Each pressure is unchanged, and each new temperature is finite. It may be outside the range that the next step accepts.
 - Each cell gets, to the bit, the state and the account that it would get if it were stepped by itself, without vectors. So skipping clear air changes no answer.
 - `is_icing` is true for just the cells where icing is likely, and `icing_cells` lists just those, in order.
@@ -137,6 +139,7 @@ To time your machine: `stet build bench/main.stet -o tmp/bench && tmp/bench`. `-
 - Ice does start at or below `ice_onset`, in any step longer than 0 s, and grows from `seed_ice` up.
 - With `melt_by_wet_bulb` on and no other process running, melting in a warm cell starts within 0.001 K of where the plain version's wet-bulb temperature is 0 °C. In a long step, evaporation and sublimation can use up the cell's warmth first, and then nothing melts even above that (limit 3 below). The setting changes nothing in a cell that's cold, or has no ice or snow.
 - No step leaves a cell anywhere near 1 K, so the grades follow the table in every cell.
+- A cell that starts at or below −40 °C, or with no droplets, or with no rain and no more droplets than `rain_threshold`, gets the same answers, to the bit, as when rain still competed for droplets.
 - With a `rain_formation` rate of 0 and `melt_by_wet_bulb` off, every answer is the same, to the bit, as before there was such a setting. If `moderate_rain` is also at or above `icing_threshold`, the states, accounts, totals and icing list are the same, to the bit, as before there were grades. With `ice_onset` at 273.15 K and `seed_ice` at 0 as well, a cell that starts above −40 °C gets the same answers as before there were such settings (test/same-answers.stet).
 - The built code gives the same answers with and without AVX-512.
 - A report's memory follows the cloud (slow/memory.stet), and a program that imports the package can prove claims of its own from these (slow/importer.sh).

@@ -5,9 +5,11 @@
 // the package itself doesn't import this file.
 
 import ./cell { Cell, max_temperature, min_temperature }
-import ./cloudstep { Grid, Outcome, Settings, step }
+import ./cloudstep { Grid, Outcome, Rates, Settings, step }
 import ./icing { is_no_drier, more_is_never_milder }
-import ./physics { is_clear, nothing_happens_if_clear, only_these_settings_move_water, step_cell }
+import ./physics {
+  is_clear, nothing_happens_if_clear, only_these_settings_move_water, rain_comes_last, step_cell,
+}
 import ./saturation { is_bound_safe }
 import ./settings { StepSettings }
 import ./water { Account }
@@ -108,5 +110,36 @@ pub proof fn grades_move_no_water(
 
   if before.is_valid() and time >= 0s and settings.is_valid() and regraded.is_valid() {
     only_these_settings_move_water(before.cell(i), settings.for_step(time), regraded.for_step(time))
+  }
+}
+
+// In one step, neither `seed_rain` nor the rate of rain formation changes what any other process
+// moves, or the new temperature.
+pub proof fn rain_changes_nothing_else(
+  before: Grid,
+  time: Duration,
+  settings: Settings,
+  seed_rain: u32,
+  rain_formation: F64,
+  i: Int,
+) {
+  spec retuned = Settings {
+    ..settings,
+    seed_rain,
+    rates: Rates { ..settings.rates, rain_formation },
+  }
+
+  require 0 <= i < before.size()
+
+  claim if step(before, time, settings) returns first {
+    if step(before, time, retuned) returns second {
+      identical(first.grid.temperature[i], second.grid.temperature[i])
+        and Account { ..first.report.account(i), rain_formation: 0 }
+          == Account { ..second.report.account(i), rain_formation: 0 }
+    }
+  }
+
+  if before.is_valid() and time >= 0s and settings.is_valid() and retuned.is_valid() {
+    rain_comes_last(before.cell(i), settings.for_step(time), retuned.for_step(time))
   }
 }

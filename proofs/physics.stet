@@ -241,3 +241,28 @@ pub proof fn only_these_settings_move_water(cell: Cell, a: StepSettings, b: Step
   unfold step_cell
   unfold wishes
 }
+
+// The two steps agree in every process but rain formation, and in their temperature.
+spec fn differ_only_in_rain(first: (Cell, Account), second: (Cell, Account)) -> Bool {
+  identical(first.0.temperature, second.0.temperature)
+    and Account { ..first.1, rain_formation: 0 } == Account { ..second.1, rain_formation: 0 }
+}
+
+// These settings may differ in `seed_rain` and in the rate of rain formation.
+pub proof fn rain_comes_last(cell: Cell, a: StepSettings, b: StepSettings) {
+  require cell.is_in_range(), identical(a.ice_onset, b.ice_onset)
+  require identical(a.per_step, ByProcess {
+    ..b.per_step,
+    rain_formation: a.per_step.rain_formation,
+  })
+
+  require a.rain_threshold == b.rain_threshold, a.snow_threshold == b.snow_threshold
+  require a.seed_ice == b.seed_ice, a.seed_target == b.seed_target
+  require a.melt_by_wet_bulb == b.melt_by_wet_bulb
+  claim differ_only_in_rain(step_cell(cell, a), step_cell(cell, b))
+
+  unfold step_cell
+  unfold wishes
+  unfold settle
+  unfold transfer
+}

@@ -48,6 +48,14 @@ fn advance(edit grid: Grid, edit report: Report) {
 
   claim if succeeds {
     every i in 0..grid.size() {
+      if (old grid).rain[i] < 1000 and (old grid).droplets[i] <= 500_000 {
+        report.account(i).rain_formation == 0
+      }
+    }
+  }
+
+  claim if succeeds {
+    every i in 0..grid.size() {
       if grid.temperature[i] <= 273.15 and grid.rain[i] > 10_000 {
         report.has_freezing_rain(i) and report.grade(i) != :no_icing
       }
