@@ -69,7 +69,9 @@ for i in history.cells_at_least(:moderate) {
 
 ## Short steps
 Each step rounds its amounts and its temperature, and carries nothing over to the next.
-- **A process stalls if it wants less than half a unit in a step.** That's 0.5 units a second with 1 s steps, and 50 with 0.01 s steps. At the default settings and 80,000 Pa, in a cloud of 0.3 g/kg, a seed of ice at −21 °C grows with steps of 0.1 s, and not with 0.07 s. At −1 or −39 °C it needs 0.5 s, and more still closer to 0 °C. A seed's worth of snow needs 0.6 s. So keep to steps of 1 s or more, or raise `seed_ice`.
+- **A process stalls if it wants less than half a unit in a step.** That's 0.5 units a second with 1 s steps, and 50 with 0.01 s steps. At the default settings and 80,000 Pa, in a cloud of 0.3 g/kg, a seed of ice at −21 °C grows with steps of 0.1 s, and not with 0.07 s. At −1 or −39 °C it needs 0.5 s, and more still closer to 0 °C. A seed's worth of snow needs 0.6 s. Raising `seed_ice` lets a seed grow in shorter steps.
+- **Steps of 1 s aren't always long enough.** Drizzle at 264.15 K and 80,000 Pa, with 2,417,431 of vapor and 20,000 of rain, is left just as it was by a 1 s step. So it's freezing rain for a whole day and more, whatever `seed_ice` is. With 2 s steps, that ends within four hours.
+- **To tell whether a process will stall,** work out what it wants to move in your step (see The formulas), and compare that with half a unit. That drizzle's `rain_freezing` wants 5e-8 × exp(0.66 × 9) × 20,000 = 0.38 units a second, so it needs steps of at least 0.5 / 0.38 = 1.32 s. Or step a copy of the cell by a longer time, and divide its account by that: in 100 s, `rain_freezing` is 38. Most processes want less as their water dwindles, and any may be scaled back, so try the thinnest cloud that matters to you.
 - **Heat of up to 0.000015 K can be lost in each step,** since temperatures are 32-bit. That's the heat of freezing 45 units, or of condensing 6. At worst it adds up to 1.3 K in a day of 1 s steps, and 0.02 K with 60 s steps. In a day of freezing rain at −3 °C, a cell lost 0.4 K with 1 s steps, 0.015 K with 10 s, and 0.001 K with 60 s.
 
 ## Long steps

@@ -654,3 +654,19 @@ test "a trace of rain still evaporates and freezes" {
   account = step_one(at(258.15, 80_000.0, Water { rain: 999 }), 75s).account
   expect account.rain_evaporation > 0 and account.rain_freezing > 0
 }
+
+// README.md tells users of this and the next, under "Short steps".
+const thin_drizzle = at(264.15, 80_000.0, Water { vapor: 2_417_431, rain: 20_000 })
+
+test "drizzle never freezes in steps of 1 s, whatever the seed, and is gone in four hours of 2 s" {
+  settings = Settings { seed_ice: each(0, 1000, 1_000_000, u32.max_value()) }
+  Outcome { grid, report } = step(Grid.of([thin_drizzle]), 1s, settings)
+  expect grid.cell(0) == thin_drizzle and report.has_freezing_rain(0)
+  expect not step_one(forecast(thin_drizzle, 4h - 2s, 2s).0, 2s).is_listed
+}
+
+test "a longer step shows which process has stalled, and by how much" {
+  frozen =
+    [1s, 1310ms, 1320ms, 2s, 100s].map(time => step_one(thin_drizzle, time).account.rain_freezing)
+  expect frozen == [0, 0, 1, 1, 38]
+}
