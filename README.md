@@ -28,7 +28,7 @@ fn main() {
 ```
 - In a time loop, call `step_in_place(edit grid, edit report, time, settings)`, starting from `Report()`. It never copies the grid, as `step` has to if you use the old one afterward.
 - `Settings` also has `rain_threshold` (0.5 g/kg), `snow_threshold` (0.05 g/kg) and `icing_threshold` (0.05 g/kg), all in units of water. Icing is likely in a cell that ends the step at or below 0 °C, with more droplets and rain together than `icing_threshold`, or with freezing rain (see Grades).
-- `ice_onset` (253.15 K) and `seed_ice` (1,000 units) say when a cloud freezes. At or below `ice_onset`, droplets freeze until there's `seed_ice` of ice, which then grows. A warmer cloud stays liquid unless it holds that much ice or that much snow, or has rain, which freezes to snow. With 273.15 K and 0 there's no such rule, and the length of the step can decide whether a cloud freezes.
+- `ice_onset` (253.15 K) and `seed_ice` (1,000 units) say when a cloud freezes. At or below `ice_onset`, droplets freeze until there's `seed_ice` of ice, which then grows (the exceptions are under Only tested). A warmer cloud stays liquid unless it holds that much ice or that much snow, or has rain, which freezes to snow. With 273.15 K and 0 there's no such rule, and the length of the step can decide whether a cloud freezes.
 - `seed_rain` (1,000 units, and any amount is accepted) is the least rain that collects droplets. With less, only droplets beyond `rain_threshold` form rain, and the trace still evaporates and freezes. With 0, a few units of rain and the length of the step can decide whether a cloud turns to rain.
 - `melt_by_wet_bulb` (off) has ice and snow melt by the wet-bulb temperature, so that in dry air snow stays snow at a few degrees of warmth (see The formulas). Every other process still goes by the air's temperature, and so do icing, freezing rain and the grades. It may change from one step to the next.
 - A step fails if the lists differ in size, the time is negative, a rate is negative or isn't finite, `ice_onset` isn't from 233.15 to 273.15 K, `moderate_liquid` or `moderate_rain` is above its severe setting, or a cell is outside 140 to 350 K, outside 1 to 120,000 Pa, or has over 1 kg/kg of water.
@@ -138,7 +138,10 @@ To time your machine: `stet build bench/main.stet -o tmp/bench && tmp/bench`. `-
 **Only tested:**
 - Temperatures are within **0.001 K** of a plain version in 64-bit floats (test/plain.stet), for one step from the same state. The largest difference in 20 million drawn cells, from the whole range, with drawn settings, was 0.00011 K. A search for the worst cell, with no onset or seed, found 0.00017 K. In 16 million with `melt_by_wet_bulb` and a wet-bulb temperature near 0 °C, it was 0.00004 K. Over many steps, rounding can add up to far more (see Short steps).
 - The amounts follow the formulas below. Each is within half a unit and 1e-5 of the plain version's, plus what an error of 1e-5 in a saturation point, or 1e-6 in the distance to 0 °C, would change. If a form runs out, a process that draws on it may be short by another 1.5 units and 3e-7 of that form. `rain_formation` gets neither allowance, and is compared for the droplets that stay in the package's own account (test/slack.stet).
-- Ice does start at or below `ice_onset`, in any step longer than 0 s, and grows from `seed_ice` up.
+- Ice does start at or below `ice_onset`, in any step longer than 0 s, with the exceptions below. From `seed_ice` up it grows, in air that has an excess over ice, if the step is long enough (see Short steps).
+  - There's no seed if the cell has no droplets, if the rate of `droplet_freezing` is 0, or if the ice already reaches `seed_ice`, as it always does when that's 0. Droplets then freeze only by the rate, which may want less than half a unit.
+  - Freezing stops 0.001 K short of 0 °C, and what settles is counted first (limit 3 below). That can leave no room for the seed, or too little to share with `riming` and `rain_freezing`. With an onset of 273.15 K, a cell at 272.65 K and 80,000 Pa, with 5,054,958 of vapor and 300,000 of droplets, condenses to 273.246 K in a 75 s step, and gets no ice.
+  - If evaporation and riming use up the droplets (limit 4), a seed of under 10 units may get none of them.
 - With `melt_by_wet_bulb` on and no other process running, melting in a warm cell starts within 0.001 K of where the plain version's wet-bulb temperature is 0 °C. In a long step, evaporation and sublimation can use up the cell's warmth first, and then nothing melts even above that (limit 3 below). The setting changes nothing in a cell that's cold, or has no ice or snow.
 - No step leaves a cell anywhere near 1 K, so the grades follow the table in every cell.
 - A cell that starts at or below −40 °C, or with no droplets, or with no rain and no more droplets than `rain_threshold`, gets the same answers, to the bit, as when rain still competed for droplets.

@@ -670,3 +670,18 @@ test "a longer step shows which process has stalled, and by how much" {
     [1s, 1310ms, 1320ms, 2s, 100s].map(time => step_one(thin_drizzle, time).account.rain_freezing)
   expect frozen == [0, 0, 1, 1, 38]
 }
+
+test "condensation that warms a cell past 0 °C leaves no room for a seed" {
+  before = at(272.65, 80_000.0, Water { vapor: 5_054_958, droplets: 300_000 })
+  Stepped { after, account, .. } = step_one(before, 75s, Settings { ice_onset: 273.15 })
+  expect account == Account { ..nothing, condensation: account.condensation }
+  expect F64(account.condensation).is_near(239_593.0, 23.0)
+  expect after.temperature.is_near(273.246, 0.001) and after.water.ice == 0
+}
+
+test "a tiny seed can lose all of its share to evaporation" {
+  rates = Rates { ..default_rates, droplet_evaporation: 1.0 }
+  dry = Cell { ..cloud_b, water: Water { droplets: 1 } }
+  expect step_one(dry, 1s, Settings { rates }).account
+    == Account { ..nothing, droplet_evaporation: 1 }
+}

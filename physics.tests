@@ -253,6 +253,28 @@ test "the onset decides whether ice starts, whatever the rate and the step's len
   }
 }
 
+test "ice starts from the onset down, but for the exceptions that README.md names" (seed: u64) {
+  var rng = random.new(seed)
+  for _ in 0..200 {
+    (cell, time, settings) = (any_cell(edit rng), any_time(edit rng), any_settings(edit rng))
+    Water { droplets, ice, rain, .. } = cell.water
+    lacking = min(settings.seed_ice.saturating_sub(ice), droplets)
+    if cell.temperature > settings.ice_onset { continue }
+    if lacking == 0 or settings.rates.droplet_freezing == 0.0 { continue }
+
+    account = step_cell(cell, settings.for_step(time)).1
+    deposited = F32(account.ice_nucleation + account.ice_deposition + account.snow_deposition)
+
+    // Freezing and riming may each want all of the droplets.
+    most_heat = (F32(account.condensation) + deposited) * condensation_heat
+      + (deposited + 2.0 * F32(droplets) + F32(rain)) * freezing_heat
+    may_lack_room = cell.temperature + most_heat > freezing_point - 0.0011
+    is_crowded_out =
+      lacking < 10 and Int(account.droplet_evaporation) + account.riming > Int(droplets) - 10
+    expect account.droplet_freezing > 0 or may_lack_room or is_crowded_out
+  }
+}
+
 // README.md tells users of this, under "Short steps".
 test "heat that's too little to show in a 32-bit temperature is lost" {
   cell = air(-3.0, Water { rain: 2_000_000 })
