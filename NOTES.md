@@ -1,12 +1,12 @@
 # Notes
 
 ## Open questions
-- **Should `melt_by_wet_bulb` melt anything in air at or below 0 °C?** In supersaturated air the wet-bulb temperature is above the air's: at 100,000 Pa, a cell at -1 °C with 4,500,000 of vapor has one of 0.31 °C. The setting was asked to melt wherever that's above 0, but rule 3 and SPEC.md say that nothing melts below freezing. Rule 3 wins, so such a cell melts nothing until condensation has warmed it past 0 °C. For the same reason, melting still stops 0.001 K short of 0 °C where the wet-bulb temperature would allow more.
+None.
 
 ## Rules that must always hold
 1. No water is created or lost: each cell's total is exactly the same after a step.
 2. No amount goes negative: processes that compete for the same water never take more than there is.
-3. Nothing melts below freezing: a cell in which anything melts starts above 0 °C, and ends at or above it. That's the air's temperature, even with `melt_by_wet_bulb`.
+3. Nothing melts below freezing: a cell in which anything melts starts above 0 °C, and ends at or above it. That's the air's temperature, even with `melt_by_wet_bulb`: air at or below 0 °C melts nothing, whatever its wet bulb is, and melting still stops 0.001 K short of 0 °C.
 4. The account explains every change: each amount changes by exactly what its processes brought and took.
 5. The SIMD temperatures agree with the plain version's to within 0.001 K.
 6. Every cell where icing is likely is listed, and no other. That includes each cell with freezing rain.

@@ -39,3 +39,6 @@ These too follow the formulas in README.md. Settings are the defaults, and amoun
    - A cloud at 271.15 K, with 4,116,196 of vapor, 150,000 of droplets and a seed's worth of snow. With those steps its icing ends in 2.2 hours.
    - A cloud at 258.15 K, with 1,493,151 of vapor, 300,000 of droplets and 100 of rain. Its icing ends in 3.8 hours with 10 s steps, and in 2 with 75 s.
 10. **With `ice_onset` near 0 °C, ice doesn't always start at the onset.** README.md lists as tested that it starts "in any step longer than 0 s", but limit 3 comes first. With an onset of 273.15 K, a cell at 272.65 K and 80,000 Pa, with 5,054,958 of vapor and 300,000 of droplets, gets no ice in a 75 s step. That sentence could name the exception.
+
+## The owner's decisions, 2027-01-08
+Findings 7 and 8 were bugs, and are fixed. For 9 and 10 the answers stay, and README.md now tells of them. The others need no change to the package.
