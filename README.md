@@ -167,7 +167,7 @@ An amount is a whole number of micrograms in a kilogram of moist air. In the tab
 | `riming` | droplets → snow | k·*snow* × droplets, if cold and the snow may grow | 0.003 |
 | `ice_melting` | ice → droplets | k·t × ice, if warm | 0.1 |
 | `snow_melting` | snow → rain | k·t × snow, if warm | 0.005 |
-| `rain_formation` | droplets → rain | k·(what stays beyond `rain_threshold` + 5·*rain*·what stays), above −40 °C | 0.001 |
+| `rain_formation` | droplets → rain | k·(d beyond `rain_threshold` + 5·*rain*·d), where d is the droplets that stay, above −40 °C | 0.001 |
 | `snow_formation` | ice → snow | k × ice beyond `snow_threshold` | 0.001 |
 
 At or below `ice_onset`, any ice or snow may grow. In a warmer cell, each may grow only if there's at least `seed_ice` of it. The seed is what the ice lacks of `seed_ice`, or nothing if the step has no length or the rate of `droplet_freezing` is 0. With less rain than `seed_rain`, the second part of `rain_formation` is 0. Everything goes by the cell as it starts the step, but for the droplets that stay.
@@ -176,7 +176,7 @@ The excess or deficit is the vapor that can settle or evaporate before the air i
 
 The wet-bulb temperature `w`, in °C, is `t` plus the warming from condensing all of the excess over liquid, or less the cooling from evaporating all of the deficit over liquid, whatever the rates are. With `melt_by_wet_bulb`, `w` takes the place of `t` in `ice_melting` and `snow_melting`, and nothing melts unless it's above 0. If the two together want to melt more than would cool the cell by `w` degrees, they're scaled back alike. The cell still has to be warm, and limit 3 below still holds, though in supersaturated air `w` is above `t`.
 
-No process wants more than its source holds, if that's droplets, ice, rain or snow. Then those that compete, which `rain_formation` doesn't, are scaled back alike, in this order:
+No process wants more than its source holds, if that's droplets, ice, rain or snow. Then those that compete are scaled back alike, in this order. `rain_formation` isn't one of them.
 1. Ice and snow together take no more than the excess or deficit over ice.
 2. All that settles is no more than the greater excess, and all that evaporates no more than the greater deficit.
 3. Freezing and melting stop 0.001 K short of bringing the cell to 0 °C, counting the heat of what settles in a cold cell or evaporates in a warm one.

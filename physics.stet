@@ -11,7 +11,7 @@ import ./saturation {
 }
 import ./settings { StepSettings }
 import ./transfer {
-  brought_to, is_at_most, is_explained, droplets_left_by, scale_to_fit, staying_droplets, transfer,
+  brought_to, droplets_left_by, is_at_most, is_explained, scale_to_fit, staying_droplets, transfer,
 }
 import ./water { Account, ByProcess, Form, Process, Water, gram_per_kg, max_water }
 
