@@ -685,3 +685,55 @@ test "a tiny seed can lose all of its share to evaporation" {
   expect step_one(dry, 1s, Settings { rates }).account
     == Account { ..nothing, droplet_evaporation: 1 }
 }
+
+test "a step's own answer can stop the next one" {
+  var grid = Grid.of([at(270.0, 90_000.0, Water {}), at(140.0, 1.0, Water { ice: 1_000_000 })])
+  var report = Report()
+  step_in_place(edit grid, edit report, 75s)
+  expect report.account(1) == Account { ..nothing, ice_sublimation: 185, snow_formation: 71_250 }
+  expect 139.999 < grid.temperature[1] < 140.0
+  expect step_in_place(edit grid, edit report, 75s) fails :bad_cell(1, :temperature)
+}
+
+test "liquid that's brought into air at -40 °C or below still counts for icing" {
+  cloudy = at(233.15, 30_000.0, Water { vapor: 394_467, droplets: 900_000 })
+  report = step(Grid.of([cloudy]), 1s).report
+  expect F64(report.account(0).droplet_freezing).is_near(105_118.0, 10.0)
+  expect report.account(0).rain_formation == 0 and grades(report) == [(:light, false)]
+
+  rainy = at(228.15, 30_000.0, Water { vapor: 231_641, rain: 20_000 })
+  expect grades(step(Grid.of([rainy]), 0s).report) == [(:moderate, true)]
+}
+
+test "traces of ice and snow can join to make a seed, if the snow's threshold lets them" {
+  before = at(265.15, 85_000.0, Water { vapor: 2_459_425, droplets: 300_000, ice: 600, snow: 600 })
+  expect forecast(before, 6h, 75s).0 == before
+
+  settings = Settings { snow_threshold: 0 }
+  expect step_one(before, 75s, settings).account == Account { ..nothing, snow_formation: 45 }
+  last = step_one(forecast(before, 6h - 75s, 75s, settings).0, 75s, settings)
+  expect last.after.water.droplets == 0 and not last.is_listed
+}
+
+test "a trace of rain stays in dry air if the step is short" {
+  before = near_ground(278.15, Water { rain: 100 })
+  expect step_one(before, 1s).account == nothing
+  expect step_one(before, 75s).account == Account { ..nothing, rain_evaporation: 21 }
+}
+
+test "snow forms from the ice that a cell starts with, and shares it with melting" {
+  rates = Rates { ..Rates.by(_ => 0.0), snow_formation: 0.001, ice_melting: 0.1 }
+  cold = step_one(near_ground(263.15, Water { ice: 250_000 }), 100s, Settings { rates })
+  expect cold.account == Account { ..nothing, snow_formation: 20_000 }
+
+  warm = step_one(near_ground(275.15, Water { ice: 250_000 }), 100s, Settings { rates })
+  expect warm.account == Account { ..nothing, snow_formation: 18_519, ice_melting: 231_481 }
+  expect warm.after.temperature.is_near(275.073, 0.001)
+}
+
+test "freezing is no faster below -50 °C" {
+  before = at(each(223.15, 203.15), 30_000.0, Water { droplets: 1_000_000 })
+  rates = Rates { ..Rates.by(_ => 0.0), droplet_freezing: 1e-15 }
+  frozen = step_one(before, 1s, Settings { rates }).account.droplet_freezing
+  expect F64(frozen).is_near(214_644.0, 21.0)
+}

@@ -31,4 +31,10 @@ test "the first bad cell is named, wherever it is" {
   expect grid.check() fails :bad_cell(at, :pressure)
 }
 
-expect "{GridError.bad_cell(3, :temperature)}" == "cell 3's temperature isn't from 140 to 350 K"
+test "each failure says what's wrong" {
+  expect "{GridError.uneven_lists}" == "the grid's lists aren't all the same size"
+  expect "{GridError.bad_cell(3, :temperature)}" == "cell 3's temperature isn't from 140 to 350 K"
+  expect "{GridError.bad_cell(3, :pressure)}" == "cell 3's pressure isn't from 1 to 120,000 Pa"
+  expect "{GridError.bad_cell(3, :too_much_water)}"
+    == "cell 3 has more than a kilogram of water in a kilogram"
+}

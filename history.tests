@@ -170,3 +170,21 @@ test "cells are listed from either end of each part" {
 test "a history takes no more than 20 bytes a cell" {
   expect sim.bytes_allocated(() => { _ = History(10_000) }) <= 20 * 10_000
 }
+
+test "a refused step leaves the last report in place, so adding it counts that step again" {
+  var grid = Grid.of([air(Water { vapor: 2_459_425, droplets: 300_000 })])
+  var report = Report(), history = History(1)
+  step_in_place(edit grid, edit report, 75s)
+  history.add(report)
+
+  grid.temperature[0] = 100.0
+  expect step_in_place(edit grid, edit report, 10s) fails :bad_cell(0, :temperature)
+  history.add(report)
+  expect answers(history)
+    == (150s, [CellHistory { worst: :light, icing_time: 150s, first_icing: 0s }])
+}
+
+test "each failure says what's wrong" {
+  expect "{HistoryError.other_size}" == "the report doesn't have as many cells as the history"
+  expect "{HistoryError.too_long}" == "the history would cover more time than a duration can hold"
+}

@@ -30,3 +30,8 @@ test "the settings for grades are checked after the ice onset" {
   expect "{SettingError.moderate_above_severe}"
     == "moderate_liquid or moderate_rain is above its severe setting"
 }
+
+test "a bad time or rate says what's wrong" {
+  expect "{SettingError.negative_time}" == "the time step is negative"
+  expect "{SettingError.bad_rate(:riming)}" == "the rate of riming is negative or isn't finite"
+}
