@@ -5,15 +5,14 @@ part proofs/physics
 
 import ./cell { Cell, condensation_heat, freezing_heat, freezing_point, nucleation_point }
 import ./floats { greater, lesser }
+import ./rivals { Rival, Wishes }
 import ./saturation {
   Saturation, fast_exp, is_bound_safe, is_surely_unsaturated, none_is_spare, over_ice, over_liquid,
   spare_vapor,
 }
 import ./settings { StepSettings }
-import ./transfer {
-  brought_to, droplets_left_by, is_at_most, is_explained, scale_to_fit, staying_droplets, transfer,
-}
-import ./water { Account, ByProcess, Form, Process, Water, gram_per_kg, max_water }
+import ./transfer { brought_to, droplets_left_by, is_at_most, is_explained, scale_to_fit, transfer }
+import ./water { Account, Form, Process, Water, gram_per_kg, max_water }
 
 // Bigg's law: drops freeze e^0.66 times as fast for each kelvin of supercooling. It's followed down
 // to -50 °C, and is constant from there.
@@ -149,16 +148,12 @@ pub inline fn drive_of(cell: Cell, liquid: Saturation, ice: Saturation) -> Drive
 
 // Moves as much of what's wanted as the cell's heat and water allow, and forms rain from the
 // droplets that stay.
-pub inline fn settle(
-  cell: Cell,
-  wanted: ByProcess<F32>,
-  settings: StepSettings,
-) -> (Cell, Account) {
+pub inline fn settle(cell: Cell, wanted: Wishes, settings: StepSettings) -> (Cell, Account) {
   require cell.water.total() <= max_water
   claim every process: Process { result.1.get(process) <= cell.water.total() }
   claim if cell.is_in_range() and are_amounts(wanted) {
-    every process: Process {
-      if process != :rain_formation and wanted.get(process) == 0.0 { result.1.get(process) == 0 }
+    every rival: Rival {
+      if wanted.get(rival) == 0.0 { result.1.get(rival.process) == 0 }
     }
   }
 
@@ -179,10 +174,8 @@ pub inline fn settle(
       or result.0.temperature >= freezing_point
   }
 
-  others = limit_by_heat(cell, wanted)
-  rain_formation = forming_rain(cell, staying_droplets(cell.water, others), settings)
-  limited = ByProcess { ..others, rain_formation }
-  (water, account) = transfer(cell.water, limited)
+  limited = limit_by_heat(cell, wanted)
+  (water, account) = transfer(cell.water, limited, staying => forming_rain(cell, staying, settings))
   proof if cell.is_in_range() and are_amounts(wanted) {
     is_at_most_more(account.ice_melting, limited.ice_melting, wanted.ice_melting)
     is_at_most_more(account.snow_melting, limited.snow_melting, wanted.snow_melting)
@@ -206,9 +199,8 @@ pub inline fn is_clear(cell: Cell) -> Bool {
   ((droplets | ice | rain | snow) == 0) & cell.is_air_in_range() & is_surely_unsaturated(cell)
 }
 
-// Returns the units that each process would move if there were water and heat enough for all. Rain
-// formation depends on what the others really move, so it's 0 here, and `settle` works it out.
-pub inline fn wishes(cell: Cell, drive: Drive, settings: StepSettings) -> ByProcess<F32> {
+// Returns the units that each rival would move if there were water and heat enough for all.
+pub inline fn wishes(cell: Cell, drive: Drive, settings: StepSettings) -> Wishes {
   claim if cell.temperature <= freezing_point { melts_nothing(result) }
   claim if cell.is_in_range() and drive.is_bounded() and cell.temperature > settings.ice_onset {
     starts_no_ice(result, cell.water, settings.seed_ice)
@@ -223,7 +215,7 @@ pub inline fn wishes(cell: Cell, drive: Drive, settings: StepSettings) -> ByProc
   }
 
   claim if cell.is_in_range() and drive.is_bounded() { are_amounts(result) } by {
-    prove every process: Process { 0.0 <= result.get(process) <= 2e9 } by { cases process }
+    prove every rival: Rival { 0.0 <= result.get(rival) <= 2e9 } by { cases rival }
   }
 
   claim if cell.is_in_range()
@@ -232,7 +224,7 @@ pub inline fn wishes(cell: Cell, drive: Drive, settings: StepSettings) -> ByProc
       and drive.liquid_spare <= 0.0 {
     wants_nothing(result)
   } by {
-    prove every process: Process { result.get(process) == 0.0 } by { cases process }
+    prove every rival: Rival { result.get(rival) == 0.0 } by { cases rival }
   }
 
   rate = settings.per_step
@@ -313,7 +305,7 @@ pub inline fn wishes(cell: Cell, drive: Drive, settings: StepSettings) -> ByProc
     }
   }
 
-  ByProcess {
+  Wishes {
     condensation: condensation * settling,
     ice_nucleation: nucleation * settling,
     ice_deposition: onto_ice * frozen * settling,
@@ -325,7 +317,6 @@ pub inline fn wishes(cell: Cell, drive: Drive, settings: StepSettings) -> ByProc
       0.0
     },
     riming: if is_cold & can_snow_grow { part(rate.riming * grams(snow), droplets) } else { 0.0 },
-    rain_formation: 0.0,
     ice_sublimation: from_ice * frozen * evaporating,
     ice_melting: melting_ice,
     snow_formation: part(rate.snow_formation, beyond(cell.water.ice, settings.snow_threshold)),
@@ -394,7 +385,7 @@ inline fn melting(cell: Cell, liquid_spare: F32, settings: StepSettings) -> (F32
 
 // Scales back freezing that would warm the cell past the freezing point, and melting that would
 // cool it past that. The heat of the vapor that settles or evaporates is counted first.
-inline fn limit_by_heat(cell: Cell, wanted: ByProcess<F32>) -> ByProcess<F32> {
+inline fn limit_by_heat(cell: Cell, wanted: Wishes) -> Wishes {
   claim if melts_nothing(wanted) { melts_nothing(result) }
   claim if cell.is_in_range() and wants_nothing(wanted) { wants_nothing(result) }
   claim if cell.is_in_range() and are_amounts(wanted) { wants_no_other(wanted, result) }
@@ -447,7 +438,7 @@ inline fn limit_by_heat(cell: Cell, wanted: ByProcess<F32>) -> ByProcess<F32> {
     }
   }
 
-  ByProcess {
+  Wishes {
     ..wanted,
     droplet_freezing: wanted.droplet_freezing * scale,
     riming: wanted.riming * scale,

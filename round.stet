@@ -9,11 +9,12 @@ import ./cell { Cell }
 import ./cells { Cells }
 import ./icing { Mark, has_mark }
 import ./physics { Drive, drive_of, settle, step_cell, wishes }
+import ./rivals { Rival, Wishes, rival_count }
 import ./rows { has_lane, lanes, pack, picked_cells, rank_in, ranks, same_cells, set_lanes }
 import ./saturation { Saturation, over_ice, over_liquid }
 import ./settings { StepSettings }
 import ./tally { Tally, cells_between_checks, max_checks }
-import ./water { ByProcess, Process, Water }
+import ./water { Process, Water }
 
 const round_rows = cells_between_checks
 pub const round_size = round_rows * lanes
@@ -47,7 +48,7 @@ pub type Round {
   // What each stage of the step leaves for the next, for each row.
   saturations: [Saturations; round_rows] = [Saturations {}; round_rows],
   drives: [Drives; round_rows] = [Drives {}; round_rows],
-  wanted: [[Floats; 15]; round_rows] = [[zeros; 15]; round_rows],
+  wanted: [[Floats; rival_count]; round_rows] = [[zeros; rival_count]; round_rows],
   size: Size where it < capacity = 0,
   picks: [Pick; round_size] = [Pick { at: 0, mask: 0, place: 0 }; round_size],
   picked: Size where it <= round_size = 0,
@@ -286,7 +287,7 @@ inline fn Round.find_wishes(edit self, row: RowNumber, settings: StepSettings) {
     wanted = wishes(@before.get(row * lanes + k), drive, settings)
     prove identical(wanted, wishes_in(@before.get(row * lanes + k), settings))
 
-    for process in Process.all { @wanted[row][Int(process)][k] = wanted.get(process) }
+    for rival in Rival.all { @wanted[row][Int(rival)][k] = wanted.get(rival) }
   }
 }
 
@@ -336,7 +337,7 @@ inline fn Round.settle_row(
     is_in_range = cell.is_in_range()
     faults[k] = if is_in_range { faults[k] } else { 1 }
     water = if is_in_range { cell.water } else { Water {} }
-    wanted = ByProcess<F32>.by(process => @wanted[row][Int(process)][k])
+    wanted = Wishes.by(rival => @wanted[row][Int(rival)][k])
     (after, account) = settle(Cell { ..cell, water }, wanted, settings)
     prove if is_in_range {
       identical(after, after_step(cell, settings)) and account == account_of(cell, settings)

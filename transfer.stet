@@ -1,7 +1,8 @@
 // Turns what the processes want into whole units, and moves those. Water changes form only here,
 // and nothing that's claimed here depends on the formulas that made the wishes.
 
-import ./water { Account, ByProcess, Form, Process, Water, max_water }
+import ./rivals { Rival, Wishes }
+import ./water { Account, Form, Process, Water, max_water }
 
 pub spec fn taken_from(form: Form, account: Account) -> Int {
   Process.all.sum(process => if process.source == form { Int(account.get(process)) } else { 0 })
@@ -48,44 +49,46 @@ inline fn Supply.new(amount: u32, demand: F32) -> Supply {
   Supply { left: amount, scale: scale_to_fit(demand, F32(amount)) }
 }
 
-// Rounding may ask for slightly more than is left, and the last process then goes short.
-inline fn Supply.grant(edit self, wanted: F32) -> u32 {
-  claim if wanted == 0.0 and (old @scale).is_finite() { result == 0 }
-  claim if 0.0 <= old @scale <= 1.0 and 0.0 <= wanted <= 1e10 { is_at_most(result, wanted) }
+// Rounds a share of a wish. That may be slightly more than is left, and the process then goes
+// short.
+inline fn whole_units(wanted: F32, scale: F32, left: u32) -> u32 {
+  claim result <= left
+  claim if wanted == 0.0 and scale.is_finite() { result == 0 }
+  claim if 0.0 <= scale <= 1.0 and 0.0 <= wanted <= 1e10 { is_at_most(result, wanted) }
 
-  granted = min(u32(wanted.mul_add(@scale, 0.5).to_int_clamped(0, 1 << 30)), @left)
+  min(u32(wanted.mul_add(scale, 0.5).to_int_clamped(0, 1 << 30)), left)
+}
+
+inline fn Supply.grant(edit self, wanted: F32) -> u32 {
+  granted = whole_units(wanted, @scale, @left)
   @left -= granted
   granted
 }
 
-// Serves a process that had no part in the demand, from what the others have left.
-inline fn Supply.grant_unscaled(edit self, wanted: F32) -> u32 {
-  @scale = 1.0
-  @grant(wanted)
-}
-
-// Returns the droplets that `transfer` leaves for rain, whatever `rain_formation` wants.
-pub inline fn staying_droplets(water: Water, wanted: ByProcess<F32>) -> u32 {
-  require water.total() <= max_water
-
-  moved = transfer(water, ByProcess { ..wanted, rain_formation: 0.0 }).1
-  water.droplets - moved.droplet_evaporation - moved.droplet_freezing - moved.riming
-}
-
-// Every process draws on the water that the cell began with, so none feeds another within a step.
-// Rain doesn't compete for droplets, and only gets those that the other processes leave.
-pub inline fn transfer(water: Water, wanted: ByProcess<F32>) -> (Water, Account) {
+// Serves the rivals, and then forms as much rain as `rain_from` wants of the droplets that stay.
+// All of them draw on the water that the cell began with, so none feeds another within a step.
+pub inline fn transfer(
+  water: Water,
+  wanted: Wishes,
+  rain_from: pure fn(u32) -> F32,
+) -> (Water, Account) {
+  spec rain_wanted = rain_from(u32(droplets_left_by(result.1, water)))
   require water.total() <= max_water
   claim never panics
   claim result.0.total() == water.total()
   claim is_explained(water, result.1, result.0)
-  claim every process: Process {
-    if wanted.get(process) == 0.0 { result.1.get(process) == 0 }
+  claim every rival: Rival {
+    if wanted.get(rival) == 0.0 { result.1.get(rival.process) == 0 }
   }
 
-  claim every process: Process {
-    if 0.0 <= wanted.get(process) <= 1e10 { is_at_most(result.1.get(process), wanted.get(process)) }
+  claim every rival: Rival {
+    if 0.0 <= wanted.get(rival) <= 1e10 {
+      is_at_most(result.1.get(rival.process), wanted.get(rival))
+    }
   }
+
+  claim if rain_wanted == 0.0 { result.1.rain_formation == 0 }
+  claim if 0.0 <= rain_wanted <= 1e10 { is_at_most(result.1.rain_formation, rain_wanted) }
 
   var vapor = Supply(
     water.vapor,
@@ -97,8 +100,9 @@ pub inline fn transfer(water: Water, wanted: ByProcess<F32>) -> (Water, Account)
   var rain = Supply(water.rain, wanted.rain_evaporation + wanted.rain_freezing)
   var snow = Supply(water.snow, wanted.snow_sublimation + wanted.snow_melting)
 
-  // The process that releases the least heat comes last, so going short matters least.
   moved = Account {
+    // Limit 4. Of a form's rivals, the one that releases the least heat comes last, so going short
+    // matters least.
     snow_deposition: vapor.grant(wanted.snow_deposition),
     ice_deposition: vapor.grant(wanted.ice_deposition),
     ice_nucleation: vapor.grant(wanted.ice_nucleation),
@@ -106,7 +110,6 @@ pub inline fn transfer(water: Water, wanted: ByProcess<F32>) -> (Water, Account)
     droplet_evaporation: droplets.grant(wanted.droplet_evaporation),
     droplet_freezing: droplets.grant(wanted.droplet_freezing),
     riming: droplets.grant(wanted.riming),
-    rain_formation: droplets.grant_unscaled(wanted.rain_formation),
     ice_sublimation: ice.grant(wanted.ice_sublimation),
     ice_melting: ice.grant(wanted.ice_melting),
     snow_formation: ice.grant(wanted.snow_formation),
@@ -114,13 +117,15 @@ pub inline fn transfer(water: Water, wanted: ByProcess<F32>) -> (Water, Account)
     rain_freezing: rain.grant(wanted.rain_freezing),
     snow_sublimation: snow.grant(wanted.snow_sublimation),
     snow_melting: snow.grant(wanted.snow_melting),
+    // Rain has no rival for what's left, so its share is the whole of its wish.
+    rain_formation: whole_units(rain_from(droplets.left), 1.0, droplets.left),
   }
 
   evaporated = moved.droplet_evaporation + moved.rain_evaporation
   sublimated = moved.ice_sublimation + moved.snow_sublimation
   after = Water {
     vapor: vapor.left + evaporated + sublimated,
-    droplets: droplets.left + moved.condensation + moved.ice_melting,
+    droplets: droplets.left - moved.rain_formation + moved.condensation + moved.ice_melting,
     ice: ice.left + moved.ice_nucleation + moved.ice_deposition + moved.droplet_freezing,
     rain: rain.left + moved.rain_formation + moved.snow_melting,
     snow: snow.left

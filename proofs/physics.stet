@@ -2,11 +2,11 @@
 
 part of physics
 
-spec fn melts_nothing(wanted: ByProcess<F32>) -> Bool {
+spec fn melts_nothing(wanted: Wishes) -> Bool {
   wanted.ice_melting == 0.0 and wanted.snow_melting == 0.0
 }
 
-spec fn melts_no_unit(wanted: ByProcess<F32>) -> Bool {
+spec fn melts_no_unit(wanted: Wishes) -> Bool {
   wanted.ice_melting <= 0.25 and wanted.snow_melting <= 0.25
 }
 
@@ -19,16 +19,16 @@ spec fn fits_wet_bulb(ice: F32, snow: F32, wet_bulb: F64) -> Bool {
     or (F64(ice) + F64(snow)) * F64(freezing_heat) <= wet_bulb + 0.0005
 }
 
-spec fn starts_no_ice(wanted: ByProcess<F32>, water: Water, seed: u32) -> Bool {
+spec fn starts_no_ice(wanted: Wishes, water: Water, seed: u32) -> Bool {
   wanted.ice_nucleation == 0.0
     and wanted.droplet_freezing == 0.0
     and (water.ice >= seed or wanted.ice_deposition == 0.0)
     and (water.snow >= seed or (wanted.snow_deposition == 0.0 and wanted.riming == 0.0))
 }
 
-spec fn wants_no_other(wanted: ByProcess<F32>, limited: ByProcess<F32>) -> Bool {
-  every process: Process {
-    if wanted.get(process) == 0.0 { limited.get(process) == 0.0 }
+spec fn wants_no_other(wanted: Wishes, limited: Wishes) -> Bool {
+  every rival: Rival {
+    if wanted.get(rival) == 0.0 { limited.get(rival) == 0.0 }
   }
 }
 
@@ -36,8 +36,8 @@ spec fn Drive.is_bounded(self) -> Bool {
   -2e9 <= @liquid_spare <= 2e9 and -2e9 <= @ice_spare <= 2e9 and 0.0 <= @freezing <= 1e19
 }
 
-spec fn are_amounts(wanted: ByProcess<F32>) -> Bool {
-  every process: Process { 0.0 <= wanted.get(process) <= 2e9 }
+spec fn are_amounts(wanted: Wishes) -> Bool {
+  every rival: Rival { 0.0 <= wanted.get(rival) <= 2e9 }
 }
 
 // The kelvins by which the air cools when these many units evaporate, sublimate and melt.
@@ -45,7 +45,7 @@ spec fn cooling(evaporated: F64, sublimated: F64, melted: F64) -> F64 {
   (evaporated + sublimated) * F64(condensation_heat) + (sublimated + melted) * F64(freezing_heat)
 }
 
-spec fn cooling_by(wanted: ByProcess<F32>) -> F64 {
+spec fn cooling_by(wanted: Wishes) -> F64 {
   cooling(
     F64(wanted.droplet_evaporation) + F64(wanted.rain_evaporation),
     F64(wanted.ice_sublimation) + F64(wanted.snow_sublimation),
@@ -54,13 +54,13 @@ spec fn cooling_by(wanted: ByProcess<F32>) -> F64 {
 }
 
 // Rounding to whole units, and in the sums, takes less than the margin that melting leaves.
-proof fn melting_stops_in_time(cell: Cell, wanted: ByProcess<F32>, account: Account, water: Water) {
+proof fn melting_stops_in_time(cell: Cell, wanted: Wishes, account: Account, water: Water) {
   require cell.is_in_range(),
     are_amounts(wanted),
     account.ice_melting > 0 or account.snow_melting > 0
   require melts_no_unit(wanted)
     or cooling_by(wanted) <= F64(cell.temperature) - F64(freezing_point) - 0.0005
-  require every process: Process { is_at_most(account.get(process), wanted.get(process)) }
+  require every rival: Rival { is_at_most(account.get(rival.process), wanted.get(rival)) }
   require is_explained(cell.water, account, water), water.total() == cell.water.total()
   claim cell.temperature + warming(cell.water, water) >= freezing_point
 
@@ -168,7 +168,7 @@ proof fn scaled_melting_fits(ice: F32, snow: F32, warmth: F32, wet_bulb: F64) {
   }
 }
 
-proof fn whole_units_fit(account: Account, wanted: ByProcess<F32>, wet_bulb: F64) {
+proof fn whole_units_fit(account: Account, wanted: Wishes, wet_bulb: F64) {
   spec melted = Int(account.ice_melting) + account.snow_melting
 
   require are_amounts(wanted), melted <= max_water
@@ -200,8 +200,8 @@ proof fn scaling_keeps_range(amount: F32, scale: F32) {
 
 spec fn is_all_vapor(cell: Cell) -> Bool { cell.water == Water { vapor: cell.water.vapor } }
 
-spec fn wants_nothing(wanted: ByProcess<F32>) -> Bool {
-  every process: Process { wanted.get(process) == 0.0 }
+spec fn wants_nothing(wanted: Wishes) -> Bool {
+  every rival: Rival { wanted.get(rival) == 0.0 }
 }
 
 // At any pressure and any rates, stepping a clear cell would leave it just as it is.
@@ -215,10 +215,10 @@ pub proof fn nothing_happens_if_clear(cell: Cell, settings: StepSettings) {
   prove is_all_vapor(cell), drive.is_bounded(), drive.liquid_spare <= 0.0
   wanted = wishes(cell, drive, settings)
   prove wants_nothing(wanted)
-  (water, account) = transfer(cell.water, limit_by_heat(cell, wanted))
+  (after, account) = settle(cell, wanted, settings)
   prove account == Account.by(_ => 0)
-  prove water == cell.water
-  no_change_no_heat(cell.temperature, water)
+  prove after.water == cell.water
+  no_change_no_heat(cell.temperature, after.water)
   unfold step_cell
   unfold settle
 }
@@ -251,10 +251,9 @@ spec fn differ_only_in_rain(first: (Cell, Account), second: (Cell, Account)) -> 
 // These settings may differ in `seed_rain` and in the rate of rain formation.
 pub proof fn rain_comes_last(cell: Cell, a: StepSettings, b: StepSettings) {
   require cell.is_in_range(), identical(a.ice_onset, b.ice_onset)
-  require identical(a.per_step, ByProcess {
-    ..b.per_step,
-    rain_formation: a.per_step.rain_formation,
-  })
+  require every rival: Rival {
+    identical(a.per_step.get(rival.process), b.per_step.get(rival.process))
+  }
 
   require a.rain_threshold == b.rain_threshold, a.snow_threshold == b.snow_threshold
   require a.seed_ice == b.seed_ice, a.seed_target == b.seed_target

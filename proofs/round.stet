@@ -38,24 +38,21 @@ spec fn are_drives(found: Drives, cells: Cells<capacity>, row: RowNumber) -> Boo
   }
 }
 
-spec fn wishes_in(cell: Cell, settings: StepSettings) -> ByProcess<F32> {
+spec fn wishes_in(cell: Cell, settings: StepSettings) -> Wishes {
   opaque
   wishes(cell, drive_in(cell), settings)
 }
 
 spec fn are_wishes(
-  found: [Floats; 15],
+  found: [Floats; rival_count],
   cells: Cells<capacity>,
   row: RowNumber,
   settings: StepSettings,
 ) -> Bool {
   opaque
   every k in 0..lanes {
-    every process: Process {
-      identical(
-        found[Int(process)][k],
-        wishes_in(cells.get(row * lanes + k), settings).get(process),
-      )
+    every rival: Rival {
+      identical(found[Int(rival)][k], wishes_in(cells.get(row * lanes + k), settings).get(rival))
     }
   }
 }
