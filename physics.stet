@@ -1,5 +1,9 @@
 // One cell's step. The vector code runs its stages in every lane, so each is inlined, and each `if`
 // only chooses between values.
+//
+// It follows "The formulas" in README.md. The table's rows are in `by_formulas`, but for rain's,
+// which is `forming_rain`. Limits 1 and 2 are `limit_by_saturation`, 3 is `limit_by_heat`, and 4 is
+// in `transfer`.
 
 part proofs/physics
 
@@ -146,7 +150,179 @@ pub inline fn drive_of(cell: Cell, liquid: Saturation, ice: Saturation) -> Drive
   }
 }
 
-// Moves as much of what's wanted as the cell's heat and water allow, and forms rain from the
+// Returns the units that each rival would move if there were water and heat enough for all.
+pub inline fn wishes(cell: Cell, drive: Drive, settings: StepSettings) -> Wishes {
+  spec is_known = cell.is_in_range() and drive.is_bounded()
+  claim if cell.temperature <= freezing_point { melts_nothing(result) }
+  claim if is_known and cell.temperature > settings.ice_onset {
+    starts_no_ice(result, cell.water, settings.seed_ice)
+  }
+
+  claim if is_known and settings.melt_by_wet_bulb {
+    fits_wet_bulb(
+      result.ice_melting,
+      result.snow_melting,
+      wet_bulb_of(cell.temperature, drive.liquid_spare),
+    )
+  }
+
+  claim if is_known { are_amounts(result) }
+  claim if is_known and is_all_vapor(cell) and drive.liquid_spare <= 0.0 { wants_nothing(result) }
+
+  limit_by_saturation(by_formulas(cell, drive, settings), drive)
+}
+
+// Returns the units that each rival would move by itself, in the order of README.md's table.
+inline fn by_formulas(cell: Cell, drive: Drive, settings: StepSettings) -> Wishes {
+  spec is_known = cell.is_in_range() and drive.is_bounded()
+  claim if is_known { are_amounts(result) } by {
+    prove every rival: Rival { 0.0 <= result.get(rival) <= 2e9 } by { cases rival }
+  }
+
+  claim if is_known and is_all_vapor(cell) and drive.liquid_spare <= 0.0 {
+    wants_nothing(result)
+  } by {
+    prove every rival: Rival { result.get(rival) == 0.0 } by { cases rival }
+  }
+
+  rate = settings.per_step
+  (droplets, ice) = (F32(cell.water.droplets), F32(cell.water.ice))
+  (rain, snow) = (F32(cell.water.rain), F32(cell.water.snow))
+  (liquid_excess, liquid_deficit) = excess_and_deficit(drive.liquid_spare)
+  (ice_excess, ice_deficit) = excess_and_deficit(drive.ice_spare)
+
+  is_cold = cell.temperature <= freezing_point
+  is_very_cold = cell.temperature <= nucleation_point
+  can_ice_grow = can_grow(cell.water.ice, cell, settings)
+  can_snow_grow = can_grow(cell.water.snow, cell, settings)
+  (ice_melting, snow_melting) = melting(cell, drive.liquid_spare, settings)
+
+  Wishes {
+    condensation: if is_very_cold { 0.0 } else { part(rate.condensation, liquid_excess) },
+    ice_nucleation: if is_very_cold { part(rate.ice_nucleation, liquid_excess) } else { 0.0 },
+    ice_deposition: if can_ice_grow {
+      part(rate.ice_deposition * grams(ice), ice_excess)
+    } else {
+      0.0
+    },
+    snow_deposition: if can_snow_grow {
+      part(rate.snow_deposition * grams(snow), ice_excess)
+    } else {
+      0.0
+    },
+    // A form that has nothing left to evaporate mustn't crowd out one that has.
+    droplet_evaporation: lesser(part(rate.droplet_evaporation, liquid_deficit), droplets),
+    rain_evaporation: lesser(part(rate.rain_evaporation * grams(rain), liquid_deficit), rain),
+    ice_sublimation: lesser(part(rate.ice_sublimation * grams(ice), ice_deficit), ice),
+    snow_sublimation: lesser(part(rate.snow_sublimation * grams(snow), ice_deficit), snow),
+    droplet_freezing: freezing_droplets(cell, drive.freezing, settings),
+    rain_freezing: part(rate.rain_freezing * drive.freezing, rain),
+    riming: if is_cold & can_snow_grow { part(rate.riming * grams(snow), droplets) } else { 0.0 },
+    ice_melting,
+    snow_melting,
+    snow_formation: part(rate.snow_formation, beyond(cell.water.ice, settings.snow_threshold)),
+  }
+}
+
+// Says whether this many units of ice, or of snow, may grow. Each grows in proportion to itself, so
+// any trace that could grow would freeze the whole cloud.
+inline fn can_grow(units: u32, cell: Cell, settings: StepSettings) -> Bool {
+  (cell.temperature <= settings.ice_onset) | (units >= settings.seed_ice)
+}
+
+// Returns the units of droplets that want to freeze. From the onset down, that's at least the seed.
+inline fn freezing_droplets(cell: Cell, freezing: F32, settings: StepSettings) -> F32 {
+  spec is_known = cell.is_in_range() and 0.0 <= freezing <= 1e19
+  claim if is_known { 0.0 <= result <= 2e9 }
+  claim if is_known and cell.water.droplets == 0 { result == 0.0 }
+
+  seed = missing_ice(cell.water, settings.seed_target)
+  if cell.temperature <= settings.ice_onset {
+    greater(part(settings.per_step.droplet_freezing * freezing, F32(cell.water.droplets)), seed)
+  } else {
+    0.0
+  }
+}
+
+// Returns the units of ice and of snow that want to melt.
+inline fn melting(cell: Cell, liquid_spare: F32, settings: StepSettings) -> (F32, F32) {
+  spec is_known = cell.is_in_range() and -2e9 <= liquid_spare <= 2e9
+  claim if cell.temperature <= freezing_point { result.0 == 0.0 and result.1 == 0.0 }
+  claim if is_known { 0.0 <= result.0 <= 2e9 and 0.0 <= result.1 <= 2e9 }
+  claim if is_known and is_all_vapor(cell) { result.0 == 0.0 and result.1 == 0.0 }
+  claim if is_known and settings.melt_by_wet_bulb {
+    fits_wet_bulb(result.0, result.1, wet_bulb_of(cell.temperature, liquid_spare))
+  }
+
+  // With the setting off, neither heat counts. Choosing between two formulas instead would keep the
+  // lanes from being vectorized.
+  vapor_heat = if settings.melt_by_wet_bulb { condensation_heat } else { 0.0 }
+  melting_heat = if settings.melt_by_wet_bulb { freezing_heat } else { 0.0 }
+  degrees = cell.temperature - freezing_point + liquid_spare * vapor_heat
+
+  // Cold air melts nothing, even if it's so supersaturated that its wet bulb is above freezing.
+  warmth = if cell.temperature <= freezing_point { 0.0 } else { greater(degrees, 0.0) }
+  ice = part(settings.per_step.ice_melting * warmth, F32(cell.water.ice))
+  snow = part(settings.per_step.snow_melting * warmth, F32(cell.water.snow))
+
+  scale = scale_to_fit((ice + snow) * melting_heat, warmth)
+  proof if is_known and settings.melt_by_wet_bulb {
+    if warmth > 0.0 {
+      wet_bulb_is_close(cell.temperature, liquid_spare, warmth)
+      scaled_melting_fits(ice, snow, warmth, wet_bulb_of(cell.temperature, liquid_spare))
+    } else {
+      prove ice * scale == 0.0, snow * scale == 0.0
+    }
+  }
+
+  (ice * scale, snow * scale)
+}
+
+// Limits 1 and 2. Scales back the vapor that settles or evaporates, so that it doesn't carry the
+// air past saturation.
+inline fn limit_by_saturation(wanted: Wishes, drive: Drive) -> Wishes {
+  spec is_known = are_amounts(wanted) and drive.is_bounded()
+  claim if is_known { wants_no_other(wanted, result) }
+  claim if is_known { are_amounts(result) } by {
+    prove every rival: Rival { 0.0 <= result.get(rival) <= 2e9 } by { cases rival }
+  }
+
+  (liquid_excess, liquid_deficit) = excess_and_deficit(drive.liquid_spare)
+  (ice_excess, ice_deficit) = excess_and_deficit(drive.ice_spare)
+
+  // Limit 1: ice and snow share the distance to saturation over ice. They either both grow or both
+  // shrink, so one scale serves for each case.
+  deposited = wanted.ice_deposition + wanted.snow_deposition
+  sublimated = wanted.ice_sublimation + wanted.snow_sublimation
+  ice_scale = scale_to_fit(
+    deposited + wanted.ice_sublimation + wanted.snow_sublimation,
+    drive.ice_spare.abs(),
+  )
+
+  // Limit 2: everything shares the longer of the two distances.
+  settling_scale = scale_to_fit(
+    wanted.condensation + wanted.ice_nucleation + deposited * ice_scale,
+    greater(liquid_excess, ice_excess),
+  )
+  evaporating_scale = scale_to_fit(
+    wanted.droplet_evaporation + wanted.rain_evaporation + sublimated * ice_scale,
+    greater(liquid_deficit, ice_deficit),
+  )
+
+  Wishes {
+    ..wanted,
+    condensation: wanted.condensation * settling_scale,
+    ice_nucleation: wanted.ice_nucleation * settling_scale,
+    ice_deposition: wanted.ice_deposition * ice_scale * settling_scale,
+    snow_deposition: wanted.snow_deposition * ice_scale * settling_scale,
+    droplet_evaporation: wanted.droplet_evaporation * evaporating_scale,
+    rain_evaporation: wanted.rain_evaporation * evaporating_scale,
+    ice_sublimation: wanted.ice_sublimation * ice_scale * evaporating_scale,
+    snow_sublimation: wanted.snow_sublimation * ice_scale * evaporating_scale,
+  }
+}
+
+// Serves the rivals as far as the cell's heat and water allow, and then forms rain from the
 // droplets that stay.
 pub inline fn settle(cell: Cell, wanted: Wishes, settings: StepSettings) -> (Cell, Account) {
   require cell.water.total() <= max_water
@@ -190,201 +366,8 @@ pub inline fn settle(cell: Cell, wanted: Wishes, settings: StepSettings) -> (Cel
   (Cell { ..cell, temperature: cell.temperature + warming(cell.water, water), water }, account)
 }
 
-// Says whether a cell is in range and sure to be left as it is, whatever the settings, because it
-// holds only vapor, and too little of that to condense.
-pub inline fn is_clear(cell: Cell) -> Bool {
-  claim if result { cell.is_in_range() }
-
-  Water { droplets, ice, rain, snow, .. } = cell.water
-  ((droplets | ice | rain | snow) == 0) & cell.is_air_in_range() & is_surely_unsaturated(cell)
-}
-
-// Returns the units that each rival would move if there were water and heat enough for all.
-pub inline fn wishes(cell: Cell, drive: Drive, settings: StepSettings) -> Wishes {
-  claim if cell.temperature <= freezing_point { melts_nothing(result) }
-  claim if cell.is_in_range() and drive.is_bounded() and cell.temperature > settings.ice_onset {
-    starts_no_ice(result, cell.water, settings.seed_ice)
-  }
-
-  claim if cell.is_in_range() and drive.is_bounded() and settings.melt_by_wet_bulb {
-    fits_wet_bulb(
-      result.ice_melting,
-      result.snow_melting,
-      wet_bulb_of(cell.temperature, drive.liquid_spare),
-    )
-  }
-
-  claim if cell.is_in_range() and drive.is_bounded() { are_amounts(result) } by {
-    prove every rival: Rival { 0.0 <= result.get(rival) <= 2e9 } by { cases rival }
-  }
-
-  claim if cell.is_in_range()
-      and drive.is_bounded()
-      and is_all_vapor(cell)
-      and drive.liquid_spare <= 0.0 {
-    wants_nothing(result)
-  } by {
-    prove every rival: Rival { result.get(rival) == 0.0 } by { cases rival }
-  }
-
-  rate = settings.per_step
-  droplets = F32(cell.water.droplets)
-  ice = F32(cell.water.ice)
-  rain = F32(cell.water.rain)
-  snow = F32(cell.water.snow)
-
-  is_cold = cell.temperature <= freezing_point
-  Drive { liquid_spare, ice_spare, freezing } = drive
-  (liquid_excess, liquid_deficit) = (greater(liquid_spare, 0.0), greater(-liquid_spare, 0.0))
-  (ice_excess, ice_deficit) = (greater(ice_spare, 0.0), greater(-ice_spare, 0.0))
-
-  // Ice grows in proportion to itself, so any trace that could grow would freeze the whole cloud.
-  is_past_onset = cell.temperature <= settings.ice_onset
-  can_ice_grow = is_past_onset | (cell.water.ice >= settings.seed_ice)
-  can_snow_grow = is_past_onset | (cell.water.snow >= settings.seed_ice)
-  seed = missing_ice(cell.water, settings.seed_target)
-
-  is_very_cold = cell.temperature <= nucleation_point
-  condensation = if is_very_cold { 0.0 } else { part(rate.condensation, liquid_excess) }
-  nucleation = if is_very_cold { part(rate.ice_nucleation, liquid_excess) } else { 0.0 }
-  onto_ice = if can_ice_grow { part(rate.ice_deposition * grams(ice), ice_excess) } else { 0.0 }
-  onto_snow = if can_snow_grow { part(rate.snow_deposition * grams(snow), ice_excess) } else { 0.0 }
-
-  // A form that has nothing left to evaporate mustn't crowd out one that has.
-  from_droplets = lesser(part(rate.droplet_evaporation, liquid_deficit), droplets)
-  from_rain = lesser(part(rate.rain_evaporation * grams(rain), liquid_deficit), rain)
-  from_ice = lesser(part(rate.ice_sublimation * grams(ice), ice_deficit), ice)
-  from_snow = lesser(part(rate.snow_sublimation * grams(snow), ice_deficit), snow)
-
-  // Ice and snow share the distance to saturation over ice, and then everything shares the longer
-  // of the two distances. They either both grow or both shrink, so one scale serves for each case.
-  frozen = scale_to_fit(onto_ice + onto_snow + from_ice + from_snow, ice_spare.abs())
-  settling = scale_to_fit(
-    condensation + nucleation + (onto_ice + onto_snow) * frozen,
-    greater(liquid_excess, ice_excess),
-  )
-  evaporating = scale_to_fit(
-    from_droplets + from_rain + (from_ice + from_snow) * frozen,
-    greater(liquid_deficit, ice_deficit),
-  )
-
-  (melting_ice, melting_snow) = melting(cell, liquid_spare, settings)
-
-  // Every value is finite and none is negative, and each is 0 in clear air.
-  proof if cell.is_in_range() and drive.is_bounded() {
-    prove 0.0 <= droplets <= 1e9, 0.0 <= ice <= 1e9, 0.0 <= rain <= 1e9, 0.0 <= snow <= 1e9
-    prove 0.0 <= grams(ice) <= 1001.0, 0.0 <= grams(rain) <= 1001.0, 0.0 <= grams(snow) <= 1001.0
-    prove 0.0 <= liquid_excess <= 2e9, 0.0 <= liquid_deficit <= 2e9
-    prove 0.0 <= ice_excess <= 2e9, 0.0 <= ice_deficit <= 2e9
-    prove 0.0 <= condensation <= 2e9,
-      0.0 <= nucleation <= 2e9,
-      0.0 <= onto_ice <= 2e9,
-      0.0 <= onto_snow <= 2e9
-    prove 0.0 <= from_droplets <= 2e9,
-      0.0 <= from_rain <= 2e9,
-      0.0 <= from_ice <= 2e9,
-      0.0 <= from_snow <= 2e9
-    prove 0.0 <= frozen <= 1.0, 0.0 <= settling <= 1.0, 0.0 <= evaporating <= 1.0
-    prove 0.0 <= onto_ice * frozen <= 2e9, 0.0 <= onto_snow * frozen <= 2e9
-    prove 0.0 <= from_ice * frozen <= 2e9, 0.0 <= from_snow * frozen <= 2e9
-    prove rate.droplet_freezing * freezing >= 0.0, rate.rain_freezing * freezing >= 0.0
-    prove rate.riming * grams(snow) >= 0.0
-    prove rate.snow_formation >= 0.0
-    scaling_keeps_range(condensation, settling)
-    scaling_keeps_range(nucleation, settling)
-    scaling_keeps_range(onto_ice * frozen, settling)
-    scaling_keeps_range(onto_snow * frozen, settling)
-    scaling_keeps_range(from_droplets, evaporating)
-    scaling_keeps_range(from_rain, evaporating)
-    scaling_keeps_range(from_ice * frozen, evaporating)
-    scaling_keeps_range(from_snow * frozen, evaporating)
-    if is_all_vapor(cell) and liquid_spare <= 0.0 {
-      prove droplets == 0.0, ice == 0.0, rain == 0.0, snow == 0.0, liquid_excess == 0.0
-      prove condensation == 0.0, nucleation == 0.0, onto_ice == 0.0, onto_snow == 0.0
-      prove from_droplets == 0.0, from_rain == 0.0, from_ice == 0.0, from_snow == 0.0
-    }
-  }
-
-  Wishes {
-    condensation: condensation * settling,
-    ice_nucleation: nucleation * settling,
-    ice_deposition: onto_ice * frozen * settling,
-    snow_deposition: onto_snow * frozen * settling,
-    droplet_evaporation: from_droplets * evaporating,
-    droplet_freezing: if is_past_onset {
-      greater(part(rate.droplet_freezing * freezing, droplets), seed)
-    } else {
-      0.0
-    },
-    riming: if is_cold & can_snow_grow { part(rate.riming * grams(snow), droplets) } else { 0.0 },
-    ice_sublimation: from_ice * frozen * evaporating,
-    ice_melting: melting_ice,
-    snow_formation: part(rate.snow_formation, beyond(cell.water.ice, settings.snow_threshold)),
-    rain_evaporation: from_rain * evaporating,
-    rain_freezing: part(rate.rain_freezing * freezing, rain),
-    snow_sublimation: from_snow * frozen * evaporating,
-    snow_melting: melting_snow,
-  }
-}
-
-// Returns the units of the droplets that stay which want to turn to rain. It forms from crowded
-// ones, and by sweeping up others as it falls.
-inline fn forming_rain(cell: Cell, staying: u32, settings: StepSettings) -> F32 {
-  claim if cell.water.rain <= max_water and staying <= max_water { 0.0 <= result <= 2e9 }
-  claim if cell.temperature <= nucleation_point { result == 0.0 }
-  claim if cell.water.rain <= max_water and staying == 0 { result == 0.0 }
-  claim if cell.water.rain < max(settings.seed_rain, 1)
-      and staying <= min(settings.rain_threshold, max_water) {
-    result == 0.0
-  }
-
-  // Rain collects in proportion to itself, so any trace that could collect would take the cloud.
-  collector = if cell.water.rain >= settings.seed_rain { cell.water.rain } else { 0 }
-  crowded = beyond(staying, settings.rain_threshold)
-  collectable = crowded + collection * grams(F32(collector)) * F32(staying)
-  if cell.temperature <= nucleation_point {
-    0.0
-  } else {
-    lesser(settings.per_step.rain_formation * collectable, F32(staying))
-  }
-}
-
-// Returns the units of ice and of snow that want to melt.
-inline fn melting(cell: Cell, liquid_spare: F32, settings: StepSettings) -> (F32, F32) {
-  spec is_known = cell.is_in_range() and -2e9 <= liquid_spare <= 2e9
-  claim if cell.temperature <= freezing_point { result.0 == 0.0 and result.1 == 0.0 }
-  claim if is_known { 0.0 <= result.0 <= 2e9 and 0.0 <= result.1 <= 2e9 }
-  claim if is_known and is_all_vapor(cell) { result.0 == 0.0 and result.1 == 0.0 }
-  claim if is_known and settings.melt_by_wet_bulb {
-    fits_wet_bulb(result.0, result.1, wet_bulb_of(cell.temperature, liquid_spare))
-  }
-
-  // With the setting off, neither heat counts. Choosing between two formulas instead would keep the
-  // lanes from being vectorized.
-  vapor_heat = if settings.melt_by_wet_bulb { condensation_heat } else { 0.0 }
-  melting_heat = if settings.melt_by_wet_bulb { freezing_heat } else { 0.0 }
-  degrees = cell.temperature - freezing_point + liquid_spare * vapor_heat
-
-  // Cold air melts nothing, even if it's so supersaturated that its wet bulb is above freezing.
-  warmth = if cell.temperature <= freezing_point { 0.0 } else { greater(degrees, 0.0) }
-  ice = part(settings.per_step.ice_melting * warmth, F32(cell.water.ice))
-  snow = part(settings.per_step.snow_melting * warmth, F32(cell.water.snow))
-
-  scale = scale_to_fit((ice + snow) * melting_heat, warmth)
-  proof if is_known and settings.melt_by_wet_bulb {
-    if warmth > 0.0 {
-      wet_bulb_is_close(cell.temperature, liquid_spare, warmth)
-      scaled_melting_fits(ice, snow, warmth, wet_bulb_of(cell.temperature, liquid_spare))
-    } else {
-      prove ice * scale == 0.0, snow * scale == 0.0
-    }
-  }
-
-  (ice * scale, snow * scale)
-}
-
-// Scales back freezing that would warm the cell past the freezing point, and melting that would
-// cool it past that. The heat of the vapor that settles or evaporates is counted first.
+// Limit 3. Scales back freezing that would warm the cell past the freezing point, and melting that
+// would cool it past that. The heat of the vapor that settles or evaporates is counted first.
 inline fn limit_by_heat(cell: Cell, wanted: Wishes) -> Wishes {
   claim if melts_nothing(wanted) { melts_nothing(result) }
   claim if cell.is_in_range() and wants_nothing(wanted) { wants_nothing(result) }
@@ -448,6 +431,28 @@ inline fn limit_by_heat(cell: Cell, wanted: Wishes) -> Wishes {
   }
 }
 
+// Returns the units of the droplets that stay which want to turn to rain. It forms from crowded
+// ones, and by sweeping up others as it falls.
+inline fn forming_rain(cell: Cell, staying: u32, settings: StepSettings) -> F32 {
+  claim if cell.water.rain <= max_water and staying <= max_water { 0.0 <= result <= 2e9 }
+  claim if cell.temperature <= nucleation_point { result == 0.0 }
+  claim if cell.water.rain <= max_water and staying == 0 { result == 0.0 }
+  claim if cell.water.rain < max(settings.seed_rain, 1)
+      and staying <= min(settings.rain_threshold, max_water) {
+    result == 0.0
+  }
+
+  // Rain collects in proportion to itself, so any trace that could collect would take the cloud.
+  collector = if cell.water.rain >= settings.seed_rain { cell.water.rain } else { 0 }
+  crowded = beyond(staying, settings.rain_threshold)
+  collectable = crowded + collection * grams(F32(collector)) * F32(staying)
+  if cell.temperature <= nucleation_point {
+    0.0
+  } else {
+    lesser(settings.per_step.rain_formation * collectable, F32(staying))
+  }
+}
+
 // The heat comes from the whole units that really moved, and not from what was wanted.
 inline fn warming(before: Water, after: Water) -> F32 {
   require before.total() <= max_water, after.total() <= max_water
@@ -456,6 +461,20 @@ inline fn warming(before: Water, after: Water) -> F32 {
   condensed = i32(before.vapor) - i32(after.vapor)
   frozen = i32(after.ice + after.snow) - i32(before.ice + before.snow)
   F32(condensed) * condensation_heat + F32(frozen) * freezing_heat
+}
+
+// Says whether a cell is in range and sure to be left as it is, whatever the settings, because it
+// holds only vapor, and too little of that to condense.
+pub inline fn is_clear(cell: Cell) -> Bool {
+  claim if result { cell.is_in_range() }
+
+  Water { droplets, ice, rain, snow, .. } = cell.water
+  ((droplets | ice | rain | snow) == 0) & cell.is_air_in_range() & is_surely_unsaturated(cell)
+}
+
+// Neither is negative, and at least one is 0.
+inline fn excess_and_deficit(spare: F32) -> (F32, F32) {
+  (greater(spare, 0.0), greater(-spare, 0.0))
 }
 
 // However fast a process is, it takes no more than the whole.

@@ -193,11 +193,6 @@ proof fn stays_in_range(units: u32) {
   claim if units <= max_water { 0.0 <= F32(units) <= 2e9 }
 }
 
-proof fn scaling_keeps_range(amount: F32, scale: F32) {
-  require 0.0 <= amount <= 2e9, 0.0 <= scale <= 1.0
-  claim 0.0 <= amount * scale <= 2e9
-}
-
 spec fn is_all_vapor(cell: Cell) -> Bool { cell.water == Water { vapor: cell.water.vapor } }
 
 spec fn wants_nothing(wanted: Wishes) -> Bool {
