@@ -1,10 +1,10 @@
-// The answers that a step has to give, in terms of `step_cell`. Only claims use these.
+// The answers that a grid's step has to give: what `step_cell` gives each cell, and how its icing
+// is judged. Only claims use these. The rules for `step_cell` itself are in rules.stet.
 
 import ./cell { Cell }
 import ./icing { Grade, Mark, grade_of, has_mark }
-import ./physics {
-  heeds_wet_bulb, is_clear, is_sound, rains_only_if_crowded, step_cell, waits_for_onset,
-}
+import ./physics { is_clear, step_cell }
+import ./rules { obeys_rules }
 import ./settings { Settings, StepSettings }
 import ./water { Account, Process, Water }
 
@@ -106,33 +106,16 @@ pub spec fn moved_in_grid(cells: [Cell], settings: StepSettings, process: Proces
   cells.sum(cell => Int(account_in_grid(cell, settings).get(process)))
 }
 
-pub proof fn grid_step_is_sound(cell: Cell, settings: StepSettings) {
-  spec after = after_grid_step(cell, settings)
+pub proof fn grid_step_is_sound(cell: Cell, settings: Settings, checked: StepSettings) {
+  spec account = account_in_grid(cell, checked)
+  spec after = after_grid_step(cell, checked)
 
-  require cell.is_in_range()
+  require cell.is_in_range(), checked.moves_as(settings, checked.time)
 
-  claim is_sound(cell, account_in_grid(cell, settings), after)
-  claim waits_for_onset(
-    cell,
-    account_in_grid(cell, settings),
-    after,
-    settings.ice_onset,
-    settings.seed_ice,
-  )
-  claim rains_only_if_crowded(
-    cell,
-    account_in_grid(cell, settings),
-    after,
-    settings.rain_threshold,
-    settings.seed_rain,
-  )
-  claim if settings.melt_by_wet_bulb {
-    heeds_wet_bulb(cell, account_in_grid(cell, settings), after)
-  }
-
-  claim is_stepped_alone(cell, account_in_grid(cell, settings), after, settings)
+  claim obeys_rules(cell, account, after, settings)
+  claim is_stepped_alone(cell, account, after, checked)
   claim every mark: Mark {
-    ends_marked(cell, mark, settings) == has_mark(after, mark, settings)
+    ends_marked(cell, mark, checked) == has_mark(after, mark, checked)
   }
 
   unfold is_cloudy(cell)

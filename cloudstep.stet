@@ -10,8 +10,8 @@ import ./cell
 import ./grid as grids
 import ./history
 import ./icing { grade_of }
-import ./physics { heeds_wet_bulb, is_sound, rains_only_if_crowded, waits_for_onset }
 import ./report as reports
+import ./rules { obeys_rules }
 import ./settings as adjustable
 import ./water
 
@@ -74,29 +74,13 @@ pub fn step_in_place(
   checked = settings.for_step(time)
   reports.step_grid(edit grid, edit report, checked)
   prove every i in 0..grid.size() {
-    is_sound((old grid).cell(i), report.account(i), grid.cell(i))
-      and waits_for_onset(
-        (old grid).cell(i),
-        report.account(i),
-        grid.cell(i),
-        settings.ice_onset,
-        settings.seed_ice,
-      )
-      and rains_only_if_crowded(
-        (old grid).cell(i),
-        report.account(i),
-        grid.cell(i),
-        settings.rain_threshold,
-        settings.seed_rain,
-      )
-      and (not settings.melt_by_wet_bulb
-        or heeds_wet_bulb((old grid).cell(i), report.account(i), grid.cell(i)))
+    obeys_rules((old grid).cell(i), report.account(i), grid.cell(i), settings)
       and is_stepped_alone((old grid).cell(i), report.account(i), grid.cell(i), checked)
       and is_judged(grid.cell(i), report, i, settings)
       and report.grade(i) == grade_of(grid.cell(i), checked)
   } by {
     prove identical((old grid).cells()[i], (old grid).cell(i))
-    grid_step_is_sound((old grid).cell(i), checked)
+    grid_step_is_sound((old grid).cell(i), settings, checked)
     grade_is_right(grid.cell(i), settings, checked)
   }
 }
@@ -116,23 +100,7 @@ pub spec fn is_step(
     and report.size() == before.size()
     and report.time() == time
     and every i in 0..before.size() {
-      is_sound(before.cell(i), report.account(i), after.cell(i))
-        and waits_for_onset(
-          before.cell(i),
-          report.account(i),
-          after.cell(i),
-          settings.ice_onset,
-          settings.seed_ice,
-        )
-        and rains_only_if_crowded(
-          before.cell(i),
-          report.account(i),
-          after.cell(i),
-          settings.rain_threshold,
-          settings.seed_rain,
-        )
-        and (not settings.melt_by_wet_bulb
-          or heeds_wet_bulb(before.cell(i), report.account(i), after.cell(i)))
+      obeys_rules(before.cell(i), report.account(i), after.cell(i), settings)
         and is_stepped_alone(before.cell(i), report.account(i), after.cell(i), checked)
         and is_judged(after.cell(i), report, i, settings)
         and report.grade(i) == grade_of(after.cell(i), checked)

@@ -10,13 +10,14 @@ part proofs/physics
 import ./cell { Cell, condensation_heat, freezing_heat, freezing_point, nucleation_point }
 import ./floats { greater, lesser }
 import ./rivals { Rival, Wishes }
+import ./rules { obeys_rules, wet_bulb_of }
 import ./saturation {
   Saturation, fast_exp, is_bound_safe, is_surely_unsaturated, none_is_spare, over_ice, over_liquid,
   spare_vapor,
 }
-import ./settings { StepSettings }
-import ./transfer { brought_to, droplets_left_by, is_at_most, is_explained, scale_to_fit, transfer }
-import ./water { Account, Form, Process, Water, gram_per_kg, max_water }
+import ./settings { Settings, StepSettings }
+import ./transfer { droplets_left_by, is_at_most, is_explained, scale_to_fit, transfer }
+import ./water { Account, Process, Water, gram_per_kg, max_water }
 
 // Bigg's law: drops freeze e^0.66 times as fast for each kelvin of supercooling. It's followed down
 // to -50 °C, and is constant from there.
@@ -31,98 +32,20 @@ const collection: F32 = 5.0
 // rounding can add, so that neither carries a cell across it.
 const freezing_margin: F32 = 0.001
 
-// What a step may do to a cell, whatever the rates are.
-pub spec fn is_sound(before: Cell, account: Account, after: Cell) -> Bool {
-  opaque
-  after.water.total() == before.water.total()
-    and is_explained(before.water, account, after.water)
-    and identical(after.pressure, before.pressure)
-    and after.temperature.is_finite()
-    and if account.ice_melting > 0
-        or account.snow_melting > 0
-        or has_thawed(before.water, account, after.water) {
-          before.temperature > 273.15 and after.temperature >= 273.15
-        }
-    and if before.temperature <= 233.15 {
-      brought_to(:rain, account) == 0 and after.water.rain <= before.water.rain
-    }
-}
-
-// A cell that gains more liquid than condensed has melted something, whichever process did it.
-spec fn has_thawed(before: Water, account: Account, after: Water) -> Bool {
-  Int(after.droplets) + after.rain > Int(before.droplets) + before.rain + account.condensation
-}
-
-// Air that's warmer than the onset starts no ice, and grows no trace of it. So it freezes nothing
-// unless it holds rain, or a seed's worth of ice or of snow.
-pub spec fn waits_for_onset(
-  before: Cell,
-  account: Account,
-  after: Cell,
-  onset: F32,
-  seed: u32,
-) -> Bool {
-  opaque
-  Water { ice, rain, snow, .. } = before.water
-  if before.temperature > onset {
-    account.droplet_freezing == 0
-      and (ice >= seed or account.ice_deposition == 0)
-      and (snow >= seed or (account.snow_deposition == 0 and account.riming == 0))
-      and if rain == 0 and ice < seed and snow < seed {
-        Int(after.water.ice) + after.water.snow <= Int(ice) + snow
-      }
-  }
-}
-
-// Without a seed's worth of rain to collect them, droplets only turn to rain if more than the
-// threshold are left when the others have evaporated, frozen or rimed.
-pub spec fn rains_only_if_crowded(
-  before: Cell,
-  account: Account,
-  after: Cell,
-  threshold: u32,
-  seed: u32,
-) -> Bool {
-  opaque
-  if before.water.rain < max(seed, 1) and droplets_left_by(account, before.water) <= threshold {
-    account.rain_formation == 0
-      and after.water.rain <= Int(before.water.rain) + account.snow_melting
-  }
-}
-
-// Nothing melts where the wet bulb is below freezing, and elsewhere melting cools the air by no
-// more than the wet bulb is above it. Each has 0.001 K for rounding.
-pub spec fn heeds_wet_bulb(before: Cell, account: Account, after: Cell) -> Bool {
-  opaque
-  spare = spare_vapor(before, over_liquid, over_liquid.saturation(before.temperature))
-  wet_bulb = wet_bulb_of(before.temperature, spare)
-  melted = Int(account.ice_melting) + account.snow_melting
-  if wet_bulb < -0.001 {
-    melted == 0 and not has_thawed(before.water, account, after.water)
-  } else {
-    melted == 0 or F64(melted) * (0.3337e6 / 1005.0 * 1e-9) <= wet_bulb + 0.001
-  }
-}
-
-// In °C, given the excess over liquid, or the deficit as a negative number.
-spec fn wet_bulb_of(temperature: F32, spare: F32) -> F64 {
-  F64(temperature) - 273.15 + F64(spare) * (2.501e6 / 1005.0 * 1e-9)
-}
-
 // What drives a cell's processes: its spare vapor over each surface, and how much faster than their
 // rates its drops freeze.
 pub data Drive { liquid_spare: F32, ice_spare: F32, freezing: F32 }
 
-// A round runs the same stages, each for all of its cells before the next.
+// Returns a cell as it is after a step, and the account of what moved. It defines what every cell
+// of a grid gets. Keep its stages the same as those of `Round.step`.
 pub fn step_cell(cell: Cell, settings: StepSettings) -> (Cell, Account) {
   require cell.is_in_range()
   claim never panics
   claim terminates
   claim identical(result.0.pressure, cell.pressure)
-  claim is_sound(cell, result.1, result.0)
-  claim waits_for_onset(cell, result.1, result.0, settings.ice_onset, settings.seed_ice)
-  claim rains_only_if_crowded(cell, result.1, result.0, settings.rain_threshold, settings.seed_rain)
-  claim if settings.melt_by_wet_bulb { heeds_wet_bulb(cell, result.1, result.0) }
+  claim every given: Settings {
+    if settings.moves_as(given, settings.time) { obeys_rules(cell, result.1, result.0, given) }
+  }
 
   (liquid, ice) = (over_liquid.saturation(cell.temperature), over_ice.saturation(cell.temperature))
   drive = drive_of(cell, liquid, ice)

@@ -12,7 +12,7 @@ cd "$scratch/model"
 stet add "$package" weather/cloudstep > /dev/null
 
 cat > src/main.stet <<'END'
-import weather/cloudstep { Cell, Grid, History, Process, Report, Water, freezing_point }
+import weather/cloudstep { Cell, Grid, History, Process, Report, Settings, Water, freezing_point }
 
 fn advance(edit grid: Grid, edit report: Report) {
   claim never panics
@@ -65,6 +65,28 @@ fn advance(edit grid: Grid, edit report: Report) {
   cloudstep.step_in_place(edit grid, edit report, 60s)
 }
 
+// The rules go by the model's own settings, whatever they are.
+fn advance_by(edit grid: Grid, edit report: Report, settings: Settings) {
+  claim if succeeds {
+    every i in 0..grid.size() {
+      if (old grid).temperature[i] > settings.ice_onset and (old grid).ice[i] < settings.seed_ice {
+        report.account(i).ice_deposition == 0
+      }
+    }
+  }
+
+  claim if succeeds {
+    every i in 0..grid.size() {
+      if (old grid).rain[i] < settings.seed_rain
+          and (old grid).droplets[i] <= settings.rain_threshold {
+        report.account(i).rain_formation == 0
+      }
+    }
+  }
+
+  cloudstep.step_in_place(edit grid, edit report, 60s, settings)
+}
+
 fn icing_cells(take grid: Grid) -> List<Int> {
   claim if succeeds {
     every i in result { 0 <= i < grid.size() }
@@ -102,6 +124,7 @@ fn main() {
   water = Water { vapor: 2_700_000, droplets: 250_000 }
   var grid = Grid.of([Cell { temperature: 265.0, pressure: 80_000.0, water }]), report = Report()
   advance(edit grid, edit report)
+  advance_by(edit grid, edit report, Settings { seed_rain: 2000 })
   var history = History(grid.size())
   Console.print("{warn(edit history, report)} {report.cells_at_least(:severe)}")
   Console.print("{first_riming(report) else 0} {riming(report)} {icing_cells(grid)}")
