@@ -1,14 +1,13 @@
 import random
 import sim
-import ./cloudstep { Cell, Grid, Rates, Settings, Water, step, step_in_place }
+import ./cloudstep { Grid, Water, step, step_in_place }
 import ./report { min_batch_size }
+import ./test/helpers { air, colder_than_onset, no_rates }
 import ./test/samples { any_settings, any_sky }
-
-fn air(water: Water) -> Cell { Cell { temperature: 265.15, pressure: 85_000.0, water } }
 
 // The report of a step that moves nothing.
 fn still(amounts: [Water], time: Duration) -> Report {
-  step(Grid.of(amounts.map(air)), time, Settings { rates: Rates.by(_ => 0.0) }).report
+  step(Grid.of(amounts.map(water => air(265.15, 85_000.0, water))), time, no_rates).report
 }
 
 // All that a caller can learn from a history. Its lists have to agree with that.
@@ -27,13 +26,9 @@ const downpour = Water { rain: 200_000 }
 
 test "a history follows three cells through half an hour" {
   var grid = Grid.of([
-    Cell {
-      temperature: 252.15,
-      pressure: 80_000.0,
-      water: Water { vapor: 898_770, droplets: 300_000 },
-    },
-    air(Water { vapor: 2_459_425, droplets: 900_000 }),
-    air(Water { vapor: 2_459_425 }),
+    colder_than_onset,
+    air(265.15, 85_000.0, Water { vapor: 2_459_425, droplets: 900_000 }),
+    air(265.15, 85_000.0, Water { vapor: 2_459_425 }),
   ])
 
   var report = Report(), history = History(3)
@@ -172,7 +167,7 @@ test "a history takes no more than 20 bytes a cell" {
 }
 
 test "a refused step leaves the last report in place, so adding it counts that step again" {
-  var grid = Grid.of([air(Water { vapor: 2_459_425, droplets: 300_000 })])
+  var grid = Grid.of([air(265.15, 85_000.0, Water { vapor: 2_459_425, droplets: 300_000 })])
   var report = Report(), history = History(1)
   step_in_place(edit grid, edit report, 75s)
   history.add(report)

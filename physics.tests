@@ -1,40 +1,33 @@
 import random
 import ./icing { is_icing_likely }
+import ./test/helpers { air, celsius, forecast, no_rates, nothing, only, with_rate }
 import ./test/plain
 import ./test/samples { any_cell, any_seed_rain, any_settings, any_sky, any_thaw, any_time }
 import ./test/slack { expected_units, find_stray }
 import ./settings { Rates, Settings, default_rates }
 import ./water { Process }
 
-fn air(celsius: F32, water: Water) -> Cell {
-  Cell { temperature: freezing_point + celsius, pressure: 85_000.0, water }
-}
-
 fn minute(cell: Cell, settings: Settings = Settings {}) -> (Cell, Account) {
   step_cell(cell, settings.for_step(60s))
-}
-
-fn only(process: Process, rate: F64) -> Settings {
-  Settings { rates: Rates.by(p => if p == process { rate } else { 0.0 }) }
 }
 
 const without_onset = Settings { ice_onset: 273.15, seed_ice: 0 }
 
 test "clear, dry air is left exactly as it was" {
-  cell = air(each(-30.0, 0.0, 20.0), Water { vapor: 100_000 })
-  expect minute(cell) == (cell, Account.by(_ => 0))
+  cell = air(celsius(each(-30.0, 0.0, 20.0)), 85_000.0, Water { vapor: 100_000 })
+  expect minute(cell) == (cell, nothing)
 }
 
 test "nothing happens in a cell that's called clear" (seed: u64) {
   var rng = random.new(seed)
   settings = any_settings(edit rng)
   for cell in any_sky(edit rng, 100) {
-    if is_clear(cell) { expect minute(cell, settings) == (cell, Account.by(_ => 0)) }
+    if is_clear(cell) { expect minute(cell, settings) == (cell, nothing) }
   }
 }
 
 test "a gram of condensation warms a kilogram of air by 2.5 K" {
-  cell = air(10.0, Water { vapor: 12_000_000 })
+  cell = air(celsius(10.0), 85_000.0, Water { vapor: 12_000_000 })
   (after, account) = minute(cell)
   expect 900_000 < account.condensation < 1_100_000
   expect (after.temperature - cell.temperature).is_near(
@@ -44,43 +37,47 @@ test "a gram of condensation warms a kilogram of air by 2.5 K" {
 }
 
 test "new cloud is liquid above -40 °C, and ice from there down" {
-  (mild, _) = minute(Cell { ..air(0.0, Water { vapor: 300_000 }), temperature: 233.16 })
+  (mild, _) = minute(air(233.16, 85_000.0, Water { vapor: 300_000 }))
   expect mild.water.droplets > 0 and mild.water.ice == 0
-  (bitter, _) = minute(Cell { ..air(0.0, Water { vapor: 300_000 }), temperature: 233.15 })
+  (bitter, _) = minute(air(233.15, 85_000.0, Water { vapor: 300_000 }))
   expect bitter.water.droplets == 0 and bitter.water.ice > 0
 }
 
 test "droplets stay liquid at -10 °C, and freeze at -40 °C" {
   settings = only(:droplet_freezing, 4e-13)
   cloud = Water { droplets: 200_000 }
-  expect minute(air(-10.0, cloud), settings).0.water == cloud
-  expect minute(air(-40.0, cloud), settings).0.water == Water { ice: 200_000 }
+  expect minute(air(celsius(-10.0), 85_000.0, cloud), settings).0.water == cloud
+  expect minute(air(celsius(-40.0), 85_000.0, cloud), settings).0.water == Water { ice: 200_000 }
 }
 
 test "ice grows at the expense of droplets in a mixed cloud" {
-  var cell = air(-15.0, Water { vapor: 1_405_000, droplets: 200_000, ice: 10_000 })
-  for _ in 0..120 { cell = minute(cell).0 }
-  expect cell.water.droplets == 0 and cell.water.ice + cell.water.snow > 250_000
+  cell = air(celsius(-15.0), 85_000.0, Water { vapor: 1_405_000, droplets: 200_000, ice: 10_000 })
+  Water { droplets, ice, snow, .. } = forecast(cell, 2h, 60s).last().after.water
+  expect droplets == 0 and ice + snow > 250_000
 }
 
 test "nothing melts at or below freezing, however fast melting is" {
-  cell = air(each(0.0, -0.0001, -20.0), Water { ice: 1_000_000, snow: 1_000_000 })
+  cell =
+    air(celsius(each(0.0, -0.0001, -20.0)), 85_000.0, Water { ice: 1_000_000, snow: 1_000_000 })
   expect minute(cell, only(each(Process.ice_melting, :snow_melting), 1e300)).0 == cell
 }
 
 test "melting stops when it has cooled the air to freezing" {
-  (after, account) = minute(air(0.1, Water { snow: 2_000_000 }), only(:snow_melting, 100.0))
+  (after, account) =
+    minute(air(celsius(0.1), 85_000.0, Water { snow: 2_000_000 }), only(:snow_melting, 100.0))
   expect freezing_point <= after.temperature < freezing_point + 0.002
   expect 295_000 < account.snow_melting < 302_000
 }
 
 test "freezing stops when it has warmed the air to freezing" {
-  (after, _) = minute(air(-0.1, Water { rain: 2_000_000 }), only(:rain_freezing, 100.0))
+  (after, _) =
+    minute(air(celsius(-0.1), 85_000.0, Water { rain: 2_000_000 }), only(:rain_freezing, 100.0))
   expect freezing_point - 0.002 < after.temperature <= freezing_point
 }
 
 test "snow outlasts a degree of warmth in dry air, which it cools by sublimating" {
-  (after, account) = minute(air(1.0, Water { vapor: 1_000_000, snow: 2_000_000 }))
+  (after, account) =
+    minute(air(celsius(1.0), 85_000.0, Water { vapor: 1_000_000, snow: 2_000_000 }))
   expect account.snow_melting == 0 and after.temperature < freezing_point
 }
 
@@ -90,7 +87,7 @@ test "rain forms only from droplets beyond the threshold, or where it's already 
     Water { droplets: 500_000 },
     Water { droplets: 600_000 },
     Water { droplets: 100_000, rain: 1_000_000 },
-  ].map(water => minute(air(5.0, water), settings).1.rain_formation)
+  ].map(water => minute(air(celsius(5.0), 85_000.0, water), settings).1.rain_formation)
   expect formed == [0, 6000, 30_000]
 }
 
@@ -105,7 +102,7 @@ test "rain collects droplets from a seed's worth up, and crowded ones form rain 
     (800_000, 2_000_000, u32.max_value(), 30_000),
   ]
   for (droplets, rain, seed_rain, formed) in cases {
-    cell = Cell { temperature: 278.15, pressure: 100_000.0, water: Water { droplets, rain } }
+    cell = air(278.15, 100_000.0, Water { droplets, rain })
     settings = Settings { ..only(:rain_formation, 0.001), seed_rain }
     expect step_cell(cell, settings.for_step(100s)).1.rain_formation == formed
     expect_plain(cell, 100s, settings)
@@ -113,16 +110,17 @@ test "rain collects droplets from a seed's worth up, and crowded ones form rain 
 }
 
 test "rain forms above -40 °C, and not from there down" {
-  cloud = air(0.0, Water { droplets: 600_000, rain: 1_000_000 })
+  cloud = Water { droplets: 600_000, rain: 1_000_000 }
   formed = [F32(233.16), 233.15, 203.15].map(temperature => {
-    minute(Cell { ..cloud, temperature }, only(:rain_formation, 0.001)).1.rain_formation
+    minute(air(temperature, 85_000.0, cloud), only(:rain_formation, 0.001)).1.rain_formation
   })
 
   expect formed == [186_000, 0, 0]
 }
 
 test "no droplets escape freezing as rain, however cold it is" {
-  after = minute(air(each(-41.0, -70.0), Water { vapor: 130_000, droplets: 3_000_000 })).0
+  thick = Water { vapor: 130_000, droplets: 3_000_000 }
+  after = minute(air(celsius(each(-41.0, -70.0)), 85_000.0, thick)).0
   expect after.water.droplets == 0 and after.water.rain == 0
   expect not is_icing_likely(after, Settings {}.for_step(60s))
 }
@@ -131,8 +129,11 @@ test "however fast rain forms, the other processes and the temperature are the s
   var rng = random.new(seed)
   for _ in 0..20 {
     (cell, time, drawn) = (any_cell(edit rng), any_time(edit rng), any_settings(edit rng))
-    rates = Rates { ..drawn.rates, rain_formation: 0.0 }
-    rainless = Settings { ..drawn, rates, seed_rain: any_seed_rain(edit rng) }
+    rainless = Settings {
+      ..with_rate(drawn, :rain_formation, 0.0),
+      seed_rain: any_seed_rain(edit rng),
+    }
+
     (after, account) = step_cell(cell, drawn.for_step(time))
     (dry, others) = step_cell(cell, rainless.for_step(time))
     expect Account { ..account, rain_formation: 0 } == others
@@ -201,8 +202,14 @@ test "the plain version agrees at the seed of rain and the threshold, and to eit
 }
 
 test "the comparison notices one unit too many or too few, in a cell that holds millions" {
-  cell =
-    air(-15.0, Water { vapor: 1_405_000, droplets: 900_000, ice: 20, rain: 9000, snow: 2_000_000 })
+  cell = air(celsius(-15.0), 85_000.0, Water {
+    vapor: 1_405_000,
+    droplets: 900_000,
+    ice: 20,
+    rain: 9000,
+    snow: 2_000_000,
+  })
+
   settings = each(Settings {}, without_onset)
   account = minute(cell, settings).1
   expect find_stray(account, cell, 60s, settings) is none
@@ -220,8 +227,8 @@ test "the comparison notices one unit too many or too few, in a cell that holds 
 // With no onset, one unit wants less than half a unit of vapor, so it never grows. Two want more.
 test "one unit of ice decides whether a cloud freezes" {
   (rule, ice) = each((Settings {}, u32(999)), (without_onset, u32(1)))
-  settings = Settings { ..rule, rates: Rates { ..default_rates, droplet_freezing: 0.0 } }
-  var clean = air(-15.0, Water { vapor: 1_405_000, droplets: 200_000, ice })
+  settings = with_rate(rule, :droplet_freezing, 0.0)
+  var clean = air(celsius(-15.0), 85_000.0, Water { vapor: 1_405_000, droplets: 200_000, ice })
   var seeded = Cell { ..clean, water: Water { ..clean.water, ice: ice + 1 } }
   for _ in 0..240 {
     for cell in [clean, seeded] { expect_plain(cell, 60s, settings) }
@@ -242,7 +249,7 @@ test "the onset decides whether ice starts, whatever the rate and the step's len
   droplets = u32(1 + rng.below(2_000_000))
   temperature =
     min(if rng.chance(0.3) { drawn.ice_onset } else { F32(220.0 + 52.0 * rng.float()) }, 272.15)
-  cell = Cell { ..air(0.0, Water { droplets }), temperature }
+  cell = air(temperature, 85_000.0, Water { droplets })
   for time in [1us, 1s, 10s, 75s, 24h] {
     ice = step_cell(cell, settings.for_step(time)).0.water.ice
     if temperature <= settings.ice_onset {
@@ -277,14 +284,14 @@ test "ice starts from the onset down, but for the exceptions that README.md name
 
 // README.md tells users of this, under "Short steps".
 test "heat that's too little to show in a 32-bit temperature is lost" {
-  cell = air(-3.0, Water { rain: 2_000_000 })
+  cell = air(celsius(-3.0), 85_000.0, Water { rain: 2_000_000 })
   (after, account) = minute(cell, only(:rain_freezing, 5e-8))
   expect account.rain_freezing == 43 and after.temperature == cell.temperature
 }
 
 test "one unit over a threshold counts, even where 32-bit floats are 32 units apart" {
   settings = Settings { rates: Rates.by(_ => 1e9), rain_threshold: 400_000_000 }
-  expect_plain(air(20.0, Water { droplets: 400_000_001 }), 60s, settings)
+  expect_plain(air(celsius(20.0), 85_000.0, Water { droplets: 400_000_001 }), 60s, settings)
 }
 
 test "a cell in which anything melts is above freezing, and stays so" (seed: u64) {
@@ -332,9 +339,9 @@ test "the wet bulb changes nothing in a cell that's cold, or has no ice or snow"
 test "with no time or no rates, nothing changes" (seed: u64) {
   var rng = random.new(seed)
   cell = any_cell(edit rng)
-  unchanged = (cell, Account.by(_ => 0))
+  unchanged = (cell, nothing)
   expect step_cell(cell, any_settings(edit rng).for_step(0s)) == unchanged
-  expect minute(cell, Settings { rates: Rates.by(_ => 0.0) }) == unchanged
+  expect minute(cell, no_rates) == unchanged
 }
 
 test "however fast droplets form or evaporate, the air isn't carried past saturation" (seed: u64) {

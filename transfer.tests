@@ -1,6 +1,6 @@
 import ./water { ByProcess }
 
-const nothing = Wishes.by(_ => 0.0)
+const no_wishes = Wishes.by(_ => 0.0)
 
 fn no_rain(_staying: u32) -> F32 { 0.0 }
 
@@ -23,7 +23,12 @@ test "a process that's alone moves what it wants from its source to its target" 
 }
 
 test "processes that want too much are scaled back alike" {
-  wanted = Wishes { ..nothing, droplet_evaporation: 1000.0, riming: 600.0, droplet_freezing: 400.0 }
+  wanted = Wishes {
+    ..no_wishes,
+    droplet_evaporation: 1000.0,
+    riming: 600.0,
+    droplet_freezing: 400.0,
+  }
 
   (after, _) = transfer(Water { droplets: 1000 }, wanted, no_rain)
   expect after == Water { vapor: 500, snow: 300, ice: 200 }
@@ -35,19 +40,19 @@ test "rain only gets the droplets that the other processes leave" {
     (F32(900.0), Water { snow: 900, rain: 100 }),
     (F32(2000.0), Water { snow: 1000 }),
   )
-  (before, wanted) = (Water { droplets: 1000 }, Wishes { ..nothing, riming })
+  (before, wanted) = (Water { droplets: 1000 }, Wishes { ..no_wishes, riming })
   expect transfer(before, wanted, _ => 400.0).0 == after
   expect transfer(before, wanted, staying => F32(staying) / 2.0).0.rain
     == (after.droplets + after.rain) / 2
 }
 
 test "a single unit isn't given out twice" {
-  wanted = Wishes { ..nothing, rain_evaporation: 1.0, rain_freezing: 1.0 }
+  wanted = Wishes { ..no_wishes, rain_evaporation: 1.0, rain_freezing: 1.0 }
   expect transfer(Water { rain: 1 }, wanted, no_rain).0 == Water { vapor: 1 }
 }
 
 test "water that arrives in a step doesn't leave in the same step" {
-  wanted = Wishes { ..nothing, condensation: 50.0, droplet_freezing: 50.0 }
+  wanted = Wishes { ..no_wishes, condensation: 50.0, droplet_freezing: 50.0 }
   expect transfer(Water { vapor: 80 }, wanted, no_rain).0 == Water { vapor: 30, droplets: 50 }
 }
 
