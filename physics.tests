@@ -2,7 +2,7 @@ import random
 import ./icing { is_icing_likely }
 import ./test/helpers { air, celsius, forecast, no_rates, nothing, only, with_rate }
 import ./test/plain
-import ./test/samples { any_cell, any_seed_rain, any_settings, any_sky, any_thaw, any_time }
+import ./test/samples { any_cell, any_settings, any_sky, any_thaw, any_time, with_any }
 import ./test/slack { expected_units, find_stray }
 import ./settings { Rates, Settings, default_rates }
 import ./water { Process }
@@ -129,11 +129,7 @@ test "however fast rain forms, the other processes and the temperature are the s
   var rng = random.new(seed)
   for _ in 0..20 {
     (cell, time, drawn) = (any_cell(edit rng), any_time(edit rng), any_settings(edit rng))
-    rainless = Settings {
-      ..with_rate(drawn, :rain_formation, 0.0),
-      seed_rain: any_seed_rain(edit rng),
-    }
-
+    rainless = with_any(with_rate(drawn, :rain_formation, 0.0), [:seed_rain], edit rng)
     (after, account) = step_cell(cell, drawn.for_step(time))
     (dry, others) = step_cell(cell, rainless.for_step(time))
     expect Account { ..account, rain_formation: 0 } == others

@@ -1,6 +1,6 @@
 // Draws cells and settings from all that's accepted, favoring the edges.
 
-import cloudstep { Cell, Rates, Settings, Water, default_rates }
+import cloudstep { Cell, Process, Rates, Settings, Water, default_rates }
 import random { Rng }
 import ./plain
 
@@ -105,50 +105,53 @@ fn saturation(temperature: F64, pressure: F64) -> F64 {
   0.622e9 * 611.2 * (17.62 * t / (243.12 + t)).exp() / pressure
 }
 
-pub fn any_settings(edit rng: Rng) -> Settings {
-  Settings { ..any_but_seed_rain(edit rng), seed_rain: any_seed_rain(edit rng) }
-}
+// The settings are drawn in these groups. Give a new setting a new group, since same-answers.stet's
+// digests rest on just what each of these draws.
+pub type Group = conversions | icing_threshold | onset | grades | wet_bulb | seed_rain
 
-pub fn any_seed_rain(edit rng: Rng) -> u32 { any_threshold(edit rng, Settings {}.seed_rain) }
+pub fn any_settings(edit rng: Rng) -> Settings { with_any(Settings {}, Group.all, edit rng) }
 
-// A digest in same-answers.stet rests on these draws, so draw any new setting in `any_settings`.
-pub fn any_but_seed_rain(edit rng: Rng) -> Settings {
-  Settings { ..any_but_wet_bulb(edit rng), melt_by_wet_bulb: rng.chance(0.5) }
-}
-
-// Another digest rests on these.
-pub fn any_but_wet_bulb(edit rng: Rng) -> Settings {
-  settings = any_but_grades(edit rng)
-  with_any_grades(edit rng, settings)
-}
-
-pub fn with_any_grades(edit rng: Rng, settings: Settings) -> Settings {
-  usual = Settings {}
-  liquid = [
-    any_threshold(edit rng, usual.moderate_liquid),
-    any_threshold(edit rng, usual.severe_liquid),
-  ].sorted()
-  rain = [
-    any_threshold(edit rng, usual.moderate_rain),
-    any_threshold(edit rng, usual.severe_rain),
-  ].sorted()
-  Settings {
-    ..settings,
-    moderate_liquid: liquid[0],
-    severe_liquid: liquid[1],
-    moderate_rain: rain[0],
-    severe_rain: rain[1],
+// Draws these groups in turn, and leaves the other settings as they are.
+pub fn with_any(given: Settings, groups: [Group], edit rng: Rng) -> Settings {
+  var settings = copy given
+  for group in groups {
+    match group {
+      :conversions => draw_conversions(edit settings, edit rng)
+      :icing_threshold => settings.icing_threshold = any_threshold(edit rng, usual.icing_threshold)
+      :onset => {
+        settings.ice_onset = any_ice_onset(edit rng)
+        settings.seed_ice = any_threshold(edit rng, usual.seed_ice)
+      }
+      :grades => {
+        (settings.moderate_liquid, settings.severe_liquid) =
+          any_limits(edit rng, usual.moderate_liquid, usual.severe_liquid)
+        (settings.moderate_rain, settings.severe_rain) =
+          any_limits(edit rng, usual.moderate_rain, usual.severe_rain)
+      }
+      :wet_bulb => settings.melt_by_wet_bulb = rng.chance(0.5)
+      :seed_rain => settings.seed_rain = any_threshold(edit rng, usual.seed_rain)
+    }
   }
+
+  settings
 }
 
-// And another on these.
-pub fn any_but_grades(edit rng: Rng) -> Settings {
-  Settings {
-    ..any_conversions(edit rng),
-    icing_threshold: any_threshold(edit rng, Settings {}.icing_threshold),
-    ice_onset: any_ice_onset(edit rng),
-    seed_ice: any_threshold(edit rng, Settings {}.seed_ice),
-  }
+const usual = Settings {}
+
+// Draws the rates, and the thresholds for rain and snow. One time in five, it leaves them all.
+fn draw_conversions(edit settings: Settings, edit rng: Rng) {
+  if rng.chance(0.2) { return }
+
+  factors = List.filled_by(Process.all.size, _ => any_factor(edit rng))
+  settings.rates = Rates.by(process => default_rates.get(process) * factors[Int(process)])
+  settings.rain_threshold = u32(any_amount(edit rng))
+  settings.snow_threshold = u32(any_amount(edit rng))
+}
+
+// Draws a moderate setting and a severe one that's no lower.
+fn any_limits(edit rng: Rng, moderate: u32, severe: u32) -> (u32, u32) {
+  (first, second) = (any_threshold(edit rng, moderate), any_threshold(edit rng, severe))
+  (min(first, second), max(first, second))
 }
 
 fn any_ice_onset(edit rng: Rng) -> F32 {
@@ -156,24 +159,11 @@ fn any_ice_onset(edit rng: Rng) -> F32 {
   F32(233.15 + 40.0 * rng.float())
 }
 
-fn any_threshold(edit rng: Rng, usual: u32) -> u32 {
+fn any_threshold(edit rng: Rng, by_default: u32) -> u32 {
   match rng.below(8) {
-    0 => usual
+    0 => by_default
     1 => u32(one_of(edit rng, [1e9, 2_147_483_648.0, 4_294_967_295.0]).to_int_clamped())
     else => u32(any_amount(edit rng))
-  }
-}
-
-// Draws the rates, and the thresholds for rain and snow. A digest in same-answers.stet rests on
-// these draws too.
-pub fn any_conversions(edit rng: Rng) -> Settings {
-  if rng.chance(0.2) { return Settings {} }
-
-  var rates = List.filled_by(15, _ => any_factor(edit rng))
-  Settings {
-    rates: Rates.by(process => default_rates.get(process) * rates[Int(process)]),
-    rain_threshold: u32(any_amount(edit rng)),
-    snow_threshold: u32(any_amount(edit rng)),
   }
 }
 
