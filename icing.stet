@@ -9,8 +9,11 @@ pub type Grade = no_icing | light | moderate | severe
 
 pub inline fn Grade.is_at_least(self, other: Grade) -> Bool { Int(self) >= Int(other) }
 
-// A cell has the mark of its own grade, and those of the milder ones.
+// What a report notes of a cell. It has the mark of its own grade and those of the milder ones,
+// with `icing` for light. The last mark isn't a grade, and says that it has freezing rain.
 pub type Mark = icing | moderate | severe | freezing_rain
+
+pub const mark_count = Mark.all.size
 
 // The gas constant of dry air, in J/kg/K.
 const gas_constant: F32 = 287.05

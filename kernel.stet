@@ -5,14 +5,13 @@ part proofs/kernel
 
 import masks
 import ./answers {
-  account_in_grid, account_of, after_grid_step, after_step, ends_marked, is_cloudy, moved_in,
-  moved_in_grid,
+  account_in_grid, after_grid_step, after_step, ends_marked, is_cloudy, moved_in, moved_in_grid,
 }
 import ./cell { Cell, min_pressure, min_temperature }
 import ./cell_set { CellSet }
 import ./cells { Cells, View }
 import ./grid { Grid }
-import ./icing { Mark }
+import ./icing { Mark, mark_count }
 import ./physics { is_clear, step_cell }
 import ./round { Pick, Round, Turn, round_size, start_of }
 import ./rows { has_lane, is_picked, is_rising, lanes, picked_cells, rank_in, same_cells, unpack }
@@ -32,7 +31,7 @@ claim round_size == group_size
 // What happened to a batch's cells in a step.
 pub type Batch {
   // For each mark, the cells that ended the step with it.
-  pub readonly marked: [CellSet; 4] = [CellSet(), CellSet(), CellSet(), CellSet()],
+  pub readonly marked: [CellSet; mark_count] = [CellSet(); mark_count],
   pub readonly totals: ByProcess<Int> = ByProcess<Int>.by(_ => 0),
   // Whether the step stopped at a cell that's out of range. It then has to be undone.
   pub readonly is_refused: Bool = false,
@@ -342,7 +341,7 @@ inline fn put_back(
 
 // Adds each of a round's cells to the sets of its marks.
 inline fn note_marks(
-  edit marked: [CellSet; 4],
+  edit marked: [CellSet; mark_count],
   round: Round,
   original: ProofOnly<List<Cell>>,
   done: ProofOnly<List<Int>>,

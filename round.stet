@@ -7,7 +7,7 @@ import masks
 import ./answers { account_of, after_step, moved_in }
 import ./cell { Cell }
 import ./cells { Cells }
-import ./icing { Mark, has_mark }
+import ./icing { Mark, has_mark, mark_count }
 import ./physics { Drive, drive_of, settle, step_cell, wishes }
 import ./rivals { Rival, Wishes, rival_count }
 import ./rows { has_lane, lanes, pack, picked_cells, rank_in, ranks, same_cells, set_lanes }
@@ -16,15 +16,22 @@ import ./settings { StepSettings }
 import ./tally { Tally, cells_between_checks, max_checks }
 import ./water { Process, Water }
 
+// Each row gives a cell to each of the tally's lanes, and the tally only makes room after a round.
+// So a round can have no more rows than this. Its cells then also fit a mark's 64 bits.
 const round_rows = cells_between_checks
 pub const round_size = round_rows * lanes
 
 // The row that fills a round may not fit, and the rest of its cells then wait for the next one.
 const capacity = round_size + lanes
 
+// A round finds its saturations, its drives and its wishes, and then settles.
+const stage_count = 4
+
 type RowNumber = Int where 0 <= it < round_rows
 type Place = Int where 0 <= it < round_size
-pub type Turn = Int where 0 <= it < 4 * round_rows
+
+// One stage of one row.
+pub type Turn = Int where 0 <= it < stage_count * round_rows
 
 // The cells that `mask` picks from the grid's row at `at`, which are in the round from `place` on.
 pub data Pick { at: Size, mask: u16, place: Place }
@@ -55,7 +62,7 @@ pub type Round {
   // The last pick's cells that didn't fit.
   waiting: u16 = 0,
   // For each mark, a bit for each place, which is set if that cell has the mark after the step.
-  marks: [u64; 4] = [0; 4],
+  marks: [u64; mark_count] = [0; mark_count],
   // Where in the batch each of its cells came from.
   pub readonly sources: ProofOnly<List<Int>> = proof_only([]),
 }
@@ -216,7 +223,7 @@ internal inline fn Round.step(
   }
 
   var faults = [u32(0); lanes]
-  @marks = [0; 4]
+  @marks = [0; mark_count]
   for row in 0..rows {
     invariant every k in 0..lanes { tally.room(k) >= round_rows - row }
     invariant is_clean(faults) == are_in_range(@before, row * lanes)
@@ -392,7 +399,7 @@ internal inline fn Round.marked_in(self, pick: Pick, mark: Mark) -> u16 {
   }
 
   (rank, bits) = (ranks(pick.mask), u32.wrap(@marks[Int(mark)] >> pick.place))
-  pick.mask & masks.bitmask_x16(k => (bits >> (rank[k] & 15)) & 1 == 1)
+  pick.mask & masks.bitmask_x16(k => (bits >> (rank[k] & (lanes - 1))) & 1 == 1)
 }
 
 // Starts the next round, with any cells that were left waiting.

@@ -12,28 +12,35 @@ import ./cells { Cells }
 import ./rows { lanes }
 import ./water { Water }
 
-pub const group_size = 4 * lanes
+// The packing needs as many rows as a value has bytes.
+const group_rows = 4
+pub const group_size = group_rows * lanes
+
+// A cell's quantities are its temperature, its pressure and its five amounts, in that order.
+const quantity_count = 7
 
 type Row = [u32; lanes]
 
 // Rows are kept in pages of one size, so that those which one batch frees can serve any other, and
 // a grid's memory follows its cloud. No group is split between pages.
 const page_rows = 2048
-const max_group_rows = 7 * 4
+
+// The most rows that one group adds to a page.
+const max_kept_rows = quantity_count * group_rows
 
 // How many of each value's low bytes are kept, which is also how many rows they take.
 table Width | rows: Size {
   same      | 0
   narrow    | 3
-  full      | 4
+  full      | group_rows
 }
 
 data Group {
   page: u32,
   start: u16,
   // For each quantity, the first cell's value, which has the bytes that the rows leave out.
-  firsts: [u32; 7] = [0; 7],
-  widths: [Width; 7] = [:same; 7],
+  firsts: [u32; quantity_count] = [0; quantity_count],
+  widths: [Width; quantity_count] = [:same; quantity_count],
   cells: ProofOnly<List<Cell>>,
 }
 
@@ -49,7 +56,7 @@ pub type Snapshot {
   claim @pages.size <= @groups.size
   claim every g, group in @groups {
     group.page < @pages.size
-      and keeps_quantities(@pages[group.page], group, 7)
+      and keeps_quantities(@pages[group.page], group, quantity_count)
       and identical(group.cells, @cells[g * group_size..(g + 1) * group_size])
   }
 
@@ -64,7 +71,7 @@ pub fn Snapshot.reset(edit self, cells: Size) {
   @groups.clear()
   @groups.reserve_exact(count)
   @pages.clear()
-  @page_size = min(count * max_group_rows, page_rows)
+  @page_size = min(count * max_kept_rows, page_rows)
 }
 
 pub fn Snapshot.size(self) -> Size {
@@ -73,10 +80,20 @@ pub fn Snapshot.size(self) -> Size {
   @groups.size * group_size
 }
 
-// Fetches a little of the memory that the next groups will be written to. `part` counts from 0.
-pub inline fn Snapshot.prefetch(self, part: Size) {
+// A full round has 16 turns, so at two rows each it fetches all that a group may add.
+const rows_per_turn = 2
+
+// Fetching starts this many rows past the last one that was written, since the round before has
+// already fetched those between.
+const prefetch_lead = 16
+
+// Fetches a little of the memory that the next groups will be written to. A round calls it at each
+// of its turns, which count from 0.
+pub inline fn Snapshot.prefetch(self, turn: Size) {
   rows = @pages.last() else return
-  for k in 0..2 { rows.prefetch(rows.size + 16 + 2 * part + k) }
+  for k in 0..rows_per_turn {
+    rows.prefetch(rows.size + prefetch_lead + rows_per_turn * turn + k)
+  }
 }
 
 // Adds the first `group_size` of `cells`.
@@ -85,7 +102,7 @@ internal inline fn Snapshot.add<n>(edit self, cells: Cells<n>) {
   proved require @cells.size <= u32.max_value()
   claim identical(@cells, old @cells + cells.first(group_size))
 
-  if @pages.is_empty() or @pages[@pages.size - 1].size > page_rows - max_group_rows {
+  if @pages.is_empty() or @pages[@pages.size - 1].size > page_rows - max_kept_rows {
     @pages.push([])
     @pages[@pages.size - 1].reserve_exact(@page_size)
   }
@@ -107,7 +124,9 @@ internal inline fn Snapshot.add<n>(edit self, cells: Cells<n>) {
   add_values(edit rows, edit group, 5, i => cells.rain[i])
   add_values(edit rows, edit group, 6, i => cells.snow[i])
   @cells = proof_only(@cells + cells.first(group_size))
-  prove every earlier in old @groups { keeps_quantities(@pages[earlier.page], earlier, 7) }
+  prove every earlier in old @groups {
+    keeps_quantities(@pages[earlier.page], earlier, quantity_count)
+  }
 }
 
 inline fn add_values(
@@ -116,20 +135,20 @@ inline fn add_values(
   quantity: Int,
   value: fn(Int) -> u32,
 ) {
-  require 0 <= quantity < 7
+  require 0 <= quantity < quantity_count
   proved require keeps_quantities(rows, group, quantity), start_of(group, quantity) == rows.size
   proved require group.cells.size == group_size
   proved require every i in 0..group_size { value(i) == bits_of(group.cells[i])[quantity] }
-  proved require every later in quantity..7 { group.widths[later] == :same }
+  proved require every later in quantity..quantity_count { group.widths[later] == :same }
   claim keeps_quantities(rows, group, quantity + 1), start_of(group, quantity + 1) == rows.size
-  claim every later in quantity + 1..7 { group.widths[later] == :same }
-  claim (old rows).is_prefix_of(rows), rows.size <= (old rows).size + 4
+  claim every later in quantity + 1..quantity_count { group.widths[later] == :same }
+  claim (old rows).is_prefix_of(rows), rows.size <= (old rows).size + group_rows
   claim identical(group.cells, old group.cells)
 
   spec all = values_of(group.cells, quantity)
   first = value(0)
-  var values = [[u32(0); lanes]; 4], differences = [u32(0); lanes]
-  for row in 0..4 {
+  var values = [[u32(0); lanes]; group_rows], differences = [u32(0); lanes]
+  for row in 0..group_rows {
     invariant every r in 0..row {
       every k in 0..lanes {
         values[r][k] == all[r * lanes + k] and covers(differences[k], values[r][k] ^ first)
@@ -161,7 +180,7 @@ inline fn add_values(
 
     // Each of the first three rows carries a byte of the fourth in place of its own top byte.
     for row in 0..3 {
-      invariant every r in row..4 { values[r] == whole[r] }
+      invariant every r in row..group_rows { values[r] == whole[r] }
       invariant every r in 0..row {
         every k in 0..lanes {
           rows[(old rows).size + r][k] == narrowed(whole[r][k], whole[3][k], r)
@@ -189,7 +208,7 @@ inline fn add_values(
     }
   } else {
     group.widths[quantity] = :full
-    for row in 0..4 { rows.push(values[row]) }
+    for row in 0..group_rows { rows.push(values[row]) }
   }
 
   proof quantity_is_added(old rows, rows, old group, group, quantity)
@@ -206,7 +225,7 @@ pub fn Snapshot.cell(self, i: Size) -> Cell {
   var values = group.firsts, start = Int(group.start)
   for quantity, edit value in values {
     invariant start == start_of(group, quantity)
-    invariant every q in 0..7 {
+    invariant every q in 0..quantity_count {
       values[q]
         == if q < quantity { bits_of(group.cells[i % group_size])[q] } else { group.firsts[q] }
     }

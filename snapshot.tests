@@ -10,10 +10,10 @@ test "every cell comes back exactly, whichever bits vary" (count: u8, seed: u64)
   var rng = random.new(seed), snapshot = Snapshot(), kept = List<Cell>()
   for _ in 0..count % 4 {
     var cells = Cells<group_size> {}
-    varying = List.filled_by(7, _ => rng.choice([0, 1, 8, 16, 23, 24, 25, 32]) else 0)
-    bases = List.filled_by(7, _ => u32(rng.below(1 << 32)))
+    varying = List.filled_by(quantity_count, _ => rng.choice([0, 1, 8, 16, 23, 24, 25, 32]) else 0)
+    bases = List.filled_by(quantity_count, _ => u32(rng.below(1 << 32)))
     for i in 0..group_size {
-      drawn = List.filled_by(7, q => bases[q] ^ u32(rng.below(1 << varying[q])))
+      drawn = List.filled_by(quantity_count, q => bases[q] ^ u32(rng.below(1 << varying[q])))
 
       // Clearing a bit of the exponent rules out a NaN, which is never in range.
       cells.temperature[i] = F32.from_bits(drawn[0] & ~(1 << 30))

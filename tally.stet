@@ -2,9 +2,10 @@
 
 import masks
 import ./rows { lanes }
-import ./water { Account, ByProcess, Process, Water, max_water }
+import ./water { Account, ByProcess, Process, Water, max_water, process_count }
 
-// A lane may be given this many cells between calls of `make_room`.
+// A lane may be given this many cells between calls of `make_room`. That's as many as 32 bits can
+// count, if each holds `max_water`.
 pub const cells_between_checks = 4
 
 // No total can overflow in this many checks.
@@ -13,10 +14,10 @@ pub const max_checks = 1 << 26
 const high_water = u32.max_value() - cells_between_checks * max_water
 
 pub type Tally {
-  recent: [[u32; lanes]; 15] = [[0; lanes]; 15],
+  recent: [[u32; lanes]; process_count] = [[0; lanes]; process_count],
   // All the water of each lane's recent cells, which is at least what any process moved in them.
   water: [u32; lanes] = [0; lanes],
-  earlier: [Int; 15] = [0; 15],
+  earlier: [Int; process_count] = [0; process_count],
   // How often `make_room` has been called.
   pub readonly checks: ProofOnly<Int> = proof_only(0),
 }
@@ -73,7 +74,7 @@ internal inline fn Tally.make_room(edit self) {
   if masks.bitmask_x16(k => @water[k] > high_water) == 0 { return }
 
   for process in Process.all { @earlier[Int(process)] = @total(process) }
-  @recent = [[0; lanes]; 15]
+  @recent = [[0; lanes]; process_count]
   @water = [0; lanes]
 }
 

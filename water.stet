@@ -51,6 +51,8 @@ pub table Process     | source: Form | target: Form {
   snow_melting        | :snow        | :rain
 }
 
+pub const process_count = Process.all.size
+
 // A value for each process.
 pub data ByProcess<T> {
   condensation: T,

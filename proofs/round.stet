@@ -73,7 +73,7 @@ proof fn stages_make_a_step(cell: Cell, settings: StepSettings) {
 }
 
 // No cell from this place on has a mark.
-spec fn are_unmarked(marks: [u64; 4], start: Int) -> Bool {
+spec fn are_unmarked(marks: [u64; mark_count], start: Int) -> Bool {
   require 0 <= start
 
   every mark: Mark {

@@ -2,7 +2,7 @@
 
 part of snapshot
 
-spec fn bits_of(cell: Cell) -> [u32; 7] {
+spec fn bits_of(cell: Cell) -> [u32; quantity_count] {
   Water { vapor, droplets, ice, rain, snow } = cell.water
   [cell.temperature.bits(), cell.pressure.bits(), vapor, droplets, ice, rain, snow]
 }
@@ -10,7 +10,7 @@ spec fn bits_of(cell: Cell) -> [u32; 7] {
 spec fn values_of(cells: [Cell], quantity: Int) -> List<u32> {
   opaque
 
-  require 0 <= quantity < 7
+  require 0 <= quantity < quantity_count
   claim result.size == cells.size
   claim every i in 0..cells.size { result[i] == bits_of(cells[i])[quantity] }
 
@@ -19,7 +19,7 @@ spec fn values_of(cells: [Cell], quantity: Int) -> List<u32> {
 
 // Where a quantity's rows start.
 spec fn start_of(group: Group, quantity: Int) -> Int {
-  require 0 <= quantity <= 7
+  require 0 <= quantity <= quantity_count
   claim result >= group.start
 
   group.start + group.widths[..quantity].sum(width => width.rows)
@@ -29,7 +29,7 @@ spec fn start_of(group: Group, quantity: Int) -> Int {
 spec fn keeps_quantities(rows: [Row], group: Group, count: Int) -> Bool {
   opaque
 
-  require 0 <= count <= 7
+  require 0 <= count <= quantity_count
 
   group.cells.size == group_size
     and start_of(group, count) <= rows.size
@@ -55,7 +55,7 @@ spec fn keeps_values(rows: [Row], start: Int, width: Width, first: u32, values: 
 }
 
 spec fn kept_value(rows: [Row], start: Int, width: Width, first: u32, row: Int, k: Int) -> u32 {
-  require 0 <= start, start + width.rows <= rows.size, 0 <= row < 4, 0 <= k < lanes
+  require 0 <= start, start + width.rows <= rows.size, 0 <= row < group_rows, 0 <= k < lanes
 
   match width {
     :same => first
@@ -99,12 +99,16 @@ proof fn narrowing_loses_nothing(first: u32, a: u32, b: u32, c: u32, d: u32) {
 }
 
 proof fn quantities_stay(rows: [Row], later: [Row], group: Group, count: Int) {
-  require 0 <= count <= 7, keeps_quantities(rows, group, count), rows.is_prefix_of(later)
+  require 0 <= count <= quantity_count,
+    keeps_quantities(rows, group, count),
+    rows.is_prefix_of(later)
   claim keeps_quantities(later, group, count)
 }
 
 proof fn quantity_is_added(rows: [Row], later: [Row], group: Group, next: Group, quantity: Int) {
-  require 0 <= quantity < 7, keeps_quantities(rows, group, quantity), rows.is_prefix_of(later)
+  require 0 <= quantity < quantity_count,
+    keeps_quantities(rows, group, quantity),
+    rows.is_prefix_of(later)
   require start_of(group, quantity) == rows.size
   require next.start == group.start, identical(next.cells, group.cells)
   require every q in 0..quantity {
