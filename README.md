@@ -1,69 +1,129 @@
 # cloudstep
 
-Moves water among vapor, droplets, ice, rain and snow in every cell of a weather model, without creating or losing any. A step returns the new state, an account of each process in each cell, and the cells where icing is likely, with how bad it is. A history follows that through a forecast.
+This package does one job for a weather model. In every cell of air, it moves water among vapor, droplets, ice, rain and snow, without creating or losing any, and adjusts the temperature for the heat that this releases. From that it tells a forecaster where a cold cloud still holds liquid, so that icing is likely, and how bad that icing is.
 
-## Using it
-Add the package to your project with `stet add DIR weather/cloudstep`, where DIR is this folder.
+Cells don't affect each other. Rain and snow don't fall and pressure doesn't change, so moving anything between cells is your model's job.
+
+That no water is lost, that no amount goes negative and that nothing melts below freezing are proved, for every input. How much water each process moves, and the new temperature, are only tested. [What's proved, and what's tested](#whats-proved-and-whats-tested) has the whole list.
+
+## Running a forecast
+Add the package to your project with `stet add DIR weather/cloudstep`, where DIR is this folder. This program follows a cold cloud, a thick cloud and a snowfall for half an hour.
 ```stet
-import weather/cloudstep { Grid, Outcome, Rates, Settings, default_rates }
+import weather/cloudstep { Cell, CellHistory, Grid, History, Report, Settings, Water }
 
 fn main() {
-  // Each list has an item for each cell. Water is in micrograms per kilogram of moist air.
-  before = Grid {
-    temperature: [265.0, 275.0],  // K
-    pressure: [80_000.0, 100_000.0],  // Pa
-    vapor: [2_700_000, 4_300_000],
-    droplets: [250_000, 0],
-    ice: [0, 0],
-    rain: [0, 0],
-    snow: [0, 400_000],
+  // Temperatures are in kelvins and pressures in pascals. A million units of water are 1 g/kg.
+  var grid = Grid.of([
+    Cell {
+      temperature: 252.15,
+      pressure: 80_000.0,
+      water: Water { vapor: 898_770, droplets: 300_000 },
+    },
+    Cell {
+      temperature: 265.15,
+      pressure: 85_000.0,
+      water: Water { vapor: 2_459_425, droplets: 900_000 },
+    },
+    Cell {
+      temperature: 275.15,
+      pressure: 100_000.0,
+      water: Water { vapor: 2_200_000, snow: 1_000_000 },
+    },
+  ])
+
+  settings = Settings { melt_by_wet_bulb: true }
+  var report = Report(), history = History(grid.size())
+  while history.time() < 30m {
+    // A real model would move its air, and let its rain and snow fall, between steps.
+    cloudstep.step_in_place(edit grid, edit report, 75s, settings)
+    history.add(report)
   }
 
-  settings = Settings { rates: Rates { ..default_rates, snow_melting: 0.002 } }
-  Outcome { grid, report } = cloudstep.step(before, 60s, settings)
-  Console.print("{grid.temperature[1].to_fixed(2)} K")  // 274.96 K
-  Console.print("{report.account(1).snow_melting} melted")  // 88800 melted
-  Console.print("icing in {report.icing_cells()}")  // icing in [0]
+  for i in 0..grid.size() {
+    Console.print("Cell {i} ends at {grid.temperature[i].to_fixed(2)} K, graded {report.grade(i)}.")
+  }
+
+  for i in history.cells_at_least(:light) {
+    CellHistory { worst, icing_time, had_freezing_rain, .. } = history.cell(i)
+    rain = if had_freezing_rain { ", with freezing rain" } else { "" }
+    Console.print("Cell {i} had icing for {icing_time}, and was {worst} at worst{rain}.")
+  }
 }
 ```
-- In a time loop, call `step_in_place(edit grid, edit report, time, settings)`, starting from `Report()`. It never copies the grid, as `step` has to if you use the old one afterward.
-- `Settings` also has `rain_threshold` (0.5 g/kg), `snow_threshold` (0.05 g/kg) and `icing_threshold` (0.05 g/kg), all in units of water. Icing is likely in a cell that ends the step at or below 0 °C, with more droplets and rain together than `icing_threshold`, or with freezing rain (see Grades).
-- `ice_onset` (253.15 K) and `seed_ice` (1,000 units) say when a cloud freezes. At or below `ice_onset`, droplets freeze until there's `seed_ice` of ice, which then grows (the exceptions are under Only tested). A warmer cloud stays liquid unless it holds that much ice or that much snow, or has rain, which freezes to snow. With 273.15 K and 0 there's no such rule, and the length of the step can decide whether a cloud freezes.
-- `seed_rain` (1,000 units, and any amount is accepted) is the least rain that collects droplets. With less, only droplets beyond `rain_threshold` form rain, and the trace still evaporates and freezes. With 0, a few units of rain and the length of the step can decide whether a cloud turns to rain.
-- `melt_by_wet_bulb` (off) has ice and snow melt by the wet-bulb temperature, so that in dry air snow stays snow at a few degrees of warmth (see The formulas). Every other process still goes by the air's temperature, and so do icing, freezing rain and the grades. It may change from one step to the next.
-- A step fails if the lists differ in size, the time is negative, a rate is negative or isn't finite, `ice_onset` isn't from 233.15 to 273.15 K, `moderate_liquid` or `moderate_rain` is above its severe setting, or a cell is outside 140 to 350 K, outside 1 to 120,000 Pa, or has over 1 kg/kg of water.
-- `Grid.of(cells)` and `grid.cell(i)` work with one `Cell` at a time, and `report.total(process)` adds up the accounts.
+It prints:
+```text
+Cell 0 ends at 252.63 K, graded no_icing.
+Cell 1 ends at 265.16 K, graded severe.
+Cell 2 ends at 272.40 K, graded no_icing.
+Cell 0 had icing for 1200s, and was light at worst.
+Cell 1 had icing for 1800s, and was severe at worst, with freezing rain.
+```
+The first cloud froze in 20 minutes, the second turned to freezing rain, and the snow never melted. To run it from this folder, use `stet run demo/forecast.stet`. Another demo, demo/main.stet, prints the water in a column of winter air.
 
-The demo follows a column of winter air: `stet build demo/main.stet -o tmp/demo && tmp/demo`.
+A forecast has three parts:
+- **The grid is your model's state.** It has a list for each of `temperature`, `pressure`, `vapor`, `droplets`, `ice`, `rain` and `snow`, with an item for each cell, and you may read and write them directly. `Grid.of(cells)` and `grid.cell(i)` work with one `Cell` at a time. Water is counted in whole units, and a unit is a microgram in a kilogram of moist air.
+- **The report says what happened in the last step.** `report.account(i)` has the units that each process moved in a cell, as in `report.account(2).snow_melting`, and `report.total(process)` adds those up. `report.icing_cells()` lists the cells where icing is likely (see [Grades](#grades)).
+- **The history adds up the reports,** if you want to know about icing over the whole forecast (see [A history](#a-history)).
+
+`step_in_place` writes over the grid and the report, and never copies the grid. For a single step, `cloudstep.step(grid, time, settings)` returns an `Outcome` with a new `grid` and `report`. It has to copy the grid if you use the old one afterward.
+
+Both very short and very long steps can mislead, so read [Short steps](#short-steps) and [Long steps](#long-steps) before you choose a length.
+
+## Settings
+You may leave out any setting, or all of them, and they may change from one step to the next. Amounts are in units of water unless the table says otherwise.
+
+| Setting | Default | What it does |
+|-|-|-|
+| `rates` | `default_rates` | It has a rate for each process in [The formulas](#the-formulas). To change one, write `Rates { ..default_rates, snow_melting: 0.002 }`. |
+| `rain_threshold` | 500,000 | Droplets beyond this turn to rain, even where there's no rain to collect them. |
+| `seed_rain` | 1,000 | This is the least rain that collects droplets. A smaller trace still evaporates and freezes. |
+| `snow_threshold` | 50,000 | Ice beyond this clumps into snow. |
+| `ice_onset` | 253.15 K | Droplets start to freeze at or below this temperature. It may be from 233.15 to 273.15 K. |
+| `seed_ice` | 1,000 | From the onset down, droplets freeze until there's this much ice, which then grows. In warmer air, less ice or snow than this doesn't grow. |
+| `melt_by_wet_bulb` | `false` | Ice and snow melt by the wet-bulb temperature, and not by the air's. |
+| `icing_threshold` | 50,000 | Icing is likely in a cold cell that has more droplets and rain together than this. |
+| `moderate_liquid` | 600,000 µg/m³ | Icing is at least moderate where the liquid content is over this. |
+| `severe_liquid` | 1,200,000 µg/m³ | Icing is severe where the liquid content is over this. |
+| `moderate_rain` | 10,000 | A cold cell with more rain than this has freezing rain, and its icing is at least moderate. |
+| `severe_rain` | 100,000 | Icing is severe where there's more rain than this. |
+
+**The seeds keep a trace from deciding a cloud's fate.** A cloud that's warmer than `ice_onset` stays liquid unless it holds `seed_ice` of ice or of snow, or has rain, which freezes to snow. With an `ice_onset` of 273.15 K and a `seed_ice` of 0 there's no such rule, and the length of the step can decide whether a cloud freezes. Likewise, with a `seed_rain` of 0, a few units of rain and the length of the step can decide whether a cloud turns to rain.
+
+### Snow in warm air
+With `melt_by_wet_bulb`, snow in dry air stays snow at a few degrees of warmth. Every other process still goes by the air's temperature, and so do icing, freezing rain and the grades.
+
+Even so, **snow alone can still end in a warning of freezing rain,** and sooner than without the setting. That happens where the wet-bulb temperature starts a little above 0 °C, so that some snow melts before the air has cooled to freezing. A cell at 275.15 K and 100,000 Pa, with 3,000,000 of vapor and 1,000,000 of snow, gets 45 minutes of moderate icing with freezing rain in an hour of 75 s steps, starting at 900 s. With 10 s steps it gets none in that hour. With the setting off, its icing starts at 3,825 s.
+
+## When a step fails
+A step that fails changes neither the grid nor the report. It fails for just these reasons:
+- The time is negative.
+- A rate is negative or isn't finite.
+- `ice_onset` isn't from 233.15 to 273.15 K.
+- `moderate_liquid` or `moderate_rain` is above its severe setting.
+- The grid's lists differ in size.
+- A cell is outside 140 to 350 K, is outside 1 to 120,000 Pa, or has more than a kilogram of water in a kilogram.
+
+A step can itself carry a cell past 140 or 350 K, and the next one then fails. Real weather is far from both.
 
 ## Grades
+Icing is likely in a cell that ends the step at or below 0 °C, with more droplets and rain together than `icing_threshold`, or with freezing rain. `report.is_icing(i)` says whether it is.
+
 `report.grade(i)` says how bad a cell's icing is, and `report.has_freezing_rain(i)` whether it has freezing rain. `report.cells_at_least(grade)` lists the cells of that grade or worse, in order, and `grade.is_at_least(other)` compares two. A report goes by the cell as it ended the step, whatever happens to the grid later.
 
 A cell has freezing rain if it's at or below 0 °C, with more rain than `moderate_rain`. Its liquid content is (droplets + rain) × pressure / (287.05 × temperature), in micrograms per cubic meter. Its grade is the first that fits:
 
 | Grade | When |
 |-|-|
-| `:no_icing` | Icing isn't likely. (`none` is a reserved word.) |
-| `:severe` | The content is over `severe_liquid` (1,200,000), or the rain is over `severe_rain` (100,000 units). |
-| `:moderate` | The content is over `moderate_liquid` (600,000), or the rain is over `moderate_rain` (10,000 units). |
-| `:light` | Otherwise. |
+| `:no_icing` | Icing isn't likely. |
+| `:severe` | The content is over `severe_liquid`, or the rain is over `severe_rain`. |
+| `:moderate` | The content is over `moderate_liquid`, or the rain is over `moderate_rain`. |
+| `:light` | Icing is likely, but neither of those holds. |
 
 A content within one part in a million of a setting may count as over it or not. These four settings never change a state, an account or a total. With `moderate_rain` at or above `icing_threshold`, freezing rain adds no cell to the icing list.
 
 ## A history
-```stet
-var report = Report(), history = History(grid.size())
-for _ in 0..24 {
-  cloudstep.step_in_place(edit grid, edit report, 75s)
-  history.add(report)
-}
-
-for i in history.cells_at_least(:moderate) {
-  CellHistory { worst, icing_time, first_icing, .. } = history.cell(i)
-  if first_icing is some(start) { Console.print("{i}: {worst} for {icing_time}, from {start}") }
-}
-```
-- A step counts for its whole length, which is `report.time()`, at the grade with which it ends. Steps may differ in length and in settings. A step of no length changes nothing, and a report that's added twice counts twice.
+`History(size)` starts a history of that many cells, and `history.add(report)` counts one more step in it. `history.cells_at_least(grade)` lists the cells whose worst grade is that or worse, in order.
+- A step counts for its whole length, which is `report.time()`, at the grade with which it ends. Steps may differ in length and in settings. A step of no length changes nothing, and a report that's added twice counts twice. A step that fails leaves the last report in place, so don't add it again.
 - `history.time()` is the time that it covers. `history.cell(i)` has the cell's `worst` grade, whether it `had_freezing_rain`, its `icing_time` in all, and `first_icing`. That's the time that was covered before the first step that counted as icing, or none.
 - `add` fails with `:other_size` if the report has another number of cells, and otherwise with `:too_long` if the time covered would pass the longest duration (2⁶⁰ µs). The history is then as it was.
 
@@ -93,10 +153,10 @@ These are for 20 steps of the 66 million cells of the Nordic model MEPS, on four
 - With cloud in a quarter of the cells, listing a report's moderate or worse cells takes a tenth of a step's time, and a history's a quarter. Adding a report takes about half. A history takes 18 bytes a cell, from when it's started.
 - A step that meets a bad cell has to be undone, which takes about a second on that grid.
 
-To time your machine: `stet build bench/main.stet -o tmp/bench && tmp/bench`. `--help` lists other skies, `--warnings` times the grades and a history, and `--wet-bulb` melts by the wet-bulb temperature.
+To time your machine, run `stet build bench/main.stet -o tmp/bench && tmp/bench`. `--help` lists other skies, `--warnings` times the grades and a history, and `--wet-bulb` melts by the wet-bulb temperature.
 
 ## What's proved, and what's tested
-**Proved of `step` and `step_in_place`,** for any grid and settings. That includes the vector code, and a report that's used again.
+**These are proved of `step` and `step_in_place`,** for any grid and settings. That includes the vector code, and a report that's used again.
 - A step succeeds for just the input that isn't listed above as bad. It always ends, and never panics.
 - A failure names something that's really wrong. If that's a cell, it's the first bad one.
 - A `step_in_place` that fails leaves the grid and the report's answers as they were.
@@ -119,7 +179,7 @@ To time your machine: `stet build bench/main.stet -o tmp/bench && tmp/bench`. `-
 - The four settings for grades change no state and no account.
 - Each `total` is the sum of the accounts, and `time` is the step's length.
 
-**Proved of a history,** for any reports:
+**These are proved of a history,** for any reports:
 - It starts with no time and no icing. Adding a report changes its time, and each cell's four answers, by exactly what that report says, to the microsecond. A step of no length changes nothing.
 - Adding one never lowers a worst grade or moves a first start. A cell's icing always fits between its first start and the end of the time that's covered.
 - `add` fails for just the two reasons above, in that order, and then changes nothing. It always ends, and never panics.
@@ -127,16 +187,16 @@ To time your machine: `stet build bench/main.stet -o tmp/bench && tmp/bench`. `-
 
 `Grid.of` is proved to hold the cells that it's given, and `grid.check()` to fail for just the bad grids.
 
-**Where the proofs stop:**
+**The proofs stop here:**
 - They say that water is accounted for, and not how much of it should move or how much heat that releases. Formulas that moved nothing would satisfy them. So icing and grades are proved right for the state in which a cell ends, but that state's amounts and temperature are only tested against the formulas.
 - They go by the table in water.stet for where each process takes water from and to.
 - Skipping clear air is proved safe from one inequality, which the compiler checks by trying all 11 million temperatures that are accepted. That's in proved.stet, which your build doesn't need.
 - They take it that memory doesn't run out, that std's claims hold, and that work on several cores has a plain loop's result.
 
-**Checked at run time:** the index that's passed to `account`, `is_icing`, `grade`, `has_freezing_rain` or `cell`, and that a `total` fits in 64 bits, which it does for up to nine billion cells.
+**Two things are checked at run time:** the index that's passed to `account`, `is_icing`, `grade`, `has_freezing_rain` or `cell`, and that a `total` fits in 64 bits, which it does for up to nine billion cells.
 
-**Only tested:**
-- Temperatures are within **0.001 K** of a plain version in 64-bit floats (test/plain.stet), for one step from the same state. The largest difference in 20 million drawn cells, from the whole range, with drawn settings, was 0.00011 K. A search for the worst cell, with no onset or seed, found 0.00017 K. In 16 million with `melt_by_wet_bulb` and a wet-bulb temperature near 0 °C, it was 0.00004 K. Over many steps, rounding can add up to far more (see Short steps).
+**These are only tested:**
+- Temperatures are within **0.001 K** of a plain version in 64-bit floats (test/plain.stet), for one step from the same state. The largest difference in 20 million drawn cells, from the whole range, with drawn settings, was 0.00011 K. A search for the worst cell, with `ice_onset` at 273.15 K and `seed_ice` at 0, found 0.00017 K. In 16 million with `melt_by_wet_bulb` and a wet-bulb temperature near 0 °C, it was 0.00004 K. Over many steps, rounding can add up to far more (see Short steps).
 - The amounts follow the formulas below. Each is within half a unit and 1e-5 of the plain version's, plus what an error of 1e-5 in a saturation point, or 1e-6 in the distance to 0 °C, would change. If a form runs out, a process that draws on it may be short by another 1.5 units and 3e-7 of that form. `rain_formation` gets neither allowance, and is compared for the droplets that stay in the package's own account (test/slack.stet).
 - Ice does start at or below `ice_onset`, in any step longer than 0 s, with the exceptions below. From `seed_ice` up it grows, in air that has an excess over ice, if the step is long enough (see Short steps).
   - There's no seed if the cell has no droplets, if the rate of `droplet_freezing` is 0, or if the ice already reaches `seed_ice`, as it always does when that's 0. Droplets then freeze only by the rate, which may want less than half a unit.
@@ -144,8 +204,7 @@ To time your machine: `stet build bench/main.stet -o tmp/bench && tmp/bench`. `-
   - If evaporation and riming use up the droplets (limit 4), a seed of under 10 units may get none of them.
 - With `melt_by_wet_bulb` on and no other process running, melting in a warm cell starts within 0.001 K of where the plain version's wet-bulb temperature is 0 °C. In a long step, evaporation and sublimation can use up the cell's warmth first, and then nothing melts even above that (limit 3 below). The setting changes nothing in a cell that's cold, or has no ice or snow.
 - No step leaves a cell anywhere near 1 K, so the grades follow the table in every cell.
-- A cell that starts at or below −40 °C, or with no droplets, or with no rain and no more droplets than `rain_threshold`, gets the same answers, to the bit, as when rain still competed for droplets.
-- With a `rain_formation` rate of 0 and `melt_by_wet_bulb` off, every answer is the same, to the bit, as before there was such a setting. If `moderate_rain` is also at or above `icing_threshold`, the states, accounts, totals and icing list are the same, to the bit, as before there were grades. With `ice_onset` at 273.15 K and `seed_ice` at 0 as well, a cell that starts above −40 °C gets the same answers as before there were such settings (test/same-answers.stet).
+- The answers of some drawn forecasts are pinned to the bit, so that no change alters them unnoticed (test/same-answers.stet).
 - The built code gives the same answers with and without AVX-512.
 - A report's memory follows the cloud (slow/memory.stet), and a program that imports the package can prove claims of its own from these (slow/importer.sh).
 

@@ -106,3 +106,12 @@ test "the wet bulb's setting may change at each step, and a report goes by its o
     expect (grid.rain[0] == 0) == melt_by_wet_bulb
   }
 }
+
+// README.md tells users of this, under "Snow in warm air".
+test "by the wet bulb, snow alone can still end in a warning of freezing rain" {
+  before = air(275.15, 100_000.0, Water { vapor: 3_000_000, snow: 1_000_000 })
+  expect forecast(before, 1h, 75s, by_wet_bulb).history
+    == CellHistory { worst: :moderate, had_freezing_rain: true, icing_time: 45m, first_icing: 900s }
+  expect forecast(before, 1h, 10s, by_wet_bulb).warning() == (:no_icing, false)
+  expect forecast(before, 2h, 75s).history.first_icing == 3825s
+}
