@@ -79,7 +79,7 @@ You may leave out any setting, or all of them, and they may change from one step
 | `seed_rain` | 1,000 | This is the least rain that collects droplets. A smaller trace still evaporates and freezes. |
 | `snow_threshold` | 50,000 | Ice beyond this clumps into snow. |
 | `ice_onset` | 253.15 K | Droplets start to freeze at or below this temperature. It may be from 233.15 to 273.15 K. |
-| `seed_ice` | 1,000 | From the onset down, droplets freeze until there's this much ice, which then grows. In warmer air, less ice or snow than this doesn't grow. |
+| `seed_ice` | 1,000 | From the onset down, droplets freeze until there's this much ice, which then grows (the exceptions are listed with what's only tested). In warmer air, less ice or snow than this doesn't grow. |
 | `melt_by_wet_bulb` | `false` | Ice and snow melt by the wet-bulb temperature, and not by the air's. |
 | `icing_threshold` | 50,000 | Icing is likely in a cold cell that has more droplets and rain together than this. |
 | `moderate_liquid` | 600,000 µg/m³ | Icing is at least moderate where the liquid content is over this. |
